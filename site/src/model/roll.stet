@@ -1,0 +1,166 @@
+// The result of the election: the lists, their candidates in order, and who has left since.
+import json { Json }
+import time { Date }
+import unicode
+import ./rules { Gender, Rules }
+
+pub type PersonId = Int
+pub type ListId = Int
+pub type SeatCount = Size where it >= 1, "A council has at least one seat."
+
+pub data CandidateList { key id: ListId, name: Text, votes: Size }
+
+// The ways in which an office ends early, from § 24 BetrVG.
+pub table Leaving  | label: Str {
+  resigned         | "Resigned"
+  left_company     | "Left the company"
+  lost_eligibility | "Lost eligibility"
+  removed          | "Removed by a court"
+}
+
+pub data Departure { how: Leaving, last_day: Date }
+
+// What the secretary may correct about someone without changing their place on the roll.
+pub data Details { name: Text, gender: Gender, email: Text = "", votes: Size? = none }
+
+pub data Person {
+  key id: PersonId,
+  list: ListId,
+  details: Details,
+  is_elected: Bool = false,
+  departure: Departure? = none,
+}
+
+pub fn Person.has_left_before(self, day: Date) -> Bool {
+  @departure is some(departure) and departure.last_day < day
+}
+
+pub type Refusal =
+  | blank_name
+  | name_taken(Text)
+  | council_full
+  | fewer_seats_than_members
+  | list_has_candidates
+  | not_found
+
+// The candidates of a list are in `people` in the order in which they're called.
+pub type Roll {
+  pub readonly size: SeatCount,
+  pub readonly lists: List<CandidateList> = [],
+  pub readonly people: List<Person> = [],
+  pub rules: Rules = Rules {},
+  next_id: Int = 1,
+}
+  claim @people.count(person => person.is_elected) <= @size
+  // allow(slow-guard): Even the largest councils have only a few hundred candidates.
+  claim every i, a in @people {
+    every j, b in @people { i == j or a.id != b.id }
+  }
+  claim every person in @people { person.id < @next_id }
+
+pub Roll is Json
+
+pub fn Roll.new(size: SeatCount) -> Roll { Roll { size } }
+
+pub fn Roll.person(self, id: PersonId) -> Person? { @people.first_where(person => person.id == id) }
+
+pub fn Roll.list(self, id: ListId) -> CandidateList? { @lists.first_where(list => list.id == id) }
+
+pub fn Roll.candidates(self, list: ListId) -> List<Person> {
+  @people.filter(person => person.list == list)
+}
+
+pub fn Roll.elected_count(self) -> Size { @people.count(person => person.is_elected) }
+
+pub fn Roll.resize(edit self, size: SeatCount) {
+  if size < @elected_count() { fail Refusal.fewer_seats_than_members }
+  @size = size
+}
+
+pub fn Roll.add_list(edit self, name: Str, votes: Size) -> ignorable ListId {
+  check_name(name, @lists.map(list => list.name))
+  @lists.push(CandidateList { id: @next_id, name, votes })
+  @next_id += 1
+  @next_id - 1
+}
+
+pub fn Roll.correct_list(edit self, id: ListId, name: Str, votes: Size) {
+  check_name(name, @lists.filter(list => list.id != id).map(list => list.name))
+  at = @list_position(id)
+  @lists[at] = CandidateList { id, name, votes }
+}
+
+pub fn Roll.remove_list(edit self, id: ListId) {
+  if @people.any(person => person.list == id) { fail Refusal.list_has_candidates }
+  @lists.retain(list => list.id != id)
+}
+
+// Puts a list just before another, or last.
+pub fn Roll.move_list(edit self, id: ListId, before: ListId?) {
+  from = @list_position(id)
+  moved = @lists.remove(from)
+  to = @lists.find_where(list => list.id == before) else @lists.size
+  @lists.insert(to, moved)
+}
+
+// Adds a candidate at the end of a list.
+pub fn Roll.add_person(edit self, list: ListId, details: Details) -> ignorable PersonId {
+  if @list(list) is none { fail Refusal.not_found }
+  check_name(details.name, @people.map(person => person.details.name))
+  @people.push(Person { id: @next_id, list, details })
+  @next_id += 1
+  @next_id - 1
+}
+
+pub fn Roll.correct_person(edit self, id: PersonId, details: Details) {
+  others = @people.filter(person => person.id != id)
+  check_name(details.name, others.map(person => person.details.name))
+  at = @position(id)
+  @people[at].details = details
+}
+
+pub fn Roll.set_elected(edit self, id: PersonId, is_elected: Bool) {
+  at = @position(id)
+  takes_a_seat = is_elected and not @people[at].is_elected
+  if takes_a_seat and @elected_count() >= @size { fail Refusal.council_full }
+  @people[at].is_elected = is_elected
+}
+
+pub fn Roll.set_departure(edit self, id: PersonId, departure: Departure?) {
+  at = @position(id)
+  @people[at].departure = departure
+}
+
+pub fn Roll.remove_person(edit self, id: PersonId) {
+  at = @position(id)
+  _ = @people.remove(at)
+}
+
+// Puts a candidate just before another, or last on their list.
+pub fn Roll.move_person(edit self, id: PersonId, before: PersonId?) {
+  from = @position(id)
+  moved = @people.remove(from)
+  to = @people.find_where(person => person.id == before) else @people.size
+  @people.insert(to, moved)
+}
+
+// Orders the candidates by their own votes, as in an election with a single list. Those who tie
+// stay in the order that they had, since only a lot can part them.
+pub fn Roll.order_by_votes(edit self) { @people.sort_by(person => -(person.details.votes else 0)) }
+
+fn Roll.position(self, id: PersonId) -> Size {
+  @people.find_where(person => person.id == id) else fail Refusal.not_found
+}
+
+fn Roll.list_position(self, id: ListId) -> Size {
+  @lists.find_where(list => list.id == id) else fail Refusal.not_found
+}
+
+// Someone who was entered twice could be given two seats, so names have to differ.
+fn check_name(name: Str, taken: [Text]) {
+  if unicode.trim(name).is_empty() { fail Refusal.blank_name }
+  name_key = unicode.name_key(name)
+  if taken.first_where(other => unicode.name_key(other) == name_key) is some(other) {
+    fail Refusal.name_taken(other)
+  }
+}
