@@ -1,6 +1,6 @@
 // Short ways to write a council in a test.
 import time { Date }
-import ./roll { Departure, Details, PersonId, Roll, SeatCount }
+import ./roll { Departure, Details, ListId, PersonId, Roll, SeatCount }
 
 pub fn march(day: Int) -> Date { Date.of(2027, 3, day) else panic("March has no such day") }
 
@@ -30,4 +30,8 @@ pub fn id_of(roll: Roll, name: Str) -> PersonId {
 pub fn resign(edit roll: Roll, name: Str, last_day: Date) {
   id = id_of(roll, name)
   roll.set_departure(id, Departure { how: :resigned, last_day })
+}
+
+pub fn list_of(roll: Roll, name: Str) -> ListId {
+  roll.lists.first_where(list => list.name == name)?.id else panic("no such list")
 }

@@ -70,6 +70,11 @@ pub fn Roll.candidates(self, list: ListId) -> List<Person> {
   @people.filter(person => person.list == list)
 }
 
+// Of two candidates on one list, the one with the lower place is called first.
+pub fn Roll.place(self, id: PersonId) -> Size {
+  @people.find_where(person => person.id == id) else @people.size
+}
+
 pub fn Roll.elected_count(self) -> Size { @people.count(person => person.is_elected) }
 
 pub fn Roll.resize(edit self, size: SeatCount) {
