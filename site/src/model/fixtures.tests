@@ -35,3 +35,8 @@ pub fn resign(edit roll: Roll, name: Str, last_day: Date) {
 pub fn list_of(roll: Roll, name: Str) -> ListId {
   roll.lists.first_where(list => list.name == name)?.id else panic("no such list")
 }
+
+pub fn name_of(roll: Roll, id: PersonId) -> Text {
+  person = roll.person(id) else panic("no such id")
+  person.details.name
+}

@@ -75,6 +75,8 @@ pub fn Roll.place(self, id: PersonId) -> Size {
   @people.find_where(person => person.id == id) else @people.size
 }
 
+pub fn Roll.is_minority(self, person: Person) -> Bool { person.details.gender == @rules.minority }
+
 pub fn Roll.elected_count(self) -> Size { @people.count(person => person.is_elected) }
 
 pub fn Roll.resize(edit self, size: SeatCount) {

@@ -1,0 +1,107 @@
+// Choosing the substitute for one seat, and noting why those ahead of them were passed over.
+import ./line { Seat, is_ahead, line_for }
+import ./occasion { Obstacle, Occasion }
+import ./roll { ListId, Person, PersonId, Roll }
+
+pub type Reason = unable(Obstacle) | already_seated | gender_minimum
+
+pub data Skip { key person: PersonId, reason: Reason }
+
+// One seat to fill. `needs_minority` says that the gender minimum depends on who gets it.
+pub data Vacancy { list: ListId, needs_minority: Bool }
+
+pub data Choice { called: Person?, passed_over: List<Skip> }
+
+pub fn is_seated(seats: [Seat], id: PersonId) -> Bool { seats.any(seat => seat.holder == id) }
+
+// Whether someone could take a seat right now.
+pub fn is_free(person: Person, occasion: Occasion, seats: [Seat]) -> Bool {
+  not person.is_elected and occasion.obstacle(person) is none and not is_seated(seats, person.id)
+}
+
+pub fn choose(roll: Roll, occasion: Occasion, seats: [Seat], vacancy: Vacancy) -> Choice {
+  claim if result.called is some(called) {
+    roll.people.has(called) and is_free(called, occasion, seats)
+  }
+
+  // Every substitute who had a better right to the seat is named as passed over.
+  claim every person in roll.people {
+    spec had_right = if result.called is some(called) {
+      is_ahead(roll, vacancy.list, person, called)
+    } else {
+      may_fill(roll, vacancy, person)
+    }
+
+    if had_right and not person.is_elected {
+      any skip in result.passed_over { skip.person == person.id }
+    }
+  }
+
+  // Every reason that's given is true.
+  claim every skip in result.passed_over {
+    roll.person(skip.person) is some(person) and match skip.reason {
+      :unable(obstacle) => occasion.records(person, obstacle)
+      :already_seated => is_seated(seats, person.id)
+      :gender_minimum => vacancy.needs_minority
+        and result.called is some(called)
+        and roll.is_minority(called)
+        and not roll.is_minority(person)
+    }
+  }
+
+  line = line_for(roll, seats, vacancy.list)
+  prove every person in line { roll.person(person.id) == person }
+  if pick(line, roll, occasion, seats, vacancy) is some(at) {
+    passed_over = line[..at].map(person => pass_over(person, occasion, seats))
+    return Choice { called: line[at], passed_over }
+  }
+
+  considered = line.filter(person => may_fill(roll, vacancy, person))
+  Choice { called: none, passed_over: considered.map(person => pass_over(person, occasion, seats)) }
+}
+
+// Whether the rule on exhausted lists lets someone have this seat.
+pub fn may_fill(roll: Roll, vacancy: Vacancy, person: Person) -> Bool {
+  person.list == vacancy.list or roll.rules.exhaustion != :leave_empty
+}
+
+// Returns the position in `line` of the one to call.
+fn pick(line: [Person], roll: Roll, occasion: Occasion, seats: [Seat], vacancy: Vacancy) -> Size? {
+  proved require every i, a in line {
+    every j, b in line {
+      if is_ahead(roll, vacancy.list, a, b) { i < j }
+    }
+  }
+
+  claim if result is some(at) {
+    at < line.size and is_free(line[at], occasion, seats) and every person in line[..at] {
+      if is_free(person, occasion, seats) {
+        vacancy.needs_minority and roll.is_minority(line[at]) and not roll.is_minority(person)
+      }
+    }
+  } else {
+    every person in line {
+      not (is_free(person, occasion, seats) and may_fill(roll, vacancy, person))
+    }
+  }
+
+  next = line.find_where(it => is_free(it, occasion, seats) and may_fill(roll, vacancy, it))
+  if not vacancy.needs_minority { return next }
+
+  preferred =
+    line.find_where(it => is_free(it, occasion, seats) and roll.is_minority(it)) else return next
+  is_on_list_in_turn = next is some(at) and line[at].list == line[preferred].list
+  if is_on_list_in_turn or roll.rules.minimum_crosses_lists { preferred } else { next }
+}
+
+fn pass_over(person: Person, occasion: Occasion, seats: [Seat]) -> Skip {
+  reason: Reason = if occasion.obstacle(person) is some(obstacle) {
+    :unable(obstacle)
+  } else if is_seated(seats, person.id) {
+    :already_seated
+  } else {
+    :gender_minimum
+  }
+
+  Skip { person: person.id, reason }
+}
