@@ -1,5 +1,6 @@
 // Short ways to write a council in a test.
 import time { Date }
+import ./bench { Bench }
 import ./roll { Departure, Details, ListId, PersonId, Roll, SeatCount }
 
 pub fn march(day: Int) -> Date { Date.of(2027, 3, day) else panic("March has no such day") }
@@ -39,4 +40,9 @@ pub fn list_of(roll: Roll, name: Str) -> ListId {
 pub fn name_of(roll: Roll, id: PersonId) -> Text {
   person = roll.person(id) else panic("no such id")
   person.details.name
+}
+
+// The names on a bench, with a dash for an empty seat.
+pub fn sitting_names(roll: Roll, bench: Bench) -> Text {
+  bench.seats.map(seat => seat.holder.map(id => name_of(roll, id)) else "-").join(" ")
 }

@@ -77,6 +77,10 @@ pub fn Roll.place(self, id: PersonId) -> Size {
 
 pub fn Roll.is_minority(self, person: Person) -> Bool { person.details.gender == @rules.minority }
 
+pub fn Roll.counts_for_minimum(self, id: PersonId) -> Bool {
+  @person(id) is some(person) and @is_minority(person)
+}
+
 pub fn Roll.elected_count(self) -> Size { @people.count(person => person.is_elected) }
 
 pub fn Roll.resize(edit self, size: SeatCount) {

@@ -1,0 +1,63 @@
+import ./fixtures { id_of, march, roll_of, sitting_names }
+
+// Who sits, seat by seat, when the people in `away` can't.
+fn sitting_without(roll: Roll, away: [Str]) -> Text {
+  var bench = Bench.elected(roll)
+  _ = bench.refill(roll, Occasion { day: march(9), away: away.map(name => id_of(roll, name)) })
+  sitting_names(roll, bench)
+}
+
+test "two seats of one list go to its next two candidates" {
+  roll = roll_of([(200, "Anna* Axel* Arne Alma Anton"), (100, "Bert* Bodo")])
+  expect sitting_without(roll, []) == "Anna Axel Bert"
+  expect sitting_without(roll, ["Anna", "Axel"]) == "Alma Arne Bert"
+}
+
+test "a man may stand in for a woman while the minimum is met without her" {
+  var roll = roll_of([(200, "Anna* Ada* Axel* Arne Alma")])
+  roll.rules.minimum = 1
+  expect sitting_without(roll, ["Anna"]) == "Arne Ada Axel"
+  roll.rules.minimum = 2
+  expect sitting_without(roll, ["Anna"]) == "Alma Ada Axel"
+}
+
+test "nobody is passed over if another list's next candidate meets the minimum" {
+  var roll = roll_of([(200, "Anna* Arne Alma"), (100, "Bert* Bea Bodo")])
+  roll.rules.minimum = 1
+  expect sitting_without(roll, ["Anna", "Bert"]) == "Arne Bea"
+}
+
+test "the minimum falls on the seat that a woman left" {
+  var roll = roll_of([(200, "Anna* Arne Alma"), (100, "Bert* Bodo Bea")])
+  roll.rules.minimum = 1
+  expect sitting_without(roll, ["Anna", "Bert"]) == "Alma Bodo"
+}
+
+test "of two seats that women left, the minimum falls on the one with the lower quotient" {
+  var roll = roll_of([(180, "Axel* Anna* Arne Alma"), (100, "Berta* Bodo Bea")])
+  roll.rules.minimum = 1
+  expect sitting_without(roll, ["Anna", "Berta"]) == "Axel Alma Bodo"
+}
+
+test "no seat changes lists if another open seat's list can meet the minimum" {
+  var roll = roll_of([(200, "Anna* Arne"), (100, "Bert* Bodo Bea")])
+  roll.rules.minimum = 1
+  roll.rules.minimum_crosses_lists = each(true, false)
+  expect sitting_without(roll, ["Anna", "Bert"]) == "Arne Bea"
+}
+
+test "a list fills its own seat before it lends" {
+  roll = roll_of([(200, "Axel*"), (100, "Bert* Bodo Bruno")])
+  expect sitting_without(roll, ["Axel", "Bert"]) == "Bruno Bodo"
+}
+
+test "two borrowed seats go to the two highest quotients" {
+  // B's next quotients are 150 and 100, and C's is 110.
+  roll = roll_of([(500, "Axel* Arne*"), (300, "Bert* Bodo Bruno"), (220, "Carl* Chris")])
+  expect sitting_without(roll, ["Axel", "Arne"]) == "Bodo Chris Bert Carl"
+}
+
+test "a seat stays empty when the substitutes run out" {
+  roll = roll_of([(200, "Axel* Arne* Anton")])
+  expect sitting_without(roll, ["Axel", "Arne"]) == "Anton -"
+}

@@ -1,0 +1,58 @@
+// Which of several open seats is filled next. The gender minimum only forces a choice once no later
+// seat could meet it, so the seats that go last are the ones that bear it. The claims about a
+// bench hold for any order.
+import ./choice { is_free }
+import ./line { Quotient, Seat }
+import ./occasion { Obstacle, Occasion }
+import ./roll { PersonId, Roll }
+
+pub data Opening { seat: Size, leaver: PersonId, cause: Obstacle }
+
+type Stage = cannot_meet_minimum | can_meet_minimum | borrows
+
+// Returns a position in `open`.
+pub fn next_turn(roll: Roll, occasion: Occasion, seats: [Seat], open: [Opening]) -> Size {
+  quotients = open.map(opening => quotient_of(roll, seats, opening.seat))
+  turns = List.filled_by(open.size, at => {
+    stage = stage_of(roll, occasion, seats, open, open[at])
+    weakness = quotients.count(other => other.beats(quotients[at]))
+    (Int(stage), roll.counts_for_minimum(open[at].leaver), weakness, at)
+  })
+
+  (_, _, _, first) = turns.min() else panic("no seat is open")
+  first
+}
+
+fn stage_of(
+  roll: Roll,
+  occasion: Occasion,
+  seats: [Seat],
+  open: [Opening],
+  opening: Opening,
+) -> Stage {
+  list = seats[opening.seat].list
+  free = roll.candidates(list).filter(person => is_free(person, occasion, seats))
+
+  // A list serves its own seats before it lends, unless that would put the minimum at risk.
+  is_minimum_safe =
+    roll.rules.minimum_crosses_lists or minority_count(roll, seats) >= roll.rules.minimum
+  if free.is_empty() and is_minimum_safe { return :borrows }
+
+  open_on_list = open.count(other => seats[other.seat].list == list)
+  if free.count(person => roll.is_minority(person)) < open_on_list {
+    :cannot_meet_minimum
+  } else {
+    :can_meet_minimum
+  }
+}
+
+// The quotient with which a list won this seat.
+fn quotient_of(roll: Roll, seats: [Seat], seat: Size) -> Quotient {
+  list = seats[seat].list
+  divisor = seats[..seat + 1].count(other => other.list == list)
+  Quotient { list, votes: roll.list(list)?.votes else 0, divisor }
+}
+
+pub fn minority_count(roll: Roll, seats: [Seat]) -> Size {
+  seats.count(seat => seat.holder is some(holder) and roll.counts_for_minimum(holder))
+}
