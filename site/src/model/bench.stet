@@ -1,8 +1,9 @@
 // The council's seats, and how they're refilled when some of those in them can't sit.
-import ./choice { Skip, Vacancy, choose, is_free, is_seated }
+import ./choice { Skip, Vacancy, Choice, choose, is_seated }
+import ./fairness { is_settled, keeps_the_order, one_more_keeps_the_order, seats_the_able }
 import ./line { Quotient, Seat, lenders }
 import ./occasion { Occasion }
-import ./roll { PersonId, Roll }
+import ./roll { Person, PersonId, Roll }
 import ./turns { Opening, minority_count, next_turn }
 
 // What became of one open seat. If the substitute is from another list, `lenders` has the order in
@@ -13,6 +14,15 @@ pub data Call {
   called: PersonId?,
   passed_over: List<Skip> = [],
   lenders: List<Quotient> = [],
+}
+
+fn Call.of(roll: Roll, seats: [Seat], opening: Opening, vacancy: Vacancy, choice: Choice) -> Call {
+  var call = Call { opening, vacancy, called: choice.called?.id, passed_over: choice.passed_over }
+  if choice.called is some(called) and called.list != vacancy.list {
+    call.lenders = lenders(roll, seats).filter(lender => lender.list != vacancy.list)
+  }
+
+  call
 }
 
 pub type Bench { pub readonly seats: List<Seat> }
@@ -34,24 +44,72 @@ pub fn Bench.has(self, id: PersonId) -> Bool { is_seated(@seats, id) }
 
 pub fn Bench.attendance(self) -> Size { @seats.count(seat => seat.holder is not none) }
 
+spec fn are_open(seats: [Seat], open: [Opening]) -> Bool {
+  every i, a in open {
+    a.seat < seats.size
+      and seats[a.seat].holder is none
+      and every j, b in open { i == j or a.seat != b.seat }
+  }
+}
+
 // Replaces everyone who can't sit on this occasion, and returns what became of their seats.
 pub fn Bench.refill(edit self, roll: Roll, occasion: Occasion) -> List<Call> {
   claim @seats.size == old @seats.size
+  claim seats_the_able(roll, occasion, old @seats, @seats)
+  claim keeps_the_order(roll, occasion, old @seats, @seats, 0)
+  claim every i, was in old @seats { was.holder is none or is_settled(roll, occasion, @seats, i) }
 
   var open = @vacate(roll, occasion), calls = List<Call>()
   while not open.is_empty() {
+    invariant @seats.size == old @seats.size and are_open(@seats, open)
+    invariant seats_the_able(roll, occasion, old @seats, @seats)
+    invariant keeps_the_order(roll, occasion, old @seats, @seats, open.size)
+    invariant every i, was in old @seats {
+      was.holder is none or is_settled(roll, occasion, @seats, i) or any it in open { it.seat == i }
+    }
+
     turn = next_turn(roll, occasion, @seats, open)
     opening = open.remove(turn)
     needs_minority = minority_count(roll, @seats) + open.size < roll.rules.minimum
-    calls.push(@fill(roll, occasion, opening, needs_minority))
+    vacancy = Vacancy { list: @seats[opening.seat].list, needs_minority }
+    choice = choose(roll, occasion, @seats, vacancy)
+    calls.push(Call.of(roll, @seats, opening, vacancy, choice))
+
+    if choice.called is some(called) {
+      spec before = @seats
+      @seat(roll, opening.seat, called)
+      proof one_more_keeps_the_order(roll, occasion, old @seats, before, @seats, called, open.size)
+    }
   }
 
   calls
 }
 
 fn Bench.vacate(edit self, roll: Roll, occasion: Occasion) -> List<Opening> {
+  claim @seats.size == old @seats.size and are_open(@seats, result)
+  claim every i, was in old @seats {
+    @seats[i].holder == was.holder or any it in result { it.seat == i }
+  }
+
+  claim every person in roll.people {
+    @has(person.id) == (old @has(person.id) and occasion.obstacle(person) is none)
+  }
+
   var open = List<Opening>()
   for seat in 0..@seats.size {
+    invariant @seats.size == old @seats.size and are_open(@seats, open)
+    invariant every opening in open { opening.seat < seat }
+    invariant every i, was in old @seats {
+      @seats[i].holder == was.holder or any it in open { it.seat == i }
+    }
+
+    invariant every i, was in old @seats {
+      spec must_go = was.holder is some(id)
+        and roll.person(id) is some(holder)
+        and occasion.obstacle(holder) is not none
+      @seats[i].holder == if i < seat and must_go { none } else { was.holder }
+    }
+
     leaver = @seats[seat].holder else continue
     person = roll.person(leaver) else continue
     cause = occasion.obstacle(person) else continue
@@ -59,23 +117,20 @@ fn Bench.vacate(edit self, roll: Roll, occasion: Occasion) -> List<Opening> {
     open.push(Opening { seat, leaver, cause })
   }
 
+  prove every person in roll.people { roll.person(person.id) == person }
   open
 }
 
-fn Bench.fill(
-  edit self,
-  roll: Roll,
-  occasion: Occasion,
-  opening: Opening,
-  needs_minority: Bool,
-) -> Call {
-  vacancy = Vacancy { list: @seats[opening.seat].list, needs_minority }
-  choice = choose(roll, occasion, @seats, vacancy)
-  var call = Call { opening, vacancy, called: choice.called?.id, passed_over: choice.passed_over }
-  if choice.called is some(called) and called.list != vacancy.list {
-    call.lenders = lenders(roll, @seats).filter(lender => lender.list != vacancy.list)
+fn Bench.seat(edit self, roll: Roll, at: Size, newcomer: Person) {
+  proved require at < @seats.size and @seats[at].holder is none
+  proved require roll.people.has(newcomer) and not @has(newcomer.id)
+  claim @seats.size == old @seats.size and @seats[at].holder == newcomer.id
+  claim every i, was in old @seats { i == at or @seats[i] == was }
+  claim every person in roll.people {
+    @has(person.id) == (old @has(person.id) or person == newcomer)
   }
 
-  @seats[opening.seat].holder = call.called
-  call
+  claim minority_count(roll, @seats) <= minority_count(roll, old @seats) + 1
+
+  @seats[at].holder = newcomer.id
 }

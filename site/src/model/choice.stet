@@ -22,6 +22,10 @@ pub fn is_free(person: Person, occasion: Occasion, seats: [Seat]) -> Bool {
 pub fn choose(roll: Roll, occasion: Occasion, seats: [Seat], vacancy: Vacancy) -> Choice {
   claim if result.called is some(called) {
     roll.people.has(called) and is_free(called, occasion, seats)
+  } else {
+    every person in roll.people {
+      not (is_free(person, occasion, seats) and may_fill(roll, vacancy, person))
+    }
   }
 
   // Every substitute who had a better right to the seat is named as passed over.
@@ -46,6 +50,15 @@ pub fn choose(roll: Roll, occasion: Occasion, seats: [Seat], vacancy: Vacancy) -
         and result.called is some(called)
         and roll.is_minority(called)
         and not roll.is_minority(person)
+    }
+  }
+
+  // A substitute who could sit only loses their turn to the gender minimum.
+  claim every person in roll.people {
+    if result.called is some(called)
+        and is_ahead(roll, vacancy.list, person, called)
+        and is_free(person, occasion, seats) {
+      vacancy.needs_minority and roll.is_minority(called) and not roll.is_minority(person)
     }
   }
 

@@ -1,0 +1,79 @@
+// What a fair refill of the seats looks like from outside, whichever way it was worked out.
+import ./choice { is_free, is_seated }
+import ./line { Seat }
+import ./occasion { Occasion }
+import ./roll { Person, Roll }
+import ./turns { minority_count }
+
+// Nobody sits who has an obstacle, and nobody without one has lost their seat.
+pub spec fn seats_the_able(roll: Roll, occasion: Occasion, before: [Seat], after: [Seat]) -> Bool {
+  every person in roll.people {
+    if occasion.obstacle(person) is none {
+      is_seated(after, person.id) or not is_seated(before, person.id)
+    } else {
+      not is_seated(after, person.id)
+    }
+  }
+}
+
+// The seat is taken, or else nobody is free whom the rule on exhausted lists lets have it.
+pub spec fn is_settled(roll: Roll, occasion: Occasion, seats: [Seat], at: Size) -> Bool {
+  seats.get(at) is some(seat)
+    and (seat.holder is not none or every person in roll.people {
+      if is_free(person, occasion, seats) {
+        person.list != seat.list and roll.rules.exhaustion == :leave_empty
+      }
+    })
+}
+
+// Nobody has come in ahead of someone on their list who's still waiting, unless the minimum
+// couldn't do without them, even if the minority got all of the `still_open` seats.
+pub spec fn keeps_the_order(
+  roll: Roll,
+  occasion: Occasion,
+  before: [Seat],
+  after: [Seat],
+  still_open: Int,
+) -> Bool {
+  every waiting in roll.people {
+    every called in roll.people {
+      spec is_new = is_seated(after, called.id) and not is_seated(before, called.id)
+      spec was_behind =
+        waiting.list == called.list and roll.place(waiting.id) < roll.place(called.id)
+      if is_new and was_behind and is_free(waiting, occasion, after) {
+        roll.is_minority(called)
+          and not roll.is_minority(waiting)
+          and minority_count(roll, after) + still_open <= roll.rules.minimum
+      }
+    }
+  }
+}
+
+// Seating one more substitute keeps the order, if that choice was fair in itself.
+pub proof fn one_more_keeps_the_order(
+  roll: Roll,
+  occasion: Occasion,
+  start: [Seat],
+  before: [Seat],
+  after: [Seat],
+  newcomer: Person,
+  still_open: Int,
+) {
+  require keeps_the_order(roll, occasion, start, before, still_open + 1)
+  require every person in roll.people {
+    is_seated(after, person.id) == (is_seated(before, person.id) or person == newcomer)
+  }
+
+  require minority_count(roll, after) <= minority_count(roll, before) + 1
+  require every waiting in roll.people {
+    spec was_behind =
+      waiting.list == newcomer.list and roll.place(waiting.id) < roll.place(newcomer.id)
+    if was_behind and is_free(waiting, occasion, before) {
+      roll.is_minority(newcomer)
+        and not roll.is_minority(waiting)
+        and minority_count(roll, before) + still_open < roll.rules.minimum
+    }
+  }
+
+  claim keeps_the_order(roll, occasion, start, after, still_open)
+}
