@@ -1,4 +1,5 @@
 // The council's seats, and how they're refilled when some of those in them can't sit.
+import json { Json }
 import ./choice { Skip, Vacancy, Choice, choose, is_seated }
 import ./fairness { is_settled, keeps_the_order, one_more_keeps_the_order, seats_the_able }
 import ./line { Quotient, Seat, lenders }
@@ -27,9 +28,12 @@ fn Call.of(roll: Roll, seats: [Seat], opening: Opening, vacancy: Vacancy, choice
 
 pub type Bench { pub readonly seats: List<Seat> }
   // Nobody fills two seats.
+  // allow(slow-guard): A council has a few dozen seats at most.
   claim every i, a in @seats {
     every j, b in @seats { i == j or a.holder is none or a.holder != b.holder }
   }
+
+pub Bench is Json
 
 // The council as it was elected.
 pub fn Bench.elected(roll: Roll) -> Bench {

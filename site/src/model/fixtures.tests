@@ -1,6 +1,7 @@
 // Short ways to write a council in a test.
 import time { Date }
 import ./bench { Bench }
+import ./occasion { Absence }
 import ./roll { Departure, Details, ListId, PersonId, Roll, SeatCount }
 
 pub fn march(day: Int) -> Date { Date.of(2027, 3, day) else panic("March has no such day") }
@@ -45,4 +46,8 @@ pub fn name_of(roll: Roll, id: PersonId) -> Text {
 // The names on a bench, with a dash for an empty seat.
 pub fn sitting_names(roll: Roll, bench: Bench) -> Text {
   bench.seats.map(seat => seat.holder.map(id => name_of(roll, id)) else "-").join(" ")
+}
+
+pub fn ill(roll: Roll, name: Str, day: Date) -> Absence {
+  Absence { id: 0, person: id_of(roll, name), excuse: :illness, from: day, to: day }
 }

@@ -22,7 +22,7 @@ pub type Obstacle = left(Departure) | absent(Absence) | involved | away
 // `involved` and `away` are empty unless this is one agenda item.
 pub data Occasion {
   day: Date,
-  absences: List<Absence> = [],
+  absences: [Absence] = [],
   involved: List<PersonId> = [],
   away: List<PersonId> = [],
 }

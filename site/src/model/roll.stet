@@ -35,6 +35,10 @@ pub fn Person.has_left_before(self, day: Date) -> Bool {
   @departure is some(departure) and departure.last_day < day
 }
 
+fn Person.as_of(self, day: Date) -> Person {
+  if @has_left_before(day) { self } else { Person { ..self, departure: none } }
+}
+
 pub type Refusal =
   | blank_name
   | name_taken(Text)
@@ -82,6 +86,11 @@ pub fn Roll.counts_for_minimum(self, id: PersonId) -> Bool {
 }
 
 pub fn Roll.elected_count(self) -> Size { @people.count(person => person.is_elected) }
+
+// The roll without the departures that were still to come on this day.
+pub fn Roll.as_of(self, day: Date) -> Roll {
+  Roll { ..self, people: @people.map(person => person.as_of(day)) }
+}
 
 pub fn Roll.resize(edit self, size: SeatCount) {
   if size < @elected_count() { fail Refusal.fewer_seats_than_members }
@@ -138,6 +147,17 @@ pub fn Roll.set_elected(edit self, id: PersonId, is_elected: Bool) {
 }
 
 pub fn Roll.set_departure(edit self, id: PersonId, departure: Departure?) {
+  // A departure changes nothing about the days on which the person was still in office.
+  claim every day: Date {
+    spec was_in_office = every person in old @people {
+      person.id != id or not person.has_left_before(day)
+    }
+
+    if was_in_office and departure is some(new) and day <= new.last_day {
+      identical(@as_of(day), old @as_of(day))
+    }
+  }
+
   at = @position(id)
   @people[at].departure = departure
 }

@@ -1,0 +1,8 @@
+// What a meeting is about, and when it is.
+import time { Date, TimeOfDay }
+import ./roll { PersonId }
+
+pub data Notice { title: Text, day: Date, start: TimeOfDay, place: Text = "" }
+
+// Those in `away` miss only this item, as when they have to leave early.
+pub data Item { key id: Int, title: Text, involved: List<PersonId> = [], away: List<PersonId> = [] }

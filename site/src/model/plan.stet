@@ -1,0 +1,134 @@
+// Who sits at a meeting. It's worked out in three layers, each of which starts from the one before:
+// those who have moved up for good, those who stand in for the day, and those for a single item.
+import json { Json }
+import time { Date }
+import ./agenda { Item }
+import ./bench { Bench, Call }
+import ./occasion { Absence, Occasion }
+import ./roll { Departure, Person, PersonId, Roll }
+import ./turns
+
+// A bench, and the calls that made it from the layer before.
+pub data Sitting { bench: Bench, calls: List<Call> = [] }
+
+// A plan has its own copy of the roll, so it can be read without the council that it came from.
+// `items` goes by the agenda's order, and has none for an item that nobody has to leave.
+pub type Plan {
+  pub readonly roll: Roll,
+  pub readonly in_office: Sitting,
+  pub readonly meeting: Sitting,
+  pub readonly items: List<Sitting?>,
+}
+  claim @meeting.bench.seats.size <= @roll.size
+  claim every item in @items {
+    if item is some(it) { it.bench.seats.size <= @roll.size }
+  }
+
+pub Plan is Json
+
+pub spec fn can_attend(person: Person, day: Date, absences: [Absence]) -> Bool {
+  not (person.departure is some(departure) and departure.last_day < day)
+    and not any absence in absences {
+      absence.person == person.id and absence.from <= day <= absence.to
+    }
+}
+
+pub fn Plan.new(roll: Roll, absences: [Absence], day: Date, agenda: [Item]) -> Plan {
+  claim every person in roll.people {
+    if result.meeting.bench.has(person.id) { can_attend(person, day, absences) }
+  }
+
+  // Nobody sits for an item that concerns them, or that they can't be there for.
+  claim every at, item in agenda {
+    every person in roll.people {
+      if result.bench_for(at).has(person.id) {
+        can_attend(person, day, absences)
+          and not item.involved.has(person.id)
+          and not item.away.has(person.id)
+      }
+    }
+  }
+
+  work_out(roll.as_of(day), absences, day, agenda)
+}
+
+// Nothing calls this. It's here for its claim, which is that a departure on or after a meeting's
+// day leaves the meeting's plan as it was.
+pub fn ignores_later_departure(
+  take roll: Roll,
+  id: PersonId,
+  departure: Departure,
+  absences: [Absence],
+  day: Date,
+  agenda: [Item],
+) -> Bool {
+  require day <= departure.last_day
+  require every person in roll.people { person.id != id or not person.has_left_before(day) }
+  claim if succeeds { result }
+
+  before = Plan(roll, absences, day, agenda)
+  roll.set_departure(id, departure)
+  Plan(roll, absences, day, agenda) == before
+}
+
+fn work_out(roll: Roll, absences: [Absence], day: Date, agenda: [Item]) -> Plan {
+  in_office = after_departures(roll)
+  meeting = refilled(in_office.bench, roll, Occasion { day, absences })
+  items = agenda.map(item => {
+    if item.involved.is_empty() and item.away.is_empty() { return none }
+    some(refilled(meeting.bench, roll, Occasion {
+      day,
+      absences,
+      involved: item.involved,
+      away: item.away,
+    }))
+  })
+
+  Plan { roll, in_office, meeting, items }
+}
+
+fn refilled(take bench: Bench, roll: Roll, occasion: Occasion) -> Sitting {
+  claim result.bench.seats.size == old bench.seats.size
+  claim every person in roll.people {
+    if result.bench.has(person.id) { occasion.obstacle(person) is none }
+  }
+
+  calls = bench.refill(roll, occasion)
+  Sitting { bench, calls }
+}
+
+// Departures are taken in the order in which they happened, since someone who has moved up keeps
+// their seat whatever comes later.
+fn after_departures(roll: Roll) -> Sitting {
+  claim result.bench.seats.size <= roll.size
+
+  var bench = Bench.elected(roll), calls = List<Call>()
+  first_days_gone = roll.people.filter_map(person => person.departure?.last_day.plus_days(1))
+  for day in first_days_gone.sorted() { calls.append(bench.refill(roll, Occasion { day })) }
+
+  Sitting { bench, calls }
+}
+
+// Who sits for the item at this position, or for the meeting as a whole if it's none.
+pub fn Plan.bench_for(self, item: Size?) -> Bench {
+  // Attendance never exceeds the council's size.
+  claim result.attendance() <= @roll.size
+
+  if item is some(at) and @items.get(at) is some(some(sitting)) {
+    sitting.bench
+  } else {
+    @meeting.bench
+  }
+}
+
+// The calls that were made for this item alone.
+pub fn Plan.calls_for(self, item: Size?) -> List<Call> {
+  if item is some(at) and @items.get(at) is some(some(sitting)) { sitting.calls } else { [] }
+}
+
+// At least half of the council has to take part, by § 33 (2) BetrVG.
+pub fn Plan.quorum(self) -> Size { @roll.size.ceil_div(2) }
+
+pub fn Plan.minority_count(self, item: Size?) -> Size {
+  turns.minority_count(@roll, @bench_for(item).seats)
+}
