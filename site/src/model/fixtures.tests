@@ -1,5 +1,6 @@
 // Short ways to write a council in a test.
-import time { Date }
+import time { Date, TimeOfDay }
+import ./agenda { Notice }
 import ./bench { Bench }
 import ./occasion { Absence }
 import ./roll { Departure, Details, ListId, PersonId, Roll, SeatCount }
@@ -50,4 +51,9 @@ pub fn sitting_names(roll: Roll, bench: Bench) -> Text {
 
 pub fn ill(roll: Roll, name: Str, day: Date) -> Absence {
   Absence { id: 0, person: id_of(roll, name), excuse: :illness, from: day, to: day }
+}
+
+pub fn notice_for(day: Date) -> Notice {
+  start = TimeOfDay { hour: 9, minute: 5, second: 0, ms: 0 }
+  Notice { title: "Regular meeting", day, start, place: "Room 2" }
 }

@@ -1,0 +1,58 @@
+// Everything that the secretary has entered.
+import json { Json }
+import time { Date }
+import ./meetings { Meeting, MeetingId, MeetingRefusal, Meetings }
+import ./occasion { Absence }
+import ./plan { Plan }
+import ./roll { PersonId, Roll }
+
+// The id of an absence or an agenda item that hasn't been saved yet.
+pub const unsaved = 0
+
+pub type Council {
+  pub name: Text,
+  pub roll: Roll,
+  pub meetings: Meetings,
+  pub readonly absences: List<Absence> = [],
+  next_absence_id: Int = 1,
+}
+
+pub Council is Json
+
+pub fn Council.new(name: Str, take roll: Roll) -> Council {
+  Council { name, roll, meetings: Meetings() }
+}
+
+pub fn Council.plan(self, meeting: Meeting) -> Plan {
+  // The roll and the absences have no say in a meeting that has been held.
+  claim if meeting.record is some(record) { result == record }
+
+  meeting.record else Plan(@roll, @absences, meeting.notice.day, meeting.items)
+}
+
+// Records a meeting as held, with the attendance that its plan has now.
+pub fn Council.hold(edit self, id: MeetingId, today: Date) {
+  claim if succeeds { @meetings.all[id].record == old @plan(@meetings.all[id]) }
+
+  meeting = @meetings.all.get(id) else fail MeetingRefusal.no_such_meeting
+  record = @plan(meeting)
+  @meetings.hold(id, record, today)
+}
+
+pub fn Council.save_absence(edit self, absence: Absence) {
+  if @absences.find_where(other => other.id == absence.id) is some(at) {
+    @absences[at] = absence
+  } else {
+    @absences.push(Absence { ..absence, id: @next_absence_id })
+    @next_absence_id += 1
+  }
+}
+
+pub fn Council.remove_absence(edit self, id: Int) { @absences.retain(absence => absence.id != id) }
+
+// Removes someone who was entered by mistake, along with all that's planned about them.
+pub fn Council.remove_person(edit self, id: PersonId) {
+  @roll.remove_person(id)
+  @absences.retain(absence => absence.person != id)
+  @meetings.forget(id)
+}

@@ -1,0 +1,67 @@
+import ./agenda { Item }
+import ./fixtures { id_of, ill, march, notice_for, resign, roll_of, sitting_names }
+
+// The one meeting is on March 9, and its one item concerns Bert.
+fn with_meeting() -> (Council, MeetingId) {
+  var council = Council("Works", roll_of([(200, "Anna* Alma Arne"), (100, "Bert* Bea")]))
+  id = council.meetings.add(notice_for(march(9)))
+  bert = id_of(council.roll, "Bert")
+  council.meetings.save_item(id, Item { id: unsaved, title: "Transfer", involved: [bert] })
+  (council, id)
+}
+
+fn names(council: Council, id: MeetingId, item: Size?) -> Text {
+  shown = council.plan(council.meetings.all[id])
+  sitting_names(shown.roll, shown.bench_for(item))
+}
+
+test "a held meeting outlasts a backdated resignation, an absence, a removal and a save" {
+  var (council, id) = with_meeting()
+  council.hold(id, march(9))
+  resign(edit council.roll, "Anna", march(1))
+  (illness, bert) = (ill(council.roll, "Bea", march(9)), id_of(council.roll, "Bert"))
+  council.save_absence(illness)
+  council.remove_person(bert)
+  read_back = json.decode<Council>(json.encode(council))
+  expect names(read_back, id, none) == "Anna Bert"
+  expect names(read_back, id, 0) == "Anna Bea"
+  expect read_back.meetings.all[id].items[0].involved == [bert]
+}
+
+test "a held meeting refuses every change until it's reopened" {
+  var (council, id) = with_meeting()
+  council.hold(id, march(9))
+  item = council.meetings.all[id].items[0]
+  expect council.hold(id, march(9)) fails :already_held
+  expect council.meetings.set_notice(id, notice_for(march(10))) fails :already_held
+  expect council.meetings.save_item(id, item) fails :already_held
+  expect council.meetings.move_item(id, item.id, none) fails :already_held
+  expect council.meetings.remove_item(id, item.id) fails :already_held
+  expect council.meetings.remove(id) fails :already_held
+  council.meetings.reopen(id)
+  council.meetings.remove(id)
+  expect council.hold(id, march(9)) fails :no_such_meeting
+}
+
+test "a later resignation doesn't change a meeting that's reopened" {
+  var (council, id) = with_meeting()
+  council.hold(id, march(9))
+  resign(edit council.roll, "Anna", march(9))
+  council.meetings.reopen(id)
+  expect names(council, id, none) == "Anna Bert"
+}
+
+test "a meeting can't be held before its day, or with nobody there" {
+  var (council, id) = with_meeting()
+  expect council.hold(id, march(8)) fails :still_to_come
+  council.roll = Roll(3)
+  expect council.hold(id, march(9)) fails :nobody_sits
+}
+
+test "removing someone takes them out of what's planned" {
+  var (council, id) = with_meeting()
+  (illness, bert) = (ill(council.roll, "Bert", march(9)), id_of(council.roll, "Bert"))
+  council.save_absence(illness)
+  council.remove_person(bert)
+  expect council.absences.is_empty() and council.meetings.all[id].items[0].involved.is_empty()
+}

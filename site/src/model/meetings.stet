@@ -1,0 +1,108 @@
+// The meetings that are planned, and the records of those that have been held.
+import json { Json }
+import time { Date }
+import ./agenda { Item, Notice }
+import ./plan { Plan }
+import ./roll { PersonId }
+
+pub type MeetingId = Int
+
+pub data Meeting { notice: Notice, items: List<Item> = [], record: Plan? = none }
+
+pub fn Meeting.is_held(self) -> Bool { @record is not none }
+
+pub type MeetingRefusal = no_such_meeting | already_held | still_to_come | nobody_sits
+
+pub type Meetings { pub readonly all: Map<MeetingId, Meeting> = Map(), next_id: Int = 1 }
+  claim every id, _ in @all { id < @next_id }
+  // Once a meeting has been held, nothing changes it, short of withdrawing its record.
+  claim every method except [reopen] { keeps_records(old self, self) }
+
+pub Meetings is Json
+
+spec fn keeps_records(before: Meetings, after: Meetings) -> Bool {
+  every id, meeting in before.all {
+    if meeting.is_held() { after.all.get(id) == meeting }
+  }
+}
+
+pub fn Meetings.new() -> Meetings { Meetings {} }
+
+pub fn Meetings.add(edit self, notice: Notice) -> MeetingId {
+  id = @new_id()
+  @all[id] = Meeting { notice }
+  id
+}
+
+pub fn Meetings.set_notice(edit self, id: MeetingId, notice: Notice) {
+  @check_is_open(id)
+  @all[id].notice = notice
+}
+
+pub fn Meetings.remove(edit self, id: MeetingId) {
+  @check_is_open(id)
+  _ = @all.swap_remove(id)
+}
+
+// Replaces the item that has the same id, or else adds this one under a new id.
+pub fn Meetings.save_item(edit self, id: MeetingId, item: Item) {
+  @check_is_open(id)
+  if @all[id].items.find_where(other => other.id == item.id) is some(at) {
+    @all[id].items[at] = item
+  } else {
+    item_id = @new_id()
+    @all[id].items.push(Item { ..item, id: item_id })
+  }
+}
+
+pub fn Meetings.remove_item(edit self, id: MeetingId, item_id: Int) {
+  @check_is_open(id)
+  @all[id].items.retain(item => item.id != item_id)
+}
+
+// Puts an item just before another, or last.
+pub fn Meetings.move_item(edit self, id: MeetingId, item_id: Int, before: Int?) {
+  @check_is_open(id)
+  edit items = @all[id].items
+  from = items.find_where(item => item.id == item_id) else return
+  moved = items.remove(from)
+  to = items.find_where(item => item.id == before) else items.size
+  items.insert(to, moved)
+}
+
+// Takes someone out of the agendas of the meetings that are still planned.
+pub fn Meetings.forget(edit self, person: PersonId) {
+  for _, edit meeting in @all {
+    if meeting.is_held() { continue }
+    for edit item in meeting.items {
+      item.involved.retain(other => other != person)
+      item.away.retain(other => other != person)
+    }
+  }
+}
+
+pub fn Meetings.hold(edit self, id: MeetingId, record: Plan, today: Date) {
+  claim if succeeds { @all[id].record == record }
+
+  @check_is_open(id)
+  if today < @all[id].notice.day { fail MeetingRefusal.still_to_come }
+  if record.meeting.bench.attendance() == 0 { fail MeetingRefusal.nobody_sits }
+  @all[id].record = record
+}
+
+// Withdraws a record that was made by mistake.
+pub fn Meetings.reopen(edit self, id: MeetingId) {
+  claim every other, meeting in old @all { other == id or @all.get(other) == meeting }
+
+  if edit @all.get(id) is some(meeting) { meeting.record = none }
+}
+
+fn Meetings.check_is_open(self, id: MeetingId) {
+  meeting = @all.get(id) else fail MeetingRefusal.no_such_meeting
+  if meeting.is_held() { fail MeetingRefusal.already_held }
+}
+
+fn Meetings.new_id(edit self) -> Int {
+  @next_id += 1
+  @next_id - 1
+}
