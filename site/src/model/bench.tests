@@ -61,3 +61,9 @@ test "a seat stays empty when the substitutes run out" {
   roll = roll_of([(200, "Axel* Arne* Anton")])
   expect sitting_without(roll, ["Axel", "Arne"]) == "Anton -"
 }
+
+test "a borrowed seat doesn't bear the minimum for a woman whose own list can replace her" {
+  var roll = roll_of([(100, "Anna* Arne Alma"), (200, "Bert* Bodo Bea"), (90, "Carl*")])
+  roll.rules.minimum = 1
+  expect sitting_without(roll, ["Anna", "Carl"]) == "Alma Bert Bodo"
+}

@@ -28,6 +28,12 @@ spec fn keeps_records(before: Meetings, after: Meetings) -> Bool {
 
 pub fn Meetings.new() -> Meetings { Meetings {} }
 
+pub fn Meetings.by_date(self) -> List<(MeetingId, Meeting)> {
+  @all
+    .map((id, meeting) => (id, meeting))
+    .sorted_by(((id, it)) => (it.notice.day, it.notice.start, id))
+}
+
 pub fn Meetings.add(edit self, notice: Notice) -> MeetingId {
   id = @new_id()
   @all[id] = Meeting { notice }

@@ -126,6 +126,13 @@ pub fn Plan.calls_for(self, item: Size?) -> List<Call> {
   if item is some(at) and @items.get(at) is some(some(sitting)) { sitting.calls } else { [] }
 }
 
+// Whom `holder` stands in for in this seat. It's none if the seat is their own.
+pub fn Plan.replaced_by(self, holder: PersonId?, seat: Size) -> PersonId? {
+  for_the_day = @meeting.bench.seats.get(seat)?.holder
+  for_good = @in_office.bench.seats.get(seat)?.holder
+  if holder != for_the_day { for_the_day } else if holder != for_good { for_good } else { none }
+}
+
 // At least half of the council has to take part, by § 33 (2) BetrVG.
 pub fn Plan.quorum(self) -> Size { @roll.size.ceil_div(2) }
 

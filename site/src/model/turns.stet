@@ -33,10 +33,12 @@ fn stage_of(
   list = seats[opening.seat].list
   free = roll.candidates(list).filter(person => is_free(person, occasion, seats))
 
-  // A list serves its own seats before it lends, unless that would put the minimum at risk.
-  is_minimum_safe =
-    roll.rules.minimum_crosses_lists or minority_count(roll, seats) >= roll.rules.minimum
-  if free.is_empty() and is_minimum_safe { return :borrows }
+  // A seat that has to borrow goes last, so that each list serves its own seats before it lends.
+  // While the minimum is short, that would make it bear the minimum, which is only right if the
+  // minority left it and it can reach every list.
+  is_minimum_met = minority_count(roll, seats) >= roll.rules.minimum
+  should_bear = roll.rules.minimum_crosses_lists and roll.counts_for_minimum(opening.leaver)
+  if free.is_empty() and (is_minimum_met or should_bear) { return :borrows }
 
   open_on_list = open.count(other => seats[other.seat].list == list)
   if free.count(person => roll.is_minority(person)) < open_on_list {
