@@ -2,6 +2,7 @@
 // the saved state is in store.stet, and the screens are in ui/.
 import calls { CallError }
 import ./ui/layout { Layout }
+import ./ui/meeting
 import ./ui/overview
 
 view NotFound(error: CallError) at else in Layout {

@@ -1,10 +1,9 @@
 // The first screen, which has the next meeting's table and a list of all the meetings.
-import locale
-import ../model/agenda { Notice }
-import ../model/meetings { Meeting }
+import ../model/meetings { Meeting, MeetingId }
 import ../store
 import ./council_table { CouncilTable }
 import ./layout { Layout }
+import ./wording { when_and_where }
 
 pub view Overview() at "/" in Layout {
   live by_date = store.council.meetings.by_date()
@@ -17,22 +16,20 @@ pub view Overview() at "/" in Layout {
       <p>"Who has to be invited to each works council meeting, and why."</p>
     </hgroup>
   </header>
-  if @next is some((_, meeting)) { <NextMeeting meeting={meeting}/> }
+  if @next is some((id, meeting)) { <NextMeeting id={id} meeting={meeting}/> }
 }
 
-view NextMeeting(meeting: Meeting) {
+view NextMeeting(id: MeetingId, meeting: Meeting) {
   live plan = store.council.plan(meeting)
 
   <article class="card stack next">
-    <hgroup>
-      <h2>"Next: {meeting.notice.title}"</h2>
-      <p>{when_and_where(meeting.notice)}</p>
-    </hgroup>
+    <div class="row">
+      <hgroup>
+        <h2>"Next: {meeting.notice.title}"</h2>
+        <p>{when_and_where(meeting.notice)}</p>
+      </hgroup>
+      <a class="button primary end" href="/meetings/{id}">"See who sits, and why"</a>
+    </div>
     <CouncilTable plan={@plan} item={none}/>
   </article>
-}
-
-fn when_and_where(notice: Notice) -> Text {
-  when = "{locale.date(notice.day, :full)} · {locale.time(notice.start)}"
-  if notice.place.is_empty() { when } else { "{when} · {notice.place}" }
 }

@@ -1,0 +1,48 @@
+import test_tabs { css, open_tab }
+import ./steps { choose_item, figures, open_next_meeting, substitutes }
+
+with test_tabs
+
+test "each open seat says who was passed over, and why" {
+  tab = open_next_meeting()
+  expect tab.texts(css(".call h4, .call .skip, .call strong, .call p")) == [
+    "Sabine Vogt",
+    "Holiday, Mar 8 to Mar 19, 2027",
+    "Passed over: Thomas Berger Had already moved up to the council",
+    "Passed over: Daniel Okafor Training, Mar 9 to Mar 12, 2027",
+    "Passed over: Klaus Neumann The seat is needed for the minimum of 3 for women",
+    "Aylin Demir",
+    "Next in line among the women on Gemeinsam stark.",
+    "Michael Franke",
+    "Business trip, Mar 10 to Mar 11, 2027",
+    "Passed over: Jens Peters Parental leave, Feb 22 to Apr 23, 2027",
+    "Felix Brandt",
+    "Außendienst is exhausted, so the seat goes to Offene Liste.",
+    "The lists lend by their next quotient: Offene Liste (101 ÷ 4 = 25.25), then Gemeinsam stark (148 ÷ 6 = 24.67).",
+    "Jörg Albrecht",
+    "Resigned, last day Feb 19, 2027",
+    "Thomas Berger",
+    "Next in line on Gemeinsam stark.",
+  ]
+}
+
+test "an item that concerns a member has its own substitute, and the next item doesn't" {
+  tab = open_next_meeting()
+  expect tab.texts(css(".swap"))
+    == ["Lena Hoffmann for Piotr Nowak", "Monika Haas for Petra Lindner"]
+  choose_item(tab, "3. Transfer of Piotr Nowak")
+  expect substitutes(tab) == [
+    "Aylin Demir for Sabine Vogt",
+    "Lena Hoffmann for Piotr Nowak",
+    "Felix Brandt for Michael Franke",
+  ]
+  expect tab.texts(css(".skip"))[0]
+    == "Passed over: Felix Brandt Already stands in for Michael Franke"
+  expect figures(tab) == "9 of 9 seats filled, Quorum of 5 met, 4 held by women, Minimum of 3 met"
+  choose_item(tab, "5. Preparing the works meeting")
+  expect substitutes(tab) == ["Aylin Demir for Sabine Vogt", "Felix Brandt for Michael Franke"]
+}
+
+test "an address with no meeting says so" {
+  expect open_tab("/meetings/999").is_visible("This meeting isn't on the roll.")
+}

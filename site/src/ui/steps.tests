@@ -1,0 +1,16 @@
+// Steps and questions that the page tests share. The tests' clock starts on Monday, March 1, 2027,
+// so the example's next meeting is on March 11.
+import test_tabs { BrowserTab, css, open_tab }
+
+pub fn open_next_meeting() -> BrowserTab {
+  tab = open_tab("/")
+  tab.click("See who sits, and why")
+  tab
+}
+
+pub fn choose_item(tab: BrowserTab, title: Str) { tab.click(css(".item-title", text: title)) }
+
+// The name plates of the seats that don't have their own member in them.
+pub fn substitutes(tab: BrowserTab) -> List<Text> { tab.texts(css(".substitute .plate")) }
+
+pub fn figures(tab: BrowserTab) -> Text { tab.texts(css(".figure p")).join(", ") }
