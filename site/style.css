@@ -11,6 +11,11 @@ h1 { font-size: 1.9rem; }
 h2 { font-size: 1.2rem; }
 h1, h2, h3, p, li { overflow-wrap: anywhere; }
 
+.alert { max-width: none; }
+
+/* Two fields that share a line in a form. */
+.pair { display: grid; grid-template-columns: repeat(auto-fit, minmax(9rem, 1fr)); gap: 1rem; align-items: start; }
+
 /* Each candidate list has one color, wherever its people appear. */
 .list-1 { --list-ink: var(--ink-1); --list-tint: var(--tint-1); }
 .list-2 { --list-ink: var(--ink-2); --list-tint: var(--tint-2); }

@@ -1,8 +1,9 @@
-// The council, which is saved in the browser.
+// The council, which is saved in the browser. Every change goes through here, and can be undone.
 import json { Json }
 import locale
 import storage
 import time { Date }
+import extra/undo
 import ./model/council { Council }
 import ./model/example { example_council }
 
@@ -11,11 +12,17 @@ Saved is Json
 
 pub var today = local_day()
 
-live slot = storage.slot("council", example_for(@today), area: :unsent)
+var history = undo.History<Saved>.new(max_steps: 50)
+
+// Undo would erase another tab's work, so that tab's changes clear the history.
+live slot =
+  storage.slot("council", example_for(@today), area: :unsent, on.outside_change: @history.clear())
 
 pub live council = @slot.value.council
 pub live roll = @council.roll
 pub live is_example = @slot.value.is_example
+pub live can_undo = @history.can_undo()
+pub live can_redo = @history.can_redo()
 
 // A tab may be left open overnight.
 task follow_the_date {
@@ -23,6 +30,24 @@ task follow_the_date {
     await sleep(1m)
     @today = local_day()
   }
+}
+
+// A change that fails is not saved, even in part.
+pub fn change<R: Owned, E>(make_change: pure fn(edit Council) -> R fails E) -> R fails E {
+  before = copy @slot.value
+  outcome = @slot.change(saved => make_change(edit saved.council))
+  if @slot.value != before { @history.record(before) }
+  outcome
+}
+
+pub fn step_back() {
+  var saved = copy @slot.value
+  if @history.undo(edit saved) { @slot.set(saved) }
+}
+
+pub fn step_forward() {
+  var saved = copy @slot.value
+  if @history.redo(edit saved) { @slot.set(saved) }
 }
 
 fn local_day() -> Date { locale.local_date(Clock.now()) else time.date(Clock.now()) }

@@ -11,7 +11,12 @@ pub data Meeting { notice: Notice, items: List<Item> = [], record: Plan? = none 
 
 pub fn Meeting.is_held(self) -> Bool { @record is not none }
 
-pub type MeetingRefusal = no_such_meeting | already_held | still_to_come | nobody_sits
+pub table MeetingRefusal | message: Str {
+  no_such_meeting        | "This meeting is no longer on the roll."
+  already_held           | "This meeting has been held, so it can't be changed."
+  still_to_come          | "A meeting can't be recorded before its day."
+  nobody_sits            | "Nobody sits at this meeting, so there's nothing to record."
+}
 
 pub type Meetings { pub readonly all: Map<MeetingId, Meeting> = Map(), next_id: Int = 1 }
   claim every id, _ in @all { id < @next_id }

@@ -121,6 +121,25 @@ pub fn Plan.bench_for(self, item: Size?) -> Bench {
   }
 }
 
+// The bench for each item, or just the meeting's while there's no agenda.
+pub fn Plan.benches(self) -> List<Bench> {
+  if @items.is_empty() {
+    [@meeting.bench]
+  } else {
+    List.filled_by(@items.size, at => @bench_for(at))
+  }
+}
+
+// Everyone who sits at some point.
+pub fn Plan.attendees(self) -> List<Person> {
+  benches = @benches()
+  @roll.people.filter(person => benches.any(bench => bench.has(person.id)))
+}
+
+pub fn Plan.substitutes(self) -> List<Person> {
+  @attendees().filter(person => not @in_office.bench.has(person.id))
+}
+
 // The calls that were made for this item alone.
 pub fn Plan.calls_for(self, item: Size?) -> List<Call> {
   if item is some(at) and @items.get(at) is some(some(sitting)) { sitting.calls } else { [] }

@@ -1,11 +1,42 @@
 // The frame round every screen.
 import icons { Icon }
+import router
+import widgets/dialog
+import widgets/toasts
+import widgets/tooltips
 import ../store
 
 pub view Layout(children: view()) {
+  live section = router.segments().first() else "meetings"
+
   <div class="shell">
     <header>
       <a class="brand" href="/"><Icon name={icons.armchair}/>"Substitute Roll"</a>
+      <nav aria-label="Main">
+        <a href="/" aria-current={if @section == "meetings" { "page" }}>
+          <Icon name={icons.calendar_days}/>"Meetings"
+        </a>
+      </nav>
+      <div class="row screen-only">
+        <button
+          class="ghost icon"
+          aria-label="Undo"
+          data-tip="Undo"
+          disabled={not store.can_undo}
+          on.click={store.step_back()}
+        >
+          <Icon name={icons.undo_2}/>
+        </button>
+        <button
+          class="ghost icon"
+          aria-label="Redo"
+          data-tip="Redo"
+          disabled={not store.can_redo}
+          on.click={store.step_forward()}
+        >
+          <Icon name={icons.redo_2}/>
+        </button>
+      </div>
     </header>
     <main class="flow">
       if store.is_example {
@@ -14,4 +45,7 @@ pub view Layout(children: view()) {
       children()
     </main>
   </div>
+  <dialog.ConfirmDialog/>
+  <toasts.ToastList/>
+  <tooltips.Tooltips/>
 }

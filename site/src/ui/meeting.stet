@@ -1,14 +1,19 @@
 // The screen for one meeting.
+import icons { Icon }
+import widgets/dialog
+import ../model/agenda { Notice }
 import ../model/meetings { Meeting, MeetingId }
 import ../store
+import ./form_dialog { warn }
 import ./layout { Layout }
+import ./meeting_dialog { MeetingDialog }
 import ./seating { Seating }
 import ./wording { when_and_where }
 
 pub view MeetingScreen(id: MeetingId) at "/meetings/{id}" in Layout {
   if store.council.meetings.all.get(id) is some(meeting) {
     <title>"{meeting.notice.title} · Substitute Roll"</title>
-    <Details meeting={meeting}/>
+    <Details id={id} meeting={meeting}/>
   } else {
     <title>"Not found · Substitute Roll"</title>
     <div class="empty">
@@ -18,7 +23,7 @@ pub view MeetingScreen(id: MeetingId) at "/meetings/{id}" in Layout {
   }
 }
 
-view Details(meeting: Meeting) {
+view Details(id: MeetingId, meeting: Meeting) {
   live plan = store.council.plan(meeting)
 
   <header>
@@ -26,6 +31,55 @@ view Details(meeting: Meeting) {
       <h1>{meeting.notice.title}</h1>
       <p>{when_and_where(meeting.notice)}</p>
     </hgroup>
+    <div class="row screen-only">
+      if meeting.is_held() {
+        <button class="ghost" on.click={reopen(id)}>"Withdraw the record"</button>
+      } else {
+        <PlanningButtons id={id} notice={meeting.notice}/>
+      }
+    </div>
   </header>
+  if meeting.is_held() {
+    <p class="alert success">
+      "This meeting has been held. Its attendance is on record, and later changes leave it alone."
+    </p>
+  } else if meeting.notice.day < store.today {
+    <p class="alert warning">
+      "This meeting's day has passed. Check who sat, and record it as held."
+    </p>
+  }
   <Seating meeting={meeting} plan={@plan}/>
+}
+
+view PlanningButtons(id: MeetingId, notice: Notice) {
+  var is_editing = false
+
+  <button class="ghost" on.click={@is_editing = true}>
+    <Icon name={icons.pencil}/>"Edit meeting"
+  </button>
+  <button class.primary={notice.day <= store.today} on.click={hold(id)}>
+    <Icon name={icons.lock}/>"Record as held"
+  </button>
+  if @is_editing {
+    <MeetingDialog id={id} notice={notice} on.close={@is_editing = false}/>
+  }
+}
+
+fn hold(id: MeetingId) {
+  today = store.today
+  store.change(council => council.hold(id, today)) catch refusal { warn(refusal.message) }
+}
+
+action reopen(id: MeetingId) {
+  skip if running
+
+  detail = "Who sat will be worked out again, from the lists, absences and rules as they are now."
+  if await dialog.confirm(
+    "Withdraw this record?",
+    detail: detail,
+    accept: "Withdraw",
+    is_destructive: true,
+  ) {
+    store.change(council => council.meetings.reopen(id))
+  }
 }

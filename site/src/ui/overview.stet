@@ -1,13 +1,21 @@
 // The first screen, which has the next meeting's table and a list of all the meetings.
+import icons { Icon }
+import locale
+import time { TimeOfDay }
+import ../model/agenda { Notice }
 import ../model/meetings { Meeting, MeetingId }
 import ../store
 import ./council_table { CouncilTable }
 import ./layout { Layout }
+import ./meeting_dialog { MeetingDialog }
 import ./wording { when_and_where }
 
 pub view Overview() at "/" in Layout {
+  var is_adding = false
   live by_date = store.council.meetings.by_date()
   live next = @by_date.first_where(((_, it)) => not it.is_held() and it.notice.day >= store.today)
+  live planned = @by_date.filter(((_, it)) => not it.is_held())
+  live held = @by_date.filter(((_, it)) => it.is_held()).reversed()
 
   <title>"Meetings · Substitute Roll"</title>
   <header>
@@ -15,14 +23,31 @@ pub view Overview() at "/" in Layout {
       <h1>{store.council.name}</h1>
       <p>"Who has to be invited to each works council meeting, and why."</p>
     </hgroup>
+    <button on.click={@is_adding = true}><Icon name={icons.plus}/>"Plan a meeting"</button>
   </header>
-  if @next is some((id, meeting)) { <NextMeeting id={id} meeting={meeting}/> }
+  <div class="columns">
+    if @next is some((id, meeting)) { <NextMeeting id={id} meeting={meeting}/> }
+    <div class="stack">
+      <MeetingList title="Planned" meetings={@planned} empty="No meeting is planned."/>
+      <MeetingList title="Held" meetings={@held} empty="No meeting has been recorded yet."/>
+    </div>
+  </div>
+  if @is_adding {
+    <MeetingDialog id={none} notice={suggested_notice(@by_date)} on.close={@is_adding = false}/>
+  }
+}
+
+// A council tends to meet at the same time and in the same room.
+fn suggested_notice(meetings: [(MeetingId, Meeting)]) -> Notice {
+  (title, day) = ("Regular meeting", store.today.plus_days(7) else store.today)
+  if meetings.last() is some((_, latest)) { return Notice { ..latest.notice, title, day } }
+  Notice { title, day, start: TimeOfDay { hour: 9, minute: 0, second: 0, ms: 0 } }
 }
 
 view NextMeeting(id: MeetingId, meeting: Meeting) {
   live plan = store.council.plan(meeting)
 
-  <article class="card stack next">
+  <article class="card stack wide">
     <div class="row">
       <hgroup>
         <h2>"Next: {meeting.notice.title}"</h2>
@@ -32,4 +57,46 @@ view NextMeeting(id: MeetingId, meeting: Meeting) {
     </div>
     <CouncilTable plan={@plan} item={none}/>
   </article>
+}
+
+view MeetingList(title: Str, meetings: [(MeetingId, Meeting)], empty: Str) {
+  <div>
+    <h2>{title}</h2>
+    if meetings.is_empty() { <p class="muted">{empty}</p> }
+    <ul aria-label={title}>
+      for (id, meeting) in meetings key id { <MeetingRow id={id} meeting={meeting}/> }
+    </ul>
+  </div>
+}
+
+view MeetingRow(id: MeetingId, meeting: Meeting) {
+  live plan = store.council.plan(meeting)
+  live substitutes = @plan.substitutes().map(person => person.details.name)
+  live day = meeting.notice.day
+
+  <li>
+    <a
+      class="meeting"
+      href="/meetings/{id}"
+      aria-label="{meeting.notice.title} on {locale.date(@day)}"
+    >
+      <span class="leaf">
+        <small>{locale.date(@day, :short_month)}</small>
+        <b>"{@day.day}"</b>
+        if @day.year != store.today.year { <small>"{@day.year}"</small> }
+      </span>
+      <span class="about">
+        <strong>{meeting.notice.title}</strong>
+        <small class="muted">
+          if @substitutes.is_empty() { "No substitutes" } else { "With {@substitutes.join(", ")}" }
+        </small>
+        if @plan.benches().any(bench => bench.attendance() < @plan.quorum()) {
+          <span class="badge danger">"No quorum"</span>
+        }
+        if not meeting.is_held() and @day < store.today {
+          <span class="badge warning">"Not recorded yet"</span>
+        }
+      </span>
+    </a>
+  </li>
 }

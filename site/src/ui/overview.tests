@@ -18,3 +18,10 @@ test "the first visit shows who sits at the example's next meeting" {
   expect tab.texts(css(".figure p"))
     == ["9 of 9 seats filled", "Quorum of 5 met", "3 held by women", "Minimum of 3 met"]
 }
+
+test "the meetings are listed with their substitutes" {
+  tab = open_tab("/")
+  expect tab.texts(css("[aria-label=Planned] .about small"))
+    == ["With Aylin Demir, Monika Haas, Felix Brandt, Lena Hoffmann", "With Felix Brandt"]
+  expect tab.texts(css("[aria-label=Held] .about small")) == ["With Lena Hoffmann"]
+}
