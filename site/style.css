@@ -13,6 +13,8 @@ h1, h2, h3, p, li { overflow-wrap: anywhere; }
 
 .alert { max-width: none; }
 
+.field { display: grid; gap: 0.35rem; }
+
 /* Two fields that share a line in a form. */
 .pair { display: grid; grid-template-columns: repeat(auto-fit, minmax(9rem, 1fr)); gap: 1rem; align-items: start; }
 

@@ -17,3 +17,5 @@ h2 { margin: 0 0 0.4rem; }
 .choice[aria-pressed="true"] { background: var(--selected); font-weight: 550; }
 .choice small { font-weight: 400; }
 .swap { color: var(--primary-text); }
+
+.entry { display: flex; flex: 1; align-items: center; gap: 0.15rem; min-width: 0; }

@@ -48,7 +48,7 @@ view Details(id: MeetingId, meeting: Meeting) {
       "This meeting's day has passed. Check who sat, and record it as held."
     </p>
   }
-  <Seating meeting={meeting} plan={@plan}/>
+  <Seating id={id} meeting={meeting} plan={@plan}/>
 }
 
 view PlanningButtons(id: MeetingId, notice: Notice) {

@@ -1,11 +1,11 @@
 // Who sits for the meeting or for one of its items, and why.
-import ../model/meetings { Meeting }
+import ../model/meetings { Meeting, MeetingId }
 import ../model/plan { Plan }
 import ./agenda { Agenda }
 import ./council_table { CouncilTable }
 import ./explanations { Calls }
 
-pub view Seating(meeting: Meeting, plan: Plan) {
+pub view Seating(id: MeetingId, meeting: Meeting, plan: Plan) {
   var chosen: Int? = none
   live item = meeting.items.find_where(it => it.id == @chosen)
   live title = if @item is some(at) {
@@ -15,7 +15,9 @@ pub view Seating(meeting: Meeting, plan: Plan) {
   }
 
   <div class="seating">
-    <aside class="screen-only"><Agenda meeting={meeting} plan={plan} chosen={edit @chosen}/></aside>
+    <aside class="screen-only">
+      <Agenda id={id} meeting={meeting} plan={plan} chosen={edit @chosen}/>
+    </aside>
     <div class="stack">
       <div class="card stack">
         <h2>{@title}</h2>

@@ -1,6 +1,6 @@
 // Steps and questions that the page tests share. The tests' clock starts on Monday, March 1, 2027,
 // so the example's next meeting is on March 11.
-import test_tabs { BrowserTab, css, open_tab }
+import test_tabs { BrowserTab, css, open_tab, role }
 
 pub fn open_next_meeting() -> BrowserTab {
   tab = open_tab("/")
@@ -14,3 +14,8 @@ pub fn choose_item(tab: BrowserTab, title: Str) { tab.click(css(".item-title", t
 pub fn substitutes(tab: BrowserTab) -> List<Text> { tab.texts(css(".substitute .plate")) }
 
 pub fn figures(tab: BrowserTab) -> Text { tab.texts(css(".figure p")).join(", ") }
+
+pub fn pick(tab: BrowserTab, field: Str, name: Str) {
+  tab.type(field, name)
+  tab.click(role(:option, name))
+}
