@@ -1,6 +1,7 @@
 // A roll that tells a German works council which substitutes to invite. The rules are in model/,
 // the saved state is in store.stet, and the screens are in ui/.
 import calls { CallError }
+import ./ui/absences
 import ./ui/layout { Layout }
 import ./ui/meeting
 import ./ui/overview

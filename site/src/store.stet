@@ -27,8 +27,8 @@ pub live can_redo = @history.can_redo()
 // A tab may be left open overnight.
 task follow_the_date {
   loop {
-    await sleep(1m)
-    @today = local_day()
+    await sleep(5m)
+    if local_day() != @today { @today = local_day() }
   }
 }
 

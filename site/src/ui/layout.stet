@@ -16,6 +16,9 @@ pub view Layout(children: view()) {
         <a href="/" aria-current={if @section == "meetings" { "page" }}>
           <Icon name={icons.calendar_days}/>"Meetings"
         </a>
+        <a href="/absences" aria-current={if @section == "absences" { "page" }}>
+          <Icon name={icons.calendar_off}/>"Absences"
+        </a>
       </nav>
       <div class="row screen-only">
         <button

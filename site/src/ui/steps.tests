@@ -19,3 +19,8 @@ pub fn pick(tab: BrowserTab, field: Str, name: Str) {
   tab.type(field, name)
   tab.click(role(:option, name))
 }
+
+pub fn go_to_next_meeting(tab: BrowserTab) {
+  tab.click("Meetings")
+  tab.click("See who sits, and why")
+}
