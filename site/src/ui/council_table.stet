@@ -2,10 +2,12 @@
 import icons { Icon }
 import ../model/line { Seat }
 import ../model/plan { Plan }
-import ./people { Face, list_color, list_position, name_of }
+import ../model/roll { Person }
+import ./people { list_color, list_position, name_of }
 
-// `item` is a position in the agenda, or none for the meeting as a whole.
-pub view CouncilTable(plan: Plan, item: Size?) {
+// `item` is a position in the agenda, or none for the meeting as a whole. `face` draws someone who
+// sits.
+pub view CouncilTable(plan: Plan, item: Size?, face: view(Person)) {
   live seats = plan.bench_for(item).seats
   live order =
     List.filled_by(@seats.size, at => at).sorted_by(at => list_position(plan.roll, @seats[at].list))
@@ -13,11 +15,15 @@ pub view CouncilTable(plan: Plan, item: Size?) {
 
   <figure class="room">
     <ul class="side far" aria-label="Seats on the far side">
-      for at in @order[..@half] { <Chair plan={plan} seat={@seats[at]} at={at}/> }
+      for at in @order[..@half] {
+        <Chair plan={plan} seat={@seats[at]} at={at} face={face}/>
+      }
     </ul>
     <Figures plan={plan} item={item}/>
     <ul class="side" aria-label="Seats on the near side">
-      for at in @order[@half..] { <Chair plan={plan} seat={@seats[at]} at={at}/> }
+      for at in @order[@half..] {
+        <Chair plan={plan} seat={@seats[at]} at={at} face={face}/>
+      }
     </ul>
     <figcaption>
       for list in plan.roll.lists {
@@ -27,7 +33,7 @@ pub view CouncilTable(plan: Plan, item: Size?) {
   </figure>
 }
 
-view Chair(plan: Plan, seat: Seat, at: Size) {
+view Chair(plan: Plan, seat: Seat, at: Size, face: view(Person)) {
   live sitter = if seat.holder is some(id) { plan.roll.person(id) } else { none }
   live replaced = plan.replaced_by(seat.holder, at)
 
@@ -36,7 +42,7 @@ view Chair(plan: Plan, seat: Seat, at: Size) {
     class.substitute={@replaced is not none}
   >
     if @sitter is some(person) {
-      <span class="token" key={person.id}><Face roll={plan.roll} person={person}/></span>
+      <span class="token" key={person.id}>face(person)</span>
     } else {
       <span class="token vacant"><Icon name={icons.armchair}/></span>
     }

@@ -8,6 +8,7 @@ import ../store
 import ./council_table { CouncilTable }
 import ./layout { Layout }
 import ./meeting_dialog { MeetingDialog }
+import ./people { Face }
 import ./wording { when_and_where }
 
 pub view Overview() at "/" in Layout {
@@ -55,7 +56,9 @@ view NextMeeting(id: MeetingId, meeting: Meeting) {
       </hgroup>
       <a class="button primary end" href="/meetings/{id}">"See who sits, and why"</a>
     </div>
-    <CouncilTable plan={@plan} item={none}/>
+    <CouncilTable plan={@plan} item={none}>
+      view face(person) { <Face roll={@plan.roll} person={person}/> }
+    </CouncilTable>
   </article>
 }
 

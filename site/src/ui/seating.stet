@@ -1,17 +1,26 @@
 // Who sits for the meeting or for one of its items, and why.
 import ../model/meetings { Meeting, MeetingId }
 import ../model/plan { Plan }
+import ../model/roll { PersonId }
+import ./absence_dialog { AbsenceDialog, AbsenceDraft }
 import ./agenda { Agenda }
 import ./council_table { CouncilTable }
 import ./explanations { Calls }
+import ./people { Face }
+import ./seat_menu { SeatMenu }
 
 pub view Seating(id: MeetingId, meeting: Meeting, plan: Plan) {
   var chosen: Int? = none
+  var absence: AbsenceDraft? = none
   live item = meeting.items.find_where(it => it.id == @chosen)
   live title = if @item is some(at) {
     "Item {at + 1}: {meeting.items[at].title}"
   } else {
     "The meeting as a whole"
+  }
+
+  fn begin_absence(person: PersonId) {
+    @absence = AbsenceDraft { person, from: meeting.notice.day, to: meeting.notice.day }
   }
 
   <div class="seating">
@@ -20,8 +29,26 @@ pub view Seating(id: MeetingId, meeting: Meeting, plan: Plan) {
     </aside>
     <div class="stack">
       <div class="card stack">
-        <h2>{@title}</h2>
-        <CouncilTable plan={plan} item={@item}/>
+        <div class="row">
+          <h2>{@title}</h2>
+          if not meeting.is_held() {
+            <small class="muted end screen-only">"Someone can't sit? Click their seat."</small>
+          }
+        </div>
+        <CouncilTable plan={plan} item={@item}>
+          view face(person) {
+            if meeting.is_held() {
+              <Face roll={plan.roll} person={person}/>
+            } else {
+              <SeatMenu
+                meeting={id}
+                item={@item.map(at => meeting.items[at])}
+                person={person}
+                on.absent={begin_absence(person.id)}
+              />
+            }
+          }
+        </CouncilTable>
       </div>
       <Calls
         title="Substitutes for this item only"
@@ -38,4 +65,7 @@ pub view Seating(id: MeetingId, meeting: Meeting, plan: Plan) {
       <Calls title="Moved up for good" plan={plan} item={none} calls={plan.in_office.calls}/>
     </div>
   </div>
+  if @absence is some(draft) {
+    <AbsenceDialog key={draft.person} initial={draft} on.close={@absence = none}/>
+  }
 }

@@ -46,3 +46,28 @@ test "an item that concerns a member has its own substitute, and the next item d
 test "an address with no meeting says so" {
   expect open_tab("/meetings/999").is_visible("This meeting isn't on the roll.")
 }
+
+test "a seat's menu takes someone out of one item, or out of the whole day" {
+  tab = open_next_meeting()
+  choose_item(tab, "1. Minutes of the last meeting")
+  tab.click("Excuse Murat Yilmaz")
+  tab.click(each("Is personally involved in this item", "Is away for this item"))
+  expect tab.texts(css(".swap"))[0] == "Klaus Neumann for Murat Yilmaz"
+  tab.click("Excuse Stefan Krüger")
+  tab.click("Is absent that day…")
+  tab.click("Save")
+  expect substitutes(tab)[..2]
+    == ["Monika Haas for Murat Yilmaz", "Klaus Neumann for Stefan Krüger"]
+}
+
+test "the minimum takes a seat to another list when its own has no women left" {
+  tab = open_next_meeting()
+  choose_item(tab, "4. Regrading of Petra Lindner")
+  tab.click("Excuse Monika Haas")
+  tab.click("Is away for this item")
+  expect substitutes(tab)[0] == "Lena Hoffmann for Petra Lindner"
+  expect tab.texts(css(".skip")).has("Passed over: Monika Haas Away for this item")
+  expect tab.is_visible(
+    "Gemeinsam stark has no women left to call, so the minimum takes the seat to Offene Liste."
+  )
+}
