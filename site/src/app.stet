@@ -3,6 +3,7 @@
 import calls { CallError }
 import ./ui/absences
 import ./ui/layout { Layout }
+import ./ui/lists
 import ./ui/meeting
 import ./ui/overview
 

@@ -47,6 +47,18 @@ pub type Refusal =
   | list_has_candidates
   | not_found
 
+pub fn Refusal.message(self) -> Text {
+  match self {
+    :blank_name => "Enter a name."
+    :name_taken(name) =>
+      "{name} is already on the roll. If this is a namesake, add something to tell them apart."
+    :council_full => "That would be more elected members than the council has seats."
+    :fewer_seats_than_members => "The council can't have fewer seats than elected members."
+    :list_has_candidates => "A list can only be deleted once it has no candidates."
+    :not_found => "This is no longer on the roll."
+  }
+}
+
 // The candidates of a list are in `people` in the order in which they're called.
 pub type Roll {
   pub readonly size: SeatCount,

@@ -19,6 +19,9 @@ pub view Layout(children: view()) {
         <a href="/absences" aria-current={if @section == "absences" { "page" }}>
           <Icon name={icons.calendar_off}/>"Absences"
         </a>
+        <a href="/lists" aria-current={if @section == "lists" { "page" }}>
+          <Icon name={icons.list_ordered}/>"Lists"
+        </a>
       </nav>
       <div class="row screen-only">
         <button
