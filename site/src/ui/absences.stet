@@ -47,16 +47,19 @@ pub view Absences() at "/absences" in Layout {
   <Timeline on.open={open(value)}/>
   <DataTable table={@table} label="Absences" empty="No absence has been entered.">
     view cell(row, field) {
-      if field == "actions" {
-        <button
-          class="ghost icon small"
-          aria-label="Edit {row.name}, from {locale.date(row.from)}"
-          on.click={open(row.id)}
-        >
-          <Icon name={icons.pencil}/>
-        </button>
-      } else {
-        {@table.cell_text(row, field)}
+      match field {
+        "from" => "{locale.date(row.from)}"
+        "to" => "{locale.date(row.to)}"
+        "actions" => {
+          <button
+            class="ghost icon small"
+            aria-label="Edit {row.name}, from {locale.date(row.from)}"
+            on.click={open(row.id)}
+          >
+            <Icon name={icons.pencil}/>
+          </button>
+        }
+        else => "{@table.cell_text(row, field)}"
       }
     }
   </DataTable>
