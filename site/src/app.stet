@@ -6,6 +6,7 @@ import ./ui/layout { Layout }
 import ./ui/lists
 import ./ui/meeting
 import ./ui/overview
+import ./ui/rules_screen
 
 view NotFound(error: CallError) at else in Layout {
   <title>"Not found · Substitute Roll"</title>

@@ -47,7 +47,7 @@ view Chair(plan: Plan, seat: Seat, at: Size, face: view(Person)) {
       <span class="token vacant"><Icon name={icons.armchair}/></span>
     }
     <span class="plate">
-      <strong>{@sitter?.details.name else "Empty"}</strong>
+      <strong>{@sitter?.details.name else "Nobody"}</strong>
       if @replaced is some(id) {
         <small>" for {name_of(plan.roll, id)}"</small>
       } else if @sitter is some(person) and not person.is_elected {

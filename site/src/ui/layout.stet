@@ -22,6 +22,9 @@ pub view Layout(children: view()) {
         <a href="/lists" aria-current={if @section == "lists" { "page" }}>
           <Icon name={icons.list_ordered}/>"Lists"
         </a>
+        <a href="/rules" aria-current={if @section == "rules" { "page" }}>
+          <Icon name={icons.scale}/>"Rules"
+        </a>
       </nav>
       <div class="row screen-only">
         <button

@@ -1,0 +1,62 @@
+import test_tabs { css, open_tab }
+import ./steps { figures, go_to_next_meeting, substitutes }
+
+with test_tabs
+
+const minimum_field = "Minimum of seats (0 for none)"
+
+test "a lower minimum lets the next man sit" {
+  tab = open_tab("/rules")
+  tab.type(minimum_field, "2")
+  go_to_next_meeting(tab)
+  expect substitutes(tab) == ["Klaus Neumann for Sabine Vogt", "Felix Brandt for Michael Franke"]
+  expect figures(tab) == "9 of 9 seats filled, Quorum of 5 met, 2 held by women, Minimum of 2 met"
+}
+
+test "a minimum that can't be reached is reported" {
+  tab = open_tab("/rules")
+  tab.type(minimum_field, "6")
+  tab.click("Stay on the list")
+  go_to_next_meeting(tab)
+  expect tab.texts(css(".plate"))[4] == "Aylin Demir moved up"
+  expect substitutes(tab) == ["Monika Haas for Sabine Vogt", "Lena Hoffmann for Michael Franke"]
+  expect figures(tab).ends_with("5 held by women, Minimum of 6 not met")
+  expect tab.texts(css(".swap"))[0] == "Felix Brandt for Piotr Nowak"
+  expect tab.count(css(".agenda small", text: "Below the gender minimum")) == 5
+}
+
+test "the minimum can be for men" {
+  tab = open_tab("/rules")
+  tab.type("Minority gender", "men")
+  go_to_next_meeting(tab)
+  expect figures(tab).ends_with("7 held by men, Minimum of 3 met")
+}
+
+test "lists can lend in a fixed order" {
+  tab = open_tab("/rules")
+  tab.click("Borrow in a fixed order")
+  go_to_next_meeting(tab)
+  expect substitutes(tab)[1] == "Klaus Neumann for Michael Franke"
+  expect tab.is_visible(
+    "The lists lend in the council's order: Gemeinsam stark, then Offene Liste."
+  )
+}
+
+test "an exhausted list's seat can be left empty" {
+  tab = open_tab("/rules")
+  tab.click("Leave the seat empty")
+  go_to_next_meeting(tab)
+  expect substitutes(tab)[1] == "Nobody for Michael Franke"
+  expect figures(tab).starts_with("8 of 9 seats filled")
+  expect tab.is_visible("Außendienst is exhausted, and the council's rules leave its seat empty.")
+}
+
+test "a number that's refused goes back to what it was" {
+  tab = open_tab("/rules")
+  tab.type("Seats", "7")
+  tab.type(minimum_field, "10")
+  tab.press("enter")
+  expect tab.is_visible("The council can't have fewer seats than elected members.")
+  expect tab.is_visible("The minimum can't be more than the council's seats.")
+  expect tab.value("Seats") == "9" and tab.value(minimum_field) == "3"
+}
