@@ -18,6 +18,13 @@ h1, h2, h3, p, li { overflow-wrap: anywhere; }
 /* Two fields that share a line in a form. */
 .pair { display: grid; grid-template-columns: repeat(auto-fit, minmax(9rem, 1fr)); gap: 1rem; align-items: start; }
 
+/* A list of things to choose from, beside the one that's chosen. */
+.beside { display: grid; grid-template-columns: minmax(0, 1fr); gap: 1.5rem; align-items: start; }
+
+@media screen and (min-width: 60rem) {
+  .beside { grid-template-columns: 20rem minmax(0, 1fr); }
+}
+
 /* Each candidate list has one color, wherever its people appear. */
 .list-1 { --list-ink: var(--ink-1); --list-tint: var(--tint-1); }
 .list-2 { --list-ink: var(--ink-2); --list-tint: var(--tint-2); }

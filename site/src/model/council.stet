@@ -1,6 +1,7 @@
 // Everything that the secretary has entered.
 import json { Json }
 import time { Date }
+import ./invitation { Mailing }
 import ./meetings { Meeting, MeetingId, MeetingRefusal, Meetings }
 import ./occasion { Absence }
 import ./plan { Plan }
@@ -28,6 +29,15 @@ pub fn Council.plan(self, meeting: Meeting) -> Plan {
   claim if meeting.record is some(record) { result == record }
 
   meeting.record else Plan(@roll, @absences, meeting.notice.day, meeting.items)
+}
+
+pub fn Council.mailings(self, meeting: Meeting) -> List<Mailing> {
+  due = invitation.invitations(@plan(meeting), meeting.notice, meeting.items)
+  invitation.mailings(due, meeting.sent)
+}
+
+pub fn Council.letters_to_send(self, meeting: Meeting) -> Size {
+  if meeting.is_held() { 0 } else { @mailings(meeting).count(mailing => mailing.status != :sent) }
 }
 
 // Records a meeting as held, with the attendance that its plan has now.

@@ -1,4 +1,5 @@
 // The words of an invitation, in German and in English.
+import json { Json }
 import time { Date }
 import ./agenda { Notice }
 import ./invitation { Invitation, Mailing }
@@ -7,6 +8,8 @@ pub table Language | label: Str {
   english          | "English"
   german           | "Deutsch"
 }
+
+pub Language is Json
 
 pub data Letter { subject: Text, body: Text }
 

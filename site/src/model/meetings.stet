@@ -2,12 +2,18 @@
 import json { Json }
 import time { Date }
 import ./agenda { Item, Notice }
+import ./invitation { Invitation, Mailing }
 import ./plan { Plan }
 import ./roll { PersonId }
 
 pub type MeetingId = Int
 
-pub data Meeting { notice: Notice, items: List<Item> = [], record: Plan? = none }
+pub data Meeting {
+  notice: Notice,
+  items: List<Item> = [],
+  sent: List<Invitation> = [],
+  record: Plan? = none,
+}
 
 pub fn Meeting.is_held(self) -> Bool { @record is not none }
 
@@ -81,6 +87,13 @@ pub fn Meetings.move_item(edit self, id: MeetingId, item_id: Int, before: Int?) 
   items.insert(to, moved)
 }
 
+pub fn Meetings.mark_sent(edit self, id: MeetingId, mailing: Mailing) {
+  @check_is_open(id)
+  edit sent = @all[id].sent
+  sent.retain(earlier => earlier.person != mailing.invitation.person)
+  if mailing.status != :withdrawn { sent.push(mailing.invitation) }
+}
+
 // Takes someone out of the agendas of the meetings that are still planned.
 pub fn Meetings.forget(edit self, person: PersonId) {
   for _, edit meeting in @all {
@@ -99,6 +112,9 @@ pub fn Meetings.hold(edit self, id: MeetingId, record: Plan, today: Date) {
   if today < @all[id].notice.day { fail MeetingRefusal.still_to_come }
   if record.meeting.bench.attendance() == 0 { fail MeetingRefusal.nobody_sits }
   @all[id].record = record
+
+  // These were only kept to notice changes, and a term's worth would fill the browser's storage.
+  @all[id].sent.clear()
 }
 
 // Withdraws a record that was made by mistake.

@@ -1,10 +1,12 @@
 // The screen for one meeting.
 import icons { Icon }
 import widgets/dialog
+import widgets/tabs
 import ../model/agenda { Notice }
 import ../model/meetings { Meeting, MeetingId }
 import ../store
 import ./form_dialog { warn }
+import ./invitations { Invitations }
 import ./layout { Layout }
 import ./meeting_dialog { MeetingDialog }
 import ./seating { Seating }
@@ -24,8 +26,6 @@ pub view MeetingScreen(id: MeetingId) at "/meetings/{id}" in Layout {
 }
 
 view Details(id: MeetingId, meeting: Meeting) {
-  live plan = store.council.plan(meeting)
-
   <header>
     <hgroup>
       <h1>{meeting.notice.title}</h1>
@@ -48,7 +48,42 @@ view Details(id: MeetingId, meeting: Meeting) {
       "This meeting's day has passed. Check who sat, and record it as held."
     </p>
   }
-  <Seating id={id} meeting={meeting} plan={@plan}/>
+  <Parts id={id} meeting={meeting}/>
+}
+
+table Part    | label: Str {
+  seating     | "Who sits"
+  invitations | "Invitations"
+}
+
+view Parts(id: MeetingId, meeting: Meeting) {
+  var chosen = Part.seating
+  live parts = Part.all.filter(part => part != :invitations or not meeting.is_held())
+  live shown = if @parts.has(@chosen) { @chosen } else { Part.seating }
+  live plan = store.council.plan(meeting)
+  live to_send = store.council.letters_to_send(meeting)
+
+  <tabs.Tabs
+    id="parts"
+    class="screen-only"
+    aria-label="Parts of the meeting"
+    items={@parts}
+    selected={@shown}
+    on.select={@chosen = value}
+  >
+    view label(part) {
+      <span>{part.label}</span>
+      if part == :invitations and @to_send > 0 {
+        <span class="badge primary">"{@to_send} to send"</span>
+      }
+    }
+  </tabs.Tabs>
+  <tabs.Panel id="parts">
+    match @shown {
+      :seating => <Seating id={id} meeting={meeting} plan={@plan}/>
+      :invitations => <Invitations id={id} mailings={store.council.mailings(meeting)}/>
+    }
+  </tabs.Panel>
 }
 
 view PlanningButtons(id: MeetingId, notice: Notice) {

@@ -58,7 +58,7 @@ test "a past meeting asks to be recorded" {
   tab.type("Date", "2027-02-25")
   tab.click("Save")
   tab.click("Meetings")
-  expect tab.texts(css(".meeting .badge")) == ["Not recorded yet"]
+  expect tab.texts(css(".meeting .badge")) == ["Not recorded yet", "9 letters to send"]
 }
 
 test "Undo can't take back what another tab has done since" {

@@ -75,6 +75,7 @@ view MeetingList(title: Str, meetings: [(MeetingId, Meeting)], empty: Str) {
 view MeetingRow(id: MeetingId, meeting: Meeting) {
   live plan = store.council.plan(meeting)
   live substitutes = @plan.substitutes().map(person => person.details.name)
+  live to_send = store.council.letters_to_send(meeting)
   live day = meeting.notice.day
 
   <li>
@@ -98,6 +99,8 @@ view MeetingRow(id: MeetingId, meeting: Meeting) {
         }
         if not meeting.is_held() and @day < store.today {
           <span class="badge warning">"Not recorded yet"</span>
+        } else if @to_send > 0 {
+          <span class="badge primary">"{@to_send.with_noun("letter", "letters")} to send"</span>
         }
       </span>
     </a>

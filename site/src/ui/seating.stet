@@ -23,7 +23,7 @@ pub view Seating(id: MeetingId, meeting: Meeting, plan: Plan) {
     @absence = AbsenceDraft { person, from: meeting.notice.day, to: meeting.notice.day }
   }
 
-  <div class="seating">
+  <div class="beside">
     <aside class="screen-only">
       <Agenda id={id} meeting={meeting} plan={plan} chosen={edit @chosen}/>
     </aside>

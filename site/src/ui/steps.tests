@@ -24,3 +24,5 @@ pub fn go_to_next_meeting(tab: BrowserTab) {
   tab.click("Meetings")
   tab.click("See who sits, and why")
 }
+
+pub fn open_part(tab: BrowserTab, label: Str) { tab.click(css("[role=tab] span", text: label)) }

@@ -1,0 +1,72 @@
+import test_tabs { BrowserTab, css }
+import ./steps { go_to_next_meeting, open_next_meeting, open_part }
+
+with test_tabs
+
+fn open_letter_to(name: Str) -> BrowserTab {
+  tab = open_next_meeting()
+  open_part(tab, "Invitations")
+  tab.click(css(".recipient strong", text: name))
+  tab
+}
+
+fn pending(tab: BrowserTab) -> Text {
+  tab.texts(css(".recipient :is(strong, .badge)"))
+    .chunks(2)
+    .list()
+    .filter(row => row[1] != "Sent")
+    .map(row => row.join(": "))
+    .join(", ")
+}
+
+test "a substitute for one item is told about that item alone" {
+  tab = open_letter_to("Lena Hoffmann")
+  tab.click("Copy")
+  expect tab.copied() == """
+    Invitation: Regular meeting, 11 March 2027
+
+    Dear Lena Hoffmann,
+
+    You are invited as a substitute member, for the items below only.
+
+    When: 11 March 2027, 09:30
+    Where: Room 2.14
+
+    Agenda:
+    3. Transfer of Piotr Nowak
+
+    If you can't attend, please tell me at once and say why, so that I can invite a substitute.
+
+    Kind regards
+    Works council of Hansa Pumpenwerke
+    """
+}
+
+test "a member's letter marks the item that concerns them, and opens in mail in German" {
+  tab = open_letter_to("Piotr Nowak")
+  expect tab.has_text(css(".letter"), "3. Transfer of Piotr Nowak (without you)")
+  tab.click("Deutsch")
+  link = tab.attribute("Open in mail", "href") else ""
+  expect link.starts_with("mailto:piotr.nowak@example.org?subject=Einladung%3A%20Regular")
+  expect link.contains("&body=Guten%20Tag%20Piotr%20Nowak%2C%0D%0A")
+}
+
+test "marking one letter leaves the other ten to send" {
+  tab = open_letter_to("Aylin Demir")
+  expect tab.is_visible("11 to send")
+  tab.click("Mark as sent")
+  expect tab.is_visible("10 to send") and tab.is_disabled("Mark as sent")
+}
+
+test "when a member can come after all, the letters that have to follow are listed" {
+  tab = open_letter_to("Petra Lindner")
+  tab.click("Mark all as sent")
+  tab.click("Absences")
+  tab.click("Edit Sabine Vogt, from Mar 8, 2027")
+  tab.click("Delete absence")
+  go_to_next_meeting(tab)
+  open_part(tab, "Invitations")
+  expect pending(tab) == "Monika Haas: To withdraw, Sabine Vogt: To send, Aylin Demir: Send again"
+  tab.click("Mark as sent")
+  expect pending(tab) == "Sabine Vogt: To send, Aylin Demir: Send again"
+}
