@@ -5,6 +5,7 @@ import widgets/tabs
 import ../model/agenda { Notice }
 import ../model/meetings { Meeting, MeetingId }
 import ../store
+import ./attendance { Attendance }
 import ./form_dialog { warn }
 import ./invitations { Invitations }
 import ./layout { Layout }
@@ -54,6 +55,7 @@ view Details(id: MeetingId, meeting: Meeting) {
 table Part    | label: Str {
   seating     | "Who sits"
   invitations | "Invitations"
+  attendance  | "Attendance"
 }
 
 view Parts(id: MeetingId, meeting: Meeting) {
@@ -81,6 +83,7 @@ view Parts(id: MeetingId, meeting: Meeting) {
   <tabs.Panel id="parts">
     match @shown {
       :seating => <Seating id={id} meeting={meeting} plan={@plan}/>
+      :attendance => <Attendance plan={@plan} items={meeting.items}/>
       :invitations => <Invitations id={id} mailings={store.council.mailings(meeting)}/>
     }
   </tabs.Panel>
