@@ -34,5 +34,5 @@ h1, h2, h3, p, li { overflow-wrap: anywhere; }
 .list-6 { --list-ink: var(--ink-6); --list-tint: var(--tint-6); }
 
 @media print {
-  .screen-only { display: none; }
+  .screen-only { display: none !important; }
 }

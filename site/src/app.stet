@@ -1,12 +1,17 @@
 // A roll that tells a German works council which substitutes to invite. The rules are in model/,
 // the saved state is in store.stet, and the screens are in ui/.
 import calls { CallError }
+import ./store
 import ./ui/absences
+import ./ui/backup
 import ./ui/layout { Layout }
 import ./ui/lists
 import ./ui/meeting
 import ./ui/overview
 import ./ui/rules_screen
+
+// A real council's records are never thrown away without asking.
+claim before store.replace_council(_) { backup.may_replace returned true }
 
 view NotFound(error: CallError) at else in Layout {
   <title>"Not found · Substitute Roll"</title>

@@ -21,6 +21,7 @@ live slot =
 pub live council = @slot.value.council
 pub live roll = @council.roll
 pub live is_example = @slot.value.is_example
+pub live is_unreadable = @slot.is_unreadable
 pub live can_undo = @history.can_undo()
 pub live can_redo = @history.can_redo()
 
@@ -38,6 +39,11 @@ pub fn change<R: Owned, E>(make_change: pure fn(edit Council) -> R fails E) -> R
   outcome = @slot.change(saved => make_change(edit saved.council))
   if @slot.value != before { @history.record(before) }
   outcome
+}
+
+pub fn replace_council(replacement: Council) {
+  @history.record(@slot.value)
+  @slot.set(Saved { council: replacement })
 }
 
 pub fn step_back() {

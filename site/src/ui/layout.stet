@@ -5,6 +5,7 @@ import widgets/dialog
 import widgets/toasts
 import widgets/tooltips
 import ../store
+import ./backup { NewCouncil }
 
 pub view Layout(children: view()) {
   live section = router.segments().first() else "meetings"
@@ -48,13 +49,32 @@ pub view Layout(children: view()) {
       </div>
     </header>
     <main class="flow">
-      if store.is_example {
-        <p class="alert screen-only">"This council is made up, so try anything."</p>
-      }
+      <Notices/>
       children()
     </main>
   </div>
   <dialog.ConfirmDialog/>
   <toasts.ToastList/>
   <tooltips.Tooltips/>
+}
+
+view Notices() {
+  live elected = store.roll.elected_count()
+
+  if store.is_unreadable {
+    <p class="alert danger" role="alert">
+      "What this browser had saved can't be read. You can restore a backup under Rules."
+    </p>
+  }
+  if store.is_example {
+    <div class="example screen-only">
+      <span>"This council is made up, so try anything."</span>
+      <NewCouncil label="Start your own"/>
+    </div>
+  }
+  if @elected < store.roll.size {
+    <p class="alert warning screen-only">
+      "The lists have {@elected} of the council's {store.roll.size} elected members. Nobody is called for the other seats until they're entered."
+    </p>
+  }
 }

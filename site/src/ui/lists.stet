@@ -29,7 +29,7 @@ pub view Lists() at "/lists" in Layout {
   </header>
   if store.roll.lists.is_empty() {
     <p class="empty">
-      "Add each list that stood at the election. If people voted for single candidates, put them all on one list."
+      "Add each list that stood at the election. If people voted for single candidates, put them all on one list. Then enter the gender minimum under Rules."
     </p>
   }
   <div class="lists">

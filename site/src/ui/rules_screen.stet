@@ -4,6 +4,7 @@ import extra/sortable { Sortable }
 import ../model/roll { ListId, SeatCount }
 import ../model/rules { Exhaustion, Gender, Rules }
 import ../store
+import ./backup { Backup }
 import ./form_dialog { warn }
 import ./layout { Layout }
 
@@ -37,6 +38,12 @@ pub view RulesScreen() at "/rules" in Layout {
   </Topic>
   <Topic title="Exhausted lists" note="A list is exhausted when it has nobody left who could sit.">
     <ExhaustionRules/>
+  </Topic>
+  <Topic
+    title="Your data"
+    note="It's kept in this browser and nowhere else, so take a backup now and then."
+  >
+    <Backup/>
   </Topic>
 }
 

@@ -26,3 +26,12 @@ pub fn go_to_next_meeting(tab: BrowserTab) {
 }
 
 pub fn open_part(tab: BrowserTab, label: Str) { tab.click(css("[role=tab] span", text: label)) }
+
+pub fn start_council(seats: Int) -> BrowserTab {
+  tab = open_tab("/")
+  tab.click("Start your own")
+  tab.type("Workplace", "Bäckerei Kern")
+  tab.type("Number of seats", "{seats}")
+  tab.click("Save")
+  tab
+}

@@ -1,0 +1,48 @@
+import test_tabs { BrowserTab, css, open_tab }
+import ./steps { start_council }
+
+with test_tabs
+
+fn restore_from(tab: BrowserTab, bytes: [u8]) {
+  tab.add_file("backup.json", "application/json", bytes)
+  tab.type(css("input[type=file]"), "backup.json")
+}
+
+test "a new council starts empty, and each screen says so" {
+  tab = start_council(3)
+  expect tab.has_text(css(".alert"), "The lists have 0 of the council's 3 elected members.")
+  expect not tab.is_visible("Start your own")
+  tab.click("Absences")
+  expect tab.is_visible("No absence has been entered.")
+  tab.click("Meetings")
+  expect tab.is_visible("No meeting is planned.")
+}
+
+test "a backup brings everything back, but asks before it replaces a real council" {
+  elsewhere = open_tab("/rules", browser: "office")
+  elsewhere.click("Download a backup")
+  saved = elsewhere.downloads()[0].body
+
+  tab = start_council(3)
+  tab.click("Rules")
+  restore_from(tab, saved)
+  tab.click("Cancel")
+  expect tab.value("Name of the workplace") == "Bäckerei Kern"
+  restore_from(tab, saved)
+  tab.click("Replace")
+  tab.click("Download a backup")
+  expect tab.downloads()[0].body == saved
+}
+
+test "a file that isn't a backup changes nothing" {
+  tab = open_tab("/rules")
+  restore_from(tab, each("", `{}`, "Petra, w"))
+  expect tab.is_visible("That file isn't a backup from this page, so nothing was changed.")
+  expect tab.is_disabled("Undo")
+}
+
+test "a save that can't be read is reported" {
+  tab = open_tab("/")
+  tab.store(:unsent, "council", "damaged")
+  expect tab.has_text(css(".alert"), "What this browser had saved can't be read.")
+}
