@@ -187,9 +187,16 @@ pub fn Roll.move_person(edit self, id: PersonId, before: PersonId?) {
   @people.insert(to, moved)
 }
 
-// Orders the candidates by their own votes, as in an election with a single list. Those who tie
-// stay in the order that they had, since only a lot can part them.
-pub fn Roll.order_by_votes(edit self) { @people.sort_by(person => -(person.details.votes else 0)) }
+// Orders a list's candidates by their own votes, as in an election with a single list. Those who
+// tie stay in the order that they had, since only a lot can part them.
+pub fn Roll.order_by_votes(edit self, list: ListId) {
+  @people.sort_by(person => if person.list == list { -(person.details.votes else 0) } else { 0 })
+}
+
+pub fn Roll.is_in_vote_order(self, list: ListId) -> Bool {
+  votes = @candidates(list).filter_map(person => person.details.votes)
+  every at in 1..votes.size { votes[at - 1] >= votes[at] }
+}
 
 fn Roll.position(self, id: PersonId) -> Size {
   @people.find_where(person => person.id == id) else fail Refusal.not_found

@@ -40,8 +40,11 @@ test "ordering by votes puts the most first, and keeps the order of a tie" {
     roll.correct_person(id, Details { name, gender: :man, votes })
   }
 
-  roll.order_by_votes()
-  expect names(roll) == "Carl Bert Dirk Anna"
+  list = roll.lists[0].id
+  roll.order_by_votes(list + 1)
+  expect names(roll) == "Anna Bert Carl Dirk" and not roll.is_in_vote_order(list)
+  roll.order_by_votes(list)
+  expect names(roll) == "Carl Bert Dirk Anna" and roll.is_in_vote_order(list)
 }
 
 test "a list can only be removed once it's empty" {

@@ -2,12 +2,13 @@
 import icons { Icon }
 import extra/sortable { Sortable }
 import ../model/council { unsaved }
-import ../model/roll { CandidateList, Details, Person, PersonId }
+import ../model/roll { CandidateList, Details, ListId, Person, PersonId }
 import ../model/standing { Standing, standings }
 import ../store
 import ./form_dialog { warn }
 import ./layout { Layout }
 import ./list_dialog { ListDialog }
+import ./paste_dialog { PasteDialog }
 import ./people { list_color }
 import ./person_dialog { PersonDialog }
 import ./wording { obstacle_text }
@@ -42,6 +43,7 @@ pub view Lists() at "/lists" in Layout {
 
 view ListCard(list: CandidateList, on.edit_list) {
   var editing: Person? = none
+  var is_pasting = false
   live candidates = store.roll.candidates(list.id)
   live seats = @candidates.count(person => person.is_elected)
 
@@ -63,6 +65,12 @@ view ListCard(list: CandidateList, on.edit_list) {
         <Icon name={icons.pencil}/>
       </button>
     </div>
+    if not store.roll.is_in_vote_order(list.id) {
+      <p class="alert warning">
+        "This isn't the order of the votes. "
+        <button class="link" on.click={order_by_votes(list.id)}>"Sort by votes"</button>
+      </p>
+    }
     <Sortable
       items={@candidates}
       id={person => person.id}
@@ -76,8 +84,18 @@ view ListCard(list: CandidateList, on.edit_list) {
       <button class="small" aria-label="Add a candidate to {list.name}" on.click={begin_adding()}>
         <Icon name={icons.plus}/>"Add a candidate"
       </button>
+      <button
+        class="ghost small"
+        aria-label="Paste several into {list.name}"
+        on.click={@is_pasting = true}
+      >
+        <Icon name={icons.clipboard_paste}/>"Paste several"
+      </button>
     </div>
   </article>
+  if @is_pasting {
+    <PasteDialog list={list} on.close={@is_pasting = false}/>
+  }
   if @editing is some(person) {
     <PersonDialog key={person.id} person={person} on.close={@editing = none}/>
   }
@@ -119,3 +137,5 @@ fn move_person(move: sortable.Move<PersonId>) {
     warn(refusal.message())
   }
 }
+
+fn order_by_votes(list: ListId) { store.change(council => council.roll.order_by_votes(list)) }

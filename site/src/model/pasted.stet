@@ -1,0 +1,72 @@
+// Reads candidates that were typed one to a line, or copied from a spreadsheet.
+import unicode
+import ./roll { Details }
+import ./rules { Gender }
+
+pub data Entry { details: Details, is_elected: Bool }
+
+pub data BadLine { number: Int, problem: Text }
+
+// A line has a name, and then in any order a gender and perhaps an email address, a number of votes
+// and the word "elected".
+pub fn read_candidates(text: Str) -> List<Entry> {
+  var entries = List<Entry>()
+  for index, line in text.lines() {
+    if not line.is_blank() { entries.push(read_line(line, index + 1)) }
+  }
+
+  entries
+}
+
+fn read_line(line: Str, number: Int) -> Entry {
+  // Between tabs or semicolons, a comma can be part of a name, as in "Roth, Andreas".
+  separator: u8 = if line.has('\t') { '\t' } else if line.has(';') { ';' } else { ',' }
+  cells = line.split(separator).list()
+  var gender: Gender? = none, email = "", votes: Size? = none, is_elected = false
+  for untrimmed in cells[1..] {
+    cell = unicode.trim(untrimmed)
+    word = unicode.lower(cell)
+    if gender_for(word) is some(named) {
+      gender = named
+    } else if word is "elected" | "gewählt" {
+      is_elected = true
+    } else if cell.has('@') {
+      email = cell
+    } else if cell.parse_digits(10) is some(digits) and Size.of(digits) is some(count) {
+      votes = count
+    } else if not cell.is_empty() {
+      fail BadLine {
+        number,
+        problem: "“{cell}” isn't a gender, an email address or a number of votes.",
+      }
+    }
+  }
+
+  known = gender else fail BadLine { number, problem: "Add w, m or d after the name." }
+  Entry {
+    details: Details { name: unicode.trim(cells[0]), gender: known, email, votes },
+    is_elected,
+  }
+}
+
+table gender_for(word: Str) -> Gender? {
+  "w" or "f" or "woman" or "female" or "frau" or "weiblich" => :woman
+  "m" or "man" or "male" or "mann" or "männlich" => :man
+  "d" or "diverse" or "divers" => :diverse
+  else                         => none
+}
+
+test "a spreadsheet's row may have a comma in its name, and empty cells" {
+  expect read_candidates("Roth, Uta\t\tGewählt\t41\tW\tuta@example.org\r\n") == [
+    Entry {
+      details: Details { name: "Roth, Uta", gender: :woman, email: "uta@example.org", votes: 41 },
+      is_elected: true,
+    },
+  ]
+}
+
+test "a bad line is reported by its number, counting blank ones" {
+  expect read_candidates("Uta, w\n\nOle") fails BadLine { number: 3, .. }
+  expect read_candidates("Roth, Uta, w") fails BadLine { number: 1, .. }
+  expect read_candidates("Uta, w, -4") fails BadLine { number: 1, .. }
+}
