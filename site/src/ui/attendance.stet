@@ -6,13 +6,19 @@ import extra/data_table
 import ../model/agenda { Item }
 import ../model/plan { Plan }
 import ../model/roll { Person, PersonId }
+import ./wording { items_text }
 
-pub data Attendee { id: PersonId, name: Text, role: Text, signs: Bool }
+pub data Attendee { id: PersonId, name: Text, role: Text, part: Text, signs: Bool }
 pub Attendee is fields.Fields
 
 pub view Attendance(plan: Plan, items: [Item]) {
   live rows = attendees(plan)
-  live columns = columns_for(items.size)
+  live columns = [
+    data_table.column("name", "Name"),
+    data_table.column("role", "Role"),
+    data_table.column("part", "Sits for", cell_class: "wrap"),
+    data_table.column("signature", "Signature", cell_class: "wide-only", has_data: false),
+  ]
   live table = data_table.table(@rows, row => "{row.id}", @columns, is_paged: false)
 
   <div class="stack">
@@ -22,22 +28,12 @@ pub view Attendance(plan: Plan, items: [Item]) {
         <Icon name={icons.printer}/>"Print"
       </button>
     </div>
-    <data_table.Table
-      table={@table}
-      label="Attendance"
-      empty="Nobody sits at this meeting."
-      cards={false}
-      class="pin-first"
-    >
+    <data_table.Table table={@table} label="Attendance" empty="Nobody sits at this meeting.">
       view cell(row, field) {
-        if field.to_int() is some(at) {
-          if items.get(at) is some(item) {
-            <Mark plan={plan} item={item} at={at} person={row.id}/>
-          }
-        } else if field == "signature" {
-          if row.signs { <span class="signature"></span> }
-        } else {
+        if field != "signature" {
           "{@table.cell_text(row, field)}"
+        } else if row.signs {
+          <span class="signature"></span>
         }
       }
     </data_table.Table>
@@ -53,29 +49,6 @@ pub view Attendance(plan: Plan, items: [Item]) {
   </div>
 }
 
-view Mark(plan: Plan, item: Item, at: Size, person: PersonId) {
-  if plan.bench_for(at).has(person) {
-    <span class="success">"Sits"</span>
-  } else if item.involved.has(person) {
-    <span class="warning">"Involved"</span>
-  } else {
-    <span class="muted">"–"</span>
-  }
-}
-
-// An item's column is named by its position in the agenda.
-fn columns_for(item_count: Size) -> List<data_table.Column> {
-  var columns: List<data_table.Column> = [
-    data_table.column("name", "Name"), data_table.column("role", "Role"),
-  ]
-  for at in 0..item_count {
-    columns.push(data_table.column("{at}", "{at + 1}", has_data: false))
-  }
-
-  columns.push(data_table.column("signature", "Signature", has_data: false))
-  columns
-}
-
 fn attendees(plan: Plan) -> List<Attendee> {
   present = plan.attendees()
   members = plan.roll.people.filter(person => plan.in_office.bench.has(person.id))
@@ -83,6 +56,7 @@ fn attendees(plan: Plan) -> List<Attendee> {
     id: person.id,
     name: person.details.name,
     role: role_of(plan, person),
+    part: if present.has(person) { part_of(plan, person.id) } else { "–" },
     signs: present.has(person),
   })
 }
@@ -90,4 +64,16 @@ fn attendees(plan: Plan) -> List<Attendee> {
 fn role_of(plan: Plan, person: Person) -> Text {
   if not plan.in_office.bench.has(person.id) { return "Substitute" }
   if plan.meeting.bench.has(person.id) { "Member" } else { "Member, excused" }
+}
+
+fn part_of(plan: Plan, person: PersonId) -> Text {
+  numbers = List.filled_by(plan.items.size, at => at + 1)
+  attended = numbers.filter(number => plan.bench_for(number - 1).has(person))
+  missed = numbers.filter(number => not attended.has(number))
+  if missed.is_empty() { return "The whole meeting" }
+  if attended.size <= missed.size {
+    "Only {items_text(attended)}"
+  } else {
+    "All but {items_text(missed)}"
+  }
 }

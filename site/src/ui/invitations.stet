@@ -8,6 +8,7 @@ import ../model/meetings { MeetingId }
 import ../model/roll { PersonId }
 import ../store
 import ./form_dialog { warn }
+import ./wording { items_text }
 
 live language = storage.slot("letter-language", Language.english)
 
@@ -56,7 +57,7 @@ view Recipient(mailing: Mailing, ...button) {
       <strong>{invitation.name}</strong>
       if invitation.is_for_items_only {
         <small class="muted">
-          "Substitute for item {invitation.agenda.map(line => "{line.number}").join(", ")}"
+          "Substitute for {items_text(invitation.agenda.map(line => line.number))}"
         </small>
       } else if invitation.is_substitute {
         <small class="muted">"Substitute"</small>

@@ -20,6 +20,11 @@ pub fn span_text(from: Date, to: Date) -> Text {
   "{start} to {locale.date(to)}"
 }
 
+pub fn items_text(numbers: [Int]) -> Text {
+  noun = if numbers.size == 1 { "item" } else { "items" }
+  "{noun} {numbers.map(number => "{number}").join(", ")}"
+}
+
 pub fn obstacle_text(obstacle: Obstacle) -> Text {
   match obstacle {
     :left(departure) => "{departure.how.label}, last day {locale.date(departure.last_day)}"
