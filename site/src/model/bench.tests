@@ -67,3 +67,12 @@ test "a borrowed seat doesn't bear the minimum for a woman whose own list can re
   roll.rules.minimum = 1
   expect sitting_without(roll, ["Anna", "Carl"]) == "Alma Bert Bodo"
 }
+
+test "of two seats with equal quotients, the minimum falls on the later list's" {
+  var roll = roll_of([(100, "Anna* Arne Alma"), (100, "Berta* Bodo Bea")])
+  roll.rules.minimum = 1
+  expect sitting_without(roll, ["Anna", "Berta"]) == "Arne Bea"
+  first = roll.lists[0].id
+  roll.move_list(first, none)
+  expect sitting_without(roll, ["Anna", "Berta"]) == "Alma Bodo"
+}

@@ -91,6 +91,10 @@ pub fn Roll.place(self, id: PersonId) -> Size {
   @people.find_where(person => person.id == id) else @people.size
 }
 
+pub fn Roll.list_place(self, id: ListId) -> Size {
+  @lists.find_where(list => list.id == id) else @lists.size
+}
+
 pub fn Roll.is_minority(self, person: Person) -> Bool { person.details.gender == @rules.minority }
 
 pub fn Roll.counts_for_minimum(self, id: PersonId) -> Bool {

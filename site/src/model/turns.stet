@@ -16,10 +16,11 @@ pub fn next_turn(roll: Roll, occasion: Occasion, seats: [Seat], open: [Opening])
   turns = List.filled_by(open.size, at => {
     stage = stage_of(roll, occasion, seats, open, open[at])
     weakness = quotients.count(other => other.beats(quotients[at]))
-    (Int(stage), roll.counts_for_minimum(open[at].leaver), weakness, at)
+    was_minority = roll.counts_for_minimum(open[at].leaver)
+    (Int(stage), was_minority, weakness, roll.list_place(quotients[at].list), at)
   })
 
-  (_, _, _, first) = turns.min() else panic("no seat is open")
+  (_, _, _, _, first) = turns.min() else panic("no seat is open")
   first
 }
 

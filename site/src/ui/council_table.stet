@@ -3,14 +3,14 @@ import icons { Icon }
 import ../model/line { Seat }
 import ../model/plan { Plan }
 import ../model/roll { Person }
-import ./people { list_color, list_position, name_of }
+import ./people { list_color, name_of }
 
 // `item` is a position in the agenda, or none for the meeting as a whole. `face` draws someone who
 // sits.
 pub view CouncilTable(plan: Plan, item: Size?, face: view(Person)) {
   live seats = plan.bench_for(item).seats
   live order =
-    List.filled_by(@seats.size, at => at).sorted_by(at => list_position(plan.roll, @seats[at].list))
+    List.filled_by(@seats.size, at => at).sorted_by(at => plan.roll.list_place(@seats[at].list))
   live half = @order.size.ceil_div(2)
 
   <figure class="room">

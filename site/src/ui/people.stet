@@ -8,12 +8,8 @@ pub fn name_of(roll: Roll, id: PersonId) -> Text { roll.person(id)?.details.name
 
 pub fn list_name(roll: Roll, id: ListId) -> Text { roll.list(id)?.name else "Unknown" }
 
-pub fn list_position(roll: Roll, id: ListId) -> Size {
-  roll.lists.find_where(list => list.id == id) else roll.lists.size
-}
-
 // The number in a class such as "list-2".
-pub fn list_color(roll: Roll, id: ListId) -> Int { list_position(roll, id) % color_count + 1 }
+pub fn list_color(roll: Roll, id: ListId) -> Int { roll.list_place(id) % color_count + 1 }
 
 pub view Face(roll: Roll, person: Person) {
   <Avatar
