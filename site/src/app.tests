@@ -1,0 +1,72 @@
+// Tests of the page as a whole.
+import json
+import test_tabs { css, open_tab }
+import ./model/agenda { Item }
+import ./model/council { Council, unsaved }
+import ./model/fixtures { ill, march, notice_for, roll_of }
+import ./ui/steps { figures, open_next_meeting, open_part }
+
+with test_tabs
+
+test "every screen fits a phone" {
+  set_time_limit(2m)
+
+  tab = open_next_meeting()
+  tab.resize(360, 760)
+  for part in ["Invitations", "Attendance", "Who sits"] {
+    open_part(tab, part)
+    expect not tab.overflows_horizontally(css("html"))
+  }
+
+  for screen in ["Meetings", "Absences", "Lists", "Rules"] {
+    tab.click(screen)
+    expect not tab.overflows_horizontally(css("html"))
+  }
+}
+
+test "clicking and typing at random breaks nothing" {
+  set_time_limit(4m)
+
+  open_tab(each("/meetings/4", "/absences", "/lists", "/rules")).run_random_steps(40)
+}
+
+// Fifteen members meet weekly for four years, with two absences and a personal item each time.
+fn whole_term() -> Council {
+  lists = ["A", "B", "C"].map(list => {
+    List
+      .filled_by(15, place => if place < 5 { "{list}{place}*" } else { "{list}{place}" })
+      .join(" ")
+  })
+
+  var council = Council("Large works", roll_of(lists.map(names => (Size(300), names[..]))))
+  for week in 0..=200 {
+    day = march(4).plus_days((week - 200) * 7) else panic("this is a recent date")
+    for name in ["A{week % 5}", "B{week % 5}"] {
+      absence = ill(council.roll, name, day)
+      council.save_absence(absence)
+    }
+
+    id = council.meetings.add(notice_for(day))
+    involved = council.roll.people[30].id
+    council.meetings.save_item(id, Item { id: unsaved, title: "Transfer", involved: [involved] })
+    if week < 200 { council.hold(id, day) }
+  }
+
+  council
+}
+
+test "a whole term's meetings fit in the browser's storage" {
+  set_time_limit(4m)
+
+  saved = json.encode(whole_term())
+  expect saved.size < 2_500_000
+  tab = open_tab("/rules")
+  tab.store(:unsent, "council", `{"council":` + saved + "}")
+  tab.click("Meetings")
+  expect tab.count(css(".meeting")) == 201
+  tab.click("See who sits, and why")
+  tab.click("Excuse C3")
+  tab.click("Is absent that day…")
+  tab.click("Save")
+  expect figures(tab) == "15 of 15 seats filled, Quorum of 8 met"
+}
