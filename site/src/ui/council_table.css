@@ -17,7 +17,7 @@
 
 .chair {
   display: flex;
-  flex: 1 1 5.5rem;
+  flex: 1 1 4.2rem;
   flex-direction: column;
   align-items: center;
   gap: 0.5rem;
@@ -27,6 +27,7 @@
   line-height: 1.25;
 }
 
+.far { flex-wrap: wrap-reverse; }
 .far .chair { flex-direction: column-reverse; }
 
 .plate { display: grid; font-size: 0.85rem; }

@@ -24,6 +24,11 @@ pub view Invitations(id: MeetingId, mailings: [Mailing]) {
   live shown = mailings.find_where(mailing => mailing.invitation.person == @chosen) else 0
   live pending = mailings.filter(mailing => mailing.status != :sent)
 
+  fn show(person: PersonId) {
+    @chosen = person
+    Window.scroll_into_view("subject")
+  }
+
   if mailings.is_empty() {
     <p class="empty">"Nobody sits at this meeting, so there's nobody to invite."</p>
     return
@@ -36,7 +41,7 @@ pub view Invitations(id: MeetingId, mailings: [Mailing]) {
           <Recipient
             mailing={mailing}
             aria-pressed={at == @shown}
-            on.click={@chosen = mailing.invitation.person}
+            on.click={show(mailing.invitation.person)}
           />
         }
       </div>
@@ -93,7 +98,7 @@ view LetterSheet(id: MeetingId, mailing: Mailing) {
       </button>
     </div>
     <article class="card letter">
-      <h2>{@draft.subject}</h2>
+      <h2 id="subject">{@draft.subject}</h2>
       <p>{@draft.body}</p>
     </article>
     <small class="muted screen-only">

@@ -1,4 +1,4 @@
-.topic { display: grid; gap: 1rem 3rem; align-items: start; }
+.topic { display: grid; gap: 1rem 3rem; align-items: start; border-top: 1px solid var(--border); }
 
 fieldset { display: grid; gap: 0.5rem; }
 

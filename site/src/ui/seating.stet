@@ -19,6 +19,13 @@ pub view Seating(id: MeetingId, meeting: Meeting, plan: Plan) {
     "The meeting as a whole"
   }
 
+  // On a phone the table is below the agenda, where choosing an item would seem to do nothing.
+  task show_room {
+    restart on @chosen
+
+    if @chosen is not none { Window.scroll_into_view("room") }
+  }
+
   fn begin_absence(person: PersonId) {
     @absence = AbsenceDraft { person, from: meeting.notice.day, to: meeting.notice.day }
   }
@@ -28,7 +35,7 @@ pub view Seating(id: MeetingId, meeting: Meeting, plan: Plan) {
       <Agenda id={id} meeting={meeting} plan={plan} chosen={edit @chosen}/>
     </aside>
     <div class="stack">
-      <div class="card stack">
+      <div id="room" class="card stack">
         <div class="row">
           <h2>{@title}</h2>
           if not meeting.is_held() {
