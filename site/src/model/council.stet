@@ -5,7 +5,7 @@ import ./invitation { Mailing }
 import ./meetings { Meeting, MeetingId, MeetingRefusal, Meetings }
 import ./occasion { Absence }
 import ./plan { Plan }
-import ./roll { PersonId, Roll }
+import ./roll { PersonId, Refusal, Roll }
 
 // The id of an absence or an agenda item that hasn't been saved yet.
 pub const unsaved = 0
@@ -50,6 +50,7 @@ pub fn Council.hold(edit self, id: MeetingId, today: Date) {
 }
 
 pub fn Council.save_absence(edit self, absence: Absence) {
+  if @roll.person(absence.person) is none { fail Refusal.not_found }
   if @absences.find_where(other => other.id == absence.id) is some(at) {
     @absences[at] = absence
   } else {

@@ -49,7 +49,7 @@ pub view AbsenceDialog(initial: AbsenceDraft, on.close) {
     title="Absence"
     problem={@problem}
     removal={if @draft.id == unsaved { "" } else { "Delete absence" }}
-    on.save={save()}
+    on.save={save() catch refusal { @problem = refusal.message() }}
     on.remove={remove()}
     on.close={on.close()}
   >

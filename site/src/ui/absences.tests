@@ -57,3 +57,15 @@ test "the timeline draws each bar over its own days, cut off at the edges" {
   expect tab.texts(css(".lane .name")) == ["Jens Peters"]
   expect tab.attribute(leave, "style") == "left: 0%; width: 61.9%;"
 }
+
+test "an absence isn't saved for someone whom another tab has deleted meanwhile" {
+  tab = open_tab("/absences")
+  tab.click("Add an absence")
+  tab.type("Who", "Uwe Seidel")
+  other = open_tab("/lists")
+  other.click("Edit Uwe Seidel")
+  other.click("Delete candidate")
+  other.click("Delete")
+  tab.click("Save")
+  expect tab.is_visible("This is no longer on the roll.")
+}
