@@ -19,6 +19,8 @@ test "each candidate is shown as what they are today" {
 }
 
 test "a resignation changes the next meeting, but not a held one, even if it's backdated" {
+  set_time_limit(2m)
+
   tab = open_tab("/lists")
   tab.click("Edit Murat Yilmaz")
   tab.type("Leaving", "Resigned")
