@@ -70,3 +70,10 @@ test "when a member can come after all, the letters that have to follow are list
   tab.click("Mark as sent")
   expect pending(tab) == "Sabine Vogt: To send, Aylin Demir: Send again"
 }
+
+test "someone who has moved up is invited as a member" {
+  tab = open_letter_to("Thomas Berger")
+  expect tab.has_text(css(".letter"), "You are invited to this works council meeting.")
+  expect tab.texts(css(".recipient small"))
+    == ["Substitute", "Substitute for item 4", "Substitute", "Substitute for item 3"]
+}

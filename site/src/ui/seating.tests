@@ -48,10 +48,17 @@ test "an address with no meeting says so" {
 }
 
 test "a seat's menu takes someone out of one item, or out of the whole day" {
+  set_time_limit(2m)
+
   tab = open_next_meeting()
   choose_item(tab, "1. Minutes of the last meeting")
   tab.click("Excuse Murat Yilmaz")
-  tab.click(each("Is personally involved in this item", "Is away for this item"))
+  (command, cause) = each(
+    ("Is personally involved in this item", "Personally involved"),
+    ("Is away for this item", "Away for this item"),
+  )
+  tab.click(command)
+  expect tab.texts(css(".opening p"))[0] == cause
   expect tab.texts(css(".swap"))[0] == "Klaus Neumann for Murat Yilmaz"
   tab.click("Excuse Stefan Krüger")
   tab.click("Is absent that day…")
@@ -70,4 +77,12 @@ test "the minimum takes a seat to another list when its own has no women left" {
   expect tab.is_visible(
     "Gemeinsam stark has no women left to call, so the minimum takes the seat to Offene Liste."
   )
+}
+
+test "a substitute's own substitute is shown as standing in for them" {
+  tab = open_next_meeting()
+  choose_item(tab, "1. Minutes of the last meeting")
+  tab.click("Excuse Aylin Demir")
+  tab.click("Is personally involved in this item")
+  expect substitutes(tab)[0] == "Monika Haas for Aylin Demir"
 }
