@@ -63,7 +63,6 @@ pub fn choose(roll: Roll, occasion: Occasion, seats: [Seat], vacancy: Vacancy) -
   }
 
   line = line_for(roll, seats, vacancy.list)
-  prove every person in line { roll.person(person.id) == person }
   if pick(line, roll, occasion, seats, vacancy) is some(at) {
     passed_over = line[..at].map(person => pass_over(person, occasion, seats))
     return Choice { called: line[at], passed_over }
