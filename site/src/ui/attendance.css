@@ -1,2 +1,2 @@
-.signature { display: block; min-width: 12rem; height: 1.4rem; border-bottom: 1px dotted var(--input); }
+.signature { display: block; min-width: 9rem; height: 1.4rem; border-bottom: 1px dotted var(--input); }
 .totals { color: var(--muted-foreground); font-size: 0.85rem; }

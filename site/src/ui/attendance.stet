@@ -17,7 +17,7 @@ pub view Attendance(plan: Plan, items: [Item]) {
     data_table.column("name", "Name"),
     data_table.column("role", "Role"),
     data_table.column("part", "Sits for", cell_class: "wrap"),
-    data_table.column("signature", "Signature", cell_class: "wide-only", has_data: false),
+    data_table.column("signature", "Signature", has_data: false),
   ]
   live table = data_table.table(@rows, row => "{row.id}", @columns, is_paged: false)
 
@@ -28,7 +28,12 @@ pub view Attendance(plan: Plan, items: [Item]) {
         <Icon name={icons.printer}/>"Print"
       </button>
     </div>
-    <data_table.Table table={@table} label="Attendance" empty="Nobody sits at this meeting.">
+    <data_table.Table
+      table={@table}
+      label="Attendance"
+      cards={false}
+      empty="Nobody sits at this meeting."
+    >
       view cell(row, field) {
         if field != "signature" {
           "{@table.cell_text(row, field)}"

@@ -45,7 +45,7 @@ view Details(id: MeetingId, meeting: Meeting) {
       "This meeting has been held. Its attendance is on record, and later changes leave it alone."
     </p>
   } else if meeting.notice.day < store.today {
-    <p class="alert warning">
+    <p class="alert warning screen-only">
       "This meeting's day has passed. Check who sat, and record it as held."
     </p>
   }
