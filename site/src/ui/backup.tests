@@ -15,7 +15,7 @@ test "a new council starts empty, and each screen says so" {
   tab.click("Absences")
   expect tab.is_visible("No absence has been entered.")
   tab.click("Meetings")
-  expect tab.is_visible("No meeting is planned.")
+  expect tab.is_visible("No meeting is planned.") and tab.is_visible("No meeting is coming up")
 }
 
 test "a backup brings everything back, but asks before it replaces a real council" {
@@ -45,4 +45,11 @@ test "a save that can't be read is reported" {
   tab = open_tab("/")
   tab.store(:unsent, "council", "damaged")
   expect tab.has_text(css(".alert"), "What this browser had saved can't be read.")
+}
+
+test "a save that fails is reported" {
+  tab = open_tab("/rules")
+  tab.set_storage_full(true)
+  tab.click("Stay on the list")
+  expect tab.has_text(css("body"), "Your changes couldn't be saved on this device.")
 }

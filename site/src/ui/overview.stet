@@ -27,7 +27,15 @@ pub view Overview() at "/" in Layout {
     <button on.click={@is_adding = true}><Icon name={icons.plus}/>"Plan a meeting"</button>
   </header>
   <div class="columns">
-    if @next is some((id, meeting)) { <NextMeeting id={id} meeting={meeting}/> }
+    if @next is some((id, meeting)) {
+      <NextMeeting id={id} meeting={meeting}/>
+    } else {
+      <div class="card empty wide">
+        <Icon name={icons.armchair}/>
+        <h2>"No meeting is coming up"</h2>
+        <p>"Plan one, and you'll see who sits at the table that day."</p>
+      </div>
+    }
     <div class="stack">
       <MeetingList title="Planned" meetings={@planned} empty="No meeting is planned."/>
       <MeetingList title="Held" meetings={@held} empty="No meeting has been recorded yet."/>
