@@ -1,5 +1,5 @@
 import test_tabs { BrowserTab, css, open_tab }
-import ./steps { start_council }
+import ./steps { start_council, substitutes }
 
 with test_tabs
 
@@ -32,6 +32,22 @@ test "a backup brings everything back, but asks before it replaces a real counci
   tab.click("Replace")
   tab.click("Download a backup")
   expect tab.downloads()[0].body == saved
+}
+
+// A backup from an earlier version. Its meeting was held with Bea and Bodo, though the same lists
+// and absences would seat Arne and Bea.
+const held_backup: Str = embed "held_backup.json"
+
+test "a held meeting opens as it was recorded, from storage or a backup" {
+  tab = open_tab("/rules")
+  if each(true, false) {
+    tab.store(:unsent, "council", `{"council":` + held_backup + "}")
+  } else {
+    restore_from(tab, held_backup)
+  }
+
+  tab.visit("/meetings/1")
+  expect substitutes(tab) == ["Bea for Anna", "Bodo for Berta"]
 }
 
 test "a file that isn't a backup changes nothing" {
