@@ -76,3 +76,10 @@ test "of two seats with equal quotients, the minimum falls on the later list's" 
   roll.move_list(first, none)
   expect sitting_without(roll, ["Anna", "Berta"]) == "Alma Bodo"
 }
+
+test "a minimum that stays on its lists isn't left to a seat whose list can't meet it" {
+  var roll = roll_of([(300, "Axel*"), (200, "Bert* Bodo Bea"), (90, "Carl* Chris")])
+  roll.rules.minimum = each(1, 2)
+  roll.rules.minimum_crosses_lists = false
+  expect sitting_without(roll, ["Axel", "Carl"]) == "Bea Bert Chris"
+}
