@@ -1,7 +1,8 @@
 // These try the refill on generated councils, against plain reckonings of what it should give.
-import ./bench { Bench }
+import random
+import ./bench { Bench, Call }
 import ./fixtures { march }
-import ./roll { Details, ListId }
+import ./roll { Details, ListId, PersonId }
 import ./rules { Exhaustion, Rules }
 
 type Third = Size where it <= 2
@@ -85,4 +86,97 @@ test "a minimum that stays on its lists is met if they can meet it" (
     list => min(council.open_seats(list.id), women_among(council.free(list.id)))
   )
   expect women_among(council.sitting()) >= min(minimum, women_among(council.staying()) + from_lists)
+}
+
+data Filled { bench: Bench, calls: List<Call>, sitting: List<Person>, women: Size }
+
+// One round, as it's filled with the council's minimum and with none.
+data Round { roll: Roll, away: List<PersonId>, before: Bench, actual: Filled, plain: Filled }
+
+fn Council.fill(self, take bench: Bench, minimum: Size) -> Filled {
+  var roll = copy @roll
+  roll.rules.minimum = minimum
+  calls = bench.refill(roll, @occasion)
+  sitting = roll.people.filter(person => bench.has(person.id))
+  Filled { bench, calls, sitting, women: women_among(sitting) }
+}
+
+// Rounds under every setting of the rules, with many seats open and often too few women for them.
+// Each council has a second round, which starts with borrowed and empty seats as an item's may.
+fn drawn_rounds(seed: Int) -> List<Round> {
+  var rng = random.new(seed), rounds = List<Round>()
+  for _ in 0..30 {
+    entries = List.filled_by(4 + rng.below(13), _ => {
+      is_elected = rng.below(3) == 0
+      is_away = is_elected and rng.below(3) > 0
+      Entry { list: rng.below(3), is_woman: rng.below(3) == 0, is_elected, is_away }
+    })
+
+    minimum = rng.below(entries.count(entry => entry.is_elected) + 1)
+    var council = council_of(entries, Rules {
+      minimum,
+      minimum_crosses_lists: rng.below(2) == 0,
+      exhaustion: Exhaustion.all[rng.below(3)],
+    })
+
+    var before = Bench.elected(council.roll)
+    for _ in 0..2 {
+      (actual, plain) = (council.fill(before, minimum), council.fill(before, 0))
+      rounds.push(Round { roll: council.roll, away: council.occasion.away, before, actual, plain })
+      before = actual.bench
+      for person in actual.sitting {
+        if rng.below(2) == 0 { council.occasion.away.push(person.id) }
+      }
+    }
+  }
+
+  rounds
+}
+
+test "one more woman sits for each person who loses their turn" (seed: Int) {
+  for round in drawn_rounds(seed) {
+    displaced = round.plain.sitting.count(person => not round.actual.sitting.has(person))
+    expect round.actual.women >= round.plain.women + displaced
+    expect round.actual.sitting.size >= round.plain.sitting.size
+  }
+}
+
+test "nobody who gets a seat is passed over for the minimum" (seed: Int) {
+  for round in drawn_rounds(seed) {
+    for skip in round.actual.calls.flat_map(call => call.passed_over) {
+      if skip.reason == :gender_minimum { expect not round.actual.bench.has(skip.person) }
+    }
+  }
+}
+
+test "a minimum that seats no more women changes nobody" (seed: Int) {
+  for round in drawn_rounds(seed).filter(it => it.actual.women == it.plain.women) {
+    expect round.actual.sitting == round.plain.sitting
+    if round.actual.women < round.roll.rules.minimum {
+      expect round.actual.bench == round.plain.bench
+    }
+  }
+}
+
+// The most women that the rules let sit. A minimum that stays on its lists leaves each list with as
+// many seats to fill as in the plain order, borrowed ones included.
+fn Round.most_women(self) -> Size {
+  able = @roll.people.filter(person => not @away.has(person.id))
+  staying = women_among(able.filter(person => @before.has(person.id)))
+  free = able.filter(person => not @before.has(person.id))
+  if @roll.rules.minimum_crosses_lists {
+    return staying + min(@away.count(id => @before.has(id)), women_among(free))
+  }
+
+  staying + @roll.lists.sum(list => {
+    on_list = free.filter(person => person.list == list.id)
+    min(on_list.count(person => @plain.sitting.has(person)), women_among(on_list))
+  })
+}
+
+test "the minimum is approached as nearly as the rules allow, and isn't overshot" (seed: Int) {
+  for round in drawn_rounds(seed) {
+    reachable = min(round.roll.rules.minimum, round.most_women())
+    expect round.actual.women == max(round.plain.women, reachable)
+  }
 }
