@@ -18,7 +18,7 @@ The first visit shows a made-up council. Try it out, and then press **Start your
 
 The brief leaves these open. A council should check that it agrees with the answers.
 
-- **Which seat bears the gender minimum when several are open?** Nobody is passed over while another open seat could still meet it. It then falls on a seat whose list can supply someone, and of those on one that the minority left, and of those on the one with the lowest d'Hondt quotient.
+- **Which seat bears the gender minimum when several are open?** Nobody is passed over while another open seat could still meet it. It then falls on a seat whose list can supply someone, and of those on one that the minority left, and of those on the one with the lowest d'Hondt quotient. If the minimum can't be met, what can be reached of it falls first on seats whose own list is exhausted, so that one which would stay empty is used before anyone loses their turn.
 - **Whose seat is it after someone from another list has taken it?** It still belongs to the list that won it, which is asked first the next time.
 - **Does the minimum outrank "leave the seat empty"?** Yes, if the council also lets it look on other lists.
 - **Can the record of a held meeting be corrected?** Only by Undo, or by withdrawing it, which asks first. Who sat is then worked out again.
@@ -29,6 +29,10 @@ The brief leaves these open. A council should check that it agrees with the answ
 There are three rounds, and each starts from the one before. Successors move up for those who have left, in the order of their leaving. Substitutes then stand in for those who are absent that day, and further ones for those who can't sit for an item. Whoever was called in one round keeps their seat in the next, unless they can't sit either.
 
 - A seat goes to the first free candidate on its list. When lists lend by votes, a seat that one has already lent counts toward its next quotient.
+- The *plain order* is how a round would be filled with no gender minimum. The minimum changes who sits only as far as that seats more of the minority: for each person whom the plain order would seat and who doesn't sit, at least one more of the minority does.
+- A minimum that can't be met is approached as nearly as the rules allow. The page says that it isn't met, and gives the number that was entered.
+- Nobody who gets a seat in a round is shown as passed over for the minimum in that round.
+- With "Stay on the list", a borrowed seat can bear the minimum on the list that lends.
 - A tie between quotients goes by the order of the lists under Rules. The page draws no lots.
 - Someone is in office through their last day, and an absence includes its first and last days.
 - Someone who would sit for no item isn't invited, and a substitute for single items is told only about those. Neither a letter nor the attendance list says why anyone is absent.
@@ -42,14 +46,14 @@ These hold for every council, and `stet prove` checks them.
 - **Nobody fills two seats, and attendance never exceeds the council's size.** A saved file that says otherwise isn't read.
 - **Nobody is given a seat** who has left, is absent that day, or is involved in that item or away for it.
 - **A substitute is skipped only for a recorded reason.** When a seat is filled, every substitute ahead of the one called on their list is named as passed over. So is every substitute on the seat's own list, if the seat goes to another list or to nobody. Each reason is true: a departure, absence or involvement that was entered, a seat that they already have, or the gender minimum.
-- **Nobody jumps the queue.** No round calls someone while a free candidate ahead of them on their list is left waiting, unless the one called is of the minority, the other isn't, and the minority ends that round with no more than its minimum.
+- **Nobody jumps the queue.** No round calls someone while a free candidate ahead of them on their list is left waiting, unless the one called is of the minority, the other isn't, and the minority ends that round with no more than its minimum. With "Stay on the list", that last part rests on each list filling as many seats as in the plain order, which is tested, and checked on every call.
 - **No round unseats anyone who can sit,** and a seat that it opens stays empty only if nobody is free whom the rule on exhausted lists allows.
 - **Later resignations never change a meeting.** A departure whose last day is the meeting's or later leaves its plan as it was. Once a meeting is recorded as held, its plan is that record, whatever happens to the lists, absences or rules. No change to the meetings alters it, other than withdrawing it.
 
 ## What's only tested
 
 - The order in which other lists lend, and which seat bears the minimum.
-- That the minimum is reached when the rules allow it, and that the plain order stands when it's enough. Both are tried on generated councils.
+- That the minimum is reached, or approached as nearly as the rules allow. That each person who loses their turn to it makes room for one more of the minority, so the plain order stands when nothing can be gained. That nobody who gets a seat is shown as passed over for it. These are tried on generated councils, under each rule on crossing lists and on exhausted lists.
 - That the three rounds are put together in the right order, and that each reason reaches the screen.
 - The quorum, the letters and who gets one, pasting, saving, backups and Undo. Undo and restoring a backup replace the whole council, records included.
 - All that the page shows. Its printouts aren't tested.
@@ -65,6 +69,6 @@ A browser keeps about 5 MB for a site. In a test, four years of weekly meetings 
 
 The host has to answer addresses such as /meetings/4 with index.html.
 
-site/src/model/ has the rules and their claims, and no vars or views. Read roll, line, choice, bench and plan, in that order. site/src/store.stet has what's saved, and site/src/ui/ has the screens.
+site/src/model/ has the rules and their claims, and no vars or views. Read roll, line, choice, surplus, bench and plan, in that order. site/src/store.stet has what's saved, and site/src/ui/ has the screens.
 
 The page uses Stet's look, data_table, sortable, undo, uploads, icons, avatar, dialog, toasts, tabs, menus, tooltips and MultiSelect. It leaves out panes, since its two columns stack on a phone and need no divider, and shortcuts, since it has no keys of its own. An absence's person is picked from a plain select and not a combobox, so that the names are grouped by list.

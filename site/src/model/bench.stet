@@ -5,6 +5,7 @@ import ./fairness { is_settled, keeps_the_order, one_more_keeps_the_order, seats
 import ./line { Quotient, Seat, lenders }
 import ./occasion { Occasion }
 import ./roll { Person, PersonId, Roll }
+import ./surplus { Surplus }
 import ./turns { Opening, minority_count, next_turn }
 
 // What became of one open seat. If the substitute is from another list, `lenders` has the order in
@@ -64,26 +65,47 @@ pub fn Bench.refill(edit self, roll: Roll, occasion: Occasion) -> List<Call> {
   claim every i, was in old @seats { was.holder is none or is_settled(roll, occasion, @seats, i) }
 
   var open = @vacate(roll, occasion), calls = List<Call>()
+  var surplus = Surplus(roll, occasion, @seats, open)
   while not open.is_empty() {
     invariant @seats.size == old @seats.size and are_open(@seats, open)
     invariant seats_the_able(roll, occasion, old @seats, @seats)
-    invariant keeps_the_order(roll, occasion, old @seats, @seats, open.size)
+    invariant keeps_the_order(roll, occasion, old @seats, @seats, surplus.room(roll, open))
     invariant every i, was in old @seats {
       was.holder is none or is_settled(roll, occasion, @seats, i) or any it in open { it.seat == i }
     }
 
-    turn = next_turn(roll, occasion, @seats, open)
+    spec room_before = surplus.room(roll, open)
+
+    // While the minimum is short, `reach` is the most seats that the minority can end up with.
+    (held, minimum) = (minority_count(roll, @seats), roll.rules.minimum)
+    reach = held + open.size - surplus.seats.size
+    turn = next_turn(roll, occasion, @seats, open, held < minimum <= reach)
     opening = open.remove(turn)
-    needs_minority = minority_count(roll, @seats) + open.size < roll.rules.minimum
+    needs_minority = reach <= minimum and not surplus.covers(roll, occasion, @seats, opening)
     vacancy = Vacancy { list: @seats[opening.seat].list, needs_minority }
     choice = choose(roll, occasion, @seats, vacancy)
     calls.push(Call.of(roll, @seats, opening, vacancy, choice))
+    surplus.record(roll, choice.called)
 
     if choice.called is some(called) {
       spec before = @seats
       @seat(roll, opening.seat, called)
-      proof one_more_keeps_the_order(roll, occasion, old @seats, before, @seats, called, open.size)
+      proof one_more_keeps_the_order(
+        roll,
+        occasion,
+        old @seats,
+        before,
+        @seats,
+        called,
+        room_before,
+        surplus.room(roll, open),
+      )
     }
+  }
+
+  // It isn't proved that each list fills as many seats as in the plain order, so that's checked.
+  if not roll.rules.minimum_crosses_lists and not surplus.seats.is_empty() {
+    panic("a list filled fewer seats than it does in the plain order")
   }
 
   calls

@@ -83,3 +83,10 @@ test "a minimum that stays on its lists isn't left to a seat whose list can't me
   roll.rules.minimum_crosses_lists = false
   expect sitting_without(roll, ["Axel", "Carl"]) == "Bea Bert Chris"
 }
+
+test "a minimum that can't be met takes a seat that would stay empty before anyone's turn" {
+  var roll = roll_of([(200, "Anna* Arne Alma"), (100, "Bert*")])
+  roll.rules.minimum = 2
+  roll.rules.exhaustion = :leave_empty
+  expect sitting_without(roll, ["Anna", "Bert"]) == "Arne Alma"
+}

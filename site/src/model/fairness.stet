@@ -57,21 +57,22 @@ pub proof fn one_more_keeps_the_order(
   before: [Seat],
   after: [Seat],
   newcomer: Person,
+  were_open: Int,
   still_open: Int,
 ) {
-  require keeps_the_order(roll, occasion, start, before, still_open + 1)
+  require keeps_the_order(roll, occasion, start, before, were_open)
   require every person in roll.people {
     is_seated(after, person.id) == (is_seated(before, person.id) or person == newcomer)
   }
 
-  require minority_count(roll, after) <= minority_count(roll, before) + 1
+  require minority_count(roll, after) + still_open <= minority_count(roll, before) + were_open
   require every waiting in roll.people {
     spec was_behind =
       waiting.list == newcomer.list and roll.place(waiting.id) < roll.place(newcomer.id)
     if was_behind and is_free(waiting, occasion, before) {
       roll.is_minority(newcomer)
         and not roll.is_minority(waiting)
-        and minority_count(roll, before) + still_open < roll.rules.minimum
+        and minority_count(roll, before) + were_open <= roll.rules.minimum
     }
   }
 

@@ -10,11 +10,18 @@ pub data Opening { seat: Size, leaver: PersonId, cause: Obstacle }
 
 type Stage = cannot_meet_minimum | can_meet_minimum | borrows
 
-// Returns a position in `open`.
-pub fn next_turn(roll: Roll, occasion: Occasion, seats: [Seat], open: [Opening]) -> Size {
+// Returns a position in `open`. The minimum is pending if it isn't met yet, and this round can meet
+// it.
+pub fn next_turn(
+  roll: Roll,
+  occasion: Occasion,
+  seats: [Seat],
+  open: [Opening],
+  is_minimum_pending: Bool,
+) -> Size {
   quotients = open.map(opening => quotient_of(roll, seats, opening.seat))
   turns = List.filled_by(open.size, at => {
-    stage = stage_of(roll, occasion, seats, open, open[at])
+    stage = stage_of(roll, occasion, seats, open, open[at], is_minimum_pending)
     weakness = quotients.count(other => other.beats(quotients[at]))
     was_minority = roll.counts_for_minimum(open[at].leaver)
     (Int(stage), was_minority, weakness, roll.list_place(quotients[at].list), at)
@@ -30,16 +37,16 @@ fn stage_of(
   seats: [Seat],
   open: [Opening],
   opening: Opening,
+  is_minimum_pending: Bool,
 ) -> Stage {
   list = seats[opening.seat].list
   free = roll.candidates(list).filter(person => is_free(person, occasion, seats))
 
   // A seat that has to borrow goes last, so that each list serves its own seats before it lends.
-  // While the minimum is short, that would make it bear the minimum, which is only right if the
+  // While the minimum is pending, that would make it bear the minimum, which is only right if the
   // minority left it and it can reach every list.
-  is_minimum_met = minority_count(roll, seats) >= roll.rules.minimum
   should_bear = roll.rules.minimum_crosses_lists and roll.counts_for_minimum(opening.leaver)
-  if free.is_empty() and (is_minimum_met or should_bear) { return :borrows }
+  if free.is_empty() and (not is_minimum_pending or should_bear) { return :borrows }
 
   open_on_list = open.count(other => seats[other.seat].list == list)
   if free.count(person => roll.is_minority(person)) < open_on_list {
