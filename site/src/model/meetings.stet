@@ -26,6 +26,10 @@ pub table MeetingRefusal | message: Str {
 
 pub type Meetings { pub readonly all: Map<MeetingId, Meeting> = Map(), next_id: Int = 1 }
   claim every id, _ in @all { id < @next_id }
+  // A record goes with its meeting's agenda, item by item.
+  claim every _, meeting in @all {
+    if meeting.record is some(record) { record.fits(meeting.items) }
+  }
   // Once a meeting has been held, nothing changes it, short of withdrawing its record.
   claim every method except [reopen] { keeps_records(old self, self) }
 
@@ -106,6 +110,7 @@ pub fn Meetings.forget(edit self, person: PersonId) {
 }
 
 pub fn Meetings.hold(edit self, id: MeetingId, record: Plan, today: Date) {
+  proved require if @all.get(id) is some(meeting) { record.fits(meeting.items) }
   claim if succeeds { @all[id].record == record }
 
   @check_is_open(id)

@@ -19,9 +19,10 @@ pub type Plan {
   pub readonly meeting: Sitting,
   pub readonly items: List<Sitting?>,
 }
-  claim @meeting.bench.seats.size <= @roll.size
+  claim @in_office.bench.seats.size <= @roll.size
+  claim @meeting.bench.seats.size == @in_office.bench.seats.size
   claim every item in @items {
-    if item is some(it) { it.bench.seats.size <= @roll.size }
+    if item is some(it) { it.bench.seats.size == @in_office.bench.seats.size }
   }
 
 pub Plan is Json
@@ -34,6 +35,7 @@ pub spec fn can_attend(person: Person, day: Date, absences: [Absence]) -> Bool {
 }
 
 pub fn Plan.new(roll: Roll, absences: [Absence], day: Date, agenda: [Item]) -> Plan {
+  claim result.fits(agenda)
   claim every person in roll.people {
     if result.meeting.bench.has(person.id) { can_attend(person, day, absences) }
   }
@@ -75,7 +77,7 @@ fn work_out(roll: Roll, absences: [Absence], day: Date, agenda: [Item]) -> Plan 
   in_office = after_departures(roll)
   meeting = refilled(in_office.bench, roll, Occasion { day, absences })
   items = agenda.map(item => {
-    if item.involved.is_empty() and item.away.is_empty() { return none }
+    if item.is_for_everyone() { return none }
     some(refilled(meeting.bench, roll, Occasion {
       day,
       absences,
@@ -107,6 +109,25 @@ fn after_departures(roll: Roll) -> Sitting {
   for day in first_days_gone.sorted() { calls.append(bench.refill(roll, Occasion { day })) }
 
   Sitting { bench, calls }
+}
+
+// Whether this could be a plan for that agenda. It has a sitting for just those items that someone
+// has to leave, and none of those people is in it.
+pub fn Plan.fits(self, agenda: [Item]) -> Bool {
+  claim result == (@items.size == agenda.size and every at, item in agenda { @fits_item(at, item) })
+
+  if @items.size != agenda.size { return false }
+  for at, item in agenda {
+    if not @fits_item(at, item) { return false }
+  }
+
+  true
+}
+
+fn Plan.fits_item(self, at: Size, item: Item) -> Bool {
+  some(some(sitting)) = @items.get(at) else return item.is_for_everyone()
+  not item.is_for_everyone()
+    and not @roll.people.any(person => item.leaves_out(person.id) and sitting.bench.has(person.id))
 }
 
 // Who sits for the item at this position, or for the meeting as a whole if it's none.

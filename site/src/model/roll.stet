@@ -73,6 +73,15 @@ pub type Roll {
     every j, b in @people { i == j or a.id != b.id }
   }
   claim every person in @people { person.id < @next_id }
+  // allow(slow-guard): An election has only a handful of lists.
+  claim every i, a in @lists {
+    every j, b in @lists { i == j or a.id != b.id }
+  }
+  claim every list in @lists { list.id < @next_id }
+  // allow(slow-guard): As above.
+  claim every person in @people {
+    any list in @lists { list.id == person.list }
+  }
 
 pub Roll is Json
 
