@@ -1,6 +1,9 @@
 // A roll that tells a German works council which substitutes to invite. The rules are in model/,
 // the saved state is in store.stet, and the screens are in ui/.
 import calls { CallError }
+import widgets/dialog
+import ./model/council { Council }
+import ./model/meetings { Meetings }
 import ./store
 import ./ui/absences
 import ./ui/backup
@@ -12,6 +15,10 @@ import ./ui/rules_screen
 
 // A real council's records are never thrown away without asking.
 claim before store.replace_council(_) { backup.may_replace returned true }
+claim before store.withdraw_record(_) { dialog.confirm returned true }
+
+// The only record that a meeting can get is its own plan.
+claim never uses Meetings.hold except [Council.hold]
 
 view NotFound(error: CallError) at else in Layout {
   <title>"Not found · Substitute Roll"</title>

@@ -6,6 +6,7 @@ import time { Date }
 import extra/undo
 import ./model/council { Council }
 import ./model/example { example_council }
+import ./model/meetings { MeetingId }
 
 data Saved { council: Council, is_example: Bool = false }
 Saved is Json
@@ -35,6 +36,12 @@ task follow_the_date {
 
 // A change that fails is not saved, even in part.
 pub fn change<R: Owned, E>(make_change: pure fn(edit Council) -> R fails E) -> R fails E {
+  save(council => council.apply(make_change))
+}
+
+pub fn withdraw_record(id: MeetingId) { save(council => council.meetings.reopen(id)) }
+
+fn save<R: Owned, E>(make_change: pure fn(edit Council) -> R fails E) -> R fails E {
   before = copy @slot.value
   outcome = @slot.change(saved => make_change(edit saved.council))
   if @slot.value != before { @history.record(before) }

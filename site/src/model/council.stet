@@ -2,7 +2,7 @@
 import json { Json }
 import time { Date }
 import ./invitation { Mailing }
-import ./meetings { Meeting, MeetingId, MeetingRefusal, Meetings }
+import ./meetings { Meeting, MeetingId, MeetingRefusal, Meetings, keeps_records }
 import ./occasion { Absence }
 import ./plan { Plan }
 import ./roll { PersonId, Refusal, Roll }
@@ -22,6 +22,15 @@ pub Council is Json
 
 pub fn Council.new(name: Str, take roll: Roll) -> Council {
   Council { name, roll, meetings: Meetings() }
+}
+
+// The store makes each change through here, so this claim is proved for every closure that a screen
+// passes it. One that replaced the meetings, or the whole council, would be refused.
+pub fn Council.apply<R: Owned, E>(edit self, change: pure fn(edit Council) -> R fails E) -> R
+    fails E {
+  claim keeps_records(old @meetings, @meetings)
+
+  change(edit self)
 }
 
 pub fn Council.plan(self, meeting: Meeting) -> Plan {

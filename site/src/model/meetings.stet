@@ -35,9 +35,9 @@ pub type Meetings { pub readonly all: Map<MeetingId, Meeting> = Map(), next_id: 
 
 pub Meetings is Json
 
-spec fn keeps_records(before: Meetings, after: Meetings) -> Bool {
+pub spec fn keeps_records(before: Meetings, after: Meetings) -> Bool {
   every id, meeting in before.all {
-    if meeting.is_held() { after.all.get(id) == meeting }
+    if meeting.record is not none { after.all.get(id) == meeting }
   }
 }
 
@@ -112,6 +112,7 @@ pub fn Meetings.forget(edit self, person: PersonId) {
 pub fn Meetings.hold(edit self, id: MeetingId, record: Plan, today: Date) {
   proved require if @all.get(id) is some(meeting) { record.fits(meeting.items) }
   claim if succeeds { @all[id].record == record }
+  claim succeeds == (old @all.get(id) is some(meeting) and meeting.record is none and meeting.notice.day <= today and record.meeting.bench.attendance() > 0)
 
   @check_is_open(id)
   if today < @all[id].notice.day { fail MeetingRefusal.still_to_come }
@@ -124,7 +125,9 @@ pub fn Meetings.hold(edit self, id: MeetingId, record: Plan, today: Date) {
 
 // Withdraws a record that was made by mistake.
 pub fn Meetings.reopen(edit self, id: MeetingId) {
-  claim every other, meeting in old @all { other == id or @all.get(other) == meeting }
+  claim every other, meeting in old @all {
+    @all.get(other) == if other == id { Meeting { ..meeting, record: none } } else { meeting }
+  }
 
   if edit @all.get(id) is some(meeting) { meeting.record = none }
 }

@@ -118,6 +118,6 @@ action reopen(id: MeetingId) {
     accept: "Withdraw",
     is_destructive: true,
   ) {
-    store.change(council => council.meetings.reopen(id))
+    store.withdraw_record(id)
   }
 }
