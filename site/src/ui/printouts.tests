@@ -1,0 +1,129 @@
+// What each part of a meeting puts on paper. Chromium applies the print styles here, but doesn't
+// break the page into sheets.
+import json
+import test_tabs { BrowserTab, css, open_tab }
+import ../model/agenda { Item }
+import ../model/council { Council, unsaved }
+import ../model/fixtures { id_of, ill, march, notice_for, resign, roll_of }
+import ../model/occasion { Excuse }
+import ./steps { choose_item, figures, open_next_meeting, open_part }
+
+with test_tabs
+
+// The widths of the sheets in pixels, inside margins of 1 cm.
+const a4 = 718
+const a5 = 484
+
+fn print(tab: BrowserTab, width: Int) {
+  tab.resize(width, 1000)
+  tab.set_printing(true)
+}
+
+// The council's only meeting is on March 1, and its one item concerns those in `involved`.
+fn council_with(names: Str, involved: [Str]) -> Council {
+  var council = Council("Works", roll_of([(100, names)]))
+  ids = involved.map(name => id_of(council.roll, name))
+  meeting = council.meetings.add(notice_for(march(1)))
+  council.meetings.save_item(meeting, Item { id: unsaved, title: "Transfer", involved: ids })
+  council
+}
+
+fn open_attendance(council: Council) -> BrowserTab {
+  tab = open_tab("/meetings/1")
+  tab.store(:unsent, "council", `{"council":` + json.encode(council) + "}")
+  open_part(tab, "Attendance")
+  tab
+}
+
+fn rows(tab: BrowserTab) -> List<Text> {
+  tab.texts(css("tbody tr > :not(:last-child)")).chunks(3).map(row => row.join(" | "))
+}
+
+fn gives_an_excuse(tab: BrowserTab) -> Bool {
+  Excuse.all.any(excuse => tab.has_text(css("body"), excuse.label))
+}
+
+test "the printed attendance list has a line for each signature, and no controls or excuses" {
+  set_time_limit(2m)
+
+  tab = open_next_meeting()
+  expect gives_an_excuse(tab)
+  open_part(tab, "Attendance")
+  controls = ["Print", "Record as held", "Who sits", "Undo", "Lists", "Start your own"]
+  expect controls.all(control => tab.is_visible(control))
+  on_screen = rows(tab)
+
+  width = each(a4, a5)
+  print(tab, width)
+  expect controls.filter(control => tab.is_visible(control)).is_empty()
+  expect not gives_an_excuse(tab)
+  expect tab.is_visible("Regular meeting") and tab.has_text(css("hgroup"), "March 11, 2027")
+  expect rows(tab) == on_screen and on_screen.size == 13
+  lines = tab.bounding_boxes(css(".signature"))
+  expect lines.size == 11
+  expect lines.all(line => line.width >= 140.0 and line.x + line.width <= F64(width))
+}
+
+test "a large council's list is printed in full, even with long names" {
+  set_time_limit(2m)
+
+  names = List.filled_by(75, number => "Leutheusser-Schnarrenberger-{number}*")
+  tab = open_attendance(council_with(names.join(" "), []))
+  print(tab, a4)
+  lines = tab.bounding_boxes(css(".signature"))
+  expect lines.size == 75 and lines.all(line => line.x + line.width <= F64(a4))
+
+  // If the table scrolled inside a box, its last rows would be lost on paper.
+  expect lines[74].y < tab.bounding_box(css(".totals")).y
+  expect tab.texts(css(".totals li")) == ["Transfer: 75 of 75 seats filled"]
+}
+
+test "a held meeting's list is printed from its record, and warns of an item with no quorum" {
+  set_time_limit(2m)
+
+  var council = council_with("Anna* Axel* Arne* Alma", ["Anna", "Alma"])
+  illness = ill(council.roll, "Axel", march(1))
+  council.save_absence(illness)
+  council.hold(1, march(1))
+  resign(edit council.roll, "Arne", march(1).plus_days(-9) else panic("this is a recent date"))
+
+  tab = open_attendance(council)
+  print(tab, a4)
+  expect rows(tab)
+    == ["Anna | Member | –", "Axel | Member, excused | –", "Arne | Member | The whole meeting"]
+  expect tab.count(css(".signature")) == 1 and not gives_an_excuse(tab)
+  expect tab.is_visible("Transfer: 1 of 3 seats filled, no quorum")
+}
+
+test "a printed letter tells a substitute for one item nothing of the other items or people" {
+  set_time_limit(2m)
+
+  tab = open_next_meeting()
+  open_part(tab, "Invitations")
+  tab.click(css(".recipient strong", text: "Lena Hoffmann"))
+  others = ["Petra Lindner", "Aylin Demir", "Mark as sent", "Open in mail"]
+  expect others.all(other => tab.is_visible(other))
+
+  print(tab, each(a4, a5))
+  expect others.filter(other => tab.is_visible(other)).is_empty()
+  expect tab.has_text(css(".letter"), "Dear Lena Hoffmann")
+  expect tab.has_text(css(".letter"), "3. Transfer of Piotr Nowak")
+  expect not tab.has_text(css("body"), "Regrading") and not gives_an_excuse(tab)
+  expect not tab.overflows_horizontally(css("html"))
+}
+
+test "the printed seating keeps its item, its figures and its reasons" {
+  set_time_limit(2m)
+
+  tab = open_next_meeting()
+  choose_item(tab, "4. Regrading of Petra Lindner")
+  reasons = tab.texts(css(".call p, .call small"))
+  expect tab.is_visible(css(".item-title"))
+
+  print(tab, each(a4, a5))
+  expect not tab.is_visible(css(".item-title"))
+  expect tab.is_visible("Item 4: Regrading of Petra Lindner") and tab.count(css(".plate")) == 9
+  expect figures(tab) == "9 of 9 seats filled, Quorum of 5 met, 3 held by women, Minimum of 3 met"
+  expect tab.count(css(".call")) == 4 and reasons.all(reason => tab.is_visible(reason))
+  expect not tab.overflows_horizontally(css("html"))
+}
