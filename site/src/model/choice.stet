@@ -19,21 +19,54 @@ pub fn is_free(person: Person, occasion: Occasion, seats: [Seat]) -> Bool {
   not person.is_elected and occasion.obstacle(person) is none and not is_seated(seats, person.id)
 }
 
-pub fn choose(roll: Roll, occasion: Occasion, seats: [Seat], vacancy: Vacancy) -> Choice {
-  claim if result.called is some(called) {
-    roll.people.has(called) and is_free(called, occasion, seats)
+// Whether this is whom the rules give the seat to.
+pub spec fn is_right_choice(
+  roll: Roll,
+  occasion: Occasion,
+  seats: [Seat],
+  vacancy: Vacancy,
+  choice: Person?,
+) -> Bool {
+  spec crosses = vacancy.needs_minority and roll.rules.minimum_crosses_lists
+  if choice is some(called) {
+    spec is_needed = vacancy.needs_minority and roll.is_minority(called)
+    roll.people.has(called)
+      and is_free(called, occasion, seats)
+      and (called.list == vacancy.list
+        or roll.rules.exhaustion != :leave_empty
+        or (crosses and is_needed))
+      and every other in roll.people {
+        spec is_in_reach = crosses or (vacancy.needs_minority and other.list == called.list)
+        if is_free(other, occasion, seats) {
+          // A substitute who could sit only loses their turn to the minimum, and does if it needs
+          // that.
+          if is_ahead(roll, seats, vacancy.list, other, called) {
+            is_in_reach and is_needed and not roll.is_minority(other)
+          } else {
+            is_needed or not (is_in_reach and roll.is_minority(other))
+          }
+        }
+      }
   } else {
-    every person in roll.people {
-      not (is_free(person, occasion, seats) and may_fill(roll, vacancy, person))
+    every other in roll.people {
+      if is_free(other, occasion, seats) {
+        other.list != vacancy.list
+          and roll.rules.exhaustion == :leave_empty
+          and not (crosses and roll.is_minority(other))
+      }
     }
   }
+}
+
+pub fn choose(roll: Roll, occasion: Occasion, seats: [Seat], vacancy: Vacancy) -> Choice {
+  claim is_right_choice(roll, occasion, seats, vacancy, result.called)
 
   // Every substitute who had a better right to the seat is named as passed over.
   claim every person in roll.people {
     spec had_right = if result.called is some(called) {
-      is_ahead(roll, vacancy.list, person, called)
+      is_ahead(roll, seats, vacancy.list, person, called)
     } else {
-      may_fill(roll, vacancy, person)
+      person.list == vacancy.list or roll.rules.exhaustion != :leave_empty
     }
 
     if had_right and not person.is_elected {
@@ -50,15 +83,8 @@ pub fn choose(roll: Roll, occasion: Occasion, seats: [Seat], vacancy: Vacancy) -
         and result.called is some(called)
         and roll.is_minority(called)
         and not roll.is_minority(person)
-    }
-  }
-
-  // A substitute who could sit only loses their turn to the gender minimum.
-  claim every person in roll.people {
-    if result.called is some(called)
-        and is_ahead(roll, vacancy.list, person, called)
-        and is_free(person, occasion, seats) {
-      vacancy.needs_minority and roll.is_minority(called) and not roll.is_minority(person)
+        and is_free(person, occasion, seats)
+        and is_ahead(roll, seats, vacancy.list, person, called)
     }
   }
 
@@ -73,30 +99,12 @@ pub fn choose(roll: Roll, occasion: Occasion, seats: [Seat], vacancy: Vacancy) -
 }
 
 // Whether the rule on exhausted lists lets someone have this seat.
-pub fn may_fill(roll: Roll, vacancy: Vacancy, person: Person) -> Bool {
+fn may_fill(roll: Roll, vacancy: Vacancy, person: Person) -> Bool {
   person.list == vacancy.list or roll.rules.exhaustion != :leave_empty
 }
 
 // Returns the position in `line` of the one to call.
 fn pick(line: [Person], roll: Roll, occasion: Occasion, seats: [Seat], vacancy: Vacancy) -> Size? {
-  proved require every i, a in line {
-    every j, b in line {
-      if is_ahead(roll, vacancy.list, a, b) { i < j }
-    }
-  }
-
-  claim if result is some(at) {
-    at < line.size and is_free(line[at], occasion, seats) and every person in line[..at] {
-      if is_free(person, occasion, seats) {
-        vacancy.needs_minority and roll.is_minority(line[at]) and not roll.is_minority(person)
-      }
-    }
-  } else {
-    every person in line {
-      not (is_free(person, occasion, seats) and may_fill(roll, vacancy, person))
-    }
-  }
-
   next = line.find_where(it => is_free(it, occasion, seats) and may_fill(roll, vacancy, it))
   if not vacancy.needs_minority { return next }
 

@@ -112,7 +112,11 @@ pub fn Meetings.forget(edit self, person: PersonId) {
 pub fn Meetings.hold(edit self, id: MeetingId, record: Plan, today: Date) {
   proved require if @all.get(id) is some(meeting) { record.fits(meeting.items) }
   claim if succeeds { @all[id].record == record }
-  claim succeeds == (old @all.get(id) is some(meeting) and meeting.record is none and meeting.notice.day <= today and record.meeting.bench.attendance() > 0)
+  claim succeeds
+    == (old @all.get(id) is some(meeting)
+      and meeting.record is none
+      and meeting.notice.day <= today
+      and record.meeting.bench.attendance() > 0)
 
   @check_is_open(id)
   if today < @all[id].notice.day { fail MeetingRefusal.still_to_come }
