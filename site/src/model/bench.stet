@@ -1,5 +1,8 @@
 // The council's seats, and how they're refilled when some of those in them can't sit.
 import json { Json }
+import ./account {
+  accounts_for, is_right_call, needs_are_real, openings, person_called, replays, vacated,
+}
 import ./choice { Skip, Vacancy, Choice, choose, is_seated }
 import ./fairness { is_settled, keeps_the_order, one_more_keeps_the_order, seats_the_able }
 import ./line { Quotient, Seat, lenders }
@@ -63,9 +66,12 @@ pub fn Bench.refill(edit self, roll: Roll, occasion: Occasion) -> List<Call> {
   claim seats_the_able(roll, occasion, old @seats, @seats)
   claim keeps_the_order(roll, occasion, old @seats, @seats, 0)
   claim every i, was in old @seats { was.holder is none or is_settled(roll, occasion, @seats, i) }
+  claim accounts_for(roll, occasion, old @seats, @seats, result)
+  claim needs_are_real(roll, @seats, result, 0)
 
   var open = @vacate(roll, occasion), calls = List<Call>()
   var surplus = Surplus(roll, occasion, @seats, open)
+  spec (start, all_open) = (@seats, open)
   while not open.is_empty() {
     invariant @seats.size == old @seats.size and are_open(@seats, open)
     invariant seats_the_able(roll, occasion, old @seats, @seats)
@@ -74,7 +80,11 @@ pub fn Bench.refill(edit self, roll: Roll, occasion: Occasion) -> List<Call> {
       was.holder is none or is_settled(roll, occasion, @seats, i) or any it in open { it.seat == i }
     }
 
-    spec room_before = surplus.room(roll, open)
+    invariant is_permutation(calls.map(call => call.opening) + open, all_open)
+    invariant replays(roll, occasion, start, @seats, calls)
+    invariant needs_are_real(roll, @seats, calls, surplus.room(roll, open))
+
+    spec (before, room_before) = (@seats, surplus.room(roll, open))
 
     // While the minimum is short, `reach` is the most seats that the minority can end up with.
     (held, minimum) = (minority_count(roll, @seats), roll.rules.minimum)
@@ -85,10 +95,11 @@ pub fn Bench.refill(edit self, roll: Roll, occasion: Occasion) -> List<Call> {
     vacancy = Vacancy { list: @seats[opening.seat].list, needs_minority }
     choice = choose(roll, occasion, @seats, vacancy)
     calls.push(Call.of(roll, @seats, opening, vacancy, choice))
+    prove person_called(roll, calls[calls.size - 1]) == choice.called
+    prove is_right_call(roll, occasion, before, calls[calls.size - 1])
     surplus.record(roll, choice.called)
 
     if choice.called is some(called) {
-      spec before = @seats
       @seat(roll, opening.seat, called)
       proof one_more_keeps_the_order(
         roll,
@@ -101,6 +112,8 @@ pub fn Bench.refill(edit self, roll: Roll, occasion: Occasion) -> List<Call> {
         surplus.room(roll, open),
       )
     }
+
+    prove @seats.with_item_at(opening.seat, before[opening.seat]) == before
   }
 
   // It isn't proved that each list fills as many seats as in the plain order, so that's checked.
@@ -112,7 +125,8 @@ pub fn Bench.refill(edit self, roll: Roll, occasion: Occasion) -> List<Call> {
 }
 
 fn Bench.vacate(edit self, roll: Roll, occasion: Occasion) -> List<Opening> {
-  claim @seats.size == old @seats.size and are_open(@seats, result)
+  claim @seats == vacated(roll, occasion, old @seats)
+  claim result == openings(roll, occasion, old @seats) and are_open(@seats, result)
   claim every i, was in old @seats {
     @seats[i].holder == was.holder or any it in result { it.seat == i }
   }
@@ -124,6 +138,7 @@ fn Bench.vacate(edit self, roll: Roll, occasion: Occasion) -> List<Opening> {
   var open = List<Opening>()
   for seat in 0..@seats.size {
     invariant @seats.size == old @seats.size and are_open(@seats, open)
+    invariant open == openings(roll, occasion, (old @seats)[..seat])
     invariant every opening in open { opening.seat < seat }
     invariant every i, was in old @seats {
       @seats[i].holder == was.holder or any it in open { it.seat == i }
@@ -133,7 +148,7 @@ fn Bench.vacate(edit self, roll: Roll, occasion: Occasion) -> List<Opening> {
       spec must_go = was.holder is some(id)
         and roll.person(id) is some(holder)
         and occasion.obstacle(holder) is not none
-      @seats[i].holder == if i < seat and must_go { none } else { was.holder }
+      @seats[i] == if i < seat and must_go { Seat { ..was, holder: none } } else { was }
     }
 
     leaver = @seats[seat].holder else continue
@@ -150,8 +165,7 @@ fn Bench.vacate(edit self, roll: Roll, occasion: Occasion) -> List<Opening> {
 fn Bench.seat(edit self, roll: Roll, at: Size, newcomer: Person) {
   proved require at < @seats.size and @seats[at].holder is none
   proved require roll.people.has(newcomer) and not @has(newcomer.id)
-  claim @seats.size == old @seats.size and @seats[at].holder == newcomer.id
-  claim every i, was in old @seats { i == at or @seats[i] == was }
+  claim @seats == (old @seats).with_item_at(at, Seat { ..old @seats[at], holder: newcomer.id })
   claim every person in roll.people {
     @has(person.id) == (old @has(person.id) or person == newcomer)
   }

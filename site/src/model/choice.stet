@@ -58,35 +58,42 @@ pub spec fn is_right_choice(
   }
 }
 
-pub fn choose(roll: Roll, occasion: Occasion, seats: [Seat], vacancy: Vacancy) -> Choice {
-  claim is_right_choice(roll, occasion, seats, vacancy, result.called)
-
-  // Every substitute who had a better right to the seat is named as passed over.
-  claim every person in roll.people {
-    spec had_right = if result.called is some(called) {
+// Those who are named as passed over are just the substitutes who had a better right to the seat,
+// and each reason is true.
+pub spec fn explains(
+  roll: Roll,
+  occasion: Occasion,
+  seats: [Seat],
+  vacancy: Vacancy,
+  choice: Choice,
+) -> Bool {
+  spec names_everyone = every person in roll.people {
+    spec had_right = if choice.called is some(called) {
       is_ahead(roll, seats, vacancy.list, person, called)
     } else {
       person.list == vacancy.list or roll.rules.exhaustion != :leave_empty
     }
 
-    if had_right and not person.is_elected {
-      any skip in result.passed_over { skip.person == person.id }
-    }
+    (had_right and not person.is_elected)
+      == any skip in choice.passed_over { skip.person == person.id }
   }
 
-  // Every reason that's given is true.
-  claim every skip in result.passed_over {
+  names_everyone and every skip in choice.passed_over {
     roll.person(skip.person) is some(person) and match skip.reason {
       :unable(obstacle) => occasion.records(person, obstacle)
       :already_seated => is_seated(seats, person.id)
       :gender_minimum => vacancy.needs_minority
-        and result.called is some(called)
+        and choice.called is some(called)
         and roll.is_minority(called)
         and not roll.is_minority(person)
         and is_free(person, occasion, seats)
-        and is_ahead(roll, seats, vacancy.list, person, called)
     }
   }
+}
+
+pub fn choose(roll: Roll, occasion: Occasion, seats: [Seat], vacancy: Vacancy) -> Choice {
+  claim is_right_choice(roll, occasion, seats, vacancy, result.called)
+  claim explains(roll, occasion, seats, vacancy, result)
 
   line = line_for(roll, seats, vacancy.list)
   if pick(line, roll, occasion, seats, vacancy) is some(at) {
