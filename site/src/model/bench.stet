@@ -1,10 +1,10 @@
 // The council's seats, and how they're refilled when some of those in them can't sit.
 import json { Json }
-import ./account {
-  accounts_for, is_right_call, needs_are_real, openings, person_called, replays, vacated,
-}
+import ./account { is_right_call, needs_are_real, openings, person_called, replays, vacated }
 import ./choice { Skip, Vacancy, Choice, choose, is_seated }
-import ./fairness { is_settled, keeps_the_order, one_more_keeps_the_order, seats_the_able }
+import ./fairness {
+  is_fair_round, is_settled, keeps_the_order, one_more_keeps_the_order, seats_the_able,
+}
 import ./line { Quotient, Seat, lenders }
 import ./occasion { Occasion }
 import ./roll { Person, PersonId, Roll }
@@ -39,8 +39,13 @@ pub type Bench { pub readonly seats: List<Seat> }
 
 pub Bench is Json
 
+pub spec fn elected_seats(roll: Roll) -> [Seat] {
+  roll.people.filter(it => it.is_elected).map(it => Seat { list: it.list, holder: it.id })
+}
+
 // The council as it was elected.
 pub fn Bench.elected(roll: Roll) -> Bench {
+  claim result.seats == elected_seats(roll)
   claim result.seats.size <= roll.size
   claim every person in roll.people { result.has(person.id) == person.is_elected }
 
@@ -62,12 +67,7 @@ spec fn are_open(seats: [Seat], open: [Opening]) -> Bool {
 
 // Replaces everyone who can't sit on this occasion, and returns what became of their seats.
 pub fn Bench.refill(edit self, roll: Roll, occasion: Occasion) -> List<Call> {
-  claim @seats.size == old @seats.size
-  claim seats_the_able(roll, occasion, old @seats, @seats)
-  claim keeps_the_order(roll, occasion, old @seats, @seats, 0)
-  claim every i, was in old @seats { was.holder is none or is_settled(roll, occasion, @seats, i) }
-  claim accounts_for(roll, occasion, old @seats, @seats, result)
-  claim needs_are_real(roll, @seats, result, 0)
+  claim is_fair_round(roll, occasion, old @seats, @seats, result)
 
   var open = @vacate(roll, occasion), calls = List<Call>()
   var surplus = Surplus(roll, occasion, @seats, open)

@@ -16,6 +16,11 @@ pub fn is_seated(seats: [Seat], id: PersonId) -> Bool { seats.any(seat => seat.h
 
 // Whether someone could take a seat right now.
 pub fn is_free(person: Person, occasion: Occasion, seats: [Seat]) -> Bool {
+  claim result
+    != (person.is_elected
+      or occasion.obstacle(person) is not none
+      or any seat in seats { seat.holder == person.id })
+
   not person.is_elected and occasion.obstacle(person) is none and not is_seated(seats, person.id)
 }
 

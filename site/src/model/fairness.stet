@@ -1,9 +1,29 @@
 // What a fair refill of the seats looks like from outside, whichever way it was worked out.
+import ./account { accounts_for, needs_are_real }
+import ./bench { Call }
 import ./choice { is_free, is_seated }
 import ./line { Seat }
 import ./occasion { Occasion }
 import ./roll { Person, Roll }
 import ./turns { minority_count }
+
+// All that's proved of a round. A plan claims this of each of its own.
+pub spec fn is_fair_round(
+  roll: Roll,
+  occasion: Occasion,
+  before: [Seat],
+  after: [Seat],
+  calls: [Call],
+) -> Bool {
+  opaque
+
+  after.size == before.size
+    and seats_the_able(roll, occasion, before, after)
+    and keeps_the_order(roll, occasion, before, after, 0)
+    and (every at, was in before { was.holder is none or is_settled(roll, occasion, after, at) })
+    and accounts_for(roll, occasion, before, after, calls)
+    and needs_are_real(roll, after, calls, 0)
+}
 
 // Nobody sits who has an obstacle, and nobody without one has lost their seat.
 pub spec fn seats_the_able(roll: Roll, occasion: Occasion, before: [Seat], after: [Seat]) -> Bool {

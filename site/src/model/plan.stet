@@ -3,7 +3,8 @@
 import json { Json }
 import time { Date }
 import ./agenda { Item }
-import ./bench { Bench, Call }
+import ./bench { Bench, Call, elected_seats }
+import ./fairness { is_fair_round }
 import ./occasion { Absence, Occasion }
 import ./roll { Departure, Person, PersonId, Roll }
 import ./turns
@@ -34,8 +35,41 @@ pub spec fn can_attend(person: Person, day: Date, absences: [Absence]) -> Bool {
     }
 }
 
+spec fn Sitting.follows(self, before: Bench, roll: Roll, occasion: Occasion) -> Bool {
+  is_fair_round(roll, occasion, before.seats, @bench.seats, @calls)
+}
+
+// Whether a fair round on each of these days, in turn, leads from the election to this.
+spec fn Sitting.follows_the_election(self, roll: Roll, days: [Date]) -> Bool {
+  decreases days.size
+
+  day = days.last() else return @bench.seats == elected_seats(roll) and @calls.is_empty()
+  any earlier: Sitting {
+    spec known = earlier.calls.size
+    earlier.follows_the_election(roll, days[..days.size - 1])
+      and known <= @calls.size
+      and @calls[..known] == earlier.calls
+      and is_fair_round(roll, Occasion { day }, earlier.bench.seats, @bench.seats, @calls[known..])
+  }
+}
+
 pub fn Plan.new(roll: Roll, absences: [Absence], day: Date, agenda: [Item]) -> Plan {
-  claim result.fits(agenda)
+  claim result.roll == roll.as_of(day) and result.fits(agenda)
+
+  // Every round is fair, and starts from the layer before it.
+  claim result.in_office.follows_the_election(result.roll, first_days_gone(result.roll))
+  claim result.meeting.follows(result.in_office.bench, result.roll, Occasion { day, absences })
+  claim every at, item in agenda {
+    if result.items.get(at) is some(some(sitting)) {
+      sitting.follows(result.meeting.bench, result.roll, Occasion {
+        day,
+        absences,
+        involved: item.involved,
+        away: item.away,
+      })
+    }
+  }
+
   claim every person in roll.people {
     if result.meeting.bench.has(person.id) { can_attend(person, day, absences) }
   }
@@ -90,6 +124,7 @@ fn work_out(roll: Roll, absences: [Absence], day: Date, agenda: [Item]) -> Plan 
 }
 
 fn refilled(take bench: Bench, roll: Roll, occasion: Occasion) -> Sitting {
+  claim result.follows(old bench, roll, occasion)
   claim result.bench.seats.size == old bench.seats.size
   claim every person in roll.people {
     if result.bench.has(person.id) { occasion.obstacle(person) is none }
@@ -103,12 +138,28 @@ fn refilled(take bench: Bench, roll: Roll, occasion: Occasion) -> Sitting {
 // their seat whatever comes later.
 fn after_departures(roll: Roll) -> Sitting {
   claim result.bench.seats.size <= roll.size
+  claim result.follows_the_election(roll, first_days_gone(roll))
 
-  var bench = Bench.elected(roll), calls = List<Call>()
-  first_days_gone = roll.people.filter_map(person => person.departure?.last_day.plus_days(1))
-  for day in first_days_gone.sorted() { calls.append(bench.refill(roll, Occasion { day })) }
+  days = first_days_gone(roll)
+  var sitting = Sitting { bench: Bench.elected(roll) }
+  for at, day in days {
+    invariant sitting.bench.seats.size <= roll.size
+    invariant sitting.follows_the_election(roll, days[..at])
 
-  Sitting { bench, calls }
+    calls = sitting.bench.refill(roll, Occasion { day })
+    sitting.calls.append(calls)
+  }
+
+  sitting
+}
+
+fn first_days_gone(roll: Roll) -> List<Date> {
+  claim every at in 1..result.size { result[at - 1] <= result[at] }
+  claim every day: Date {
+    result.has(day) == any person in roll.people { person.departure?.last_day.plus_days(1) == day }
+  }
+
+  roll.people.filter_map(person => person.departure?.last_day.plus_days(1)).sorted()
 }
 
 // Whether this could be a plan for that agenda. It has a sitting for just those items that someone
@@ -134,6 +185,10 @@ fn Plan.fits_item(self, at: Size, item: Item) -> Bool {
 pub fn Plan.bench_for(self, item: Size?) -> Bench {
   // Attendance never exceeds the council's size.
   claim result.attendance() <= @roll.size
+  claim if item is none { result == @meeting.bench }
+  claim every at, sitting in @items {
+    if item == at { result == (sitting else @meeting).bench }
+  }
 
   if item is some(at) and @items.get(at) is some(some(sitting)) {
     sitting.bench
@@ -163,6 +218,10 @@ pub fn Plan.substitutes(self) -> List<Person> {
 
 // The calls that were made for this item alone.
 pub fn Plan.calls_for(self, item: Size?) -> List<Call> {
+  claim every at, sitting in @items {
+    if item == at and sitting is some(it) { result == it.calls }
+  }
+
   if item is some(at) and @items.get(at) is some(some(sitting)) { sitting.calls } else { [] }
 }
 

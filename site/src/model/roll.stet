@@ -97,6 +97,8 @@ pub fn Roll.candidates(self, list: ListId) -> List<Person> {
 
 // Of two candidates on one list, the one with the lower place is called first.
 pub fn Roll.place(self, id: PersonId) -> Size {
+  claim every at, person in @people { (result == at) == (person.id == id) }
+
   @people.find_where(person => person.id == id) else @people.size
 }
 
@@ -114,6 +116,12 @@ pub fn Roll.elected_count(self) -> Size { @people.count(person => person.is_elec
 
 // The roll without the departures that were still to come on this day.
 pub fn Roll.as_of(self, day: Date) -> Roll {
+  claim result.size == @size and result.lists == @lists and result.rules == @rules
+  claim result.people.size == @people.size and every at, person in @people {
+    spec is_gone = person.departure is some(departure) and departure.last_day < day
+    result.people[at] == if is_gone { person } else { Person { ..person, departure: none } }
+  }
+
   Roll { ..self, people: @people.map(person => person.as_of(day)) }
 }
 
@@ -172,6 +180,9 @@ pub fn Roll.set_elected(edit self, id: PersonId, is_elected: Bool) {
 }
 
 pub fn Roll.set_departure(edit self, id: PersonId, departure: Departure?) {
+  claim succeeds == (old @person(id) is not none)
+  claim every person in @people { person.id != id or person.departure == departure }
+
   // A departure changes nothing about the days on which the person was still in office.
   claim every day: Date {
     spec was_in_office = every person in old @people {
