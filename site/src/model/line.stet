@@ -23,7 +23,7 @@ pub spec fn Lending.place(self, list: ListId) -> Int {
   @lists.find_where(it => it.id == list) else @lists.size
 }
 
-spec fn Lending.votes(self, list: ListId) -> Int {
+pub spec fn Lending.votes(self, list: ListId) -> Int {
   claim result >= 0
 
   if @lists.get(@place(list)) is some(found) { found.votes } else { 0 }

@@ -1,0 +1,140 @@
+// That every tally has a plain share, which is found by making the best loan again and again.
+part of shares
+
+spec fn Tally.with_loans(self, share: [ListId]) -> [ListId] {
+  opaque
+
+  require @owes(share)
+  decreases @open.size - share.size
+  claim @is_plain_share(result)
+
+  unfold @owes(share)
+  if @lending.exhaustion == :leave_empty or share.size >= @open.size { return share }
+  best = @best_lender(share, @free) else return share
+  best_loan_is_owed(self, share, best)
+  @with_loans(share + [best])
+}
+
+spec fn Tally.lends_sooner(self, share: [ListId], a: ListId, b: ListId) -> Bool {
+  @lending.prefers(a, @ends_with(share, a) + 1, b, @ends_with(share, b) + 1)
+}
+
+spec fn Tally.best_lender(self, share: [ListId], among: [ListId]) -> ListId? {
+  opaque
+
+  require @owes(share)
+  decreases among.size
+  claim if result is some(best) { @has_spare(share, best) }
+  claim every other in among {
+    if @has_spare(share, other) {
+      result is some(best) and not @lends_sooner(share, other, best)
+    }
+  }
+
+  unfold @owes(share)
+  prove every list: ListId {
+    if @has_spare(share, list) { @ends_with(share, list) >= @held.count_of(list) >= 0 }
+  }
+
+  last = try among.last()
+  earlier = @best_lender(share, among[..among.size - 1])
+  if not @has_spare(share, last) { return earlier }
+  prove not @lends_sooner(share, last, last)
+  best = earlier else return last
+  if not @lends_sooner(share, last, best) { return best }
+  prove every other in among[..among.size - 1] {
+    if @has_spare(share, other) { not @lends_sooner(share, other, last) }
+  } by {
+    prefers_in_turn(
+      @lending,
+      other,
+      @ends_with(share, other) + 1,
+      last,
+      @ends_with(share, last) + 1,
+      best,
+      @ends_with(share, best) + 1,
+    )
+  }
+
+  last
+}
+
+proof fn best_loan_is_owed(tally: Tally, share: [ListId], best: ListId) {
+  require tally.owes(share), tally.has_spare(share, best)
+  require tally.lending.exhaustion != :leave_empty, share.size < tally.open.size
+  require every other in tally.free {
+    not (tally.has_spare(share, other) and tally.lends_sooner(share, other, best))
+  }
+
+  claim tally.owes(share + [best])
+
+  spec more = share + [best]
+  unfold tally.owes(share)
+  prove every list: ListId {
+    more.count_of(list) == share.count_of(list) + Int(list == best)
+  }
+
+  prove every lender: ListId {
+    every other: ListId { not tally.cuts_in(more, lender, other) }
+  } by {
+    spec lent = tally.ends_with(more, lender)
+    prove not tally.cuts_in(share, lender, other)
+    prefers_fewer(
+      tally.lending,
+      other,
+      tally.ends_with(more, other) + 1,
+      tally.ends_with(share, other) + 1,
+      lender,
+      lent,
+      lent,
+    )
+  }
+}
+
+// A list's claim is no worse for having fewer seats, or for its rival having more.
+proof fn prefers_fewer(
+  lending: Lending,
+  a: ListId,
+  n: Int,
+  fewer: Int,
+  b: ListId,
+  m: Int,
+  more: Int,
+) {
+  claim if lending.prefers(a, n, b, m) and fewer <= n and m <= more {
+    lending.prefers(a, fewer, b, more)
+  }
+
+  scaling_keeps_order(m, more, lending.votes(a))
+  scaling_keeps_order(fewer, n, lending.votes(b))
+}
+
+proof fn prefers_in_turn(
+  lending: Lending,
+  a: ListId,
+  n: Int,
+  b: ListId,
+  m: Int,
+  c: ListId,
+  k: Int,
+) {
+  require n > 0, m > 0, k > 0
+  claim if lending.prefers(a, n, b, m) and lending.prefers(b, m, c, k) {
+    lending.prefers(a, n, c, k)
+  }
+
+  scaling_keeps_order(lending.votes(a) * m, lending.votes(b) * n, k)
+  scaling_keeps_order(lending.votes(b) * k, lending.votes(c) * m, n)
+  scaling_keeps_order(lending.votes(a) * k, lending.votes(c) * n, m)
+}
+
+proof fn fits_within(a: [ListId], b: [ListId]) {
+  require every list: ListId { a.count_of(list) <= b.count_of(list) }
+  decreases a.size
+  claim a.size <= b.size
+
+  if a.last() is some(last) {
+    prove a.count_of(last) > 0
+    fits_within(spent(a, last), spent(b, last))
+  }
+}

@@ -1,0 +1,220 @@
+// How many of a round's open seats each list fills in the plain order. That doesn't depend on which
+// seat has its turn first, so it's defined here without any turns. None of this is ever run.
+import ./line { Lending }
+
+part proofs/shares
+
+// A proof's Ints have no limit unless they're given one, and `every` covers only those that fit.
+pub type ListId = Int where Int.min_value() <= it <= Int.max_value()
+
+// Each of these names a list once for every free substitute, open seat or seat that it has. A
+// `share` likewise names it once for every open seat that it's going to fill.
+pub spec data Tally { lending: Lending, free: List<ListId>, open: List<ListId>, held: List<ListId> }
+
+// Each list fills its own seats first, and none lends while another has a better claim to.
+pub spec fn Tally.owes(self, share: [ListId]) -> Bool {
+  opaque
+
+  spec serves_its_own = every list: ListId {
+    min(@free.count_of(list), @open.count_of(list)) <= share.count_of(list) <= @free.count_of(list)
+      and not (@lends(share, list) and @lending.exhaustion == :leave_empty)
+  }
+
+  serves_its_own and share.size <= @open.size and every lender: ListId {
+    every other: ListId { not @cuts_in(share, lender, other) }
+  }
+}
+
+// Unless the rules leave seats empty, it also goes on until the seats or the substitutes run out.
+pub spec fn Tally.is_plain_share(self, share: [ListId]) -> Bool {
+  opaque
+
+  @owes(share)
+    and (@lending.exhaustion == :leave_empty
+      or share.size == @open.size
+      or every list: ListId { not @has_spare(share, list) })
+}
+
+spec fn Tally.lends(self, share: [ListId], list: ListId) -> Bool {
+  share.count_of(list) > @open.count_of(list)
+}
+
+spec fn Tally.has_spare(self, share: [ListId], list: ListId) -> Bool {
+  share.count_of(list) < @free.count_of(list)
+}
+
+spec fn Tally.ends_with(self, share: [ListId], list: ListId) -> Int {
+  @held.count_of(list) - @open.count_of(list) + share.count_of(list)
+}
+
+// Whether `other` has a better claim to one more seat than `lender` has to the last that it lent.
+spec fn Tally.cuts_in(self, share: [ListId], lender: ListId, other: ListId) -> Bool {
+  lender != other
+    and @lends(share, lender)
+    and @has_spare(share, other)
+    and @lending.prefers(other, @ends_with(share, other) + 1, lender, @ends_with(share, lender))
+}
+
+pub spec fn Tally.plain_share(self) -> [ListId] {
+  opaque
+
+  claim @is_plain_share(result)
+
+  own_seats = common(@open, @free)
+  prove @owes(own_seats)
+  @with_loans(own_seats)
+}
+
+// An open seat of the list `own` goes to someone from the list whose turn it is, or to nobody.
+pub spec fn Tally.leads_to(self, next: Tally, own: ListId, from: ListId?) -> Bool {
+  opaque
+
+  spec is_counted = every list: ListId {
+    next.open.count_of(list) == @open.count_of(list) - Int(own == list)
+      and next.free.count_of(list) == @free.count_of(list) - Int(from == list)
+      and next.held.count_of(list)
+        == @held.count_of(list) + Int(from == list) - Int(from is not none and own == list)
+  }
+
+  spec is_in_turn = every other: ListId {
+    if @free.count_of(other) > 0 and from != own and from != other {
+      other != own
+        and if from is some(lender) {
+          @lending.prefers(lender, @held.count_of(lender) + 1, other, @held.count_of(other) + 1)
+        } else {
+          @lending.exhaustion == :leave_empty
+        }
+    }
+  }
+
+  next.lending == @lending and next.open.size == @open.size - 1 and is_counted and is_in_turn
+}
+
+// What's left of a share once a seat has gone to this list, or to none.
+pub spec fn spent(share: [ListId], from: ListId?) -> [ListId] {
+  opaque
+
+  claim every list: ListId {
+    result.count_of(list) == max(0, share.count_of(list) - Int(from == list))
+  }
+
+  claim result.size == share.size - Int(from is some(list) and share.count_of(list) > 0)
+
+  if from is some(list) and share.find(list) is some(at) { share.without(at) } else { share }
+}
+
+// Whichever seat has its turn, it's filled out of the plain share, and leaves the rest of that.
+pub proof fn any_turn_spends_the_share(
+  tally: Tally,
+  next: Tally,
+  own: ListId,
+  from: ListId?,
+  share: [ListId],
+) {
+  require tally.is_plain_share(share), tally.leads_to(next, own, from)
+  require from is none or from == own or tally.lending.exhaustion != :leave_empty
+  claim if from is some(list) { share.count_of(list) > 0 }
+  claim next.is_plain_share(spent(share, from))
+
+  unfold tally.is_plain_share(share)
+  unfold tally.owes(share)
+  unfold tally.leads_to(next, own, from)
+  any_turn_leaves_the_rest_owed(tally, next, own, from, share)
+  prove not tally.is_extra(share, own, from)
+}
+
+// Whether this is a loan that the share didn't provide for.
+pub spec fn Tally.is_extra(self, share: [ListId], own: ListId, from: ListId?) -> Bool {
+  from is some(list) and list != own and not @lends(share, list) and @has_spare(share, list)
+}
+
+// A share that doesn't fill every seat isn't crowded out by the loans that fill the others.
+pub proof fn any_turn_leaves_the_rest_owed(
+  tally: Tally,
+  next: Tally,
+  own: ListId,
+  from: ListId?,
+  share: [ListId],
+) {
+  require tally.owes(share), tally.leads_to(next, own, from)
+  claim if tally.is_extra(share, own, from) {
+    next.owes(share) and share.size <= next.open.size
+  } else {
+    next.owes(spent(share, from))
+  }
+
+  unfold tally.owes(share)
+  unfold tally.leads_to(next, own, from)
+  if from is none or tally.is_extra(share, own, from) {
+    // No list has a loan left in the share, or that would have come first.
+    prove every list: ListId { share.count_of(list) <= next.open.count_of(list) } by {
+      if from is some(lender) {
+        spec claimed = tally.held.count_of(lender) + 1
+        prove not tally.cuts_in(share, list, lender)
+        prefers_fewer(
+          tally.lending,
+          lender,
+          claimed,
+          claimed,
+          list,
+          tally.held.count_of(list) + 1,
+          tally.ends_with(share, list),
+        )
+      }
+    }
+
+    fits_within(share, next.open)
+  } else {
+    prove from is some(list) and next.free.count_of(list) >= 0 and next.open.count_of(list) >= 0
+    prove from is some(list) and share.count_of(list) > 0
+  }
+
+  spec rest = if tally.is_extra(share, own, from) { share } else { spent(share, from) }
+  prove every lender: ListId {
+    every other: ListId { not next.cuts_in(rest, lender, other) }
+  } by {
+    prove not tally.cuts_in(share, lender, other)
+  }
+
+  unfold next.owes(rest)
+}
+
+// Each list, as often as it's in both.
+pub spec fn common(a: [ListId], b: [ListId]) -> [ListId] {
+  opaque
+
+  claim every list: ListId {
+    result.count_of(list) == min(a.count_of(list), b.count_of(list))
+  }
+
+  claim result.size <= a.size
+
+  last = a.last() else return []
+  earlier = common(a[..a.size - 1], b)
+  if earlier.count_of(last) < b.count_of(last) { earlier + [last] } else { earlier }
+}
+
+// If only some of the substitutes may be called, a list is still owed as much as it has of those.
+pub proof fn fewer_are_still_owed(tally: Tally, fewer: Tally, share: [ListId]) {
+  require tally.owes(share), fewer == Tally { ..tally, free: fewer.free }
+  require every list: ListId { fewer.free.count_of(list) <= tally.free.count_of(list) }
+  claim fewer.owes(common(share, fewer.free))
+
+  spec rest = common(share, fewer.free)
+  unfold tally.owes(share)
+  prove every lender: ListId {
+    every other: ListId { not fewer.cuts_in(rest, lender, other) }
+  } by {
+    spec claimed = tally.ends_with(share, other) + 1
+    prove not tally.cuts_in(share, lender, other)
+    prefers_fewer(
+      tally.lending,
+      other,
+      claimed,
+      claimed,
+      lender,
+      fewer.ends_with(rest, lender),
+      tally.ends_with(share, lender),
+    )
+  }
+}
