@@ -4,6 +4,7 @@ import ./choice { Choice, explains, is_right_choice }
 import ./line { Seat }
 import ./occasion { Occasion }
 import ./roll { Person, Roll }
+import ./round { Round, Turn, turn_seats_one }
 import ./turns { Opening, minority_count }
 
 pub spec fn opening_at(roll: Roll, occasion: Occasion, seat: Seat, at: Size) -> Opening? {
@@ -84,4 +85,45 @@ pub spec fn needs_are_real(roll: Roll, seats: [Seat], calls: [Call], still_open:
       minority_count(roll, seats) + still_open <= roll.rules.minimum
     }
   }
+}
+
+pub spec fn reports(call: Call, now: Round, turn: Turn) -> Bool {
+  now.open.get(turn.at) == call.opening
+    and call.vacancy.needs_minority == turn.needs_minority
+    and call.called == turn.called?.id
+    and person_called(now.roll, call) == turn.called
+    and is_right_call(now.roll, now.occasion, now.seats, call)
+}
+
+pub spec fn is_accounted_so_far(start: Round, now: Round, calls: [Call], room: Int) -> Bool {
+  opaque
+
+  is_permutation(calls.map(call => call.opening) + now.open, start.open)
+    and replays(now.roll, now.occasion, start.seats, now.seats, calls)
+    and needs_are_real(now.roll, now.seats, calls, room)
+}
+
+pub proof fn turn_is_accounted(
+  start: Round,
+  now: Round,
+  after: Round,
+  turn: Turn,
+  calls: [Call],
+  call: Call,
+  room: Int,
+  room_after: Int,
+) {
+  require is_accounted_so_far(start, now, calls, room),
+    now.leads_to(after, turn),
+    reports(call, now, turn)
+  require now.uses_room(turn, room, room_after)
+  claim is_accounted_so_far(start, after, calls + [call], room_after)
+
+  unfold now.leads_to(after, turn)
+  unfold is_accounted_so_far(start, now, calls, room)
+  turn_seats_one(now, after, turn)
+  prove is_permutation([call.opening] + after.open, now.open)
+  prove (calls + [call]).map(it => it.opening) == calls.map(it => it.opening) + [call.opening]
+  prove after.seats.with_item_at(call.opening.seat, now.seats[call.opening.seat]) == now.seats
+  prove replays(now.roll, now.occasion, start.seats, after.seats, calls + [call])
 }

@@ -1,13 +1,12 @@
 // The council's seats, and how they're refilled when some of those in them can't sit.
 import json { Json }
-import ./account { is_right_call, needs_are_real, openings, person_called, replays, vacated }
+import ./account { is_accounted_so_far, openings, reports, turn_is_accounted, vacated }
 import ./choice { Skip, Vacancy, Choice, choose, is_seated }
-import ./fairness {
-  is_fair_round, is_settled, keeps_the_order, one_more_keeps_the_order, seats_the_able,
-}
+import ./fairness { is_fair_round, is_fair_so_far, turn_is_fair }
 import ./line { Quotient, Seat, lenders }
 import ./occasion { Occasion }
-import ./roll { Person, PersonId, Roll }
+import ./roll { PersonId, Roll }
+import ./round { Round, Turn, are_open, turn_seats_one }
 import ./surplus { Surplus }
 import ./turns { Opening, minority_count, next_turn }
 
@@ -57,63 +56,36 @@ pub fn Bench.has(self, id: PersonId) -> Bool { is_seated(@seats, id) }
 
 pub fn Bench.attendance(self) -> Size { @seats.count(seat => seat.holder is not none) }
 
-spec fn are_open(seats: [Seat], open: [Opening]) -> Bool {
-  every i, a in open {
-    a.seat < seats.size
-      and seats[a.seat].holder is none
-      and every j, b in open { i == j or a.seat != b.seat }
-  }
-}
-
 // Replaces everyone who can't sit on this occasion, and returns what became of their seats.
 pub fn Bench.refill(edit self, roll: Roll, occasion: Occasion) -> List<Call> {
   claim is_fair_round(roll, occasion, old @seats, @seats, result)
 
   var open = @vacate(roll, occasion), calls = List<Call>()
   var surplus = Surplus(roll, occasion, @seats, open)
-  spec (start, all_open) = (@seats, open)
+  spec start = Round { roll, occasion, seats: @seats, open }
   while not open.is_empty() {
-    invariant @seats.size == old @seats.size and are_open(@seats, open)
-    invariant seats_the_able(roll, occasion, old @seats, @seats)
-    invariant keeps_the_order(roll, occasion, old @seats, @seats, surplus.room(roll, open))
-    invariant every i, was in old @seats {
-      was.holder is none or is_settled(roll, occasion, @seats, i) or any it in open { it.seat == i }
+    spec now = Round { roll, occasion, seats: @seats, open }
+
+    invariant are_open(@seats, open)
+    invariant is_fair_so_far(old @seats, now, surplus.room(roll, open))
+    invariant is_accounted_so_far(start, now, calls, surplus.room(roll, open))
+
+    spec (before, room_before) =
+      (Round { roll, occasion, seats: @seats, open }, surplus.room(roll, open))
+    (turn, call) = decide(roll, occasion, @seats, open, surplus)
+    opening = open.remove(turn.at)
+    if turn.called is some(called) { @seat(opening.seat, called.id) }
+    surplus.record(roll, turn.called)
+
+    proof {
+      spec (after, room) = (Round { roll, occasion, seats: @seats, open }, surplus.room(roll, open))
+      prove before.leads_to(after, turn)
+      turn_seats_one(before, after, turn)
+      turn_is_fair(old @seats, before, after, turn, room_before, room)
+      turn_is_accounted(start, before, after, turn, calls, call, room_before, room)
     }
 
-    invariant is_permutation(calls.map(call => call.opening) + open, all_open)
-    invariant replays(roll, occasion, start, @seats, calls)
-    invariant needs_are_real(roll, @seats, calls, surplus.room(roll, open))
-
-    spec (before, room_before) = (@seats, surplus.room(roll, open))
-
-    // While the minimum is short, `reach` is the most seats that the minority can end up with.
-    (held, minimum) = (minority_count(roll, @seats), roll.rules.minimum)
-    reach = held + open.size - surplus.seats.size
-    turn = next_turn(roll, occasion, @seats, open, held < minimum <= reach)
-    opening = open.remove(turn)
-    needs_minority = reach <= minimum and not surplus.covers(roll, occasion, @seats, opening)
-    vacancy = Vacancy { list: @seats[opening.seat].list, needs_minority }
-    choice = choose(roll, occasion, @seats, vacancy)
-    calls.push(Call.of(roll, @seats, opening, vacancy, choice))
-    prove person_called(roll, calls[calls.size - 1]) == choice.called
-    prove is_right_call(roll, occasion, before, calls[calls.size - 1])
-    surplus.record(roll, choice.called)
-
-    if choice.called is some(called) {
-      @seat(roll, opening.seat, called)
-      proof one_more_keeps_the_order(
-        roll,
-        occasion,
-        old @seats,
-        before,
-        @seats,
-        called,
-        room_before,
-        surplus.room(roll, open),
-      )
-    }
-
-    prove @seats.with_item_at(opening.seat, before[opening.seat]) == before
+    calls.push(call)
   }
 
   // It isn't proved that each list fills as many seats as in the plain order, so that's checked.
@@ -122,6 +94,33 @@ pub fn Bench.refill(edit self, roll: Roll, occasion: Occasion) -> List<Call> {
   }
 
   calls
+}
+
+// Settles which of the open seats is filled next, and by whom.
+fn decide(
+  roll: Roll,
+  occasion: Occasion,
+  seats: [Seat],
+  open: [Opening],
+  surplus: Surplus,
+) -> (Turn, Call) {
+  spec now = Round { roll, occasion, seats, open }
+  proved require are_open(seats, open)
+  claim now.allows(result.0) and reports(result.1, now, result.0)
+  claim surplus.decides(now, result.0)
+
+  // While the minimum is short, `reach` is the most seats that the minority can end up with.
+  (held, minimum) = (minority_count(roll, seats), roll.rules.minimum)
+  reach = held + open.size - surplus.seats.size
+  at = next_turn(roll, occasion, seats, open, held < minimum <= reach)
+  list = seats[open[at].seat].list
+
+  plain = choose(roll, occasion, seats, Vacancy { list, needs_minority: false })
+  needs_minority = reach <= minimum and not surplus.covers(roll, plain.called)
+  vacancy = Vacancy { list, needs_minority }
+  choice = if needs_minority { choose(roll, occasion, seats, vacancy) } else { plain }
+  turn = Turn { at, needs_minority, next: plain.called, called: choice.called }
+  (turn, Call.of(roll, seats, open[at], vacancy, choice))
 }
 
 fn Bench.vacate(edit self, roll: Roll, occasion: Occasion) -> List<Opening> {
@@ -162,15 +161,9 @@ fn Bench.vacate(edit self, roll: Roll, occasion: Occasion) -> List<Opening> {
   open
 }
 
-fn Bench.seat(edit self, roll: Roll, at: Size, newcomer: Person) {
-  proved require at < @seats.size and @seats[at].holder is none
-  proved require roll.people.has(newcomer) and not @has(newcomer.id)
-  claim @seats == (old @seats).with_item_at(at, Seat { ..old @seats[at], holder: newcomer.id })
-  claim every person in roll.people {
-    @has(person.id) == (old @has(person.id) or person == newcomer)
-  }
+fn Bench.seat(edit self, at: Size, newcomer: PersonId) {
+  proved require at < @seats.size and @seats[at].holder is none and not @has(newcomer)
+  claim @seats == (old @seats).with_item_at(at, Seat { ..old @seats[at], holder: newcomer })
 
-  claim minority_count(roll, @seats) <= minority_count(roll, old @seats) + 1
-
-  @seats[at].holder = newcomer.id
+  @seats[at].holder = newcomer
 }

@@ -4,7 +4,8 @@ import ./bench { Call }
 import ./choice { is_free, is_seated }
 import ./line { Seat }
 import ./occasion { Occasion }
-import ./roll { Person, Roll }
+import ./roll { Roll }
+import ./round { Round, Turn, turn_seats_one }
 import ./turns { minority_count }
 
 // All that's proved of a round. A plan claims this of each of its own.
@@ -69,32 +70,34 @@ pub spec fn keeps_the_order(
   }
 }
 
-// Seating one more substitute keeps the order, if that choice was fair in itself.
-pub proof fn one_more_keeps_the_order(
-  roll: Roll,
-  occasion: Occasion,
-  start: [Seat],
-  before: [Seat],
-  after: [Seat],
-  newcomer: Person,
-  were_open: Int,
-  still_open: Int,
-) {
-  require keeps_the_order(roll, occasion, start, before, were_open)
-  require every person in roll.people {
-    is_seated(after, person.id) == (is_seated(before, person.id) or person == newcomer)
-  }
+// The minority gets at most `room` more seats in this round.
+pub spec fn is_fair_so_far(before: [Seat], now: Round, room: Int) -> Bool {
+  opaque
 
-  require minority_count(roll, after) + still_open <= minority_count(roll, before) + were_open
-  require every waiting in roll.people {
-    spec was_behind =
-      waiting.list == newcomer.list and roll.place(waiting.id) < roll.place(newcomer.id)
-    if was_behind and is_free(waiting, occasion, before) {
-      roll.is_minority(newcomer)
-        and not roll.is_minority(waiting)
-        and minority_count(roll, before) + were_open <= roll.rules.minimum
+  now.seats.size == before.size
+    and seats_the_able(now.roll, now.occasion, before, now.seats)
+    and keeps_the_order(now.roll, now.occasion, before, now.seats, room)
+    and every at, was in before {
+      was.holder is none
+        or is_settled(now.roll, now.occasion, now.seats, at)
+        or any it in now.open { it.seat == at }
     }
-  }
+}
 
-  claim keeps_the_order(roll, occasion, start, after, still_open)
+pub proof fn turn_is_fair(
+  before: [Seat],
+  now: Round,
+  after: Round,
+  turn: Turn,
+  room: Int,
+  room_after: Int,
+) {
+  require is_fair_so_far(before, now, room), now.leads_to(after, turn)
+  require now.uses_room(turn, room, room_after)
+  claim is_fair_so_far(before, after, room_after)
+
+  unfold now.leads_to(after, turn)
+  unfold is_fair_so_far(before, now, room)
+  turn_seats_one(now, after, turn)
+  prove keeps_the_order(now.roll, now.occasion, before, after.seats, room_after)
 }

@@ -2,7 +2,7 @@
 import random
 import ./bench { Bench, Call }
 import ./fixtures { march }
-import ./roll { Details, ListId, PersonId }
+import ./roll { Details, ListId, Person, PersonId }
 import ./rules { Exhaustion, Rules }
 
 type Third = Size where it <= 2
@@ -91,7 +91,7 @@ test "a minimum that stays on its lists is met if they can meet it" (
 data Filled { bench: Bench, calls: List<Call>, sitting: List<Person>, women: Size }
 
 // One round, as it's filled with the council's minimum and with none.
-data Round { roll: Roll, away: List<PersonId>, before: Bench, actual: Filled, plain: Filled }
+data Compared { roll: Roll, away: List<PersonId>, before: Bench, actual: Filled, plain: Filled }
 
 fn Council.fill(self, take bench: Bench, minimum: Size) -> Filled {
   var roll = copy @roll
@@ -103,8 +103,8 @@ fn Council.fill(self, take bench: Bench, minimum: Size) -> Filled {
 
 // Rounds under every setting of the rules, with many seats open and often too few women for them.
 // Each council has a second round, which starts with borrowed and empty seats as an item's may.
-fn drawn_rounds(seed: Int) -> List<Round> {
-  var rng = random.new(seed), rounds = List<Round>()
+fn drawn_rounds(seed: Int) -> List<Compared> {
+  var rng = random.new(seed), rounds = List<Compared>()
   for _ in 0..30 {
     entries = List.filled_by(4 + rng.below(13), _ => {
       is_elected = rng.below(3) == 0
@@ -122,7 +122,14 @@ fn drawn_rounds(seed: Int) -> List<Round> {
     var before = Bench.elected(council.roll)
     for _ in 0..2 {
       (actual, plain) = (council.fill(before, minimum), council.fill(before, 0))
-      rounds.push(Round { roll: council.roll, away: council.occasion.away, before, actual, plain })
+      rounds.push(Compared {
+        roll: council.roll,
+        away: council.occasion.away,
+        before,
+        actual,
+        plain,
+      })
+
       before = actual.bench
       for person in actual.sitting {
         if rng.below(2) == 0 { council.occasion.away.push(person.id) }
@@ -160,7 +167,7 @@ test "a minimum that seats no more women changes nobody" (seed: Int) {
 
 // The most women that the rules let sit. A minimum that stays on its lists leaves each list with as
 // many seats to fill as in the plain order, borrowed ones included.
-fn Round.most_women(self) -> Size {
+fn Compared.most_women(self) -> Size {
   able = @roll.people.filter(person => not @away.has(person.id))
   staying = women_among(able.filter(person => @before.has(person.id)))
   free = able.filter(person => not @before.has(person.id))

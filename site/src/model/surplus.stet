@@ -4,6 +4,7 @@ import ./choice { Vacancy, choose, is_free }
 import ./line { Seat }
 import ./occasion { Occasion }
 import ./roll { ListId, Person, Roll }
+import ./round { Round, Turn }
 import ./turns { Opening, minority_count }
 
 // Where the minimum may look for someone to call in place of the next in line. That's the list of
@@ -42,15 +43,9 @@ pub fn Surplus.new(
 }
 
 // Whether the next in line can have this seat at no cost to the minority.
-pub fn Surplus.covers(
-  self,
-  roll: Roll,
-  occasion: Occasion,
-  seats: [Seat],
-  opening: Opening,
-) -> Bool {
+pub fn Surplus.covers(self, roll: Roll, next: Person?) -> Bool {
   if roll.rules.minimum_crosses_lists { return not @seats.is_empty() }
-  @seats.has(pool_of(roll, next_in_line(roll, occasion, seats, opening)))
+  @seats.has(pool_of(roll, next))
 }
 
 // Notes that an open seat went to `called`, or to nobody.
@@ -63,6 +58,16 @@ pub fn Surplus.record(edit self, roll: Roll, called: Person?) {
 // proofs can do without the surplus, and so without a check that it was used up.
 pub spec fn Surplus.room(self, roll: Roll, open: [Opening]) -> Int {
   if roll.rules.minimum_crosses_lists { open.size } else { open.size - @seats.size }
+}
+
+// Whether the minimum needs every seat that this person's pool is still going to fill.
+pub spec fn Surplus.shuts_out(self, now: Round, person: Person?) -> Bool {
+  minority_count(now.roll, now.seats) + now.open.size - @seats.size <= now.roll.rules.minimum
+    and not @covers(now.roll, person)
+}
+
+pub spec fn Surplus.decides(self, now: Round, turn: Turn) -> Bool {
+  turn.needs_minority == @shuts_out(now, turn.next)
 }
 
 fn next_in_line(roll: Roll, occasion: Occasion, seats: [Seat], opening: Opening) -> Person? {
