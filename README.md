@@ -46,7 +46,7 @@ These hold for every council, and `stet prove` checks them.
 - **Nobody fills two seats, and attendance never exceeds the council's size.** A saved file that says otherwise isn't read.
 - **Nobody is given a seat** who has left, is absent that day, or is involved in that item or away for it.
 - **A substitute is skipped only for a recorded reason.** When a seat is filled, every substitute ahead of the one called on their list is named as passed over. So is every substitute on the seat's own list, if the seat goes to another list or to nobody. Each reason is true: a departure, absence or involvement that was entered, a seat that they already have, or the gender minimum.
-- **Nobody jumps the queue.** No round calls someone while a free candidate ahead of them on their list is left waiting, unless the one called is of the minority, the other isn't, and the minority ends that round with no more than its minimum. With "Stay on the list", that last part rests on each list filling as many seats as in the plain order, which is tested, and checked on every call.
+- **Nobody jumps the queue.** No round calls someone while a free candidate ahead of them on their list is left waiting, unless the one called is of the minority, the other isn't, and the minority ends that round with no more than its minimum.
 - **No round unseats anyone who can sit,** and a seat that it opens stays empty only if nobody is free whom the rule on exhausted lists allows.
 - **Later resignations never change a meeting.** A departure whose last day is the meeting's or later leaves its plan as it was. Once a meeting is recorded as held, its plan is that record, whatever happens to the lists, absences or rules. No change to the meetings alters it, other than withdrawing it.
 

@@ -7,7 +7,8 @@ import ./line { Quotient, Seat, lenders }
 import ./occasion { Occasion }
 import ./roll { PersonId, Roll }
 import ./round { Round, Turn, are_open, turn_seats_one }
-import ./surplus { Surplus }
+import ./shares { spent }
+import ./surplus { Surplus, surplus_is_used_up, surplus_stays_right }
 import ./turns { Opening, minority_count, next_turn }
 
 // What became of one open seat. If the substitute is from another list, `lenders` has the order in
@@ -63,36 +64,35 @@ pub fn Bench.refill(edit self, roll: Roll, occasion: Occasion) -> List<Call> {
   var open = @vacate(roll, occasion), calls = List<Call>()
   var surplus = Surplus(roll, occasion, @seats, open)
   spec start = Round { roll, occasion, seats: @seats, open }
+  spec var share = start.tally(false).plain_share()
   while not open.is_empty() {
     spec now = Round { roll, occasion, seats: @seats, open }
 
-    invariant are_open(@seats, open)
-    invariant is_fair_so_far(old @seats, now, surplus.room(roll, open))
-    invariant is_accounted_so_far(start, now, calls, surplus.room(roll, open))
+    invariant are_open(@seats, open) and surplus.is_right(now, share)
+    invariant is_fair_so_far(old @seats, now, surplus.room(open))
+    invariant is_accounted_so_far(start, now, calls, surplus.room(open))
 
-    spec (before, room_before) =
-      (Round { roll, occasion, seats: @seats, open }, surplus.room(roll, open))
+    spec (before, surplus_before) = (Round { roll, occasion, seats: @seats, open }, surplus)
     (turn, call) = decide(roll, occasion, @seats, open, surplus)
     opening = open.remove(turn.at)
     if turn.called is some(called) { @seat(opening.seat, called.id) }
     surplus.record(roll, turn.called)
 
     proof {
-      spec (after, room) = (Round { roll, occasion, seats: @seats, open }, surplus.room(roll, open))
+      spec after = Round { roll, occasion, seats: @seats, open }
+      spec (room_before, room) = (surplus_before.room(before.open), surplus.room(open))
       prove before.leads_to(after, turn)
       turn_seats_one(before, after, turn)
+      surplus_stays_right(before, after, turn, surplus_before, surplus, share)
       turn_is_fair(old @seats, before, after, turn, room_before, room)
       turn_is_accounted(start, before, after, turn, calls, call, room_before, room)
     }
 
+    spec share = spent(share, turn.called?.list)
     calls.push(call)
   }
 
-  // It isn't proved that each list fills as many seats as in the plain order, so that's checked.
-  if not roll.rules.minimum_crosses_lists and not surplus.seats.is_empty() {
-    panic("a list filled fewer seats than it does in the plain order")
-  }
-
+  proof surplus_is_used_up(Round { roll, occasion, seats: @seats, open }, surplus, share)
   calls
 }
 

@@ -4,8 +4,14 @@ import ./choice { Vacancy, choose, is_free }
 import ./line { Seat }
 import ./occasion { Occasion }
 import ./roll { ListId, Person, Roll }
-import ./round { Round, Turn }
+import ./round {
+  Round, Turn, are_open, turn_ends_one_wait, turn_seats_one, turn_spends_the_share,
+  turn_stays_in_its_pool,
+}
+import ./shares { spent }
 import ./turns { Opening, minority_count }
+
+part proofs/surplus
 
 // Where the minimum may look for someone to call in place of the next in line. That's the list of
 // the next in line, or none if the minimum crosses lists, which makes them all one pool.
@@ -25,39 +31,100 @@ pub fn Surplus.new(
   take seats: List<Seat>,
   open: [Opening],
 ) -> Surplus {
+  spec start = Round { roll, occasion, seats: old seats, open }
+  proved require are_open(seats, open)
+  claim result.is_right(start, start.tally(false).plain_share())
+
   var surplus = Surplus {}
   if minority_count(roll, seats) >= roll.rules.minimum { return surplus }
 
   free = roll.people.filter(person => roll.is_minority(person) and is_free(person, occasion, seats))
   var supply = free.map(person => pool_of(roll, person))
+  prove free == start.waiting(true) by { unfold start.waiting(true) }
 
   // A pool fills as many seats as it does in the plain order, whichever seat has its turn first.
-  for opening in open {
+  spec share = start.tally(false).plain_share()
+  spec var rest = share
+  for done, opening in open {
+    spec now = Round { roll, occasion, seats, open: open[done..] }
+
+    invariant are_open(seats, open[done..]) and now.tally(false).is_plain_share(rest)
+    invariant every pool: Pool {
+      spec filled =
+        demand(roll, open.size, share, pool) - demand(roll, open.size - done, rest, pool)
+      surplus.seats.count_of(pool) == max(0, filled - supply_of(start, pool))
+        and supply.count_of(pool) == max(0, supply_of(start, pool) - filled)
+    }
+
+    spec before = Round { roll, occasion, seats, open: open[done..] }
     next = next_in_line(roll, occasion, seats, opening)
     seats[opening.seat].holder = next?.id
     pool = pool_of(roll, next)
     if supply.find(pool) is some(at) { _ = supply.remove(at) } else { surplus.seats.push(pool) }
+
+    proof {
+      spec after = Round { roll, occasion, seats, open: open[done + 1..] }
+      spec turn = Turn { at: 0, needs_minority: false, next, called: next }
+      prove before.leads_to(after, turn)
+      turn_seats_one(before, after, turn)
+      turn_spends_the_share(before, after, turn, rest)
+      turn_meets_one_demand(before, after, turn, rest)
+    }
+
+    spec rest = spent(rest, next?.list)
   }
 
+  proof no_seats_no_share(Round { roll, occasion, seats, open: open[open.size..] }, rest)
   surplus
 }
 
 // Whether the next in line can have this seat at no cost to the minority.
-pub fn Surplus.covers(self, roll: Roll, next: Person?) -> Bool {
-  if roll.rules.minimum_crosses_lists { return not @seats.is_empty() }
-  @seats.has(pool_of(roll, next))
-}
+pub fn Surplus.covers(self, roll: Roll, next: Person?) -> Bool { @seats.has(pool_of(roll, next)) }
 
 // Notes that an open seat went to `called`, or to nobody.
 pub fn Surplus.record(edit self, roll: Roll, called: Person?) {
+  claim @is_after(old self, roll, called)
+
   if called is some(person) and roll.is_minority(person) { return }
   if @seats.find(pool_of(roll, called)) is some(at) { _ = @seats.remove(at) }
 }
 
-// The minority gets no more of the open seats than this. Where the minimum crosses lists, the
-// proofs can do without the surplus, and so without a check that it was used up.
-pub spec fn Surplus.room(self, roll: Roll, open: [Opening]) -> Int {
-  if roll.rules.minimum_crosses_lists { open.size } else { open.size - @seats.size }
+// The minority gets no more of the open seats than this.
+pub spec fn Surplus.room(self, open: [Opening]) -> Int { open.size - @seats.size }
+
+// `share` is what's left of the plain share. It's only followed while no seat can cross lists.
+pub spec fn Surplus.is_right(self, now: Round, share: [shares.ListId]) -> Bool {
+  opaque
+
+  spec is_idle = @seats.is_empty() and minority_count(now.roll, now.seats) >= now.roll.rules.minimum
+  (now.roll.rules.minimum_crosses_lists or now.tally(false).is_plain_share(share))
+    and (is_idle or every pool: Pool {
+      @seats.count_of(pool)
+        == max(0, demand(now.roll, now.open.size, share, pool) - supply_of(now, pool))
+    })
+}
+
+// How many of the open seats a pool will fill. Those that stay empty count for the pool none.
+spec fn demand(roll: Roll, open: Int, share: [shares.ListId], pool: Pool) -> Int {
+  match (roll.rules.minimum_crosses_lists, pool) {
+    (true, none) => open
+    (true, some(_)) => 0
+    (false, none) => open - share.size
+    (false, some(list)) => share.count_of(list)
+  }
+}
+
+spec fn supply_of(now: Round, pool: Pool) -> Int {
+  now.waiting(true).count(person => pool_of(now.roll, person) == pool)
+}
+
+spec fn Surplus.is_after(self, before: Surplus, roll: Roll, called: Person?) -> Bool {
+  spec is_used =
+    not (called is some(person) and roll.is_minority(person)) and before.covers(roll, called)
+  @seats.size == before.seats.size - Int(is_used) and every pool: Pool {
+    @seats.count_of(pool)
+      == before.seats.count_of(pool) - Int(is_used and pool == pool_of(roll, called))
+  }
 }
 
 // Whether the minimum needs every seat that this person's pool is still going to fill.

@@ -1,0 +1,77 @@
+// That the surplus stays right from turn to turn, and so is used up when the round ends.
+part of surplus
+
+proof fn turn_meets_one_demand(now: Round, after: Round, turn: Turn, share: [shares.ListId]) {
+  require now.leads_to(after, turn)
+  require now.roll.rules.minimum_crosses_lists or now.tally(false).is_plain_share(share)
+  claim every pool: Pool {
+    demand(now.roll, after.open.size, spent(share, turn.called?.list), pool)
+      == demand(now.roll, now.open.size, share, pool) - Int(pool == pool_of(now.roll, turn.called))
+  }
+
+  claim demand(now.roll, now.open.size, share, pool_of(now.roll, turn.called)) > 0
+
+  turn_seats_one(now, after, turn)
+  turn_stays_in_its_pool(now, after, turn)
+  if not now.roll.rules.minimum_crosses_lists { turn_spends_the_share(now, after, turn, share) }
+}
+
+// The minimum never claims a seat in vain.
+pub proof fn need_is_met(
+  now: Round,
+  after: Round,
+  turn: Turn,
+  surplus: Surplus,
+  share: [shares.ListId],
+) {
+  require now.leads_to(after, turn), surplus.is_right(now, share), surplus.decides(now, turn)
+  claim if turn.needs_minority { now.calls_minority(turn) }
+
+  unfold surplus.is_right(now, share)
+  turn_seats_one(now, after, turn)
+  turn_stays_in_its_pool(now, after, turn)
+  turn_meets_one_demand(now, after, turn, share)
+  if turn.needs_minority {
+    prove supply_of(now, pool_of(now.roll, turn.called)) > 0
+    unfold now.leads_to(after, turn)
+  }
+}
+
+pub proof fn surplus_stays_right(
+  now: Round,
+  after: Round,
+  turn: Turn,
+  surplus: Surplus,
+  left: Surplus,
+  share: [shares.ListId],
+) {
+  require now.leads_to(after, turn), surplus.is_right(now, share), surplus.decides(now, turn)
+  require left.is_after(surplus, now.roll, turn.called)
+  claim left.is_right(after, spent(share, turn.called?.list))
+  claim now.uses_room(turn, surplus.room(now.open), left.room(after.open))
+
+  unfold surplus.is_right(now, share)
+  turn_seats_one(now, after, turn)
+  turn_stays_in_its_pool(now, after, turn)
+  turn_meets_one_demand(now, after, turn, share)
+  if not now.roll.rules.minimum_crosses_lists { turn_spends_the_share(now, after, turn, share) }
+  prove every pool: Pool {
+    spec is_drawn_on = now.calls_minority(turn) and pool == pool_of(now.roll, turn.called)
+    supply_of(after, pool) == supply_of(now, pool) - Int(is_drawn_on)
+  } by {
+    turn_ends_one_wait(now, after, turn, true)
+  }
+}
+
+proof fn no_seats_no_share(end: Round, share: [shares.ListId]) {
+  require end.open.is_empty()
+  claim if end.tally(false).is_plain_share(share) { share.is_empty() }
+}
+
+pub proof fn surplus_is_used_up(end: Round, surplus: Surplus, share: [shares.ListId]) {
+  require end.open.is_empty(), surplus.is_right(end, share)
+  claim surplus.seats.is_empty()
+
+  no_seats_no_share(end, share)
+  if surplus.seats.first() is some(pool) { prove surplus.seats.count_of(pool) > 0 }
+}
