@@ -5,6 +5,7 @@ import ./choice { Skip, Vacancy, Choice, choose, is_seated }
 import ./fairness { is_fair_round, is_fair_so_far, turn_is_fair }
 import ./line { Quotient, Seat, lenders }
 import ./occasion { Occasion }
+import ./passed_over { losers_are_shut_out, turn_shuts_out_its_losers }
 import ./roll { PersonId, Roll }
 import ./round { Round, Turn, are_open, turn_seats_one }
 import ./shares { spent }
@@ -71,6 +72,7 @@ pub fn Bench.refill(edit self, roll: Roll, occasion: Occasion) -> List<Call> {
     invariant are_open(@seats, open) and surplus.is_right(now, share)
     invariant is_fair_so_far(old @seats, now, surplus.room(open))
     invariant is_accounted_so_far(start, now, calls, surplus.room(open))
+    invariant losers_are_shut_out(now, surplus, calls)
 
     spec (before, surplus_before) = (Round { roll, occasion, seats: @seats, open }, surplus)
     (turn, call) = decide(roll, occasion, @seats, open, surplus)
@@ -86,6 +88,7 @@ pub fn Bench.refill(edit self, roll: Roll, occasion: Occasion) -> List<Call> {
       surplus_stays_right(before, after, turn, surplus_before, surplus, share)
       turn_is_fair(old @seats, before, after, turn, room_before, room)
       turn_is_accounted(start, before, after, turn, calls, call, room_before, room)
+      turn_shuts_out_its_losers(before, after, turn, surplus_before, surplus, calls, call)
     }
 
     spec share = spent(share, turn.called?.list)

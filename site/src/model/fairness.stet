@@ -4,6 +4,7 @@ import ./bench { Call }
 import ./choice { is_free, is_seated }
 import ./line { Seat }
 import ./occasion { Occasion }
+import ./passed_over { lost_turns_are_real }
 import ./roll { Roll }
 import ./round { Round, Turn, turn_seats_one }
 import ./turns { minority_count }
@@ -24,6 +25,7 @@ pub spec fn is_fair_round(
     and (every at, was in before { was.holder is none or is_settled(roll, occasion, after, at) })
     and accounts_for(roll, occasion, before, after, calls)
     and needs_are_real(roll, after, calls, 0)
+    and lost_turns_are_real(roll, after, calls)
 }
 
 // Nobody sits who has an obstacle, and nobody without one has lost their seat.

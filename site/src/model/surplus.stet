@@ -98,6 +98,7 @@ pub spec fn Surplus.is_right(self, now: Round, share: [shares.ListId]) -> Bool {
 
   spec is_idle = @seats.is_empty() and minority_count(now.roll, now.seats) >= now.roll.rules.minimum
   (now.roll.rules.minimum_crosses_lists or now.tally(false).is_plain_share(share))
+    and (is_idle or now.roll.rules.minimum > 0)
     and (is_idle or every pool: Pool {
       @seats.count_of(pool)
         == max(0, demand(now.roll, now.open.size, share, pool) - supply_of(now, pool))
@@ -135,6 +136,15 @@ pub spec fn Surplus.shuts_out(self, now: Round, person: Person?) -> Bool {
 
 pub spec fn Surplus.decides(self, now: Round, turn: Turn) -> Bool {
   turn.needs_minority == @shuts_out(now, turn.next)
+}
+
+// A turn is taken as this surplus decides, and leaves the surplus `left`.
+pub spec fn Surplus.steers(self, left: Surplus, now: Round, after: Round, turn: Turn) -> Bool {
+  now.leads_to(after, turn)
+    and @decides(now, turn)
+    and now.uses_room(turn, @room(now.open), left.room(after.open))
+    and (if turn.needs_minority { now.calls_minority(turn) and now.roll.rules.minimum > 0 })
+    and every pool in left.seats { @seats.has(pool) }
 }
 
 fn next_in_line(roll: Roll, occasion: Occasion, seats: [Seat], opening: Opening) -> Person? {

@@ -17,7 +17,7 @@ proof fn turn_meets_one_demand(now: Round, after: Round, turn: Turn, share: [sha
 }
 
 // The minimum never claims a seat in vain.
-pub proof fn need_is_met(
+proof fn need_is_met(
   now: Round,
   after: Round,
   turn: Turn,
@@ -48,13 +48,18 @@ pub proof fn surplus_stays_right(
   require now.leads_to(after, turn), surplus.is_right(now, share), surplus.decides(now, turn)
   require left.is_after(surplus, now.roll, turn.called)
   claim left.is_right(after, spent(share, turn.called?.list))
-  claim now.uses_room(turn, surplus.room(now.open), left.room(after.open))
+  claim surplus.steers(left, now, after, turn)
 
   unfold surplus.is_right(now, share)
   turn_seats_one(now, after, turn)
   turn_stays_in_its_pool(now, after, turn)
   turn_meets_one_demand(now, after, turn, share)
   if not now.roll.rules.minimum_crosses_lists { turn_spends_the_share(now, after, turn, share) }
+  need_is_met(now, after, turn, surplus, share)
+  prove every pool in left.seats {
+    surplus.seats.count_of(pool) >= left.seats.count_of(pool) > 0
+  }
+
   prove every pool: Pool {
     spec is_drawn_on = now.calls_minority(turn) and pool == pool_of(now.roll, turn.called)
     supply_of(after, pool) == supply_of(now, pool) - Int(is_drawn_on)
