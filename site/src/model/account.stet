@@ -14,6 +14,8 @@ pub spec fn opening_at(roll: Roll, occasion: Occasion, seat: Seat, at: Size) -> 
 
 // The seats whose holders can't sit.
 pub spec fn openings(roll: Roll, occasion: Occasion, seats: [Seat]) -> [Opening] {
+  claim result.size <= seats.size
+
   last = seats.last() else return []
   earlier = openings(roll, occasion, seats[..seats.size - 1])
   if opening_at(roll, occasion, last, seats.size - 1) is some(opening) {

@@ -6,6 +6,7 @@ import ./fairness { is_fair_round, is_fair_so_far, turn_is_fair }
 import ./line { Quotient, Seat, lenders }
 import ./occasion { Occasion }
 import ./passed_over { losers_are_shut_out, turn_shuts_out_its_losers }
+import ./plain_order { Ledger, ledger_is_settled, start_of }
 import ./roll { PersonId, Roll }
 import ./round { Round, Turn, are_open, turn_seats_one }
 import ./shares { spent }
@@ -66,13 +67,14 @@ pub fn Bench.refill(edit self, roll: Roll, occasion: Occasion) -> List<Call> {
   var surplus = Surplus(roll, occasion, @seats, open)
   spec start = Round { roll, occasion, seats: @seats, open }
   spec var share = start.tally(false).plain_share()
+  spec var ledger = Ledger.at(start)
   while not open.is_empty() {
     spec now = Round { roll, occasion, seats: @seats, open }
 
     invariant are_open(@seats, open) and surplus.is_right(now, share)
     invariant is_fair_so_far(old @seats, now, surplus.room(open))
     invariant is_accounted_so_far(start, now, calls, surplus.room(open))
-    invariant losers_are_shut_out(now, surplus, calls)
+    invariant losers_are_shut_out(now, surplus, calls) and ledger.tracks(start, now, surplus)
 
     spec (before, surplus_before) = (Round { roll, occasion, seats: @seats, open }, surplus)
     (turn, call) = decide(roll, occasion, @seats, open, surplus)
@@ -80,8 +82,8 @@ pub fn Bench.refill(edit self, roll: Roll, occasion: Occasion) -> List<Call> {
     if turn.called is some(called) { @seat(opening.seat, called.id) }
     surplus.record(roll, turn.called)
 
+    spec after = Round { roll, occasion, seats: @seats, open }
     proof {
-      spec after = Round { roll, occasion, seats: @seats, open }
       spec (room_before, room) = (surplus_before.room(before.open), surplus.room(open))
       prove before.leads_to(after, turn)
       turn_seats_one(before, after, turn)
@@ -92,10 +94,13 @@ pub fn Bench.refill(edit self, roll: Roll, occasion: Occasion) -> List<Call> {
     }
 
     spec share = spent(share, turn.called?.list)
+    spec ledger = ledger.after(start, before, after, turn, surplus_before, surplus)
     calls.push(call)
   }
 
   proof surplus_is_used_up(Round { roll, occasion, seats: @seats, open }, surplus, share)
+  prove identical(start, start_of(roll, occasion, old @seats))
+  proof ledger_is_settled(ledger, start, Round { roll, occasion, seats: @seats, open }, surplus)
   calls
 }
 

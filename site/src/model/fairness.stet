@@ -5,6 +5,7 @@ import ./choice { is_free, is_seated }
 import ./line { Seat }
 import ./occasion { Occasion }
 import ./passed_over { lost_turns_are_real }
+import ./plain_order { follows_plain_order, start_of }
 import ./roll { Roll }
 import ./round { Round, Turn, turn_seats_one }
 import ./turns { minority_count }
@@ -26,6 +27,7 @@ pub spec fn is_fair_round(
     and accounts_for(roll, occasion, before, after, calls)
     and needs_are_real(roll, after, calls, 0)
     and lost_turns_are_real(roll, after, calls)
+    and follows_plain_order(start_of(roll, occasion, before), after)
 }
 
 // Nobody sits who has an obstacle, and nobody without one has lost their seat.

@@ -1,0 +1,226 @@
+// That a round follows the plain order. Until the minimum takes a seat across lists, each list
+// fills its plain share. From then on only the minority is called, and each list is still owed as
+// much of its share as it has people of the minority for.
+part of plain_order
+
+pub spec data Ledger { share: List<ListId>, has_crossed: Bool }
+
+pub spec fn Ledger.at(start: Round) -> Ledger {
+  Ledger { share: start.tally(false).plain_share(), has_crossed: false }
+}
+
+spec fn Ledger.is_due(self, now: Round, person: Person) -> Bool {
+  now.is_waiting(person, @has_crossed)
+    and rank(now, person, @has_crossed) < @share.count_of(person.list)
+}
+
+pub spec fn Ledger.tracks(self, start: Round, now: Round, surplus: Surplus) -> Bool {
+  opaque
+
+  spec (roll, present) = (now.roll, headcount(now.roll, now.seats))
+  spec is_on_course = if @has_crossed {
+    roll.rules.minimum_crosses_lists
+      and roll.rules.minimum > 0
+      and surplus.shuts_out(now, none)
+      and now.tally(true).owes(@share)
+      and present + now.open.size >= plain_headcount(start)
+  } else {
+    now.tally(false).is_plain_share(@share) and present + @share.size == plain_headcount(start)
+  }
+
+  is_on_course and every person in roll.people { @places(start, now, person) }
+}
+
+// Someone who sits or is due to differs from the plain order only as the minimum allows.
+spec fn Ledger.places(self, start: Round, now: Round, person: Person) -> Bool {
+  spec will_sit = is_seated(now.seats, person.id) or @is_due(now, person)
+  will_sit == (is_seated(start.seats, person.id) or is_in_plain_order(start, person))
+    or (now.roll.rules.minimum > 0 and will_sit == now.roll.is_minority(person))
+}
+
+pub spec fn Ledger.after(
+  self,
+  start: Round,
+  now: Round,
+  after: Round,
+  turn: Turn,
+  surplus: Surplus,
+  left: Surplus,
+) -> Ledger {
+  opaque
+
+  require @tracks(start, now, surplus), surplus.steers(left, now, after, turn)
+  claim result.tracks(start, after, left)
+
+  spec from = turn.called?.list
+  if not @has_crossed and from == turn.next?.list {
+    turn_on_its_list(self, start, now, after, turn, surplus, left)
+    return Ledger { share: spent(@share, from), has_crossed: false }
+  }
+
+  turn_stays_in_its_pool(now, after, turn)
+  spec crossed = if @has_crossed { self } else { @crossed(start, now, surplus) }
+  turn_across_lists(crossed, start, now, after, turn, surplus, left)
+  crossed.after_crossing(now, turn)
+}
+
+spec fn Ledger.crossed(self, start: Round, now: Round, surplus: Surplus) -> Ledger {
+  opaque
+
+  require @tracks(start, now, surplus), not @has_crossed, surplus.shuts_out(now, none)
+  require now.roll.rules.minimum_crosses_lists, now.roll.rules.minimum > 0
+  claim result.has_crossed and result.tracks(start, now, surplus)
+
+  spec crossed = Ledger { share: common(@share, now.tally(true).free), has_crossed: true }
+  unfold @tracks(start, now, surplus)
+  unfold now.tally(false).is_plain_share(@share)
+  minority_waits_no_longer(now)
+  fewer_are_still_owed(now.tally(false), now.tally(true), @share)
+  prove every person in now.roll.people { crossed.places(start, now, person) }
+  crossed
+}
+
+spec fn Ledger.after_crossing(self, now: Round, turn: Turn) -> Ledger {
+  spec from = turn.called?.list
+  if now.tally(true).is_extra(@share, now.own_list(turn), from) { return self }
+  Ledger { ..self, share: spent(@share, from) }
+}
+
+proof fn turn_on_its_list(
+  ledger: Ledger,
+  start: Round,
+  now: Round,
+  after: Round,
+  turn: Turn,
+  surplus: Surplus,
+  left: Surplus,
+) {
+  require ledger.tracks(start, now, surplus), surplus.steers(left, now, after, turn)
+  require not ledger.has_crossed, turn.called?.list == turn.next?.list
+
+  spec rest = Ledger { share: spent(ledger.share, turn.called?.list), has_crossed: false }
+  claim rest.tracks(start, after, left)
+
+  unfold ledger.tracks(start, now, surplus)
+  turn_seats_one(now, after, turn)
+  turn_adds_one(now, after, turn)
+  turn_spends_the_share(now, after, turn, ledger.share)
+  turn_moves_the_line(now, after, turn, false)
+  prove every person in now.roll.people { rest.places(start, after, person) }
+}
+
+proof fn turn_across_lists(
+  ledger: Ledger,
+  start: Round,
+  now: Round,
+  after: Round,
+  turn: Turn,
+  surplus: Surplus,
+  left: Surplus,
+) {
+  require ledger.tracks(start, now, surplus),
+    surplus.steers(left, now, after, turn),
+    ledger.has_crossed
+  claim ledger.after_crossing(now, turn).tracks(start, after, left)
+
+  unfold ledger.tracks(start, now, surplus)
+  turn_seats_one(now, after, turn)
+  turn_adds_one(now, after, turn)
+  turn_is_tallied(now, after, turn, true)
+  any_turn_leaves_the_rest_owed(
+    now.tally(true),
+    after.tally(true),
+    now.own_list(turn),
+    turn.called?.list,
+    ledger.share,
+  )
+  turn_moves_the_line(now, after, turn, true)
+  prove every person in now.roll.people {
+    ledger.after_crossing(now, turn).places(start, after, person)
+  }
+}
+
+proof fn turn_adds_one(now: Round, after: Round, turn: Turn) {
+  require now.leads_to(after, turn)
+  claim headcount(now.roll, after.seats)
+    == headcount(now.roll, now.seats) + Int(turn.called is not none)
+
+  turn_seats_one(now, after, turn)
+  if turn.called is some(called) {
+    count_differs_at(
+      now.roll.people,
+      now.roll.place(called.id),
+      person => is_seated(after.seats, person.id),
+      person => is_seated(now.seats, person.id),
+    )
+  }
+}
+
+// Those behind the one who's called move up by one, and that's all of the minority on their list.
+proof fn turn_moves_the_line(now: Round, after: Round, turn: Turn, only_minority: Bool) {
+  require now.leads_to(after, turn), not only_minority or now.calls_minority(turn)
+  claim every person in now.roll.people {
+    spec moves_up = turn.called is some(called) and is_above(now.roll, called, person)
+    rank(after, person, only_minority) == rank(now, person, only_minority) - Int(moves_up)
+  } by {
+    unfold rank(after, person, only_minority)
+    unfold rank(now, person, only_minority)
+    turn_ends_one_wait(now, after, turn, only_minority)
+  }
+
+  claim every person in now.roll.people {
+    if turn.called is some(called)
+        and called != person
+        and called.list == person.list
+        and now.is_waiting(person, false) {
+      is_above(now.roll, called, person)
+        or (turn.needs_minority and not now.roll.is_minority(person))
+    }
+  } by {
+    unfold now.leads_to(after, turn)
+  }
+
+  claim turn.called == turn.next or turn.needs_minority
+  claim if turn.next is some(next) { rank(now, next, false) == 0 } by {
+    unfold now.leads_to(after, turn)
+  }
+
+  turn_seats_one(now, after, turn)
+}
+
+proof fn minority_waits_no_longer(now: Round) {
+  claim every list: ListId {
+    now.tally(true).free.count_of(list) <= now.tally(false).free.count_of(list)
+  }
+
+  claim every person in now.roll.people {
+    if now.is_waiting(person, true) {
+      rank(now, person, true) <= rank(now, person, false)
+        and rank(now, person, true) < now.tally(true).free.count_of(person.list)
+    }
+  } by {
+    unfold rank(now, person, true)
+    unfold rank(now, person, false)
+    fewer_are_above(now.roll, now.waiting(true), person)
+  }
+
+  unfold now.waiting(true)
+  unfold now.waiting(false)
+}
+
+proof fn fewer_are_above(roll: Roll, people: [Person], person: Person) {
+  claim if people.has(person) {
+    people.count(other => is_above(roll, other, person))
+      < people.map(it => it.list).count_of(person.list)
+  }
+
+  if people.last() is not none { fewer_are_above(roll, people[..people.size - 1], person) }
+}
+
+pub proof fn ledger_is_settled(ledger: Ledger, start: Round, end: Round, surplus: Surplus) {
+  require ledger.tracks(start, end, surplus), end.open.is_empty(), identical(end.roll, start.roll)
+  claim follows_plain_order(start, end.seats)
+
+  unfold ledger.tracks(start, end, surplus)
+  prove ledger.share.is_empty()
+}
