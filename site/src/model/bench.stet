@@ -3,9 +3,10 @@ import json { Json }
 import ./account { is_accounted_so_far, openings, reports, turn_is_accounted, vacated }
 import ./choice { Skip, Vacancy, Choice, choose, is_seated }
 import ./fairness { is_fair_round, is_fair_so_far, turn_is_fair }
+import ./gain { a_lost_turn_is_never_made_up, is_bound_to_differ }
 import ./line { Quotient, Seat, lenders }
 import ./occasion { Occasion }
-import ./passed_over { losers_are_shut_out, turn_shuts_out_its_losers }
+import ./passed_over { losers_are_shut_out, loses_turn, turn_shuts_out_its_losers }
 import ./plain_order { Ledger, ledger_is_settled, start_of }
 import ./roll { PersonId, Roll }
 import ./round { Round, Turn, are_open, turn_seats_one }
@@ -75,6 +76,9 @@ pub fn Bench.refill(edit self, roll: Roll, occasion: Occasion) -> List<Call> {
     invariant is_fair_so_far(old @seats, now, surplus.room(open))
     invariant is_accounted_so_far(start, now, calls, surplus.room(open))
     invariant losers_are_shut_out(now, surplus, calls) and ledger.tracks(start, now, surplus)
+    invariant if ledger.has_crossed or any id: PersonId { loses_turn(calls, id) } {
+      is_bound_to_differ(start, now, surplus)
+    }
 
     spec (before, surplus_before) = (Round { roll, occasion, seats: @seats, open }, surplus)
     (turn, call) = decide(roll, occasion, @seats, open, surplus)
@@ -91,6 +95,7 @@ pub fn Bench.refill(edit self, roll: Roll, occasion: Occasion) -> List<Call> {
       turn_is_fair(old @seats, before, after, turn, room_before, room)
       turn_is_accounted(start, before, after, turn, calls, call, room_before, room)
       turn_shuts_out_its_losers(before, after, turn, surplus_before, surplus, calls, call)
+      a_lost_turn_is_never_made_up(start, before, after, turn, surplus_before, surplus, ledger)
     }
 
     spec share = spent(share, turn.called?.list)

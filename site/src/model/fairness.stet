@@ -2,6 +2,7 @@
 import ./account { accounts_for, needs_are_real }
 import ./bench { Call }
 import ./choice { is_free, is_seated }
+import ./gain { lost_turns_matter }
 import ./line { Seat }
 import ./occasion { Occasion }
 import ./passed_over { lost_turns_are_real }
@@ -28,6 +29,7 @@ pub spec fn is_fair_round(
     and needs_are_real(roll, after, calls, 0)
     and lost_turns_are_real(roll, after, calls)
     and follows_plain_order(start_of(roll, occasion, before), after)
+    and lost_turns_matter(start_of(roll, occasion, before), after, calls)
 }
 
 // Nobody sits who has an obstacle, and nobody without one has lost their seat.

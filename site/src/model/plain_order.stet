@@ -36,10 +36,12 @@ spec fn is_above(roll: Roll, a: Person, b: Person) -> Bool {
   a.list == b.list and roll.place(a.id) < roll.place(b.id)
 }
 
-// Each list fills its share of the seats with the first of its free substitutes.
+// Those who can sit stay, and each list fills its share of the rest with its first free
+// substitutes.
 pub spec fn is_in_plain_order(start: Round, person: Person) -> Bool {
-  start.is_waiting(person, false)
-    and rank(start, person, false) < start.tally(false).plain_share().count_of(person.list)
+  spec share = start.tally(false).plain_share().count_of(person.list)
+  is_seated(start.seats, person.id)
+    or (start.is_waiting(person, false) and rank(start, person, false) < share)
 }
 
 pub spec fn headcount(roll: Roll, seats: [Seat]) -> Int {
@@ -59,7 +61,7 @@ pub spec fn follows_plain_order(start: Round, after: [Seat]) -> Bool {
   spec extra = headcount(start.roll, after) - plain_headcount(start)
   (extra == 0 or (has_minimum and extra > 0)) and every person in start.roll.people {
     spec sits = is_seated(after, person.id)
-    sits == (is_seated(start.seats, person.id) or is_in_plain_order(start, person))
+    sits == is_in_plain_order(start, person)
       or (has_minimum and sits == start.roll.is_minority(person))
   }
 }

@@ -34,7 +34,7 @@ pub spec fn Ledger.tracks(self, start: Round, now: Round, surplus: Surplus) -> B
 // Someone who sits or is due to differs from the plain order only as the minimum allows.
 spec fn Ledger.places(self, start: Round, now: Round, person: Person) -> Bool {
   spec will_sit = is_seated(now.seats, person.id) or @is_due(now, person)
-  will_sit == (is_seated(start.seats, person.id) or is_in_plain_order(start, person))
+  will_sit == is_in_plain_order(start, person)
     or (now.roll.rules.minimum > 0 and will_sit == now.roll.is_minority(person))
 }
 
@@ -51,6 +51,7 @@ pub spec fn Ledger.after(
 
   require @tracks(start, now, surplus), surplus.steers(left, now, after, turn)
   claim result.tracks(start, after, left)
+  claim if result.has_crossed { @has_crossed or turn.called != turn.next }
 
   spec from = turn.called?.list
   if not @has_crossed and from == turn.next?.list {
@@ -140,7 +141,7 @@ proof fn turn_across_lists(
   }
 }
 
-proof fn turn_adds_one(now: Round, after: Round, turn: Turn) {
+pub proof fn turn_adds_one(now: Round, after: Round, turn: Turn) {
   require now.leads_to(after, turn)
   claim headcount(now.roll, after.seats)
     == headcount(now.roll, now.seats) + Int(turn.called is not none)
@@ -223,4 +224,75 @@ pub proof fn ledger_is_settled(ledger: Ledger, start: Round, end: Round, surplus
 
   unfold ledger.tracks(start, end, surplus)
   prove ledger.share.is_empty()
+}
+
+// Whoever the minimum passes over first is in the plain order. If nobody is next in line, the plain
+// order leaves a seat empty.
+pub proof fn next_is_in_plain_order(
+  ledger: Ledger,
+  start: Round,
+  now: Round,
+  after: Round,
+  turn: Turn,
+  surplus: Surplus,
+) {
+  require ledger.tracks(start, now, surplus), not ledger.has_crossed
+  require now.leads_to(after, turn), turn.called != turn.next
+  claim if turn.next is some(next) {
+    now.roll.people.has(next)
+      and now.is_waiting(next, false)
+      and not now.roll.is_minority(next)
+      and is_in_plain_order(start, next)
+  } else {
+    headcount(now.roll, now.seats) + now.open.size > plain_headcount(start)
+  }
+
+  unfold now.leads_to(after, turn)
+  unfold ledger.tracks(start, now, surplus)
+  spec plain_turn = Turn { ..turn, needs_minority: false, called: turn.next }
+  spec seat = Seat { list: now.own_list(turn), holder: turn.next?.id }
+  spec plainly = Round { ..after, seats: now.seats.with_item_at(now.open[turn.at].seat, seat) }
+  prove now.leads_to(plainly, plain_turn)
+  turn_spends_the_share(now, plainly, plain_turn, ledger.share)
+  turn_moves_the_line(now, after, turn, false)
+  if turn.called is some(called) and turn.next is some(next) {
+    one_is_ahead(now.roll, now.seats, now.own_list(turn), called, next)
+  }
+}
+
+pub proof fn plain_order_ignores_minimum(
+  roll: Roll,
+  other: Roll,
+  occasion: Occasion,
+  before: [Seat],
+) {
+  require identical(other.people, roll.people), identical(other.lists, roll.lists)
+  require other.rules.exhaustion == roll.rules.exhaustion,
+    other.rules.minority == roll.rules.minority
+
+  spec (a, b) = (start_of(roll, occasion, before), start_of(other, occasion, before))
+  claim identical(a.seats, b.seats) and plain_headcount(a) == plain_headcount(b)
+  claim every person in roll.people { is_in_plain_order(a, person) == is_in_plain_order(b, person) }
+
+  prove identical(a.seats, b.seats)
+  same_seats_open(roll, other, occasion, before)
+  prove identical(a.waiting(false), b.waiting(false)) by {
+    unfold a.waiting(false)
+    unfold b.waiting(false)
+  }
+
+  prove identical(a.tally(false), b.tally(false))
+  prove every person in roll.people { rank(a, person, false) == rank(b, person, false) } by {
+    unfold rank(a, person, false)
+    unfold rank(b, person, false)
+  }
+}
+
+proof fn same_seats_open(roll: Roll, other: Roll, occasion: Occasion, seats: [Seat]) {
+  require identical(other.people, roll.people)
+  claim identical(openings(roll, occasion, seats), openings(other, occasion, seats))
+
+  if seats.size > 0 {
+    same_seats_open(roll, other, occasion, seats[..seats.size - 1])
+  }
 }
