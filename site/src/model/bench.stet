@@ -14,6 +14,8 @@ import ./shares { spent }
 import ./surplus { Surplus, surplus_is_used_up, surplus_stays_right }
 import ./turns { Opening, minority_count, next_turn }
 
+part proofs/bench
+
 // What became of one open seat. If the substitute is from another list, `lenders` has the order in
 // which the other lists were asked.
 pub data Call {
@@ -66,46 +68,27 @@ pub fn Bench.refill(edit self, roll: Roll, occasion: Occasion) -> List<Call> {
 
   var open = @vacate(roll, occasion), calls = List<Call>()
   var surplus = Surplus(roll, occasion, @seats, open)
-  spec start = Round { roll, occasion, seats: @seats, open }
-  spec var share = start.tally(false).plain_share()
-  spec var ledger = Ledger.at(start)
+  spec var progress =
+    Progress.begin(old self, Round { roll, occasion, seats: @seats, open }, surplus)
   while not open.is_empty() {
-    spec now = Round { roll, occasion, seats: @seats, open }
+    invariant are_open(@seats, open)
+    invariant progress.is_at(
+      old self,
+      Round { roll, occasion, seats: @seats, open },
+      surplus,
+      calls,
+    )
 
-    invariant are_open(@seats, open) and surplus.is_right(now, share)
-    invariant is_fair_so_far(old @seats, now, surplus.room(open))
-    invariant is_accounted_so_far(start, now, calls, surplus.room(open))
-    invariant losers_are_shut_out(now, surplus, calls) and ledger.tracks(start, now, surplus)
-    invariant if ledger.has_crossed or any id: PersonId { loses_turn(calls, id) } {
-      is_bound_to_differ(start, now, surplus)
-    }
-
-    spec (before, surplus_before) = (Round { roll, occasion, seats: @seats, open }, surplus)
     (turn, call) = decide(roll, occasion, @seats, open, surplus)
     opening = open.remove(turn.at)
     if turn.called is some(called) { @seat(opening.seat, called.id) }
     surplus.record(roll, turn.called)
-
     spec after = Round { roll, occasion, seats: @seats, open }
-    proof {
-      spec (room_before, room) = (surplus_before.room(before.open), surplus.room(open))
-      prove before.leads_to(after, turn)
-      turn_seats_one(before, after, turn)
-      surplus_stays_right(before, after, turn, surplus_before, surplus, share)
-      turn_is_fair(old @seats, before, after, turn, room_before, room)
-      turn_is_accounted(start, before, after, turn, calls, call, room_before, room)
-      turn_shuts_out_its_losers(before, after, turn, surplus_before, surplus, calls, call)
-      a_lost_turn_is_never_made_up(start, before, after, turn, surplus_before, surplus, ledger)
-    }
-
-    spec share = spent(share, turn.called?.list)
-    spec ledger = ledger.after(start, before, after, turn, surplus_before, surplus)
+    spec progress = progress.advance(after, surplus, turn, call)
     calls.push(call)
   }
 
-  proof surplus_is_used_up(Round { roll, occasion, seats: @seats, open }, surplus, share)
-  prove identical(start, start_of(roll, occasion, old @seats))
-  proof ledger_is_settled(ledger, start, Round { roll, occasion, seats: @seats, open }, surplus)
+  proof ends_fairly(progress)
   calls
 }
 

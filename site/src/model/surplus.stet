@@ -119,7 +119,7 @@ spec fn supply_of(now: Round, pool: Pool) -> Int {
   now.waiting(true).count(person => pool_of(now.roll, person) == pool)
 }
 
-spec fn Surplus.is_after(self, before: Surplus, roll: Roll, called: Person?) -> Bool {
+pub spec fn Surplus.is_after(self, before: Surplus, roll: Roll, called: Person?) -> Bool {
   spec is_used =
     not (called is some(person) and roll.is_minority(person)) and before.covers(roll, called)
   @seats.size == before.seats.size - Int(is_used) and every pool: Pool {

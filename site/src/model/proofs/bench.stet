@@ -1,0 +1,68 @@
+// Gathers all that stays true from turn to turn, so that Bench.refill needs just one invariant.
+part of bench
+
+// What Bench.refill has in hand between two turns.
+spec data State { before: Bench, now: Round, surplus: Surplus, calls: List<Call> }
+
+spec data Progress { state: State, share: List<shares.ListId>, ledger: Ledger }
+
+spec fn State.start(self) -> Round { start_of(@now.roll, @now.occasion, @before.seats) }
+
+spec fn Progress.holds(self) -> Bool {
+  opaque
+
+  State { before, now, surplus, calls } = @state
+  spec has_departed = @ledger.has_crossed or any id: PersonId { loses_turn(calls, id) }
+  surplus.is_right(now, @share)
+    and is_fair_so_far(before.seats, now, surplus.room(now.open))
+    and is_accounted_so_far(@state.start(), now, calls, surplus.room(now.open))
+    and losers_are_shut_out(now, surplus, calls)
+    and @ledger.tracks(@state.start(), now, surplus)
+    and (not has_departed or is_bound_to_differ(@state.start(), now, surplus))
+}
+
+spec fn Progress.is_at(self, before: Bench, now: Round, surplus: Surplus, calls: [Call]) -> Bool {
+  @holds() and identical(@state, State { before, now, surplus, calls })
+}
+
+spec fn Progress.begin(before: Bench, now: Round, surplus: Surplus) -> Progress {
+  ledger = Ledger.at(now)
+  Progress { state: State { before, now, surplus, calls: [] }, share: ledger.share, ledger }
+}
+
+spec fn Progress.advance(self, after: Round, left: Surplus, turn: Turn, call: Call) -> Progress {
+  opaque
+
+  require @holds(), @state.now.leads_to(after, turn), reports(call, @state.now, turn)
+  require @state.surplus.decides(@state.now, turn),
+    left.is_after(@state.surplus, after.roll, turn.called)
+  claim result.is_at(@state.before, after, left, @state.calls + [call])
+
+  State { before, now, surplus, calls } = @state
+  spec (start, room, room_after) = (@state.start(), surplus.room(now.open), left.room(after.open))
+  turn_seats_one(now, after, turn)
+  surplus_stays_right(now, after, turn, surplus, left, @share)
+  turn_is_fair(before.seats, now, after, turn, room, room_after)
+  turn_is_accounted(start, now, after, turn, calls, call, room, room_after)
+  turn_shuts_out_its_losers(now, after, turn, surplus, left, calls, call)
+  a_lost_turn_is_never_made_up(start, now, after, turn, surplus, left, @ledger)
+  Progress {
+    state: State { before, now: after, surplus: left, calls: calls + [call] },
+    share: spent(@share, turn.called?.list),
+    ledger: @ledger.after(start, now, after, turn, surplus, left),
+  }
+}
+
+proof fn ends_fairly(progress: Progress) {
+  spec state = progress.state
+
+  require progress.holds(), state.now.open.is_empty()
+
+  claim is_fair_round(
+    state.now.roll, state.now.occasion, state.before.seats, state.now.seats, state.calls,
+  )
+
+  unfold progress.holds()
+  surplus_is_used_up(state.now, state.surplus, progress.share)
+  ledger_is_settled(progress.ledger, state.start(), state.now, state.surplus)
+}
