@@ -11,7 +11,9 @@ import ./plain_order { Ledger, ledger_is_settled, start_of }
 import ./roll { PersonId, Roll }
 import ./round { Round, Turn, are_open, turn_seats_one }
 import ./shares { spent }
-import ./surplus { Surplus, surplus_is_used_up, surplus_stays_right }
+import ./surplus {
+  Surplus, nothing_was_wasted, surplus_is_used_up, surplus_stays_right, turn_wastes_nothing,
+}
 import ./turns { Opening, minority_count, next_turn }
 
 part proofs/bench

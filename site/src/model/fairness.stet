@@ -1,5 +1,5 @@
 // What a fair refill of the seats looks like from outside, whichever way it was worked out.
-import ./account { accounts_for, needs_are_real }
+import ./account { accounts_for, needs_are_real, person_called }
 import ./bench { Call }
 import ./choice { is_free, is_seated }
 import ./gain { lost_turns_matter }
@@ -27,6 +27,7 @@ pub spec fn is_fair_round(
     and (every at, was in before { was.holder is none or is_settled(roll, occasion, after, at) })
     and accounts_for(roll, occasion, before, after, calls)
     and needs_are_real(roll, after, calls, 0)
+    and approaches_the_minimum(roll, occasion, after, calls)
     and lost_turns_are_real(roll, after, calls)
     and follows_plain_order(start_of(roll, occasion, before), after)
     and lost_turns_matter(start_of(roll, occasion, before), after, calls)
@@ -71,6 +72,25 @@ pub spec fn keeps_the_order(
         roll.is_minority(called)
           and not roll.is_minority(waiting)
           and minority_count(roll, after) + still_open <= roll.rules.minimum
+      }
+    }
+  }
+}
+
+// The minimum is met, or else nobody of the minority is left whom it could have called to a seat
+// that went to someone else, or to nobody.
+pub spec fn approaches_the_minimum(
+  roll: Roll,
+  occasion: Occasion,
+  after: [Seat],
+  calls: [Call],
+) -> Bool {
+  minority_count(roll, after) >= roll.rules.minimum or every call in calls {
+    every waiting in roll.people {
+      spec called = person_called(roll, call)
+      spec is_in_reach = roll.rules.minimum_crosses_lists or called?.list == waiting.list
+      if is_in_reach and roll.is_minority(waiting) and is_free(waiting, occasion, after) {
+        called is some(person) and roll.is_minority(person)
       }
     }
   }

@@ -1,6 +1,9 @@
 // The open seats that the minority can't fill, whoever is passed over, since too few of them are
 // free. The minimum can't count on these seats, and gains nothing by claiming them.
+import ./account { person_called }
+import ./bench { Call }
 import ./choice { Vacancy, choose, is_free }
+import ./fairness { approaches_the_minimum }
 import ./line { Seat }
 import ./occasion { Occasion }
 import ./roll { ListId, Person, Roll }

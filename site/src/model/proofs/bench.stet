@@ -14,6 +14,7 @@ spec fn Progress.holds(self) -> Bool {
   State { before, now, surplus, calls } = @state
   spec has_departed = @ledger.has_crossed or any id: PersonId { loses_turn(calls, id) }
   surplus.is_right(now, @share)
+    and surplus.wastes_nothing(now, @share, calls)
     and is_fair_so_far(before.seats, now, surplus.room(now.open))
     and is_accounted_so_far(@state.start(), now, calls, surplus.room(now.open))
     and losers_are_shut_out(now, surplus, calls)
@@ -42,6 +43,7 @@ spec fn Progress.advance(self, after: Round, left: Surplus, turn: Turn, call: Ca
   spec (start, room, room_after) = (@state.start(), surplus.room(now.open), left.room(after.open))
   turn_seats_one(now, after, turn)
   surplus_stays_right(now, after, turn, surplus, left, @share)
+  turn_wastes_nothing(now, after, turn, surplus, left, @share, calls, call)
   turn_is_fair(before.seats, now, after, turn, room, room_after)
   turn_is_accounted(start, now, after, turn, calls, call, room, room_after)
   turn_shuts_out_its_losers(now, after, turn, surplus, left, calls, call)
@@ -64,5 +66,6 @@ proof fn ends_fairly(progress: Progress) {
 
   unfold progress.holds()
   surplus_is_used_up(state.now, state.surplus, progress.share)
+  nothing_was_wasted(state.now, state.surplus, progress.share, state.calls)
   ledger_is_settled(progress.ledger, state.start(), state.now, state.surplus)
 }

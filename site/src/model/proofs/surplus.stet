@@ -60,12 +60,18 @@ pub proof fn surplus_stays_right(
     surplus.seats.count_of(pool) >= left.seats.count_of(pool) > 0
   }
 
-  prove every pool: Pool {
+  turn_draws_on_its_pool(now, after, turn)
+}
+
+proof fn turn_draws_on_its_pool(now: Round, after: Round, turn: Turn) {
+  require now.leads_to(after, turn)
+  claim every pool: Pool {
     spec is_drawn_on = now.calls_minority(turn) and pool == pool_of(now.roll, turn.called)
     supply_of(after, pool) == supply_of(now, pool) - Int(is_drawn_on)
-  } by {
-    turn_ends_one_wait(now, after, turn, true)
   }
+
+  turn_seats_one(now, after, turn)
+  turn_ends_one_wait(now, after, turn, true)
 }
 
 proof fn no_seats_no_share(end: Round, share: [shares.ListId]) {
@@ -79,4 +85,64 @@ pub proof fn surplus_is_used_up(end: Round, surplus: Surplus, share: [shares.Lis
 
   no_seats_no_share(end, share)
   if surplus.seats.first() is some(pool) { prove surplus.seats.count_of(pool) > 0 }
+}
+
+// If the minimum is out of reach, a seat has only gone past the minority where all of its pool's
+// minority will be called anyway.
+pub spec fn Surplus.wastes_nothing(
+  self,
+  now: Round,
+  share: [shares.ListId],
+  calls: [Call],
+) -> Bool {
+  opaque
+
+  minority_count(now.roll, now.seats) + @room(now.open) >= now.roll.rules.minimum
+    or every call in calls {
+      spec called = person_called(now.roll, call)
+      spec pool = pool_of(now.roll, called)
+      (called is some(person) and now.roll.is_minority(person))
+        or supply_of(now, pool) <= demand(now.roll, now.open.size, share, pool)
+    }
+}
+
+pub proof fn turn_wastes_nothing(
+  now: Round,
+  after: Round,
+  turn: Turn,
+  surplus: Surplus,
+  left: Surplus,
+  share: [shares.ListId],
+  calls: [Call],
+  call: Call,
+) {
+  require surplus.is_right(now, share), surplus.wastes_nothing(now, share, calls)
+  require surplus.steers(left, now, after, turn), left.is_after(surplus, now.roll, turn.called)
+  require person_called(now.roll, call) == turn.called
+  claim left.wastes_nothing(after, spent(share, turn.called?.list), calls + [call])
+
+  unfold surplus.is_right(now, share)
+  unfold surplus.wastes_nothing(now, share, calls)
+  turn_seats_one(now, after, turn)
+  turn_stays_in_its_pool(now, after, turn)
+  turn_meets_one_demand(now, after, turn, share)
+  turn_draws_on_its_pool(now, after, turn)
+}
+
+pub proof fn nothing_was_wasted(
+  end: Round,
+  surplus: Surplus,
+  share: [shares.ListId],
+  calls: [Call],
+) {
+  require end.open.is_empty(),
+    surplus.is_right(end, share),
+    surplus.wastes_nothing(end, share, calls)
+  claim approaches_the_minimum(end.roll, end.occasion, end.seats, calls)
+
+  unfold surplus.is_right(end, share)
+  unfold surplus.wastes_nothing(end, share, calls)
+  no_seats_no_share(end, share)
+  surplus_is_used_up(end, surplus, share)
+  prove every person in end.waiting(true) { supply_of(end, pool_of(end.roll, person)) > 0 }
 }
