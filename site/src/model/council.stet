@@ -36,6 +36,9 @@ pub fn Council.apply<R: Owned, E>(edit self, change: pure fn(edit Council) -> R 
 pub fn Council.plan(self, meeting: Meeting) -> Plan {
   // The roll and the absences have no say in a meeting that has been held.
   claim if meeting.record is some(record) { result == record }
+  claim if meeting.record is none {
+    result == Plan(@roll, @absences, meeting.notice.day, meeting.items)
+  }
 
   meeting.record else Plan(@roll, @absences, meeting.notice.day, meeting.items)
 }

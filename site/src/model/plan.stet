@@ -208,6 +208,15 @@ pub fn Plan.benches(self) -> List<Bench> {
 
 // Everyone who sits at some point.
 pub fn Plan.attendees(self) -> List<Person> {
+  claim every person in @roll.people {
+    result.has(person)
+      == if @items.is_empty() {
+        @meeting.bench.has(person.id)
+      } else {
+        any at in 0..@items.size { @bench_for(at).has(person.id) }
+      }
+  }
+
   benches = @benches()
   @roll.people.filter(person => benches.any(bench => bench.has(person.id)))
 }

@@ -64,5 +64,9 @@ fn quotient_of(roll: Roll, seats: [Seat], seat: Size) -> Quotient {
 }
 
 pub fn minority_count(roll: Roll, seats: [Seat]) -> Size {
+  claim result == seats.count(
+    seat => seat.holder is some(id) and roll.person(id)?.details.gender == roll.rules.minority
+  )
+
   seats.count(seat => seat.holder is some(holder) and roll.counts_for_minimum(holder))
 }
