@@ -1,0 +1,158 @@
+// These try whole plans of generated councils, with departures, absences and items. They use none
+// of the model's helpers, so they'd notice a slip that the claims shared with the code.
+import json
+import random
+import time { Date }
+import ./agenda { Item }
+import ./bench { Bench, Call }
+import ./council { Council, unsaved }
+import ./fixtures { march, notice_for }
+import ./occasion { Absence, Occasion }
+import ./plan { Plan }
+import ./roll { Departure, Details, Person, PersonId, Roll }
+import ./rules { Exhaustion, Gender, Rules }
+
+const meeting_id = 1
+const meeting_day = 4
+
+// Votes are drawn from few values, so that lists often tie, and some have none.
+fn drawn_council(seed: Int) -> Council {
+  var rng = random.new(seed), roll = Roll(16)
+  lists = ["A", "B", "C", "D"].map(name => roll.add_list(name, 60 * rng.below(4)))
+  for number in 0..=4 + rng.below(12) {
+    details = Details { name: "P{number}", gender: Gender.all[rng.below(3)] }
+    id = roll.add_person(lists[rng.below(4)], details)
+    roll.set_elected(id, rng.below(3) == 0)
+    last_day = march(1 + rng.below(meeting_day))
+    if rng.below(6) == 0 {
+      roll.set_departure(id, Departure { how: :resigned, last_day })
+    }
+  }
+
+  roll.rules = Rules {
+    minority: Gender.all[rng.below(3)],
+    minimum: rng.below(roll.elected_count() + 2),
+    minimum_crosses_lists: rng.below(2) == 0,
+    exhaustion: Exhaustion.all[rng.below(3)],
+  }
+
+  var council = Council("Works", roll)
+  ids = roll.people.map(person => person.id)
+  for person in ids.filter(_ => rng.below(3) == 0) {
+    to = march(meeting_day - 1 + rng.below(3))
+    council.save_absence(Absence { id: unsaved, person, excuse: :holiday, from: march(1), to })
+  }
+
+  id = council.meetings.add(notice_for(march(meeting_day)))
+  for _ in 0..2 {
+    (involved, away) = (ids.filter(_ => rng.below(5) == 0), ids.filter(_ => rng.below(8) == 0))
+    council.meetings.save_item(id, Item { id: unsaved, title: "Transfer", involved, away })
+  }
+
+  council
+}
+
+// One round of a plan. `plain` is what it would have given with no minimum.
+data Layer { unable: List<PersonId>, before: Bench, after: Bench, calls: List<Call>, plain: Bench }
+
+fn layer(roll: Roll, occasion: Occasion, before: Bench, after: Bench, calls: [Call]) -> Layer {
+  var plain = copy before, lenient = copy roll
+  lenient.rules.minimum = 0
+  _ = plain.refill(lenient, occasion)
+
+  gone = roll.people.filter(it => it.departure is some(left) and left.last_day < occasion.day)
+  absent = occasion.absences.filter(it => it.from <= occasion.day <= it.to)
+  unable = gone.map(it => it.id) + absent.map(it => it.person) + occasion.involved + occasion.away
+  Layer { unable, before, after, calls, plain }
+}
+
+// The rounds of moving up are found by comparing each day's plan with that of the day before.
+fn layers(council: Council) -> List<Layer> {
+  (roll, meeting) = (council.roll, council.meetings.all[meeting_id])
+  shown = council.plan(meeting)
+  offices = List.filled_by(meeting_day - 1, at => Plan(roll, [], march(at + 1), []).in_office)
+    + [shown.in_office]
+  var found = List.filled_by(meeting_day - 1, at => {
+    (was, now) = (offices[at], offices[at + 1])
+    layer(roll, Occasion { day: march(at + 2) }, was.bench, now.bench, now.calls[was.calls.size..])
+  })
+
+  day = Occasion { day: march(meeting_day), absences: council.absences }
+  found.push(layer(roll, day, shown.in_office.bench, shown.bench_for(none), shown.meeting.calls))
+  for at, item in meeting.items {
+    occasion = Occasion { ..day, involved: item.involved, away: item.away }
+    found.push(
+      layer(roll, occasion, shown.bench_for(none), shown.bench_for(at), shown.calls_for(at))
+    )
+  }
+
+  found
+}
+
+fn drawn_layers(seed: u32) -> List<(Roll, Layer)> {
+  councils = List.filled_by(10, at => drawn_council(Int(seed) * 10 + at))
+  councils.flat_map(council => layers(council).map(found => (council.roll, found)))
+}
+
+fn sits(bench: Bench, person: Person) -> Bool { bench.seats.any(seat => seat.holder == person.id) }
+
+fn minority_on(bench: Bench, roll: Roll) -> Int {
+  roll.people.count(it => sits(bench, it) and it.details.gender == roll.rules.minority)
+}
+
+test "each round keeps all who can sit in their seats, and seats nobody who can't" (seed: u32) {
+  for (_, round) in drawn_layers(seed) {
+    for at, seat in round.after.seats {
+      if seat.holder is some(id) { expect not round.unable.has(id) }
+      if round.before.seats[at].holder is some(id) and not round.unable.has(id) {
+        expect seat.holder == id
+      }
+    }
+  }
+}
+
+test "in every kind of round, a lost turn gains a seat, and its loser has none" (seed: u32) {
+  for (roll, round) in drawn_layers(seed) {
+    gain = minority_on(round.after, roll) - minority_on(round.plain, roll)
+    expect gain >= roll.people.count(it => sits(round.plain, it) and not sits(round.after, it))
+    for skip in round.calls.flat_map(call => call.passed_over) {
+      if skip.reason != :gender_minimum { continue }
+      expect round.after.seats.all(seat => seat.holder != skip.person)
+      expect gain > 0 and minority_on(round.after, roll) <= roll.rules.minimum
+    }
+  }
+}
+
+test "everyone who's ahead of a newcomer on their list is named as passed over" (seed: u32) {
+  for (roll, round) in drawn_layers(seed) {
+    for place, newcomer in roll.people {
+      if sits(round.before, newcomer) or not sits(round.after, newcomer) { continue }
+      calls = round.calls.filter(call => call.called == newcomer.id)
+      expect calls.size == 1
+      ahead = roll.people[..place].filter(it => it.list == newcomer.list and not it.is_elected)
+      named = calls[0].passed_over.map(skip => skip.person)
+      expect named.filter(id => ahead.any(it => it.id == id)) == ahead.map(it => it.id)
+    }
+  }
+}
+
+test "with no minimum, a seat that's to be left empty never borrows" (seed: u32) {
+  for (roll, round) in drawn_layers(seed) {
+    if roll.rules.exhaustion != :leave_empty { continue }
+    for person in roll.people.filter(it => not sits(round.before, it)) {
+      expect round.plain.seats.all(seat => seat.holder != person.id or seat.list == person.list)
+    }
+  }
+}
+
+test "the plan that's shown is the one that's recorded, and it can be read back" (seed: Int) {
+  var council = drawn_council(seed)
+  shown = council.plan(council.meetings.all[meeting_id])
+  if shown.meeting.bench.attendance() == 0 {
+    expect council.hold(meeting_id, march(meeting_day)) fails :nobody_sits
+    return
+  }
+
+  council.hold(meeting_id, march(meeting_day))
+  expect json.decode<Council>(json.encode(council)).meetings.all[meeting_id].record == shown
+}
