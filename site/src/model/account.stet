@@ -4,7 +4,7 @@ import ./choice { Choice, explains, is_right_choice }
 import ./line { Seat }
 import ./occasion { Occasion }
 import ./roll { Person, Roll }
-import ./round { Round, Turn, turn_seats_one }
+import ./round { Round, Turn }
 import ./turns { Opening, minority_count }
 
 pub spec fn opening_at(roll: Roll, occasion: Occasion, seat: Seat, at: Size) -> Opening? {
@@ -121,11 +121,5 @@ pub proof fn turn_is_accounted(
   require now.uses_room(turn, room, room_after)
   claim is_accounted_so_far(start, after, calls + [call], room_after)
 
-  unfold now.leads_to(after, turn)
-  unfold is_accounted_so_far(start, now, calls, room)
-  turn_seats_one(now, after, turn)
   prove is_permutation([call.opening] + after.open, now.open)
-  prove (calls + [call]).map(it => it.opening) == calls.map(it => it.opening) + [call.opening]
-  prove after.seats.with_item_at(call.opening.seat, now.seats[call.opening.seat]) == now.seats
-  prove replays(now.roll, now.occasion, start.seats, after.seats, calls + [call])
 }

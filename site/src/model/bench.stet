@@ -73,7 +73,6 @@ pub fn Bench.refill(edit self, roll: Roll, occasion: Occasion) -> List<Call> {
   spec var progress =
     Progress.begin(old self, Round { roll, occasion, seats: @seats, open }, surplus)
   while not open.is_empty() {
-    invariant are_open(@seats, open)
     invariant progress.is_at(
       old self,
       Round { roll, occasion, seats: @seats, open },
@@ -134,12 +133,7 @@ fn Bench.vacate(edit self, roll: Roll, occasion: Occasion) -> List<Opening> {
 
   var open = List<Opening>()
   for seat in 0..@seats.size {
-    invariant @seats.size == old @seats.size and are_open(@seats, open)
     invariant open == openings(roll, occasion, (old @seats)[..seat])
-    invariant every opening in open { opening.seat < seat }
-    invariant every i, was in old @seats {
-      @seats[i].holder == was.holder or any it in open { it.seat == i }
-    }
 
     invariant every i, was in old @seats {
       spec must_go = was.holder is some(id)
@@ -155,7 +149,6 @@ fn Bench.vacate(edit self, roll: Roll, occasion: Occasion) -> List<Opening> {
     open.push(Opening { seat, leaver, cause })
   }
 
-  prove every person in roll.people { roll.person(person.id) == person }
   open
 }
 

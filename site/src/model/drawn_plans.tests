@@ -1,8 +1,7 @@
-// These try whole plans of generated councils, with departures, absences and items. They use none
-// of the model's helpers, so they'd notice a slip that the claims shared with the code.
+// These try whole plans of generated councils, with departures, absences and items. They judge a
+// plan without the helpers that the claims use, so they'd notice a slip in one of those.
 import json
 import random
-import time { Date }
 import ./agenda { Item }
 import ./bench { Bench, Call }
 import ./council { Council, unsaved }

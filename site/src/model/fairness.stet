@@ -125,5 +125,4 @@ pub proof fn turn_is_fair(
   unfold now.leads_to(after, turn)
   unfold is_fair_so_far(before, now, room)
   turn_seats_one(now, after, turn)
-  prove keeps_the_order(now.roll, now.occasion, before, after.seats, room_after)
 }

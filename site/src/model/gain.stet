@@ -1,6 +1,5 @@
 // What the minority gains for each turn that's lost to the minimum.
-import ./bench { Bench, Call }
-import ./account { openings, vacated }
+import ./bench { Call }
 import ./choice { is_seated }
 import ./fairness { is_fair_round }
 import ./line { Seat }
@@ -14,6 +13,7 @@ import ./roll { PersonId, Roll }
 import ./round { Round, Turn, turn_seats_one, turn_stays_in_its_pool }
 import ./surplus { Surplus }
 
+// Only the claim below uses this.
 pub fn without_minimum(take roll: Roll) -> Roll {
   roll.rules.minimum = 0
   roll
@@ -46,14 +46,12 @@ pub proof fn each_lost_turn_gains_a_seat(
     and follows_plain_order(plain_start, plain)
     and lost_turns_matter(start, actual, calls)
   unfold follows_plain_order(start, actual)
-  unfold follows_plain_order(plain_start, plain)
   plain_order_ignores_minimum(roll, without_minimum(roll), occasion, before)
   prove every it in roll.people {
     is_seated(actual, it.id) == is_seated(plain, it.id)
       or is_seated(actual, it.id) == roll.is_minority(it)
   }
 
-  prove headcount(roll, plain) == plain_headcount(start)
   gain_is_counted(roll, actual, plain)
 }
 

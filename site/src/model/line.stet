@@ -104,7 +104,6 @@ pub fn line_for(roll: Roll, seats: [Seat], list: ListId) -> List<Person> {
       }
     }
   } by {
-    prove order.has(a.list) and order.has(b.list)
     prefers_one(
       Lending.of(roll),
       a.list,

@@ -54,7 +54,6 @@ pub proof fn nobody_gets_back_in(
   }
 
   turn_seats_one(now, after, turn)
-  turn_stays_in_its_pool(now, after, turn)
 }
 
 pub proof fn turn_shuts_out_its_losers(
@@ -73,7 +72,6 @@ pub proof fn turn_shuts_out_its_losers(
     if loses_turn(calls + [call], id) { loses_turn(calls, id) or turn.called != turn.next }
   }
 
-  turn_seats_one(now, after, turn)
   turn_stays_in_its_pool(now, after, turn)
   nobody_gets_back_in(now, after, turn, surplus, left)
   prove every skip in call.passed_over {

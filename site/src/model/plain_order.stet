@@ -2,7 +2,7 @@
 // and how far the minimum may depart from that. None of it is ever run.
 import ./account { openings, vacated }
 import ./choice { is_seated }
-import ./line { Seat, is_ahead }
+import ./line { Seat }
 import ./occasion { Occasion }
 import ./roll { Person, Roll }
 import ./round {

@@ -143,7 +143,7 @@ fn after_departures(roll: Roll) -> Sitting {
   days = first_days_gone(roll)
   var sitting = Sitting { bench: Bench.elected(roll) }
   for at, day in days {
-    invariant sitting.bench.seats.size <= roll.size
+    // Each pass adds one round to the chain that starts at the election.
     invariant sitting.follows_the_election(roll, days[..at])
 
     calls = sitting.bench.refill(roll, Occasion { day })

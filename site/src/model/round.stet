@@ -1,7 +1,7 @@
 // A round that's under way, as its proofs see it. Bench.refill is proved to take only the turns
 // that are described here, and each lemma shows that one fact outlasts any such turn.
 import ./choice { Vacancy, is_free, is_right_choice, is_seated }
-import ./line { Lending, Seat, held_by, is_ahead, lends_before, list_in_possession, prefers_one }
+import ./line { Lending, Seat, held_by, is_ahead, list_in_possession }
 import ./occasion { Occasion }
 import ./roll { Person, Roll }
 import ./shares { ListId, Tally, any_turn_spends_the_share, spent }
@@ -93,8 +93,6 @@ pub proof fn turn_seats_one(round: Round, after: Round, turn: Turn) {
 
   claim minority_count(round.roll, after.seats)
     == minority_count(round.roll, round.seats) + Int(round.calls_minority(turn))
-
-  unfold round.leads_to(after, turn)
 }
 
 pub spec fn Round.calls_minority(self, turn: Turn) -> Bool {
@@ -157,7 +155,6 @@ pub proof fn turn_stays_in_its_pool(round: Round, after: Round, turn: Turn) {
   claim round.roll.rules.minimum_crosses_lists or turn.called?.list == turn.next?.list
   claim turn.called == turn.next or (turn.needs_minority and round.calls_minority(turn))
 
-  unfold round.leads_to(after, turn)
   if turn.called is some(called) and turn.next is some(next) {
     one_is_ahead(round.roll, round.seats, round.own_list(turn), called, next)
   }
@@ -183,7 +180,6 @@ pub proof fn turn_is_tallied(round: Round, after: Round, turn: Turn, only_minori
 
   spec (was, now) = (round.tally(only_minority), after.tally(only_minority))
   spec (own, from) = (round.own_list(turn), turn.called?.list)
-  unfold round.leads_to(after, turn)
   prove every list: ListId {
     now.free.count_of(list) == was.free.count_of(list) - Int(from == list)
   } by {
@@ -215,8 +211,6 @@ pub proof fn turn_is_tallied(round: Round, after: Round, turn: Turn, only_minori
       one_is_ahead(round.roll, round.seats, own, person, other)
     }
   }
-
-  unfold was.leads_to(now, own, from)
 }
 
 // So each list fills as many seats as in the plain order, until the minimum crosses lists.
@@ -228,9 +222,6 @@ pub proof fn turn_spends_the_share(round: Round, after: Round, turn: Turn, share
   claim spent(share, turn.called?.list).size <= after.open.size
 
   turn_is_tallied(round, after, turn, false)
-  prove turn.next is none
-    or turn.next?.list == round.own_list(turn)
-    or round.roll.rules.exhaustion != :leave_empty
   any_turn_spends_the_share(
     round.tally(false),
     after.tally(false),

@@ -116,11 +116,7 @@ pub proof fn any_turn_spends_the_share(
   claim if from is some(list) { share.count_of(list) > 0 }
   claim next.is_plain_share(spent(share, from))
 
-  unfold tally.is_plain_share(share)
-  unfold tally.owes(share)
-  unfold tally.leads_to(next, own, from)
   any_turn_leaves_the_rest_owed(tally, next, own, from, share)
-  prove not tally.is_extra(share, own, from)
 }
 
 // Whether this is a loan that the share didn't provide for.
@@ -143,40 +139,17 @@ pub proof fn any_turn_leaves_the_rest_owed(
     next.owes(spent(share, from))
   }
 
-  unfold tally.owes(share)
-  unfold tally.leads_to(next, own, from)
   if from is none or tally.is_extra(share, own, from) {
     // No list has a loan left in the share, or that would have come first.
-    prove every list: ListId { share.count_of(list) <= next.open.count_of(list) } by {
-      if from is some(lender) {
-        spec claimed = tally.held.count_of(lender) + 1
-        prove not tally.cuts_in(share, list, lender)
-        prefers_fewer(
-          tally.lending,
-          lender,
-          claimed,
-          claimed,
-          list,
-          tally.held.count_of(list) + 1,
-          tally.ends_with(share, list),
-        )
-      }
-    }
+    prove every list: ListId { share.count_of(list) <= next.open.count_of(list) }
 
     fits_within(share, next.open)
-  } else {
-    prove from is some(list) and next.free.count_of(list) >= 0 and next.open.count_of(list) >= 0
-    prove from is some(list) and share.count_of(list) > 0
   }
 
   spec rest = if tally.is_extra(share, own, from) { share } else { spent(share, from) }
   prove every lender: ListId {
     every other: ListId { not next.cuts_in(rest, lender, other) }
-  } by {
-    prove not tally.cuts_in(share, lender, other)
   }
-
-  unfold next.owes(rest)
 }
 
 // Each list, as often as it's in both.
@@ -204,17 +177,5 @@ pub proof fn fewer_are_still_owed(tally: Tally, fewer: Tally, share: [ListId]) {
   unfold tally.owes(share)
   prove every lender: ListId {
     every other: ListId { not fewer.cuts_in(rest, lender, other) }
-  } by {
-    spec claimed = tally.ends_with(share, other) + 1
-    prove not tally.cuts_in(share, lender, other)
-    prefers_fewer(
-      tally.lending,
-      other,
-      claimed,
-      claimed,
-      lender,
-      fewer.ends_with(rest, lender),
-      tally.ends_with(share, lender),
-    )
   }
 }

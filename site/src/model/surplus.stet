@@ -43,7 +43,7 @@ pub fn Surplus.new(
 
   free = roll.people.filter(person => roll.is_minority(person) and is_free(person, occasion, seats))
   var supply = free.map(person => pool_of(roll, person))
-  prove free == start.waiting(true) by { unfold start.waiting(true) }
+  prove free == start.waiting(true)
 
   // A pool fills as many seats as it does in the plain order, whichever seat has its turn first.
   spec share = start.tally(false).plain_share()
@@ -68,8 +68,6 @@ pub fn Surplus.new(
     proof {
       spec after = Round { roll, occasion, seats, open: open[done + 1..] }
       spec turn = Turn { at: 0, needs_minority: false, next, called: next }
-      prove before.leads_to(after, turn)
-      turn_seats_one(before, after, turn)
       turn_spends_the_share(before, after, turn, rest)
       turn_meets_one_demand(before, after, turn, rest)
     }

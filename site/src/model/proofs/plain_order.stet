@@ -107,7 +107,6 @@ proof fn turn_on_its_list(
   turn_adds_one(now, after, turn)
   turn_spends_the_share(now, after, turn, ledger.share)
   turn_moves_the_line(now, after, turn, false)
-  prove every person in now.roll.people { rest.places(start, after, person) }
 }
 
 proof fn turn_across_lists(
@@ -147,14 +146,6 @@ pub proof fn turn_adds_one(now: Round, after: Round, turn: Turn) {
     == headcount(now.roll, now.seats) + Int(turn.called is not none)
 
   turn_seats_one(now, after, turn)
-  if turn.called is some(called) {
-    count_differs_at(
-      now.roll.people,
-      now.roll.place(called.id),
-      person => is_seated(after.seats, person.id),
-      person => is_seated(now.seats, person.id),
-    )
-  }
 }
 
 // Those behind the one who's called move up by one, and that's all of the minority on their list.
@@ -164,8 +155,6 @@ proof fn turn_moves_the_line(now: Round, after: Round, turn: Turn, only_minority
     spec moves_up = turn.called is some(called) and is_above(now.roll, called, person)
     rank(after, person, only_minority) == rank(now, person, only_minority) - Int(moves_up)
   } by {
-    unfold rank(after, person, only_minority)
-    unfold rank(now, person, only_minority)
     turn_ends_one_wait(now, after, turn, only_minority)
   }
 
@@ -177,16 +166,10 @@ proof fn turn_moves_the_line(now: Round, after: Round, turn: Turn, only_minority
       is_above(now.roll, called, person)
         or (turn.needs_minority and not now.roll.is_minority(person))
     }
-  } by {
-    unfold now.leads_to(after, turn)
   }
 
   claim turn.called == turn.next or turn.needs_minority
-  claim if turn.next is some(next) { rank(now, next, false) == 0 } by {
-    unfold now.leads_to(after, turn)
-  }
-
-  turn_seats_one(now, after, turn)
+  claim if turn.next is some(next) { rank(now, next, false) == 0 }
 }
 
 proof fn minority_waits_no_longer(now: Round) {
@@ -200,7 +183,6 @@ proof fn minority_waits_no_longer(now: Round) {
         and rank(now, person, true) < now.tally(true).free.count_of(person.list)
     }
   } by {
-    unfold rank(now, person, true)
     unfold rank(now, person, false)
     fewer_are_above(now.roll, now.waiting(true), person)
   }
@@ -221,9 +203,6 @@ proof fn fewer_are_above(roll: Roll, people: [Person], person: Person) {
 pub proof fn ledger_is_settled(ledger: Ledger, start: Round, end: Round, surplus: Surplus) {
   require ledger.tracks(start, end, surplus), end.open.is_empty(), identical(end.roll, start.roll)
   claim follows_plain_order(start, end.seats)
-
-  unfold ledger.tracks(start, end, surplus)
-  prove ledger.share.is_empty()
 }
 
 // Whoever the minimum passes over first is in the plain order. If nobody is next in line, the plain
@@ -247,12 +226,9 @@ pub proof fn next_is_in_plain_order(
     headcount(now.roll, now.seats) + now.open.size > plain_headcount(start)
   }
 
-  unfold now.leads_to(after, turn)
-  unfold ledger.tracks(start, now, surplus)
   spec plain_turn = Turn { ..turn, needs_minority: false, called: turn.next }
   spec seat = Seat { list: now.own_list(turn), holder: turn.next?.id }
   spec plainly = Round { ..after, seats: now.seats.with_item_at(now.open[turn.at].seat, seat) }
-  prove now.leads_to(plainly, plain_turn)
   turn_spends_the_share(now, plainly, plain_turn, ledger.share)
   turn_moves_the_line(now, after, turn, false)
   if turn.called is some(called) and turn.next is some(next) {
@@ -276,16 +252,9 @@ pub proof fn plain_order_ignores_minimum(
 
   prove identical(a.seats, b.seats)
   same_seats_open(roll, other, occasion, before)
-  prove identical(a.waiting(false), b.waiting(false)) by {
-    unfold a.waiting(false)
-    unfold b.waiting(false)
-  }
 
   prove identical(a.tally(false), b.tally(false))
-  prove every person in roll.people { rank(a, person, false) == rank(b, person, false) } by {
-    unfold rank(a, person, false)
-    unfold rank(b, person, false)
-  }
+  prove every person in roll.people { rank(a, person, false) == rank(b, person, false) }
 }
 
 proof fn same_seats_open(roll: Roll, other: Roll, occasion: Occasion, seats: [Seat]) {

@@ -69,16 +69,11 @@ proof fn best_loan_is_owed(tally: Tally, share: [ListId], best: ListId) {
   claim tally.owes(share + [best])
 
   spec more = share + [best]
-  unfold tally.owes(share)
-  prove every list: ListId {
-    more.count_of(list) == share.count_of(list) + Int(list == best)
-  }
 
   prove every lender: ListId {
     every other: ListId { not tally.cuts_in(more, lender, other) }
   } by {
     spec lent = tally.ends_with(more, lender)
-    prove not tally.cuts_in(share, lender, other)
     prefers_fewer(
       tally.lending,
       other,
@@ -104,9 +99,6 @@ proof fn prefers_fewer(
   claim if lending.prefers(a, n, b, m) and fewer <= n and m <= more {
     lending.prefers(a, fewer, b, more)
   }
-
-  scaling_keeps_order(m, more, lending.votes(a))
-  scaling_keeps_order(fewer, n, lending.votes(b))
 }
 
 proof fn prefers_in_turn(
@@ -122,10 +114,6 @@ proof fn prefers_in_turn(
   claim if lending.prefers(a, n, b, m) and lending.prefers(b, m, c, k) {
     lending.prefers(a, n, c, k)
   }
-
-  scaling_keeps_order(lending.votes(a) * m, lending.votes(b) * n, k)
-  scaling_keeps_order(lending.votes(b) * k, lending.votes(c) * m, n)
-  scaling_keeps_order(lending.votes(a) * k, lending.votes(c) * n, m)
 }
 
 proof fn fits_within(a: [ListId], b: [ListId]) {
@@ -133,8 +121,5 @@ proof fn fits_within(a: [ListId], b: [ListId]) {
   decreases a.size
   claim a.size <= b.size
 
-  if a.last() is some(last) {
-    prove a.count_of(last) > 0
-    fits_within(spent(a, last), spent(b, last))
-  }
+  if a.last() is some(last) { fits_within(spent(a, last), spent(b, last)) }
 }

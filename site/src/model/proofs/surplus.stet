@@ -11,7 +11,6 @@ proof fn turn_meets_one_demand(now: Round, after: Round, turn: Turn, share: [sha
 
   claim demand(now.roll, now.open.size, share, pool_of(now.roll, turn.called)) > 0
 
-  turn_seats_one(now, after, turn)
   turn_stays_in_its_pool(now, after, turn)
   if not now.roll.rules.minimum_crosses_lists { turn_spends_the_share(now, after, turn, share) }
 }
@@ -27,14 +26,9 @@ proof fn need_is_met(
   require now.leads_to(after, turn), surplus.is_right(now, share), surplus.decides(now, turn)
   claim if turn.needs_minority { now.calls_minority(turn) }
 
-  unfold surplus.is_right(now, share)
-  turn_seats_one(now, after, turn)
   turn_stays_in_its_pool(now, after, turn)
   turn_meets_one_demand(now, after, turn, share)
-  if turn.needs_minority {
-    prove supply_of(now, pool_of(now.roll, turn.called)) > 0
-    unfold now.leads_to(after, turn)
-  }
+  if turn.needs_minority { prove supply_of(now, pool_of(now.roll, turn.called)) > 0 }
 }
 
 pub proof fn surplus_stays_right(
@@ -51,14 +45,9 @@ pub proof fn surplus_stays_right(
   claim surplus.steers(left, now, after, turn)
 
   unfold surplus.is_right(now, share)
-  turn_seats_one(now, after, turn)
   turn_stays_in_its_pool(now, after, turn)
-  turn_meets_one_demand(now, after, turn, share)
   if not now.roll.rules.minimum_crosses_lists { turn_spends_the_share(now, after, turn, share) }
   need_is_met(now, after, turn, surplus, share)
-  prove every pool in left.seats {
-    surplus.seats.count_of(pool) >= left.seats.count_of(pool) > 0
-  }
 
   turn_draws_on_its_pool(now, after, turn)
 }
@@ -70,7 +59,6 @@ proof fn turn_draws_on_its_pool(now: Round, after: Round, turn: Turn) {
     supply_of(after, pool) == supply_of(now, pool) - Int(is_drawn_on)
   }
 
-  turn_seats_one(now, after, turn)
   turn_ends_one_wait(now, after, turn, true)
 }
 
@@ -82,9 +70,6 @@ proof fn no_seats_no_share(end: Round, share: [shares.ListId]) {
 pub proof fn surplus_is_used_up(end: Round, surplus: Surplus, share: [shares.ListId]) {
   require end.open.is_empty(), surplus.is_right(end, share)
   claim surplus.seats.is_empty()
-
-  no_seats_no_share(end, share)
-  if surplus.seats.first() is some(pool) { prove surplus.seats.count_of(pool) > 0 }
 }
 
 // If the minimum is out of reach, a seat has only gone past the minority where all of its pool's
@@ -121,10 +106,7 @@ pub proof fn turn_wastes_nothing(
   require person_called(now.roll, call) == turn.called
   claim left.wastes_nothing(after, spent(share, turn.called?.list), calls + [call])
 
-  unfold surplus.is_right(now, share)
-  unfold surplus.wastes_nothing(now, share, calls)
   turn_seats_one(now, after, turn)
-  turn_stays_in_its_pool(now, after, turn)
   turn_meets_one_demand(now, after, turn, share)
   turn_draws_on_its_pool(now, after, turn)
 }
@@ -141,8 +123,4 @@ pub proof fn nothing_was_wasted(
   claim approaches_the_minimum(end.roll, end.occasion, end.seats, calls)
 
   unfold surplus.is_right(end, share)
-  unfold surplus.wastes_nothing(end, share, calls)
-  no_seats_no_share(end, share)
-  surplus_is_used_up(end, surplus, share)
-  prove every person in end.waiting(true) { supply_of(end, pool_of(end.roll, person)) > 0 }
 }
