@@ -41,22 +41,41 @@ There are three rounds, and each starts from the one before. Successors move up 
 
 ## What's proved
 
-These hold for every council, and `stet prove` checks them.
+These hold for every council, and `stet prove` checks them. Those about a round are proved of the plan that a meeting shows and records, for each of its rounds and under every setting of the rules.
 
-- **Nobody fills two seats, and attendance never exceeds the council's size.** A saved file that says otherwise isn't read.
+- **Nobody fills two seats, and attendance never exceeds the council's size.**
+- **The rounds come in order.** Moving up starts from the election and takes the departures by date. The day's round starts from that, and each item's from the day's.
 - **Nobody is given a seat** who has left, is absent that day, or is involved in that item or away for it.
-- **A substitute is skipped only for a recorded reason.** When a seat is filled, every substitute ahead of the one called on their list is named as passed over. So is every substitute on the seat's own list, if the seat goes to another list or to nobody. Each reason is true: a departure, absence or involvement that was entered, a seat that they already have, or the gender minimum.
-- **Nobody jumps the queue.** No round calls someone while a free candidate ahead of them on their list is left waiting, unless the one called is of the minority, the other isn't, and the minority ends that round with no more than its minimum.
 - **No round unseats anyone who can sit,** and a seat that it opens stays empty only if nobody is free whom the rule on exhausted lists allows.
-- **Later resignations never change a meeting.** A departure whose last day is the meeting's or later leaves its plan as it was. Once a meeting is recorded as held, its plan is that record, whatever happens to the lists, absences or rules. No change to the meetings alters it, other than withdrawing it.
+- **Nobody jumps the queue.** A seat goes to the first free substitute on its own list, and then on the other lists, by their next quotient or in the council's order. The one exception is that someone of the minority may go ahead of those who aren't, if the minority ends that round with no more than its minimum. With "Stay on the list" that's only within one list. With "Leave the seat empty", nothing else takes a seat to another list.
+- **A substitute is skipped only for a recorded reason.** Each seat that's opened has one explanation, which names just the substitutes who were ahead of the one called, or all who could have had the seat if it stays empty. Each reason is true: a departure, absence or involvement that was entered, a seat that they already have, or the gender minimum.
+- **"Gender minimum" is a true reason.** Whoever is shown as passed over for it could have sat, isn't of the minority, and gets no seat in that round. More of the minority sit than in the plain order, and no more than the minimum.
+- **Each lost turn gains a seat.** For each person whom the plain order would seat and who doesn't sit, at least one more of the minority does. The minimum never leaves out one of the minority whom the plain order seats, and never leaves more seats empty.
+- **A round only ends short of the minimum** if nobody of the minority is still free who could have had a seat that it gave to someone else or left empty. With "Stay on the list", that means nobody on the list that filled the seat.
+- **Later resignations never change a meeting.** A departure whose last day is the meeting's or later leaves its plan as it was. Once a meeting is recorded as held, its plan is that record, whatever happens to the lists, absences or rules.
+- **No change that a screen makes through `store.change` alters or removes a held meeting.** Withdrawing a record is a separate call, which changes no other meeting and is only made after a yes.
+
+### Where the proofs stop
+
+- At the plan. That the screens, letters and printouts show it rightly is only tested.
+- Undo, Redo, restoring a backup, starting a new council and a save in another tab replace the whole council, records included.
+- They're about calls that return. That working out a plan never panics is only tested.
+
+## What's checked when a file is read
+
+A save or a backup isn't read if it has more seats than the council's size, someone in two seats, two people or lists with one id, or a candidate on no list. Nor is it read if a record's rounds differ in their number of seats, if its items don't match its agenda, or if it seats someone for an item that they're involved in or away for.
+
+Beyond that, a record's seats and reasons are taken as they were saved, since an earlier version may have worked them out differently.
 
 ## What's only tested
 
-- The order in which other lists lend, and which seat bears the minimum.
-- That the minimum is reached, or approached as nearly as the rules allow. That each person who loses their turn to it makes room for one more of the minority, so the plain order stands when nothing can be gained. That nobody who gets a seat is shown as passed over for it. These are tried on generated councils, under each rule on crossing lists and on exhausted lists.
-- That the three rounds are put together in the right order, and that each reason reaches the screen.
-- The quorum, the letters and who gets one, pasting, saving, backups and Undo. Undo and restoring a backup replace the whole council, records included.
-- All that the page shows. Its printouts aren't tested.
+- Which of several open seats is filled first, and so which one bears the minimum.
+- The quotients that are shown beside a loan, and that each reason reaches the screen.
+- The quorum, the letters, pasting, saving, backups and Undo.
+- All that the page shows.
+- The printed attendance list, letters and seating, with Chromium's print styles at the widths of A4 and A5. Page breaks aren't tested, and nor is the Print button.
+
+The main rules on rounds are also tried on whole plans of generated councils, in case a claim shares a mistake with the code.
 
 A browser keeps about 5 MB for a site. In a test, four years of weekly meetings for fifteen members take under half of that, but a much larger council may run out. The page says so if a save fails.
 
@@ -69,6 +88,6 @@ A browser keeps about 5 MB for a site. In a test, four years of weekly meetings 
 
 The host has to answer addresses such as /meetings/4 with index.html.
 
-site/src/model/ has the rules and their claims, and no vars or views. Read roll, line, choice, surplus, bench and plan, in that order. site/src/store.stet has what's saved, and site/src/ui/ has the screens.
+site/src/model/ has the rules and their claims, and no vars or views. Read roll, line, choice, surplus, bench and plan, in that order. For the proofs, start at `is_fair_round` in fairness.stet, which lists all that's claimed of a round. Its parts are in account, passed_over, plain_order and gain, and they rest on round and shares. site/src/store.stet has what's saved, and site/src/ui/ has the screens.
 
 The page uses Stet's look, data_table, sortable, undo, uploads, icons, avatar, dialog, toasts, tabs, menus, tooltips and MultiSelect. It leaves out panes, since its two columns stack on a phone and need no divider, and shortcuts, since it has no keys of its own. An absence's person is picked from a plain select and not a combobox, so that the names are grouped by list.
