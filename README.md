@@ -59,6 +59,7 @@ These hold for every council, and `stet prove` checks them. Those about a round 
 
 - At the plan. That the screens, letters and printouts show it rightly is only tested.
 - Undo, Redo, restoring a backup, starting a new council and a save in another tab replace the whole council, records included.
+- The claim on held meetings is on `Council.apply`, which `store.change` calls. Only store.stet can write what's saved, and new code there isn't covered unless it calls that too.
 - They're about calls that return. That working out a plan never panics is only tested.
 
 ## What's checked when a file is read
