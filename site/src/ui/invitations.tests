@@ -1,4 +1,4 @@
-import test_tabs { BrowserTab, css }
+import test_tabs { BrowserTab, css, wait }
 import ./steps { go_to_next_meeting, open_next_meeting, open_part }
 
 with test_tabs
@@ -58,17 +58,33 @@ test "marking one letter leaves the other ten to send" {
   expect tab.is_visible("10 to send") and tab.is_disabled("Mark as sent")
 }
 
-test "when a member can come after all, the letters that have to follow are listed" {
-  tab = open_letter_to("Petra Lindner")
-  tab.click("Mark all as sent")
+fn delete_absence(tab: BrowserTab, label: Str) {
   tab.click("Absences")
-  tab.click("Edit Sabine Vogt, from Mar 8, 2027")
+  tab.click("Edit {label}")
   tab.click("Delete absence")
   go_to_next_meeting(tab)
   open_part(tab, "Invitations")
+}
+
+test "when a member can come after all, the letters that have to follow are listed" {
+  tab = open_letter_to("Petra Lindner")
+  tab.click("Mark all as sent")
+  delete_absence(tab, "Sabine Vogt, from Mar 8, 2027")
   expect pending(tab) == "Monika Haas: To withdraw, Sabine Vogt: To send, Aylin Demir: Send again"
   tab.click("Mark as sent")
   expect pending(tab) == "Sabine Vogt: To send, Aylin Demir: Send again"
+}
+
+test "a meeting that was recorded too soon still knows which letters went out" {
+  tab = open_letter_to("Petra Lindner")
+  tab.click("Mark all as sent")
+  wait(240h)
+  tab.click("Record as held")
+  tab.reload()
+  tab.click("Withdraw the record")
+  tab.click("Withdraw")
+  delete_absence(tab, "Sabine Vogt, from Mar 8, 2027")
+  expect pending(tab) == "Monika Haas: To withdraw, Sabine Vogt: To send, Aylin Demir: Send again"
 }
 
 test "someone who has moved up is invited as a member" {
