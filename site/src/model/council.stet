@@ -45,7 +45,7 @@ pub fn Council.plan(self, meeting: Meeting) -> Plan {
 
 pub fn Council.mailings(self, meeting: Meeting) -> List<Mailing> {
   due = invitation.invitations(@plan(meeting), meeting.notice, meeting.items)
-  invitation.mailings(due, meeting.sent)
+  invitation.mailings(due, meeting.letters_sent())
 }
 
 pub fn Council.letters_to_send(self, meeting: Meeting) -> Size {

@@ -17,6 +17,8 @@ pub data Meeting {
 
 pub fn Meeting.is_held(self) -> Bool { @record is not none }
 
+pub fn Meeting.letters_sent(self) -> List<Invitation> { @sent }
+
 pub table MeetingRefusal | message: Str {
   no_such_meeting        | "This meeting is no longer on the roll."
   already_held           | "This meeting has been held, so it can't be changed."
@@ -32,12 +34,22 @@ pub type Meetings { pub readonly all: Map<MeetingId, Meeting> = Map(), next_id: 
   }
   // Once a meeting has been held, nothing changes it, short of withdrawing its record.
   claim every method except [reopen] { keeps_records(old self, self) }
+  // No letter that has gone out is forgotten, and none counts as sent that wasn't marked so.
+  claim every method except [mark_sent, remove] { keeps_letters(old self, self) }
 
 pub Meetings is Json
 
 pub spec fn keeps_records(before: Meetings, after: Meetings) -> Bool {
   every id, meeting in before.all {
     if meeting.record is not none { after.all.get(id) == meeting }
+  }
+}
+
+spec fn keeps_letters(before: Meetings, after: Meetings) -> Bool {
+  every id, meeting in before.all {
+    after.all.get(id) is some(now) and every letter: Invitation {
+      now.letters_sent().has(letter) == meeting.letters_sent().has(letter)
+    }
   }
 }
 
