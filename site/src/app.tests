@@ -49,6 +49,10 @@ fn whole_term() -> Council {
     id = council.meetings.add(notice_for(day))
     involved = council.roll.people[30].id
     council.meetings.save_item(id, Item { id: unsaved, title: "Transfer", involved: [involved] })
+    for mailing in copy council.mailings(council.meetings.all[id]) {
+      council.meetings.mark_sent(id, mailing)
+    }
+
     if week < 200 { council.hold(id, day) }
   }
 

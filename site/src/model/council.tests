@@ -51,6 +51,29 @@ test "a later resignation doesn't change a meeting that's reopened" {
   expect names(council, id, none) == "Anna Bert"
 }
 
+fn statuses(council: Council, id: MeetingId) -> Text {
+  mailings = council.mailings(council.meetings.all[id])
+  mailings.map(it => "{it.invitation.name} {it.status.name}").join(", ")
+}
+
+test "letters of every status outlast a record, a save and the record's withdrawal" {
+  var (council, id) = with_meeting()
+  for mailing in council.mailings(council.meetings.all[id]) {
+    council.meetings.mark_sent(id, mailing)
+  }
+
+  illness = ill(council.roll, "Bea", march(9))
+  council.save_absence(illness)
+  expect statuses(council, id) == "Bea withdrawn, Anna sent, Alma unsent"
+  if each(false, true) { council.meetings.set_notice(id, notice_for(march(8))) }
+  before = statuses(council, id)
+
+  council.hold(id, march(9))
+  var read_back = json.decode<Council>(json.encode(council))
+  read_back.meetings.reopen(id)
+  expect statuses(read_back, id) == before
+}
+
 test "a meeting can't be held before its day, or with nobody there" {
   var (council, id) = with_meeting()
   expect council.hold(id, march(8)) fails :still_to_come

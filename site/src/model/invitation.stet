@@ -18,6 +18,9 @@ pub data Invitation {
 
 pub fn invitations(plan: Plan, notice: Notice, items: [Item]) -> List<Invitation> {
   claim result.map(invitation => invitation.person) == plan.attendees().map(person => person.id)
+  claim every a in result {
+    every b in result { a.person != b.person or a == b }
+  }
 
   plan.attendees().map(person => invite(person, plan, notice, items))
 }

@@ -2,22 +2,47 @@
 import json { Json }
 import time { Date }
 import ./agenda { Item, Notice }
-import ./invitation { Invitation, Mailing }
+import ./invitation { Invitation, Mailing, invitations }
 import ./plan { Plan }
 import ./roll { PersonId }
 
 pub type MeetingId = Int
 
+// A term's worth of letters would fill the browser's storage. So once a meeting is held, those that
+// its record can give again move from `sent` to `sent_as_recorded`, which only says who got them.
 pub data Meeting {
   notice: Notice,
   items: List<Item> = [],
   sent: List<Invitation> = [],
   record: Plan? = none,
+  sent_as_recorded: List<PersonId> = [],
 }
 
 pub fn Meeting.is_held(self) -> Bool { @record is not none }
 
-pub fn Meeting.letters_sent(self) -> List<Invitation> { @sent }
+pub fn Meeting.letters_sent(self) -> List<Invitation> {
+  record = @record else return @sent
+  @sent
+    + invitations(record, @notice, @items).filter(letter => @sent_as_recorded.has(letter.person))
+}
+
+fn Meeting.hold(edit self, record: Plan) {
+  proved require @record is none
+  claim @notice == old @notice and @items == old @items and @record == record
+  claim every letter: Invitation { @letters_sent().has(letter) == (old @sent).has(letter) }
+
+  due = invitations(record, @notice, @items)
+  @sent_as_recorded = due.filter(letter => @sent.has(letter)).map(letter => letter.person)
+  prove every letter in due { @sent_as_recorded.has(letter.person) == @sent.has(letter) }
+  @sent.retain(letter => not due.has(letter))
+  @record = record
+}
+
+fn Meeting.reopen(edit self) {
+  @sent = @letters_sent()
+  @sent_as_recorded.clear()
+  @record = none
+}
 
 pub table MeetingRefusal | message: Str {
   no_such_meeting        | "This meeting is no longer on the roll."
@@ -35,21 +60,19 @@ pub type Meetings { pub readonly all: Map<MeetingId, Meeting> = Map(), next_id: 
   // Once a meeting has been held, nothing changes it, short of withdrawing its record.
   claim every method except [reopen] { keeps_records(old self, self) }
   // No letter that has gone out is forgotten, and none counts as sent that wasn't marked so.
-  claim every method except [mark_sent, remove] { keeps_letters(old self, self) }
+  claim every method except [mark_sent, remove] {
+    every id, meeting in old @all {
+      @all.get(id) is some(now) and every letter: Invitation {
+        now.letters_sent().has(letter) == meeting.letters_sent().has(letter)
+      }
+    }
+  }
 
 pub Meetings is Json
 
 pub spec fn keeps_records(before: Meetings, after: Meetings) -> Bool {
   every id, meeting in before.all {
     if meeting.record is not none { after.all.get(id) == meeting }
-  }
-}
-
-spec fn keeps_letters(before: Meetings, after: Meetings) -> Bool {
-  every id, meeting in before.all {
-    after.all.get(id) is some(now) and every letter: Invitation {
-      now.letters_sent().has(letter) == meeting.letters_sent().has(letter)
-    }
   }
 }
 
@@ -133,19 +156,21 @@ pub fn Meetings.hold(edit self, id: MeetingId, record: Plan, today: Date) {
   @check_is_open(id)
   if today < @all[id].notice.day { fail MeetingRefusal.still_to_come }
   if record.meeting.bench.attendance() == 0 { fail MeetingRefusal.nobody_sits }
-  @all[id].record = record
-
-  // These were only kept to notice changes, and a term's worth would fill the browser's storage.
-  @all[id].sent.clear()
+  @all[id].hold(record)
 }
 
 // Withdraws a record that was made by mistake.
 pub fn Meetings.reopen(edit self, id: MeetingId) {
   claim every other, meeting in old @all {
-    @all.get(other) == if other == id { Meeting { ..meeting, record: none } } else { meeting }
+    @all.get(other)
+      == if other == id {
+        Meeting { notice: meeting.notice, items: meeting.items, sent: meeting.letters_sent() }
+      } else {
+        meeting
+      }
   }
 
-  if edit @all.get(id) is some(meeting) { meeting.record = none }
+  if edit @all.get(id) is some(meeting) { meeting.reopen() }
 }
 
 fn Meetings.check_is_open(self, id: MeetingId) {
