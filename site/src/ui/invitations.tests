@@ -87,6 +87,21 @@ test "a meeting that was recorded too soon still knows which letters went out" {
   expect pending(tab) == "Monika Haas: To withdraw, Sabine Vogt: To send, Aylin Demir: Send again"
 }
 
+test "deleting a meeting first says who has been invited to it" {
+  tab = open_letter_to("Aylin Demir")
+  tab.click("Mark as sent")
+  tab.click(css(".recipient strong", text: "Lena Hoffmann"))
+  tab.click("Mark as sent")
+  tab.click("Edit meeting")
+  tab.click("Delete meeting")
+  expect tab.is_visible(
+    "Invitations have gone to Aylin Demir, Lena Hoffmann. The page won't withdraw those, so tell them yourself that the meeting is off."
+  )
+  tab.press("escape")
+  tab.click("Cancel")
+  expect tab.is_visible("9 to send")
+}
+
 test "someone who has moved up is invited as a member" {
   tab = open_letter_to("Thomas Berger")
   expect tab.has_text(css(".letter"), "You are invited to this works council meeting.")
