@@ -17,6 +17,9 @@ import ./ui/rules_screen
 claim before store.replace_council(_) { backup.may_replace returned true }
 claim before store.withdraw_record(_) { dialog.confirm returned true }
 
+// Nor is a meeting, which has the only note of who was invited to it.
+claim before Meetings.remove(_, _) { dialog.confirm returned true }
+
 // The only record that a meeting can get is its own plan.
 claim never uses Meetings.hold except [Council.hold]
 
