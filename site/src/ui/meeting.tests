@@ -28,6 +28,7 @@ test "a deleted meeting comes back with Undo, and goes again with Redo" {
   tab = open_next_meeting()
   tab.click("Edit meeting")
   tab.click("Delete meeting")
+  tab.click("Delete")
   expect tab.count(css(".meeting")) == 2
   tab.click("Undo")
   expect tab.count(css(".meeting")) == 3

@@ -2,6 +2,7 @@
 import router
 import time { Date, TimeOfDay }
 import unicode
+import widgets/dialog
 import ../model/agenda { Notice }
 import ../model/meetings { MeetingId }
 import ../store
@@ -38,9 +39,24 @@ pub view MeetingDialog(id: MeetingId?, notice: Notice, on.close) {
     on.close()
   }
 
-  fn remove() {
+  action remove() {
+    skip if running
+
     known = id else return
-    store.change(council => council.meetings.remove(known))
+    if not await dialog.confirm(
+      "Delete {notice.title}?",
+      detail: deletion_text(known),
+      accept: "Delete",
+      is_destructive: true,
+    ) {
+      return
+    }
+
+    store.change(council => council.meetings.remove(known)) catch refusal {
+      @problem = refusal.message
+      return
+    }
+
     router.replace("/")
   }
 
@@ -49,7 +65,7 @@ pub view MeetingDialog(id: MeetingId?, notice: Notice, on.close) {
     problem={@problem}
     removal={if id is none { "" } else { "Delete meeting" }}
     on.save={save() catch refusal { @problem = refusal.message }}
-    on.remove={remove() catch refusal { @problem = refusal.message }}
+    on.remove={remove()}
     on.close={on.close()}
   >
     <label>"Title" <input value={edit @title}/></label>
@@ -59,4 +75,11 @@ pub view MeetingDialog(id: MeetingId?, notice: Notice, on.close) {
     </div>
     <label>"Place" <input value={edit @place}/></label>
   </FormDialog>
+}
+
+fn deletion_text(id: MeetingId) -> Text {
+  sent = store.council.meetings.all.get(id)?.letters_sent() else []
+  if sent.is_empty() { return "Its agenda goes with it. No invitation has been marked as sent." }
+  names = sent.map(letter => letter.name).join(", ")
+  "Invitations have gone to {names}. The page won't withdraw those, so tell them yourself that the meeting is off."
 }
