@@ -75,6 +75,24 @@ test "when a member can come after all, the letters that have to follow are list
   expect pending(tab) == "Sabine Vogt: To send, Aylin Demir: Send again"
 }
 
+// Two members can come after all, so there are letters of every status.
+fn open_changed_letters() -> BrowserTab {
+  tab = open_letter_to("Petra Lindner")
+  tab.click("Mark all as sent")
+  delete_absence(tab, "Sabine Vogt, from Mar 8, 2027")
+  delete_absence(tab, "Michael Franke, from Mar 10, 2027")
+  tab
+}
+
+test "a double click on one withdrawal leaves the next one to be sent" {
+  set_time_limit(2m)
+
+  tab = open_changed_letters()
+  expect pending(tab).starts_with("Monika Haas: To withdraw, Lena Hoffmann: To withdraw, ")
+  tab.double_click("Mark as sent")
+  expect pending(tab).starts_with("Lena Hoffmann: To withdraw, ")
+}
+
 test "a meeting that was recorded too soon still knows which letters went out" {
   tab = open_letter_to("Petra Lindner")
   tab.click("Mark all as sent")
