@@ -93,6 +93,20 @@ test "a double click on one withdrawal leaves the next one to be sent" {
   expect pending(tab).starts_with("Lena Hoffmann: To withdraw, ")
 }
 
+test "whichever letter is open, a double click marks that one and no other" {
+  set_time_limit(3m)
+
+  tab = open_changed_letters()
+  before = pending(tab).split_text(", ").list()
+  expect before.size == 6
+  for letter in before {
+    tab.click(css(".recipient strong", text: letter.cut(':').0))
+    tab.double_click("Mark as sent")
+    expect pending(tab) == before.filter(other => other != letter).join(", ")
+    tab.click("Undo")
+  }
+}
+
 test "a meeting that was recorded too soon still knows which letters went out" {
   tab = open_letter_to("Petra Lindner")
   tab.click("Mark all as sent")
