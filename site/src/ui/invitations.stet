@@ -20,8 +20,11 @@ table badge_for(status: Status) -> (Str, Literal) {
 }
 
 pub view Invitations(id: MeetingId, mailings: [Mailing]) {
-  var chosen: PersonId? = none
-  live shown = mailings.find_where(mailing => mailing.invitation.person == @chosen) else 0
+  var chosen: PersonId? = mailings.first()?.invitation.person
+
+  // A withdrawal leaves the list once it's marked as sent. No other letter takes its place, since a
+  // double click would mark that one too.
+  live shown = mailings.find_where(mailing => mailing.invitation.person == @chosen)
   live pending = mailings.filter(mailing => mailing.status != :sent)
 
   fn show(person: PersonId) {
@@ -49,7 +52,11 @@ pub view Invitations(id: MeetingId, mailings: [Mailing]) {
         "Mark all as sent"
       </button>
     </div>
-    <LetterSheet id={id} mailing={mailings[@shown]}/>
+    if @shown is some(at) {
+      <LetterSheet id={id} mailing={mailings[at]}/>
+    } else {
+      <p class="card empty">"Choose someone to see their letter."</p>
+    }
   </div>
 }
 

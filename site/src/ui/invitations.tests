@@ -91,6 +91,7 @@ test "a double click on one withdrawal leaves the next one to be sent" {
   expect pending(tab).starts_with("Monika Haas: To withdraw, Lena Hoffmann: To withdraw, ")
   tab.double_click("Mark as sent")
   expect pending(tab).starts_with("Lena Hoffmann: To withdraw, ")
+  expect tab.is_visible("Choose someone to see their letter.")
 }
 
 test "whichever letter is open, a double click marks that one and no other" {
