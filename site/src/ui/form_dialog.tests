@@ -1,5 +1,5 @@
 // What every form does when another tab saves while it's open.
-import test_tabs { css, open_tab }
+import test_tabs { BrowserTab, css, open_tab }
 
 with test_tabs
 
@@ -15,4 +15,61 @@ test "a form that was left open doesn't undo a resignation from another tab" {
   tab.press("enter")
   expect other.texts(css(".candidate .about"))[0]
     == "Petra Lindner Woman · Resigned, last day Mar 1, 2027"
+}
+
+// Each form that edits something, with one of its fields and two entries for that.
+table Form | address: Str  | opener: Str                          | field: Str           | theirs: Str     | ours: Str {
+  person   | "/lists"      | "Edit Petra Lindner"                 | "Email (optional)"   | "a@example.org" | "b@example.org"
+  list     | "/lists"      | "Edit the list Außendienst"          | "Votes for the list" | "42"            | "43"
+  absence  | "/absences"   | "Edit Sabine Vogt, from Mar 8, 2027" | "Last day"           | "2027-03-09"    | "2027-03-10"
+  meeting  | "/meetings/4" | "Edit meeting"                       | "Place"              | "Canteen"       | "Foundry"
+  item     | "/meetings/4" | "Edit Transfer of Piotr Nowak"       | "Title"              | "Dismissal"     | "Training"
+}
+
+fn Form.open(self) -> BrowserTab {
+  tab = open_tab(@address)
+  tab.click(@opener)
+  tab
+}
+
+fn Form.save(self, tab: BrowserTab, entry: Str) {
+  tab.type(@field, entry)
+  tab.click("Save")
+}
+
+fn saved(tab: BrowserTab) -> Text? { tab.stored(:unsent, "council") }
+
+const changed_elsewhere = "Another tab has changed this. Cancel, and open it again."
+
+test "no form saves over what another tab has saved since it opened" {
+  set_time_limit(3m)
+
+  form = each(Form.all)
+  tab = form.open()
+  form.save(form.open(), form.theirs)
+  before = saved(tab)
+  form.save(tab, form.ours)
+  expect saved(tab) == before and tab.is_visible(changed_elsewhere)
+}
+
+test "a form still saves after another tab has changed something else" {
+  set_time_limit(3m)
+
+  form = each(Form.all)
+  tab = form.open()
+  open_tab("/rules").click("Stay on the list")
+  before = saved(tab)
+  form.save(tab, form.ours)
+  expect saved(tab) != before and tab.count(css("dialog[open]")) == 0
+}
+
+test "no form brings back what another tab has deleted" {
+  set_time_limit(3m)
+
+  (form, removal) = each((Form.absence, "Delete absence"), (Form.item, "Delete item"))
+  tab = form.open()
+  form.open().click(removal)
+  before = saved(tab)
+  form.save(tab, form.ours)
+  expect saved(tab) == before and tab.is_visible(changed_elsewhere)
 }
