@@ -47,6 +47,7 @@ pub view AbsenceDialog(initial: AbsenceDraft, on.close) {
 
   <FormDialog
     title="Absence"
+    saved={store.council.absences.first_where(absence => absence.id == initial.id)}
     problem={@problem}
     removal={if @draft.id == unsaved { "" } else { "Delete absence" }}
     on.save={save() catch refusal { @problem = refusal.message() }}

@@ -77,10 +77,17 @@ view NewCouncilDialog(on.close) {
     if await may_replace() {
       store.replace_council(Council(workplace, Roll(seats)))
       router.push("/lists")
+      await on.close()
     }
   }
 
-  <FormDialog title="New council" problem={@problem} on.save={start()} on.close={on.close()}>
+  <FormDialog
+    title="New council"
+    saved={store.council}
+    problem={@problem}
+    on.save={start()}
+    on.close={on.close()}
+  >
     <label>"Workplace" <input value={edit @name}/></label>
     <label>"Number of seats" <input inputmode="numeric" value={edit @size}/></label>
   </FormDialog>

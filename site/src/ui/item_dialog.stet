@@ -42,6 +42,7 @@ pub view ItemDialog(meeting: MeetingId, item: Item, on.close) {
 
   <FormDialog
     title="Agenda item"
+    saved={store.council.meetings.all.get(meeting)?.items.first_where(it => it.id == item.id)}
     problem={@problem}
     removal={if item.id == unsaved { "" } else { "Delete item" }}
     on.save={save() catch refusal { @problem = refusal.message }}

@@ -36,6 +36,7 @@ pub view ListDialog(list: CandidateList, on.close) {
 
   <FormDialog
     title="Candidate list"
+    saved={store.roll.list(list.id)}
     problem={@problem}
     removal={if list.id == unsaved { "" } else { "Delete list" }}
     on.save={save() catch refusal { @problem = refusal.message() }}

@@ -62,6 +62,7 @@ pub view MeetingDialog(id: MeetingId?, notice: Notice, on.close) {
 
   <FormDialog
     title={if id is none { "New meeting" } else { "Meeting" }}
+    saved={id.map(_ => notice)}
     problem={@problem}
     removal={if id is none { "" } else { "Delete meeting" }}
     on.save={save() catch refusal { @problem = refusal.message }}
@@ -79,7 +80,10 @@ pub view MeetingDialog(id: MeetingId?, notice: Notice, on.close) {
 
 fn deletion_text(id: MeetingId) -> Text {
   sent = store.council.meetings.all.get(id)?.letters_sent() else []
-  if sent.is_empty() { return "Its agenda goes with it. No invitation has been marked as sent." }
+  if sent.is_empty() {
+    return "Its agenda goes with it. No invitation has been marked as sent."
+  }
+
   names = sent.map(letter => letter.name).join(", ")
   "Invitations have gone to {names}. The page won't withdraw those, so tell them yourself that the meeting is off."
 }

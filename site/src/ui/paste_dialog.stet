@@ -20,6 +20,7 @@ pub view PasteDialog(list: CandidateList, on.close) {
 
   <FormDialog
     title="Add to {list.name}"
+    saved={()}
     problem={@problem}
     on.save={save() catch refusal { @problem = refusal.message() }}
     on.close={on.close()}

@@ -70,6 +70,7 @@ pub view PersonDialog(person: Person, on.close) {
 
   <FormDialog
     title="Candidate"
+    saved={store.roll.person(person.id)}
     problem={@problem}
     removal={if person.id == unsaved { "" } else { "Delete candidate" }}
     on.save={save() catch refusal { @problem = refusal.message() }}
