@@ -41,3 +41,12 @@ test "a paste with one bad line adds nobody, and stays to be corrected" {
   tab.click("Cancel")
   expect tab.count(css(".candidate")) == 18
 }
+
+test "a row's place on the list isn't taken for its votes" {
+  tab = open_tab("/lists")
+  tab.click("Paste several into Außendienst")
+  tab.type("Candidates, in order", "Ida\tw\t41\t1\nOle\tm\t12\t2")
+  tab.click("Save")
+  expect tab.count(css(".candidate")) == 18
+  expect tab.is_visible("Line 1: It has two numbers of votes. Take one out.")
+}
