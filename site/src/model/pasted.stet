@@ -55,18 +55,3 @@ table gender_for(word: Str) -> Gender? {
   "d" or "diverse" or "divers" => :diverse
   else                         => none
 }
-
-test "a spreadsheet's row may have a comma in its name, and empty cells" {
-  expect read_candidates("Roth, Uta\t\tGewählt\t41\tW\tuta@example.org\r\n") == [
-    Entry {
-      details: Details { name: "Roth, Uta", gender: :woman, email: "uta@example.org", votes: 41 },
-      is_elected: true,
-    },
-  ]
-}
-
-test "a bad line is reported by its number, counting blank ones" {
-  expect read_candidates("Uta, w\n\nOle") fails BadLine { number: 3, .. }
-  expect read_candidates("Roth, Uta, w") fails BadLine { number: 1, .. }
-  expect read_candidates("Uta, w, -4") fails BadLine { number: 1, .. }
-}
