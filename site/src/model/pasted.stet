@@ -22,18 +22,18 @@ fn read_line(line: Str, number: Int) -> Entry {
   // Between tabs or semicolons, a comma can be part of a name, as in "Roth, Andreas".
   separator: u8 = if line.has('\t') { '\t' } else if line.has(';') { ';' } else { ',' }
   cells = line.split(separator).list()
-  var gender: Gender? = none, email = "", votes: Size? = none, is_elected = false
+  var gender: Gender? = none, email: Text? = none, votes: Size? = none, is_elected = false
   for untrimmed in cells[1..] {
     cell = unicode.trim(untrimmed)
     word = unicode.lower(cell)
     if gender_for(word) is some(named) {
-      gender = named
+      set_once(edit gender, named, number, "genders")
     } else if word is "elected" | "gewählt" {
       is_elected = true
     } else if cell.has('@') {
-      email = cell
+      set_once(edit email, cell, number, "email addresses")
     } else if cell.parse_digits(10) is some(digits) and Size.of(digits) is some(count) {
-      votes = count
+      set_once(edit votes, count, number, "numbers of votes")
     } else if not cell.is_empty() {
       fail BadLine {
         number,
@@ -44,9 +44,18 @@ fn read_line(line: Str, number: Int) -> Entry {
 
   known = gender else fail BadLine { number, problem: "Add w, m or d after the name." }
   Entry {
-    details: Details { name: unicode.trim(cells[0]), gender: known, email, votes },
+    details: Details { name: unicode.trim(cells[0]), gender: known, email: email else "", votes },
     is_elected,
   }
+}
+
+// If two cells disagree, only the secretary knows which was meant.
+fn set_once<T: Equal>(edit field: T?, take value: T, number: Int, plural: Str) {
+  if field is some(earlier) and earlier != value {
+    fail BadLine { number, problem: "It has two {plural}. Take one out." }
+  }
+
+  field = value
 }
 
 table gender_for(word: Str) -> Gender? {
