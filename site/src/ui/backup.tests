@@ -34,6 +34,23 @@ test "a backup brings everything back, but asks before it replaces a real counci
   expect tab.downloads()[0].body == saved
 }
 
+test "an example that has been worked on isn't replaced without asking" {
+  tab = open_tab("/rules")
+  tab.type("Name of the workplace", "Our real works")
+  tab.press("enter")
+  tab.reload()
+  if each(true, false) {
+    restore_from(tab, held_backup)
+  } else {
+    tab.click("Start your own")
+    tab.type("Workplace", "Bäckerei Kern")
+    tab.type("Number of seats", "3")
+    tab.click("Save")
+  }
+
+  expect tab.is_visible("Replace Our real works?")
+}
+
 // A backup from an earlier version. Its meeting was held with Bea and Bodo, though the same lists
 // and absences would seat Arne and Bea.
 const held_backup: Str = embed "held_backup.json"
