@@ -22,6 +22,7 @@ live slot =
 pub live council = @slot.value.council
 pub live roll = @council.roll
 pub live is_example = @slot.value.is_example
+pub live has_saved_council = @slot.found is not none
 pub live is_unreadable = @slot.is_unreadable
 pub live can_undo = @history.can_undo()
 pub live can_redo = @history.can_redo()

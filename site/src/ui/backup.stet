@@ -43,6 +43,9 @@ action restore(file: File) {
 }
 
 pub fn may_replace() -> Bool {
+  // Whatever has been saved is someone's work, even if it began as the example.
+  claim if result and old store.has_saved_council { dialog.confirm returned true }
+
   if store.is_example { return true }
   detail = "Its lists, absences and records will go. Download a backup first if you need them."
   await dialog.confirm(
