@@ -46,7 +46,7 @@ pub fn may_replace() -> Bool {
   // Whatever has been saved is someone's work, even if it began as the example.
   claim if result and old store.has_saved_council { dialog.confirm returned true }
 
-  if store.is_example { return true }
+  if not store.has_saved_council { return true }
   detail = "Its lists, absences and records will go. Download a backup first if you need them."
   await dialog.confirm(
     "Replace {store.council.name}?",

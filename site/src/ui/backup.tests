@@ -3,7 +3,9 @@ import ./steps { start_council, substitutes }
 
 with test_tabs
 
+// A page that has just loaded declines a question that no press led to, so this presses the button.
 fn restore_from(tab: BrowserTab, bytes: [u8]) {
+  tab.click("Restore a backup")
   tab.add_file("backup.json", "application/json", bytes)
   tab.type(css("input[type=file]"), "backup.json")
 }
