@@ -99,3 +99,8 @@ figcaption { display: flex; flex-wrap: wrap; justify-content: center; gap: 0.25r
   .figure b { font-size: 1.2rem; }
   .verdict { font-size: 0.75rem; }
 }
+
+/* The padding keeps a substitute's ring on the same sheet too. */
+@media print {
+  .chair { break-inside: avoid; padding-top: 5px; }
+}
