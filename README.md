@@ -18,11 +18,15 @@ The first visit shows a made-up council. Try it out, and then press **Start your
 
 The brief leaves these open. A council should check that it agrees with the answers.
 
-- **Which seat bears the gender minimum when several are open?** Nobody is passed over while another open seat could still meet it. It then falls on a seat whose list can supply someone, and of those on one that the minority left, and of those on the one with the lowest d'Hondt quotient. If the minimum can't be met, what can be reached of it falls first on seats whose own list is exhausted, so that one which would stay empty is used before anyone loses their turn.
+- **Which seat bears the gender minimum when several are open?** The seats are filled one by one, and the minimum only claims the last ones that it needs. If it may look on other lists, it falls first on a seat that the minority left and whose list is exhausted. Otherwise it falls on a seat whose list can supply someone, and of those on one that the minority left, and of those on the one with the lowest d'Hondt quotient. If the minimum can't be met, what can be reached of it falls first on seats whose own list is exhausted, so that one which would stay empty is used before anyone loses their turn.
+- **Should a seat that would stay empty always be used first?** It isn't if the minimum can be met and someone not of the minority left that seat. So a substitute can lose their turn while a seat stays empty.
+- **Should a list always fill its own seat before it lends?** It doesn't while the minimum is short. If seats on lists A and B both need a woman, and A has none, A's seat can take B's last woman, and B's seat then goes to a third list. She is then in A's seat, so if she can't sit later, A is asked first and not B.
 - **Whose seat is it after someone from another list has taken it?** It still belongs to the list that won it, which is asked first the next time.
 - **Does the minimum outrank "leave the seat empty"?** Yes, if the council also lets it look on other lists.
-- **Can the record of a held meeting be corrected?** Only by Undo, or by withdrawing it, which asks first. Who sat is then worked out again.
-- **Is moving up final?** It's worked out from the lists, departures and rules as they stand, so correcting one of those can change who has moved up.
+- **Can the record of a held meeting be corrected?** Only by Undo, which doesn't ask, or by withdrawing it, which does. Who sat is then worked out again.
+- **Is moving up final?** It's worked out from the lists, departures and rules as they stand, so correcting one of those can change who has moved up. So does a new rule in the middle of a term.
+- **What if a meeting is called off?** Deleting it asks first, and names those who were invited. The page drafts no letter to call it off.
+- **What if the save can't be read?** The page says so, and shows the example. The next change takes the save's place without asking. The old text is kept in the browser's storage as "council.unread", which the page doesn't offer to download.
 
 ## How seats are filled
 
@@ -38,6 +42,8 @@ There are three rounds, and each starts from the one before. Successors move up 
 - Someone who would sit for no item isn't invited, and a substitute for single items is told only about those. Neither a letter nor the attendance list says why anyone is absent.
 - The quorum is half of the seats entered under Rules, rounded up, even if some are empty for good.
 - Two people can't have the same name.
+- A pasted line is refused if it has two different genders, email addresses or numbers.
+- A form won't save if another tab has changed the same thing since it was opened.
 
 ## What's proved
 
@@ -49,11 +55,13 @@ These hold for every council, and `stet prove` checks them. Those about a round 
 - **No round unseats anyone who can sit,** and a seat that it opens stays empty only if nobody is free whom the rule on exhausted lists allows.
 - **Nobody jumps the queue.** A seat goes to the first free substitute on its own list, and then on the other lists, by their next quotient or in the council's order. The one exception is that someone of the minority may go ahead of those who aren't, if the minority ends that round with no more than its minimum. With "Stay on the list" that's only within one list. With "Leave the seat empty", nothing else takes a seat to another list.
 - **A substitute is skipped only for a recorded reason.** Each seat that's opened has one explanation, which names just the substitutes who were ahead of the one called, or all who could have had the seat if it stays empty. Each reason is true: a departure, absence or involvement that was entered, a seat that they already have, or the gender minimum.
-- **"Gender minimum" is a true reason.** Whoever is shown as passed over for it could have sat, isn't of the minority, and gets no seat in that round. More of the minority sit than in the plain order, and no more than the minimum.
+- **"Gender minimum" is a true reason.** Whoever is shown as passed over for it was free to sit, isn't of the minority, and gets no seat in that round. More of the minority sit than in the plain order, and no more than the minimum.
 - **Each lost turn gains a seat.** For each person whom the plain order would seat and who doesn't sit, at least one more of the minority does. The minimum never leaves out one of the minority whom the plain order seats, and never leaves more seats empty.
 - **A round only ends short of the minimum** if nobody of the minority is still free who could have had a seat that it gave to someone else or left empty. With "Stay on the list", that means nobody on the list that filled the seat.
 - **Later resignations never change a meeting.** A departure whose last day is the meeting's or later leaves its plan as it was. Once a meeting is recorded as held, its plan is that record, whatever happens to the lists, absences or rules.
 - **No change that a screen makes through `store.change` alters or removes a held meeting.** Withdrawing a record is a separate call, which changes no other meeting and is only made after a yes.
+- **Changing a meeting, recording it or withdrawing its record never forgets a letter that was marked as sent,** and never counts another as sent.
+- **It takes a yes to delete a meeting, or to replace a saved council** with a backup or a new one. That includes an example that has been changed, but not a save that can't be read.
 
 ### Where the proofs stop
 
@@ -72,13 +80,14 @@ Beyond that, a record's seats and reasons are taken as they were saved, since an
 
 - Which of several open seats is filled first, and so which one bears the minimum.
 - The quotients that are shown beside a loan, and that each reason reaches the screen.
-- The quorum, the letters, pasting, saving, backups and Undo.
+- The quorum, pasting, saving, backups, Undo and working in two tabs.
+- What the letters say, marking them as sent, and which of them have to be sent again or withdrawn.
 - All that the page shows.
 - The printed attendance list, letters and seating, with Chromium's print styles at the widths of A4 and A5. Page breaks aren't tested, and nor is the Print button.
 
 The main rules on rounds are also tried on whole plans of generated councils, in case a claim shares a mistake with the code.
 
-A browser keeps about 5 MB for a site. In a test, four years of weekly meetings for fifteen members take under half of that, but a much larger council may run out. The page says so if a save fails.
+A browser keeps about 5 MB for a site. In a test, four years of weekly meetings for fifteen members take under half of that, but 35 members with 150 candidates run out after some 190 meetings. The page says so if a save fails, and a backup that's downloaded before the tab is closed or reloaded still has the change.
 
 ## Working on it
 

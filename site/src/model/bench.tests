@@ -90,3 +90,23 @@ test "a minimum that can't be met takes a seat that would stay empty before anyo
   roll.rules.exhaustion = :leave_empty
   expect sitting_without(roll, ["Anna", "Bert"]) == "Arne Alma"
 }
+
+// These three are the cases that README.md puts to the council under "Open questions".
+test "a minimum that can be met costs a turn sooner than fill a seat that a man left empty" {
+  var roll = roll_of([(200, "Anna* Arne Alma"), (100, "Bert*")])
+  roll.rules.minimum = 1
+  roll.rules.exhaustion = :leave_empty
+  expect sitting_without(roll, ["Anna", "Bert"]) == "Alma -"
+}
+
+test "an exhausted list's seat bears the minimum if a woman left it and it can cross lists" {
+  var roll = roll_of([(100, "Anna*"), (100, "Bert* Bodo Bea"), (300, "Carl* Chris Carla")])
+  roll.rules.minimum = 1
+  expect sitting_without(roll, ["Anna", "Bert"]) == "Carla Bodo Carl"
+}
+
+test "the minimum can take a list's last woman while that list's own seat is open" {
+  var roll = roll_of([(300, "Anna* Arne"), (100, "Bert* Bodo Bea"), (90, "Carl* Chris Carla")])
+  roll.rules.minimum = 2
+  expect sitting_without(roll, ["Anna", "Bert"]) == "Bea Carla Carl"
+}
