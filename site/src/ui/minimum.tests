@@ -1,4 +1,4 @@
-// What the page shows when the gender minimum is short. It's 2 for women throughout.
+// What the page shows when the gender minimum is short. It's 2 for women unless a test says.
 import json
 import test_tabs { BrowserTab, css, open_tab }
 import ../model/agenda { Item }
@@ -14,9 +14,14 @@ fn five_seats() -> Roll {
 }
 
 // The meeting has one item, which concerns those in `involved`.
-fn open_meeting(roll: Roll, absent: [Str] = [], involved: [Str] = []) -> BrowserTab {
+fn open_meeting(
+  roll: Roll,
+  absent: [Str] = [],
+  involved: [Str] = [],
+  minimum: Size = 2,
+) -> BrowserTab {
   var council = Council("Works", roll)
-  council.roll.rules.minimum = 2
+  council.roll.rules.minimum = minimum
   for name in absent { council.save_absence(ill(roll, name, march(9))) }
   id = council.meetings.add(notice_for(march(9)))
   item = Item { id: unsaved, title: "Transfer", involved: involved.map(name => id_of(roll, name)) }
@@ -85,4 +90,61 @@ test "a minimum that can't be met is approached, and is given as it was entered"
     == ["Passed over: Anton The seat is needed for the minimum of 2 for women"]
   expect figures(tab)
     == "3 of 3 seats filled, Quorum of 2 met, 1 held by women, Minimum of 2 not met"
+}
+
+test "a list's only substitute fills its own seat, and not an exhausted list's" {
+  roll = roll_of([(120, "Anna* Alma"), (100, "Bert*"), (90, "Carl*")])
+  tab = open_meeting(roll, absent: ["Anna", "Bert"], minimum: 1)
+  expect substitutes(tab) == ["Alma for Anna", "Nobody for Bert"]
+  expect figures(tab) == "2 of 3 seats filled, Quorum of 2 met, 1 held by women, Minimum of 1 met"
+}
+
+test "it's the exhausted list that borrows, and not the one that had a substitute" {
+  roll = roll_of([(120, "Anna* Alma"), (100, "Bert*"), (90, "Carl* Chris")])
+  tab = open_meeting(roll, absent: ["Anna", "Bert"], minimum: 1)
+  expect substitutes(tab) == ["Alma for Anna", "Chris for Bert"]
+  expect tab.texts(css(".skip")) == ["Passed over: Alma Already stands in for Anna"]
+}
+
+fn no_woman_behind_anna() -> Roll {
+  roll_of([(120, "Anna* Arne"), (100, "Berta* Bodo Bea"), (90, "Carl* Chris Carla")])
+}
+
+test "a list's last woman fills its own seat, so that list is asked when she can't sit" {
+  tab = open_meeting(no_woman_behind_anna(), absent: ["Anna", "Berta"], involved: ["Bea"])
+  expect substitutes(tab) == ["Carla for Anna", "Bea for Berta"]
+  choose_item(tab, "1. Transfer")
+  expect substitutes(tab) == ["Carla for Anna", "Bodo for Bea"]
+  open_part(tab, "Invitations")
+  expect tab.texts(css(".recipient strong")) == ["Bodo", "Carl", "Carla"]
+}
+
+test "a list fills its own seat first for an item" {
+  tab = open_meeting(no_woman_behind_anna(), involved: ["Anna", "Berta"])
+  choose_item(tab, "1. Transfer")
+  expect substitutes(tab) == ["Carla for Anna", "Bea for Berta"]
+}
+
+test "a list's last woman moves up to its own seat, so that list is asked when she's absent" {
+  var roll = no_woman_behind_anna()
+  for name in ["Anna", "Berta"] { resign(edit roll, name, march(1)) }
+  expect open_meeting(roll).texts(css(".plate")) == ["Carla moved up", "Bea moved up", "Carl"]
+  expect substitutes(open_meeting(roll, absent: ["Bea"])) == ["Bodo for Bea"]
+}
+
+test "the minimum falls on a list that has a woman, and not on a seat that's borrowed" {
+  roll = roll_of([(100, "Anna* Arne Alma"), (120, "Bert* Bodo Bea"), (90, "Carl*")])
+  tab = open_meeting(roll, absent: ["Anna", "Carl"], minimum: 1)
+  expect substitutes(tab) == ["Alma for Anna", "Bodo for Carl"]
+  expect passed_over_for_minimum(tab)
+    == ["Passed over: Arne The seat is needed for the minimum of 1 for women"]
+}
+
+test "someone can lose their turn to the minimum while a seat is left empty" {
+  var roll = roll_of([(120, "Anna* Arne Alma"), (100, "Bert*"), (90, "Carl*")])
+  roll.rules.exhaustion = :leave_empty
+  tab = open_meeting(roll, absent: ["Anna", "Bert"], minimum: 1)
+  expect substitutes(tab) == ["Alma for Anna", "Nobody for Bert"]
+  expect passed_over_for_minimum(tab)
+    == ["Passed over: Arne The seat is needed for the minimum of 1 for women"]
 }
