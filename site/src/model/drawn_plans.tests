@@ -144,6 +144,20 @@ test "with no minimum, a seat that's to be left empty never borrows" (seed: u32)
   }
 }
 
+test "a list that lends has filled each of its own open seats itself" (seed: u32) {
+  for (roll, round) in drawn_layers(seed) {
+    for newcomer in roll.people.filter(it => not sits(round.before, it)) {
+      is_lent = round.after.seats.any(it => it.holder == newcomer.id and it.list != newcomer.list)
+      if not is_lent { continue }
+      for at, was in round.before.seats {
+        if was.list == newcomer.list and was.holder is some(id) and round.unable.has(id) {
+          expect roll.candidates(was.list).any(it => round.after.seats[at].holder == it.id)
+        }
+      }
+    }
+  }
+}
+
 test "the plan that's shown is the one that's recorded, and it can be read back" (seed: Int) {
   var council = drawn_council(seed)
   shown = council.plan(council.meetings.all[meeting_id])

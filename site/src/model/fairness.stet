@@ -5,6 +5,7 @@ import ./choice { is_free, is_seated }
 import ./gain { lost_turns_matter }
 import ./line { Seat }
 import ./occasion { Occasion }
+import ./own_seats { serves_own_seats_first }
 import ./passed_over { lost_turns_are_real }
 import ./plain_order { follows_plain_order, start_of }
 import ./roll { Roll }
@@ -25,6 +26,7 @@ pub spec fn is_fair_round(
     and seats_the_able(roll, occasion, before, after)
     and keeps_the_order(roll, occasion, before, after, 0)
     and (every at, was in before { was.holder is none or is_settled(roll, occasion, after, at) })
+    and serves_own_seats_first(roll, before, after)
     and accounts_for(roll, occasion, before, after, calls)
     and needs_are_real(roll, after, calls, 0)
     and approaches_the_minimum(roll, occasion, after, calls)

@@ -1,0 +1,18 @@
+// A list fills its own seats before it lends. This looks at who ends up in which seat.
+import ./line { Seat }
+import ./roll { ListId, Roll }
+
+// Nobody has come into another list's seat while a seat of their own list was given up, and is now
+// empty or has someone from another list in it.
+pub spec fn serves_own_seats_first(roll: Roll, before: [Seat], after: [Seat]) -> Bool {
+  every i, lent in after {
+    every j, own in after {
+      spec are_refilled = before.get(i) != lent and before.get(j) != own
+      if are_refilled and list_of_holder(roll, lent) == own.list and lent.list != own.list {
+        list_of_holder(roll, own) == own.list
+      }
+    }
+  }
+}
+
+spec fn list_of_holder(roll: Roll, seat: Seat) -> ListId? { roll.person(try seat.holder)?.list }
