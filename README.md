@@ -20,7 +20,6 @@ The brief leaves these open. A council should check that it agrees with the answ
 
 - **Which seat bears the gender minimum when several are open?** The seats are filled one by one, and the minimum only claims the last ones that it needs. If it may look on other lists, it falls first on a seat that the minority left and whose list is exhausted. Otherwise it falls on a seat whose list can supply someone, and of those on one that the minority left, and of those on the one with the lowest d'Hondt quotient. If the minimum can't be met, what can be reached of it falls first on seats whose own list is exhausted, so that one which would stay empty is used before anyone loses their turn.
 - **Should a seat that would stay empty always be used first?** It isn't if the minimum can be met and someone not of the minority left that seat. So a substitute can lose their turn while a seat stays empty.
-- **Should a list always fill its own seat before it lends?** It doesn't while the minimum is short. If seats on lists A and B both need a woman, and A has none, A's seat can take B's last woman, and B's seat then goes to a third list. She is then in A's seat, so if she can't sit later, A is asked first and not B.
 - **Whose seat is it after someone from another list has taken it?** It still belongs to the list that won it, which is asked first the next time.
 - **Does the minimum outrank "leave the seat empty"?** Yes, if the council also lets it look on other lists.
 - **Can the record of a held meeting be corrected?** Only by Undo, which doesn't ask, or by withdrawing it, which does. Who sat is then worked out again.
@@ -33,6 +32,7 @@ The brief leaves these open. A council should check that it agrees with the answ
 There are three rounds, and each starts from the one before. Successors move up for those who have left, in the order of their leaving. Substitutes then stand in for those who are absent that day, and further ones for those who can't sit for an item. Whoever was called in one round keeps their seat in the next, unless they can't sit either.
 
 - A seat goes to the first free candidate on its list. When lists lend by votes, a seat that one has already lent counts toward its next quotient.
+- A list fills its own seats before it lends, also while the minimum is short. Nobody is called to another list's seat while a seat of their own list, opened in the same round, stays empty or goes to someone from another list. A list that does fill all of its own may still lend someone who is ahead of those that it keeps.
 - The *plain order* is how a round would be filled with no gender minimum. The minimum changes who sits only as far as that seats more of the minority: for each person whom the plain order would seat and who doesn't sit, at least one more of the minority does.
 - A minimum that can't be met is approached as nearly as the rules allow. The page says that it isn't met, and gives the number that was entered.
 - Nobody who gets a seat in a round is shown as passed over for the minimum in that round.
@@ -54,6 +54,7 @@ These hold for every council, and `stet prove` checks them. Those about a round 
 - **Nobody is given a seat** who has left, is absent that day, or is involved in that item or away for it.
 - **No round unseats anyone who can sit,** and a seat that it opens stays empty only if nobody is free whom the rule on exhausted lists allows.
 - **Nobody jumps the queue.** A seat goes to the first free substitute on its own list, and then on the other lists, by their next quotient or in the council's order. The one exception is that someone of the minority may go ahead of those who aren't, if the minority ends that round with no more than its minimum. With "Stay on the list" that's only within one list. With "Leave the seat empty", nothing else takes a seat to another list.
+- **A list fills its own seats before it lends.** If someone is called to another list's seat, each seat of their own list that the round opened goes to someone from that list. A round that misses this starts over with that list's seats ahead of its loans, and it's proved that this comes to an end.
 - **A substitute is skipped only for a recorded reason.** Each seat that's opened has one explanation, which names just the substitutes who were ahead of the one called, or all who could have had the seat if it stays empty. Each reason is true: a departure, absence or involvement that was entered, a seat that they already have, or the gender minimum.
 - **"Gender minimum" is a true reason.** Whoever is shown as passed over for it was free to sit, isn't of the minority, and gets no seat in that round. More of the minority sit than in the plain order, and no more than the minimum.
 - **Each lost turn gains a seat.** For each person whom the plain order would seat and who doesn't sit, at least one more of the minority does. The minimum never leaves out one of the minority whom the plain order seats, and never leaves more seats empty.
@@ -98,6 +99,6 @@ A browser keeps about 5 MB for a site. In a test, four years of weekly meetings 
 
 The host has to answer addresses such as /meetings/4 with index.html.
 
-site/src/model/ has the rules and their claims, and no vars or views. Read roll, line, choice, surplus, bench and plan, in that order. For the proofs, start at `is_fair_round` in fairness.stet, which lists all that's claimed of a round. Its parts are in account, passed_over, plain_order and gain, and they rest on round and shares. site/src/store.stet has what's saved, and site/src/ui/ has the screens.
+site/src/model/ has the rules and their claims, and no vars or views. Read roll, line, choice, surplus, bench and plan, in that order. For the proofs, start at `is_fair_round` in fairness.stet, which lists all that's claimed of a round. Its parts are in account, own_seats, passed_over, plain_order and gain, and they rest on round and shares. site/src/store.stet has what's saved, and site/src/ui/ has the screens.
 
 The page uses Stet's look, data_table, sortable, undo, uploads, icons, avatar, dialog, toasts, tabs, menus, tooltips and MultiSelect. It leaves out panes, since its two columns stack on a phone and need no divider, and shortcuts, since it has no keys of its own. An absence's person is picked from a plain select and not a combobox, so that the names are grouped by list.

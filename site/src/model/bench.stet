@@ -6,15 +6,19 @@ import ./fairness { is_fair_round, is_fair_so_far, turn_is_fair }
 import ./gain { a_lost_turn_is_never_made_up, is_bound_to_differ }
 import ./line { Quotient, Seat, lenders }
 import ./occasion { Occasion }
+import ./own_seats {
+  calls_show_early_loans, changes_are_called, hasty_lender, lends_last, lent_too_soon,
+  turn_is_called, turn_lends_last, waits_for_own_seats,
+}
 import ./passed_over { losers_are_shut_out, loses_turn, turn_shuts_out_its_losers }
 import ./plain_order { Ledger, ledger_is_settled, start_of }
-import ./roll { PersonId, Roll }
+import ./roll { ListId, PersonId, Roll }
 import ./round { Round, Turn, are_open, turn_seats_one }
 import ./shares { spent }
 import ./surplus {
   Surplus, nothing_was_wasted, surplus_is_used_up, surplus_stays_right, turn_wastes_nothing,
 }
-import ./turns { Opening, minority_count, next_turn }
+import ./turns { Opening, minority_count, turn_order }
 
 part proofs/bench
 
@@ -67,12 +71,36 @@ pub fn Bench.attendance(self) -> Size { @seats.count(seat => seat.holder is not 
 // Replaces everyone who can't sit on this occasion, and returns what became of their seats.
 pub fn Bench.refill(edit self, roll: Roll, occasion: Occasion) -> List<Call> {
   claim is_fair_round(roll, occasion, old @seats, @seats, result)
+  claim terminates
+
+  // A list may lend early if it still fills its own seats, which only the end of the round shows.
+  // If it doesn't, the round starts over, and this time that list lends only after its own seats.
+  var lend_last = List<ListId>()
+  loop {
+    decreases roll.lists.count(list => not lend_last.has(list.id))
+
+    var bench = copy self
+    calls = bench.take_turns(roll, occasion, lend_last)
+    hasty = hasty_lender(roll, calls) else {
+      self = bench
+      return calls
+    }
+
+    lend_last.push(hasty)
+  }
+}
+
+fn Bench.take_turns(edit self, roll: Roll, occasion: Occasion, lend_last: [ListId]) -> List<Call> {
+  claim every list in lend_last { not lent_too_soon(roll, result, list) }
+  claim is_fair_round(roll, occasion, old @seats, @seats, result)
+    or any list in roll.lists { lent_too_soon(roll, result, list.id) }
 
   var open = @vacate(roll, occasion), calls = List<Call>()
   var surplus = Surplus(roll, occasion, @seats, open)
   spec var progress =
-    Progress.begin(old self, Round { roll, occasion, seats: @seats, open }, surplus)
+    Progress.begin(old self, Round { roll, occasion, seats: @seats, open }, surplus, lend_last)
   while not open.is_empty() {
+    invariant progress.lend_last == lend_last
     invariant progress.is_at(
       old self,
       Round { roll, occasion, seats: @seats, open },
@@ -80,7 +108,7 @@ pub fn Bench.refill(edit self, roll: Roll, occasion: Occasion) -> List<Call> {
       calls,
     )
 
-    (turn, call) = decide(roll, occasion, @seats, open, surplus)
+    (turn, call) = decide(roll, occasion, @seats, open, surplus, lend_last)
     opening = open.remove(turn.at)
     if turn.called is some(called) { @seat(opening.seat, called.id) }
     surplus.record(roll, turn.called)
@@ -100,20 +128,45 @@ fn decide(
   seats: [Seat],
   open: [Opening],
   surplus: Surplus,
+  lend_last: [ListId],
 ) -> (Turn, Call) {
   spec now = Round { roll, occasion, seats, open }
   proved require are_open(seats, open)
   claim now.allows(result.0) and reports(result.1, now, result.0)
-  claim surplus.decides(now, result.0)
+  claim surplus.decides(now, result.0) and waits_for_own_seats(now, result.0, lend_last)
 
   // While the minimum is short, `reach` is the most seats that the minority can end up with.
   (held, minimum) = (minority_count(roll, seats), roll.rules.minimum)
   reach = held + open.size - surplus.seats.size
-  at = next_turn(roll, occasion, seats, open, held < minimum <= reach)
-  list = seats[open[at].seat].list
+  order = turn_order(roll, occasion, seats, open, held < minimum <= reach)
+  (turn, call) = turn_for(order[0], roll, occasion, seats, open, surplus, reach <= minimum)
+  if turn.called is some(called)
+      and lend_last.has(called.list)
+      and order.first_where(at => seats[open[at].seat].list == called.list) is some(own) {
+    return turn_for(own, roll, occasion, seats, open, surplus, reach <= minimum)
+  }
 
+  (turn, call)
+}
+
+// Settles who would get the open seat at this position, if it had its turn now.
+fn turn_for(
+  at: Size,
+  roll: Roll,
+  occasion: Occasion,
+  seats: [Seat],
+  open: [Opening],
+  surplus: Surplus,
+  has_none_to_spare: Bool,
+) -> (Turn, Call) {
+  spec now = Round { roll, occasion, seats, open }
+  proved require are_open(seats, open)
+  claim result.0.at == at and now.allows(result.0) and reports(result.1, now, result.0)
+  claim result.0.needs_minority == (has_none_to_spare and not surplus.covers(roll, result.0.next))
+
+  list = seats[open[at].seat].list
   plain = choose(roll, occasion, seats, Vacancy { list, needs_minority: false })
-  needs_minority = reach <= minimum and not surplus.covers(roll, plain.called)
+  needs_minority = has_none_to_spare and not surplus.covers(roll, plain.called)
   vacancy = Vacancy { list, needs_minority }
   choice = if needs_minority { choose(roll, occasion, seats, vacancy) } else { plain }
   turn = Turn { at, needs_minority, next: plain.called, called: choice.called }

@@ -91,7 +91,6 @@ test "a minimum that can't be met takes a seat that would stay empty before anyo
   expect sitting_without(roll, ["Anna", "Bert"]) == "Arne Alma"
 }
 
-// These three are the cases that README.md puts to the council under "Open questions".
 test "a minimum that can be met costs a turn sooner than fill a seat that a man left empty" {
   var roll = roll_of([(200, "Anna* Arne Alma"), (100, "Bert*")])
   roll.rules.minimum = 1
@@ -105,8 +104,53 @@ test "an exhausted list's seat bears the minimum if a woman left it and it can c
   expect sitting_without(roll, ["Anna", "Bert"]) == "Carla Bodo Carl"
 }
 
-test "the minimum can take a list's last woman while that list's own seat is open" {
+test "the minimum doesn't take a list's last woman while that list's own seat needs her" {
   var roll = roll_of([(300, "Anna* Arne"), (100, "Bert* Bodo Bea"), (90, "Carl* Chris Carla")])
   roll.rules.minimum = 2
-  expect sitting_without(roll, ["Anna", "Bert"]) == "Bea Carla Carl"
+  expect sitting_without(roll, ["Anna", "Bert"]) == "Carla Bea Carl"
+}
+
+test "a list that can't spare its only substitute keeps him, though he's not of the minority" {
+  var roll = roll_of([(300, "Axel*"), (200, "Bert* Bodo"), (90, "Carl* Chris Carla")])
+  roll.rules.minimum = 1
+  roll.rules.minimum_crosses_lists = each(true, false)
+  roll.rules.exhaustion = each(:next_quotient, :listed_order)
+  expect sitting_without(roll, ["Axel", "Bert", "Carl"]) == "Chris Bodo Carla"
+}
+
+test "a list doesn't lend a man while the minimum takes its own seat to another list" {
+  var roll = roll_of([(300, "Axel*"), (200, "Berta* Bodo Bruno"), (90, "Carl* Carla")])
+  roll.rules.minimum = 1
+  expect sitting_without(roll, ["Axel", "Berta"]) == "Carla Bodo Carl"
+}
+
+test "a list may lend its first substitute if it still fills its own seat" {
+  var roll = roll_of([(300, "Axel*"), (200, "Berta* Bodo Bea")])
+  roll.rules.minimum = 1
+  expect sitting_without(roll, ["Axel", "Berta"]) == "Bodo Bea"
+}
+
+test "one list's loan is left alone when another list has to keep its substitute" {
+  var roll = roll_of([(400, "Axel* Arne*"), (300, "Bert* Bodo"), (200, "Carla* Chris Curt Cora")])
+  roll.rules.minimum = 1
+  expect sitting_without(roll, ["Axel", "Arne", "Bert", "Carla"]) == "Chris Curt Bodo Cora"
+}
+
+test "two lists both keep their last women for their own seats" {
+  var roll = roll_of([(400, "Axel* Arne*"), (300, "Bert* Bea"), (200, "Carl* Carla")])
+  roll.rules.minimum = 2
+  roll.rules.exhaustion = each(:next_quotient, :listed_order, :leave_empty)
+  expect sitting_without(roll, ["Axel", "Arne", "Bert", "Carl"]) == "- - Bea Carla"
+}
+
+test "once a list keeps its substitute, it isn't exhausted, so its seat doesn't bear the minimum" {
+  var roll = roll_of([
+    (300, "Axel*"),
+    (400, "Berta* Bodo"),
+    (200, "Carl* Chris Carla"),
+    (50, "Dirk* Dieter Dora"),
+  ])
+
+  roll.rules.minimum = 1
+  expect sitting_without(roll, ["Axel", "Berta", "Dirk"]) == "Chris Bodo Carl Dora"
 }

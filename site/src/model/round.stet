@@ -1,4 +1,4 @@
-// A round that's under way, as its proofs see it. Bench.refill is proved to take only the turns
+// A round that's under way, as its proofs see it. Bench.take_turns is proved to take only the turns
 // that are described here, and each lemma shows that one fact outlasts any such turn.
 import ./choice { Vacancy, is_free, is_right_choice, is_seated }
 import ./line { Lending, Seat, held_by, is_ahead, list_in_possession }

@@ -1,6 +1,6 @@
 // Which of several open seats is filled next. The gender minimum only forces a choice once no later
 // seat could meet it, so the seats that go last are the ones that bear it. The claims about a
-// bench hold for any order.
+// bench hold whatever order is given here.
 import ./choice { is_free }
 import ./line { Quotient, Seat }
 import ./occasion { Obstacle, Occasion }
@@ -10,25 +10,26 @@ pub data Opening { seat: Size, leaver: PersonId, cause: Obstacle }
 
 type Stage = cannot_meet_minimum | can_meet_minimum | borrows
 
-// Returns a position in `open`. The minimum is pending if it isn't met yet, and this round can meet
-// it.
-pub fn next_turn(
+// Returns the positions in `open`, starting with the seat whose turn it is. The minimum is pending
+// if it isn't met yet, and this round can meet it.
+pub fn turn_order(
   roll: Roll,
   occasion: Occasion,
   seats: [Seat],
   open: [Opening],
   is_minimum_pending: Bool,
-) -> Size {
+) -> List<Size> {
+  claim every at in 0..open.size { result.has(at) }
+
   quotients = open.map(opening => quotient_of(roll, seats, opening.seat))
-  turns = List.filled_by(open.size, at => {
+  ranks = List.filled_by(open.size, at => {
     stage = stage_of(roll, occasion, seats, open, open[at], is_minimum_pending)
     weakness = quotients.count(other => other.beats(quotients[at]))
     was_minority = roll.counts_for_minimum(open[at].leaver)
-    (Int(stage), was_minority, weakness, roll.list_place(quotients[at].list), at)
+    (Int(stage), was_minority, weakness, roll.list_place(quotients[at].list))
   })
 
-  (_, _, _, _, first) = turns.min() else panic("no seat is open")
-  first
+  List.filled_by(open.size, at => Size(at)).sorted_by(at => ranks[at])
 }
 
 fn stage_of(
