@@ -18,11 +18,6 @@ The first visit shows a made-up council. Try it out, and then press **Start your
 
 The brief leaves these open. A council should check that it agrees with the answers.
 
-- **Which seat bears the gender minimum when several are open?** The seats are filled one by one, and the minimum only claims the last ones that it needs. If it may look on other lists, it falls first on a seat that the minority left and whose list is exhausted. Otherwise it falls on a seat whose list can supply someone, and of those on one that the minority left, and of those on the one with the lowest d'Hondt quotient. If the minimum can't be met, what can be reached of it falls first on seats whose own list is exhausted, so that one which would stay empty is used before anyone loses their turn.
-- **Should a seat that would stay empty always be used first?** It isn't if the minimum can be met and someone not of the minority left that seat. So a substitute can lose their turn while a seat stays empty.
-- **Whose seat is it after someone from another list has taken it?** It still belongs to the list that won it, which is asked first the next time.
-- **Does the minimum outrank "leave the seat empty"?** Yes, if the council also lets it look on other lists.
-- **Can the record of a held meeting be corrected?** Only by Undo, which doesn't ask, or by withdrawing it, which does. Who sat is then worked out again.
 - **Is moving up final?** It's worked out from the lists, departures and rules as they stand, so correcting one of those can change who has moved up. So does a new rule in the middle of a term.
 - **What if a meeting is called off?** Deleting it asks first, and names those who were invited. The page drafts no letter to call it off.
 - **What if the save can't be read?** The page says so, and shows the example. The next change takes the save's place without asking. The old text is kept in the browser's storage as "council.unread", which the page doesn't offer to download.
@@ -33,14 +28,20 @@ There are three rounds, and each starts from the one before. Successors move up 
 
 - A seat goes to the first free candidate on its list. When lists lend by votes, a seat that one has already lent counts toward its next quotient.
 - A list fills its own seats before it lends, also while the minimum is short. Nobody is called to another list's seat while a seat of their own list, opened in the same round, stays empty or goes to someone from another list. A list that does fill all of its own may still lend someone who is ahead of those that it keeps.
+- A borrowed seat still belongs to the list that won it, which is asked first the next time.
 - The *plain order* is how a round would be filled with no gender minimum. The minimum changes who sits only as far as that seats more of the minority: for each person whom the plain order would seat and who doesn't sit, at least one more of the minority does.
 - A minimum that can't be met is approached as nearly as the rules allow. The page says that it isn't met, and gives the number that was entered.
+- When several seats are open, they're filled one by one, and the minimum only claims the last ones that it needs. If it may look on other lists, it falls first on a seat that the minority left and whose list is exhausted. Otherwise it falls on a seat whose list can supply someone, and of those on one that the minority left, and of those on the one with the lowest d'Hondt quotient.
+- If the minimum can't be met, what can be reached of it falls first on seats whose own list is exhausted, so that one which would stay empty is used before anyone loses their turn.
+- Where that order would have a list lend and then lose a seat of its own, the list's open seats are filled before it lends, and the minimum falls on the remaining seats in the same way.
+- The minimum outranks "Leave the seat empty" if it may look on other lists. But if it can be met, and someone not of the minority left the seat that would stay empty, that seat isn't used first. So a substitute can lose their turn while a seat stays empty.
 - Nobody who gets a seat in a round is shown as passed over for the minimum in that round.
 - With "Stay on the list", a borrowed seat can bear the minimum on the list that lends.
 - A tie between quotients goes by the order of the lists under Rules. The page draws no lots.
 - Someone is in office through their last day, and an absence includes its first and last days.
 - Someone who would sit for no item isn't invited, and a substitute for single items is told only about those. Neither a letter nor the attendance list says why anyone is absent.
 - The quorum is half of the seats entered under Rules, rounded up, even if some are empty for good.
+- The record of a held meeting is corrected by withdrawing it, which asks first, or by Undo, which doesn't. Who sat is then worked out again.
 - Two people can't have the same name.
 - A pasted line is refused if it has two different genders, email addresses or numbers.
 - A form won't save if another tab has changed the same thing since it was opened.
