@@ -1,14 +1,7 @@
-import test_tabs { BrowserTab, css, open_tab }
-import ./steps { start_council, substitutes }
+import test_tabs { css, open_tab }
+import ./steps { restore_from, start_council, substitutes }
 
 with test_tabs
-
-// A page that has just loaded declines a question that no press led to, so this presses the button.
-fn restore_from(tab: BrowserTab, bytes: [u8]) {
-  tab.click("Restore a backup")
-  tab.add_file("backup.json", "application/json", bytes)
-  tab.type(css("input[type=file]"), "backup.json")
-}
 
 test "a new council starts empty, and each screen says so" {
   tab = start_council(3)

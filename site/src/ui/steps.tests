@@ -35,3 +35,10 @@ pub fn start_council(seats: Int) -> BrowserTab {
   tab.click("Save")
   tab
 }
+
+// A page that has just loaded declines a question that no press led to, so this presses the button.
+pub fn restore_from(tab: BrowserTab, bytes: [u8]) {
+  tab.click("Restore a backup")
+  tab.add_file("backup.json", "application/json", bytes)
+  tab.type(css("input[type=file]"), "backup.json")
+}
