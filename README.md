@@ -20,7 +20,6 @@ The brief leaves these open. A council should check that it agrees with the answ
 
 - **Is moving up final?** It's worked out from the lists, departures and rules as they stand, so correcting one of those can change who has moved up. So does a new rule in the middle of a term.
 - **What if a meeting is called off?** Deleting it asks first, and names those who were invited. The page drafts no letter to call it off.
-- **What if the save can't be read?** The page says so, and shows the example. The next change takes the save's place without asking. The old text is kept in the browser's storage as "council.unread", which the page doesn't offer to download.
 
 ## How seats are filled
 
@@ -63,7 +62,8 @@ These hold for every council, and `stet prove` checks them. Those about a round 
 - **Later resignations never change a meeting.** A departure whose last day is the meeting's or later leaves its plan as it was. Once a meeting is recorded as held, its plan is that record, whatever happens to the lists, absences or rules.
 - **No change that a screen makes through `store.change` alters or removes a held meeting.** Withdrawing a record is a separate call, which changes no other meeting and is only made after a yes.
 - **Changing a meeting, recording it or withdrawing its record never forgets a letter that was marked as sent,** and never counts another as sent.
-- **It takes a yes to delete a meeting, or to replace a saved council** with a backup or a new one. That includes an example that has been changed, but not a save that can't be read.
+- **It takes a yes to delete a meeting, or to replace a saved council** with a backup or a new one. That includes an example that has been changed.
+- **It takes a yes to discard a damaged save.** That it can be downloaded until then is only tested.
 
 ### Where the proofs stop
 
@@ -77,6 +77,14 @@ These hold for every council, and `stet prove` checks them. Those about a round 
 A save or a backup isn't read if it has more seats than the council's size, someone in two seats, two people or lists with one id, or a candidate on no list. Nor is it read if a record's rounds differ in their number of seats, if its items don't match its agenda, or if it seats someone for an item that they're involved in or away for.
 
 Beyond that, a record's seats and reasons are taken as they were saved, since an earlier version may have worked them out differently.
+
+## When the save can't be read
+
+The page warns you and shows the example, though a tab that was already open goes on showing its council. You can go on working. The warning stays on every screen, through changes, Undo, a restored backup, a new council and a reload, and isn't printed.
+
+**Download the damaged save** gives the text, unchanged, as a file. **Discard it** asks first, and then removes the text and the warning, which Undo doesn't bring back.
+
+Only one damaged save is kept. If a second is damaged before you've discarded the first, the newer takes its place.
 
 ## What's only tested
 

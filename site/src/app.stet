@@ -2,6 +2,7 @@
 // the saved state is in store.stet, and the screens are in ui/.
 import calls { CallError }
 import widgets/dialog
+import ./damaged_save
 import ./model/council { Council }
 import ./model/meetings { Meetings }
 import ./store
@@ -19,6 +20,9 @@ claim before store.withdraw_record(_) { dialog.confirm returned true }
 
 // Nor is a meeting, which has the only note of who was invited to it.
 claim before Meetings.remove(_, _) { dialog.confirm returned true }
+
+// Nor is a save that can't be read.
+claim before damaged_save.discard(_) { dialog.confirm returned true }
 
 // The only record that a meeting can get is its own plan.
 claim never uses Meetings.hold except [Council.hold]

@@ -4,6 +4,7 @@ import locale
 import storage
 import time { Date }
 import extra/undo
+import ./damaged_save
 import ./model/council { Council }
 import ./model/example { example_council }
 import ./model/meetings { MeetingId }
@@ -11,13 +12,15 @@ import ./model/meetings { MeetingId }
 data Saved { council: Council, is_example: Bool = false }
 Saved is Json
 
+pub const slot_key = "council"
+
 pub var today = local_day()
 
 var history = undo.History<Saved>.new(max_steps: 50)
 
 // Undo would erase another tab's work, so that tab's changes clear the history.
 live slot =
-  storage.slot("council", example_for(@today), area: :unsent, on.outside_change: @history.clear())
+  storage.slot(slot_key, example_for(@today), area: :unsent, on.outside_change: @history.clear())
 
 pub live council = @slot.value.council
 pub live roll = @council.roll
@@ -45,23 +48,43 @@ pub fn withdraw_record(id: MeetingId) { save(council => council.meetings.reopen(
 fn save<R: Owned, E>(make_change: pure fn(edit Council) -> R fails E) -> R fails E {
   before = copy @slot.value
   outcome = @slot.change(saved => make_change(edit saved.council))
+  damaged_save.after_save()
   if @slot.value != before { @history.record(before) }
   outcome
 }
 
 pub fn replace_council(replacement: Council) {
   @history.record(@slot.value)
-  @slot.set(Saved { council: replacement })
+  put(Saved { council: replacement })
 }
 
 pub fn step_back() {
   var saved = copy @slot.value
-  if @history.undo(edit saved) { @slot.set(saved) }
+  if @history.undo(edit saved) { put(saved) }
 }
 
 pub fn step_forward() {
   var saved = copy @slot.value
-  if @history.redo(edit saved) { @slot.set(saved) }
+  if @history.redo(edit saved) { put(saved) }
+}
+
+fn put(saved: Saved) {
+  @slot.set(saved)
+  damaged_save.after_save()
+}
+
+// This doesn't go by `is_unreadable`, since the slot may not yet have heard of another tab's save.
+pub fn unreadable_text() -> Text? {
+  text = try Storage.get(:unsent, slot_key)
+  if json.try_decode<Saved>(text) is none { text } else { none }
+}
+
+// A tab that was open when the save was damaged still has the council, so that takes its place.
+pub fn remove_unreadable() {
+  if unreadable_text() is none { return }
+  shown = copy @slot.found
+  _ = Storage.set(:unsent, slot_key, none)
+  if shown is some(saved) { @slot.set(saved) }
 }
 
 fn local_day() -> Date { locale.local_date(Clock.now()) else time.date(Clock.now()) }

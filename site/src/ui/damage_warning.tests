@@ -1,6 +1,6 @@
 // What becomes of a save that can't be read.
 import random
-import test_tabs { BrowserTab, css, open_tab }
+import test_tabs { BrowserTab, becomes_true, css, open_tab }
 import ./steps { restore_from }
 
 with test_tabs
@@ -17,10 +17,12 @@ fn open_damaged(text: Str) -> BrowserTab {
 
 fn warns(tab: BrowserTab) -> Bool { tab.has_text(css("main"), "can't be read") }
 
+// After ten downloads in quick succession, the next one has to wait.
 fn download(tab: BrowserTab, button: Str) -> Text {
+  earlier = tab.downloads().size
   tab.click(button)
-  file = tab.downloads().last() else panic("nothing was downloaded")
-  file.text()
+  expect becomes_true(2s, () => tab.downloads().size > earlier)
+  tab.downloads()[earlier].text()
 }
 
 fn damaged_text(tab: BrowserTab) -> Text { download(tab, "Download the damaged save") }
@@ -98,4 +100,70 @@ test "whatever two tabs do, each offers the newest damaged save until it's disca
       if kept is some(expected) { expect damaged_text(other) == expected }
     }
   }
+}
+
+test "a damaged save can be discarded before anything has been changed" {
+  tab = open_damaged(cut_off)
+  discard(tab, "Discard")
+  expect not warns(tab)
+  tab.click("Stay on the list")
+  tab.reload()
+  expect not warns(tab) and tab.stored_keys(:unsent) == ["council"]
+}
+
+test "a tab that still shows the council keeps it when the damaged save is discarded" {
+  tab = open_tab("/rules")
+  restore_from(tab, good_backup)
+  tab.store(:unsent, "council", cut_off)
+  discard(tab, "Discard")
+  tab.reload()
+  expect not warns(tab) and tab.value("Name of the workplace") == "Works"
+}
+
+test "a yes discards nothing that was saved while the question was open" {
+  tab = open_damaged(cut_off)
+  tab.click("Discard it")
+  is_damaged = each(true, false)
+  newer = if is_damaged { "newer" } else { `{"council":` + good_backup + "}" }
+  tab.store(:unsent, "council", newer, is_heard: each(true, false))
+  tab.click("Discard")
+  expect tab.stored(:unsent, "council") == newer
+  if is_damaged { expect damaged_text(tab) == newer }
+}
+
+test "a save that was damaged without the tab hearing of it is kept too" {
+  tab = open_tab("/rules")
+  tab.click("Stay on the list")
+  tab.store(:unsent, "council", cut_off, is_heard: false)
+  tab.click(each("Undo", "Look on the other lists"))
+  expect warns(tab) and damaged_text(tab) == cut_off
+}
+
+test "the newest of the texts that an earlier version hid is offered" {
+  tab = open_tab("/rules")
+  tab.store(:unsent, "council.unread", "text 1")
+  for number in 2..=10 {
+    tab.store(:unsent, "council.unread.{number}", "text {number}")
+  }
+
+  tab.reload()
+  expect damaged_text(tab) == "text 10"
+  discard(tab, "Discard")
+  expect not warns(tab) and tab.stored_keys(:unsent).is_empty()
+}
+
+test "the warning is on every screen, fits a phone, and isn't printed" {
+  set_time_limit(2m)
+
+  tab = open_damaged(cut_off)
+  tab.click("Stay on the list")
+  tab.resize(360, 760)
+  for address in ["/", "/absences", "/lists", "/rules", "/nowhere", "/meetings/4"] {
+    tab.visit(address)
+    expect warns(tab) and tab.is_visible("Discard it")
+    expect not tab.overflows_horizontally(css("html"))
+  }
+
+  tab.set_printing(true)
+  expect not warns(tab) and not tab.is_visible("Discard it")
 }

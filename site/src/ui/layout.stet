@@ -4,8 +4,10 @@ import router
 import widgets/dialog
 import widgets/toasts
 import widgets/tooltips
+import ../damaged_save
 import ../store
 import ./backup { NewCouncil }
+import ./damage_warning { DamageWarning }
 
 pub view Layout(children: view()) {
   live section = router.segments().first() else "meetings"
@@ -61,11 +63,7 @@ pub view Layout(children: view()) {
 view Notices() {
   live elected = store.roll.elected_count()
 
-  if store.is_unreadable {
-    <p class="alert danger" role="alert">
-      "What this browser had saved can't be read. You can restore a backup under Rules."
-    </p>
-  }
+  if damaged_save.exists { <DamageWarning/> }
   if store.is_example {
     <div class="example screen-only">
       <span>"This council is made up, so try anything."</span>
