@@ -84,7 +84,7 @@ The page warns you and shows the example, though a tab that was already open goe
 
 **Download the damaged save** gives the text, unchanged, as a file. **Discard it** asks first, and then removes the text and the warning, which Undo doesn't bring back.
 
-Only one damaged save is kept. If a second is damaged before you've discarded the first, the newer takes its place.
+Only one damaged save is kept. If a second is damaged before you've discarded the first, the newer takes its place. A text that leaves no room for the council is moved to the browser's larger storage for files.
 
 ## What's only tested
 

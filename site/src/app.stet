@@ -21,8 +21,12 @@ claim before store.withdraw_record(_) { dialog.confirm returned true }
 // Nor is a meeting, which has the only note of who was invited to it.
 claim before Meetings.remove(_, _) { dialog.confirm returned true }
 
-// Nor is a save that can't be read.
+// Nor is a save that can't be read. It only makes room for the council once it's safe in a file.
 claim before damaged_save.discard(_) { dialog.confirm returned true }
+
+claim before damaged_save.clear_room() {
+  dialog.confirm returned true or Storage.set_file returned true
+}
 
 // The only record that a meeting can get is its own plan.
 claim never uses Meetings.hold except [Council.hold]

@@ -1,26 +1,48 @@
 // The text of a save that can't be read, which is kept until the secretary discards it. It stays
 // where it is until the next change is saved, and then the store's slot copies it to another key.
+// If that leaves no room for the council, it moves on to a file, for which a browser has far more.
+import browser
+import json
 import storage
 import ./store
 
 // If this key is taken, the slot adds ".2" to it, and so on.
 const first_copy = "{store.slot_key}.unread"
 
+const file_key = "{first_copy}.file"
+
 var has_copy = not copy_keys().is_empty()
+var in_file: Text? = none
 
-live other_tabs = storage.watch(first_copy, on.outside_change: look_again())
+live other_tabs = storage.watch(first_copy, on.outside_change: read_again())
 
-pub live exists = store.is_unreadable or @has_copy
+pub live exists = store.is_unreadable or @has_copy or @in_file is not none
+
+task read_at_start { read_again() }
+
+task make_room {
+  run while store.has_failed
+
+  kept = beside_council() else return
+
+  // It's written as JSON, since reading a file would drop a byte-order mark.
+  if await Storage.set_file(file_key, File([json.encode(kept)], "damaged.json")) {
+    @in_file = kept
+    if beside_council() == kept { clear_room() }
+  }
+}
 
 // Of several, it's the newest.
-pub fn text() -> Text? { store.unreadable_text() else Storage.get(:unsent, try copy_keys().last()) }
+pub fn text() -> Text? {
+  if beside_council() is some(kept) { kept } else { @in_file }
+}
 
 // `agreed` is the text that the secretary was asked about. One that has come since then stays.
 pub fn discard(agreed: Str) {
   if text() != agreed { return }
-  for key in copy_keys() { _ = Storage.set(:unsent, key, none) }
-  store.remove_unreadable()
-  look_again()
+  clear_room()
+  @in_file = none
+  _ = await Storage.set_file(file_key, none)
 }
 
 // The slot doesn't copy a text that it has copied before, which would then pass for an older one.
@@ -33,10 +55,32 @@ pub fn after_save() {
     for key in keys.filter(it => it != first_copy) { _ = Storage.set(:unsent, key, none) }
   }
 
-  look_again()
+  @has_copy = not copy_keys().is_empty()
 }
 
-fn look_again() { @has_copy = not copy_keys().is_empty() }
+action read_again() {
+  restart if running
+
+  @has_copy = not copy_keys().is_empty()
+  match await Storage.get_file(file_key) {
+    :found(file) => if await Files.read_text(file) is some(json_text) {
+      @in_file = json.try_decode<Text>(json_text)
+    }
+    :missing => @in_file = none
+    :failed(_) => {}
+  }
+}
+
+// The newest text among those that take up the council's room.
+fn beside_council() -> Text? {
+  store.unreadable_text() else Storage.get(:unsent, try copy_keys().last())
+}
+
+fn clear_room() {
+  for key in copy_keys() { _ = Storage.set(:unsent, key, none) }
+  @has_copy = false
+  store.remove_unreadable()
+}
 
 // The oldest comes first.
 fn copy_keys() -> List<Text> {

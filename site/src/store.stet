@@ -27,6 +27,7 @@ pub live roll = @council.roll
 pub live is_example = @slot.value.is_example
 pub live has_saved_council = @slot.found is not none
 pub live is_unreadable = @slot.is_unreadable
+pub live has_failed = @slot.has_failed
 pub live can_undo = @history.can_undo()
 pub live can_redo = @history.can_redo()
 
@@ -79,12 +80,12 @@ pub fn unreadable_text() -> Text? {
   if json.try_decode<Saved>(text) is none { text } else { none }
 }
 
-// A tab that was open when the save was damaged still has the council, so that takes its place.
+// Afterward it saves any council that only this tab has. That's so if there was no room to save it,
+// or if the tab was open when the save was damaged.
 pub fn remove_unreadable() {
-  if unreadable_text() is none { return }
-  shown = copy @slot.found
-  _ = Storage.set(:unsent, slot_key, none)
-  if shown is some(saved) { @slot.set(saved) }
+  (shown, is_damaged) = (copy @slot.found, unreadable_text() is not none)
+  if is_damaged { _ = Storage.set(:unsent, slot_key, none) }
+  if shown is some(saved) and (is_damaged or @slot.has_failed) { @slot.set(saved) }
 }
 
 fn local_day() -> Date { locale.local_date(Clock.now()) else time.date(Clock.now()) }

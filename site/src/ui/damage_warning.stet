@@ -36,6 +36,6 @@ action ask_to_discard() {
     accept: "Discard",
     is_destructive: true,
   ) {
-    damaged_save.discard(text)
+    await damaged_save.discard(text)
   }
 }

@@ -1,6 +1,6 @@
 // What becomes of a save that can't be read.
 import random
-import test_tabs { BrowserTab, becomes_true, css, open_tab }
+import test_tabs { BrowserTab, becomes_true, css, open_tab, wait }
 import ./steps { restore_from }
 
 with test_tabs
@@ -166,4 +166,44 @@ test "the warning is on every screen, fits a phone, and isn't printed" {
 
   tab.set_printing(true)
   expect not warns(tab) and not tab.is_visible("Discard it")
+}
+
+// A browser has room for about 5 MB, so the larger text can't be copied at all, and the smaller
+// leaves none for the backup.
+test "a damaged save that leaves no room for the council doesn't stop the work" {
+  set_time_limit(2m)
+
+  large = "\u{feff}" + "x".repeat(each(2_400_000, 5_000_000))
+  tab = open_damaged(large)
+  other_tab = open_tab("/")
+  tab.click("Stay on the list")
+  expect becomes_true(5s, () => tab.stored(:unsent, "council") != large)
+  tab.click("Undo")
+  long_name = "Works".repeat(600_000)
+  restore_from(tab, good_backup.replace(`"Works"`, "\"{long_name}\""))
+  tab.click("Replace")
+  expect becomes_true(5s, () => tab.stored_keys(:unsent) == ["council"])
+  expect not tab.has_text(css("body"), "couldn't be saved")
+
+  tab.reload()
+  expect tab.value("Name of the workplace") == long_name
+  for shown in [tab, other_tab] {
+    expect becomes_true(5s, () => warns(shown)) and damaged_text(shown) == large
+  }
+
+  discard(tab, "Discard")
+  expect becomes_true(5s, () => not warns(other_tab))
+  tab.reload()
+  wait(5s)
+  expect not warns(tab) and tab.value("Name of the workplace") == long_name
+}
+
+test "a damaged save stays where it is if nothing more can be stored" {
+  tab = open_damaged(cut_off)
+  tab.set_storage_full(true)
+  tab.click("Stay on the list")
+  wait(5s)
+  expect tab.has_text(css("body"), "couldn't be saved")
+  tab.reload()
+  expect warns(tab) and damaged_text(tab) == cut_off
 }
