@@ -60,7 +60,8 @@ These hold for every council, and `stet prove` checks them. Those about a round 
 - **Each lost turn gains a seat.** For each person whom the plain order would seat and who doesn't sit, at least one more of the minority does. The minimum never leaves out one of the minority whom the plain order seats, and never leaves more seats empty.
 - **A round only ends short of the minimum** if nobody of the minority is still free who could have had a seat that it gave to someone else or left empty. With "Stay on the list", that means nobody on the list that filled the seat.
 - **Later resignations never change a meeting.** A departure whose last day is the meeting's or later leaves its plan as it was. Once a meeting is recorded as held, its plan is that record, whatever happens to the lists, absences or rules.
-- **No change that a screen makes through `store.change` alters or removes a held meeting.** Withdrawing a record is a separate call, which changes no other meeting and is only made after a yes.
+- **A held meeting's record only changes or goes if it's withdrawn, or the whole council is replaced.** No change through `store.change` alters or removes it. Withdrawing a record is a separate call, which changes no other meeting and is only made after a yes.
+- **New code can't go round that.** Only the functions that app.stet lists may write to the browser's storage, or give Undo a council to put back. `stet check` refuses any other that the page can reach, in store.stet or elsewhere, whether it calls `save`, a slot or the storage itself.
 - **Changing a meeting, recording it or withdrawing its record never forgets a letter that was marked as sent,** and never counts another as sent.
 - **It takes a yes to delete a meeting, or to replace a saved council** with a backup or a new one. That includes an example that has been changed.
 - **It takes a yes to discard a damaged save.** That it can be downloaded until then is only tested.
@@ -68,8 +69,8 @@ These hold for every council, and `stet prove` checks them. Those about a round 
 ### Where the proofs stop
 
 - At the plan. That the screens, letters and printouts show it rightly is only tested.
-- Undo, Redo, restoring a backup, starting a new council and a save in another tab replace the whole council, records included.
-- The claim on held meetings is on `Council.apply`, which `store.change` calls. Only store.stet can write what's saved, and new code there isn't covered unless it calls that too.
+- Undo, Redo, restoring a backup, starting a new council and a save in another tab replace the whole council, records included. So does the example, when the save can't be read.
+- An edit inside one of the functions that app.stet lists as writers, or inside a helper of theirs such as `store.save`, is only covered by tests. The exception is the change that's passed to `store.change`, which is proved. Adding to that list needs a reviewer's eye.
 - They're about calls that return. That working out a plan never panics is only tested.
 
 ## What's checked when a file is read
@@ -91,6 +92,7 @@ Only one damaged save is kept. If a second is damaged before you've discarded th
 - Which of several open seats is filled first, and so which one bears the minimum.
 - The quotients that are shown beside a loan, and that each reason reaches the screen.
 - The quorum, pasting, saving, backups, Undo and working in two tabs.
+- Keeping a damaged save, its warning and its download.
 - What the letters say, marking them as sent, and which of them have to be sent again or withdrawn.
 - All that the page shows.
 - The printed attendance list, letters and seating, with Chromium's print styles at the widths of A4 and A5. Page breaks aren't tested, and nor is the Print button.
@@ -103,11 +105,12 @@ A browser keeps about 5 MB for a site. In a test, four years of weekly meetings 
 
     stet run --watch    # serves it at http://127.0.0.1:8080
     stet test           # needs Node 22.15 or later, and Chromium
+    stet test --scripts # also plants edits that wipe records, which have to be refused
     stet prove
     stet release        # writes the site to site/dist
 
 The host has to answer addresses such as /meetings/4 with index.html.
 
-site/src/model/ has the rules and their claims, and no vars or views. Read roll, line, choice, surplus, bench and plan, in that order. For the proofs, start at `is_fair_round` in fairness.stet, which lists all that's claimed of a round. Its parts are in account, own_seats, passed_over, plain_order and gain, and they rest on round and shares. site/src/store.stet has what's saved, and site/src/ui/ has the screens.
+site/src/model/ has the rules and their claims, and no vars or views. Read roll, line, choice, surplus, bench and plan, in that order. For the proofs, start at `is_fair_round` in fairness.stet, which lists all that's claimed of a round. Its parts are in account, own_seats, passed_over, plain_order and gain, and they rest on round and shares. site/src/store.stet has what's saved, damaged_save.stet beside it keeps a save that can't be read, and site/src/ui/ has the screens.
 
 The page uses Stet's look, data_table, sortable, undo, uploads, icons, avatar, dialog, toasts, tabs, menus, tooltips and MultiSelect. It leaves out panes, since its two columns stack on a phone and need no divider, and shortcuts, since it has no keys of its own. An absence's person is picked from a plain select and not a combobox, so that the names are grouped by list.

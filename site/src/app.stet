@@ -1,6 +1,7 @@
 // A roll that tells a German works council which substitutes to invite. The rules are in model/,
 // the saved state is in store.stet, and the screens are in ui/.
 import calls { CallError }
+import extra/undo
 import widgets/dialog
 import ./damaged_save
 import ./model/council { Council }
@@ -8,6 +9,7 @@ import ./model/meetings { Meetings }
 import ./store
 import ./ui/absences
 import ./ui/backup
+import ./ui/invitations
 import ./ui/layout { Layout }
 import ./ui/lists
 import ./ui/meeting
@@ -25,8 +27,34 @@ claim before Meetings.remove(_, _) { dialog.confirm returned true }
 claim before damaged_save.discard(_) { dialog.confirm returned true }
 
 claim before damaged_save.clear_room() {
-  dialog.confirm returned true or Storage.set_file returned true
+  dialog.confirm returned true or damaged_save.write_file returned true
 }
+
+// These are the only ways to write what's saved, so new code has to use one of them. `store.change`
+// is proved to keep the held meetings, and the next four withdraw a record or replace the council.
+// The rest write no changes to it. Nothing that takes a new council from its caller, such as
+// `store.save`, belongs here unless it has a claim of its own.
+claim never uses Storage.set except [
+  store.change,
+  store.withdraw_record,
+  store.replace_council,
+  store.step_back,
+  store.step_forward,
+  damaged_save.clear_room,
+  damaged_save.write_file,
+  invitations.choose_language,
+]
+
+// Nor can other code give Undo or Redo a council to put back.
+claim never uses undo.History.record except [
+  store.change,
+  store.withdraw_record,
+  store.replace_council,
+]
+
+claim never uses undo.History.undo except [store.step_back]
+claim never uses undo.History.redo except [store.step_forward]
+claim never uses undo.History.change
 
 // The only record that a meeting can get is its own plan.
 claim never uses Meetings.hold except [Council.hold]

@@ -25,11 +25,7 @@ task make_room {
 
   kept = beside_council() else return
 
-  // It's written as JSON, since reading a file would drop a byte-order mark.
-  if await Storage.set_file(file_key, File([json.encode(kept)], "damaged.json")) {
-    @in_file = kept
-    if beside_council() == kept { clear_room() }
-  }
+  if await write_file(kept) and beside_council() == kept { clear_room() }
 }
 
 // Of several, it's the newest.
@@ -41,8 +37,7 @@ pub fn text() -> Text? {
 pub fn discard(agreed: Str) {
   if text() != agreed { return }
   clear_room()
-  @in_file = none
-  _ = await Storage.set_file(file_key, none)
+  _ = await write_file(none)
 }
 
 // The slot doesn't copy a text that it has copied before, which would then pass for an older one.
@@ -69,6 +64,14 @@ action read_again() {
     :missing => @in_file = none
     :failed(_) => {}
   }
+}
+
+// The text is written as JSON, since reading a file would drop a byte-order mark.
+fn write_file(kept: Text?) -> Bool {
+  file = kept.map(it => File([json.encode(it)], "damaged.json"))
+  is_written = await Storage.set_file(file_key, file)
+  if is_written { @in_file = kept }
+  is_written
 }
 
 // The newest text among those that take up the council's room.

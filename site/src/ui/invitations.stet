@@ -86,7 +86,7 @@ view LetterSheet(id: MeetingId, mailing: Mailing) {
     <div class="row screen-only">
       <div class="segmented" role="group" aria-label="Language of the letters">
         for choice in Language.all {
-          <button aria-pressed={choice == @language.value} on.click={@language.set(choice)}>
+          <button aria-pressed={choice == @language.value} on.click={choose_language(choice)}>
             {choice.label}
           </button>
         }
@@ -113,6 +113,8 @@ view LetterSheet(id: MeetingId, mailing: Mailing) {
     </small>
   </div>
 }
+
+fn choose_language(choice: Language) { @language.set(choice) }
 
 fn mark_sent(id: MeetingId, mailings: List<Mailing>) {
   store.change(
