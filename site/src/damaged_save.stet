@@ -24,7 +24,6 @@ task make_room {
   run while store.has_failed
 
   kept = beside_council() else return
-
   if await write_file(kept) and beside_council() == kept { clear_room() }
 }
 

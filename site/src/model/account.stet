@@ -120,6 +120,4 @@ pub proof fn turn_is_accounted(
     reports(call, now, turn)
   require now.uses_room(turn, room, room_after)
   claim is_accounted_so_far(start, after, calls + [call], room_after)
-
-  prove is_permutation([call.opening] + after.open, now.open)
 }

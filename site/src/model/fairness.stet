@@ -125,6 +125,5 @@ pub proof fn turn_is_fair(
   claim is_fair_so_far(before, after, room_after)
 
   unfold now.leads_to(after, turn)
-  unfold is_fair_so_far(before, now, room)
   turn_seats_one(now, after, turn)
 }

@@ -47,6 +47,8 @@ pub proof fn each_lost_turn_gains_a_seat(
     and lost_turns_matter(start, actual, calls)
   unfold follows_plain_order(start, actual)
   plain_order_ignores_minimum(roll, without_minimum(roll), occasion, before)
+
+  // The two rounds only differ by more of the minority, and fewer of the others.
   prove every it in roll.people {
     is_seated(actual, it.id) == is_seated(plain, it.id)
       or is_seated(actual, it.id) == roll.is_minority(it)

@@ -74,6 +74,8 @@ pub proof fn turn_shuts_out_its_losers(
 
   turn_stays_in_its_pool(now, after, turn)
   nobody_gets_back_in(now, after, turn, surplus, left)
+
+  // Whoever this turn passes over for the minimum was shut out already.
   prove every skip in call.passed_over {
     if skip.reason == :gender_minimum {
       turn.called != turn.next

@@ -174,7 +174,6 @@ pub proof fn fewer_are_still_owed(tally: Tally, fewer: Tally, share: [ListId]) {
   claim fewer.owes(common(share, fewer.free))
 
   spec rest = common(share, fewer.free)
-  unfold tally.owes(share)
   prove every lender: ListId {
     every other: ListId { not fewer.cuts_in(rest, lender, other) }
   }

@@ -144,8 +144,6 @@ pub proof fn turn_adds_one(now: Round, after: Round, turn: Turn) {
   require now.leads_to(after, turn)
   claim headcount(now.roll, after.seats)
     == headcount(now.roll, now.seats) + Int(turn.called is not none)
-
-  turn_seats_one(now, after, turn)
 }
 
 // Those behind the one who's called move up by one, and that's all of the minority on their list.
@@ -183,7 +181,6 @@ proof fn minority_waits_no_longer(now: Round) {
         and rank(now, person, true) < now.tally(true).free.count_of(person.list)
     }
   } by {
-    unfold rank(now, person, false)
     fewer_are_above(now.roll, now.waiting(true), person)
   }
 

@@ -44,7 +44,6 @@ pub proof fn surplus_stays_right(
   claim left.is_right(after, spent(share, turn.called?.list))
   claim surplus.steers(left, now, after, turn)
 
-  unfold surplus.is_right(now, share)
   turn_stays_in_its_pool(now, after, turn)
   if not now.roll.rules.minimum_crosses_lists { turn_spends_the_share(now, after, turn, share) }
   need_is_met(now, after, turn, surplus, share)
