@@ -12,14 +12,13 @@ The first visit shows a made-up council. Try it out, and then press **Start your
 2. Under **Rules**, enter the gender minimum, and what happens when a list is exhausted. Backups are here too.
 3. Under **Absences**, enter who is away. That includes substitutes.
 4. Under **Meetings**, write the agenda, and say who is personally involved in an item. Click a seat to excuse its holder. The invitations come in English or German, and once you've marked one as sent, the page tells you if it has to be changed or withdrawn.
-5. Print the attendance list, and afterward press **Record as held**.
+5. Print the attendance list, in English or German. Afterward press **Record as held**, and say in the roll call who really came. **Correct the attendance** changes those answers later.
+6. **Substitutes** shows and prints when each substitute sat.
 
-## Open questions
+## Limits
 
-The brief leaves these open. A council should check that it agrees with the answers.
-
-- **Is moving up final?** It's worked out from the lists, departures and rules as they stand, so correcting one of those can change who has moved up. So does a new rule in the middle of a term.
-- **What if a meeting is called off?** Deleting it asks first, and names those who were invited. The page drafts no letter to call it off.
+- **Moving up isn't final.** It's worked out from the lists, departures and rules as they stand, so correcting one of those can change who has moved up. So does a new rule in the middle of a term.
+- **No letter calls a meeting off.** Deleting one asks first, and names those who were invited.
 
 ## How seats are filled
 
@@ -40,10 +39,27 @@ There are three rounds, and each starts from the one before. Successors move up 
 - Someone is in office through their last day, and an absence includes its first and last days.
 - Someone who would sit for no item isn't invited, and a substitute for single items is told only about those. Neither a letter nor the attendance list says why anyone is absent.
 - The quorum is half of the seats entered under Rules, rounded up, even if some are empty for good.
-- The record of a held meeting is corrected by withdrawing it, which asks first, or by Undo, which doesn't. Who sat is then worked out again.
+- Under each seat, those who were passed over because they already stand in for someone share one line, which is where the first of them would be.
+- Who was called to a held meeting is only corrected by withdrawing its record, which asks first, or by Undo, which doesn't. The seats are then worked out again.
 - Two people can't have the same name.
 - A pasted line is refused if it has two different genders, email addresses or numbers.
 - A form won't save if another tab has changed the same thing since it was opened.
+
+## Who really came
+
+Two rules always hold. Nobody counts as present for an item, toward a quorum or as a substitute, unless the record seats them for it and their latest answer has them there. And a correction never changes who was called or why, and never loses an earlier answer.
+
+- The roll call has everyone who is due an invitation. Each is "Present", "Didn't come", "Excused too late" or, if they're a substitute, "Not reached in time". Someone who has moved up is a member.
+- Someone who is present can miss any of their own items. Missing all of them is recorded as "Didn't come".
+- "Present" is preselected. But once any invitation is marked as sent, whoever got none is flagged and needs an answer. An invitation that has to be sent again still counts as one.
+- A roll call or a correction isn't saved if nobody is present. So a meeting at which nobody sits for any item can't be recorded.
+- An answer calls no substitute, and changes no letter, absence or other meeting.
+- A held meeting's figures and warnings count those who were present for the item. The meeting as a whole counts the holders of the day's seats who came at all. That leaves out a substitute for single items, and a holder who sits for no item and so wasn't invited, in older records too.
+- The list of meetings says "No quorum" if an item had none, or if a meeting without an agenda had none.
+- A correction has the day on which it was saved, and each answer that it changed. Saving with no change adds none. Undo takes one back, and withdrawing the record drops all answers and corrections.
+- In a record from before there were roll calls, everyone who was due an invitation was present.
+- The attendance list and the letters share one choice of language, and both give the workplace's name as it is now.
+- **Substitutes** goes by the meetings' days and times, and not by when they were recorded. It gives everyone their latest name, including those who were replaced. For someone who has been deleted that's the name they had then, or the one in their latest record if an earlier version deleted them.
 
 ## What's proved
 
