@@ -6,6 +6,7 @@ import ./meetings { Meeting, MeetingId, MeetingRefusal, Meetings, keeps_records 
 import ./occasion { Absence }
 import ./plan { Plan }
 import ./roll { PersonId, Refusal, Roll }
+import ./roll_call { Answers }
 
 // The id of an absence or an agenda item that hasn't been saved yet.
 pub const unsaved = 0
@@ -52,13 +53,14 @@ pub fn Council.letters_to_send(self, meeting: Meeting) -> Size {
   if meeting.is_held() { 0 } else { @mailings(meeting).count(mailing => mailing.status != :sent) }
 }
 
-// Records a meeting as held, with the attendance that its plan has now.
-pub fn Council.hold(edit self, id: MeetingId, today: Date) {
+// Records a meeting as held, with the seats that its plan has now, whatever the answers are.
+pub fn Council.hold(edit self, id: MeetingId, today: Date, answers: Answers = Map()) {
   claim if succeeds { @meetings.all[id].record == old @plan(@meetings.all[id]) }
+  claim @roll == old @roll and @absences == old @absences
 
   meeting = @meetings.all.get(id) else fail MeetingRefusal.no_such_meeting
   record = @plan(meeting)
-  @meetings.hold(id, record, today)
+  @meetings.hold(id, record, answers, today)
 }
 
 pub fn Council.save_absence(edit self, absence: Absence) {

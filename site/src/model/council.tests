@@ -1,5 +1,6 @@
 import ./agenda { Item }
-import ./fixtures { id_of, ill, march, notice_for, resign, roll_of, sitting_names }
+import ./fixtures { answers_of, id_of, ill, march, notice_for, resign, roll_of, sitting_names }
+import ./roll_call { Reply }
 
 // The one meeting is on March 9, and its one item concerns Bert.
 fn with_meeting() -> (Council, MeetingId) {
@@ -65,10 +66,13 @@ test "letters of every status outlast a record, a save and the record's withdraw
   illness = ill(council.roll, "Bea", march(9))
   council.save_absence(illness)
   expect statuses(council, id) == "Bea withdrawn, Anna sent, Alma unsent"
-  if each(false, true) { council.meetings.set_notice(id, notice_for(march(8))) }
+  is_moved = each(false, true)
+  if is_moved { council.meetings.set_notice(id, notice_for(march(8))) }
   before = statuses(council, id)
 
-  council.hold(id, march(9))
+  // Alma had no invitation, so she needs an answer. On the 8th Bea is well, and Alma doesn't sit.
+  answers = answers_of(council.roll, if is_moved { [] } else { [("Alma", Reply.not_reached)] })
+  council.hold(id, march(9), answers: answers)
   var read_back = json.decode<Council>(json.encode(council))
   read_back.meetings.reopen(id)
   expect statuses(read_back, id) == before

@@ -161,7 +161,7 @@ test "a list that lends has filled each of its own open seats itself" (seed: u32
 test "the plan that's shown is the one that's recorded, and it can be read back" (seed: Int) {
   var council = drawn_council(seed)
   shown = council.plan(council.meetings.all[meeting_id])
-  if shown.meeting.bench.attendance() == 0 {
+  if shown.benches().all(bench => bench.attendance() == 0) {
     expect council.hold(meeting_id, march(meeting_day)) fails :nobody_sits
     return
   }

@@ -1,11 +1,16 @@
 // Short ways to write a council in a test.
 import time { Date, TimeOfDay }
-import ./agenda { Notice }
+import ./agenda { Item, Notice }
 import ./bench { Bench }
+import ./council { Council, unsaved }
+import ./meetings { MeetingId }
 import ./occasion { Absence }
 import ./roll { Departure, Details, ListId, PersonId, Roll, SeatCount }
+import ./roll_call { Answer, Answers, Reply }
 
 pub fn march(day: Int) -> Date { Date.of(2027, 3, day) else panic("March has no such day") }
+
+pub fn february(day: Int) -> Date { Date.of(2027, 2, day) else panic("February has no such day") }
 
 // Each list is its votes and its candidates, as in (300, "Anna* Bert Carla"), and they're named A,
 // B and so on. A star marks an elected member, and a name that ends in "a" is a woman's.
@@ -56,4 +61,54 @@ pub fn ill(roll: Roll, name: Str, day: Date) -> Absence {
 pub fn notice_for(day: Date) -> Notice {
   start = TimeOfDay { hour: 9, minute: 5, second: 0, ms: 0 }
   Notice { title: "Regular meeting", day, start, place: "Room 2" }
+}
+
+// Each of `missed` is someone who was present, and the numbers of the items that they missed.
+pub fn answers_of(
+  roll: Roll,
+  replies: [(Str, Reply)],
+  missed: [(Str, List<Size>)] = [],
+) -> Answers {
+  var answers = Map.of(replies, ((name, reply)) => (id_of(roll, name), Answer { reply }))
+  for (name, numbers) in missed {
+    answers[id_of(roll, name)] = Answer { missed: numbers.map(number => number - 1) }
+  }
+
+  answers
+}
+
+// The id of the meeting in `werk_nord`.
+pub const todays_meeting = 1
+
+// Its meeting is on March 1 and has three items. Arne sits for Anton, who is on holiday, and Bea
+// for Berta in item 2.
+pub fn werk_nord(is_invited: Bool = true) -> Council {
+  var roll = roll_of([(150, "Anna* Axel* Anton* Arne Alma"), (110, "Bert* Berta* Bodo Bea")])
+  roll.rules.minimum = 2
+  var council = Council("Werk Nord", roll)
+  council.save_absence(Absence { ..ill(roll, "Anton", march(1)), excuse: :holiday })
+  id = add_meeting(edit council, march(1), [[], ["Berta"], []])
+  if is_invited {
+    for mailing in copy council.mailings(council.meetings.all[id]) {
+      council.meetings.mark_sent(id, mailing)
+    }
+  }
+
+  council
+}
+
+// Each item is given as the names of those whom it concerns.
+pub fn add_meeting(edit council: Council, day: Date, items: [List<Str>]) -> MeetingId {
+  id = council.meetings.add(notice_for(day))
+  for at, names in items {
+    involved = names.map(name => id_of(council.roll, name))
+    council.meetings.save_item(id, Item { id: unsaved, title: "Topic {at + 1}", involved })
+  }
+
+  id
+}
+
+pub fn fall_ill(edit council: Council, name: Str, day: Date) {
+  illness = ill(council.roll, name, day)
+  council.save_absence(illness)
 }

@@ -5,6 +5,7 @@ import ./agenda { Item, Notice }
 import ./invitation { Invitation, Mailing, invitations }
 import ./plan { Plan }
 import ./roll { PersonId }
+import ./roll_call { Answers, RollCall }
 
 pub type MeetingId = Int
 
@@ -16,6 +17,7 @@ pub data Meeting {
   sent: List<Invitation> = [],
   record: Plan? = none,
   sent_as_recorded: List<PersonId> = [],
+  roll_call: RollCall = RollCall {},
 }
 
 pub fn Meeting.is_held(self) -> Bool { @record is not none }
@@ -26,9 +28,25 @@ pub fn Meeting.letters_sent(self) -> List<Invitation> {
     + invitations(record, @notice, @items).filter(letter => @sent_as_recorded.has(letter.person))
 }
 
-fn Meeting.hold(edit self, record: Plan) {
+// Those who are due an invitation and got none, though others did. They may not have known of the
+// meeting, so the roll call doesn't take them to have come.
+pub fn Meeting.uninvited(self, plan: Plan) -> List<PersonId> {
+  sent = @letters_sent()
+  if sent.is_empty() { return [] }
+  plan.attendees()
+    .map(person => person.id)
+    .filter(id => not sent.any(letter => letter.person == id))
+}
+
+pub fn Meeting.check_can_be_held(self, plan: Plan, today: Date) {
+  if today < @notice.day { fail MeetingRefusal.still_to_come }
+  if plan.attendees().is_empty() { fail MeetingRefusal.nobody_sits }
+}
+
+fn Meeting.hold(edit self, record: Plan, roll_call: RollCall) {
   proved require @record is none
-  claim @notice == old @notice and @items == old @items and @record == record
+  claim @notice == old @notice and @items == old @items
+  claim @record == record and @roll_call == roll_call
   claim every letter: Invitation { @letters_sent().has(letter) == (old @sent).has(letter) }
 
   due = invitations(record, @notice, @items)
@@ -36,12 +54,14 @@ fn Meeting.hold(edit self, record: Plan) {
   prove every letter in due { @sent_as_recorded.has(letter.person) == @sent.has(letter) }
   @sent.retain(letter => not due.has(letter))
   @record = record
+  @roll_call = roll_call
 }
 
 fn Meeting.reopen(edit self) {
   @sent = @letters_sent()
   @sent_as_recorded.clear()
   @record = none
+  @roll_call = RollCall {}
 }
 
 pub table MeetingRefusal | message: Str {
@@ -49,6 +69,9 @@ pub table MeetingRefusal | message: Str {
   already_held           | "This meeting has been held, so it can't be changed."
   still_to_come          | "A meeting can't be recorded before its day."
   nobody_sits            | "Nobody sits at this meeting, so there's nothing to record."
+  unanswered             | "Choose an answer for everyone."
+  not_seated             | "An answer doesn't go with this meeting's seats. Cancel, and open it again."
+  nobody_present         | "At least one person has to be present."
 }
 
 pub type Meetings { pub readonly all: Map<MeetingId, Meeting> = Map(), next_id: Int = 1 }
@@ -56,6 +79,14 @@ pub type Meetings { pub readonly all: Map<MeetingId, Meeting> = Map(), next_id: 
   // A record goes with its meeting's agenda, item by item.
   claim every _, meeting in @all {
     if meeting.record is some(record) { record.fits(meeting.items) }
+  }
+  // Nobody has an answer, or has missed an item, unless a record seats them for it.
+  claim every _, meeting in @all {
+    if meeting.record is some(record) {
+      meeting.roll_call.fits(record)
+    } else {
+      meeting.roll_call == RollCall {}
+    }
   }
   // Once a meeting has been held, nothing changes it, short of withdrawing its record.
   claim every method except [reopen] { keeps_records(old self, self) }
@@ -144,22 +175,31 @@ pub fn Meetings.forget(edit self, person: PersonId) {
   }
 }
 
-pub fn Meetings.hold(edit self, id: MeetingId, record: Plan, today: Date) {
+// Anyone who isn't in `answers` was present, unless they got no invitation.
+pub fn Meetings.hold(edit self, id: MeetingId, record: Plan, answers: Answers, today: Date) {
   proved require if @all.get(id) is some(meeting) { record.fits(meeting.items) }
-  claim if succeeds { @all[id].record == record }
+  spec taken = RollCall { first: RollCall {}.news(record, answers) }
+  claim if succeeds { @all[id].record == record and @all[id].roll_call == taken }
   claim succeeds
     == (old @all.get(id) is some(meeting)
       and meeting.record is none
       and meeting.notice.day <= today
-      and record.meeting.bench.attendance() > 0)
+      and meeting.uninvited(record).all(person => answers.has(person))
+      and taken.fits(record)
+      and taken.has_anyone(record))
 
   @check_is_open(id)
-  if today < @all[id].notice.day { fail MeetingRefusal.still_to_come }
-  if record.meeting.bench.attendance() == 0 { fail MeetingRefusal.nobody_sits }
-  @all[id].hold(record)
+  @all[id].check_can_be_held(record, today)
+  if not @all[id].uninvited(record).all(person => answers.has(person)) {
+    fail MeetingRefusal.unanswered
+  }
+
+  roll_call = RollCall { first: RollCall {}.news(record, answers) }
+  check_answers(roll_call, record)
+  @all[id].hold(record, roll_call)
 }
 
-// Withdraws a record that was made by mistake.
+// Withdraws a record that was made by mistake, along with its roll call.
 pub fn Meetings.reopen(edit self, id: MeetingId) {
   claim every other, meeting in old @all {
     @all.get(other)
@@ -176,6 +216,11 @@ pub fn Meetings.reopen(edit self, id: MeetingId) {
 fn Meetings.check_is_open(self, id: MeetingId) {
   meeting = @all.get(id) else fail MeetingRefusal.no_such_meeting
   if meeting.is_held() { fail MeetingRefusal.already_held }
+}
+
+fn check_answers(roll_call: RollCall, record: Plan) {
+  if not roll_call.fits(record) { fail MeetingRefusal.not_seated }
+  if not roll_call.has_anyone(record) { fail MeetingRefusal.nobody_present }
 }
 
 fn Meetings.new_id(edit self) -> Int {

@@ -221,6 +221,20 @@ pub fn Plan.attendees(self) -> List<Person> {
   @roll.people.filter(person => benches.any(bench => bench.has(person.id)))
 }
 
+// The positions of the items that someone sits for.
+pub fn Plan.items_for(self, person: PersonId) -> List<Size> {
+  List.filled_by(@items.size, at => Size(at)).filter(at => @bench_for(at).has(person))
+}
+
+pub fn Plan.invites(self, person: PersonId) -> Bool {
+  @roll.person(person) is not none
+    and if @items.is_empty() {
+      @meeting.bench.has(person)
+    } else {
+      not @items_for(person).is_empty()
+    }
+}
+
 pub fn Plan.substitutes(self) -> List<Person> {
   @attendees().filter(person => not @in_office.bench.has(person.id))
 }

@@ -1,0 +1,122 @@
+import json
+import ./council { Council }
+import ./fixtures {
+  add_meeting, answers_of, fall_ill, february, id_of, march, name_of, notice_for, resign,
+  todays_meeting, werk_nord,
+}
+
+fn hold(edit council: Council, replies: [(Str, Reply)], missed: [(Str, List<Size>)] = []) {
+  answers = answers_of(council.roll, replies, missed)
+  council.hold(todays_meeting, march(1), answers: answers)
+}
+
+fn answer_of(council: Council, name: Str) -> Answer {
+  council.meetings.all[todays_meeting].roll_call.answer(id_of(council.roll, name))
+}
+
+fn uninvited(council: Council) -> List<Text> {
+  meeting = council.meetings.all[todays_meeting]
+  meeting.uninvited(council.plan(meeting)).map(id => name_of(council.roll, id))
+}
+
+test "the answers are recorded beside the plan, and go when the record is withdrawn" {
+  var council = werk_nord()
+  planned = copy council.meetings.all[todays_meeting]
+  plan = council.plan(planned)
+  hold(edit council, [("Axel", :did_not_come)], [("Anna", [3, 2])])
+
+  var read_back = json.decode<Council>(json.encode(council))
+  expect read_back.meetings.all[todays_meeting].record == plan
+  expect answer_of(read_back, "Axel") == Answer { reply: :did_not_come }
+  expect answer_of(read_back, "Anna") == Answer { missed: [1, 2] }
+  expect answer_of(read_back, "Bert") == Answer {}
+  read_back.meetings.reopen(todays_meeting)
+  expect read_back.meetings.all[todays_meeting] == planned
+}
+
+test "missing all of one's own items is recorded as not having come" {
+  var council = werk_nord()
+  hold(edit council, [], [("Bea", [2]), ("Berta", [3, 1]), ("Anna", [1, 3])])
+  expect ["Bea", "Berta"].all(name => answer_of(council, name) == Answer { reply: :did_not_come })
+  expect answer_of(council, "Anna") == Answer { missed: [0, 2] }
+}
+
+test "someone can be present at a meeting that has no agenda" {
+  var council = werk_nord()
+  id = add_meeting(edit council, march(1), [])
+  answers = answers_of(council.roll, [("Anna", :present)])
+  council.hold(id, march(1), answers: answers)
+  expect council.meetings.all[id].roll_call == RollCall {}
+}
+
+test "whoever got no invitation needs an answer, unless nobody got one" {
+  is_invited = each(true, false)
+  var council = werk_nord(is_invited)
+  fall_ill(edit council, "Bert", march(1))
+  expect uninvited(council) == if is_invited { ["Bodo"] } else { [] }
+  if is_invited {
+    expect hold(edit council, []) fails :unanswered
+    hold(edit council, [("Bodo", :present)])
+  } else {
+    hold(edit council, [])
+  }
+
+  expect answer_of(council, "Bodo") == Answer {}
+}
+
+test "an invitation that has to be sent again still counts as one" {
+  var council = werk_nord()
+  council.meetings.set_notice(todays_meeting, notice_for(february(28)))
+
+  // Every letter now has the wrong day. Anton wasn't on holiday yet, and has had none.
+  expect uninvited(council) == ["Anton"]
+}
+
+test "a roll call is refused if nobody is present, though one substitute for one item will do" {
+  var council = werk_nord()
+  others = ["Anna", "Axel", "Arne", "Bert", "Berta"].map(name => (name, Reply.did_not_come))
+  expect hold(edit council, others, [("Bea", [2])]) fails :nobody_present
+  expect not council.meetings.all[todays_meeting].is_held()
+  hold(edit council, others)
+}
+
+test "an answer is refused unless the plan seats that person for it" {
+  var council = werk_nord()
+  expect hold(edit council, [("Anton", :did_not_come)]) fails :not_seated
+  expect hold(edit council, [("Bert", :not_reached)]) fails :not_seated
+  expect hold(edit council, [], [("Berta", [2])]) fails :not_seated
+  expect hold(edit council, [], [("Anna", [4])]) fails :not_seated
+
+  // Arne moves up, and is then a member.
+  resign(edit council.roll, "Anton", february(28))
+  expect hold(edit council, [("Arne", :not_reached)]) fails :not_seated
+}
+
+// The ids are 2 for Anna, 4 for Anton, 9 for Berta and 11 for Bea.
+fn is_read_with(answer: Str, is_held: Bool = true) -> Bool {
+  var council = werk_nord()
+  if is_held { hold(edit council, []) }
+  saved = json.encode(council)
+  if not saved.contains(`"first":[]`) { panic("the saved text has no such part") }
+  json.try_decode<Council>(saved.replace(`"first":[]`, `"first":[` + answer + "]")) is not none
+}
+
+test "a file isn't read with an answer for someone, or an item, that its record doesn't seat" {
+  expect is_read_with(`[2,{"reply":"did_not_come"}]`)
+  expect not is_read_with(`[2,{"reply":"did_not_come"}]`, is_held: false)
+  expect not is_read_with(`[4,{"reply":"did_not_come"}]`)
+  expect not is_read_with(`[4,{"reply":"present"}]`)
+  expect not is_read_with(`[99,{"reply":"present"}]`)
+  expect is_read_with(`[9,{"missed":[2]}]`)
+  expect not is_read_with(`[9,{"missed":[1]}]`)
+  expect not is_read_with(`[9,{"missed":[3]}]`)
+  expect not is_read_with(`[9,{"missed":[-1]}]`)
+}
+
+test "a file isn't read with an answer that a roll call wouldn't have recorded" {
+  expect is_read_with(`[11,{"reply":"not_reached"}]`)
+  expect not is_read_with(`[2,{"reply":"not_reached"}]`)
+  expect not is_read_with(`[2,{"reply":"did_not_come","missed":[0]}]`)
+  expect not is_read_with(`[11,{"missed":[1]}]`)
+  expect not is_read_with(`[11,{"missed":[1,1]}]`)
+}
