@@ -7,6 +7,7 @@ import ./occasion { Absence }
 import ./plan { Plan }
 import ./roll { PersonId, Refusal, Roll }
 import ./roll_call { Answers }
+import ./turnout { Turnout }
 
 // The id of an absence or an agenda item that hasn't been saved yet.
 pub const unsaved = 0
@@ -42,6 +43,15 @@ pub fn Council.plan(self, meeting: Meeting) -> Plan {
   }
 
   meeting.record else Plan(@roll, @absences, meeting.notice.day, meeting.items)
+}
+
+pub fn Council.turnout(self, meeting: Meeting) -> Turnout {
+  // A held meeting's figures come from its record and its answers alone.
+  claim if meeting.record is some(record) {
+    result == Turnout { plan: record, roll_call: meeting.roll_call }
+  }
+
+  Turnout { plan: @plan(meeting), roll_call: if meeting.is_held() { meeting.roll_call } else { none } }
 }
 
 pub fn Council.mailings(self, meeting: Meeting) -> List<Mailing> {

@@ -97,6 +97,14 @@ pub fn werk_nord(is_invited: Bool = true) -> Council {
   council
 }
 
+// The meeting has been held. Axel didn't come, Anna missed items 2 and 3, and Bert missed item 3.
+pub fn thinly_attended() -> Council {
+  var council = werk_nord()
+  answers = answers_of(council.roll, [("Axel", :did_not_come)], [("Anna", [2, 3]), ("Bert", [3])])
+  council.hold(todays_meeting, march(1), answers: answers)
+  council
+}
+
 // Each item is given as the names of those whom it concerns.
 pub fn add_meeting(edit council: Council, day: Date, items: [List<Str>]) -> MeetingId {
   id = council.meetings.add(notice_for(day))

@@ -7,7 +7,6 @@ import ./bench { Bench, Call, elected_seats }
 import ./fairness { is_fair_round }
 import ./occasion { Absence, Occasion }
 import ./roll { Departure, Person, PersonId, Roll }
-import ./turns
 
 // A bench, and the calls that made it from the layer before.
 pub data Sitting { bench: Bench, calls: List<Call> = [] }
@@ -257,7 +256,3 @@ pub fn Plan.replaced_by(self, holder: PersonId?, seat: Size) -> PersonId? {
 
 // At least half of the council has to take part, by § 33 (2) BetrVG.
 pub fn Plan.quorum(self) -> Size { @roll.size.ceil_div(2) }
-
-pub fn Plan.minority_count(self, item: Size?) -> Size {
-  turns.minority_count(@roll, @bench_for(item).seats)
-}

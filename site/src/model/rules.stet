@@ -1,10 +1,10 @@
 // The rules that a council sets for itself.
 import json { Json }
 
-pub table Gender | label: Str | plural: Str {
-  woman          | "Woman"    | "women"
-  man            | "Man"      | "men"
-  diverse        | "Diverse"  | "gender-diverse members"
+pub table Gender | label: Str | singular: Str | plural: Str {
+  woman          | "Woman"    | "woman" | "women"
+  man            | "Man"      | "man" | "men"
+  diverse        | "Diverse"  | "gender-diverse member" | "gender-diverse members"
 }
 
 // Who gets a seat when its own list has nobody left to call.

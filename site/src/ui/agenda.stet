@@ -4,14 +4,15 @@ import extra/sortable { Sortable }
 import ../model/agenda { Item }
 import ../model/council { unsaved }
 import ../model/meetings { Meeting, MeetingId }
-import ../model/plan { Plan }
+import ../model/turnout { Turnout }
 import ../store
 import ./form_dialog { warn }
 import ./item_dialog { ItemDialog }
 import ./people { name_of }
+import ./wording { count_text, minority_unit }
 
 // `chosen` is an item's id, or none for the meeting as a whole.
-pub view Agenda(id: MeetingId, meeting: Meeting, plan: Plan, edit chosen: Int?) {
+pub view Agenda(id: MeetingId, meeting: Meeting, turnout: Turnout, edit chosen: Int?) {
   var editing: Item? = none
   live is_whole = not meeting.items.any(item => item.id == @chosen)
 
@@ -22,7 +23,7 @@ pub view Agenda(id: MeetingId, meeting: Meeting, plan: Plan, edit chosen: Int?) 
     </button>
     if meeting.is_held() {
       for item in meeting.items {
-        <ItemButton meeting={meeting} plan={plan} item={item} chosen={edit @chosen}/>
+        <ItemButton meeting={meeting} turnout={turnout} item={item} chosen={edit @chosen}/>
       }
     } else {
       <Sortable
@@ -34,7 +35,7 @@ pub view Agenda(id: MeetingId, meeting: Meeting, plan: Plan, edit chosen: Int?) 
       >
         view row(item) {
           <div class="entry">
-            <ItemButton meeting={meeting} plan={plan} item={item} chosen={edit @chosen}/>
+            <ItemButton meeting={meeting} turnout={turnout} item={item} chosen={edit @chosen}/>
             <button
               class="ghost icon small"
               aria-label="Edit {item.title}"
@@ -61,23 +62,34 @@ fn move_item(id: MeetingId, move: sortable.Move<Int>) {
   }
 }
 
-view ItemButton(meeting: Meeting, plan: Plan, item: Item, edit chosen: Int?) {
+view ItemButton(meeting: Meeting, turnout: Turnout, item: Item, edit chosen: Int?) {
   at = meeting.items.find_where(other => other.id == item.id) else return
 
   <button class="plain choice" aria-pressed={item.id == @chosen} on.click={@chosen = item.id}>
-    <Summary plan={plan} item={item} at={at}/>
+    <Summary turnout={turnout} item={item} at={at}/>
   </button>
 }
 
-view Summary(plan: Plan, item: Item, at: Size) {
+view Summary(turnout: Turnout, item: Item, at: Size) {
+  plan = turnout.plan
+
   <span class="item-title">"{at + 1}. {item.title}"</span>
   for call in plan.calls_for(at).sorted_by(it => it.opening.seat) key call.opening.seat {
     substitute = call.called.map(id => name_of(plan.roll, id)) else "Nobody"
-    <small class="swap">"{substitute} for {name_of(plan.roll, call.opening.leaver)}"</small>
+    note = if call.called is some(id) and not turnout.has(id, at) { " (not present)" } else { "" }
+    <small class="swap">"{substitute}{note} for {name_of(plan.roll, call.opening.leaver)}"</small>
   }
-  if plan.bench_for(at).attendance() < plan.quorum() {
-    <small class="danger">"No quorum"</small>
-  } else if plan.minority_count(at) < plan.roll.rules.minimum {
-    <small class="warning">"Below the gender minimum"</small>
+  if not turnout.has_quorum(at) {
+    <small class="danger">
+      "No quorum"
+      if turnout.is_held() { ": {count_text(turnout, at)}" }
+    </small>
+  } else if turnout.minority_count(at) < plan.roll.rules.minimum {
+    <small class="warning">
+      "Below the gender minimum"
+      if turnout.is_held() {
+        ": {turnout.minority_count(at)} {minority_unit(turnout, at)}"
+      }
+    </small>
   }
 }

@@ -6,17 +6,22 @@ import extra/data_table
 import ../model/agenda { Item }
 import ../model/plan { Plan }
 import ../model/roll { Person, PersonId }
-import ./wording { items_text }
+import ../model/turnout { Turnout }
+import ./wording { count_text, items_text }
 
 pub data Attendee { id: PersonId, name: Text, role: Text, part: Text, signs: Bool }
 pub Attendee is fields.Fields
 
-pub view Attendance(plan: Plan, items: [Item]) {
-  live rows = attendees(plan)
+pub view Attendance(turnout: Turnout, items: [Item]) {
+  live rows = attendees(turnout)
   live columns = [
     data_table.column("name", "Name"),
     data_table.column("role", "Role"),
-    data_table.column("part", "Sits for", cell_class: "wrap"),
+    data_table.column(
+      "part",
+      if turnout.is_held() { "Attended" } else { "Sits for" },
+      cell_class: "wrap",
+    ),
     data_table.column("signature", "Signature", has_data: false),
   ]
   live table = data_table.table(@rows, row => "{row.id}", @columns, is_paged: false)
@@ -44,25 +49,24 @@ pub view Attendance(plan: Plan, items: [Item]) {
     </data_table.Table>
     <ol class="totals">
       for at, item in items {
-        sitting = plan.bench_for(at).attendance()
         <li>
-          "{item.title}: {sitting} of {plan.roll.size} seats filled"
-          if sitting < plan.quorum() { <strong class="danger">", no quorum"</strong> }
+          "{item.title}: {count_text(turnout, at)}"
+          if not turnout.has_quorum(at) { <strong class="danger">", no quorum"</strong> }
         </li>
       }
     </ol>
   </div>
 }
 
-fn attendees(plan: Plan) -> List<Attendee> {
-  present = plan.attendees()
+fn attendees(turnout: Turnout) -> List<Attendee> {
+  plan = turnout.plan
   members = plan.roll.people.filter(person => plan.in_office.bench.has(person.id))
   (members + plan.substitutes()).map(person => Attendee {
     id: person.id,
     name: person.details.name,
     role: role_of(plan, person),
-    part: if present.has(person) { part_of(plan, person.id) } else { "–" },
-    signs: present.has(person),
+    part: part_of(turnout, person.id),
+    signs: plan.invites(person.id) and turnout.reply(person.id) == :present,
   })
 }
 
@@ -71,9 +75,11 @@ fn role_of(plan: Plan, person: Person) -> Text {
   if plan.meeting.bench.has(person.id) { "Member" } else { "Member, excused" }
 }
 
-fn part_of(plan: Plan, person: PersonId) -> Text {
-  numbers = List.filled_by(plan.items.size, at => at + 1)
-  attended = numbers.filter(number => plan.bench_for(number - 1).has(person))
+fn part_of(turnout: Turnout, person: PersonId) -> Text {
+  if not turnout.plan.invites(person) { return "–" }
+  if turnout.reply(person) != :present { return turnout.reply(person).label }
+  numbers = List.filled_by(turnout.plan.items.size, at => at + 1)
+  attended = numbers.filter(number => turnout.has(person, number - 1))
   missed = numbers.filter(number => not attended.has(number))
   if missed.is_empty() { return "The whole meeting" }
   if attended.size <= missed.size {

@@ -33,6 +33,7 @@
 .plate { display: grid; font-size: 0.85rem; }
 .plate strong { font-weight: 550; }
 .plate small { font-size: 0.75rem; color: var(--muted-foreground); }
+.plate .missing { color: var(--destructive); }
 
 .token { display: grid; border-radius: 50%; box-shadow: 0 0 0 1px color-mix(in srgb, var(--list-ink) 30%, transparent); }
 

@@ -1,47 +1,50 @@
 // The drawing of the council round its table, with the figures that say whether it can act.
 import icons { Icon }
 import ../model/line { Seat }
-import ../model/plan { Plan }
-import ../model/roll { Person }
+import ../model/roll { Person, PersonId }
+import ../model/turnout { Turnout }
 import ./people { list_color, name_of }
+import ./wording { count_unit, minority_unit }
 
 // `item` is a position in the agenda, or none for the meeting as a whole. `face` draws someone who
 // sits.
-pub view CouncilTable(plan: Plan, item: Size?, face: view(Person)) {
-  live seats = plan.bench_for(item).seats
+pub view CouncilTable(turnout: Turnout, item: Size?, face: view(Person)) {
+  live roll = turnout.plan.roll
+  live seats = turnout.plan.bench_for(item).seats
   live order =
-    List.filled_by(@seats.size, at => at).sorted_by(at => plan.roll.list_place(@seats[at].list))
+    List.filled_by(@seats.size, at => at).sorted_by(at => @roll.list_place(@seats[at].list))
   live half = @order.size.ceil_div(2)
 
   <figure class="room">
     <ul class="side far" aria-label="Seats on the far side">
       for at in @order[..@half] {
-        <Chair plan={plan} seat={@seats[at]} at={at} face={face}/>
+        <Chair turnout={turnout} item={item} seat={@seats[at]} at={at} face={face}/>
       }
     </ul>
-    <Figures plan={plan} item={item}/>
+    <Figures turnout={turnout} item={item}/>
     <ul class="side" aria-label="Seats on the near side">
       for at in @order[@half..] {
-        <Chair plan={plan} seat={@seats[at]} at={at} face={face}/>
+        <Chair turnout={turnout} item={item} seat={@seats[at]} at={at} face={face}/>
       }
     </ul>
     <figcaption>
-      for list in plan.roll.lists {
-        <span class="legend list-{list_color(plan.roll, list.id)}">{list.name}</span>
+      for list in @roll.lists {
+        <span class="legend list-{list_color(@roll, list.id)}">{list.name}</span>
       }
     </figcaption>
   </figure>
 }
 
-view Chair(plan: Plan, seat: Seat, at: Size, face: view(Person)) {
-  live sitter = if seat.holder is some(id) { plan.roll.person(id) } else { none }
-  live replaced = plan.replaced_by(seat.holder, at)
+view Chair(turnout: Turnout, item: Size?, seat: Seat, at: Size, face: view(Person)) {
+  live sitter = if seat.holder is some(id) { turnout.plan.roll.person(id) } else { none }
+  live replaced = turnout.plan.replaced_by(seat.holder, at)
+  live is_missing = seat.holder is some(id) and not turnout.has(id, item)
 
   <li
-    class="chair list-{list_color(plan.roll, @sitter?.list else seat.list)}"
+    class="chair list-{list_color(turnout.plan.roll, @sitter?.list else seat.list)}"
     class.substitute={@replaced is not none}
   >
-    if @sitter is some(person) {
+    if @sitter is some(person) and not @is_missing {
       <span class="token" key={person.id}>face(person)</span>
     } else {
       <span class="token vacant"><Icon name={icons.armchair}/></span>
@@ -49,31 +52,39 @@ view Chair(plan: Plan, seat: Seat, at: Size, face: view(Person)) {
     <span class="plate">
       <strong>{@sitter?.details.name else "Nobody"}</strong>
       if @replaced is some(id) {
-        <small>" for {name_of(plan.roll, id)}"</small>
+        <small>" for {name_of(turnout.plan.roll, id)}"</small>
       } else if @sitter is some(person) and not person.is_elected {
         <small>" moved up"</small>
+      }
+      if @sitter is some(person) and @is_missing {
+        <small class="missing">" {why_missing(turnout, person.id)}"</small>
       }
     </span>
   </li>
 }
 
-view Figures(plan: Plan, item: Size?) {
-  live attendance = plan.bench_for(item).attendance()
-  live minority = plan.minority_count(item)
-  live rules = plan.roll.rules
+fn why_missing(turnout: Turnout, person: PersonId) -> Str {
+  reply = turnout.reply(person)
+  if reply != :present { return reply.label }
+  if turnout.plan.invites(person) { "Missed this item" } else { "Sat for no item" }
+}
+
+view Figures(turnout: Turnout, item: Size?) {
+  live minority = turnout.minority_count(item)
+  live rules = turnout.plan.roll.rules
 
   <div class="tabletop">
     <Figure
-      amount="{@attendance} of {plan.roll.size}"
-      is_met={@attendance >= plan.quorum()}
-      unit="seats filled"
-      limit="Quorum of {plan.quorum()}"
+      amount="{turnout.count(item)} of {turnout.plan.roll.size}"
+      is_met={turnout.has_quorum(item)}
+      unit={count_unit(turnout)}
+      limit="Quorum of {turnout.plan.quorum()}"
     />
     if @rules.minimum > 0 {
       <Figure
         amount="{@minority}"
         is_met={@minority >= @rules.minimum}
-        unit="held by {@rules.minority.plural}"
+        unit={minority_unit(turnout, item)}
         limit="Minimum of {@rules.minimum}"
       />
     }

@@ -62,7 +62,7 @@ view Parts(id: MeetingId, meeting: Meeting) {
   var chosen = Part.seating
   live parts = Part.all.filter(part => part != :invitations or not meeting.is_held())
   live shown = if @parts.has(@chosen) { @chosen } else { Part.seating }
-  live plan = store.council.plan(meeting)
+  live turnout = store.council.turnout(meeting)
   live to_send = store.council.letters_to_send(meeting)
 
   <tabs.Tabs
@@ -82,8 +82,8 @@ view Parts(id: MeetingId, meeting: Meeting) {
   </tabs.Tabs>
   <tabs.Panel id="parts">
     match @shown {
-      :seating => <Seating id={id} meeting={meeting} plan={@plan}/>
-      :attendance => <Attendance plan={@plan} items={meeting.items}/>
+      :seating => <Seating id={id} meeting={meeting} turnout={@turnout}/>
+      :attendance => <Attendance turnout={@turnout} items={meeting.items}/>
       :invitations => <Invitations id={id} mailings={store.council.mailings(meeting)}/>
     }
   </tabs.Panel>

@@ -54,7 +54,7 @@ fn suggested_notice(meetings: [(MeetingId, Meeting)]) -> Notice {
 }
 
 view NextMeeting(id: MeetingId, meeting: Meeting) {
-  live plan = store.council.plan(meeting)
+  live turnout = store.council.turnout(meeting)
 
   <article class="card stack wide">
     <div class="row">
@@ -64,8 +64,8 @@ view NextMeeting(id: MeetingId, meeting: Meeting) {
       </hgroup>
       <a class="button primary end" href="/meetings/{id}">"See who sits, and why"</a>
     </div>
-    <CouncilTable plan={@plan} item={none}>
-      view face(person) { <Face roll={@plan.roll} person={person}/> }
+    <CouncilTable turnout={@turnout} item={none}>
+      view face(person) { <Face roll={@turnout.plan.roll} person={person}/> }
     </CouncilTable>
   </article>
 }
@@ -81,8 +81,8 @@ view MeetingList(title: Str, meetings: [(MeetingId, Meeting)], empty: Str) {
 }
 
 view MeetingRow(id: MeetingId, meeting: Meeting) {
-  live plan = store.council.plan(meeting)
-  live substitutes = @plan.substitutes().map(person => person.details.name)
+  live turnout = store.council.turnout(meeting)
+  live substitutes = @turnout.substitutes().map(person => person.details.name)
   live to_send = store.council.letters_to_send(meeting)
   live day = meeting.notice.day
 
@@ -102,7 +102,7 @@ view MeetingRow(id: MeetingId, meeting: Meeting) {
         <small class="muted">
           if @substitutes.is_empty() { "No substitutes" } else { "With {@substitutes.join(", ")}" }
         </small>
-        if @plan.benches().any(bench => bench.attendance() < @plan.quorum()) {
+        if @turnout.ever_lacks_quorum() {
           <span class="badge danger">"No quorum"</span>
         }
         if not meeting.is_held() and @day < store.today {

@@ -1,12 +1,11 @@
 // What each part of a meeting puts on paper. Chromium applies the print styles here, but doesn't
 // break the page into sheets.
-import json
-import test_tabs { BrowserTab, css, open_tab }
+import test_tabs { BrowserTab, css }
 import ../model/agenda { Item }
 import ../model/council { Council, unsaved }
 import ../model/fixtures { id_of, ill, march, notice_for, resign, roll_of }
 import ../model/occasion { Excuse }
-import ./steps { choose_item, figures, open_next_meeting, open_part }
+import ./steps { choose_item, figures, open_council, open_next_meeting, open_part, rows }
 
 with test_tabs
 
@@ -29,14 +28,9 @@ fn council_with(names: Str, involved: [Str]) -> Council {
 }
 
 fn open_attendance(council: Council) -> BrowserTab {
-  tab = open_tab("/meetings/1")
-  tab.store(:unsent, "council", `{"council":` + json.encode(council) + "}")
+  tab = open_council(council)
   open_part(tab, "Attendance")
   tab
-}
-
-fn rows(tab: BrowserTab) -> List<Text> {
-  tab.texts(css("tbody tr > :not(:last-child)")).chunks(3).map(row => row.join(" | "))
 }
 
 fn gives_an_excuse(tab: BrowserTab) -> Bool {
@@ -92,7 +86,7 @@ test "a held meeting's list is printed from its record, and warns of an item wit
   expect rows(tab)
     == ["Anna | Member | –", "Axel | Member, excused | –", "Arne | Member | The whole meeting"]
   expect tab.count(css(".signature")) == 1 and not gives_an_excuse(tab)
-  expect tab.is_visible("Transfer: 1 of 3 seats filled, no quorum")
+  expect tab.is_visible("Transfer: 1 of 3 present, no quorum")
 }
 
 test "a printed letter tells a substitute for one item nothing of the other items or people" {

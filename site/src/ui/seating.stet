@@ -1,7 +1,7 @@
 // Who sits for the meeting or for one of its items, and why.
 import ../model/meetings { Meeting, MeetingId }
-import ../model/plan { Plan }
 import ../model/roll { PersonId }
+import ../model/turnout { Turnout }
 import ./absence_dialog { AbsenceDialog, AbsenceDraft }
 import ./agenda { Agenda }
 import ./council_table { CouncilTable }
@@ -9,9 +9,10 @@ import ./explanations { Calls }
 import ./people { Face }
 import ./seat_menu { SeatMenu }
 
-pub view Seating(id: MeetingId, meeting: Meeting, plan: Plan) {
+pub view Seating(id: MeetingId, meeting: Meeting, turnout: Turnout) {
   var chosen: Int? = none
   var absence: AbsenceDraft? = none
+  live plan = turnout.plan
   live item = meeting.items.find_where(it => it.id == @chosen)
   live title = if @item is some(at) {
     "Item {at + 1}: {meeting.items[at].title}"
@@ -32,7 +33,7 @@ pub view Seating(id: MeetingId, meeting: Meeting, plan: Plan) {
 
   <div class="beside">
     <aside class="screen-only">
-      <Agenda id={id} meeting={meeting} plan={plan} chosen={edit @chosen}/>
+      <Agenda id={id} meeting={meeting} turnout={turnout} chosen={edit @chosen}/>
     </aside>
     <div class="stack">
       <div id="room" class="card stack">
@@ -42,10 +43,10 @@ pub view Seating(id: MeetingId, meeting: Meeting, plan: Plan) {
             <small class="muted end screen-only">"Someone can't sit? Click their seat."</small>
           }
         </div>
-        <CouncilTable plan={plan} item={@item}>
+        <CouncilTable turnout={turnout} item={@item}>
           view face(person) {
             if meeting.is_held() {
-              <Face roll={plan.roll} person={person}/>
+              <Face roll={@plan.roll} person={person}/>
             } else {
               <SeatMenu
                 meeting={id}
@@ -59,17 +60,17 @@ pub view Seating(id: MeetingId, meeting: Meeting, plan: Plan) {
       </div>
       <Calls
         title="Substitutes for this item only"
-        plan={plan}
+        plan={@plan}
         item={@item}
-        calls={plan.calls_for(@item)}
+        calls={@plan.calls_for(@item)}
       />
       <Calls
         title="Substitutes for the meeting"
-        plan={plan}
+        plan={@plan}
         item={none}
-        calls={plan.meeting.calls}
+        calls={@plan.meeting.calls}
       />
-      <Calls title="Moved up for good" plan={plan} item={none} calls={plan.in_office.calls}/>
+      <Calls title="Moved up for good" plan={@plan} item={none} calls={@plan.in_office.calls}/>
     </div>
   </div>
   if @absence is some(draft) {

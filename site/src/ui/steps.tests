@@ -1,11 +1,25 @@
 // Steps and questions that the page tests share. The tests' clock starts on Monday, March 1, 2027,
 // so the example's next meeting is on March 11.
+import json
 import test_tabs { BrowserTab, css, open_tab, role }
+import ../model/council { Council }
 
 pub fn open_next_meeting() -> BrowserTab {
   tab = open_tab("/")
   tab.click("See who sits, and why")
   tab
+}
+
+// Opens the first meeting that was planned for this council.
+pub fn open_council(council: Council) -> BrowserTab {
+  tab = open_tab("/meetings/1")
+  tab.store(:unsent, "council", `{"council":` + json.encode(council) + "}")
+  tab
+}
+
+// The attendance list, without its signatures.
+pub fn rows(tab: BrowserTab) -> List<Text> {
+  tab.texts(css("tbody tr > :not(:last-child)")).chunks(3).map(row => row.join(" | "))
 }
 
 pub fn choose_item(tab: BrowserTab, title: Str) { tab.click(css(".item-title", text: title)) }

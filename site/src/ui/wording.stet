@@ -7,6 +7,7 @@ import ../model/choice { Skip }
 import ../model/occasion { Obstacle }
 import ../model/plan { Plan }
 import ../model/roll { PersonId, Roll }
+import ../model/turnout { Turnout }
 import ./people { list_name, name_of }
 
 pub fn when_and_where(notice: Notice) -> Text {
@@ -23,6 +24,20 @@ pub fn span_text(from: Date, to: Date) -> Text {
 pub fn items_text(numbers: [Int]) -> Text {
   noun = if numbers.size == 1 { "item" } else { "items" }
   "{noun} {numbers.map(number => "{number}").join(", ")}"
+}
+
+// As in "4 of 5 present".
+pub fn count_text(turnout: Turnout, item: Size?) -> Text {
+  "{turnout.count(item)} of {turnout.plan.roll.size} {count_unit(turnout)}"
+}
+
+pub fn count_unit(turnout: Turnout) -> Str { if turnout.is_held() { "present" } else { "seats filled" } }
+
+// What follows the minority's number, as in "women present".
+pub fn minority_unit(turnout: Turnout, item: Size?) -> Text {
+  minority = turnout.plan.roll.rules.minority
+  if not turnout.is_held() { return "held by {minority.plural}" }
+  "{if turnout.minority_count(item) == 1 { minority.singular } else { minority.plural }} present"
 }
 
 pub fn obstacle_text(obstacle: Obstacle) -> Text {

@@ -1,0 +1,85 @@
+// What the screens show of a meeting at which not everyone was present.
+import test_tabs { css }
+import ../model/council { Council }
+import ../model/fixtures {
+  add_meeting, answers_of, march, roll_of, thinly_attended, todays_meeting, werk_nord,
+}
+import ./steps { choose_item, figures, open_council, open_part, rows }
+
+with test_tabs
+
+test "each figure and warning goes by those who were present for the item" {
+  tab = open_council(thinly_attended())
+  expect figures(tab) == "4 of 5 present, Quorum of 3 met, 2 women present, Minimum of 2 met"
+  choose_item(tab, "1. Topic 1")
+  expect figures(tab) == "4 of 5 present, Quorum of 3 met, 2 women present, Minimum of 2 met"
+  choose_item(tab, "2. Topic 2")
+  expect figures(tab) == "3 of 5 present, Quorum of 3 met, 1 woman present, Minimum of 2 not met"
+  choose_item(tab, "3. Topic 3")
+  expect figures(tab)
+    == "2 of 5 present, Quorum of 3 not met, 1 woman present, Minimum of 2 not met"
+  expect tab.texts(css(".agenda small"))
+    == ["Bea for Berta", "Below the gender minimum: 1 woman present", "No quorum: 2 of 5 present"]
+  tab.click("Meetings")
+  expect tab.texts(css(".about small, .about .badge")) == ["With Arne, Bea", "No quorum"]
+}
+
+test "someone who is missing keeps their name on an unoccupied seat, and nobody is called" {
+  tab = open_council(thinly_attended())
+  expect tab.texts(css(".chair:has(.vacant) .plate")) == ["Axel Didn't come"]
+  choose_item(tab, "2. Topic 2")
+  expect tab.texts(css(".plate"))
+    == ["Anna Missed this item", "Axel Didn't come", "Arne for Anton", "Bert", "Bea for Berta"]
+  expect tab.texts(css(".chair:has(.vacant) strong")) == ["Anna", "Axel"]
+  expect tab.texts(css(".call h4")) == ["Berta", "Anton"]
+}
+
+test "the attendance list has the items that each person attended, or else their answer" {
+  tab = open_council(thinly_attended())
+  open_part(tab, "Attendance")
+  expect rows(tab) == [
+    "Anna | Member | Only item 1",
+    "Axel | Member | Didn't come",
+    "Anton | Member, excused | –",
+    "Bert | Member | All but item 3",
+    "Berta | Member | All but item 2",
+    "Arne | Substitute | The whole meeting",
+    "Bea | Substitute | Only item 2",
+  ]
+  expect tab.texts(css("tbody tr:has(.signature) > :first-child"))
+    == ["Anna", "Bert", "Berta", "Arne", "Bea"]
+  expect tab.texts(css(".totals li"))
+    == ["Topic 1: 4 of 5 present", "Topic 2: 3 of 5 present", "Topic 3: 2 of 5 present, no quorum"]
+}
+
+test "the list of meetings names only the substitutes who came" {
+  var council = werk_nord()
+  answers = answers_of(council.roll, [("Bea", :not_reached)])
+  council.hold(todays_meeting, march(1), answers: answers)
+  tab = open_council(council)
+  expect tab.texts(css(".swap")) == ["Bea (not present) for Berta"]
+  tab.click("Meetings")
+  expect tab.texts(css(".about small, .about .badge")) == ["With Arne"]
+}
+
+test "a member who sat for no item isn't counted at the meeting as a whole" {
+  var council = Council("Works", roll_of([(100, "Anna* Axel* Arne* Alma")]))
+  id = add_meeting(edit council, march(1), [["Anna"]])
+  council.hold(id, march(1))
+  tab = open_council(council)
+  expect figures(tab) == "2 of 3 present, Quorum of 2 met"
+  expect tab.texts(css(".chair:has(.vacant) .plate")) == ["Anna Sat for no item"]
+  choose_item(tab, "1. Topic 1")
+  expect figures(tab) == "3 of 3 present, Quorum of 2 met"
+}
+
+test "a meeting with no agenda has no quorum if too few came" {
+  var council = Council("Works", roll_of([(100, "Anna* Axel* Arne*")]))
+  id = add_meeting(edit council, march(1), [])
+  answers = answers_of(council.roll, [("Anna", :excused_late), ("Axel", :did_not_come)])
+  council.hold(id, march(1), answers: answers)
+  tab = open_council(council)
+  expect figures(tab) == "1 of 3 present, Quorum of 2 not met"
+  tab.click("Meetings")
+  expect tab.texts(css(".about .badge")) == ["No quorum"]
+}
