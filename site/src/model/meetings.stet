@@ -178,7 +178,7 @@ pub fn Meetings.forget(edit self, person: PersonId) {
 // Anyone who isn't in `answers` was present, unless they got no invitation.
 pub fn Meetings.hold(edit self, id: MeetingId, record: Plan, answers: Answers, today: Date) {
   proved require if @all.get(id) is some(meeting) { record.fits(meeting.items) }
-  spec taken = RollCall { first: RollCall {}.news(record, answers) }
+  spec taken = RollCall.of(record, answers)
   claim if succeeds { @all[id].record == record and @all[id].roll_call == taken }
   claim succeeds
     == (old @all.get(id) is some(meeting)
@@ -194,7 +194,7 @@ pub fn Meetings.hold(edit self, id: MeetingId, record: Plan, answers: Answers, t
     fail MeetingRefusal.unanswered
   }
 
-  roll_call = RollCall { first: RollCall {}.news(record, answers) }
+  roll_call = RollCall.of(record, answers)
   check_answers(roll_call, record)
   @all[id].hold(record, roll_call)
 }

@@ -18,10 +18,14 @@ pub type Answers = Map<PersonId, Answer>
 // calls has everyone present.
 pub data RollCall { first: Answers = Map() }
 
+pub fn RollCall.of(plan: Plan, entered: Answers) -> RollCall {
+  RollCall { first: RollCall {}.news(plan, entered) }
+}
+
 pub fn RollCall.answer(self, person: PersonId) -> Answer { @first.get(person) else Answer {} }
 
 // Those of the entered answers that say something new, in the form in which they're recorded.
-pub fn RollCall.news(self, plan: Plan, entered: Answers) -> Answers {
+fn RollCall.news(self, plan: Plan, entered: Answers) -> Answers {
   var changed = Answers()
   for person, answer in entered {
     recorded = answer.as_recorded(plan, person)

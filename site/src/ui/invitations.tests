@@ -113,6 +113,7 @@ test "a meeting that was recorded too soon still knows which letters went out" {
   tab.click("Mark all as sent")
   wait(240h)
   tab.click("Record as held")
+  tab.click("Save")
   tab.reload()
   tab.click("Withdraw the record")
   tab.click("Withdraw")

@@ -2,7 +2,6 @@
 import icons { Icon }
 import widgets/dialog
 import widgets/tabs
-import ../model/agenda { Notice }
 import ../model/meetings { Meeting, MeetingId }
 import ../store
 import ./attendance { Attendance }
@@ -10,6 +9,7 @@ import ./form_dialog { warn }
 import ./invitations { Invitations }
 import ./layout { Layout }
 import ./meeting_dialog { MeetingDialog }
+import ./roll_call_dialog { RollCallDialog }
 import ./seating { Seating }
 import ./wording { when_and_where }
 
@@ -36,7 +36,7 @@ view Details(id: MeetingId, meeting: Meeting) {
       if meeting.is_held() {
         <button class="ghost" on.click={reopen(id)}>"Withdraw the record"</button>
       } else {
-        <PlanningButtons id={id} notice={meeting.notice}/>
+        <PlanningButtons id={id} meeting={meeting}/>
       }
     </div>
   </header>
@@ -89,23 +89,30 @@ view Parts(id: MeetingId, meeting: Meeting) {
   </tabs.Panel>
 }
 
-view PlanningButtons(id: MeetingId, notice: Notice) {
+view PlanningButtons(id: MeetingId, meeting: Meeting) {
   var is_editing = false
+  var is_calling_roll = false
+
+  fn begin_roll_call() {
+    meeting.check_can_be_held(store.council.plan(meeting), store.today)
+    @is_calling_roll = true
+  }
 
   <button class="ghost" on.click={@is_editing = true}>
     <Icon name={icons.pencil}/>"Edit meeting"
   </button>
-  <button class.primary={notice.day <= store.today} on.click={hold(id)}>
+  <button
+    class.primary={meeting.notice.day <= store.today}
+    on.click={begin_roll_call() catch refusal { warn(refusal.message) }}
+  >
     <Icon name={icons.lock}/>"Record as held"
   </button>
   if @is_editing {
-    <MeetingDialog id={id} notice={notice} on.close={@is_editing = false}/>
+    <MeetingDialog id={id} notice={meeting.notice} on.close={@is_editing = false}/>
   }
-}
-
-fn hold(id: MeetingId) {
-  today = store.today
-  store.change(council => council.hold(id, today)) catch refusal { warn(refusal.message) }
+  if @is_calling_roll {
+    <RollCallDialog id={id} meeting={meeting} on.close={@is_calling_roll = false}/>
+  }
 }
 
 action reopen(id: MeetingId) {

@@ -45,6 +45,7 @@ test "a meeting can be recorded once its day has come, and withdrawing that asks
   expect tab.is_visible("A meeting can't be recorded before its day.")
   wait(24h)
   tab.click("Record as held")
+  tab.click("Save")
   tab.click("Withdraw the record")
   tab.click("Cancel")
   expect not tab.is_visible("Edit meeting")
@@ -68,6 +69,8 @@ test "Undo can't take back what another tab has done since" {
   tab.type("Date", "2027-03-01")
   tab.click("Save")
   expect not tab.is_disabled("Undo")
-  open_next_meeting().click("Record as held")
+  other = open_next_meeting()
+  other.click("Record as held")
+  other.click("Save")
   expect tab.is_visible("Withdraw the record") and tab.is_disabled("Undo")
 }

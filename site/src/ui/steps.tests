@@ -22,6 +22,14 @@ pub fn rows(tab: BrowserTab) -> List<Text> {
   tab.texts(css("tbody tr > :not(:last-child)")).chunks(3).map(row => row.join(" | "))
 }
 
+// Each item's count, from the attendance list.
+pub fn totals(tab: BrowserTab) -> List<Text> {
+  open_part(tab, "Attendance")
+  tab.texts(css(".totals li")).map(line => line.cut_text(": ").1 else line)
+}
+
+pub fn answer(tab: BrowserTab, name: Str, reply: Str) { tab.type("Answer for {name}", reply) }
+
 pub fn choose_item(tab: BrowserTab, title: Str) { tab.click(css(".item-title", text: title)) }
 
 // The name plates of the seats that don't have their own member in them.
