@@ -31,11 +31,13 @@ claim before damaged_save.clear_room() {
 }
 
 // These are the only ways to write what's saved, so new code has to use one of them. `store.change`
-// is proved to keep the held meetings, and the next four withdraw a record or replace the council.
-// The rest write no changes to it. Nothing that takes a new council from its caller, such as
-// `store.save`, belongs here unless it has a claim of its own.
+// is proved to keep the held meetings, and the next only adds a correction to one. Then come four
+// that withdraw a record or replace the council, and the rest write no changes to it. Nothing that
+// takes a new council from its caller, such as `store.save`, belongs here unless it has a claim of
+// its own.
 claim never uses Storage.set except [
   store.change,
+  store.correct_attendance,
   store.withdraw_record,
   store.replace_council,
   store.step_back,
@@ -48,6 +50,7 @@ claim never uses Storage.set except [
 // Nor can other code give Undo or Redo a council to put back.
 claim never uses undo.History.record except [
   store.change,
+  store.correct_attendance,
   store.withdraw_record,
   store.replace_council,
 ]

@@ -8,6 +8,7 @@ import ./damaged_save
 import ./model/council { Council }
 import ./model/example { example_council }
 import ./model/meetings { MeetingId }
+import ./model/roll_call { Answers }
 
 data Saved { council: Council, is_example: Bool = false }
 Saved is Json
@@ -42,6 +43,11 @@ task follow_the_date {
 // A change that fails is not saved, even in part.
 pub fn change<R: Owned, E>(make_change: pure fn(edit Council) -> R fails E) -> R fails E {
   save(council => council.apply(make_change))
+}
+
+pub fn correct_attendance(id: MeetingId, answers: Answers) {
+  day = @today
+  save(council => council.meetings.correct(id, answers, day))
 }
 
 pub fn withdraw_record(id: MeetingId) { save(council => council.meetings.reopen(id)) }

@@ -67,6 +67,7 @@ fn Meeting.reopen(edit self) {
 pub table MeetingRefusal | message: Str {
   no_such_meeting        | "This meeting is no longer on the roll."
   already_held           | "This meeting has been held, so it can't be changed."
+  not_held               | "This meeting has no record to correct."
   still_to_come          | "A meeting can't be recorded before its day."
   nobody_sits            | "Nobody sits at this meeting, so there's nothing to record."
   unanswered             | "Choose an answer for everyone."
@@ -88,8 +89,8 @@ pub type Meetings { pub readonly all: Map<MeetingId, Meeting> = Map(), next_id: 
       meeting.roll_call == RollCall {}
     }
   }
-  // Once a meeting has been held, nothing changes it, short of withdrawing its record.
-  claim every method except [reopen] { keeps_records(old self, self) }
+  // Once a meeting has been held, nothing changes it but a correction, or withdrawing its record.
+  claim every method except [correct, reopen] { keeps_records(old self, self) }
   // No letter that has gone out is forgotten, and none counts as sent that wasn't marked so.
   claim every method except [mark_sent, remove] {
     every id, meeting in old @all {
@@ -197,6 +198,25 @@ pub fn Meetings.hold(edit self, id: MeetingId, record: Plan, answers: Answers, t
   roll_call = RollCall.of(record, answers)
   check_answers(roll_call, record)
   @all[id].hold(record, roll_call)
+}
+
+pub fn Meetings.correct(edit self, id: MeetingId, answers: Answers, today: Date) {
+  // A correction never changes who was called or why, and never loses an earlier answer.
+  claim every other, meeting in old @all {
+    @all.get(other) is some(now)
+      and now == Meeting { ..meeting, roll_call: now.roll_call }
+      and now.roll_call.continues(meeting.roll_call)
+      and (other == id or now == meeting)
+  }
+
+  claim if fails { identical(self, old self) }
+  claim if succeeds { @all[id].record is some(record) and @all[id].roll_call.has_anyone(record) }
+
+  meeting = @all.get(id) else fail MeetingRefusal.no_such_meeting
+  record = meeting.record else fail MeetingRefusal.not_held
+  roll_call = meeting.roll_call.corrected(record, answers, today)
+  check_answers(roll_call, record)
+  @all[id].roll_call = roll_call
 }
 
 // Withdraws a record that was made by mistake, along with its roll call.

@@ -1,4 +1,5 @@
 // Who really came to a held meeting. The answers lie beside its plan, and never change that.
+import time { Date }
 import ./plan { Plan }
 import ./roll { PersonId }
 
@@ -14,15 +15,44 @@ pub data Answer { reply: Reply = :present, missed: List<Size> = [] }
 
 pub type Answers = Map<PersonId, Answer>
 
-// Only the answers other than a plain "Present" are kept. So a record from before there were roll
-// calls has everyone present.
-pub data RollCall { first: Answers = Map() }
+// `answers` has just those that were changed.
+pub data Correction { day: Date, answers: Answers }
+
+// `first` has the answers other than a plain "Present", so a record from before there were roll
+// calls has everyone present. A correction overwrites nothing, and is added after the others.
+pub data RollCall { first: Answers = Map(), corrections: List<Correction> = [] }
 
 pub fn RollCall.of(plan: Plan, entered: Answers) -> RollCall {
   RollCall { first: RollCall {}.news(plan, entered) }
 }
 
-pub fn RollCall.answer(self, person: PersonId) -> Answer { @first.get(person) else Answer {} }
+// Someone's latest answer.
+pub fn RollCall.answer(self, person: PersonId) -> Answer {
+  @answer_before(@corrections.size, person)
+}
+
+// Someone's answer as it stood before the correction at this position.
+pub fn RollCall.answer_before(self, at: Size, person: PersonId) -> Answer {
+  latest = @corrections[..at].find_last_where(correction => correction.answers.has(person))
+    else return @first.get(person) else Answer {}
+  @corrections[latest].answers[person]
+}
+
+// Whether this has all the answers and corrections that `earlier` had, in their places.
+pub spec fn RollCall.continues(self, earlier: RollCall) -> Bool {
+  @first == earlier.first
+    and earlier.corrections.size <= @corrections.size
+    and @corrections[..earlier.corrections.size] == earlier.corrections
+}
+
+// Anyone who isn't in `entered` keeps their answer.
+pub fn RollCall.corrected(take self, plan: Plan, entered: Answers, day: Date) -> RollCall {
+  claim result.continues(old self)
+
+  answers = @news(plan, entered)
+  if not answers.is_empty() { @corrections.push(Correction { day, answers }) }
+  self
+}
 
 // Those of the entered answers that say something new, in the form in which they're recorded.
 fn RollCall.news(self, plan: Plan, entered: Answers) -> Answers {
@@ -42,6 +72,7 @@ pub fn RollCall.has_anyone(self, plan: Plan) -> Bool {
 // Whether every answer is one that could have been recorded for this plan.
 pub fn RollCall.fits(self, plan: Plan) -> Bool {
   @first.all((person, answer) => answer.fits(plan, person))
+    and @corrections.all(it => it.answers.all((person, answer) => answer.fits(plan, person)))
 }
 
 pub fn replies_for(plan: Plan, person: PersonId) -> List<Reply> {

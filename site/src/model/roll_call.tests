@@ -2,7 +2,7 @@ import json
 import ./council { Council }
 import ./fixtures {
   add_meeting, answers_of, fall_ill, february, id_of, march, name_of, notice_for, resign,
-  todays_meeting, werk_nord,
+  thinly_attended, todays_meeting, werk_nord,
 }
 
 fn hold(edit council: Council, replies: [(Str, Reply)], missed: [(Str, List<Size>)] = []) {
@@ -119,4 +119,39 @@ test "a file isn't read with an answer that a roll call wouldn't have recorded" 
   expect not is_read_with(`[2,{"reply":"did_not_come","missed":[0]}]`)
   expect not is_read_with(`[11,{"missed":[1]}]`)
   expect not is_read_with(`[11,{"missed":[1,1]}]`)
+}
+
+fn correct(edit council: Council, replies: [(Str, Reply)], missed: [(Str, List<Size>)] = []) {
+  answers = answers_of(council.roll, replies, missed)
+  council.meetings.correct(todays_meeting, answers, march(2))
+}
+
+test "a correction has only the answers that changed, and one with none isn't added" {
+  var council = thinly_attended()
+  correct(edit council, [("Axel", :did_not_come), ("Bea", :present)], [("Anna", [3, 2])])
+  correct(edit council, [], [("Axel", [1, 2, 3])])
+  expect council == thinly_attended()
+
+  correct(edit council, [("Axel", :did_not_come)], [("Anna", [3])])
+  expect council.meetings.all[todays_meeting].roll_call.corrections
+    == [Correction { day: march(2), answers: answers_of(council.roll, [], [("Anna", [3])]) }]
+}
+
+test "a correction is refused without a record, a seat for each answer, and someone present" {
+  var planned = werk_nord(), council = thinly_attended()
+  expect correct(edit planned, [("Axel", :did_not_come)]) fails :not_held
+  expect correct(edit council, [("Bodo", :did_not_come)]) fails :not_seated
+  others = ["Anna", "Arne", "Bert", "Berta", "Bea"].map(name => (name, Reply.did_not_come))
+  expect correct(edit council, others) fails :nobody_present
+  expect council == thinly_attended()
+}
+
+test "a file isn't read with a correction that its record doesn't seat, even an overtaken one" {
+  var council = thinly_attended()
+  correct(edit council, [], [("Berta", [1])])
+  correct(edit council, [("Berta", :present)])
+  (saved, part) = (json.encode(council), `[9,{"reply":"present","missed":[0]}]`)
+  expect json.try_decode<Council>(saved.replace(part, `[9,{"missed":[2]}]`)) is not none
+  expect json.try_decode<Council>(saved.replace(part, `[9,{"missed":[1]}]`)) is none
+  expect json.try_decode<Council>(saved.replace(part, `[4,{"missed":[0]}]`)) is none
 }

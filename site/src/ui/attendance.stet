@@ -2,11 +2,14 @@
 // table sees it, so it doesn't say why anyone is absent.
 import fields
 import icons { Icon }
+import locale
 import extra/data_table
 import ../model/agenda { Item }
 import ../model/plan { Plan }
 import ../model/roll { Person, PersonId }
+import ../model/roll_call { Answer, RollCall }
 import ../model/turnout { Turnout }
+import ./people { name_of }
 import ./wording { count_text, items_text }
 
 pub data Attendee { id: PersonId, name: Text, role: Text, part: Text, signs: Bool }
@@ -55,7 +58,32 @@ pub view Attendance(turnout: Turnout, items: [Item]) {
         </li>
       }
     </ol>
+    if turnout.roll_call is some(roll_call) and not roll_call.corrections.is_empty() {
+      <Corrections plan={turnout.plan} roll_call={roll_call}/>
+    }
   </div>
+}
+
+view Corrections(plan: Plan, roll_call: RollCall) {
+  <div class="corrections">
+    <h3>"Corrections"</h3>
+    <ol>
+      for at, correction in roll_call.corrections key at {
+        <li>
+          <strong>{locale.date(correction.day)}</strong>
+          for person, answer in correction.answers key person {
+            before = answer_text(roll_call.answer_before(at, person))
+            <p>"{name_of(plan.roll, person)}: from “{before}” to “{answer_text(answer)}”"</p>
+          }
+        </li>
+      }
+    </ol>
+  </div>
+}
+
+fn answer_text(answer: Answer) -> Text {
+  if answer.missed.is_empty() { return answer.reply.label }
+  "{answer.reply.label}, missed {items_text(answer.missed.map(at => at + 1))}"
 }
 
 fn attendees(turnout: Turnout) -> List<Attendee> {

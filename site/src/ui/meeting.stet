@@ -34,7 +34,7 @@ view Details(id: MeetingId, meeting: Meeting) {
     </hgroup>
     <div class="row screen-only">
       if meeting.is_held() {
-        <button class="ghost" on.click={reopen(id)}>"Withdraw the record"</button>
+        <RecordButtons id={id} meeting={meeting}/>
       } else {
         <PlanningButtons id={id} meeting={meeting}/>
       }
@@ -115,10 +115,20 @@ view PlanningButtons(id: MeetingId, meeting: Meeting) {
   }
 }
 
+view RecordButtons(id: MeetingId, meeting: Meeting) {
+  var is_correcting = false
+
+  <button class="ghost" on.click={reopen(id)}>"Withdraw the record"</button>
+  <button on.click={@is_correcting = true}><Icon name={icons.pencil}/>"Correct the attendance"</button>
+  if @is_correcting {
+    <RollCallDialog id={id} meeting={meeting} on.close={@is_correcting = false}/>
+  }
+}
+
 action reopen(id: MeetingId) {
   skip if running
 
-  detail = "Who sat will be worked out again, from the lists, absences and rules as they are now."
+  detail = "Its roll call's answers and corrections will be dropped. Who sat will be worked out again, from the lists, absences and rules as they are now."
   if await dialog.confirm(
     "Withdraw this record?",
     detail: detail,

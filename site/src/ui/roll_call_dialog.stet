@@ -1,4 +1,4 @@
-// The form that asks who really came.
+// The form that asks who really came. For a held meeting, it corrects the answers.
 import ../model/meetings { Meeting, MeetingId }
 import ../model/plan { Plan }
 import ../model/roll { PersonId }
@@ -20,12 +20,13 @@ pub view RollCallDialog(id: MeetingId, meeting: Meeting, on.close) {
   live turnout = turnout_so_far(@plan, @drafts)
 
   fn save() {
-    hold(id, answers_in(@drafts))
+    answers = answers_in(@drafts)
+    if meeting.is_held() { store.correct_attendance(id, answers) } else { hold(id, answers) }
     on.close()
   }
 
   <FormDialog
-    title="Roll call"
+    title={if meeting.is_held() { "Corrected roll call" } else { "Roll call" }}
     saved={(copy meeting, store.council.plan(meeting))}
     problem={@problem}
     on.save={save() catch refusal { @problem = refusal.message }}
@@ -115,12 +116,13 @@ fn drafts_for(meeting: Meeting, plan: Plan) -> List<Draft> {
   uninvited = meeting.uninvited(plan)
   plan.attendees().map(person => {
     is_uninvited = uninvited.has(person.id)
+    answer = meeting.roll_call.answer(person.id)
     Draft {
       id: person.id,
       name: person.details.name,
       is_uninvited,
-      reply: if is_uninvited { none } else { :present },
-      missed: [],
+      reply: if is_uninvited and not meeting.is_held() { none } else { answer.reply },
+      missed: answer.missed,
     }
   })
 }

@@ -30,6 +30,12 @@ pub fn totals(tab: BrowserTab) -> List<Text> {
 
 pub fn answer(tab: BrowserTab, name: Str, reply: Str) { tab.type("Answer for {name}", reply) }
 
+pub fn correct(tab: BrowserTab, name: Str, reply: Str) {
+  tab.click("Correct the attendance")
+  answer(tab, name, reply)
+  tab.click("Save")
+}
+
 pub fn choose_item(tab: BrowserTab, title: Str) { tab.click(css(".item-title", text: title)) }
 
 // The name plates of the seats that don't have their own member in them.
