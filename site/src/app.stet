@@ -9,7 +9,7 @@ import ./model/meetings { Meetings }
 import ./store
 import ./ui/absences
 import ./ui/backup
-import ./ui/invitations
+import ./ui/language
 import ./ui/layout { Layout }
 import ./ui/lists
 import ./ui/meeting
@@ -44,7 +44,7 @@ claim never uses Storage.set except [
   store.step_forward,
   damaged_save.clear_room,
   damaged_save.write_file,
-  invitations.choose_language,
+  language.choose,
 ]
 
 // Nor can other code give Undo or Redo a council to put back.

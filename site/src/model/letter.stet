@@ -1,6 +1,6 @@
 // The words of an invitation, in German and in English.
 import json { Json }
-import time { Date }
+import time { Date, TimeOfDay }
 import ./agenda { Notice }
 import ./invitation { Invitation, Mailing }
 
@@ -79,10 +79,14 @@ pub fn write(mailing: Mailing, workplace: Str, language: Language) -> Letter {
 }
 
 fn particulars(notice: Notice, language: Language) -> Text {
-  clock = "{notice.start.hour.zero_pad(2)}:{notice.start.minute.zero_pad(2)}"
-  unit = if language == :german { " Uhr" } else { "" }
-  when = "{language.say(:when)}: {date_text(notice.day, language)}, {clock}{unit}"
+  clock = time_text(notice.start, language)
+  when = "{language.say(:when)}: {date_text(notice.day, language)}, {clock}"
   if notice.place.is_empty() { when } else { "{when}\n{language.say(:place)}: {notice.place}" }
+}
+
+pub fn time_text(start: TimeOfDay, language: Language) -> Text {
+  unit = if language == :german { " Uhr" } else { "" }
+  "{start.hour.zero_pad(2)}:{start.minute.zero_pad(2)}{unit}"
 }
 
 fn agenda_text(invitation: Invitation, language: Language) -> Text {
@@ -101,7 +105,7 @@ const months: List<Text> = [
   "November", "December",
 ]
 
-fn date_text(day: Date, language: Language) -> Text {
+pub fn date_text(day: Date, language: Language) -> Text {
   match language {
     :english => "{day.day} {months[day.month - 1]} {day.year}"
     :german => "{day.day.zero_pad(2)}.{day.month.zero_pad(2)}.{day.year}"

@@ -1,3 +1,4 @@
+.heading h2, .heading p { margin: 0; }
 .signature { display: block; min-width: 9rem; height: 1.4rem; border-bottom: 1px dotted var(--input); }
 .totals { color: var(--muted-foreground); font-size: 0.85rem; }
 

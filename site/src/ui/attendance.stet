@@ -2,45 +2,51 @@
 // table sees it, so it doesn't say why anyone is absent.
 import fields
 import icons { Icon }
-import locale
 import extra/data_table
 import ../model/agenda { Item }
+import ../model/letter { Language }
 import ../model/plan { Plan }
 import ../model/roll { Person, PersonId }
 import ../model/roll_call { Answer, RollCall }
 import ../model/turnout { Turnout }
+import ../store
+import ./attendance_words { Phrase, say, say_answer, say_change, say_count, say_date, say_part }
+import ./language { LanguageChoice }
 import ./people { name_of }
-import ./wording { count_text, items_text }
 
 pub data Attendee { id: PersonId, name: Text, role: Text, part: Text, signs: Bool }
 pub Attendee is fields.Fields
 
-pub view Attendance(turnout: Turnout, items: [Item]) {
-  live rows = attendees(turnout)
+pub view Attendance(turnout: Turnout, items: [Item], language: Language) {
+  live rows = attendees(turnout, language)
   live columns = [
     data_table.column("name", "Name"),
-    data_table.column("role", "Role"),
+    data_table.column("role", say(language, :role)),
     data_table.column(
       "part",
-      if turnout.is_held() { "Attended" } else { "Sits for" },
+      say(language, if turnout.is_held() { :attended } else { :sits_for }),
       cell_class: "wrap",
     ),
-    data_table.column("signature", "Signature", has_data: false),
+    data_table.column("signature", say(language, :signature), has_data: false),
   ]
   live table = data_table.table(@rows, row => "{row.id}", @columns, is_paged: false)
 
   <div class="stack">
     <div class="row">
-      <h2>"Attendance list"</h2>
-      <button class="end screen-only" on.click={Window.print()}>
-        <Icon name={icons.printer}/>"Print"
-      </button>
+      <div class="heading">
+        <h2>{say(language, :heading)}</h2>
+        <p>"{say(language, :council)} {store.council.name}"</p>
+      </div>
+      <div class="row end screen-only">
+        <LanguageChoice label="Language of the attendance list"/>
+        <button on.click={Window.print()}><Icon name={icons.printer}/>"Print"</button>
+      </div>
     </div>
     <data_table.Table
       table={@table}
       label="Attendance"
       cards={false}
-      empty="Nobody sits at this meeting."
+      empty={say(language, :nobody_sits)}
     >
       view cell(row, field) {
         if field != "signature" {
@@ -53,27 +59,29 @@ pub view Attendance(turnout: Turnout, items: [Item]) {
     <ol class="totals">
       for at, item in items {
         <li>
-          "{item.title}: {count_text(turnout, at)}"
-          if not turnout.has_quorum(at) { <strong class="danger">", no quorum"</strong> }
+          "{item.title}: {say_count(language, turnout, at)}"
+          if not turnout.has_quorum(at) {
+            <strong class="danger">", {say(language, :no_quorum)}"</strong>
+          }
         </li>
       }
     </ol>
     if turnout.roll_call is some(roll_call) and not roll_call.corrections.is_empty() {
-      <Corrections plan={turnout.plan} roll_call={roll_call}/>
+      <Corrections plan={turnout.plan} roll_call={roll_call} language={language}/>
     }
   </div>
 }
 
-view Corrections(plan: Plan, roll_call: RollCall) {
+view Corrections(plan: Plan, roll_call: RollCall, language: Language) {
   <div class="corrections">
-    <h3>"Corrections"</h3>
+    <h3>{say(language, :corrections)}</h3>
     <ol>
       for at, correction in roll_call.corrections key at {
         <li>
-          <strong>{locale.date(correction.day)}</strong>
+          <strong>{say_date(language, correction.day)}</strong>
           for person, answer in correction.answers key person {
-            before = answer_text(roll_call.answer_before(at, person))
-            <p>"{name_of(plan.roll, person)}: from “{before}” to “{answer_text(answer)}”"</p>
+            change = say_change(language, roll_call.answer_before(at, person), answer)
+            <p>"{name_of(plan.roll, person)}: {change}"</p>
           }
         </li>
       }
@@ -81,38 +89,26 @@ view Corrections(plan: Plan, roll_call: RollCall) {
   </div>
 }
 
-fn answer_text(answer: Answer) -> Text {
-  if answer.missed.is_empty() { return answer.reply.label }
-  "{answer.reply.label}, missed {items_text(answer.missed.map(at => at + 1))}"
-}
-
-fn attendees(turnout: Turnout) -> List<Attendee> {
+fn attendees(turnout: Turnout, language: Language) -> List<Attendee> {
   plan = turnout.plan
   members = plan.roll.people.filter(person => plan.in_office.bench.has(person.id))
   (members + plan.substitutes()).map(person => Attendee {
     id: person.id,
     name: person.details.name,
-    role: role_of(plan, person),
-    part: part_of(turnout, person.id),
+    role: say(language, role_of(plan, person)),
+    part: part_of(turnout, person.id, language),
     signs: plan.invites(person.id) and turnout.reply(person.id) == :present,
   })
 }
 
-fn role_of(plan: Plan, person: Person) -> Text {
-  if not plan.in_office.bench.has(person.id) { return "Substitute" }
-  if plan.meeting.bench.has(person.id) { "Member" } else { "Member, excused" }
+fn role_of(plan: Plan, person: Person) -> Phrase {
+  if not plan.in_office.bench.has(person.id) { return :substitute }
+  if plan.meeting.bench.has(person.id) { :member } else { :excused_member }
 }
 
-fn part_of(turnout: Turnout, person: PersonId) -> Text {
+fn part_of(turnout: Turnout, person: PersonId, language: Language) -> Text {
   if not turnout.plan.invites(person) { return "–" }
-  if turnout.reply(person) != :present { return turnout.reply(person).label }
-  numbers = List.filled_by(turnout.plan.items.size, at => at + 1)
-  attended = numbers.filter(number => turnout.has(person, number - 1))
-  missed = numbers.filter(number => not attended.has(number))
-  if missed.is_empty() { return "The whole meeting" }
-  if attended.size <= missed.size {
-    "Only {items_text(attended)}"
-  } else {
-    "All but {items_text(missed)}"
-  }
+  reply = turnout.reply(person)
+  if reply != :present { return say_answer(language, Answer { reply }) }
+  say_part(language, turnout.items_for(person), turnout.plan.items.size)
 }

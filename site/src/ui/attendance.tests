@@ -1,5 +1,6 @@
 import test_tabs { css }
-import ./steps { open_next_meeting, open_part }
+import ../model/fixtures { answers_of, fall_ill, march, todays_meeting, werk_nord }
+import ./steps { open_council, open_next_meeting, open_part, rows }
 
 with test_tabs
 
@@ -24,4 +25,40 @@ test "the attendance list has everyone's part in each item" {
   ]
   expect tab.count(css(".signature")) == 11
   expect tab.texts(css(".totals li"))[2] == "Transfer of Piotr Nowak: 9 of 9 seats filled"
+}
+
+test "the attendance list names the workplace, and no illness, in either language" {
+  var council = werk_nord()
+  answers = answers_of(council.roll, [("Bert", :excused_late)], [("Anna", [3]), ("Axel", [3])])
+  council.hold(todays_meeting, march(1), answers: answers)
+  fall_ill(edit council, "Bert", march(1))
+  tab = open_council(council)
+  open_part(tab, "Attendance")
+  expect tab.texts(css(".heading > *")) == ["Attendance list", "Works council of Werk Nord"]
+  expect rows(tab).has("Bert | Member | Excused too late")
+    and not tab.has_text(css("body"), "Illness")
+
+  tab.click("Deutsch")
+  expect tab.texts(css(".heading > *")) == ["Anwesenheitsliste", "Betriebsrat Werk Nord"]
+  expect tab.texts(css("thead th")) == ["Name", "Funktion", "Teilnahme", "Unterschrift"]
+  expect rows(tab) == [
+    "Anna | Mitglied | Alle außer TOP 3",
+    "Axel | Mitglied | Alle außer TOP 3",
+    "Anton | Mitglied, entschuldigt | –",
+    "Bert | Mitglied | Zu spät entschuldigt",
+    "Berta | Mitglied | Alle außer TOP 2",
+    "Arne | Ersatzmitglied | Die ganze Sitzung",
+    "Bea | Ersatzmitglied | Nur TOP 2",
+  ]
+  expect tab.texts(css(".totals li"))[1..]
+    == ["Topic 2: 4 von 5 anwesend", "Topic 3: 2 von 5 anwesend, nicht beschlussfähig"]
+}
+
+test "a planned meeting's list is in the language of its letters" {
+  tab = open_council(werk_nord())
+  open_part(tab, "Invitations")
+  tab.click("Deutsch")
+  expect tab.has_text(css("hgroup"), "March 1, 2027")
+  open_part(tab, "Attendance")
+  expect tab.texts(css(".totals li"))[0] == "Topic 1: 5 von 5 Sitzen besetzt"
 }

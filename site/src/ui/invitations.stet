@@ -1,16 +1,14 @@
 // A meeting's letters, and which of them still have to go out.
 import icons { Icon }
-import storage
 import widgets/toasts
 import ../model/invitation { Mailing, Status }
-import ../model/letter { Language, Letter, write }
+import ../model/letter { Letter, write }
 import ../model/meetings { MeetingId }
 import ../model/roll { PersonId }
 import ../store
 import ./form_dialog { warn }
+import ./language { LanguageChoice }
 import ./wording { items_text }
-
-live language = storage.slot("letter-language", Language.english)
 
 table badge_for(status: Status) -> (Str, Literal) {
   :unsent    => ("To send", "")
@@ -80,17 +78,11 @@ view Recipient(mailing: Mailing, ...button) {
 }
 
 view LetterSheet(id: MeetingId, mailing: Mailing) {
-  live draft = write(mailing, store.council.name, @language.value)
+  live draft = write(mailing, store.council.name, language.chosen)
 
   <div class="stack">
     <div class="row screen-only">
-      <div class="segmented" role="group" aria-label="Language of the letters">
-        for choice in Language.all {
-          <button aria-pressed={choice == @language.value} on.click={choose_language(choice)}>
-            {choice.label}
-          </button>
-        }
-      </div>
+      <LanguageChoice label="Language of the letters"/>
       <button class="ghost end" on.click={copy_letter(@draft)}>
         <Icon name={icons.clipboard}/>"Copy"
       </button>
@@ -113,8 +105,6 @@ view LetterSheet(id: MeetingId, mailing: Mailing) {
     </small>
   </div>
 }
-
-fn choose_language(choice: Language) { @language.set(choice) }
 
 fn mark_sent(id: MeetingId, mailings: List<Mailing>) {
   store.change(

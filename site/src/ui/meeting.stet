@@ -2,16 +2,18 @@
 import icons { Icon }
 import widgets/dialog
 import widgets/tabs
+import ../model/letter { Language }
 import ../model/meetings { Meeting, MeetingId }
 import ../store
 import ./attendance { Attendance }
+import ./attendance_words { say_when_and_where }
 import ./form_dialog { warn }
 import ./invitations { Invitations }
+import ./language
 import ./layout { Layout }
 import ./meeting_dialog { MeetingDialog }
 import ./roll_call_dialog { RollCallDialog }
 import ./seating { Seating }
-import ./wording { when_and_where }
 
 pub view MeetingScreen(id: MeetingId) at "/meetings/{id}" in Layout {
   if store.council.meetings.all.get(id) is some(meeting) {
@@ -27,10 +29,15 @@ pub view MeetingScreen(id: MeetingId) at "/meetings/{id}" in Layout {
 }
 
 view Details(id: MeetingId, meeting: Meeting) {
+  var chosen = Part.seating
+
+  // The header is printed above the attendance list, so it's then in that list's language.
+  live paper_language = if @chosen == :attendance { language.chosen } else { Language.english }
+
   <header>
     <hgroup>
       <h1>{meeting.notice.title}</h1>
-      <p>{when_and_where(meeting.notice)}</p>
+      <p>{say_when_and_where(@paper_language, meeting.notice)}</p>
     </hgroup>
     <div class="row screen-only">
       if meeting.is_held() {
@@ -41,7 +48,7 @@ view Details(id: MeetingId, meeting: Meeting) {
     </div>
   </header>
   if meeting.is_held() {
-    <p class="alert success">
+    <p class="alert success" class.screen-only={@paper_language != :english}>
       "This meeting has been held. Its attendance is on record, and later changes leave it alone."
     </p>
   } else if meeting.notice.day < store.today {
@@ -49,7 +56,7 @@ view Details(id: MeetingId, meeting: Meeting) {
       "This meeting's day has passed. Check who sat, and record it as held."
     </p>
   }
-  <Parts id={id} meeting={meeting}/>
+  <Parts id={id} meeting={meeting} chosen={edit @chosen}/>
 }
 
 table Part    | label: Str {
@@ -58,8 +65,7 @@ table Part    | label: Str {
   attendance  | "Attendance"
 }
 
-view Parts(id: MeetingId, meeting: Meeting) {
-  var chosen = Part.seating
+view Parts(id: MeetingId, meeting: Meeting, edit chosen: Part) {
   live parts = Part.all.filter(part => part != :invitations or not meeting.is_held())
   live shown = if @parts.has(@chosen) { @chosen } else { Part.seating }
   live turnout = store.council.turnout(meeting)
@@ -83,7 +89,7 @@ view Parts(id: MeetingId, meeting: Meeting) {
   <tabs.Panel id="parts">
     match @shown {
       :seating => <Seating id={id} meeting={meeting} turnout={@turnout}/>
-      :attendance => <Attendance turnout={@turnout} items={meeting.items}/>
+      :attendance => <Attendance turnout={@turnout} items={meeting.items} language={language.chosen}/>
       :invitations => <Invitations id={id} mailings={store.council.mailings(meeting)}/>
     }
   </tabs.Panel>

@@ -3,7 +3,9 @@
 import test_tabs { BrowserTab, css }
 import ../model/agenda { Item }
 import ../model/council { Council, unsaved }
-import ../model/fixtures { id_of, ill, march, notice_for, resign, roll_of }
+import ../model/fixtures {
+  answers_of, id_of, ill, march, notice_for, resign, roll_of, thinly_attended, todays_meeting,
+}
 import ../model/occasion { Excuse }
 import ./steps { choose_item, figures, open_council, open_next_meeting, open_part, rows }
 
@@ -87,6 +89,30 @@ test "a held meeting's list is printed from its record, and warns of an item wit
     == ["Anna | Member | –", "Axel | Member, excused | –", "Arne | Member | The whole meeting"]
   expect tab.count(css(".signature")) == 1 and not gives_an_excuse(tab)
   expect tab.is_visible("Transfer: 1 of 3 present, no quorum")
+}
+
+test "a list in German is printed with its corrections, and with no English of the page's own" {
+  set_time_limit(2m)
+
+  var council = thinly_attended()
+  answers = answers_of(council.roll, [("Bea", :not_reached)], [("Axel", [1, 3])])
+  council.meetings.correct(todays_meeting, answers, march(2))
+  tab = open_attendance(council)
+  tab.click("Deutsch")
+  english = ["has been held", "Correct the attendance", "English"]
+  expect english.all(words => tab.has_text(css("main"), words))
+
+  print(tab, each(a4, a5))
+  expect english.filter(words => tab.has_text(css("main"), words)).is_empty()
+  expect tab.is_visible("01.03.2027 · 09:05 Uhr · Room 2")
+    and tab.is_visible("Betriebsrat Werk Nord")
+  expect tab.texts(css(".corrections h3, .corrections strong, .corrections p")) == [
+    "Berichtigungen",
+    "02.03.2027",
+    "Bea: von „Anwesend“ zu „Nicht rechtzeitig erreicht“",
+    "Axel: von „Nicht erschienen“ zu „Anwesend, ohne TOP 1, 3“",
+  ]
+  expect tab.is_visible("Topic 2: 3 von 5 anwesend") and not tab.overflows_horizontally(css("html"))
 }
 
 test "a printed letter tells a substitute for one item nothing of the other items or people" {
