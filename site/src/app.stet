@@ -15,6 +15,7 @@ import ./ui/lists
 import ./ui/meeting
 import ./ui/overview
 import ./ui/rules_screen
+import ./ui/substitutes
 
 // A real council's records are never thrown away without asking.
 claim before store.replace_council(_) { backup.may_replace returned true }

@@ -18,7 +18,7 @@ test "every screen fits a phone" {
     expect not tab.overflows_horizontally(css("html"))
   }
 
-  for screen in ["Meetings", "Absences", "Lists", "Rules"] {
+  for screen in ["Meetings", "Absences", "Substitutes", "Lists", "Rules"] {
     tab.click(screen)
     expect not tab.overflows_horizontally(css("html"))
   }

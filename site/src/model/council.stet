@@ -18,6 +18,8 @@ pub type Council {
   pub meetings: Meetings,
   pub readonly absences: List<Absence> = [],
   next_absence_id: Int = 1,
+  // What those who have been removed from the roll were last called, if a record seats them.
+  pub readonly removed_names: Map<PersonId, Text> = Map(),
 }
 
 pub Council is Json
@@ -51,7 +53,10 @@ pub fn Council.turnout(self, meeting: Meeting) -> Turnout {
     result == Turnout { plan: record, roll_call: meeting.roll_call }
   }
 
-  Turnout { plan: @plan(meeting), roll_call: if meeting.is_held() { meeting.roll_call } else { none } }
+  Turnout {
+    plan: @plan(meeting),
+    roll_call: if meeting.is_held() { meeting.roll_call } else { none },
+  }
 }
 
 pub fn Council.mailings(self, meeting: Meeting) -> List<Mailing> {
@@ -87,6 +92,10 @@ pub fn Council.remove_absence(edit self, id: Int) { @absences.retain(absence => 
 
 // Removes someone who was entered by mistake, along with all that's planned about them.
 pub fn Council.remove_person(edit self, id: PersonId) {
+  if @roll.person(id) is some(person) and @meetings.has_seated(id) {
+    @removed_names[id] = person.details.name
+  }
+
   @roll.remove_person(id)
   @absences.retain(absence => absence.person != id)
   @meetings.forget(id)

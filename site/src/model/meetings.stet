@@ -116,6 +116,16 @@ pub fn Meetings.by_date(self) -> List<(MeetingId, Meeting)> {
     .sorted_by(((id, it)) => (it.notice.day, it.notice.start, id))
 }
 
+// Whether the record of any held meeting has this person in a seat, in any of its rounds.
+pub fn Meetings.has_seated(self, person: PersonId) -> Bool {
+  @all.any(
+    (_, meeting) => meeting.record is some(plan)
+      and (plan.in_office.bench.has(person)
+        or plan.meeting.bench.has(person)
+        or plan.invites(person))
+  )
+}
+
 pub fn Meetings.add(edit self, notice: Notice) -> MeetingId {
   id = @new_id()
   @all[id] = Meeting { notice }
@@ -210,7 +220,9 @@ pub fn Meetings.correct(edit self, id: MeetingId, answers: Answers, today: Date)
   }
 
   claim if fails { identical(self, old self) }
-  claim if succeeds { @all[id].record is some(record) and @all[id].roll_call.has_anyone(record) }
+  claim if succeeds {
+    @all[id].record is some(record) and @all[id].roll_call.has_anyone(record)
+  }
 
   meeting = @all.get(id) else fail MeetingRefusal.no_such_meeting
   record = meeting.record else fail MeetingRefusal.not_held

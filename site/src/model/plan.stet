@@ -254,5 +254,10 @@ pub fn Plan.replaced_by(self, holder: PersonId?, seat: Size) -> PersonId? {
   if holder != for_the_day { for_the_day } else if holder != for_good { for_good } else { none }
 }
 
+// The same for whichever seat someone has for this item. It's also none if they have none.
+pub fn Plan.replaced_at(self, person: PersonId, item: Size?) -> PersonId? {
+  @replaced_by(person, try @bench_for(item).seats.find_where(seat => seat.holder == person))
+}
+
 // At least half of the council has to take part, by § 33 (2) BetrVG.
 pub fn Plan.quorum(self) -> Size { @roll.size.ceil_div(2) }

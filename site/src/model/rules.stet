@@ -1,9 +1,9 @@
 // The rules that a council sets for itself.
 import json { Json }
 
-pub table Gender | label: Str | singular: Str | plural: Str {
-  woman          | "Woman"    | "woman" | "women"
-  man            | "Man"      | "man" | "men"
+pub table Gender | label: Str | singular: Str           | plural: Str {
+  woman          | "Woman"    | "woman"                 | "women"
+  man            | "Man"      | "man"                   | "men"
   diverse        | "Diverse"  | "gender-diverse member" | "gender-diverse members"
 }
 

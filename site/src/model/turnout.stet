@@ -10,7 +10,9 @@ pub data Turnout { plan: Plan, roll_call: RollCall? }
 
 pub fn Turnout.is_held(self) -> Bool { @roll_call is not none }
 
-pub fn Turnout.reply(self, person: PersonId) -> Reply { @roll_call?.answer(person).reply else :present }
+pub fn Turnout.reply(self, person: PersonId) -> Reply {
+  @roll_call?.answer(person).reply else :present
+}
 
 pub fn Turnout.has(self, person: PersonId, item: Size?) -> Bool {
   claim if @roll_call is some(roll_call) {
@@ -36,7 +38,8 @@ pub spec fn was_present(plan: Plan, roll_call: RollCall, person: PersonId, item:
 }
 
 pub fn Turnout.count(self, item: Size?) -> Size {
-  claim result == @plan.bench_for(item).seats.count(seat => seat.holder is some(id) and @has(id, item))
+  claim result
+    == @plan.bench_for(item).seats.count(seat => seat.holder is some(id) and @has(id, item))
   claim result <= @plan.bench_for(item).attendance() and result <= @plan.roll.size
 
   @plan.bench_for(item).seats.count(seat => seat.holder is some(id) and @has(id, item))
@@ -45,9 +48,8 @@ pub fn Turnout.count(self, item: Size?) -> Size {
 pub fn Turnout.minority_count(self, item: Size?) -> Size {
   claim result <= @count(item)
 
-  @plan.bench_for(item).seats.count(
-    seat => seat.holder is some(id) and @has(id, item) and @plan.roll.counts_for_minimum(id)
-  )
+  @plan.bench_for(item).seats
+    .count(seat => seat.holder is some(id) and @has(id, item) and @plan.roll.counts_for_minimum(id))
 }
 
 pub fn Turnout.has_quorum(self, item: Size?) -> Bool {

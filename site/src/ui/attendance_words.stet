@@ -7,23 +7,23 @@ import ../model/roll_call { Answer, Reply }
 import ../model/turnout { Turnout }
 import ./wording { count_text, items_text, when_and_where }
 
-pub table Phrase | english: Str | german: Str {
-  heading | "Attendance list" | "Anwesenheitsliste"
-  council | "Works council of" | "Betriebsrat"
-  role | "Role" | "Funktion"
-  sits_for | "Sits for" | "Nimmt teil"
-  attended | "Attended" | "Teilnahme"
-  signature | "Signature" | "Unterschrift"
-  nobody_sits | "Nobody sits at this meeting." | "An dieser Sitzung nimmt niemand teil."
-  member | "Member" | "Mitglied"
-  excused_member | "Member, excused" | "Mitglied, entschuldigt"
-  substitute | "Substitute" | "Ersatzmitglied"
-  whole_meeting | "The whole meeting" | "Die ganze Sitzung"
-  only | "Only" | "Nur"
-  all_but | "All but" | "Alle außer"
-  missed | "missed" | "ohne"
-  no_quorum | "no quorum" | "nicht beschlussfähig"
-  corrections | "Corrections" | "Berichtigungen"
+pub table Phrase | english: Str                   | german: Str {
+  heading        | "Attendance list"              | "Anwesenheitsliste"
+  council        | "Works council of"             | "Betriebsrat"
+  role           | "Role"                         | "Funktion"
+  sits_for       | "Sits for"                     | "Nimmt teil"
+  attended       | "Attended"                     | "Teilnahme"
+  signature      | "Signature"                    | "Unterschrift"
+  nobody_sits    | "Nobody sits at this meeting." | "An dieser Sitzung nimmt niemand teil."
+  member         | "Member"                       | "Mitglied"
+  excused_member | "Member, excused"              | "Mitglied, entschuldigt"
+  substitute     | "Substitute"                   | "Ersatzmitglied"
+  whole_meeting  | "The whole meeting"            | "Die ganze Sitzung"
+  only           | "Only"                         | "Nur"
+  all_but        | "All but"                      | "Alle außer"
+  missed         | "missed"                       | "ohne"
+  no_quorum      | "no quorum"                    | "nicht beschlussfähig"
+  corrections    | "Corrections"                  | "Berichtigungen"
 }
 
 pub fn say(language: Language, phrase: Phrase) -> Str {
@@ -31,10 +31,10 @@ pub fn say(language: Language, phrase: Phrase) -> Str {
 }
 
 table german_reply(reply: Reply) -> Str {
-  :present => "Anwesend"
+  :present      => "Anwesend"
   :did_not_come => "Nicht erschienen"
   :excused_late => "Zu spät entschuldigt"
-  :not_reached => "Nicht rechtzeitig erreicht"
+  :not_reached  => "Nicht rechtzeitig erreicht"
 }
 
 pub fn say_when_and_where(language: Language, notice: Notice) -> Text {

@@ -22,6 +22,9 @@ pub view Layout(children: view()) {
         <a href="/absences" aria-current={if @section == "absences" { "page" }}>
           <Icon name={icons.calendar_off}/>"Absences"
         </a>
+        <a href="/substitutes" aria-current={if @section == "substitutes" { "page" }}>
+          <Icon name={icons.user_check}/>"Substitutes"
+        </a>
         <a href="/lists" aria-current={if @section == "lists" { "page" }}>
           <Icon name={icons.list_ordered}/>"Lists"
         </a>

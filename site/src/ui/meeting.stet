@@ -89,7 +89,11 @@ view Parts(id: MeetingId, meeting: Meeting, edit chosen: Part) {
   <tabs.Panel id="parts">
     match @shown {
       :seating => <Seating id={id} meeting={meeting} turnout={@turnout}/>
-      :attendance => <Attendance turnout={@turnout} items={meeting.items} language={language.chosen}/>
+      :attendance => <Attendance
+        turnout={@turnout}
+        items={meeting.items}
+        language={language.chosen}
+      />
       :invitations => <Invitations id={id} mailings={store.council.mailings(meeting)}/>
     }
   </tabs.Panel>
@@ -125,7 +129,9 @@ view RecordButtons(id: MeetingId, meeting: Meeting) {
   var is_correcting = false
 
   <button class="ghost" on.click={reopen(id)}>"Withdraw the record"</button>
-  <button on.click={@is_correcting = true}><Icon name={icons.pencil}/>"Correct the attendance"</button>
+  <button on.click={@is_correcting = true}>
+    <Icon name={icons.pencil}/>"Correct the attendance"
+  </button>
   if @is_correcting {
     <RollCallDialog id={id} meeting={meeting} on.close={@is_correcting = false}/>
   }

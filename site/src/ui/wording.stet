@@ -31,7 +31,9 @@ pub fn count_text(turnout: Turnout, item: Size?) -> Text {
   "{turnout.count(item)} of {turnout.plan.roll.size} {count_unit(turnout)}"
 }
 
-pub fn count_unit(turnout: Turnout) -> Str { if turnout.is_held() { "present" } else { "seats filled" } }
+pub fn count_unit(turnout: Turnout) -> Str {
+  if turnout.is_held() { "present" } else { "seats filled" }
+}
 
 // What follows the minority's number, as in "women present".
 pub fn minority_unit(turnout: Turnout, item: Size?) -> Text {
@@ -60,8 +62,7 @@ pub fn skip_text(plan: Plan, item: Size?, skip: Skip) -> Text {
 }
 
 fn seated_text(plan: Plan, item: Size?, person: PersonId) -> Text {
-  found = plan.bench_for(item).seats.find_where(seat => seat.holder == person)
-  if found is some(seat) and plan.replaced_by(person, seat) is some(replaced) {
+  if plan.replaced_at(person, item) is some(replaced) {
     "Already stands in for {name_of(plan.roll, replaced)}"
   } else {
     "Had already moved up to the council"
