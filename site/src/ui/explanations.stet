@@ -2,7 +2,7 @@
 import ../model/bench { Call }
 import ../model/plan { Plan }
 import ./people { Face, name_of }
-import ./wording { basis_text, lenders_text, obstacle_text, skip_text }
+import ./wording { basis_text, lenders_text, obstacle_text, skip_lines }
 
 pub view Calls(title: Str, plan: Plan, item: Size?, calls: [Call]) {
   if calls.is_empty() { return }
@@ -25,13 +25,11 @@ view Explanation(plan: Plan, item: Size?, call: Call) {
       <p>{obstacle_text(call.opening.cause)}</p>
     </div>
     <ol aria-label="The line for the seat of {@leaver}">
-      for skip in call.passed_over {
+      for position, line in skip_lines(plan, item, call.passed_over) key position {
         <li class="skip">
           <span class="sr-only">"Passed over: "</span>
-          <span class="name">{name_of(plan.roll, skip.person)}</span>
-          <small class.warning={skip.reason == :gender_minimum}>
-            " {skip_text(plan, item, skip)}"
-          </small>
+          <span class="name">{line.names}</span>
+          <small class.warning={line.is_for_minimum}>" {line.reason}"</small>
         </li>
       }
       <li class="outcome">

@@ -1,5 +1,7 @@
 import test_tabs { css, open_tab }
-import ./steps { choose_item, figures, open_next_meeting, substitutes }
+import ../model/council { Council }
+import ../model/fixtures { add_meeting, fall_ill, february, march, resign, roll_of }
+import ./steps { choose_item, figures, open_council, open_next_meeting, substitutes }
 
 with test_tabs
 
@@ -85,4 +87,27 @@ test "a substitute's own substitute is shown as standing in for them" {
   tab.click("Excuse Aylin Demir")
   tab.click("Is personally involved in this item")
   expect substitutes(tab)[0] == "Monika Haas for Aylin Demir"
+}
+
+test "seven absences on one list give one line of those who already stand in under each seat" {
+  members = List.filled_by(7, at => "M{at}")
+  var council = Council("Works", roll_of([(100, "{members.join("* ")}* S0 S1 S2 S3 S4 S5 S6")]))
+  for name in members { fall_ill(edit council, name, march(9)) }
+  _ = add_meeting(edit council, march(9), [])
+  lines = open_council(council).texts(css(".skip"))
+  expect lines.size == 6 and lines[0] == "Passed over: S0 Already stands in for M0"
+  expect lines[5]
+    == "Passed over: S0 (for M0), S1 (for M1), S2 (for M2), S3 (for M3), S4 (for M4), S5 (for M5) Already stand in"
+}
+
+test "the other reasons keep their own lines beside the shared one" {
+  var council = Council("Works", roll_of([(100, "M0* M1* M2* M3* S0 S1 S2 S3 S4")]))
+  resign(edit council.roll, "M3", february(1))
+  for name in ["M0", "M1", "M2", "S2"] { fall_ill(edit council, name, march(9)) }
+  _ = add_meeting(edit council, march(9), [])
+  expect open_council(council).texts(css("[aria-label='The line for the seat of M2'] .skip")) == [
+    "Passed over: S0 Had already moved up to the council",
+    "Passed over: S1 (for M0), S3 (for M1) Already stand in",
+    "Passed over: S2 Illness, Mar 9, 2027",
+  ]
 }

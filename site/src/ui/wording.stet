@@ -51,7 +51,30 @@ pub fn obstacle_text(obstacle: Obstacle) -> Text {
   }
 }
 
-pub fn skip_text(plan: Plan, item: Size?, skip: Skip) -> Text {
+pub data SkipLine { names: Text, reason: Text, is_for_minimum: Bool = false }
+
+// Each person who was passed over has a line, except that those who already stand in share one.
+pub fn skip_lines(plan: Plan, item: Size?, skips: [Skip]) -> List<SkipLine> {
+  var lines = List<SkipLine>(), standing_in = List<Text>(), shared: Size? = none
+  for skip in skips {
+    name = name_of(plan.roll, skip.person)
+    if skip.reason == :already_seated and plan.replaced_at(skip.person, item) is some(replaced) {
+      standing_in.push("{name} (for {name_of(plan.roll, replaced)})")
+      if shared is some(at) {
+        lines[at] = SkipLine { names: standing_in.join(", "), reason: "Already stand in" }
+        continue
+      }
+
+      shared = lines.size
+    }
+
+    lines.push(SkipLine { names: name, reason: skip_text(plan, item, skip), is_for_minimum: skip.reason == :gender_minimum })
+  }
+
+  lines
+}
+
+fn skip_text(plan: Plan, item: Size?, skip: Skip) -> Text {
   rules = plan.roll.rules
   match skip.reason {
     :unable(obstacle) => obstacle_text(obstacle)
