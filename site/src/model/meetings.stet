@@ -111,6 +111,14 @@ pub spec fn keeps_records(before: Meetings, after: Meetings) -> Bool {
 pub fn Meetings.new() -> Meetings { Meetings {} }
 
 pub fn Meetings.by_date(self) -> List<(MeetingId, Meeting)> {
+  claim every entry in result {
+    @all.get(entry.0) is some(meeting) and identical(meeting, entry.1)
+  }
+
+  claim every id, _ in @all {
+    any entry in result { entry.0 == id }
+  }
+
   @all
     .map((id, meeting) => (id, meeting))
     .sorted_by(((id, it)) => (it.notice.day, it.notice.start, id))
@@ -191,6 +199,7 @@ pub fn Meetings.hold(edit self, id: MeetingId, record: Plan, answers: Answers, t
   proved require if @all.get(id) is some(meeting) { record.fits(meeting.items) }
   spec taken = RollCall.of(record, answers)
   claim if succeeds { @all[id].record == record and @all[id].roll_call == taken }
+  claim every other, meeting in old @all { other == id or @all.get(other) == meeting }
   claim succeeds
     == (old @all.get(id) is some(meeting)
       and meeting.record is none
@@ -220,6 +229,14 @@ pub fn Meetings.correct(edit self, id: MeetingId, answers: Answers, today: Date)
   }
 
   claim if fails { identical(self, old self) }
+  claim if old @all.get(id) is some(meeting) and meeting.record is some(record) {
+    spec wanted = meeting.roll_call.corrected(record, answers, today)
+    succeeds == (wanted.fits(record) and wanted.has_anyone(record))
+      and if succeeds { @all[id].roll_call == wanted }
+  } else {
+    fails
+  }
+
   claim if succeeds {
     @all[id].record is some(record) and @all[id].roll_call.has_anyone(record)
   }

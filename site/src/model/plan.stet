@@ -222,10 +222,17 @@ pub fn Plan.attendees(self) -> List<Person> {
 
 // The positions of the items that someone sits for.
 pub fn Plan.items_for(self, person: PersonId) -> List<Size> {
+  claim every at: Size {
+    result.has(at) == (at < @items.size and @bench_for(at).has(person))
+  }
+
   List.filled_by(@items.size, at => Size(at)).filter(at => @bench_for(at).has(person))
 }
 
+// Whether someone is due an invitation.
 pub fn Plan.invites(self, person: PersonId) -> Bool {
+  claim result == any attendee in @attendees() { attendee.id == person }
+
   @roll.person(person) is not none
     and if @items.is_empty() {
       @meeting.bench.has(person)

@@ -23,6 +23,11 @@ pub data Correction { day: Date, answers: Answers }
 pub data RollCall { first: Answers = Map(), corrections: List<Correction> = [] }
 
 pub fn RollCall.of(plan: Plan, entered: Answers) -> RollCall {
+  claim result.corrections.is_empty()
+  claim every person: PersonId {
+    result.answer(person) == (entered.get(person)?.as_recorded(plan, person) else Answer {})
+  }
+
   RollCall { first: RollCall {}.news(plan, entered) }
 }
 
@@ -48,6 +53,27 @@ pub spec fn RollCall.continues(self, earlier: RollCall) -> Bool {
 // Anyone who isn't in `entered` keeps their answer.
 pub fn RollCall.corrected(take self, plan: Plan, entered: Answers, day: Date) -> RollCall {
   claim result.continues(old self)
+  claim every person: PersonId {
+    result.answer(person)
+      == (entered.get(person)?.as_recorded(plan, person) else old @answer(person))
+  }
+
+  // Every earlier answer can still be read back.
+  claim every at in 0..=old @corrections.size {
+    every person: PersonId {
+      result.answer_before(at, person) == old @answer_before(at, person)
+    }
+  }
+
+  // One correction is added, which has the day and just the changed answers, or else none is.
+  claim result == old self
+    or result.corrections.size == old @corrections.size + 1
+      and result.corrections.last() is some(added)
+      and added.day == day
+      and not added.answers.is_empty()
+      and every person: PersonId {
+        added.answers.has(person) == (result.answer(person) != old @answer(person))
+      }
 
   answers = @news(plan, entered)
   if not answers.is_empty() { @corrections.push(Correction { day, answers }) }
@@ -56,6 +82,11 @@ pub fn RollCall.corrected(take self, plan: Plan, entered: Answers, day: Date) ->
 
 // Those of the entered answers that say something new, in the form in which they're recorded.
 fn RollCall.news(self, plan: Plan, entered: Answers) -> Answers {
+  claim every person: PersonId {
+    spec recorded = entered.get(person)?.as_recorded(plan, person)
+    result.get(person) == if recorded == @answer(person) { none } else { recorded }
+  }
+
   var changed = Answers()
   for person, answer in entered {
     recorded = answer.as_recorded(plan, person)
@@ -71,8 +102,34 @@ pub fn RollCall.has_anyone(self, plan: Plan) -> Bool {
 
 // Whether every answer is one that could have been recorded for this plan.
 pub fn RollCall.fits(self, plan: Plan) -> Bool {
+  claim if result {
+    are_seated(@first, plan)
+      and every correction in @corrections { are_seated(correction.answers, plan) }
+  }
+
   @first.all((person, answer) => answer.fits(plan, person))
     and @corrections.all(it => it.answers.all((person, answer) => answer.fits(plan, person)))
+}
+
+// Each answer is for someone who is due an invitation, and about items that they sit for.
+spec fn are_seated(answers: Answers, plan: Plan) -> Bool {
+  every person, answer in answers {
+    plan.invites(person)
+      and not (answer.reply == :not_reached and plan.in_office.bench.has(person))
+      and every at in answer.missed { at < plan.items.size and plan.bench_for(at).has(person) }
+  }
+}
+
+// Whoever is recorded as present was there for at least one item, if there are any.
+pub proof fn present_for_something(roll_call: RollCall, plan: Plan, person: PersonId) {
+  require roll_call.fits(plan)
+
+  spec answer = roll_call.answer(person)
+  claim if answer.reply == :present and plan.invites(person) and not plan.items.is_empty() {
+    any at in 0..plan.items.size { plan.bench_for(at).has(person) and not answer.missed.has(at) }
+  }
+
+  prove answer == Answer {} or answer.fits(plan, person)
 }
 
 pub fn replies_for(plan: Plan, person: PersonId) -> List<Reply> {
@@ -80,13 +137,25 @@ pub fn replies_for(plan: Plan, person: PersonId) -> List<Reply> {
 }
 
 fn Answer.as_recorded(self, plan: Plan, person: PersonId) -> Answer {
-  if @reply != :present { return Answer { reply: @reply } }
-  missed = @missed.sorted()
-  if not missed.is_empty() and missed == plan.items_for(person) {
-    Answer { reply: :did_not_come }
-  } else {
-    Answer { missed }
+  // Nobody is recorded as being there for more than was entered.
+  claim if result.reply == :present {
+    @reply == :present and every at: Size { result.missed.has(at) == @missed.has(at) }
   }
+
+  claim if @reply != :present { result.reply == @reply }
+
+  // Missing all of one's items counts as not having come.
+  claim if result.reply == :present and plan.invites(person) and not plan.items.is_empty() {
+    any at in 0..plan.items.size { plan.bench_for(at).has(person) and not @missed.has(at) }
+  }
+
+  if @reply != :present { return Answer { reply: @reply } }
+  items = plan.items_for(person)
+  if not items.is_empty() and items.all(at => @missed.has(at)) {
+    return Answer { reply: :did_not_come }
+  }
+
+  Answer { missed: @missed.sorted() }
 }
 
 fn Answer.fits(self, plan: Plan, person: PersonId) -> Bool {

@@ -38,8 +38,13 @@ pub spec fn was_present(plan: Plan, roll_call: RollCall, person: PersonId, item:
 }
 
 pub fn Turnout.count(self, item: Size?) -> Size {
-  claim result
-    == @plan.bench_for(item).seats.count(seat => seat.holder is some(id) and @has(id, item))
+  claim if @roll_call is some(roll_call) {
+    result == @plan.bench_for(item).seats
+      .count(seat => seat.holder is some(id) and was_present(@plan, roll_call, id, item))
+  } else {
+    result == @plan.bench_for(item).attendance()
+  }
+
   claim result <= @plan.bench_for(item).attendance() and result <= @plan.roll.size
 
   @plan.bench_for(item).seats.count(seat => seat.holder is some(id) and @has(id, item))
@@ -47,6 +52,11 @@ pub fn Turnout.count(self, item: Size?) -> Size {
 
 pub fn Turnout.minority_count(self, item: Size?) -> Size {
   claim result <= @count(item)
+  claim result == @plan.bench_for(item).seats.count(
+    seat => seat.holder is some(id)
+      and @has(id, item)
+      and @plan.roll.person(id)?.details.gender == @plan.roll.rules.minority
+  )
 
   @plan.bench_for(item).seats
     .count(seat => seat.holder is some(id) and @has(id, item) and @plan.roll.counts_for_minimum(id))
@@ -66,10 +76,22 @@ pub fn Turnout.ever_lacks_quorum(self) -> Bool {
 
 // The positions of the items that someone is there for.
 pub fn Turnout.items_for(self, person: PersonId) -> List<Size> {
+  claim every at: Size {
+    result.has(at) == (at < @plan.items.size and @has(person, at))
+  }
+
   @plan.items_for(person).filter(at => @has(person, at))
 }
 
 // Those of the plan's substitutes who come at all.
 pub fn Turnout.substitutes(self) -> List<Person> {
+  claim every person: Person {
+    result.has(person)
+      == (@plan.roll.people.has(person)
+        and @plan.invites(person.id)
+        and not @plan.in_office.bench.has(person.id)
+        and @reply(person.id) == :present)
+  }
+
   @plan.substitutes().filter(person => @reply(person.id) == :present)
 }

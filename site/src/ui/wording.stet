@@ -68,7 +68,11 @@ pub fn skip_lines(plan: Plan, item: Size?, skips: [Skip]) -> List<SkipLine> {
       shared = lines.size
     }
 
-    lines.push(SkipLine { names: name, reason: skip_text(plan, item, skip), is_for_minimum: skip.reason == :gender_minimum })
+    lines.push(SkipLine {
+      names: name,
+      reason: skip_text(plan, item, skip),
+      is_for_minimum: skip.reason == :gender_minimum,
+    })
   }
 
   lines
