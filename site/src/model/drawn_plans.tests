@@ -9,7 +9,9 @@ import ./fixtures { march, notice_for }
 import ./occasion { Absence, Occasion }
 import ./plan { Plan }
 import ./roll { Departure, Details, Person, PersonId, Roll }
+import ./roll_call { Answer, Answers, Reply }
 import ./rules { Exhaustion, Gender, Rules }
+import ./service { stints_by_person }
 
 const meeting_id = 1
 const meeting_day = 4
@@ -168,4 +170,69 @@ test "the plan that's shown is the one that's recorded, and it can be read back"
 
   council.hold(meeting_id, march(meeting_day))
   expect json.decode<Council>(json.encode(council)).meetings.all[meeting_id].record == shown
+}
+
+// An answer for everyone who sits for an item, as the form could give it.
+fn drawn_answers(plan: Plan, seed: Int) -> Answers {
+  var rng = random.new(seed), answers = Answers()
+  for person in plan.roll.people {
+    items = [Size(0), 1].filter(at => sits(plan.bench_for(at), person))
+    if items.is_empty() { continue }
+    choices = if sits(plan.in_office.bench, person) { 3 } else { 4 }
+    reply = if rng.below(3) > 0 { Reply.present } else { Reply.all[rng.below(choices)] }
+    answers[person.id] = Answer { reply, missed: items.reversed().filter(_ => rng.below(4) == 0) }
+  }
+
+  answers
+}
+
+fn there_for(plan: Plan, entered: Answers, at: Size) -> List<Person> {
+  plan.roll.people.filter(person => {
+    answer = entered.get(person.id) else return false
+    sits(plan.bench_for(at), person) and answer.reply == :present and not answer.missed.has(at)
+  })
+}
+
+test "through a roll call and its corrections, the figures follow the last answers" (seed: u32) {
+  var council = drawn_council(seed), last = Answers()
+  plan = council.plan(council.meetings.all[meeting_id])
+  for round in 0..4 {
+    entered = drawn_answers(plan, Int(seed) * 4 + round)
+    is_anyone_there = [Size(0), 1].any(at => not there_for(plan, entered, at).is_empty())
+    is_saved = {
+      if last.is_empty() {
+        council.hold(meeting_id, march(meeting_day), answers: entered)
+      } else {
+        council.meetings.correct(meeting_id, entered, march(meeting_day + round))
+      }
+
+      true
+    } catch _ {
+      false
+    }
+
+    expect is_saved == is_anyone_there
+    if is_saved { last = entered }
+    if last.is_empty() { continue }
+
+    read_back = json.decode<Council>(json.encode(council))
+    turnout = read_back.turnout(read_back.meetings.all[meeting_id])
+    expect turnout.plan == plan
+    for at in 0..2 {
+      there = there_for(plan, last, at)
+      expect turnout.count(at) == there.size
+      expect turnout.minority_count(at)
+        == there.count(it => it.details.gender == plan.roll.rules.minority)
+    }
+
+    came = plan.roll.people.filter(it => [Size(0), 1].any(at => there_for(plan, last, at).has(it)))
+    expect turnout.count(none) == came.count(it => sits(plan.meeting.bench, it))
+    stints = stints_by_person(read_back.meetings)
+    substitutes = came.filter(it => not sits(plan.in_office.bench, it))
+    expect stints.keys() == substitutes.map(it => it.id)
+    for person in substitutes {
+      expect stints[person.id].flat_map(it => it.covers).flat_map(it => it.items).sorted()
+        == [Size(0), 1].filter(at => there_for(plan, last, at).has(person))
+    }
+  }
 }
