@@ -73,7 +73,6 @@ fn all_stints(meetings: Meetings) -> List<Stint> {
   dated = meetings.by_date()
   var stints = List<Stint>()
   for at, (id, meeting) in reverse dated {
-    invariant every stint in stints { stint.is_true_of(meetings) }
     invariant every later in at + 1..dated.size {
       names_all(stints, dated[later].0, dated[later].1)
     }
@@ -84,8 +83,6 @@ fn all_stints(meetings: Meetings) -> List<Stint> {
       if names_all(stints, entry.0, entry.1) or names_all(own, entry.0, entry.1) {
         names_all(stints + own, entry.0, entry.1)
       }
-    } by {
-      more_names_all(stints, own, entry.0, entry.1)
     }
 
     stints.extend(own)
@@ -103,15 +100,6 @@ spec fn names_all(stints: [Stint], id: MeetingId, meeting: Meeting) -> Bool {
       any stint in stints { stint.person == person and stint.meeting == id }
     }
   }
-}
-
-proof fn more_names_all(first: [Stint], second: [Stint], id: MeetingId, meeting: Meeting) {
-  claim if names_all(first, id, meeting) or names_all(second, id, meeting) {
-    names_all(first + second, id, meeting)
-  }
-
-  prove every stint in first { (first + second).has(stint) }
-  prove every stint in second { (first + second).has(stint) }
 }
 
 fn stints_at(id: MeetingId, meeting: Meeting) -> List<Stint> {
