@@ -144,9 +144,11 @@ fn Answer.as_recorded(self, plan: Plan, person: PersonId) -> Answer {
 
   claim if @reply != :present { result.reply == @reply }
 
-  // Missing all of one's items counts as not having come.
-  claim if result.reply == :present and plan.invites(person) and not plan.items.is_empty() {
-    any at in 0..plan.items.size { plan.bench_for(at).has(person) and not @missed.has(at) }
+  // Missing all of one's items counts as not having come, and missing fewer doesn't.
+  claim if @reply == :present and plan.invites(person) {
+    spec has_come = plan.items.is_empty()
+      or any at in 0..plan.items.size { plan.bench_for(at).has(person) and not @missed.has(at) }
+    result.reply == if has_come { :present } else { :did_not_come }
   }
 
   if @reply != :present { return Answer { reply: @reply } }

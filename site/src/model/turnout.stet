@@ -21,7 +21,11 @@ pub fn Turnout.has(self, person: PersonId, item: Size?) -> Bool {
     result == @plan.bench_for(item).has(person)
   }
 
-  if not @plan.bench_for(item).has(person) { return false }
+  @plan.bench_for(item).has(person) and @takes_seat(person, item)
+}
+
+// The same, for someone who is known to have a seat.
+fn Turnout.takes_seat(self, person: PersonId, item: Size?) -> Bool {
   answer = @roll_call?.answer(person) else return true
   answer.reply == :present
     and if item is some(at) { not answer.missed.has(at) } else { @plan.invites(person) }
@@ -47,7 +51,7 @@ pub fn Turnout.count(self, item: Size?) -> Size {
 
   claim result <= @plan.bench_for(item).attendance() and result <= @plan.roll.size
 
-  @plan.bench_for(item).seats.count(seat => seat.holder is some(id) and @has(id, item))
+  @plan.bench_for(item).seats.count(seat => seat.holder is some(id) and @takes_seat(id, item))
 }
 
 pub fn Turnout.minority_count(self, item: Size?) -> Size {
@@ -58,8 +62,9 @@ pub fn Turnout.minority_count(self, item: Size?) -> Size {
       and @plan.roll.person(id)?.details.gender == @plan.roll.rules.minority
   )
 
-  @plan.bench_for(item).seats
-    .count(seat => seat.holder is some(id) and @has(id, item) and @plan.roll.counts_for_minimum(id))
+  @plan.bench_for(item).seats.count(
+    seat => seat.holder is some(id) and @takes_seat(id, item) and @plan.roll.counts_for_minimum(id)
+  )
 }
 
 pub fn Turnout.has_quorum(self, item: Size?) -> Bool {
