@@ -27,7 +27,8 @@ test "every screen fits a phone" {
 test "clicking and typing at random breaks nothing" {
   set_time_limit(4m)
 
-  open_tab(each("/meetings/4", "/absences", "/lists", "/rules")).run_random_steps(40)
+  addresses = ["/meetings/4", "/meetings/1", "/absences", "/lists", "/rules"]
+  open_tab(each(addresses)).run_random_steps(40)
 }
 
 // Fifteen members meet weekly for four years, with two absences and a personal item each time.

@@ -4,7 +4,8 @@ import test_tabs { BrowserTab, css }
 import ../model/agenda { Item }
 import ../model/council { Council, unsaved }
 import ../model/fixtures {
-  answers_of, id_of, ill, march, notice_for, resign, roll_of, thinly_attended, todays_meeting,
+  add_meeting, answers_of, fall_ill, id_of, ill, march, notice_for, resign, roll_of,
+  thinly_attended, todays_meeting,
 }
 import ../model/occasion { Excuse }
 import ./steps { choose_item, figures, open_council, open_next_meeting, open_part, rows }
@@ -113,6 +114,33 @@ test "a list in German is printed with its corrections, and with no English of t
     "Axel: von „Nicht erschienen“ zu „Anwesend, ohne TOP 1, 3“",
   ]
   expect tab.is_visible("Topic 2: 3 von 5 anwesend") and not tab.overflows_horizontally(css("html"))
+}
+
+test "a long list of substitutes is printed in full" {
+  set_time_limit(3m)
+
+  members = List.filled_by(12, number => "Member-{number}")
+  others = List.filled_by(120, number => "Leutheusser-Schnarrenberger-{number}")
+  var council = Council("Works", roll_of([(100, "{members.join("* ")}* {others.join(" ")}")]))
+
+  // Each day twelve more of the substitutes are ill, so the next twelve sit, at two meetings.
+  for day in 1..=10 {
+    for name in members + others[..(day - 1) * 12] { fall_ill(edit council, name, march(day)) }
+    for _ in 0..2 {
+      id = add_meeting(edit council, march(day), [])
+      council.hold(id, march(day))
+    }
+  }
+
+  tab = open_council(council)
+  tab.click("Substitutes")
+  expect tab.is_visible("Print")
+  width = each(a4, a5)
+  print(tab, width)
+  expect not tab.is_visible("Print") and not gives_an_excuse(tab)
+  lines = tab.bounding_boxes(css(".stints span"))
+  expect lines.size == 240 and lines.all(line => line.x + line.width <= F64(width))
+  expect tab.texts(css(".stints li")).last() == "Mar 1, 2027 for Member-11 at the whole meeting"
 }
 
 test "a printed letter tells a substitute for one item nothing of the other items or people" {

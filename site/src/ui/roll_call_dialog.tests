@@ -137,3 +137,15 @@ test "a roll call isn't saved once another tab has changed who sits" {
   expect saved(tab) == before
   expect tab.is_visible("Another tab has changed this. Cancel, and open it again.")
 }
+
+test "on a phone the roll call fits, and its counts stay in view" {
+  set_time_limit(2m)
+
+  var council = werk_nord()
+  fall_ill(edit council, "Bert", march(1))
+  tab = open_roll_call(council)
+  tab.resize(360, 500)
+  counts = tab.bounding_box(css(".tally"))
+  expect counts.y >= 0.0 and counts.y + counts.height <= 500.0
+  expect not tab.overflows_horizontally(css("dialog[open]"))
+}

@@ -3,4 +3,4 @@
 .stints a { min-width: 6rem; }
 
 /* A name belongs beside its latest meeting, however many follow. */
-:global(tr:has(.stints) > *) { vertical-align: top; }
+:global(tr:has(.stints) > *) { padding-block: 0.6rem; vertical-align: top; }

@@ -17,8 +17,8 @@ pub view Substitutes() at "/substitutes" in Layout {
   live names = latest_names(store.council)
   live rows = @stints.map((id, own) => SubstituteRow { id, name: @names[id], meetings: own.size })
   live columns = [
-    data_table.column("name", "Name"),
-    data_table.column("meetings", "Meetings"),
+    data_table.column("name", "Name", width: 280, cell_class: "wrap"),
+    data_table.column("meetings", "Meetings attended", width: 180),
     data_table.column("stints", "When, and for whom", cell_class: "wrap", has_data: false),
   ]
   live table = data_table.table(@rows, row => "{row.id}", @columns, is_paged: false)
