@@ -59,7 +59,7 @@ Two rules always hold. Nobody counts as present for an item, toward a quorum or 
 - A correction has the day on which it was saved, and each answer that it changed. Saving with no change adds none. Undo takes one back, and withdrawing the record drops all answers and corrections.
 - In a record from before there were roll calls, everyone who was due an invitation was present.
 - The attendance list and the letters share one choice of language, and both give the workplace's name as it is now.
-- **Substitutes** goes by the meetings' days and times, and not by when they were recorded. It gives everyone their latest name, including those who were replaced. For someone who has been deleted that's the name they had then, or the one in their latest record if an earlier version deleted them.
+- **Substitutes** goes by the meetings' days and times, and not by when they were recorded. It gives everyone their latest name, including those who were replaced. For someone who has been deleted that's the name they had then, which the save keeps if a record seats them. If an earlier version deleted them, it's the one in their latest record.
 
 ## What's proved
 
@@ -76,15 +76,19 @@ These hold for every council, and `stet prove` checks them. Those about a round 
 - **Each lost turn gains a seat.** For each person whom the plain order would seat and who doesn't sit, at least one more of the minority does. The minimum never leaves out one of the minority whom the plain order seats, and never leaves more seats empty.
 - **A round only ends short of the minimum** if nobody of the minority is still free who could have had a seat that it gave to someone else or left empty. With "Stay on the list", that means nobody on the list that filled the seat.
 - **Later resignations never change a meeting.** A departure whose last day is the meeting's or later leaves its plan as it was. Once a meeting is recorded as held, its plan is that record, whatever happens to the lists, absences or rules.
-- **A held meeting's record only changes or goes if it's withdrawn, or the whole council is replaced.** No change through `store.change` alters or removes it. Withdrawing a record is a separate call, which changes no other meeting and is only made after a yes.
+- **A held meeting only changes if its attendance is corrected, its record is withdrawn, or the whole council is replaced.** No change through `store.change` alters or removes it, or its answers. Withdrawing a record is a separate call, which changes no other meeting and is only made after a yes.
+- **Nobody counts as present unless the record seats them and their latest answer has them there.** Each count, quorum and gender figure of a held meeting is of exactly those people, for an item and for the meeting as a whole.
+- **The answers that are passed in are the ones recorded,** and missing all of one's items is recorded as "Didn't come". They change no seat, absence or other meeting. That each is for someone whom the record seats, and that somebody is present, is checked on every save.
+- **A correction never changes who was called or why, and never loses an earlier answer.** It changes nothing but that meeting's roll call, to which it adds one entry with the day and just the changed answers, or none if none changed.
+- **Someone is listed as a substitute for a meeting if, and only if, they were present at it as one.** The order, the number of meetings, the items, whom they replaced and their names are only tested.
 - **New code can't go round that.** Only the functions that app.stet lists may write to the browser's storage, or give Undo a council to put back. `stet check` refuses any other that the page can reach, in store.stet or elsewhere, whether it calls `save`, a slot or the storage itself.
-- **Changing a meeting, recording it or withdrawing its record never forgets a letter that was marked as sent,** and never counts another as sent.
+- **Changing a meeting, recording it, correcting it or withdrawing its record never forgets a letter that was marked as sent,** and never counts another as sent.
 - **It takes a yes to delete a meeting, or to replace a saved council** with a backup or a new one. That includes an example that has been changed.
 - **It takes a yes to discard a damaged save.** That it can be downloaded until then is only tested.
 
 ### Where the proofs stop
 
-- At the plan. That the screens, letters and printouts show it rightly is only tested.
+- At the plan, the answers and the figures. That the roll call passes on what was entered, and that the screens, letters and printouts show things rightly, is only tested.
 - Undo, Redo, restoring a backup, starting a new council and a save in another tab replace the whole council, records included. So does the example, when the save can't be read.
 - An edit inside one of the functions that app.stet lists as writers, or inside a helper of theirs such as `store.save`, is only covered by tests. The exception is the change that's passed to `store.change`, which is proved. Adding to that list needs a reviewer's eye.
 - They're about calls that return. That working out a plan never panics is only tested.
@@ -92,6 +96,8 @@ These hold for every council, and `stet prove` checks them. Those about a round 
 ## What's checked when a file is read
 
 A save or a backup isn't read if it has more seats than the council's size, someone in two seats, two people or lists with one id, or a candidate on no list. Nor is it read if a record's rounds differ in their number of seats, if its items don't match its agenda, or if it seats someone for an item that they're involved in or away for.
+
+Nor is it read if it has an answer for someone, or about an item, that its record doesn't seat them for, even one that was corrected later. The same goes for an answer that no roll call would record, such as "Not reached in time" for a member, and for answers at a meeting that hasn't been held.
 
 Beyond that, a record's seats and reasons are taken as they were saved, since an earlier version may have worked them out differently.
 
@@ -107,13 +113,14 @@ Only one damaged save is kept. If a second is damaged before you've discarded th
 
 - Which of several open seats is filled first, and so which one bears the minimum.
 - The quotients that are shown beside a loan, and that each reason reaches the screen.
-- The quorum, pasting, saving, backups, Undo and working in two tabs.
+- Who is flagged as having had no invitation.
+- The "No quorum" in the list of meetings, pasting, saving, backups, Undo and working in two tabs.
 - Keeping a damaged save, its warning and its download.
 - What the letters say, marking them as sent, and which of them have to be sent again or withdrawn.
 - All that the page shows.
-- The printed attendance list, letters and seating, with Chromium's print styles at the widths of A4 and A5. Page breaks aren't tested, and nor is the Print button.
+- The printed attendance list, letters, seating and list of substitutes, with Chromium's print styles at the widths of A4 and A5. Page breaks aren't tested, and nor is the Print button.
 
-The main rules on rounds are also tried on whole plans of generated councils, in case a claim shares a mistake with the code.
+The main rules on rounds and roll calls are also tried on whole plans of generated councils, in case a claim shares a mistake with the code.
 
 A browser keeps about 5 MB for a site. In a test, four years of weekly meetings for fifteen members take under half of that, but 35 members with 150 candidates run out after some 190 meetings. The page says so if a save fails, and a backup that's downloaded before the tab is closed or reloaded still has the change.
 
@@ -127,6 +134,6 @@ A browser keeps about 5 MB for a site. In a test, four years of weekly meetings 
 
 The host has to answer addresses such as /meetings/4 with index.html.
 
-site/src/model/ has the rules and their claims, and no vars or views. Read roll, line, choice, surplus, bench and plan, in that order. For the proofs, start at `is_fair_round` in fairness.stet, which lists all that's claimed of a round. Its parts are in account, own_seats, passed_over, plain_order and gain, and they rest on round and shares. site/src/store.stet has what's saved, damaged_save.stet beside it keeps a save that can't be read, and site/src/ui/ has the screens.
+site/src/model/ has the rules and their claims, and no vars or views. Read roll, line, choice, surplus, bench and plan, in that order, and then roll_call, turnout and service for who really came. For the proofs, start at `is_fair_round` in fairness.stet, which lists all that's claimed of a round. Its parts are in account, own_seats, passed_over, plain_order and gain, and they rest on round and shares. site/src/store.stet has what's saved, damaged_save.stet beside it keeps a save that can't be read, and site/src/ui/ has the screens.
 
-The page uses Stet's look, data_table, sortable, undo, uploads, icons, avatar, dialog, toasts, tabs, menus, tooltips and MultiSelect. It leaves out panes, since its two columns stack on a phone and need no divider, and shortcuts, since it has no keys of its own. An absence's person is picked from a plain select and not a combobox, so that the names are grouped by list.
+The page uses Stet's look, data_table, sortable, undo, uploads, icons, avatar, dialog, toasts, tabs, menus, tooltips and MultiSelect. It leaves out panes, since its two columns stack on a phone and need no divider, and shortcuts, since it has no keys of its own. An absence's person is picked from a plain select and not a combobox, so that the names are grouped by list. The roll call is a form and not a data_table, since its rows are fields with nothing to sort or search.
