@@ -15,6 +15,10 @@ The first visit shows a made-up council. Try it out, and then press **Start your
 5. Print the attendance list, in English or German. Afterward press **Record as held**, and say in the roll call who really came. **Correct the attendance** changes those answers later.
 6. **Substitutes** shows and prints when each substitute sat.
 
+## Open question
+
+**What if a member came after all, and their substitute was there too?** Counting both could put more people at the table than the council has seats, or make a quorum out of one seat. So a seat has one person at a time, also while another seat is unoccupied, and the roll call isn't saved until it says which of the two had it for each item. The page doesn't choose between them.
+
 ## Limits
 
 - **Moving up isn't final.** It's worked out from the lists, departures and rules as they stand, so correcting one of those can change who has moved up. So does a new rule in the middle of a term.
@@ -47,17 +51,28 @@ There are three rounds, and each starts from the one before. Successors move up 
 
 ## Who really came
 
-Two rules always hold. Nobody counts as present for an item, toward a quorum or as a substitute, unless the record seats them for it and their latest answer has them there. And a correction never changes who was called or why, and never loses an earlier answer.
+These rules always hold:
+
+- Nobody counts as present for an item, toward a quorum or as a substitute, unless the record seats them for it and their latest answer has them there. For a member who came after all, that seat is the one that they hold as a member.
+- An excused member counts as present only if their latest answer says that they came, and never for an item that they missed.
+- A correction never changes who was called or why, and never loses an earlier answer.
+- Coming after all changes no absence, letter or other meeting, nor who was called or why.
+
+And in detail:
 
 - The roll call has everyone who is due an invitation. Each is "Present", "Didn't come", "Excused too late" or, if they're a substitute, "Not reached in time". Someone who has moved up is a member.
 - Someone who is present can miss any of their own items. Missing all of them is recorded as "Didn't come".
 - "Present" is preselected. But once any invitation is marked as sent, whoever got none is flagged and needs an answer. An invitation that has to be sent again still counts as one.
-- A roll call or a correction isn't saved if nobody is present. So a meeting at which nobody sits for any item can't be recorded.
+- Below them it has each member whom an absence excused for that day, including one who had moved up. Each is "Excused", which is preselected, or "Came after all", and none is flagged.
+- Someone who came after all counts like any member who is present. So they don't sit for an item that they're involved in or away for, and can miss any of the others. Missing all of those, or having none, is recorded as "Excused".
+- A roll call or a correction isn't saved if it has such a member and a substitute present in one seat for the same item, or at a meeting with no agenda. They can each have the seat for different items. The meeting as a whole then counts the member, and the substitute is listed under **Substitutes** for their own items.
+- The table shows such a member in their own seat, except for an item that they don't sit for, or that a substitute attended in their place.
+- A roll call or a correction isn't saved if nobody is present. So a meeting at which nobody sits for any item can only be recorded if an excused member came after all.
 - An answer calls no substitute, and changes no letter, absence or other meeting.
-- A held meeting's figures and warnings count those who were present for the item. The meeting as a whole counts the holders of the day's seats who came at all. That leaves out a substitute for single items, and a holder who sits for no item and so wasn't invited, in older records too.
+- A held meeting's figures and warnings count those who were present for the item. The meeting as a whole counts the holders of the day's seats who came at all, and the members who came after all. That leaves out a substitute for single items, and a holder who sits for no item and so wasn't invited, in older records too.
 - The list of meetings says "No quorum" if an item had none, or if a meeting without an agenda had none.
 - A correction has the day on which it was saved, and each answer that it changed. Saving with no change adds none. Undo takes one back, and withdrawing the record drops all answers and corrections.
-- In a record from before there were roll calls, everyone who was due an invitation was present.
+- In a record from before there were roll calls, everyone who was due an invitation was present. In any older record, an excused member is "Excused" until a correction says otherwise.
 - The attendance list and the letters share one choice of language, and both give the workplace's name as it is now.
 - **Substitutes** goes by the meetings' days and times, and not by when they were recorded. It gives everyone their latest name, including those who were replaced. For someone who has been deleted that's the name they had then, which the save keeps if a record seats them. If an earlier version deleted them, it's the one in their latest record.
 
