@@ -160,11 +160,23 @@ test "a list that lends has filled each of its own open seats itself" (seed: u32
   }
 }
 
+fn is_excused(council: Council, plan: Plan, person: Person) -> Bool {
+  sits(plan.in_office.bench, person)
+    and council.absences.any(
+      it => it.person == person.id and it.from <= march(meeting_day) <= it.to
+    )
+}
+
 test "the plan that's shown is the one that's recorded, and it can be read back" (seed: Int) {
   var council = drawn_council(seed)
   shown = council.plan(council.meetings.all[meeting_id])
   if shown.benches().all(bench => bench.attendance() == 0) {
-    expect council.hold(meeting_id, march(meeting_day)) fails :nobody_sits
+    if shown.roll.people.any(person => is_excused(council, shown, person)) {
+      expect council.hold(meeting_id, march(meeting_day)) fails :nobody_present
+    } else {
+      expect council.hold(meeting_id, march(meeting_day)) fails :nobody_sits
+    }
+
     return
   }
 

@@ -63,7 +63,7 @@ pub fn notice_for(day: Date) -> Notice {
   Notice { title: "Regular meeting", day, start, place: "Room 2" }
 }
 
-// Each of `missed` is someone who was present, and the numbers of the items that they missed.
+// Each of `missed` is someone who came, and the numbers of the items that they missed.
 pub fn answers_of(
   roll: Roll,
   replies: [(Str, Reply)],
@@ -71,7 +71,7 @@ pub fn answers_of(
 ) -> Answers {
   var answers = Map.of(replies, ((name, reply)) => (id_of(roll, name), Answer { reply }))
   for (name, numbers) in missed {
-    answers[id_of(roll, name)] = Answer { missed: numbers.map(number => number - 1) }
+    answers.get_or_insert(id_of(roll, name), Answer {}).missed = numbers.map(number => number - 1)
   }
 
   answers
@@ -114,6 +114,13 @@ pub fn add_meeting(edit council: Council, day: Date, items: [List<Str>]) -> Meet
   }
 
   id
+}
+
+// Enters someone as personally involved in the item with this number, at today's meeting.
+pub fn involve(edit council: Council, name: Str, number: Size) {
+  var item = copy council.meetings.all[todays_meeting].items[number - 1]
+  item.involved.push(id_of(council.roll, name))
+  council.meetings.save_item(todays_meeting, item)
 }
 
 pub fn fall_ill(edit council: Council, name: Str, day: Date) {

@@ -40,7 +40,7 @@ pub fn Meeting.uninvited(self, plan: Plan) -> List<PersonId> {
 
 pub fn Meeting.check_can_be_held(self, plan: Plan, today: Date) {
   if today < @notice.day { fail MeetingRefusal.still_to_come }
-  if plan.attendees().is_empty() { fail MeetingRefusal.nobody_sits }
+  if plan.attendees().is_empty() and plan.excused().is_empty() { fail MeetingRefusal.nobody_sits }
 }
 
 fn Meeting.hold(edit self, record: Plan, roll_call: RollCall) {
@@ -72,6 +72,7 @@ pub table MeetingRefusal | message: Str {
   nobody_sits            | "Nobody sits at this meeting, so there's nothing to record."
   unanswered             | "Choose an answer for everyone."
   not_seated             | "An answer doesn't go with this meeting's seats. Cancel, and open it again."
+  seat_shared | "A member and their substitute can't both have the seat. Say which of them had it."
   nobody_present         | "At least one person has to be present."
 }
 
@@ -84,10 +85,14 @@ pub type Meetings { pub readonly all: Map<MeetingId, Meeting> = Map(), next_id: 
   // Nobody has an answer, or has missed an item, unless a record seats them for it.
   claim every _, meeting in @all {
     if meeting.record is some(record) {
-      meeting.roll_call.fits(record)
+      meeting.roll_call.fits(record, meeting.items)
     } else {
       meeting.roll_call == RollCall {}
     }
+  }
+  // No seat has two people in it, so attendance can't exceed the council's size.
+  claim every _, meeting in @all {
+    if meeting.record is some(record) { not meeting.roll_call.shares_a_seat(record, meeting.items) }
   }
   // Once a meeting has been held, nothing changes it but a correction, or withdrawing its record.
   claim every method except [correct, reopen] { keeps_records(old self, self) }
@@ -194,10 +199,11 @@ pub fn Meetings.forget(edit self, person: PersonId) {
   }
 }
 
-// Anyone who isn't in `answers` was present, unless they got no invitation.
+// Anyone who isn't in `answers` has the preselected answer, unless they got no invitation.
 pub fn Meetings.hold(edit self, id: MeetingId, record: Plan, answers: Answers, today: Date) {
   proved require if @all.get(id) is some(meeting) { record.fits(meeting.items) }
-  spec taken = RollCall.of(record, answers)
+  spec agenda = old @all.get(id)?.items else []
+  spec taken = RollCall.of(record, agenda, answers)
   claim if succeeds { @all[id].record == record and @all[id].roll_call == taken }
   claim every other, meeting in old @all { other == id or @all.get(other) == meeting }
   claim succeeds
@@ -205,7 +211,8 @@ pub fn Meetings.hold(edit self, id: MeetingId, record: Plan, answers: Answers, t
       and meeting.record is none
       and meeting.notice.day <= today
       and meeting.uninvited(record).all(person => answers.has(person))
-      and taken.fits(record)
+      and taken.fits(record, agenda)
+      and not taken.shares_a_seat(record, agenda)
       and taken.has_anyone(record))
 
   @check_is_open(id)
@@ -214,8 +221,8 @@ pub fn Meetings.hold(edit self, id: MeetingId, record: Plan, answers: Answers, t
     fail MeetingRefusal.unanswered
   }
 
-  roll_call = RollCall.of(record, answers)
-  check_answers(roll_call, record)
+  roll_call = RollCall.of(record, @all[id].items, answers)
+  check_answers(roll_call, record, @all[id].items)
   @all[id].hold(record, roll_call)
 }
 
@@ -230,8 +237,8 @@ pub fn Meetings.correct(edit self, id: MeetingId, answers: Answers, today: Date)
 
   claim if fails { identical(self, old self) }
   claim if old @all.get(id) is some(meeting) and meeting.record is some(record) {
-    spec wanted = meeting.roll_call.corrected(record, answers, today)
-    succeeds == (wanted.fits(record) and wanted.has_anyone(record))
+    spec wanted = meeting.roll_call.corrected(record, meeting.items, answers, today)
+    succeeds == (wanted.fits(record, meeting.items) and not wanted.shares_a_seat(record, meeting.items) and wanted.has_anyone(record))
       and if succeeds { @all[id].roll_call == wanted }
   } else {
     fails
@@ -243,8 +250,8 @@ pub fn Meetings.correct(edit self, id: MeetingId, answers: Answers, today: Date)
 
   meeting = @all.get(id) else fail MeetingRefusal.no_such_meeting
   record = meeting.record else fail MeetingRefusal.not_held
-  roll_call = meeting.roll_call.corrected(record, answers, today)
-  check_answers(roll_call, record)
+  roll_call = meeting.roll_call.corrected(record, meeting.items, answers, today)
+  check_answers(roll_call, record, meeting.items)
   @all[id].roll_call = roll_call
 }
 
@@ -267,8 +274,9 @@ fn Meetings.check_is_open(self, id: MeetingId) {
   if meeting.is_held() { fail MeetingRefusal.already_held }
 }
 
-fn check_answers(roll_call: RollCall, record: Plan) {
-  if not roll_call.fits(record) { fail MeetingRefusal.not_seated }
+fn check_answers(roll_call: RollCall, record: Plan, agenda: [Item]) {
+  if not roll_call.fits(record, agenda) { fail MeetingRefusal.not_seated }
+  if roll_call.shares_a_seat(record, agenda) { fail MeetingRefusal.seat_shared }
   if not roll_call.has_anyone(record) { fail MeetingRefusal.nobody_present }
 }
 

@@ -245,6 +245,22 @@ pub fn Plan.substitutes(self) -> List<Person> {
   @attendees().filter(person => not @in_office.bench.has(person.id))
 }
 
+// Whether this is a member who has no seat for the day, which only an absence brings about.
+pub fn Plan.excuses(self, person: PersonId) -> Bool {
+  not @meeting.bench.has(person)
+    and @in_office.bench.has(person)
+    and @roll.person(person) is not none
+    and not @invites(person)
+}
+
+pub fn Plan.excused(self) -> List<Person> { @roll.people.filter(person => @excuses(person.id)) }
+
+// Who has this member's seat for the item, by the plan.
+pub fn Plan.holder_for(self, member: PersonId, item: Size?) -> PersonId? {
+  seat = try @in_office.bench.seats.find_where(it => it.holder == member)
+  @bench_for(item).seats[seat].holder
+}
+
 // The calls that were made for this item alone.
 pub fn Plan.calls_for(self, item: Size?) -> List<Call> {
   claim every at, sitting in @items {

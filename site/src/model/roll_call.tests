@@ -1,8 +1,8 @@
 import json
 import ./council { Council }
 import ./fixtures {
-  add_meeting, answers_of, fall_ill, february, id_of, march, name_of, notice_for, resign,
-  thinly_attended, todays_meeting, werk_nord,
+  add_meeting, answers_of, fall_ill, february, id_of, involve, march, name_of, notice_for, resign,
+  roll_of, thinly_attended, todays_meeting, werk_nord,
 }
 
 fn hold(edit council: Council, replies: [(Str, Reply)], missed: [(Str, List<Size>)] = []) {
@@ -11,7 +11,8 @@ fn hold(edit council: Council, replies: [(Str, Reply)], missed: [(Str, List<Size
 }
 
 fn answer_of(council: Council, name: Str) -> Answer {
-  council.meetings.all[todays_meeting].roll_call.answer(id_of(council.roll, name))
+  meeting = council.meetings.all[todays_meeting]
+  meeting.roll_call.answer(council.plan(meeting), id_of(council.roll, name))
 }
 
 fn uninvited(council: Council) -> List<Text> {
@@ -154,4 +155,78 @@ test "a file isn't read with a correction that its record doesn't seat, even an 
   expect json.try_decode<Council>(saved.replace(part, `[9,{"missed":[2]}]`)) is not none
   expect json.try_decode<Council>(saved.replace(part, `[9,{"missed":[1]}]`)) is none
   expect json.try_decode<Council>(saved.replace(part, `[4,{"missed":[0]}]`)) is none
+}
+
+const anton_for_arne: List<(Str, Reply)> = [("Anton", :came_after_all), ("Arne", :did_not_come)]
+
+test "an excused member stays excused unless they came after all, and for some item" {
+  var council = werk_nord()
+  hold(edit council, [("Anton", :excused)])
+  expect council.meetings.all[todays_meeting].roll_call == RollCall {}
+  expect answer_of(council, "Anton") == Answer { reply: :excused }
+
+  correct(edit council, anton_for_arne, [("Anton", [3, 1])])
+  read_back = json.decode<Council>(json.encode(council))
+  expect answer_of(read_back, "Anton") == Answer { reply: :came_after_all, missed: [0, 2] }
+  correct(edit council, anton_for_arne, [("Anton", [1, 2, 3])])
+  expect answer_of(council, "Anton") == Answer { reply: :excused }
+}
+
+test "only a member whom an absence excused can come after all" {
+  var council = werk_nord(is_invited: false)
+  resign(edit council.roll, "Anton", february(10))
+  for name in ["Arne", "Bodo"] { fall_ill(edit council, name, march(1)) }
+  for name in ["Anton", "Bodo", "Berta", "Alma"] {
+    expect hold(edit council, [(name, :came_after_all)]) fails :not_seated
+    expect hold(edit council, [(name, :excused)]) fails :not_seated
+  }
+
+  hold(edit council, [("Arne", :came_after_all), ("Alma", :did_not_come)])
+}
+
+test "coming after all gives no seat for an item that concerns the member" {
+  var council = werk_nord()
+  involve(edit council, "Anton", 1)
+  expect hold(edit council, anton_for_arne, [("Anton", [1])]) fails :not_seated
+  hold(edit council, anton_for_arne, [("Anton", [2, 3])])
+  expect answer_of(council, "Anton") == Answer { reply: :excused }
+}
+
+test "a member and their substitute can share a seat, but not for the same item" {
+  var council = werk_nord()
+  anton = [("Anton", Reply.came_after_all)]
+  expect hold(edit council, anton) fails :seat_shared
+  expect hold(edit council, anton + [("Axel", :did_not_come)]) fails :seat_shared
+  expect hold(edit council, anton, [("Anton", [1]), ("Arne", [3])]) fails :seat_shared
+  hold(edit council, anton, [("Anton", [1]), ("Arne", [2, 3])])
+  expect correct(edit council, [("Arne", :present)]) fails :seat_shared
+}
+
+test "nor can a member share their seat with a substitute for one item, or with no agenda" {
+  var council = werk_nord(is_invited: false)
+  involve(edit council, "Arne", 1)
+  expect hold(edit council, anton_for_arne) fails :seat_shared
+  hold(edit council, anton_for_arne + [("Alma", :not_reached)])
+
+  id = add_meeting(edit council, march(1), [])
+  answers = answers_of(council.roll, [("Anton", :came_after_all)])
+  expect council.hold(id, march(1), answers: answers) fails :seat_shared
+}
+
+test "a meeting for which everyone was excused can be recorded if one of them came" {
+  var council = Council("Works", roll_of([(100, "Anna*")]))
+  fall_ill(edit council, "Anna", march(1))
+  _ = add_meeting(edit council, march(1), [])
+  expect hold(edit council, []) fails :nobody_present
+  hold(edit council, [("Anna", :came_after_all)])
+}
+
+test "a file is only read with “Came after all” for an excused member who had their seat" {
+  without_arne = `[5,{"reply":"did_not_come"}],`
+  expect is_read_with(without_arne + `[4,{"reply":"came_after_all","missed":[0,1]}]`)
+  expect not is_read_with(without_arne + `[4,{"reply":"came_after_all","missed":[0,1,2]}]`)
+  expect not is_read_with(without_arne + `[4,{"reply":"excused","missed":[0]}]`)
+  expect not is_read_with(`[2,{"reply":"came_after_all"}]`)
+  expect not is_read_with(`[4,{"reply":"came_after_all"}]`)
+  expect not is_read_with(`[6,{"reply":"came_after_all"}]`)
 }

@@ -103,7 +103,7 @@ spec fn names_all(stints: [Stint], id: MeetingId, meeting: Meeting) -> Bool {
 }
 
 fn stints_at(id: MeetingId, meeting: Meeting) -> List<Stint> {
-  proved require if meeting.record is some(plan) { meeting.roll_call.fits(plan) }
+  proved require if meeting.record is some(plan) { meeting.roll_call.fits(plan, meeting.items) }
   claim every stint in result { stint.meeting == id and stint.day == meeting.notice.day }
   claim every person: PersonId {
     sat_in(meeting, person) == any stint in result { stint.person == person }
@@ -118,7 +118,7 @@ fn stints_at(id: MeetingId, meeting: Meeting) -> List<Stint> {
       any at in 0..plan.items.size { was_present(plan, meeting.roll_call, person.id, at) }
     }
   } by {
-    roll_call.present_for_something(meeting.roll_call, plan, person.id)
+    roll_call.present_for_something(meeting.roll_call, plan, meeting.items, person.id)
   }
 
   prove every person: PersonId {

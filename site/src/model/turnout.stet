@@ -11,7 +11,7 @@ pub data Turnout { plan: Plan, roll_call: RollCall? }
 pub fn Turnout.is_held(self) -> Bool { @roll_call is not none }
 
 pub fn Turnout.reply(self, person: PersonId) -> Reply {
-  @roll_call?.answer(person).reply else :present
+  @roll_call?.answer(@plan, person).reply else :present
 }
 
 pub fn Turnout.has(self, person: PersonId, item: Size?) -> Bool {
@@ -26,7 +26,7 @@ pub fn Turnout.has(self, person: PersonId, item: Size?) -> Bool {
 
 // The same, for someone who is known to have a seat.
 fn Turnout.takes_seat(self, person: PersonId, item: Size?) -> Bool {
-  answer = @roll_call?.answer(person) else return true
+  answer = @roll_call?.answer(@plan, person) else return true
   answer.reply == :present
     and if item is some(at) { not answer.missed.has(at) } else { @plan.invites(person) }
 }
@@ -34,7 +34,7 @@ fn Turnout.takes_seat(self, person: PersonId, item: Size?) -> Bool {
 // The record seats them for it, and their latest answer has them there. Someone who holds a seat
 // for the day but sits for no item is in no roll call, and so wasn't at the meeting as a whole.
 pub spec fn was_present(plan: Plan, roll_call: RollCall, person: PersonId, item: Size?) -> Bool {
-  spec answer = roll_call.answer(person)
+  spec answer = roll_call.answer(plan, person)
   plan.bench_for(item).has(person)
     and answer.reply == :present
     and (every at in answer.missed { item != at })

@@ -80,7 +80,7 @@ view Corrections(plan: Plan, roll_call: RollCall, language: Language) {
         <li>
           <strong>{say_date(language, correction.day)}</strong>
           for person, answer in correction.answers key person {
-            change = say_change(language, roll_call.answer_before(at, person), answer)
+            change = say_change(language, roll_call.answer_before(at, plan, person), answer)
             <p>"{name_of(plan.roll, person)}: {change}"</p>
           }
         </li>

@@ -31,10 +31,12 @@ pub fn say(language: Language, phrase: Phrase) -> Str {
 }
 
 table german_reply(reply: Reply) -> Str {
-  :present      => "Anwesend"
-  :did_not_come => "Nicht erschienen"
-  :excused_late => "Zu spät entschuldigt"
-  :not_reached  => "Nicht rechtzeitig erreicht"
+  :present        => "Anwesend"
+  :did_not_come   => "Nicht erschienen"
+  :excused_late   => "Zu spät entschuldigt"
+  :not_reached    => "Nicht rechtzeitig erreicht"
+  :excused        => "Entschuldigt"
+  :came_after_all => "Doch erschienen"
 }
 
 pub fn say_when_and_where(language: Language, notice: Notice) -> Text {

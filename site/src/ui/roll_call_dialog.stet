@@ -1,4 +1,5 @@
 // The form that asks who really came. For a held meeting, it corrects the answers.
+import ../model/agenda { Item }
 import ../model/meetings { Meeting, MeetingId }
 import ../model/plan { Plan }
 import ../model/roll { PersonId }
@@ -17,7 +18,7 @@ pub view RollCallDialog(id: MeetingId, meeting: Meeting, on.close) {
   var items = meeting.items
   var drafts = drafts_for(meeting, store.council.plan(meeting))
   var problem = ""
-  live turnout = turnout_so_far(@plan, @drafts)
+  live turnout = turnout_so_far(@plan, @items, @drafts)
 
   fn save() {
     answers = answers_in(@drafts)
@@ -116,7 +117,7 @@ fn drafts_for(meeting: Meeting, plan: Plan) -> List<Draft> {
   uninvited = meeting.uninvited(plan)
   plan.attendees().map(person => {
     is_uninvited = uninvited.has(person.id)
-    answer = meeting.roll_call.answer(person.id)
+    answer = meeting.roll_call.answer(plan, person.id)
     Draft {
       id: person.id,
       name: person.details.name,
@@ -137,8 +138,8 @@ fn answers_in(drafts: [Draft]) -> Answers {
 }
 
 // Someone who has no answer yet isn't counted.
-fn turnout_so_far(plan: Plan, drafts: [Draft]) -> Turnout {
+fn turnout_so_far(plan: Plan, agenda: [Item], drafts: [Draft]) -> Turnout {
   answers =
     answers_in(drafts.map(draft => Draft { ..draft, reply: draft.reply else :did_not_come }))
-  Turnout { plan, roll_call: RollCall.of(plan, answers) }
+  Turnout { plan, roll_call: RollCall.of(plan, agenda, answers) }
 }
