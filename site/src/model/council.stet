@@ -50,11 +50,12 @@ pub fn Council.plan(self, meeting: Meeting) -> Plan {
 pub fn Council.turnout(self, meeting: Meeting) -> Turnout {
   // A held meeting's figures come from its record and its answers alone.
   claim if meeting.record is some(record) {
-    result == Turnout { plan: record, roll_call: meeting.roll_call }
+    result == Turnout { plan: record, agenda: meeting.items, roll_call: meeting.roll_call }
   }
 
   Turnout {
     plan: @plan(meeting),
+    agenda: meeting.items,
     roll_call: if meeting.is_held() { meeting.roll_call } else { none },
   }
 }

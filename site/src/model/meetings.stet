@@ -72,7 +72,7 @@ pub table MeetingRefusal | message: Str {
   nobody_sits            | "Nobody sits at this meeting, so there's nothing to record."
   unanswered             | "Choose an answer for everyone."
   not_seated             | "An answer doesn't go with this meeting's seats. Cancel, and open it again."
-  seat_shared | "A member and their substitute can't both have the seat. Say which of them had it."
+  seat_shared            | "A member and their substitute can't both have the seat. Say which of them had it."
   nobody_present         | "At least one person has to be present."
 }
 
@@ -238,7 +238,10 @@ pub fn Meetings.correct(edit self, id: MeetingId, answers: Answers, today: Date)
   claim if fails { identical(self, old self) }
   claim if old @all.get(id) is some(meeting) and meeting.record is some(record) {
     spec wanted = meeting.roll_call.corrected(record, meeting.items, answers, today)
-    succeeds == (wanted.fits(record, meeting.items) and not wanted.shares_a_seat(record, meeting.items) and wanted.has_anyone(record))
+    succeeds
+        == (wanted.fits(record, meeting.items)
+          and not wanted.shares_a_seat(record, meeting.items)
+          and wanted.has_anyone(record))
       and if succeeds { @all[id].roll_call == wanted }
   } else {
     fails

@@ -26,9 +26,11 @@ spec fn sat_in(meeting: Meeting, person: PersonId) -> Bool {
     and plan.roll.person(person) is not none
     and not plan.in_office.bench.has(person)
     and if plan.items.is_empty() {
-      was_present(plan, meeting.roll_call, person, none)
+      was_present(plan, meeting.items, meeting.roll_call, person, none)
     } else {
-      any at in 0..plan.items.size { was_present(plan, meeting.roll_call, person, at) }
+      any at in 0..plan.items.size {
+        was_present(plan, meeting.items, meeting.roll_call, person, at)
+      }
     }
 }
 
@@ -110,12 +112,14 @@ fn stints_at(id: MeetingId, meeting: Meeting) -> List<Stint> {
   }
 
   plan = meeting.record else return []
-  turnout = Turnout { plan, roll_call: meeting.roll_call }
+  turnout = Turnout { plan, agenda: meeting.items, roll_call: meeting.roll_call }
   prove every person in plan.roll.people {
     if plan.invites(person.id)
         and turnout.reply(person.id) == :present
         and not plan.items.is_empty() {
-      any at in 0..plan.items.size { was_present(plan, meeting.roll_call, person.id, at) }
+      any at in 0..plan.items.size {
+        was_present(plan, meeting.items, meeting.roll_call, person.id, at)
+      }
     }
   } by {
     roll_call.present_for_something(meeting.roll_call, plan, meeting.items, person.id)

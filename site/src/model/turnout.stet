@@ -1,12 +1,14 @@
 // Who is at the table. For a planned meeting that's everyone who has a seat, and for a held one
-// it's those of them who were present.
+// it's those of them who were present, and the excused members who came after all.
+import ./agenda { Item }
+import ./line { Seat }
 import ./plan { Plan }
 import ./roll { Person, PersonId }
-import ./roll_call { Reply, RollCall }
+import ./roll_call { Reply, RollCall, has_seat, items_open_to }
 
 // `roll_call` is none until the meeting is held. Throughout, `item` is a position in the agenda, or
 // none for the meeting as a whole.
-pub data Turnout { plan: Plan, roll_call: RollCall? }
+pub data Turnout { plan: Plan, agenda: List<Item>, roll_call: RollCall? }
 
 pub fn Turnout.is_held(self) -> Bool { @roll_call is not none }
 
@@ -14,55 +16,99 @@ pub fn Turnout.reply(self, person: PersonId) -> Reply {
   @roll_call?.answer(@plan, person).reply else :present
 }
 
+// Whether someone is there for any of the meeting.
+pub fn Turnout.attends(self, person: PersonId) -> Bool {
+  reply = @reply(person)
+  reply == :came_after_all or (reply == :present and @plan.invites(person))
+}
+
 pub fn Turnout.has(self, person: PersonId, item: Size?) -> Bool {
   claim if @roll_call is some(roll_call) {
-    result == was_present(@plan, roll_call, person, item)
+    result == was_present(@plan, @agenda, roll_call, person, item)
   } else {
     result == @plan.bench_for(item).has(person)
   }
 
-  @plan.bench_for(item).has(person) and @takes_seat(person, item)
+  (@plan.bench_for(item).has(person) or @reply(person) == :came_after_all)
+    and @takes_seat(person, item)
 }
 
-// The same, for someone who is known to have a seat.
+// The same, for someone who is known to be in `seats`.
 fn Turnout.takes_seat(self, person: PersonId, item: Size?) -> Bool {
   answer = @roll_call?.answer(@plan, person) else return true
+  if answer.reply == :came_after_all {
+    return @plan.excuses(person) and has_seat(@plan, @agenda, person, item) and answer.covers(item)
+  }
+
   answer.reply == :present
     and if item is some(at) { not answer.missed.has(at) } else { @plan.invites(person) }
 }
 
 // The record seats them for it, and their latest answer has them there. Someone who holds a seat
 // for the day but sits for no item is in no roll call, and so wasn't at the meeting as a whole.
-pub spec fn was_present(plan: Plan, roll_call: RollCall, person: PersonId, item: Size?) -> Bool {
+pub spec fn was_present(
+  plan: Plan,
+  agenda: [Item],
+  roll_call: RollCall,
+  person: PersonId,
+  item: Size?,
+) -> Bool {
   spec answer = roll_call.answer(plan, person)
-  plan.bench_for(item).has(person)
-    and answer.reply == :present
-    and (every at in answer.missed { item != at })
-    and (item is not none or plan.invites(person))
+  (every at in answer.missed { item != at })
+    and if plan.excuses(person) {
+      answer.reply == :came_after_all and every at, it in agenda {
+        item != at or not (it.involved.has(person) or it.away.has(person))
+      }
+    } else {
+      answer.reply == :present
+        and plan.bench_for(item).has(person)
+        and (item is not none or plan.invites(person))
+    }
+}
+
+// The plan's seats for this item, with the members who came after all back in their own.
+pub fn Turnout.seats(self, item: Size?) -> List<Seat> {
+  (called, own) = (@plan.bench_for(item).seats, @plan.in_office.bench.seats)
+  List.filled_by(
+    called.size,
+    at => if own[at].holder is some(member) and @takes_back(member, called[at].holder, item) {
+      Seat { ..called[at], holder: member }
+    } else {
+      called[at]
+    },
+  )
+}
+
+// A member who missed an item is named on their seat like any other, unless a substitute was in it.
+fn Turnout.takes_back(self, member: PersonId, called: PersonId?, item: Size?) -> Bool {
+  called != member
+    and @reply(member) == :came_after_all
+    and has_seat(@plan, @agenda, member, item)
+    and (@has(member, item) or not (called is some(substitute) and @has(substitute, item)))
 }
 
 pub fn Turnout.count(self, item: Size?) -> Size {
   claim if @roll_call is some(roll_call) {
-    result == @plan.bench_for(item).seats
-      .count(seat => seat.holder is some(id) and was_present(@plan, roll_call, id, item))
+    result == @seats(item)
+      .count(seat => seat.holder is some(id) and was_present(@plan, @agenda, roll_call, id, item))
   } else {
     result == @plan.bench_for(item).attendance()
   }
 
-  claim result <= @plan.bench_for(item).attendance() and result <= @plan.roll.size
+  claim result <= @plan.in_office.bench.seats.size and result <= @plan.roll.size
 
-  @plan.bench_for(item).seats.count(seat => seat.holder is some(id) and @takes_seat(id, item))
+  @seats(item).count(seat => seat.holder is some(id) and @takes_seat(id, item))
 }
 
 pub fn Turnout.minority_count(self, item: Size?) -> Size {
   claim result <= @count(item)
-  claim result == @plan.bench_for(item).seats.count(
+  claim result == @seats(item).count(
     seat => seat.holder is some(id)
       and @has(id, item)
       and @plan.roll.person(id)?.details.gender == @plan.roll.rules.minority
   )
 
-  @plan.bench_for(item).seats.count(
+  @seats(item).count(
     seat => seat.holder is some(id) and @takes_seat(id, item) and @plan.roll.counts_for_minimum(id)
   )
 }
@@ -85,7 +131,7 @@ pub fn Turnout.items_for(self, person: PersonId) -> List<Size> {
     result.has(at) == (at < @plan.items.size and @has(person, at))
   }
 
-  @plan.items_for(person).filter(at => @has(person, at))
+  items_open_to(@plan, @agenda, person).filter(at => @has(person, at))
 }
 
 // Those of the plan's substitutes who come at all.

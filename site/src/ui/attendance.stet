@@ -6,7 +6,7 @@ import extra/data_table
 import ../model/agenda { Item }
 import ../model/letter { Language }
 import ../model/plan { Plan }
-import ../model/roll { Person, PersonId }
+import ../model/roll { PersonId }
 import ../model/roll_call { Answer, RollCall }
 import ../model/turnout { Turnout }
 import ../store
@@ -95,20 +95,23 @@ fn attendees(turnout: Turnout, language: Language) -> List<Attendee> {
   (members + plan.substitutes()).map(person => Attendee {
     id: person.id,
     name: person.details.name,
-    role: say(language, role_of(plan, person)),
+    role: say(language, role_of(turnout, person.id)),
     part: part_of(turnout, person.id, language),
-    signs: plan.invites(person.id) and turnout.reply(person.id) == :present,
+    signs: turnout.attends(person.id),
   })
 }
 
-fn role_of(plan: Plan, person: Person) -> Phrase {
-  if not plan.in_office.bench.has(person.id) { return :substitute }
-  if plan.meeting.bench.has(person.id) { :member } else { :excused_member }
+fn role_of(turnout: Turnout, person: PersonId) -> Phrase {
+  if not turnout.plan.in_office.bench.has(person) { return :substitute }
+  if turnout.plan.meeting.bench.has(person) { return :member }
+  if turnout.attends(person) { :member_after_all } else { :excused_member }
 }
 
 fn part_of(turnout: Turnout, person: PersonId, language: Language) -> Text {
+  if turnout.attends(person) {
+    return say_part(language, turnout.items_for(person), turnout.plan.items.size)
+  }
+
   if not turnout.plan.invites(person) { return "–" }
-  reply = turnout.reply(person)
-  if reply != :present { return say_answer(language, Answer { reply }) }
-  say_part(language, turnout.items_for(person), turnout.plan.items.size)
+  say_answer(language, Answer { reply: turnout.reply(person) })
 }

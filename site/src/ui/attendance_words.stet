@@ -7,23 +7,24 @@ import ../model/roll_call { Answer, Reply }
 import ../model/turnout { Turnout }
 import ./wording { count_text, items_text, when_and_where }
 
-pub table Phrase | english: Str                   | german: Str {
-  heading        | "Attendance list"              | "Anwesenheitsliste"
-  council        | "Works council of"             | "Betriebsrat"
-  role           | "Role"                         | "Funktion"
-  sits_for       | "Sits for"                     | "Nimmt teil"
-  attended       | "Attended"                     | "Teilnahme"
-  signature      | "Signature"                    | "Unterschrift"
-  nobody_sits    | "Nobody sits at this meeting." | "An dieser Sitzung nimmt niemand teil."
-  member         | "Member"                       | "Mitglied"
-  excused_member | "Member, excused"              | "Mitglied, entschuldigt"
-  substitute     | "Substitute"                   | "Ersatzmitglied"
-  whole_meeting  | "The whole meeting"            | "Die ganze Sitzung"
-  only           | "Only"                         | "Nur"
-  all_but        | "All but"                      | "Alle außer"
-  missed         | "missed"                       | "ohne"
-  no_quorum      | "no quorum"                    | "nicht beschlussfähig"
-  corrections    | "Corrections"                  | "Berichtigungen"
+pub table Phrase   | english: Str                   | german: Str {
+  heading          | "Attendance list"              | "Anwesenheitsliste"
+  council          | "Works council of"             | "Betriebsrat"
+  role             | "Role"                         | "Funktion"
+  sits_for         | "Sits for"                     | "Nimmt teil"
+  attended         | "Attended"                     | "Teilnahme"
+  signature        | "Signature"                    | "Unterschrift"
+  nobody_sits      | "Nobody sits at this meeting." | "An dieser Sitzung nimmt niemand teil."
+  member           | "Member"                       | "Mitglied"
+  excused_member   | "Member, excused"              | "Mitglied, entschuldigt"
+  member_after_all | "Member, came after all"       | "Mitglied, doch erschienen"
+  substitute       | "Substitute"                   | "Ersatzmitglied"
+  whole_meeting    | "The whole meeting"            | "Die ganze Sitzung"
+  only             | "Only"                         | "Nur"
+  all_but          | "All but"                      | "Alle außer"
+  missed           | "missed"                       | "ohne"
+  no_quorum        | "no quorum"                    | "nicht beschlussfähig"
+  corrections      | "Corrections"                  | "Berichtigungen"
 }
 
 pub fn say(language: Language, phrase: Phrase) -> Str {

@@ -2,6 +2,7 @@
 import icons { Icon }
 import ../model/line { Seat }
 import ../model/roll { Person, PersonId }
+import ../model/roll_call { Reply }
 import ../model/turnout { Turnout }
 import ./people { list_color, name_of }
 import ./wording { count_unit, minority_unit }
@@ -10,7 +11,7 @@ import ./wording { count_unit, minority_unit }
 // sits.
 pub view CouncilTable(turnout: Turnout, item: Size?, face: view(Person)) {
   live roll = turnout.plan.roll
-  live seats = turnout.plan.bench_for(item).seats
+  live seats = turnout.seats(item)
   live order =
     List.filled_by(@seats.size, at => at).sorted_by(at => @roll.list_place(@seats[at].list))
   live half = @order.size.ceil_div(2)
@@ -37,7 +38,8 @@ pub view CouncilTable(turnout: Turnout, item: Size?, face: view(Person)) {
 
 view Chair(turnout: Turnout, item: Size?, seat: Seat, at: Size, face: view(Person)) {
   live sitter = if seat.holder is some(id) { turnout.plan.roll.person(id) } else { none }
-  live replaced = turnout.plan.replaced_by(seat.holder, at)
+  live is_back = seat.holder is some(id) and turnout.reply(id) == :came_after_all
+  live replaced = if @is_back { none } else { turnout.plan.replaced_by(seat.holder, at) }
   live is_missing = seat.holder is some(id) and not turnout.has(id, item)
 
   <li
@@ -56,6 +58,7 @@ view Chair(turnout: Turnout, item: Size?, seat: Seat, at: Size, face: view(Perso
       } else if @sitter is some(person) and not person.is_elected {
         <small>" moved up"</small>
       }
+      if @is_back { <small>" {Reply.came_after_all.label}"</small> }
       if @sitter is some(person) and @is_missing {
         <small class="missing">" {why_missing(turnout, person.id)}"</small>
       }
@@ -65,8 +68,8 @@ view Chair(turnout: Turnout, item: Size?, seat: Seat, at: Size, face: view(Perso
 
 fn why_missing(turnout: Turnout, person: PersonId) -> Str {
   reply = turnout.reply(person)
-  if reply != :present { return reply.label }
-  if turnout.plan.invites(person) { "Missed this item" } else { "Sat for no item" }
+  if not reply.has_come { return reply.label }
+  if turnout.attends(person) { "Missed this item" } else { "Sat for no item" }
 }
 
 view Figures(turnout: Turnout, item: Size?) {

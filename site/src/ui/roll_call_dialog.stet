@@ -141,5 +141,5 @@ fn answers_in(drafts: [Draft]) -> Answers {
 fn turnout_so_far(plan: Plan, agenda: [Item], drafts: [Draft]) -> Turnout {
   answers =
     answers_in(drafts.map(draft => Draft { ..draft, reply: draft.reply else :did_not_come }))
-  Turnout { plan, roll_call: RollCall.of(plan, agenda, answers) }
+  Turnout { plan, agenda, roll_call: RollCall.of(plan, agenda, answers) }
 }
