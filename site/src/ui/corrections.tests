@@ -4,17 +4,13 @@ import ../model/fixtures {
   answers_of, fall_ill, february, march, resign, thinly_attended, todays_meeting, werk_nord,
 }
 import ./steps {
-  answer, choose_item, correct, figures, open_council, open_part, restore_from, substitutes, totals,
+  answer, choose_item, correct, corrections, figures, open_council, restore_from, substitutes,
+  totals,
 }
 
 with test_tabs
 
 const thin_totals: List<Text> = ["4 of 5 present", "3 of 5 present", "2 of 5 present, no quorum"]
-
-fn corrections(tab: BrowserTab) -> List<Text> {
-  open_part(tab, "Attendance")
-  tab.texts(css(".corrections strong, .corrections p"))
-}
 
 test "a correction goes by the record, whatever has happened to the lists and rules since" {
   set_time_limit(2m)

@@ -14,7 +14,7 @@ ul, li { margin: 0; padding: 0; list-style: none; }
 
 .who, .missed { display: flex; flex-wrap: wrap; align-items: center; gap: 0.2rem 0.7rem; }
 .who strong { font-weight: 550; }
-.missed { grid-column: 1 / -1; font-size: 0.85rem; }
+.missed, .rival { grid-column: 1 / -1; font-size: 0.85rem; }
 .missed label { gap: 0.3rem; font-size: inherit; font-weight: normal; }
 
 /* The counts stay in view while a long roll is gone through. */

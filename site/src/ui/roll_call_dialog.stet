@@ -3,11 +3,12 @@ import ../model/agenda { Item }
 import ../model/meetings { Meeting, MeetingId }
 import ../model/plan { Plan }
 import ../model/roll { PersonId }
-import ../model/roll_call { Answer, Answers, Reply, RollCall, replies_for }
+import ../model/roll_call { Answer, Answers, Reply, RollCall, items_open_to, replies_for }
 import ../model/turnout { Turnout }
 import ../store
 import ./form_dialog { FormDialog }
-import ./wording { count_text }
+import ./people { name_of }
+import ./wording { count_text, items_text }
 
 // `reply` is none until it has been chosen.
 data Draft { key id: PersonId, name: Text, is_uninvited: Bool, reply: Reply?, missed: List<Size> }
@@ -34,7 +35,7 @@ pub view RollCallDialog(id: MeetingId, meeting: Meeting, on.close) {
     on.close={on.close()}
   >
     <div class="roll-call">
-      <ul aria-label="Everyone who is due an invitation">
+      <ul aria-label="Everyone who is due an invitation, and the members who were excused">
         for at, draft in @drafts {
           <Row turnout={@turnout} draft={edit @drafts[at]} on.change={@problem = ""}/>
         }
@@ -80,10 +81,10 @@ view Row(turnout: Turnout, edit draft: Draft, ...li) {
         <option value={reply.name}>{reply.label}</option>
       }
     </select>
-    if @draft.reply == :present and not turnout.plan.items.is_empty() {
+    if @draft.reply is some(reply) and reply.has_come and not turnout.plan.items.is_empty() {
       <div class="missed">
         <span class="muted">"Missed"</span>
-        for at in turnout.plan.items_for(@id) {
+        for at in items_open_to(turnout.plan, turnout.agenda, @id) {
           <label>
             <input
               type="checkbox"
@@ -94,12 +95,36 @@ view Row(turnout: Turnout, edit draft: Draft, ...li) {
             "item {at + 1}"
           </label>
         }
-        if turnout.reply(@id) != :present {
+        if turnout.reply(@id) != reply {
           <span class="warning">"That counts as “{turnout.reply(@id).label}”."</span>
         }
       </div>
     }
+    if turnout.reply(@id) == :came_after_all {
+      for warning in rival_warnings(turnout, @id) {
+        <small class="rival warning">{warning}</small>
+      }
+    }
   </li>
+}
+
+// Names each substitute who is down as present in this member's seat while they are.
+fn rival_warnings(turnout: Turnout, member: PersonId) -> List<Text> {
+  (plan, roll_call) = (turnout.plan, turnout.roll_call else return [])
+  if plan.items.is_empty() {
+    rival = roll_call.rival(plan, turnout.agenda, member, none) else return []
+    return ["{name_of(plan.roll, rival)} is present in the same seat."]
+  }
+
+  var numbers = Map<PersonId, List<Int>>()
+  for at in 0..plan.items.size {
+    rival = roll_call.rival(plan, turnout.agenda, member, at) else continue
+    numbers.get_or_insert(rival, []).push(at + 1)
+  }
+
+  numbers.map(
+    (rival, own) => "{name_of(plan.roll, rival)} is present in the same seat for {items_text(own)}."
+  )
 }
 
 view Count(turnout: Turnout, item: Size?, label: Str) {
@@ -115,7 +140,7 @@ view Count(turnout: Turnout, item: Size?, label: Str) {
 
 fn drafts_for(meeting: Meeting, plan: Plan) -> List<Draft> {
   uninvited = meeting.uninvited(plan)
-  plan.attendees().map(person => {
+  (plan.attendees() + plan.excused()).map(person => {
     is_uninvited = uninvited.has(person.id)
     answer = meeting.roll_call.answer(plan, person.id)
     Draft {

@@ -21,7 +21,7 @@ fn saved(tab: BrowserTab) -> Text? { tab.stored(:unsent, "council") }
 test "the roll call has everyone who is due an invitation as present, and canceling saves nothing" {
   tab = open_roll_call(werk_nord())
   before = saved(tab)
-  expect tab.texts(css(".who strong")) == invited
+  expect tab.texts(css(".who strong")) == invited + ["Anton"]
   expect invited.all(name => tab.value("Answer for {name}") == "present")
   answer(tab, "Axel", "Didn't come")
   tab.click("Cancel")

@@ -36,6 +36,12 @@ pub fn correct(tab: BrowserTab, name: Str, reply: Str) {
   tab.click("Save")
 }
 
+// The day of each correction, followed by its changes.
+pub fn corrections(tab: BrowserTab) -> List<Text> {
+  open_part(tab, "Attendance")
+  tab.texts(css(".corrections strong, .corrections p"))
+}
+
 pub fn choose_item(tab: BrowserTab, title: Str) { tab.click(css(".item-title", text: title)) }
 
 // The name plates of the seats that don't have their own member in them.
