@@ -2,6 +2,7 @@
 // plan without the helpers that the claims use, so they'd notice a slip in one of those.
 import json
 import random
+import time { Date }
 import ./agenda { Item }
 import ./bench { Bench, Call }
 import ./council { Council, unsaved }
@@ -205,26 +206,25 @@ fn there_for(plan: Plan, entered: Answers, at: Size) -> List<Person> {
   })
 }
 
+// Holds the meeting with these answers, or else corrects it.
+fn is_saved(edit council: Council, entered: Answers, day: Date) -> Bool {
+  if council.meetings.all[meeting_id].is_held() {
+    council.meetings.correct(meeting_id, entered, day) catch _ { return false }
+  } else {
+    council.hold(meeting_id, day, answers: entered) catch _ { return false }
+  }
+
+  true
+}
+
 test "through a roll call and its corrections, the figures follow the last answers" (seed: u32) {
   var council = drawn_council(seed), last = Answers()
   plan = council.plan(council.meetings.all[meeting_id])
   for round in 0..4 {
     entered = drawn_answers(plan, Int(seed) * 4 + round)
     is_anyone_there = [Size(0), 1].any(at => not there_for(plan, entered, at).is_empty())
-    is_saved = {
-      if last.is_empty() {
-        council.hold(meeting_id, march(meeting_day), answers: entered)
-      } else {
-        council.meetings.correct(meeting_id, entered, march(meeting_day + round))
-      }
-
-      true
-    } catch _ {
-      false
-    }
-
-    expect is_saved == is_anyone_there
-    if is_saved { last = entered }
+    expect is_saved(edit council, entered, march(meeting_day + round)) == is_anyone_there
+    if is_anyone_there { last = entered }
     if last.is_empty() { continue }
 
     read_back = json.decode<Council>(json.encode(council))
@@ -246,5 +246,91 @@ test "through a roll call and its corrections, the figures follow the last answe
       expect stints[person.id].flat_map(it => it.covers).flat_map(it => it.items).sorted()
         == [Size(0), 1].filter(at => there_for(plan, last, at).has(person))
     }
+  }
+}
+
+// Adds an answer for each excused member. Their substitutes mostly make way for those who come.
+fn with_excused(council: Council, plan: Plan, take answers: Answers, seed: Int) -> Answers {
+  var rng = random.new(seed)
+  for member in plan.roll.people.filter(it => is_excused(council, plan, it)) {
+    answers[member.id] = Answer {
+      reply: if rng.below(3) == 0 { :excused } else { :came_after_all },
+      missed: [Size(0), 1].filter(at => not is_left_out(council, member, at) and rng.below(3) == 0),
+    }
+
+    for at in [Size(0), 1].filter(at => back_for(council, answers, at).has(member)) {
+      if stand_in(plan, member, at) is some(id)
+          and rng.below(8) > 0
+          and not answers[id].missed.has(at) {
+        answers[id].missed.push(at)
+      }
+    }
+  }
+
+  answers
+}
+
+fn is_left_out(council: Council, person: Person, at: Size) -> Bool {
+  item = council.meetings.all[meeting_id].items[at]
+  (item.involved + item.away).has(person.id)
+}
+
+fn back_for(council: Council, entered: Answers, at: Size) -> List<Person> {
+  council.roll.as_of(march(meeting_day)).people.filter(person => {
+    answer = entered.get(person.id) else return false
+    answer.reply == :came_after_all
+      and not answer.missed.has(at)
+      and not is_left_out(council, person, at)
+  })
+}
+
+// This follows the calls, where the code goes by the seats' positions.
+fn stand_in(plan: Plan, member: Person, at: Size) -> PersonId? {
+  called = try plan.meeting.calls.first_where(call => call.opening.leaver == member.id)?.called
+  if plan.calls_for(at).first_where(call => call.opening.leaver == called) is some(call) {
+    call.called
+  } else {
+    called
+  }
+}
+
+test "those who came after all are counted by their last answers, one to a seat" (seed: u32) {
+  var council = drawn_council(seed), last = Answers()
+  plan = council.plan(council.meetings.all[meeting_id])
+  expect plan.excused() == plan.roll.people.filter(it => is_excused(council, plan, it))
+  for round in 0..4 {
+    entered =
+      with_excused(council, plan, drawn_answers(plan, Int(seed) * 4 + round), Int(seed) - round - 1)
+    is_possible = [Size(0), 1].any(
+      at => not (there_for(plan, entered, at) + back_for(council, entered, at)).is_empty()
+    )
+      and [Size(0), 1].all(
+        at => back_for(council, entered, at).all(
+          member => not there_for(plan, entered, at).any(it => it.id == stand_in(plan, member, at))
+        )
+      )
+    expect is_saved(edit council, entered, march(meeting_day + round)) == is_possible
+    if is_possible { last = entered }
+    if last.is_empty() { continue }
+
+    read_back = json.decode<Council>(json.encode(council))
+    turnout = read_back.turnout(read_back.meetings.all[meeting_id])
+    for at in 0..2 {
+      there = there_for(plan, last, at) + back_for(council, last, at)
+      expect turnout.count(at) == there.size
+      expect turnout.minority_count(at)
+        == there.count(it => it.details.gender == plan.roll.rules.minority)
+    }
+
+    back =
+      plan.roll.people.filter(it => [Size(0), 1].any(at => back_for(council, last, at).has(it)))
+    came = plan.roll.people.filter(it => [Size(0), 1].any(at => there_for(plan, last, at).has(it)))
+    made_way = plan.meeting.calls
+      .filter(call => back.any(it => it.id == call.opening.leaver))
+      .filter_map(call => call.called)
+    expect turnout.count(none)
+      == back.size + came.count(it => sits(plan.meeting.bench, it) and not made_way.has(it.id))
+    expect stints_by_person(read_back.meetings).keys()
+      == came.filter(it => not sits(plan.in_office.bench, it)).map(it => it.id)
   }
 }
