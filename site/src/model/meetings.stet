@@ -72,7 +72,7 @@ pub table MeetingRefusal | message: Str {
   nobody_sits            | "Nobody sits at this meeting, so there's nothing to record."
   unanswered             | "Choose an answer for everyone."
   not_seated             | "An answer doesn't go with this meeting's seats. Cancel, and open it again."
-  seat_shared            | "A member and their substitute can't both have the seat. Say which of them had it."
+  seat_shared            | "A member and their substitute can't both have the seat. Change an answer, or what they missed."
   nobody_present         | "At least one person has to be present."
 }
 

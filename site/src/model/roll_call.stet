@@ -53,8 +53,18 @@ pub fn RollCall.answer(self, plan: Plan, person: PersonId) -> Answer {
 
 // Someone's answer as it stood before the correction at this position.
 pub fn RollCall.answer_before(self, at: Size, plan: Plan, person: PersonId) -> Answer {
+  @given_before(at, person) else Answer.preselected(plan, person)
+}
+
+// Someone's latest answer, unless they've only ever had the preselected one. Finding that takes a
+// search of the seats, which is too slow to make for each seat in a count.
+pub fn RollCall.given(self, person: PersonId) -> Answer? {
+  @given_before(@corrections.size, person)
+}
+
+fn RollCall.given_before(self, at: Size, person: PersonId) -> Answer? {
   latest = @corrections[..at].find_last_where(correction => correction.answers.has(person))
-    else return @first.get(person) else Answer.preselected(plan, person)
+    else return @first.get(person)
   @corrections[latest].answers[person]
 }
 
@@ -129,9 +139,8 @@ pub fn RollCall.rival(
   member: PersonId,
   item: Size?,
 ) -> PersonId? {
-  if not (@answer(plan, member).covers(item) and has_seat(plan, agenda, member, item)) {
-    return none
-  }
+  answer = try @given(member)
+  if not (answer.covers(item) and has_seat(plan, agenda, member, item)) { return none }
 
   substitute = try plan.holder_for(member, item)
   if @answer(plan, substitute).covers(item) { substitute } else { none }

@@ -4,7 +4,7 @@ import ./agenda { Item }
 import ./line { Seat }
 import ./plan { Plan }
 import ./roll { Person, PersonId }
-import ./roll_call { Reply, RollCall, has_seat, items_open_to }
+import ./roll_call { Answer, Reply, RollCall, has_seat, items_open_to }
 
 // `roll_call` is none until the meeting is held. Throughout, `item` is a position in the agenda, or
 // none for the meeting as a whole.
@@ -16,10 +16,15 @@ pub fn Turnout.reply(self, person: PersonId) -> Reply {
   @roll_call?.answer(@plan, person).reply else :present
 }
 
+pub fn Turnout.came_after_all(self, person: PersonId) -> Bool {
+  claim result == (@reply(person) == :came_after_all)
+
+  @roll_call?.given(person)?.reply == :came_after_all
+}
+
 // Whether someone is there for any of the meeting.
 pub fn Turnout.attends(self, person: PersonId) -> Bool {
-  reply = @reply(person)
-  reply == :came_after_all or (reply == :present and @plan.invites(person))
+  @came_after_all(person) or (@reply(person) == :present and @plan.invites(person))
 }
 
 pub fn Turnout.has(self, person: PersonId, item: Size?) -> Bool {
@@ -29,13 +34,13 @@ pub fn Turnout.has(self, person: PersonId, item: Size?) -> Bool {
     result == @plan.bench_for(item).has(person)
   }
 
-  (@plan.bench_for(item).has(person) or @reply(person) == :came_after_all)
-    and @takes_seat(person, item)
+  (@plan.bench_for(item).has(person) or @came_after_all(person)) and @takes_seat(person, item)
 }
 
 // The same, for someone who is known to be in `seats`.
 fn Turnout.takes_seat(self, person: PersonId, item: Size?) -> Bool {
-  answer = @roll_call?.answer(@plan, person) else return true
+  roll_call = @roll_call else return true
+  answer = roll_call.given(person) else Answer {}
   if answer.reply == :came_after_all {
     return @plan.excuses(person) and has_seat(@plan, @agenda, person, item) and answer.covers(item)
   }
@@ -82,7 +87,7 @@ pub fn Turnout.seats(self, item: Size?) -> List<Seat> {
 // A member who missed an item is named on their seat like any other, unless a substitute was in it.
 fn Turnout.takes_back(self, member: PersonId, called: PersonId?, item: Size?) -> Bool {
   called != member
-    and @reply(member) == :came_after_all
+    and @came_after_all(member)
     and has_seat(@plan, @agenda, member, item)
     and (@has(member, item) or not (called is some(substitute) and @has(substitute, item)))
 }

@@ -38,7 +38,7 @@ pub view CouncilTable(turnout: Turnout, item: Size?, face: view(Person)) {
 
 view Chair(turnout: Turnout, item: Size?, seat: Seat, at: Size, face: view(Person)) {
   live sitter = if seat.holder is some(id) { turnout.plan.roll.person(id) } else { none }
-  live is_back = seat.holder is some(id) and turnout.reply(id) == :came_after_all
+  live is_back = seat.holder is some(id) and turnout.came_after_all(id)
   live replaced = if @is_back { none } else { turnout.plan.replaced_by(seat.holder, at) }
   live is_missing = seat.holder is some(id) and not turnout.has(id, item)
 

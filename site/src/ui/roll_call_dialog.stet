@@ -100,9 +100,9 @@ view Row(turnout: Turnout, edit draft: Draft, ...li) {
         }
       </div>
     }
-    if turnout.reply(@id) == :came_after_all {
+    if turnout.came_after_all(@id) {
       for warning in rival_warnings(turnout, @id) {
-        <small class="rival warning">{warning}</small>
+        <span class="rival warning">{warning}</span>
       }
     }
   </li>
