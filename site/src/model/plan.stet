@@ -73,6 +73,16 @@ pub fn Plan.new(roll: Roll, absences: [Absence], day: Date, agenda: [Item]) -> P
     if result.meeting.bench.has(person.id) { can_attend(person, day, absences) }
   }
 
+  // The excused are just those members who are still in office and have an absence that day.
+  claim every person in roll.people {
+    result.excuses(person.id)
+      == (result.in_office.bench.has(person.id)
+        and not person.has_left_before(day)
+        and any absence in absences {
+          absence.person == person.id and absence.from <= day <= absence.to
+        })
+  }
+
   // Nobody sits for an item that concerns them, or that they can't be there for.
   claim every at, item in agenda {
     every person in roll.people {
@@ -107,6 +117,16 @@ pub fn ignores_later_departure(
 }
 
 fn work_out(roll: Roll, absences: [Absence], day: Date, agenda: [Item]) -> Plan {
+  claim every person in roll.people {
+    if result.in_office.bench.has(person.id) { not person.has_left_before(day) }
+  }
+
+  claim every person in roll.people {
+    result.excuses(person.id)
+      == (result.in_office.bench.has(person.id)
+        and Occasion { day, absences }.obstacle(person) is not none)
+  }
+
   in_office = after_departures(roll)
   meeting = refilled(in_office.bench, roll, Occasion { day, absences })
   items = agenda.map(item => {
@@ -124,6 +144,12 @@ fn work_out(roll: Roll, absences: [Absence], day: Date, agenda: [Item]) -> Plan 
 
 fn refilled(take bench: Bench, roll: Roll, occasion: Occasion) -> Sitting {
   claim result.follows(old bench, roll, occasion)
+  claim every person in roll.people {
+    if old bench.has(person.id) and occasion.obstacle(person) is none {
+      result.bench.has(person.id)
+    }
+  }
+
   claim result.bench.seats.size == old bench.seats.size
   claim every person in roll.people {
     if result.bench.has(person.id) { occasion.obstacle(person) is none }
@@ -138,12 +164,18 @@ fn refilled(take bench: Bench, roll: Roll, occasion: Occasion) -> Sitting {
 fn after_departures(roll: Roll) -> Sitting {
   claim result.bench.seats.size <= roll.size
   claim result.follows_the_election(roll, first_days_gone(roll))
+  claim every person in roll.people {
+    if person.departure?.last_day.plus_days(1) is not none { not result.bench.has(person.id) }
+  }
 
   days = first_days_gone(roll)
   var sitting = Sitting { bench: Bench.elected(roll) }
   for at, day in days {
     // Each pass adds one round to the chain that starts at the election.
     invariant sitting.follows_the_election(roll, days[..at])
+    invariant every person in roll.people {
+      if at > 0 and person.has_left_before(days[at - 1]) { not sitting.bench.has(person.id) }
+    }
 
     calls = sitting.bench.refill(roll, Occasion { day })
     sitting.calls.append(calls)
@@ -253,7 +285,11 @@ pub fn Plan.excuses(self, person: PersonId) -> Bool {
     and not @invites(person)
 }
 
-pub fn Plan.excused(self) -> List<Person> { @roll.people.filter(person => @excuses(person.id)) }
+pub fn Plan.excused(self) -> List<Person> {
+  claim every person in @roll.people { result.has(person) == @excuses(person.id) }
+
+  @roll.people.filter(person => @excuses(person.id))
+}
 
 // Who has this member's seat for the item, by the plan.
 pub fn Plan.holder_for(self, member: PersonId, item: Size?) -> PersonId? {

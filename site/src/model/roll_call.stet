@@ -148,11 +148,12 @@ pub fn RollCall.rival(
 
 // Whether two people are present in one seat for some item, or for a meeting that has no agenda.
 pub fn RollCall.shares_a_seat(self, plan: Plan, agenda: [Item]) -> Bool {
-  plan.excused().any(member => if plan.items.is_empty() {
-    @rival(plan, agenda, member.id, none) is not none
-  } else {
-    any at in 0..plan.items.size { @rival(plan, agenda, member.id, at) is not none }
-  })
+  plan.excused().any(member => @has_rival(plan, agenda, member.id))
+}
+
+pub fn RollCall.has_rival(self, plan: Plan, agenda: [Item], member: PersonId) -> Bool {
+  if plan.items.is_empty() { return @rival(plan, agenda, member, none) is not none }
+  any at in 0..plan.items.size { @rival(plan, agenda, member, at) is not none }
 }
 
 // Whether every answer is one that could have been recorded for this plan.

@@ -34,6 +34,14 @@ pub fn Turnout.has(self, person: PersonId, item: Size?) -> Bool {
     result == @plan.bench_for(item).has(person)
   }
 
+  // An excused member only counts if their latest answer says that they came, and not for an item
+  // that they missed.
+  claim if result and @plan.in_office.bench.has(person) and not @plan.bench_for(item).has(person) {
+    @roll_call?.answer(@plan, person) is some(answer)
+      and answer.reply == :came_after_all
+      and every at in answer.missed { item != at }
+  }
+
   (@plan.bench_for(item).has(person) or @came_after_all(person)) and @takes_seat(person, item)
 }
 
@@ -73,6 +81,34 @@ pub spec fn was_present(
 
 // The plan's seats for this item, with the members who came after all back in their own.
 pub fn Turnout.seats(self, item: Size?) -> List<Seat> {
+  spec planned = @plan.bench_for(item).seats
+  claim result.size == planned.size and every at, seat in result {
+    seat == planned[at]
+      or seat.holder is some(id)
+        and @came_after_all(id)
+        and @plan.in_office.bench.seats[at].holder == id
+  }
+
+  // Nobody who is there fills two seats.
+  claim every i, a in result {
+    every j, b in result {
+      i == j or a.holder != b.holder or not (a.holder is some(id) and @has(id, item))
+    }
+  }
+
+  // Everyone who is there has a seat, unless its member came after all and is there too.
+  claim every person: PersonId {
+    if @has(person, item) {
+      any at, seat in result {
+        seat.holder == person
+          or planned[at].holder == person
+            and seat.holder is some(id)
+            and @has(id, item)
+            and @plan.excuses(id)
+      }
+    }
+  }
+
   (called, own) = (@plan.bench_for(item).seats, @plan.in_office.bench.seats)
   List.filled_by(
     called.size,
@@ -82,6 +118,49 @@ pub fn Turnout.seats(self, item: Size?) -> List<Seat> {
       called[at]
     },
   )
+}
+
+// In a roll call that can be saved, that exception never applies to an item or to a meeting with no
+// agenda.
+pub proof fn seats_everyone_present(turnout: Turnout, person: PersonId, item: Size?) {
+  require turnout.roll_call is some(roll_call)
+    and not roll_call.shares_a_seat(turnout.plan, turnout.agenda)
+  require if item is some(at) {
+    at < turnout.plan.items.size
+  } else {
+    turnout.plan.items.is_empty()
+  }
+
+  claim if turnout.has(person, item) {
+    any seat in turnout.seats(item) { seat.holder == person }
+  }
+
+  spec plan = turnout.plan
+  spec roll_call = turnout.roll_call else RollCall {}
+  prove every member in plan.excused() { not roll_call.has_rival(plan, turnout.agenda, member.id) }
+  prove every member in plan.excused() {
+    roll_call.rival(plan, turnout.agenda, member.id, item) is none
+  } by {
+    cases item is none
+  }
+
+  prove every member in plan.roll.people {
+    if plan.excuses(member.id) {
+      roll_call.rival(plan, turnout.agenda, member.id, item) is none
+    }
+  }
+
+  prove every at, seat in plan.in_office.bench.seats {
+    if seat.holder is some(member) {
+      plan.holder_for(member, item) == plan.bench_for(item).seats[at].holder
+    }
+  }
+
+  prove every at, seat in plan.in_office.bench.seats {
+    if seat.holder is some(member) and plan.excuses(member) and turnout.has(member, item) {
+      plan.bench_for(item).seats[at].holder != person or not turnout.has(person, item)
+    }
+  }
 }
 
 // A member who missed an item is named on their seat like any other, unless a substitute was in it.
