@@ -124,6 +124,5 @@ pub proof fn turn_is_fair(
   require now.uses_room(turn, room, room_after)
   claim is_fair_so_far(before, after, room_after)
 
-  unfold now.leads_to(after, turn)
   turn_seats_one(now, after, turn)
 }

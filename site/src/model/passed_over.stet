@@ -73,6 +73,8 @@ pub proof fn turn_shuts_out_its_losers(
   }
 
   turn_stays_in_its_pool(now, after, turn)
+
+  // Those who were passed over earlier stay shut out.
   nobody_gets_back_in(now, after, turn, surplus, left)
 
   // Whoever this turn passes over for the minimum was shut out already.
@@ -82,8 +84,5 @@ pub proof fn turn_shuts_out_its_losers(
         and now.roll.person(skip.person) is some(person)
         and is_shut_out(person, now, surplus)
     }
-  } by {
-    unfold now.leads_to(after, turn)
-    unfold is_right_call(now.roll, now.occasion, now.seats, call)
   }
 }
