@@ -12,7 +12,7 @@ The first visit shows a made-up council. Try it out, and then press **Start your
 2. Under **Rules**, enter the gender minimum, and what happens when a list is exhausted. Backups are here too.
 3. Under **Absences**, enter who is away. That includes substitutes.
 4. Under **Meetings**, write the agenda, and say who is personally involved in an item. Click a seat to excuse its holder. The invitations come in English or German, and once you've marked one as sent, the page tells you if it has to be changed or withdrawn.
-5. Print the attendance list, in English or German. Afterward press **Record as held**, and say in the roll call who really came. **Correct the attendance** changes those answers later.
+5. Print the attendance list, in English or German. Afterward press **Record as held**, and say in the roll call who really came, including any excused member who came after all. **Correct the attendance** changes those answers later.
 6. **Substitutes** shows and prints when each substitute sat.
 
 ## Open question
@@ -92,8 +92,10 @@ These hold for every council, and `stet prove` checks them. Those about a round 
 - **A round only ends short of the minimum** if nobody of the minority is still free who could have had a seat that it gave to someone else or left empty. With "Stay on the list", that means nobody on the list that filled the seat.
 - **Later resignations never change a meeting.** A departure whose last day is the meeting's or later leaves its plan as it was. Once a meeting is recorded as held, its plan is that record, whatever happens to the lists, absences or rules.
 - **A held meeting only changes if its attendance is corrected, its record is withdrawn, or the whole council is replaced.** No change through `store.change` alters or removes it, or its answers. Withdrawing a record is a separate call, which changes no other meeting and is only made after a yes.
-- **Nobody counts as present unless the record seats them and their latest answer has them there.** Each count, quorum and gender figure of a held meeting is of exactly those people, for an item and for the meeting as a whole.
-- **The answers that are passed in are the ones recorded,** and missing all of one's items is recorded as "Didn't come". They change no seat, absence or other meeting. That each is for someone whom the record seats, and that somebody is present, is checked on every save.
+- **Nobody counts as present unless the record seats them and their latest answer has them there.** Each count, quorum and gender figure of a held meeting is of exactly those people, for an item and for the meeting as a whole. The one exception is that the meeting as a whole leaves out a substitute whose member came after all.
+- **An excused member only counts if their latest answer says that they came,** and never for an item that they missed, are involved in or are away for. Those who are excused are just the members who are in office and have an absence that day.
+- **Coming after all adds no seat.** Such a member counts once, in their own seat, so attendance still can't exceed the council's size. That no substitute is present in it for the same item is checked on every save.
+- **The answers that are passed in are the ones recorded,** and missing all of one's items is recorded as "Didn't come", or as "Excused" for an excused member. They change no seat, absence or other meeting. That each is for someone whom the record seats or excuses, and that somebody is present, is checked on every save.
 - **A correction never changes who was called or why, and never loses an earlier answer.** It changes nothing but that meeting's roll call, to which it adds one entry with the day and just the changed answers, or none if none changed.
 - **Someone is listed as a substitute for a meeting if, and only if, they were present at it as one.** The order, the number of meetings, the items, whom they replaced and their names are only tested.
 - **New code can't go round that.** Only the functions that app.stet lists may write to the browser's storage, or give Undo a council to put back. `stet check` refuses any other that the page can reach, in store.stet or elsewhere, whether it calls `save`, a slot or the storage itself.
@@ -112,7 +114,7 @@ These hold for every council, and `stet prove` checks them. Those about a round 
 
 A save or a backup isn't read if it has more seats than the council's size, someone in two seats, two people or lists with one id, or a candidate on no list. Nor is it read if a record's rounds differ in their number of seats, if its items don't match its agenda, or if it seats someone for an item that they're involved in or away for.
 
-Nor is it read if it has an answer for someone, or about an item, that its record doesn't seat them for, even one that was corrected later. The same goes for an answer that no roll call would record, such as "Not reached in time" for a member, and for answers at a meeting that hasn't been held.
+Nor is it read if it has an answer for someone, or about an item, that its record doesn't seat them for, even one that was corrected later. An excused member's seat is their own. The same goes for an answer that no roll call would record, such as "Not reached in time" for a member or "Came after all" for anyone who wasn't excused, for latest answers that put two people in one seat, and for answers at a meeting that hasn't been held.
 
 Beyond that, a record's seats and reasons are taken as they were saved, since an earlier version may have worked them out differently.
 
@@ -128,7 +130,7 @@ Only one damaged save is kept. If a second is damaged before you've discarded th
 
 - Which of several open seats is filled first, and so which one bears the minimum.
 - The quotients that are shown beside a loan, and that each reason reaches the screen.
-- Who is flagged as having had no invitation.
+- Who is flagged as having had no invitation, and which substitute the roll call names as being in a member's seat.
 - The "No quorum" in the list of meetings, pasting, saving, backups, Undo and working in two tabs.
 - Keeping a damaged save, its warning and its download.
 - What the letters say, marking them as sent, and which of them have to be sent again or withdrawn.

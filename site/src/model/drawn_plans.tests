@@ -294,6 +294,18 @@ fn stand_in(plan: Plan, member: Person, at: Size) -> PersonId? {
   }
 }
 
+// Somebody is there, and no member is there along with their own substitute.
+fn could_happen(council: Council, plan: Plan, entered: Answers) -> Bool {
+  var is_anyone_there = false
+  for at in 0..2 {
+    (there, back) = (there_for(plan, entered, at), back_for(council, entered, at))
+    if back.any(member => there.any(it => it.id == stand_in(plan, member, at))) { return false }
+    if not (there + back).is_empty() { is_anyone_there = true }
+  }
+
+  is_anyone_there
+}
+
 test "those who came after all are counted by their last answers, one to a seat" (seed: u32) {
   var council = drawn_council(seed), last = Answers()
   plan = council.plan(council.meetings.all[meeting_id])
@@ -301,14 +313,7 @@ test "those who came after all are counted by their last answers, one to a seat"
   for round in 0..4 {
     entered =
       with_excused(council, plan, drawn_answers(plan, Int(seed) * 4 + round), Int(seed) - round - 1)
-    is_possible = [Size(0), 1].any(
-      at => not (there_for(plan, entered, at) + back_for(council, entered, at)).is_empty()
-    )
-      and [Size(0), 1].all(
-        at => back_for(council, entered, at).all(
-          member => not there_for(plan, entered, at).any(it => it.id == stand_in(plan, member, at))
-        )
-      )
+    is_possible = could_happen(council, plan, entered)
     expect is_saved(edit council, entered, march(meeting_day + round)) == is_possible
     if is_possible { last = entered }
     if last.is_empty() { continue }

@@ -56,8 +56,8 @@ pub fn RollCall.answer_before(self, at: Size, plan: Plan, person: PersonId) -> A
   @given_before(at, person) else Answer.preselected(plan, person)
 }
 
-// Someone's latest answer, unless they've only ever had the preselected one. Finding that takes a
-// search of the seats, which is too slow to make for each seat in a count.
+// Someone's latest answer, or none if they've only ever had the preselected one. Unlike `answer` it
+// doesn't search the seats, so a count can ask it for each of them.
 pub fn RollCall.given(self, person: PersonId) -> Answer? {
   @given_before(@corrections.size, person)
 }
