@@ -78,37 +78,49 @@ And in detail:
 
 ## What's proved
 
-These hold for every council, and `stet prove` checks them. Those about a round are proved of the plan that a meeting shows and records, for each of its rounds and under every setting of the rules.
+`stet prove` checks these for every council and every setting of the rules. [Where the proofs stop](#where-the-proofs-stop) has the gaps that they share.
+
+### Who is called
+
+"Round" and "plain order" are explained under [How seats are filled](#how-seats-are-filled).
 
 - **Nobody fills two seats, and attendance never exceeds the council's size.**
 - **The rounds come in order.** Moving up starts from the election and takes the departures by date. The day's round starts from that, and each item's from the day's.
-- **Nobody is given a seat** who has left, is absent that day, or is involved in that item or away for it.
-- **No round unseats anyone who can sit,** and a seat that it opens stays empty only if nobody is free whom the rule on exhausted lists allows.
-- **Nobody jumps the queue.** A seat goes to the first free substitute on its own list, and then on the other lists, by their next quotient or in the council's order. The one exception is that someone of the minority may go ahead of those who aren't, if the minority ends that round with no more than its minimum. With "Stay on the list" that's only within one list. With "Leave the seat empty", nothing else takes a seat to another list.
-- **A list fills its own seats before it lends.** If someone is called to another list's seat, each seat of their own list that the round opened goes to someone from that list. A round that misses this starts over with that list's seats ahead of its loans, and it's proved that this comes to an end.
-- **A substitute is skipped only for a recorded reason.** Each seat that's opened has one explanation, which names just the substitutes who were ahead of the one called, or all who could have had the seat if it stays empty. Each reason is true: a departure, absence or involvement that was entered, a seat that they already have, or the gender minimum.
-- **"Gender minimum" is a true reason.** Whoever is shown as passed over for it was free to sit, isn't of the minority, and gets no seat in that round. More of the minority sit than in the plain order, and no more than the minimum.
-- **Each lost turn gains a seat.** For each person whom the plain order would seat and who doesn't sit, at least one more of the minority does. The minimum never leaves out one of the minority whom the plain order seats, and never leaves more seats empty.
-- **A round only ends short of the minimum** if nobody of the minority is still free who could have had a seat that it gave to someone else or left empty. With "Stay on the list", that means nobody on the list that filled the seat.
-- **Later resignations never change a meeting.** A departure whose last day is the meeting's or later leaves its plan as it was. Once a meeting is recorded as held, its plan is that record, whatever happens to the lists, absences or rules.
-- **A held meeting only changes if its attendance is corrected, its record is withdrawn, or the whole council is replaced.** No change through `store.change` alters or removes it, or its answers. Withdrawing a record is a separate call, which changes no other meeting and is only made after a yes.
-- **Nobody counts as present unless the record seats them and their latest answer has them there.** Each count, quorum and gender figure of a held meeting is of exactly those people, for an item and for the meeting as a whole. The one exception is that the meeting as a whole leaves out a substitute whose member came after all.
-- **An excused member only counts if their latest answer says that they came,** and never for an item that they missed, are involved in or are away for. Those who are excused are just the members who are in office and have an absence that day.
-- **Coming after all adds no seat.** Such a member counts once, in their own seat, so attendance still can't exceed the council's size. That no substitute is present in it for the same item is checked on every save.
-- **The answers that are passed in are the ones recorded,** and missing all of one's items is recorded as "Didn't come", or as "Excused" for an excused member. They change no seat, absence or other meeting. That each is for someone whom the record seats or excuses, and that somebody is present, is checked on every save.
-- **A correction never changes who was called or why, and never loses an earlier answer.** It changes nothing but that meeting's roll call, to which it adds one entry with the day and just the changed answers, or none if none changed.
+- **Nobody sits** who has left, is absent that day, or is involved in that item or away for it.
+- **No round unseats anyone who can sit.** A seat that it opens only stays empty if the rule on exhausted lists allows nobody who is free.
+- **Nobody jumps the queue.** A seat goes to the first free substitute on its own list. After that the other lists are asked, by their next quotient or in the council's order, unless the rule is "Leave the seat empty". That a seat lent in an earlier round counts toward the lender's quotient is only tested.
+- **Only the gender minimum changes that order.** Someone of the minority may go ahead of those who aren't, if the minority ends that round with no more than its minimum. With "Stay on the list", they only go ahead of people on their own list.
+- **A list fills its own seats before it lends.** If someone is called to another list's seat, each seat of their own list that the round opened goes to someone from that list.
+- **A substitute is skipped only for a recorded reason.** Each opened seat has one explanation. It names just those who were ahead of the one called, or all who could have had the seat if it stays empty. Each reason is true: a departure, absence or involvement that was entered, a seat that they already have, or the gender minimum.
+- **"Gender minimum" is a true reason.** Whoever is passed over for it was free to sit, isn't of the minority, and gets no seat in that round. More of the minority then sit than in the plain order, and no more than the minimum.
+- **Each turn lost to the minimum gains the minority a seat.** Compared with the plain order, the minimum never leaves out anyone of the minority, and never leaves more seats empty.
+- **A round only ends short of the minimum** if no free substitute of the minority could have had a seat that the round gave to someone else or left empty. With "Stay on the list", only those on the list that filled the seat could have.
+- **Later resignations never change a meeting.** A departure whose last day is the meeting's or later leaves its seats as they were.
+
+### Who came
+
+- **Nobody counts as present unless the record seats them and their latest answer has them there.** An item's count, quorum and gender figure are of exactly those people.
+- **The meeting as a whole counts each seat once.** It counts the member if they came after all, and otherwise whoever was called for the day, if they came. It leaves out substitutes for single items, so it can show no quorum though every item had one.
+- **An excused member only counts if their latest answer says that they came,** and never for an item that they missed, are involved in or are away for. The excused are just the members in office who have an absence that day.
+- **Coming after all adds no seat.** Such a member counts once, in their own seat. That no substitute is present in it for the same item is checked on every save.
+- **A roll call records its answers, and changes no seat, absence or other meeting.** Missing all of one's items is recorded as "Didn't come", or as "Excused" for an excused member. That each answer is for someone whom the record seats or excuses, and that somebody is present, is checked on every save.
+- **A correction never changes who was called or why, and never loses an earlier answer.** It adds one entry to that meeting's roll call, with just the answers that changed. If none did, it adds nothing. That the entry is dated today is only tested.
 - **Someone is listed as a substitute for a meeting if, and only if, they were present at it as one.** The order, the number of meetings, the items, whom they replaced and their names are only tested.
-- **New code can't go round that.** Only the functions that app.stet lists may write to the browser's storage, or give Undo a council to put back. `stet check` refuses any other that the page can reach, in store.stet or elsewhere, whether it calls `save`, a slot or the storage itself.
+
+### What's kept
+
+- **A held meeting only changes if its attendance is corrected or its record is withdrawn.** No change to the lists, absences, rules or other meetings alters or removes it.
 - **Changing a meeting, recording it, correcting it or withdrawing its record never forgets a letter that was marked as sent,** and never counts another as sent.
-- **It takes a yes to delete a meeting, or to replace a saved council** with a backup or a new one. That includes an example that has been changed.
-- **It takes a yes to discard a damaged save.** That it can be downloaded until then is only tested.
+- **It takes a yes to withdraw a record, to delete a meeting, or to replace a saved council** with a backup or a new one. That includes an example that has been changed.
+- **It takes a yes to discard a damaged save,** unless a newer damaged save takes its place. That it can be downloaded until then is only tested.
 
 ### Where the proofs stop
 
-- At the plan, the answers and the figures. That the roll call passes on what was entered, and that the screens, letters and printouts show things rightly, is only tested.
-- Undo, Redo, restoring a backup, starting a new council and a save in another tab replace the whole council, records included. So does the example, when the save can't be read.
-- An edit inside one of the functions that app.stet lists as writers, or inside a helper of theirs such as `store.save`, is only covered by tests. The exception is the change that's passed to `store.change`, which is proved. Adding to that list needs a reviewer's eye.
-- They're about calls that return. That working out a plan never panics is only tested.
+- **Forms and screens.** That a form passes on what was entered, and that the screens, letters and printouts show things rightly, is only tested.
+- **Saving.** That a change reaches the browser's storage, and that the page warns you if it doesn't, is only tested. A change that wasn't saved is gone after a reload, even a held meeting's record.
+- **Whatever replaces the whole council** replaces its records too. Restoring a backup and starting a new council ask first. Undo, Redo and a save in another tab don't, so Undo can take back a record, a correction or a new meeting without a question. The example also takes the place of a save that can't be read.
+- **Crashes.** That working out the seats never stops with an error is only tested.
+- **Changes to the code that saves.** Only the functions that app.stet lists may write the saved council, or give Undo one to put back, and `stet check` refuses any other. Every change that's passed to `store.change` is proved to keep the held meetings. But an edit inside a listed function, or a helper such as `store.save`, is only covered by tests, and adding to the list needs a reviewer's eye.
 
 ## What's checked when a file is read
 
