@@ -1,7 +1,7 @@
 // What becomes of a save that can't be read.
 import random
 import test_tabs { BrowserTab, becomes_true, css, open_tab, wait }
-import ./steps { restore_from }
+import ./steps { download, restore_from }
 
 with test_tabs
 
@@ -16,14 +16,6 @@ fn open_damaged(text: Str) -> BrowserTab {
 }
 
 fn warns(tab: BrowserTab) -> Bool { tab.has_text(css("main"), "can't be read") }
-
-// After ten downloads in quick succession, the next one has to wait.
-fn download(tab: BrowserTab, button: Str) -> Text {
-  earlier = tab.downloads().size
-  tab.click(button)
-  expect becomes_true(2s, () => tab.downloads().size > earlier)
-  tab.downloads()[earlier].text()
-}
 
 fn damaged_text(tab: BrowserTab) -> Text { download(tab, "Download the damaged save") }
 

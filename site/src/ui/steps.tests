@@ -1,7 +1,7 @@
 // Steps and questions that the page tests share. The tests' clock starts on Monday, March 1, 2027,
 // so the example's next meeting is on March 11.
 import json
-import test_tabs { BrowserTab, css, open_tab, role }
+import test_tabs { BrowserTab, becomes_true, css, open_tab, role }
 import ../model/council { Council }
 
 pub fn open_next_meeting() -> BrowserTab {
@@ -68,6 +68,14 @@ pub fn start_council(seats: Int) -> BrowserTab {
   tab.type("Number of seats", "{seats}")
   tab.click("Save")
   tab
+}
+
+// After ten downloads in quick succession, the next one has to wait.
+pub fn download(tab: BrowserTab, button: Str) -> Text {
+  earlier = tab.downloads().size
+  tab.click(button)
+  expect becomes_true(2s, () => tab.downloads().size > earlier)
+  tab.downloads()[earlier].text()
 }
 
 // A page that has just loaded declines a question that no press led to, so this presses the button.

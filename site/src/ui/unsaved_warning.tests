@@ -1,0 +1,62 @@
+// What the page does while a tab has changes that it couldn't save.
+import json
+import test_tabs { BrowserTab, css }
+import ../model/council { Council }
+import ../model/fixtures { todays_meeting, werk_nord }
+import ./steps { download, open_council }
+
+with test_tabs
+
+fn warns(tab: BrowserTab) -> Bool { tab.has_text(css("body"), "Your changes couldn't be saved") }
+
+// "Stay on the list" is chosen while the storage is full, which it still is afterward.
+fn open_unsaved() -> BrowserTab {
+  tab = open_council(werk_nord())
+  tab.click("Rules")
+  tab.set_storage_full(true)
+  tab.click("Stay on the list")
+  tab
+}
+
+fn open_meeting(tab: BrowserTab) {
+  tab.click("Meetings")
+  tab.click("Regular meeting on Mar 1, 2027")
+}
+
+fn record_meeting(tab: BrowserTab) {
+  open_meeting(tab)
+  tab.click("Record as held")
+  tab.click("Save")
+}
+
+fn is_held(tab: BrowserTab) -> Bool {
+  open_meeting(tab)
+  tab.is_visible("Withdraw the record")
+}
+
+test "every screen warns of unsaved changes and offers them as a backup, until they're saved" {
+  set_time_limit(3m)
+
+  tab = open_unsaved()
+  if tab.is_visible("Dismiss") { tab.click("Dismiss") }
+  record_meeting(tab)
+  expect warns(tab)
+  for screen in ["Meetings", "Substitutes", "Lists", "Rules", "Absences"] {
+    tab.click(screen)
+    expect warns(tab) and not tab.is_visible("Dismiss")
+  }
+
+  backup = json.decode<Council>(download(tab, "Download a backup with these changes"))
+  expect not backup.roll.rules.minimum_crosses_lists
+  expect backup.meetings.all[todays_meeting].is_held()
+
+  tab.set_storage_full(false)
+  tab.click("Add an absence")
+  tab.type("Who", "Bert")
+  tab.click("Save")
+  expect not warns(tab)
+  tab.reload()
+  expect tab.is_visible("Edit Bert, from Mar 1, 2027") and is_held(tab)
+  tab.click("Rules")
+  expect tab.is_checked("Stay on the list") and not warns(tab)
+}
