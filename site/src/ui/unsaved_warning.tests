@@ -1,13 +1,11 @@
 // What the page does while a tab has changes that it couldn't save.
 import json
-import test_tabs { BrowserTab, css }
+import test_tabs { BrowserTab }
 import ../model/council { Council }
 import ../model/fixtures { todays_meeting, werk_nord }
-import ./steps { download, open_council }
+import ./steps { download, open_council, warns_of_unsaved }
 
 with test_tabs
-
-fn warns(tab: BrowserTab) -> Bool { tab.has_text(css("body"), "Your changes couldn't be saved") }
 
 // "Stay on the list" is chosen while the storage is full, which it still is afterward.
 fn open_unsaved() -> BrowserTab {
@@ -40,10 +38,10 @@ test "every screen warns of unsaved changes and offers them as a backup, until t
   tab = open_unsaved()
   if tab.is_visible("Dismiss") { tab.click("Dismiss") }
   record_meeting(tab)
-  expect warns(tab)
+  expect warns_of_unsaved(tab)
   for screen in ["Meetings", "Substitutes", "Lists", "Rules", "Absences"] {
     tab.click(screen)
-    expect warns(tab) and not tab.is_visible("Dismiss")
+    expect warns_of_unsaved(tab) and not tab.is_visible("Dismiss")
   }
 
   backup = json.decode<Council>(download(tab, "Download a backup with these changes"))
@@ -54,9 +52,9 @@ test "every screen warns of unsaved changes and offers them as a backup, until t
   tab.click("Add an absence")
   tab.type("Who", "Bert")
   tab.click("Save")
-  expect not warns(tab)
+  expect not warns_of_unsaved(tab)
   tab.reload()
   expect tab.is_visible("Edit Bert, from Mar 1, 2027") and is_held(tab)
   tab.click("Rules")
-  expect tab.is_checked("Stay on the list") and not warns(tab)
+  expect tab.is_checked("Stay on the list") and not warns_of_unsaved(tab)
 }
