@@ -130,6 +130,14 @@ Nor is it read if it has an answer for someone, or about an item, that its recor
 
 Beyond that, a record's seats and reasons are taken as they were saved, since an earlier version may have worked them out differently.
 
+## When a change can't be saved
+
+This rule always holds: the page never shows an unsaved change without warning of it.
+
+- The warning is on every screen, can't be dismissed and isn't printed. It offers a backup that has the changes.
+- Each later change tries to save everything again. The warning goes once all that the tab shows is saved, which Undo can also bring about.
+- The choice of language isn't part of the council or of a backup. If that can't be saved, there's only a notice.
+
 ## When the save can't be read
 
 The page warns you and shows the example, though a tab that was already open goes on showing its council. You can go on working. The warning stays on every screen, through changes, Undo, a restored backup, a new council and a reload, and isn't printed.

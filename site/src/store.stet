@@ -21,7 +21,15 @@ var history = undo.History<Saved>.new(max_steps: 50)
 
 // Undo would erase another tab's work, so that tab's changes clear the history.
 live slot =
-  storage.slot(slot_key, example_for(@today), area: :unsent, on.outside_change: @history.clear())
+  storage.slot(slot_key, example_for(@today), area: :unsent, shows_notice: false, on.outside_change: @history.clear())
+
+// What the storage has instead, while the slot's latest save has failed.
+var stored_text: Text? = none
+live stored = if @stored_text is some(text) { json.try_decode<Saved>(text) } else { none }
+
+// A failed save loses nothing if it only went back to what's stored, as Undo may.
+pub live has_unsaved_change =
+  @slot.has_failed and @slot.value != (@stored else example_for(@today))
 
 pub live council = @slot.value.council
 pub live roll = @council.roll
@@ -55,7 +63,7 @@ pub fn withdraw_record(id: MeetingId) { save(council => council.meetings.reopen(
 fn save<R: Owned, E>(make_change: pure fn(edit Council) -> R fails E) -> R fails E {
   before = copy @slot.value
   outcome = @slot.change(saved => make_change(edit saved.council))
-  damaged_save.after_save()
+  after_save()
   if @slot.value != before { @history.record(before) }
   outcome
 }
@@ -77,7 +85,12 @@ pub fn step_forward() {
 
 fn put(saved: Saved) {
   @slot.set(saved)
+  after_save()
+}
+
+fn after_save() {
   damaged_save.after_save()
+  @stored_text = if @slot.has_failed { Storage.get(:unsent, slot_key) } else { none }
 }
 
 // This doesn't go by `is_unreadable`, since the slot may not yet have heard of another tab's save.
@@ -91,7 +104,7 @@ pub fn unreadable_text() -> Text? {
 pub fn remove_unreadable() {
   (shown, is_damaged) = (copy @slot.found, unreadable_text() is not none)
   if is_damaged { _ = Storage.set(:unsent, slot_key, none) }
-  if shown is some(saved) and (is_damaged or @slot.has_failed) { @slot.set(saved) }
+  if shown is some(saved) and (is_damaged or @slot.has_failed) { put(saved) }
 }
 
 fn local_day() -> Date { locale.local_date(Clock.now()) else time.date(Clock.now()) }

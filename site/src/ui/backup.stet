@@ -26,7 +26,7 @@ pub view Backup() {
   </div>
 }
 
-fn download() {
+pub fn download() {
   Files.download(File([json.encode(store.council)], "substitute-roll-{store.today}.json"))
 }
 

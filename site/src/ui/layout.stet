@@ -8,6 +8,7 @@ import ../damaged_save
 import ../store
 import ./backup { NewCouncil }
 import ./damage_warning { DamageWarning }
+import ./unsaved_warning { UnsavedWarning }
 
 pub view Layout(children: view()) {
   live section = router.segments().first() else "meetings"
@@ -66,6 +67,7 @@ pub view Layout(children: view()) {
 view Notices() {
   live elected = store.roll.elected_count()
 
+  if store.has_unsaved_change { <UnsavedWarning/> }
   if damaged_save.exists { <DamageWarning/> }
   if store.is_example {
     <div class="example screen-only">

@@ -1,9 +1,9 @@
 // What the page does while a tab has changes that it couldn't save.
 import json
-import test_tabs { BrowserTab }
+import test_tabs { BrowserTab, css, open_tab }
 import ../model/council { Council }
 import ../model/fixtures { todays_meeting, werk_nord }
-import ./steps { download, open_council, warns_of_unsaved }
+import ./steps { download, open_council, open_part, warns_of_unsaved }
 
 with test_tabs
 
@@ -57,4 +57,35 @@ test "every screen warns of unsaved changes and offers them as a backup, until t
   expect tab.is_visible("Edit Bert, from Mar 1, 2027") and is_held(tab)
   tab.click("Rules")
   expect tab.is_checked("Stay on the list") and not warns_of_unsaved(tab)
+}
+
+test "the warning stays in view, fits a phone, and isn't printed" {
+  set_time_limit(3m)
+
+  tab = open_unsaved()
+  (width, height) = each((1280, 600), (780, 600), (360, 640))
+  tab.resize(width, height)
+  tab.click("Leave the seat empty")
+  (bar, warning) = (tab.bounding_box(css(".shell > header")), tab.bounding_box(css(".unsaved")))
+  expect warning.y >= 0.0 and warning.y + warning.height <= F64(height) / 2.0
+  expect not warning.overlaps(bar) and not tab.overflows_horizontally(css("html"))
+
+  record_meeting(tab)
+  open_part(tab, "Attendance")
+  tab.set_printing(true)
+  expect tab.is_visible("Attendance list") and not warns_of_unsaved(tab)
+}
+
+test "taking back the only unsaved change ends the warning, though the storage is still full" {
+  set_time_limit(2m)
+
+  tab = if each(true, false) { open_council(werk_nord()) } else { open_tab("/") }
+  tab.click("Rules")
+  tab.set_storage_full(true)
+  tab.click("Stay on the list")
+  expect warns_of_unsaved(tab)
+  tab.click("Undo")
+  expect not warns_of_unsaved(tab)
+  tab.click("Redo")
+  expect warns_of_unsaved(tab)
 }
