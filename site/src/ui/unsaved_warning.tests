@@ -89,3 +89,34 @@ test "taking back the only unsaved change ends the warning, though the storage i
   tab.click("Redo")
   expect warns_of_unsaved(tab)
 }
+
+const overtaken =
+  "Another tab has saved since. A reload shows that version and drops this tab's changes."
+
+fn is_overtaken(tab: BrowserTab) -> Bool { tab.has_text(css("main"), overtaken) }
+
+// The first tab has an unsaved rule, and the second has then recorded the meeting.
+fn open_overtaken() -> (BrowserTab, BrowserTab) {
+  first = open_unsaved()
+  first.set_storage_full(false)
+  expect warns_of_unsaved(first) and not is_overtaken(first)
+  second = open_tab("/")
+  record_meeting(second)
+  (first, second)
+}
+
+test "a tab with unsaved changes doesn't save over another's, and says what a reload does" {
+  set_time_limit(3m)
+
+  (first, second) = open_overtaken()
+  for control in ["Undo", "Redo", "Leave the seat empty"] {
+    if not first.is_disabled(control) { first.click(control) }
+    second.reload()
+    expect is_held(second) and not warns_of_unsaved(second)
+    expect warns_of_unsaved(first) and is_overtaken(first)
+  }
+
+  first.reload()
+  expect first.is_checked("Look on the other lists") and first.is_checked("Borrow by the votes")
+  expect is_held(first) and not warns_of_unsaved(first)
+}
