@@ -132,10 +132,12 @@ Beyond that, a record's seats and reasons are taken as they were saved, since an
 
 ## When a change can't be saved
 
-This rule always holds: the page never shows an unsaved change without warning of it.
+This rule always holds: the page never shows an unsaved change without warning of it, and no tab erases work that it hasn't shown unless you agree.
 
 - The warning is on every screen, can't be dismissed and isn't printed. It offers a backup that has the changes.
 - Each later change tries to save everything again. The warning goes once all that the tab shows is saved, which Undo can also bring about.
+- If another tab saves in the meantime, the warning says so, and that a reload shows that version and drops this tab's changes. The two aren't merged. You can go on working in this tab, but it saves nothing and has no Undo or Redo.
+- It only saves over the other's work if you restore a backup or start a new council, and agree to replace the council. Undo then brings back the other tab's version.
 - The choice of language isn't part of the council or of a backup. If that can't be saved, there's only a notice.
 
 ## When the save can't be read

@@ -43,6 +43,7 @@ claim never uses Storage.set except [
   store.replace_council,
   store.step_back,
   store.step_forward,
+  store.catch_up,
   damaged_save.clear_room,
   damaged_save.write_file,
   language.choose,

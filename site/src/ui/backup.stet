@@ -44,10 +44,16 @@ action restore(file: File) {
 
 pub fn may_replace() -> Bool {
   // Whatever has been saved is someone's work, even if it began as the example.
-  claim if result and old store.has_saved_council { dialog.confirm returned true }
+  claim if result and store.has_saved_council { dialog.confirm returned true }
 
+  store.catch_up()
   if not store.has_saved_council { return true }
-  detail = "Its lists, absences and records will go. Download a backup first if you need them."
+  detail = if store.is_overtaken {
+    "Its lists, absences and records will go, including what another tab has saved and this one doesn't show. Download a backup there first if you need them."
+  } else {
+    "Its lists, absences and records will go. Download a backup first if you need them."
+  }
+
   await dialog.confirm(
     "Replace {store.council.name}?",
     detail: detail,

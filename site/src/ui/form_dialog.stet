@@ -1,6 +1,7 @@
 // The dialog that every form is shown in.
 import widgets/dialog
 import widgets/toasts
+import ../store
 
 // A click outside doesn't close it, so a slip of the hand can't lose a half-filled form. `removal`
 // labels a button that deletes the thing being edited.
@@ -18,16 +19,27 @@ pub view FormDialog<T: Equal + Copy + Owned>(
   on.close,
 ) {
   var at_opening = saved
+  var was_behind = false
   live is_outdated = saved != @at_opening
 
+  // The tab may not have heard of another's save, which only reaches `saved` once it's drawn.
+  fn is_current() -> Bool {
+    shown = copy store.council
+    store.catch_up()
+    @was_behind = store.council != shown
+    not @was_behind and not @is_outdated
+  }
+
   <dialog.AlertDialog aria-label={title} on.close={on.close()}>
-    <form on.submit={if not @is_outdated { on.save() }}>
+    <form on.submit={if is_current() { on.save() }}>
       <h2>{title}</h2>
       children()
       if @is_outdated {
         <p class="alert danger" role="alert">
           "Another tab has changed this. Cancel, and open it again."
         </p>
+      } else if @was_behind {
+        <p class="alert warning" role="alert">"Another tab has just saved. Try again."</p>
       } else if not problem.is_empty() {
         <p class="alert danger" role="alert">{problem}</p>
       }
@@ -38,7 +50,7 @@ pub view FormDialog<T: Equal + Copy + Owned>(
             class="ghost danger"
             style.margin-right="auto"
             disabled={@is_outdated}
-            on.click={on.remove()}
+            on.click={if is_current() { on.remove() }}
           >
             {removal}
           </button>

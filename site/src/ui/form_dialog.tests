@@ -73,3 +73,27 @@ test "no form brings back what another tab has deleted" {
   form.save(tab, form.ours)
   expect saved(tab) == before and tab.is_visible(changed_elsewhere)
 }
+
+test "nor does a form save over a change that its tab hasn't heard of" {
+  set_time_limit(3m)
+
+  form = each(Form.all)
+  (tab, elsewhere) = (form.open(), open_tab(form.address, browser: "office"))
+  elsewhere.click(form.opener)
+  form.save(elsewhere, form.theirs)
+  tab.store(:unsent, "council", saved(elsewhere), is_heard: false)
+  form.save(tab, form.ours)
+  expect saved(tab) == saved(elsewhere) and tab.is_visible(changed_elsewhere)
+}
+
+test "a form saves at the second try if the save that it hadn't heard of changed something else" {
+  (tab, elsewhere) = (Form.meeting.open(), open_tab("/rules", browser: "office"))
+  elsewhere.click("Stay on the list")
+  tab.store(:unsent, "council", saved(elsewhere), is_heard: false)
+  Form.meeting.save(tab, "Foundry")
+  expect tab.is_visible("Another tab has just saved. Try again.")
+  tab.click("Save")
+  expect tab.has_text(css("main > header"), "Foundry")
+  tab.click("Rules")
+  expect tab.is_checked("Stay on the list")
+}

@@ -2,7 +2,7 @@
 import unicode
 import extra/sortable { Sortable }
 import ../model/roll { ListId, SeatCount }
-import ../model/rules { Exhaustion, Gender, Rules }
+import ../model/rules { Exhaustion, Gender }
 import ../store
 import ./backup { Backup }
 import ./form_dialog { warn }
@@ -53,7 +53,7 @@ view MinimumRules() {
       "Minority gender"
       <select
         value={@current.minority}
-        on.change={set_rules(Rules { ..@current, minority: value })}
+        on.change={store.change(it => it.roll.rules.minority = value)}
       >
         for gender in Gender.all { <option value={gender.name}>{gender.plural}</option> }
       </select>
@@ -71,7 +71,7 @@ view MinimumRules() {
       group="crossing"
       label="Look on the other lists"
       is_chosen={@current.minimum_crosses_lists}
-      on.choose={set_rules(Rules { ..@current, minimum_crosses_lists: true })}
+      on.choose={store.change(it => it.roll.rules.minimum_crosses_lists = true)}
     >
       "The seat changes lists (Listensprung). If they have none either, the next in line is called."
     </Choice>
@@ -79,7 +79,7 @@ view MinimumRules() {
       group="crossing"
       label="Stay on the list"
       is_chosen={not @current.minimum_crosses_lists}
-      on.choose={set_rules(Rules { ..@current, minimum_crosses_lists: false })}
+      on.choose={store.change(it => it.roll.rules.minimum_crosses_lists = false)}
     >
       "The next in line is called, and the meeting is marked as below the minimum."
     </Choice>
@@ -101,7 +101,7 @@ view ExhaustionRules() {
         group="exhaustion"
         label={label}
         is_chosen={@current.exhaustion == exhaustion}
-        on.choose={set_rules(Rules { ..@current, exhaustion })}
+        on.choose={store.change(it => it.roll.rules.exhaustion = exhaustion)}
       >
         {detail}
       </Choice>
@@ -146,13 +146,11 @@ view Choice(group: HtmlName, label: Str, is_chosen: Bool, on.choose, children: v
   </label>
 }
 
-fn set_rules(chosen: Rules) { store.change(council => council.roll.rules = chosen) }
-
 const minimum_too_large = "The minimum can't be more than the council's seats."
 
 fn set_minimum(minimum: Size) {
   if minimum > store.roll.size { return warn(minimum_too_large) }
-  set_rules(Rules { ..@current, minimum })
+  store.change(council => council.roll.rules.minimum = minimum)
 }
 
 fn resize(size: SeatCount) {

@@ -70,7 +70,9 @@ pub fn start_council(seats: Int) -> BrowserTab {
   tab
 }
 
-pub fn warns_of_unsaved(tab: BrowserTab) -> Bool { tab.has_text(css("body"), "Your changes couldn't be saved") }
+pub fn warns_of_unsaved(tab: BrowserTab) -> Bool {
+  tab.has_text(css("body"), "Your changes couldn't be saved")
+}
 
 // After ten downloads in quick succession, the next one has to wait.
 pub fn download(tab: BrowserTab, button: Str) -> Text {

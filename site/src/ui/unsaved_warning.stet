@@ -1,5 +1,6 @@
 // The warning that this tab has changes that aren't saved. Only saving them takes it away.
 import icons { Icon }
+import ../store
 import ./backup
 
 pub view UnsavedWarning() {
@@ -7,7 +8,11 @@ pub view UnsavedWarning() {
     <div class="row">
       <p>
         <strong>"Your changes couldn't be saved on this device."</strong>
-        " Its storage may be full. They're lost if you reload or close this tab, unless a later change saves them."
+        if store.is_overtaken {
+          " Another tab has saved since. A reload shows that version and drops this tab's changes."
+        } else {
+          " Its storage may be full. They're lost if you reload or close this tab, unless a later change saves them."
+        }
       </p>
       <button on.click={backup.download()}>
         <Icon name={icons.download}/>"Download a backup with these changes"

@@ -3,7 +3,7 @@ import json
 import test_tabs { BrowserTab, css, open_tab }
 import ../model/council { Council }
 import ../model/fixtures { todays_meeting, werk_nord }
-import ./steps { download, open_council, open_part, warns_of_unsaved }
+import ./steps { download, open_council, open_part, restore_from, warns_of_unsaved }
 
 with test_tabs
 
@@ -119,4 +119,61 @@ test "a tab with unsaved changes doesn't save over another's, and says what a re
   first.reload()
   expect first.is_checked("Look on the other lists") and first.is_checked("Borrow by the votes")
   expect is_held(first) and not warns_of_unsaved(first)
+}
+
+test "replacing the council asks about the other tab's work, and Undo brings that back" {
+  set_time_limit(3m)
+
+  (first, second) = open_overtaken()
+  backup = download(first, "Download a backup with these changes")
+  restore_from(first, backup)
+  expect first.has_text(css("dialog[open]"), "including what another tab has saved")
+  first.click("Cancel")
+  expect is_overtaken(first) and is_held(second)
+
+  restore_from(first, backup)
+  first.click("Replace")
+  expect not warns_of_unsaved(first) and not is_held(second)
+  first.click("Undo")
+  expect is_held(second) and first.is_disabled("Undo")
+}
+
+test "a council that the tab hasn't heard of isn't replaced without asking" {
+  tab = open_tab("/rules")
+  tab.store(:unsent, "council", `{"council":` + json.encode(werk_nord()) + "}", is_heard: false)
+  restore_from(tab, json.encode(werk_nord(is_invited: false)))
+  expect tab.is_visible("Replace Werk Nord?")
+}
+
+test "discarding a damaged save doesn't save over another tab's work" {
+  set_time_limit(3m)
+
+  (first, second) = open_overtaken()
+  first.store(:unsent, "council.unread", "damaged")
+  first.click("Discard it")
+  first.click("Discard")
+  second.reload()
+  expect is_held(second) and is_overtaken(first) and not first.is_visible("Discard it")
+}
+
+test "the warning goes if another tab saves the same change" {
+  first = open_unsaved()
+  first.set_storage_full(false)
+  open_tab("/rules").click("Stay on the list")
+  expect not warns_of_unsaved(first)
+  first.click("Leave the seat empty")
+  first.reload()
+  expect first.is_checked("Stay on the list") and first.is_checked("Leave the seat empty")
+}
+
+test "unsaved changes can still be saved once the save has been removed or damaged" {
+  tab = open_unsaved()
+  text: Text? = each(none, some("damaged"))
+  tab.store(:unsent, "council", text)
+  tab.set_storage_full(false)
+  expect warns_of_unsaved(tab) and not is_overtaken(tab)
+  tab.click("Leave the seat empty")
+  tab.reload()
+  expect tab.is_checked("Stay on the list") and tab.is_checked("Leave the seat empty")
+  expect tab.is_visible("Discard it") == (text is not none)
 }
