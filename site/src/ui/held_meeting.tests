@@ -2,7 +2,7 @@
 import test_tabs { css }
 import ../model/council { Council }
 import ../model/fixtures {
-  add_meeting, answers_of, march, roll_of, thinly_attended, todays_meeting, werk_nord,
+  add_meeting, answers_of, february, march, roll_of, thinly_attended, todays_meeting, werk_nord,
 }
 import ./steps { choose_item, figures, open_council, open_part, rows }
 
@@ -82,4 +82,25 @@ test "a meeting with no agenda has no quorum if too few came" {
   expect figures(tab) == "1 of 3 present, Quorum of 2 not met"
   tab.click("Meetings")
   expect tab.texts(css(".about .badge")) == ["No quorum"]
+}
+
+test "substitutes for the only item count at the meeting as a whole" {
+  var council = werk_nord(is_invited: false)
+  id = add_meeting(edit council, february(22), [["Axel", "Anton", "Berta"]])
+  council.hold(id, march(1))
+  tab = open_council(council)
+  tab.visit("/meetings/{id}")
+  expect figures(tab) == "5 of 5 present, Quorum of 3 met, 2 women present, Minimum of 2 met"
+  expect tab.texts(css(".chair:not(:has(.vacant)) strong")) == ["Anna", "Bert"]
+}
+
+test "a meeting has no quorum as a whole if its items had none, though enough people came" {
+  var council = werk_nord()
+  missed: List<(Str, List<Size>)> = [("Anna", [1, 2]), ("Arne", [1, 3]), ("Bert", [2, 3])]
+  answers = answers_of(council.roll, [("Axel", :did_not_come)], missed)
+  council.hold(todays_meeting, march(1), answers: answers)
+  expect open_council(council).texts(css(".figure p")) == [
+    "2 of 5 present", "Quorum of 3 not met for items 1, 2, 3",
+    "1 to 2 women present", "Minimum of 2 not met for items 1, 2",
+  ]
 }
