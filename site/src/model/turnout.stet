@@ -171,7 +171,14 @@ fn Turnout.takes_back(self, member: PersonId, called: PersonId?, item: Size?) ->
     and (@has(member, item) or not (called is some(substitute) and @has(substitute, item)))
 }
 
+// Resolutions stand or fall item by item. So once a meeting with an agenda is held, it has no count
+// of its own as a whole, and its figures come from its items.
+pub fn Turnout.goes_by_items(self, item: Size?) -> Bool {
+  item is none and @is_held() and not @plan.items.is_empty()
+}
+
 pub fn Turnout.count(self, item: Size?) -> Size {
+  proved require not @goes_by_items(item)
   claim if @roll_call is some(roll_call) {
     result == @seats(item)
       .count(seat => seat.holder is some(id) and was_present(@plan, @agenda, roll_call, id, item))
@@ -185,6 +192,7 @@ pub fn Turnout.count(self, item: Size?) -> Size {
 }
 
 pub fn Turnout.minority_count(self, item: Size?) -> Size {
+  proved require not @goes_by_items(item)
   claim result <= @count(item)
   claim result == @seats(item).count(
     seat => seat.holder is some(id)
@@ -198,6 +206,7 @@ pub fn Turnout.minority_count(self, item: Size?) -> Size {
 }
 
 pub fn Turnout.has_quorum(self, item: Size?) -> Bool {
+  proved require not @goes_by_items(item)
   claim result == (2 * @count(item) >= @plan.roll.size)
 
   @count(item) >= @plan.quorum()
