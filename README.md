@@ -57,6 +57,7 @@ These rules always hold:
 - An excused member counts as present only if their latest answer says that they came, and never for an item that they missed.
 - A correction never changes who was called or why, and never loses an earlier answer.
 - Coming after all changes no absence, letter or other meeting, nor who was called or why.
+- A held meeting's verdicts as a whole never contradict its items'.
 
 And in detail:
 
@@ -65,11 +66,13 @@ And in detail:
 - "Present" is preselected. But once any invitation is marked as sent, whoever got none is flagged and needs an answer. An invitation that has to be sent again still counts as one.
 - Below them it has each member whom an absence excused for that day, including one who had moved up. Each is "Excused", which is preselected, or "Came after all", and none is flagged.
 - Someone who came after all counts like any member who is present. So they don't sit for an item that they're involved in or away for, and can miss any of the others. Missing all of those, or having none, is recorded as "Excused".
-- A roll call or a correction isn't saved if it has such a member and a substitute present in one seat for the same item, or at a meeting with no agenda. They can each have the seat for different items. The meeting as a whole then counts the member, and the substitute is listed under **Substitutes** for their own items.
+- A roll call or a correction isn't saved if it has such a member and a substitute present in one seat for the same item, or at a meeting with no agenda. They can each have the seat for different items. The meeting as a whole then shows the member, and the substitute is listed under **Substitutes** for their own items.
 - The table shows such a member in their own seat, except for an item that they don't sit for, or that a substitute attended in their place.
 - A roll call or a correction isn't saved if nobody is present. So a meeting at which nobody sits for any item can only be recorded if an excused member came after all.
 - An answer calls no substitute, and changes no letter, absence or other meeting.
-- A held meeting's figures and warnings count those who were present for the item. The meeting as a whole counts the holders of the day's seats who came at all, and the members who came after all. That leaves out a substitute for single items, and a holder who sits for no item and so wasn't invited, in older records too.
+- A held meeting's figures and warnings count those who were present for the item, or for the meeting if it has no agenda.
+- If it has one, its figures as a whole come from its items, in older records too. They give the lowest and the highest count, as in "2 to 4 of 5 present", or one number if those are equal. The quorum and the minimum are each only met if every item met them, and otherwise the verdict names the items that didn't. A planned meeting's figures as a whole are those of the day's seats.
+- The table for the meeting as a whole has the holders of the day's seats who came at all, and the members who came after all. That leaves out a substitute for single items, and a holder who sits for no item and so wasn't invited. So it can have fewer or more people than the figures do.
 - The list of meetings says "No quorum" if an item had none, or if a meeting without an agenda had none.
 - A correction has the day on which it was saved, and each answer that it changed. Saving with no change adds none. Undo takes one back, and withdrawing the record drops all answers and corrections.
 - In a record from before there were roll calls, everyone who was due an invitation was present. In any older record, an excused member is "Excused" until a correction says otherwise.
@@ -100,7 +103,8 @@ And in detail:
 ### Who came
 
 - **Nobody counts as present unless the record seats them and their latest answer has them there.** An item's count, quorum and gender figure are of exactly those people.
-- **The meeting as a whole counts each seat once.** It counts the member if they came after all, and otherwise whoever was called for the day, if they came. It leaves out substitutes for single items, so it can show no quorum though every item had one.
+- **A held meeting's verdicts as a whole never contradict its items'.** If it has an agenda, its figures are the lowest and the highest of its items' counts. The quorum and the minimum are met just if every item met them, and the items that are named are just those that didn't. No screen can count the day's seats for it instead.
+- **A meeting with no agenda counts each seat once.** It counts the member if they came after all, and otherwise whoever was called for the day, if they came.
 - **An excused member only counts if their latest answer says that they came,** and never for an item that they missed, are involved in or are away for. The excused are just the members in office who have an absence that day.
 - **Coming after all adds no seat.** Such a member counts once, in their own seat. That no substitute is present in it for the same item is checked on every save.
 - **A roll call records its answers, and changes no seat, absence or other meeting.** Missing all of one's items is recorded as "Didn't come", or as "Excused" for an excused member. That each answer is for someone whom the record seats or excuses, and that somebody is present, is checked on every save.

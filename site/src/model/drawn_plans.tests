@@ -6,6 +6,7 @@ import time { Date }
 import ./agenda { Item }
 import ./bench { Bench, Call }
 import ./council { Council, unsaved }
+import ./figure { Figure }
 import ./fixtures { march, notice_for }
 import ./occasion { Absence, Occasion }
 import ./plan { Plan }
@@ -13,6 +14,7 @@ import ./roll { Departure, Details, Person, PersonId, Roll }
 import ./roll_call { Answer, Answers, Reply }
 import ./rules { Exhaustion, Gender, Rules }
 import ./service { stints_by_person }
+import ./turnout { Turnout }
 
 const meeting_id = 1
 const meeting_day = 4
@@ -206,6 +208,20 @@ fn there_for(plan: Plan, entered: Answers, at: Size) -> List<Person> {
   })
 }
 
+// The seats that are drawn with someone in them, for the meeting as a whole.
+fn occupied_seats(turnout: Turnout) -> Size {
+  turnout.seats(none).count(seat => seat.holder is some(id) and turnout.has(id, none))
+}
+
+fn over_both_items(first: Size, second: Size, needed: Size) -> Figure {
+  Figure {
+    lowest: min(first, second),
+    highest: max(first, second),
+    is_met: first >= needed and second >= needed,
+    short_items: [Size(0), 1].filter(at => [first, second][at] < needed),
+  }
+}
+
 // Holds the meeting with these answers, or else corrects it.
 fn is_saved(edit council: Council, entered: Answers, day: Date) -> Bool {
   if council.meetings.all[meeting_id].is_held() {
@@ -238,7 +254,7 @@ test "through a roll call and its corrections, the figures follow the last answe
     }
 
     came = plan.roll.people.filter(it => [Size(0), 1].any(at => there_for(plan, last, at).has(it)))
-    expect turnout.count(none) == came.count(it => sits(plan.meeting.bench, it))
+    expect occupied_seats(turnout) == came.count(it => sits(plan.meeting.bench, it))
     stints = stints_by_person(read_back.meetings)
     substitutes = came.filter(it => not sits(plan.in_office.bench, it))
     expect stints.keys() == substitutes.map(it => it.id)
@@ -327,13 +343,20 @@ test "those who came after all are counted by their last answers, one to a seat"
         == there.count(it => it.details.gender == plan.roll.rules.minority)
     }
 
+    expect turnout.attendance(none) == over_both_items(turnout.count(0), turnout.count(1), 8)
+    expect turnout.minority(none) == over_both_items(
+      turnout.minority_count(0),
+      turnout.minority_count(1),
+      plan.roll.rules.minimum,
+    )
+
     back =
       plan.roll.people.filter(it => [Size(0), 1].any(at => back_for(council, last, at).has(it)))
     came = plan.roll.people.filter(it => [Size(0), 1].any(at => there_for(plan, last, at).has(it)))
     made_way = plan.meeting.calls
       .filter(call => back.any(it => it.id == call.opening.leaver))
       .filter_map(call => call.called)
-    expect turnout.count(none)
+    expect occupied_seats(turnout)
       == back.size + came.count(it => sits(plan.meeting.bench, it) and not made_way.has(it.id))
     expect stints_by_person(read_back.meetings).keys()
       == came.filter(it => not sits(plan.in_office.bench, it)).map(it => it.id)

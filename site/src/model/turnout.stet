@@ -1,6 +1,7 @@
 // Who is at the table. For a planned meeting that's everyone who has a seat, and for a held one
 // it's those of them who were present, and the excused members who came after all.
 import ./agenda { Item }
+import ./figure { Figure }
 import ./line { Seat }
 import ./plan { Plan }
 import ./roll { Person, PersonId }
@@ -210,6 +211,45 @@ pub fn Turnout.has_quorum(self, item: Size?) -> Bool {
   claim result == (2 * @count(item) >= @plan.roll.size)
 
   @count(item) >= @plan.quorum()
+}
+
+// How many are there, against the quorum.
+pub fn Turnout.attendance(self, item: Size?) -> Figure {
+  claim if @goes_by_items(item) {
+    result.sums_up(List.filled_by(@plan.items.size, at => @count(at)), @plan.quorum())
+  } else {
+    result == Figure { lowest: @count(item), highest: @count(item), is_met: @has_quorum(item) }
+  }
+
+  if not @goes_by_items(item) { return Figure.of(@count(item), @plan.quorum()) }
+  Figure.of_items(List.filled_by(@plan.items.size, at => @count(at)), @plan.quorum())
+}
+
+// How many of the minority are there, against the minimum.
+pub fn Turnout.minority(self, item: Size?) -> Figure {
+  claim if @goes_by_items(item) {
+    result.sums_up(
+      List.filled_by(@plan.items.size, at => @minority_count(at)),
+      @plan.roll.rules.minimum,
+    )
+  } else {
+    spec count = @minority_count(item)
+    result == Figure { lowest: count, highest: count, is_met: count >= @plan.roll.rules.minimum }
+  }
+
+  minimum = @plan.roll.rules.minimum
+  if not @goes_by_items(item) { return Figure.of(@minority_count(item), minimum) }
+  Figure.of_items(List.filled_by(@plan.items.size, at => @minority_count(at)), minimum)
+}
+
+// A held meeting's verdicts as a whole never contradict its items'.
+pub proof fn agrees_with_its_items(turnout: Turnout) {
+  require turnout.is_held() and not turnout.plan.items.is_empty()
+
+  spec size = turnout.plan.items.size
+  claim turnout.attendance(none).is_met == every at in 0..size { turnout.attendance(at).is_met }
+  claim turnout.minority(none).is_met == every at in 0..size { turnout.minority(at).is_met }
+  claim turnout.attendance(none).is_met == not turnout.ever_lacks_quorum()
 }
 
 // Whether some item has no quorum, or the meeting itself while there's no agenda.

@@ -88,7 +88,7 @@ view Summary(turnout: Turnout, item: Item, at: Size) {
     <small class="warning">
       "Below the gender minimum"
       if turnout.is_held() {
-        ": {turnout.minority_count(at)} {minority_unit(turnout, at)}"
+        ": {turnout.minority_count(at)} {minority_unit(turnout, turnout.minority(at))}"
       }
     </small>
   }

@@ -1,11 +1,12 @@
 // The drawing of the council round its table, with the figures that say whether it can act.
 import icons { Icon }
+import ../model/figure { Figure }
 import ../model/line { Seat }
 import ../model/roll { Person, PersonId }
 import ../model/roll_call { Reply }
 import ../model/turnout { Turnout }
 import ./people { list_color, name_of }
-import ./wording { count_unit, minority_unit }
+import ./wording { amount_text, count_unit, minority_unit, verdict_text }
 
 // `item` is a position in the agenda, or none for the meeting as a whole. `face` draws someone who
 // sits.
@@ -73,33 +74,34 @@ fn why_missing(turnout: Turnout, person: PersonId) -> Str {
 }
 
 view Figures(turnout: Turnout, item: Size?) {
-  live minority = turnout.minority_count(item)
+  live attendance = turnout.attendance(item)
+  live minority = turnout.minority(item)
   live rules = turnout.plan.roll.rules
 
   <div class="tabletop">
-    <Figure
-      amount="{turnout.count(item)} of {turnout.plan.roll.size}"
-      is_met={turnout.has_quorum(item)}
+    <Reading
+      figure={@attendance}
+      amount="{amount_text(@attendance)} of {turnout.plan.roll.size}"
       unit={count_unit(turnout)}
       limit="Quorum of {turnout.plan.quorum()}"
     />
     if @rules.minimum > 0 {
-      <Figure
-        amount="{@minority}"
-        is_met={@minority >= @rules.minimum}
-        unit={minority_unit(turnout, item)}
+      <Reading
+        figure={@minority}
+        amount={amount_text(@minority)}
+        unit={minority_unit(turnout, @minority)}
         limit="Minimum of {@rules.minimum}"
       />
     }
   </div>
 }
 
-view Figure(amount: Str, unit: Str, limit: Str, is_met: Bool) {
+view Reading(figure: Figure, amount: Str, unit: Str, limit: Str) {
   <div class="figure">
     <p><b>{amount}</b>" {unit}"</p>
-    <p class="verdict" class.success={is_met} class.danger={not is_met}>
-      <Icon name={if is_met { icons.circle_check } else { icons.triangle_alert }}/>
-      if is_met { "{limit} met" } else { "{limit} not met" }
+    <p class="verdict" class.success={figure.is_met} class.danger={not figure.is_met}>
+      <Icon name={if figure.is_met { icons.circle_check } else { icons.triangle_alert }}/>
+      {verdict_text(limit, figure)}
     </p>
   </div>
 }

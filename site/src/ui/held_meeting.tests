@@ -10,7 +10,10 @@ with test_tabs
 
 test "each figure and warning goes by those who were present for the item" {
   tab = open_council(thinly_attended())
-  expect figures(tab) == "4 of 5 present, Quorum of 3 met, 2 women present, Minimum of 2 met"
+  expect tab.texts(css(".figure p")) == [
+    "2 to 4 of 5 present", "Quorum of 3 not met for item 3",
+    "1 to 2 women present", "Minimum of 2 not met for items 2, 3",
+  ]
   choose_item(tab, "1. Topic 1")
   expect figures(tab) == "4 of 5 present, Quorum of 3 met, 2 women present, Minimum of 2 met"
   choose_item(tab, "2. Topic 2")
@@ -62,12 +65,12 @@ test "the list of meetings names only the substitutes who came" {
   expect tab.texts(css(".about small, .about .badge")) == ["With Arne"]
 }
 
-test "a member who sat for no item isn't counted at the meeting as a whole" {
+test "a member who sat for no item is drawn as missing, and their substitute is counted" {
   var council = Council("Works", roll_of([(100, "Anna* Axel* Arne* Alma")]))
   id = add_meeting(edit council, march(1), [["Anna"]])
   council.hold(id, march(1))
   tab = open_council(council)
-  expect figures(tab) == "2 of 3 present, Quorum of 2 met"
+  expect figures(tab) == "3 of 3 present, Quorum of 2 met"
   expect tab.texts(css(".chair:has(.vacant) .plate")) == ["Anna Sat for no item"]
   choose_item(tab, "1. Topic 1")
   expect figures(tab) == "3 of 3 present, Quorum of 2 met"
@@ -103,4 +106,13 @@ test "a meeting has no quorum as a whole if its items had none, though enough pe
     "2 of 5 present", "Quorum of 3 not met for items 1, 2, 3",
     "1 to 2 women present", "Minimum of 2 not met for items 1, 2",
   ]
+}
+
+test "a planned meeting's figures as a whole are still those of the day's seats" {
+  var council = Council("Works", roll_of([(100, "Anna* Axel* Arne*")]))
+  _ = add_meeting(edit council, march(1), [["Anna", "Axel"]])
+  tab = open_council(council)
+  expect figures(tab) == "3 of 3 seats filled, Quorum of 2 met"
+  choose_item(tab, "1. Topic 1")
+  expect figures(tab) == "1 of 3 seats filled, Quorum of 2 not met"
 }

@@ -130,7 +130,7 @@ fn rival_warnings(turnout: Turnout, member: PersonId) -> List<Text> {
 view Count(turnout: Turnout, item: Size?, label: Str) {
   <div class="count">
     <span>"{label}: {count_text(turnout, item)}"</span>
-    if turnout.has_quorum(item) {
+    if turnout.attendance(item).is_met {
       <span class="success">" Quorum"</span>
     } else {
       <strong class="danger">" No quorum"</strong>

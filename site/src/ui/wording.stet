@@ -4,6 +4,7 @@ import time { Date }
 import ../model/agenda { Notice }
 import ../model/bench { Call }
 import ../model/choice { Skip }
+import ../model/figure { Figure }
 import ../model/occasion { Obstacle }
 import ../model/plan { Plan }
 import ../model/roll { PersonId, Roll }
@@ -26,9 +27,22 @@ pub fn items_text(numbers: [Int]) -> Text {
   "{noun} {numbers.map(number => "{number}").join(", ")}"
 }
 
+// As in "4" or "2 to 4".
+pub fn amount_text(figure: Figure) -> Text {
+  if figure.lowest == figure.highest { return "{figure.lowest}" }
+  "{figure.lowest} to {figure.highest}"
+}
+
+// `limit` is what had to be met, as in "Quorum of 3".
+pub fn verdict_text(limit: Str, figure: Figure) -> Text {
+  if figure.is_met { return "{limit} met" }
+  if figure.short_items.is_empty() { return "{limit} not met" }
+  "{limit} not met for {items_text(figure.short_items.map(at => at + 1))}"
+}
+
 // As in "4 of 5 present".
 pub fn count_text(turnout: Turnout, item: Size?) -> Text {
-  "{turnout.count(item)} of {turnout.plan.roll.size} {count_unit(turnout)}"
+  "{amount_text(turnout.attendance(item))} of {turnout.plan.roll.size} {count_unit(turnout)}"
 }
 
 pub fn count_unit(turnout: Turnout) -> Str {
@@ -36,10 +50,11 @@ pub fn count_unit(turnout: Turnout) -> Str {
 }
 
 // What follows the minority's number, as in "women present".
-pub fn minority_unit(turnout: Turnout, item: Size?) -> Text {
+pub fn minority_unit(turnout: Turnout, figure: Figure) -> Text {
   minority = turnout.plan.roll.rules.minority
   if not turnout.is_held() { return "held by {minority.plural}" }
-  "{if turnout.minority_count(item) == 1 { minority.singular } else { minority.plural }} present"
+  is_one = figure.lowest == 1 and figure.highest == 1
+  "{if is_one { minority.singular } else { minority.plural }} present"
 }
 
 pub fn obstacle_text(obstacle: Obstacle) -> Text {
