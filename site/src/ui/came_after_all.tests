@@ -10,7 +10,7 @@ import ../model/occasion { Absence }
 import ../model/roll_call { Reply }
 import ./steps {
   answer, choose_item, correct, corrections, figures, open_council, open_part, restore_from, rows,
-  substitutes, totals,
+  signers, stints, substitutes, totals,
 }
 
 with test_tabs
@@ -33,16 +33,6 @@ fn tally(tab: BrowserTab) -> List<Text> {
 }
 
 fn plates(tab: BrowserTab) -> List<Text> { tab.texts(css(".plate")) }
-
-fn signers(tab: BrowserTab) -> List<Text> {
-  tab.texts(css("tbody tr:has(.signature) > :first-child"))
-}
-
-// The cells of the screen "Substitutes", other than the numbers of meetings.
-fn stints(tab: BrowserTab) -> List<Text> {
-  tab.click("Substitutes")
-  tab.texts(css("tbody tr > :first-child, .stints span"))
-}
 
 test "a member who came after all counts for the items that they attended" {
   set_time_limit(2m)

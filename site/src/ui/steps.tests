@@ -28,6 +28,16 @@ pub fn totals(tab: BrowserTab) -> List<Text> {
   tab.texts(css(".totals li")).map(line => line.cut_text(": ").1 else line)
 }
 
+pub fn signers(tab: BrowserTab) -> List<Text> {
+  tab.texts(css("tbody tr:has(.signature) > :first-child"))
+}
+
+// The cells of the screen "Substitutes", other than the numbers of meetings.
+pub fn stints(tab: BrowserTab) -> List<Text> {
+  tab.click("Substitutes")
+  tab.texts(css("tbody tr > :first-child, .stints span"))
+}
+
 pub fn answer(tab: BrowserTab, name: Str, reply: Str) { tab.type("Answer for {name}", reply) }
 
 pub fn correct(tab: BrowserTab, name: Str, reply: Str) {
