@@ -15,13 +15,10 @@ The first visit shows a made-up council. Try it out, and then press **Start your
 5. Print the attendance list, in English or German. Afterward press **Record as held**, and say in the roll call who really came, including any excused member who came after all. **Correct the attendance** changes those answers later.
 6. **Substitutes** shows and prints when each substitute sat.
 
-## Open question
-
-**What if a member came after all, and their substitute was there too?** Counting both could put more people at the table than the council has seats, or make a quorum out of one seat. So a seat has one person at a time, also while another seat is unoccupied, and the roll call isn't saved until it says which of the two had it for each item. The page doesn't choose between them.
-
 ## Limits
 
 - **Moving up isn't final.** It's worked out from the lists, departures and rules as they stand, so correcting one of those can change who has moved up. So does a new rule in the middle of a term.
+- **The roll call never moves a substitute to another seat.** If their member came after all, they can't be counted in a seat that's unoccupied.
 - **No letter calls a meeting off.** Deleting one asks first, and names those who were invited.
 
 ## How seats are filled
@@ -57,11 +54,14 @@ These rules always hold:
 - An excused member counts as present only if their latest answer says that they came, and never for an item that they missed.
 - A correction never changes who was called or why, and never loses an earlier answer.
 - Coming after all changes no absence, letter or other meeting, nor who was called or why.
+- A seat has one person at a time, even while another is unoccupied.
+- A substitute who wasn't needed never counts as present.
 - A held meeting's verdicts as a whole never contradict its items'.
 
 And in detail:
 
-- The roll call has everyone who is due an invitation. Each is "Present", "Didn't come", "Excused too late" or, if they're a substitute, "Not reached in time". Someone who has moved up is a member.
+- The roll call has everyone who is due an invitation. Each is "Present", "Didn't come", "Excused too late" or, if they're a substitute, "Not reached in time" or "Came, but wasn't needed". Someone who has moved up is a member.
+- Like "Didn't come", "Came, but wasn't needed" counts for nothing, has no signature line and isn't listed under **Substitutes**. The table has it at the seat that they were called to, below the member's name if the member came after all.
 - Someone who is present can miss any of their own items. Missing all of them is recorded as "Didn't come".
 - "Present" is preselected. But once any invitation is marked as sent, whoever got none is flagged and needs an answer. An invitation that has to be sent again still counts as one.
 - Below them it has each member whom an absence excused for that day, including one who had moved up. Each is "Excused", which is preselected, or "Came after all", and none is flagged.
@@ -105,6 +105,7 @@ And in detail:
 - **Nobody counts as present unless the record seats them and their latest answer has them there.** An item's count, quorum and gender figure are of exactly those people.
 - **A held meeting's verdicts as a whole never contradict its items'.** If it has an agenda, its figures are the lowest and the highest of its items' counts. The quorum and the minimum are met just if every item met them, and the items that are named are just those that didn't. No screen can count the day's seats for it instead.
 - **A meeting with no agenda counts each seat once.** It counts the member if they came after all, and otherwise whoever was called for the day, if they came.
+- **A substitute who wasn't needed never counts as present,** and no member has that answer.
 - **An excused member only counts if their latest answer says that they came,** and never for an item that they missed, are involved in or are away for. The excused are just the members in office who have an absence that day.
 - **Coming after all adds no seat.** Such a member counts once, in their own seat. That no substitute is present in it for the same item is checked on every save.
 - **A roll call records its answers, and changes no seat, absence or other meeting.** Missing all of one's items is recorded as "Didn't come", or as "Excused" for an excused member. That each answer is for someone whom the record seats or excuses, and that somebody is present, is checked on every save.
@@ -130,7 +131,7 @@ And in detail:
 
 A save or a backup isn't read if it has more seats than the council's size, someone in two seats, two people or lists with one id, or a candidate on no list. Nor is it read if a record's rounds differ in their number of seats, if its items don't match its agenda, or if it seats someone for an item that they're involved in or away for.
 
-Nor is it read if it has an answer for someone, or about an item, that its record doesn't seat them for, even one that was corrected later. An excused member's seat is their own. The same goes for an answer that no roll call would record, such as "Not reached in time" for a member or "Came after all" for anyone who wasn't excused, for latest answers that put two people in one seat, and for answers at a meeting that hasn't been held.
+Nor is it read if it has an answer for someone, or about an item, that its record doesn't seat them for, even one that was corrected later. An excused member's seat is their own. The same goes for an answer that no roll call would record, such as "Not reached in time" or "Came, but wasn't needed" for a member or "Came after all" for anyone who wasn't excused, for latest answers that put two people in one seat, and for answers at a meeting that hasn't been held.
 
 Beyond that, a record's seats and reasons are taken as they were saved, since an earlier version may have worked them out differently.
 

@@ -193,7 +193,7 @@ fn drawn_answers(plan: Plan, seed: Int) -> Answers {
   for person in plan.roll.people {
     items = [Size(0), 1].filter(at => sits(plan.bench_for(at), person))
     if items.is_empty() { continue }
-    choices = if sits(plan.in_office.bench, person) { 3 } else { 4 }
+    choices = if sits(plan.in_office.bench, person) { 3 } else { 5 }
     reply = if rng.below(3) > 0 { Reply.present } else { Reply.all[rng.below(choices)] }
     answers[person.id] = Answer { reply, missed: items.reversed().filter(_ => rng.below(4) == 0) }
   }

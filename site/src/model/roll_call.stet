@@ -5,13 +5,14 @@ import ./plan { Plan }
 import ./roll { PersonId }
 
 // The last two are for a member whom an absence excused, and the others for those who were invited.
-pub table Reply  | label: Str            | has_come: Bool {
-  present        | "Present"             | true
-  did_not_come   | "Didn't come"         | false
-  excused_late   | "Excused too late"    | false
-  not_reached    | "Not reached in time" | false
-  excused        | "Excused"             | false
-  came_after_all | "Came after all"      | true
+pub table Reply  | label: Str                | is_present: Bool {
+  present        | "Present"                 | true
+  did_not_come   | "Didn't come"             | false
+  excused_late   | "Excused too late"        | false
+  not_reached    | "Not reached in time"     | false
+  not_needed     | "Came, but wasn't needed" | false
+  excused        | "Excused"                 | false
+  came_after_all | "Came after all"          | true
 }
 
 // `missed` has positions in the agenda, for someone who was present at their other items.
@@ -19,7 +20,7 @@ pub data Answer { reply: Reply = :present, missed: List<Size> = [] }
 
 // Throughout, `item` is a position in the agenda, or none for the meeting as a whole.
 pub fn Answer.covers(self, item: Size?) -> Bool {
-  @reply.has_come and not (item is some(at) and @missed.has(at))
+  @reply.is_present and not (item is some(at) and @missed.has(at))
 }
 
 fn Answer.preselected(plan: Plan, person: PersonId) -> Answer {
@@ -128,7 +129,7 @@ fn RollCall.news(self, plan: Plan, agenda: [Item], entered: Answers) -> Answers 
 }
 
 pub fn RollCall.has_anyone(self, plan: Plan) -> Bool {
-  (plan.attendees() + plan.excused()).any(person => @answer(plan, person.id).reply.has_come)
+  (plan.attendees() + plan.excused()).any(person => @answer(plan, person.id).reply.is_present)
 }
 
 // The substitute who is present in an excused member's seat, if that member is present too.
@@ -178,7 +179,7 @@ spec fn are_seated(answers: Answers, plan: Plan, agenda: [Item]) -> Bool {
     } else {
       plan.invites(person)
     })
-      and not (answer.reply == :not_reached and plan.in_office.bench.has(person))
+      and not (answer.reply is :not_reached | :not_needed and plan.in_office.bench.has(person))
       and every at in answer.missed { at < plan.items.size and has_seat(plan, agenda, person, at) }
   }
 }
@@ -220,16 +221,16 @@ pub fn replies_for(plan: Plan, person: PersonId) -> List<Reply> {
   if plan.excuses(person) { return [:excused, :came_after_all] }
   if not plan.invites(person) { return [] }
   if plan.in_office.bench.has(person) { return [:present, :did_not_come, :excused_late] }
-  [:present, :did_not_come, :excused_late, :not_reached]
+  [:present, :did_not_come, :excused_late, :not_reached, :not_needed]
 }
 
 fn Answer.as_recorded(self, plan: Plan, agenda: [Item], person: PersonId) -> Answer {
   // Nobody is recorded as being there for more than was entered.
-  claim if result.reply.has_come {
+  claim if result.reply.is_present {
     @reply == result.reply and every at: Size { result.missed.has(at) == @missed.has(at) }
   }
 
-  claim if not @reply.has_come { result.reply == @reply }
+  claim if not @reply.is_present { result.reply == @reply }
 
   // Missing all of one's items counts as not having come, and missing fewer doesn't.
   spec has_come = plan.items.is_empty()
@@ -242,7 +243,7 @@ fn Answer.as_recorded(self, plan: Plan, agenda: [Item], person: PersonId) -> Ans
     result.reply == if has_come { :came_after_all } else { :excused }
   }
 
-  if not @reply.has_come { return Answer { reply: @reply } }
+  if not @reply.is_present { return Answer { reply: @reply } }
   if not plan.items.is_empty() and items_open_to(plan, agenda, person).all(at => @missed.has(at)) {
     return Answer { reply: if @reply == :present { :did_not_come } else { :excused } }
   }

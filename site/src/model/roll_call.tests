@@ -230,3 +230,19 @@ test "a file is only read with “Came after all” for an excused member who ha
   expect not is_read_with(`[4,{"reply":"came_after_all"}]`)
   expect not is_read_with(`[6,{"reply":"came_after_all"}]`)
 }
+
+test "only a substitute can have come and not been needed, and they aren't someone present" {
+  var council = werk_nord()
+  for name in ["Axel", "Anton", "Bodo"] {
+    expect hold(edit council, [(name, :not_needed)]) fails :not_seated
+  }
+
+  others = ["Anna", "Axel", "Bert", "Berta", "Bea"].map(name => (name, Reply.did_not_come))
+  expect hold(edit council, others + [("Arne", :not_needed)]) fails :nobody_present
+  hold(edit council, [("Arne", :not_needed)], [("Arne", [1, 2, 3])])
+  expect answer_of(council, "Arne") == Answer { reply: :not_needed }
+
+  expect is_read_with(`[11,{"reply":"not_needed"}]`)
+  expect not is_read_with(`[11,{"reply":"not_needed","missed":[1]}]`)
+  expect not is_read_with(`[2,{"reply":"not_needed"}]`)
+}

@@ -35,6 +35,9 @@ pub fn Turnout.has(self, person: PersonId, item: Size?) -> Bool {
     result == @plan.bench_for(item).has(person)
   }
 
+  // A substitute who wasn't needed never counts as present.
+  claim if @reply(person) == :not_needed { not result and not @attends(person) }
+
   // An excused member only counts if their latest answer says that they came, and not for an item
   // that they missed.
   claim if result and @plan.in_office.bench.has(person) and not @plan.bench_for(item).has(person) {

@@ -36,6 +36,7 @@ table german_reply(reply: Reply) -> Str {
   :did_not_come   => "Nicht erschienen"
   :excused_late   => "Zu spät entschuldigt"
   :not_reached    => "Nicht rechtzeitig erreicht"
+  :not_needed     => "Erschienen, nicht benötigt"
   :excused        => "Entschuldigt"
   :came_after_all => "Doch erschienen"
 }

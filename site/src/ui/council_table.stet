@@ -41,6 +41,7 @@ view Chair(turnout: Turnout, item: Size?, seat: Seat, at: Size, face: view(Perso
   live sitter = if seat.holder is some(id) { turnout.plan.roll.person(id) } else { none }
   live is_back = seat.holder is some(id) and turnout.came_after_all(id)
   live replaced = if @is_back { none } else { turnout.plan.replaced_by(seat.holder, at) }
+  live called = turnout.plan.bench_for(item).seats[at].holder
   live is_missing = seat.holder is some(id) and not turnout.has(id, item)
 
   <li
@@ -63,13 +64,16 @@ view Chair(turnout: Turnout, item: Size?, seat: Seat, at: Size, face: view(Perso
       if @sitter is some(person) and @is_missing {
         <small class="missing">" {why_missing(turnout, person.id)}"</small>
       }
+      if @is_back and @called is some(id) and turnout.reply(id) == :not_needed {
+        <small>" {name_of(turnout.plan.roll, id)}: {Reply.not_needed.label}"</small>
+      }
     </span>
   </li>
 }
 
 fn why_missing(turnout: Turnout, person: PersonId) -> Str {
   reply = turnout.reply(person)
-  if not reply.has_come { return reply.label }
+  if not reply.is_present { return reply.label }
   if turnout.attends(person) { "Missed this item" } else { "Sat for no item" }
 }
 

@@ -1,7 +1,10 @@
 // A substitute who came, and was sent away.
-import test_tabs { css }
-import ../model/fixtures { werk_nord }
-import ./steps { answer, choose_item, open_council, rows, signers, stints, totals }
+import test_tabs { becomes_true, css, open_tab }
+import ../model/fixtures { february, resign, werk_nord }
+import ./steps {
+  answer, choose_item, correct, corrections, download, open_council, restore_from, rows, signers,
+  stints, totals,
+}
 
 with test_tabs
 
@@ -58,4 +61,46 @@ test "whatever became of a substitute can be recorded, and they only count if th
   tab.click("Deutsch")
   expect rows(tab).has("{name} | Ersatzmitglied | {fate.german}") != has_sat
   expect stints(tab).has(name) == has_sat
+}
+
+test "the answer is offered for substitutes, and not for someone who has moved up" {
+  var council = werk_nord()
+  has_moved_up = each(false, true)
+  if has_moved_up { resign(edit council.roll, "Anton", february(10)) }
+  tab = open_council(council)
+  tab.click("Record as held")
+  expect tab.texts(css(".attendee:has(option[value=not_needed]) strong"))
+    == if has_moved_up { ["Bea"] } else { ["Arne", "Bea"] }
+}
+
+// A backup from an earlier version, in which Arne didn't come and Anton is excused.
+const roll_call_backup: Str = embed "roll_call_backup.json"
+
+test "a correction gives the answer in an older record and takes it back, and a backup keeps it" {
+  set_time_limit(4m)
+
+  tab = open_tab("/meetings/1")
+  tab.store(:unsent, "council", `{"council":` + roll_call_backup + "}")
+  correct(tab, "Arne", not_needed)
+  tab.reload()
+  expect tab.texts(css(".call h4, .call strong")) == ["Anton", "Arne"]
+  given: List<Text> = ["Mar 1, 2027", "Arne: from “Didn't come” to “{not_needed}”"]
+  all_four = List.filled(3, Text("4 of 5 present"))
+  expect corrections(tab) == given and totals(tab) == all_four
+
+  tab.click("Rules")
+  backup = download(tab, "Download a backup")
+  elsewhere = open_tab("/rules", browser: "office")
+
+  // Arne's id is 5, and Axel's is 3.
+  restore_from(elsewhere, backup.replace(`[5,{"reply":"not_needed"`, `[3,{"reply":"not_needed"`))
+  expect becomes_true(5s, () => elsewhere.has_text(css("body"), "That file isn't a backup"))
+  restore_from(elsewhere, backup)
+  expect becomes_true(5s, () => elsewhere.is_visible("Restored Werk Nord."))
+  elsewhere.visit("/meetings/1")
+  expect corrections(elsewhere) == given and totals(elsewhere) == all_four
+
+  correct(elsewhere, "Arne", "Present")
+  expect corrections(elsewhere) == given + ["Mar 1, 2027", "Arne: from “{not_needed}” to “Present”"]
+  expect totals(elsewhere) == List.filled(3, Text("5 of 5 present"))
 }

@@ -5,7 +5,7 @@ ul, li { margin: 0; padding: 0; list-style: none; }
 
 .attendee {
   display: grid;
-  grid-template-columns: minmax(0, 1fr) 11.5rem;
+  grid-template-columns: minmax(0, 1fr) 13rem;
   gap: 0.2rem 0.75rem;
   align-items: center;
   padding: 0.55rem 0;

@@ -81,7 +81,7 @@ view Row(turnout: Turnout, edit draft: Draft, ...li) {
         <option value={reply.name}>{reply.label}</option>
       }
     </select>
-    if @draft.reply is some(reply) and reply.has_come and not turnout.plan.items.is_empty() {
+    if @draft.reply is some(reply) and reply.is_present and not turnout.plan.items.is_empty() {
       <div class="missed">
         <span class="muted">"Missed"</span>
         for at in items_open_to(turnout.plan, turnout.agenda, @id) {
