@@ -74,6 +74,7 @@ And in detail:
 - If it has one, its figures as a whole come from its items, in older records too. They give the lowest and the highest count, as in "2 to 4 of 5 present", or one number if those are equal. The quorum and the minimum are each only met if every item met them, and otherwise the verdict names the items that didn't. A planned meeting's figures as a whole are those of the day's seats.
 - The table for the meeting as a whole has the holders of the day's seats who came at all, and the members who came after all. That leaves out a substitute for single items, and a holder who sits for no item and so wasn't invited. So it can have fewer or more people than the figures do.
 - The list of meetings says "No quorum" if an item had none, or if a meeting without an agenda had none.
+- A correction's day, and whether a meeting's day has come, go by the device's date when you press the button. What the screens mark as today can be five minutes behind.
 - A correction has the day on which it was saved, and each answer that it changed. Saving with no change adds none. Undo takes one back, and withdrawing the record drops all answers and corrections.
 - In a record from before there were roll calls, everyone who was due an invitation was present. In any older record, an excused member is "Excused" until a correction says otherwise.
 - The attendance list and the letters share one choice of language, and both give the workplace's name as it is now.

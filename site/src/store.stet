@@ -15,7 +15,8 @@ Saved is Json
 
 pub const slot_key = "council"
 
-pub var today = local_day()
+// This is for drawing, and may be five minutes behind. A press goes by `device_date`.
+pub var today = device_date()
 
 var history = undo.History<Saved>.new(max_steps: 50)
 
@@ -56,7 +57,7 @@ pub live can_redo = @history.can_redo()
 task follow_the_date {
   loop {
     await sleep(5m)
-    if local_day() != @today { @today = local_day() }
+    if device_date() != @today { @today = device_date() }
   }
 }
 
@@ -66,7 +67,7 @@ pub fn change<R: Owned, E>(make_change: pure fn(edit Council) -> R fails E) -> R
 }
 
 pub fn correct_attendance(id: MeetingId, answers: Answers) {
-  day = @today
+  day = device_date()
   save(council => council.meetings.correct(id, answers, day))
 }
 
@@ -157,6 +158,6 @@ pub fn remove_unreadable() {
 
 fn read(text: Str?) -> Saved? { json.try_decode<Saved>(try text) }
 
-fn local_day() -> Date { locale.local_date(Clock.now()) else time.date(Clock.now()) }
+pub fn device_date() -> Date { locale.local_date(Clock.now()) else time.date(Clock.now()) }
 
 fn example_for(day: Date) -> Saved { Saved { council: example_council(day), is_example: true } }

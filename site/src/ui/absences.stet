@@ -39,7 +39,7 @@ pub view Absences() at "/absences" in Layout {
     </hgroup>
     <button
       class="primary"
-      on.click={@editing = AbsenceDraft { from: store.today, to: store.today }}
+      on.click={@editing = AbsenceDraft { from: store.device_date(), to: store.device_date() }}
     >
       <Icon name={icons.plus}/>"Add an absence"
     </button>

@@ -27,7 +27,7 @@ pub view Backup() {
 }
 
 pub fn download() {
-  Files.download(File([json.encode(store.council)], "substitute-roll-{store.today}.json"))
+  Files.download(File([json.encode(store.council)], "substitute-roll-{store.device_date()}.json"))
 }
 
 action restore(file: File) {

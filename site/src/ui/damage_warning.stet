@@ -23,7 +23,7 @@ pub view DamageWarning() {
 
 fn download_text() {
   text = damaged_save.text() else return
-  Files.download(File([text], "substitute-roll-damaged-{store.today}.txt"))
+  Files.download(File([text], "substitute-roll-damaged-{store.device_date()}.txt"))
 }
 
 action ask_to_discard() {

@@ -104,7 +104,7 @@ view PlanningButtons(id: MeetingId, meeting: Meeting) {
   var is_calling_roll = false
 
   fn begin_roll_call() {
-    meeting.check_can_be_held(store.council.plan(meeting), store.today)
+    meeting.check_can_be_held(store.council.plan(meeting), store.device_date())
     @is_calling_roll = true
   }
 

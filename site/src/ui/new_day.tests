@@ -63,7 +63,7 @@ test "a meeting can be recorded just after its day has begun, and not before" {
 // Each press that takes a date from the clock, and how that shows when it's March 2.
 table Press  | address: Str  | expected: Str {
   correction | "/meetings/1" | "Mar 2, 2027"
-  record     | "/meetings/2" | "Withdraw the record"
+  record     | "/meetings/5" | "Withdraw the record"
   absence    | "/absences"   | "2027-03-02"
   departure  | "/lists"      | "2027-03-02"
   meeting    | "/"           | "2027-03-09"

@@ -12,7 +12,7 @@ import ./people { Face }
 import ./wording { when_and_where }
 
 pub view Overview() at "/" in Layout {
-  var is_adding = false
+  var adding: Notice? = none
   live by_date = store.council.meetings.by_date()
   live next = @by_date.first_where(((_, it)) => not it.is_held() and it.notice.day >= store.today)
   live planned = @by_date.filter(((_, it)) => not it.is_held())
@@ -24,7 +24,9 @@ pub view Overview() at "/" in Layout {
       <h1>{store.council.name}</h1>
       <p>"Who has to be invited to each works council meeting, and why."</p>
     </hgroup>
-    <button on.click={@is_adding = true}><Icon name={icons.plus}/>"Plan a meeting"</button>
+    <button on.click={@adding = suggested_notice(@by_date)}>
+      <Icon name={icons.plus}/>"Plan a meeting"
+    </button>
   </header>
   <div class="columns">
     if @next is some((id, meeting)) {
@@ -41,14 +43,15 @@ pub view Overview() at "/" in Layout {
       <MeetingList title="Held" meetings={@held} empty="No meeting has been recorded yet."/>
     </div>
   </div>
-  if @is_adding {
-    <MeetingDialog id={none} notice={suggested_notice(@by_date)} on.close={@is_adding = false}/>
+  if @adding is some(notice) {
+    <MeetingDialog id={none} notice={notice} on.close={@adding = none}/>
   }
 }
 
 // A council tends to meet at the same time and in the same room.
 fn suggested_notice(meetings: [(MeetingId, Meeting)]) -> Notice {
-  (title, day) = ("Regular meeting", store.today.plus_days(7) else store.today)
+  today = store.device_date()
+  (title, day) = ("Regular meeting", today.plus_days(7) else today)
   if meetings.last() is some((_, latest)) { return Notice { ..latest.notice, title, day } }
   Notice { title, day, start: TimeOfDay { hour: 9, minute: 0, second: 0, ms: 0 } }
 }

@@ -17,7 +17,7 @@ pub view PersonDialog(person: Person, on.close) {
   var votes = person.details.votes
   var is_elected = person.is_elected
   var leaving = person.departure?.how
-  var last_day: Date? = person.departure?.last_day else store.today
+  var last_day: Date? = person.departure?.last_day else store.device_date()
   var problem = ""
 
   fn save() {

@@ -56,7 +56,7 @@ pub view RollCallDialog(id: MeetingId, meeting: Meeting, on.close) {
 }
 
 fn hold(id: MeetingId, answers: Answers) {
-  today = store.today
+  today = store.device_date()
   store.change(council => council.hold(id, today, answers: answers))
 }
 
