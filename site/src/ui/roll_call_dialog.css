@@ -31,6 +31,11 @@ ul, li { margin: 0; padding: 0; list-style: none; }
 
 .count { display: flex; justify-content: space-between; gap: 0.75rem; }
 
+/* The longest answer would leave no room for a name beside it. */
+@media (max-width: 26rem) {
+  .attendee { grid-template-columns: minmax(0, 1fr); }
+}
+
 @media (min-width: 46rem) {
   .roll-call { grid-template-columns: minmax(0, 1fr) 16rem; }
   .tally { top: 0; bottom: auto; max-height: 70dvh; }
