@@ -19,6 +19,7 @@ The first visit shows a made-up council. Try it out, and then press **Start your
 
 - **Moving up isn't final.** It's worked out from the lists, departures and rules as they stand, so correcting one of those can change who has moved up. So does a new rule in the middle of a term.
 - **The roll call never moves a substitute to another seat.** If their member came after all, they can't be counted in a seat that's unoccupied.
+- **A browser has no lock on its storage.** If two tabs save within a few milliseconds, or change the very same thing before either has heard of the other, the later one wins.
 - **No letter calls a meeting off.** Deleting one asks first, and names those who were invited.
 
 ## How seats are filled
@@ -44,7 +45,7 @@ There are three rounds, and each starts from the one before. Successors move up 
 - Who was called to a held meeting is only corrected by withdrawing its record, which asks first, or by Undo, which doesn't. The seats are then worked out again.
 - Two people can't have the same name.
 - A pasted line is refused if it has two different genders, email addresses or numbers.
-- A form won't save if another tab has changed the same thing since it was opened.
+- A form won't save if another tab has changed the same thing since it was opened. If it finds a save that its tab hadn't heard of, it asks you to try again.
 
 ## Who really came
 
@@ -104,13 +105,13 @@ And in detail:
 ### Who came
 
 - **Nobody counts as present unless the record seats them and their latest answer has them there.** An item's count, quorum and gender figure are of exactly those people.
-- **A held meeting's verdicts as a whole never contradict its items'.** If it has an agenda, its figures are the lowest and the highest of its items' counts. The quorum and the minimum are met just if every item met them, and the items that are named are just those that didn't. No screen can count the day's seats for it instead.
+- **A held meeting's verdicts as a whole never contradict its items'.** If it has an agenda, its figures are the lowest and the highest of its items' counts. The quorum and the minimum are met just if every item met them, and the items that are named are just those that didn't.
 - **A meeting with no agenda counts each seat once.** It counts the member if they came after all, and otherwise whoever was called for the day, if they came.
 - **A substitute who wasn't needed never counts as present,** and no member has that answer.
 - **An excused member only counts if their latest answer says that they came,** and never for an item that they missed, are involved in or are away for. The excused are just the members in office who have an absence that day.
 - **Coming after all adds no seat.** Such a member counts once, in their own seat. That no substitute is present in it for the same item is checked on every save.
 - **A roll call records its answers, and changes no seat, absence or other meeting.** Missing all of one's items is recorded as "Didn't come", or as "Excused" for an excused member. That each answer is for someone whom the record seats or excuses, and that somebody is present, is checked on every save.
-- **A correction never changes who was called or why, and never loses an earlier answer.** It adds one entry to that meeting's roll call, with just the answers that changed. If none did, it adds nothing. That the entry is dated today is only tested.
+- **A correction never changes who was called or why, and never loses an earlier answer.** It adds one entry to that meeting's roll call, with just the answers that changed. If none did, it adds nothing. That the entry has the device's date is only tested.
 - **Someone is listed as a substitute for a meeting if, and only if, they were present at it as one.** The order, the number of meetings, the items, whom they replaced and their names are only tested.
 
 ### What's kept
@@ -123,7 +124,7 @@ And in detail:
 ### Where the proofs stop
 
 - **Forms and screens.** That a form passes on what was entered, and that the screens, letters and printouts show things rightly, is only tested.
-- **Saving.** That a change reaches the browser's storage, and that the page warns you if it doesn't, is only tested. A change that wasn't saved is gone after a reload, even a held meeting's record.
+- **Saving.** That a change reaches the browser's storage, that the page warns you if it doesn't, and that a tab doesn't save over another's work, is only tested. A change that wasn't saved is gone after a reload, even a held meeting's record.
 - **Whatever replaces the whole council** replaces its records too. Restoring a backup and starting a new council ask first. Undo, Redo and a save in another tab don't, so Undo can take back a record, a correction or a new meeting without a question. The example also takes the place of a save that can't be read.
 - **Crashes.** That working out the seats never stops with an error is only tested.
 - **Changes to the code that saves.** Only the functions that app.stet lists may write the saved council, or give Undo one to put back, and `stet check` refuses any other. Every change that's passed to `store.change` is proved to keep the held meetings. But an edit inside a listed function, or a helper such as `store.save`, is only covered by tests, and adding to the list needs a reviewer's eye.
@@ -141,7 +142,7 @@ Beyond that, a record's seats and reasons are taken as they were saved, since an
 This rule always holds: the page never shows an unsaved change without warning of it, and no tab erases work that it hasn't shown unless you agree.
 
 - The warning is on every screen, can't be dismissed and isn't printed. It offers a backup that has the changes.
-- Each later change tries to save everything again. The warning goes once all that the tab shows is saved, which Undo can also bring about.
+- Each later change tries again to save everything. The warning goes once all that the tab shows is saved, which Undo can also bring about.
 - If another tab saves in the meantime, the warning says so, and that a reload shows that version and drops this tab's changes. The two aren't merged. You can go on working in this tab, but it saves nothing and has no Undo or Redo.
 - It only saves over the other's work if you restore a backup or start a new council, and agree to replace the council. Undo then brings back the other tab's version.
 - The choice of language isn't part of the council or of a backup. If that can't be saved, there's only a notice.
@@ -159,7 +160,8 @@ Only one damaged save is kept. If a second is damaged before you've discarded th
 - Which of several open seats is filled first, and so which one bears the minimum.
 - The quotients that are shown beside a loan, and that each reason reaches the screen.
 - Who is flagged as having had no invitation, and which substitute the roll call names as being in a member's seat.
-- The "No quorum" in the list of meetings, pasting, saving, backups, Undo and working in two tabs.
+- The "No quorum" in the list of meetings, pasting, saving, backups, Undo and working in two tabs. The warning of unsaved changes is also tried in drawn sessions, in one tab and in two.
+- That each press goes by the device's date.
 - Keeping a damaged save, its warning and its download.
 - What the letters say, marking them as sent, and which of them have to be sent again or withdrawn.
 - All that the page shows.
@@ -167,7 +169,7 @@ Only one damaged save is kept. If a second is damaged before you've discarded th
 
 The main rules on rounds and roll calls are also tried on whole plans of generated councils, in case a claim shares a mistake with the code.
 
-A browser keeps about 5 MB for a site. In a test, four years of weekly meetings for fifteen members take under half of that, but 35 members with 150 candidates run out after some 190 meetings. The page says so if a save fails, and a backup that's downloaded before the tab is closed or reloaded still has the change.
+A browser keeps about 5 MB for a site. In a test, four years of weekly meetings for fifteen members take under half of that, but 35 members with 150 candidates run out after some 190 meetings. The page then [warns you](#when-a-change-cant-be-saved).
 
 ## Working on it
 
@@ -179,6 +181,6 @@ A browser keeps about 5 MB for a site. In a test, four years of weekly meetings 
 
 The host has to answer addresses such as /meetings/4 with index.html.
 
-site/src/model/ has the rules and their claims, and no vars or views. Read roll, line, choice, surplus, bench and plan, in that order, and then roll_call, turnout and service for who really came. For the proofs, start at `is_fair_round` in fairness.stet, which lists all that's claimed of a round. Its parts are in account, own_seats, passed_over, plain_order and gain, and they rest on round and shares. site/src/store.stet has what's saved, damaged_save.stet beside it keeps a save that can't be read, and site/src/ui/ has the screens.
+site/src/model/ has the rules and their claims, and no vars or views. Read roll, line, choice, surplus, bench and plan, in that order, and then roll_call, turnout, figure and service for who really came. For the proofs, start at `is_fair_round` in fairness.stet, which lists all that's claimed of a round. Its parts are in account, own_seats, passed_over, plain_order and gain, and they rest on round and shares. site/src/store.stet has what's saved, damaged_save.stet beside it keeps a save that can't be read, and site/src/ui/ has the screens.
 
 The page uses Stet's look, data_table, sortable, undo, uploads, icons, avatar, dialog, toasts, tabs, menus, tooltips and MultiSelect. It leaves out panes, since its two columns stack on a phone and need no divider, and shortcuts, since it has no keys of its own. An absence's person is picked from a plain select and not a combobox, so that the names are grouped by list. The roll call is a form and not a data_table, since its rows are fields with nothing to sort or search.

@@ -1,7 +1,7 @@
 // A number of people at the table, and whether it's enough.
 
-// `lowest` and `highest` only differ for a figure that's taken from several items. `short_items`
-// then has the positions of those that had too few.
+// A figure that's taken from an agenda's items has their lowest and highest count, and the
+// positions of those that had too few. Any other has one count, and no `short_items`.
 pub data Figure { lowest: Size, highest: Size, is_met: Bool, short_items: List<Size> = [] }
 
 pub fn Figure.of(count: Size, needed: Size) -> Figure {
