@@ -1,6 +1,6 @@
 import test_tabs { css }
 import ../model/fixtures { answers_of, fall_ill, march, todays_meeting, werk_nord }
-import ./steps { open_council, open_next_meeting, open_part, rows }
+import ./steps { open_council, open_next_meeting, open_part, rows, warns_of_unsaved }
 
 with test_tabs
 
@@ -61,4 +61,19 @@ test "a planned meeting's list is in the language of its letters" {
   expect tab.has_text(css("hgroup"), "March 1, 2027")
   open_part(tab, "Attendance")
   expect tab.texts(css(".totals li"))[0] == "Topic 1: 5 von 5 Sitzen besetzt"
+}
+
+test "a choice of language that can't be saved gets a notice, and lasts until a reload" {
+  tab = open_council(werk_nord())
+  open_part(tab, "Attendance")
+  tab.set_storage_full(true)
+  tab.click("Deutsch")
+  expect tab.texts(css(".heading h2")) == ["Anwesenheitsliste"]
+  expect tab.texts(css("thead th")) == ["Name", "Funktion", "Nimmt teil", "Unterschrift"]
+  expect warns_of_unsaved(tab) and not tab.is_visible("Download a backup with these changes")
+  tab.click("Dismiss")
+  expect not warns_of_unsaved(tab)
+  tab.reload()
+  open_part(tab, "Attendance")
+  expect tab.texts(css(".heading h2")) == ["Attendance list"]
 }

@@ -3,7 +3,9 @@ import json
 import test_tabs { BrowserTab, css, open_tab }
 import ../model/council { Council }
 import ../model/fixtures { todays_meeting, werk_nord }
-import ./steps { download, open_council, open_part, restore_from, warns_of_unsaved }
+import ./steps {
+  answer, download, figures, open_council, open_part, restore_from, warns_of_unsaved,
+}
 
 with test_tabs
 
@@ -119,6 +121,54 @@ test "a tab with unsaved changes doesn't save over another's, and says what a re
   first.reload()
   expect first.is_checked("Look on the other lists") and first.is_checked("Borrow by the votes")
   expect is_held(first) and not warns_of_unsaved(first)
+}
+
+test "a tab can save again once the other has taken back its work" {
+  set_time_limit(3m)
+
+  (first, second) = open_overtaken()
+  expect is_overtaken(first)
+  second.click("Undo")
+  expect warns_of_unsaved(first) and not is_overtaken(first)
+  first.click("Leave the seat empty")
+  expect not warns_of_unsaved(first)
+  second.reload()
+  second.click("Rules")
+  expect second.is_checked("Stay on the list") and second.is_checked("Leave the seat empty")
+}
+
+test "an overtaken tab can record a meeting and delete it, and saves none of that" {
+  set_time_limit(3m)
+
+  (first, second) = open_overtaken()
+  open_meeting(first)
+  first.click("Record as held")
+  answer(first, "Axel", "Didn't come")
+  first.click("Save")
+  expect figures(first).starts_with("4 of 5 present")
+  for control in ["Withdraw the record", "Withdraw", "Edit meeting", "Delete meeting", "Delete"] {
+    first.click(control)
+  }
+
+  expect first.is_visible("No meeting is planned.") and first.count(css(".meeting")) == 0
+  expect first.is_disabled("Undo") and is_overtaken(first)
+  second.reload()
+  expect is_held(second) and figures(second).starts_with("5 of 5 present")
+}
+
+test "an overtaken tab follows the other again once it has made the same changes" {
+  set_time_limit(2m)
+
+  first = open_unsaved()
+  first.set_storage_full(false)
+  second = open_tab("/rules")
+  second.click("Leave the seat empty")
+  first.click("Leave the seat empty")
+  expect is_overtaken(first)
+  first.click("Look on the other lists")
+  expect not warns_of_unsaved(first) and first.is_disabled("Undo")
+  second.click("Borrow in a fixed order")
+  expect first.is_checked("Borrow in a fixed order") and not warns_of_unsaved(first)
 }
 
 test "replacing the council asks about the other tab's work, and Undo brings that back" {
