@@ -116,6 +116,12 @@ pub fn add_meeting(edit council: Council, day: Date, items: [List<Str>]) -> Meet
   id
 }
 
+// A second meeting on March 1, at 14:00, with no place and no agenda.
+pub fn add_bare_meeting(edit council: Council) -> MeetingId {
+  start = TimeOfDay { hour: 14, minute: 0, second: 0, ms: 0 }
+  council.meetings.add(Notice { title: "Special meeting", day: march(1), start })
+}
+
 // Enters someone as personally involved in the item with this number, at today's meeting.
 pub fn involve(edit council: Council, name: Str, number: Size) {
   var item = copy council.meetings.all[todays_meeting].items[number - 1]

@@ -3,8 +3,8 @@ import json
 import test_tabs { BrowserTab, becomes_true, css, open_tab }
 import ../model/council { Council }
 import ../model/fixtures {
-  add_meeting, answers_of, fall_ill, february, id_of, involve, march, resign, roll_of,
-  todays_meeting, werk_nord,
+  add_bare_meeting, add_meeting, answers_of, fall_ill, february, id_of, involve, march, resign,
+  roll_of, todays_meeting, werk_nord,
 }
 import ../model/occasion { Absence }
 import ../model/roll_call { Reply }
@@ -202,6 +202,30 @@ test "the roll call names a substitute who is in the member's seat, and isn't sa
   expect tab.count(css(".rival")) == 0
   tab.click("Save")
   expect totals(tab) == all_five and rows(tab).has("Arne | Substitute | Only item 1")
+}
+
+test "at a meeting with no agenda, the substitute has to make way for the whole of it" {
+  set_time_limit(2m)
+
+  var council = werk_nord()
+  id = add_bare_meeting(edit council)
+  tab = open_council(council)
+  tab.visit("/meetings/{id}")
+  tab.click("Record as held")
+  answer(tab, "Anton", "Came after all")
+  expect tab.texts(css(".rival")) == ["Arne is present in the same seat."]
+  tab.click("Save")
+  expect tab.has_text(css("[role=alert]"), "can't both have the seat") and tab.is_disabled("Undo")
+
+  answer(tab, "Arne", "Came, but wasn't needed")
+  for name in ["Axel", "Bert", "Berta"] { answer(tab, name, "Didn't come") }
+  tab.click("Save")
+  expect figures(tab)
+    == "2 of 5 present, Quorum of 3 not met, 1 woman present, Minimum of 2 not met"
+  expect totals(tab).is_empty() and signers(tab) == ["Anna", "Anton"]
+  tab.click("Meetings")
+  expect tab.texts(css("[aria-label=Held] .about :is(small, .badge)"))
+    == ["No substitutes", "No quorum"]
 }
 
 test "the roll call opens when every member was excused and nobody could be called" {

@@ -1,6 +1,7 @@
 // What the screens show of a meeting at which not everyone was present.
 import test_tabs { css }
-import ../model/council { Council }
+import ../model/agenda { Item }
+import ../model/council { Council, unsaved }
 import ../model/fixtures {
   add_meeting, answers_of, february, march, roll_of, thinly_attended, todays_meeting, werk_nord,
 }
@@ -106,6 +107,45 @@ test "a meeting has no quorum as a whole if its items had none, though enough pe
     "2 of 5 present", "Quorum of 3 not met for items 1, 2, 3",
     "1 to 2 women present", "Minimum of 2 not met for items 1, 2",
   ]
+}
+
+test "an item with no quorum says nothing of the minimum, which the meeting as a whole still names" {
+  var council = werk_nord()
+  council.roll.rules.minority = :man
+  answers = answers_of(council.roll, [
+    ("Bodo", :not_reached), ("Axel", :did_not_come), ("Arne", :did_not_come),
+  ])
+  council.hold(todays_meeting, march(1), answers: answers)
+  tab = open_council(council)
+  expect tab.texts(css(".figure p")) == [
+    "2 to 3 of 5 present", "Quorum of 3 not met for item 2",
+    "1 man present", "Minimum of 2 not met for items 1, 2, 3",
+  ]
+  expect tab.texts(css(".agenda :is(.item-title, small)")) == [
+    "1. Topic 1",
+    "Below the gender minimum: 1 man present",
+    "2. Topic 2",
+    "Bodo (not present) for Berta",
+    "No quorum: 2 of 5 present",
+    "3. Topic 3",
+    "Below the gender minimum: 1 man present",
+  ]
+}
+
+test "of four items, the figures and the attendance list name several by their numbers" {
+  var council = werk_nord()
+  council.meetings.save_item(todays_meeting, Item { id: unsaved, title: "Topic 4" })
+  answers = answers_of(council.roll, [], [("Anna", [2, 4]), ("Axel", [4]), ("Bert", [4])])
+  council.hold(todays_meeting, march(1), answers: answers)
+  tab = open_council(council)
+  expect tab.texts(css(".figure p")) == [
+    "2 to 5 of 5 present", "Quorum of 3 not met for item 4",
+    "1 to 2 women present", "Minimum of 2 not met for items 2, 4",
+  ]
+  open_part(tab, "Attendance")
+  expect rows(tab)[..2] == ["Anna | Member | Only items 1, 3", "Axel | Member | All but item 4"]
+  tab.click("Deutsch")
+  expect rows(tab)[..2] == ["Anna | Mitglied | Nur TOP 1, 3", "Axel | Mitglied | Alle außer TOP 4"]
 }
 
 test "a planned meeting's figures as a whole are still those of the day's seats" {

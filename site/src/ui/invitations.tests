@@ -1,12 +1,15 @@
 import test_tabs { BrowserTab, css, wait }
-import ./steps { go_to_next_meeting, open_next_meeting, open_part }
+import ../model/fixtures { add_bare_meeting, werk_nord }
+import ./steps { go_to_next_meeting, open_council, open_next_meeting, open_part }
 
 with test_tabs
+
+fn choose_letter(tab: BrowserTab, name: Str) { tab.click(css(".recipient strong", text: name)) }
 
 fn open_letter_to(name: Str) -> BrowserTab {
   tab = open_next_meeting()
   open_part(tab, "Invitations")
-  tab.click(css(".recipient strong", text: name))
+  choose_letter(tab, name)
   tab
 }
 
@@ -101,7 +104,7 @@ test "whichever letter is open, a double click marks that one and no other" {
   before = pending(tab).split_text(", ").list()
   expect before.size == 6
   for letter in before {
-    tab.click(css(".recipient strong", text: letter.cut(':').0))
+    choose_letter(tab, letter.cut(':').0)
     tab.double_click("Mark as sent")
     expect pending(tab) == before.filter(other => other != letter).join(", ")
     tab.click("Undo")
@@ -124,7 +127,7 @@ test "a meeting that was recorded too soon still knows which letters went out" {
 test "deleting a meeting first says who has been invited to it" {
   tab = open_letter_to("Aylin Demir")
   tab.click("Mark as sent")
-  tab.click(css(".recipient strong", text: "Lena Hoffmann"))
+  choose_letter(tab, "Lena Hoffmann")
   tab.click("Mark as sent")
   tab.click("Edit meeting")
   tab.click("Delete meeting")
@@ -141,4 +144,54 @@ test "someone who has moved up is invited as a member" {
   expect tab.has_text(css(".letter"), "You are invited to this works council meeting.")
   expect tab.texts(css(".recipient small"))
     == ["Substitute", "Substitute for item 4", "Substitute", "Substitute for item 3"]
+}
+
+test "a letter for a meeting with no place or agenda says that the agenda will follow" {
+  var council = werk_nord()
+  id = add_bare_meeting(edit council)
+  tab = open_council(council)
+  tab.visit("/meetings/{id}")
+  open_part(tab, "Invitations")
+  choose_letter(tab, "Arne")
+  tab.click("Copy")
+  expect tab.copied() is some(english)
+    and english.contains("\n\nWhen: 1 March 2027, 14:00\n\nThe agenda will follow.\n\n")
+    and not english.contains("Where")
+  tab.click("Deutsch")
+  tab.click("Copy")
+  expect tab.copied() is some(german)
+    and german.contains("\n\nWann: 01.03.2027, 14:00 Uhr\n\nDie Tagesordnung folgt.\n\n")
+  open_part(tab, "Attendance")
+  expect tab.texts(css("hgroup p")) == ["01.03.2027 · 14:00 Uhr"]
+}
+
+test "in German, a withdrawal has no agenda, and a substitute for one item is told only of that" {
+  tab = open_council(werk_nord())
+  delete_absence(tab, "Anton, from Mar 1, 2027")
+  tab.click("Deutsch")
+  expect pending(tab) == "Arne: To withdraw, Anton: To send"
+  choose_letter(tab, "Arne")
+  tab.click("Copy")
+  expect tab.copied() == """
+    Rücknahme der Einladung: Regular meeting, 01.03.2027
+
+    Guten Tag Arne,
+
+    ich nehme deine Einladung zu dieser Betriebsratssitzung zurück. Bitte nimm nicht teil.
+
+    Wann: 01.03.2027, 09:05 Uhr
+    Wo: Room 2
+
+    Mit kollegialen Grüßen
+    Betriebsrat Werk Nord
+    """
+
+  choose_letter(tab, "Bea")
+  expect tab.texts(css(".recipient[aria-pressed=true] .badge")) == ["Sent"]
+  tab.click("Copy")
+  expect tab.copied() is some(letter)
+    and letter.contains(
+      "hiermit lade ich dich als Ersatzmitglied nur zu den folgenden Punkten ein."
+    )
+    and letter.contains("\n\nTagesordnung:\n2. Topic 2\n\n")
 }
