@@ -1,9 +1,9 @@
 // The council, which is saved in the browser. Every change goes through here, and can be undone.
 import json { Json }
-import locale
 import storage
 import time { Date }
 import extra/undo
+import ./calendar
 import ./damaged_save
 import ./model/council { Council }
 import ./model/example { example_council }
@@ -15,15 +15,12 @@ Saved is Json
 
 pub const slot_key = "council"
 
-// This is for drawing, and may be five minutes behind. A press goes by `device_date`.
-pub var today = device_date()
-
 var history = undo.History<Saved>.new(max_steps: 50)
 
 // Undo would erase another tab's work, so that tab's changes clear the history.
 live slot = storage.slot(
   slot_key,
-  example_for(@today),
+  example_for(calendar.today),
   area: :unsent,
   shows_notice: false,
   on.outside_change: @history.clear(),
@@ -37,7 +34,8 @@ live stored = read(@stored_text)
 live other_tabs = storage.watch(slot_key, on.outside_change: catch_up())
 
 // A failed save loses nothing if it only went back to what's stored, as Undo may.
-pub live has_unsaved_change = @slot.has_failed and @slot.value != (@stored else example_for(@today))
+pub live has_unsaved_change =
+  @slot.has_failed and @slot.value != (@stored else example_for(calendar.today))
 
 // Whether another tab has saved since this one failed to. This one then has nothing to undo or
 // redo, and the slot keeps its changes without saving them.
@@ -53,21 +51,13 @@ pub live has_failed = @slot.has_failed
 pub live can_undo = @history.can_undo()
 pub live can_redo = @history.can_redo()
 
-// A tab may be left open overnight.
-task follow_the_date {
-  loop {
-    await sleep(5m)
-    if device_date() != @today { @today = device_date() }
-  }
-}
-
 // A change that fails is not saved, even in part.
 pub fn change<R: Owned, E>(make_change: pure fn(edit Council) -> R fails E) -> R fails E {
   save(council => council.apply(make_change))
 }
 
 pub fn correct_attendance(id: MeetingId, answers: Answers) {
-  day = device_date()
+  day = calendar.device_date()
   save(council => council.meetings.correct(id, answers, day))
 }
 
@@ -157,7 +147,5 @@ pub fn remove_unreadable() {
 }
 
 fn read(text: Str?) -> Saved? { json.try_decode<Saved>(try text) }
-
-pub fn device_date() -> Date { locale.local_date(Clock.now()) else time.date(Clock.now()) }
 
 fn example_for(day: Date) -> Saved { Saved { council: example_council(day), is_example: true } }

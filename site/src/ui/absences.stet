@@ -4,6 +4,7 @@ import icons { Icon }
 import locale
 import time { Date }
 import extra/data_table { DataTable }
+import ../calendar
 import ../model/occasion { Absence }
 import ../store
 import ./absence_dialog { AbsenceDialog, AbsenceDraft }
@@ -39,7 +40,10 @@ pub view Absences() at "/absences" in Layout {
     </hgroup>
     <button
       class="primary"
-      on.click={@editing = AbsenceDraft { from: store.device_date(), to: store.device_date() }}
+      on.click={@editing = AbsenceDraft {
+        from: calendar.device_date(),
+        to: calendar.device_date(),
+      }}
     >
       <Icon name={icons.plus}/>"Add an absence"
     </button>

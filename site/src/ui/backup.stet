@@ -7,6 +7,7 @@ import unicode
 import uploads
 import widgets/dialog
 import widgets/toasts
+import ../calendar
 import ../model/council { Council }
 import ../model/roll { Roll, SeatCount }
 import ../store
@@ -27,7 +28,9 @@ pub view Backup() {
 }
 
 pub fn download() {
-  Files.download(File([json.encode(store.council)], "substitute-roll-{store.device_date()}.json"))
+  Files.download(
+    File([json.encode(store.council)], "substitute-roll-{calendar.device_date()}.json")
+  )
 }
 
 action restore(file: File) {

@@ -2,6 +2,7 @@
 import browser
 import icons { Icon }
 import widgets/dialog
+import ../calendar
 import ../damaged_save
 import ../store
 
@@ -23,7 +24,7 @@ pub view DamageWarning() {
 
 fn download_text() {
   text = damaged_save.text() else return
-  Files.download(File([text], "substitute-roll-damaged-{store.device_date()}.txt"))
+  Files.download(File([text], "substitute-roll-damaged-{calendar.device_date()}.txt"))
 }
 
 action ask_to_discard() {

@@ -1,6 +1,7 @@
 // The screen for the candidate lists.
 import icons { Icon }
 import extra/sortable { Sortable }
+import ../calendar
 import ../model/council { unsaved }
 import ../model/roll { CandidateList, Details, ListId, Person, PersonId }
 import ../model/standing { Standing, standings }
@@ -13,7 +14,7 @@ import ./people { list_color }
 import ./person_dialog { PersonDialog }
 import ./wording { obstacle_text }
 
-live standing_today = standings(store.roll, store.today)
+live standing_today = standings(store.roll, calendar.today)
 
 pub view Lists() at "/lists" in Layout {
   var editing: CandidateList? = none

@@ -2,6 +2,7 @@
 import icons { Icon }
 import widgets/dialog
 import widgets/tabs
+import ../calendar
 import ../model/letter { Language }
 import ../model/meetings { Meeting, MeetingId }
 import ../store
@@ -51,7 +52,7 @@ view Details(id: MeetingId, meeting: Meeting) {
     <p class="alert success" class.screen-only={@paper_language != :english}>
       "This meeting has been held. Its attendance is on record, and later changes leave it alone."
     </p>
-  } else if meeting.notice.day < store.today {
+  } else if meeting.notice.day < calendar.today {
     <p class="alert warning screen-only">
       "This meeting's day has passed. Check who sat, and record it as held."
     </p>
@@ -104,7 +105,7 @@ view PlanningButtons(id: MeetingId, meeting: Meeting) {
   var is_calling_roll = false
 
   fn begin_roll_call() {
-    meeting.check_can_be_held(store.council.plan(meeting), store.device_date())
+    meeting.check_can_be_held(store.council.plan(meeting), calendar.device_date())
     @is_calling_roll = true
   }
 
@@ -112,7 +113,7 @@ view PlanningButtons(id: MeetingId, meeting: Meeting) {
     <Icon name={icons.pencil}/>"Edit meeting"
   </button>
   <button
-    class.primary={meeting.notice.day <= store.today}
+    class.primary={meeting.notice.day <= calendar.today}
     on.click={begin_roll_call() catch refusal { warn(refusal.message) }}
   >
     <Icon name={icons.lock}/>"Record as held"

@@ -2,6 +2,7 @@
 import icons { Icon }
 import locale
 import time { TimeOfDay }
+import ../calendar
 import ../model/agenda { Notice }
 import ../model/meetings { Meeting, MeetingId }
 import ../store
@@ -14,7 +15,8 @@ import ./wording { when_and_where }
 pub view Overview() at "/" in Layout {
   var adding: Notice? = none
   live by_date = store.council.meetings.by_date()
-  live next = @by_date.first_where(((_, it)) => not it.is_held() and it.notice.day >= store.today)
+  live next =
+    @by_date.first_where(((_, it)) => not it.is_held() and it.notice.day >= calendar.today)
   live planned = @by_date.filter(((_, it)) => not it.is_held())
   live held = @by_date.filter(((_, it)) => it.is_held()).reversed()
 
@@ -50,7 +52,7 @@ pub view Overview() at "/" in Layout {
 
 // A council tends to meet at the same time and in the same room.
 fn suggested_notice(meetings: [(MeetingId, Meeting)]) -> Notice {
-  today = store.device_date()
+  today = calendar.device_date()
   (title, day) = ("Regular meeting", today.plus_days(7) else today)
   if meetings.last() is some((_, latest)) { return Notice { ..latest.notice, title, day } }
   Notice { title, day, start: TimeOfDay { hour: 9, minute: 0, second: 0, ms: 0 } }
@@ -98,7 +100,7 @@ view MeetingRow(id: MeetingId, meeting: Meeting) {
       <span class="leaf">
         <small>{locale.date(@day, :short_month)}</small>
         <b>"{@day.day}"</b>
-        if @day.year != store.today.year { <small>"{@day.year}"</small> }
+        if @day.year != calendar.today.year { <small>"{@day.year}"</small> }
       </span>
       <span class="about">
         <strong>{meeting.notice.title}</strong>
@@ -108,7 +110,7 @@ view MeetingRow(id: MeetingId, meeting: Meeting) {
         if @turnout.ever_lacks_quorum() {
           <span class="badge danger">"No quorum"</span>
         }
-        if not meeting.is_held() and @day < store.today {
+        if not meeting.is_held() and @day < calendar.today {
           <span class="badge warning">"Not recorded yet"</span>
         } else if @to_send > 0 {
           <span class="badge primary">"{@to_send.with_noun("letter", "letters")} to send"</span>

@@ -2,6 +2,7 @@
 import time { Date }
 import unicode
 import widgets/dialog
+import ../calendar
 import ../model/council { unsaved }
 import ../model/roll { Departure, Details, Leaving, Person }
 import ../model/rules { Gender }
@@ -17,7 +18,7 @@ pub view PersonDialog(person: Person, on.close) {
   var votes = person.details.votes
   var is_elected = person.is_elected
   var leaving = person.departure?.how
-  var last_day: Date? = person.departure?.last_day else store.device_date()
+  var last_day: Date? = person.departure?.last_day else calendar.device_date()
   var problem = ""
 
   fn save() {

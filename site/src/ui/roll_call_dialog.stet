@@ -1,4 +1,5 @@
 // The form that asks who really came. For a held meeting, it corrects the answers.
+import ../calendar
 import ../model/agenda { Item }
 import ../model/meetings { Meeting, MeetingId }
 import ../model/plan { Plan }
@@ -56,7 +57,7 @@ pub view RollCallDialog(id: MeetingId, meeting: Meeting, on.close) {
 }
 
 fn hold(id: MeetingId, answers: Answers) {
-  today = store.device_date()
+  today = calendar.device_date()
   store.change(council => council.hold(id, today, answers: answers))
 }
 

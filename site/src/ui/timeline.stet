@@ -1,6 +1,7 @@
 // Six weeks of absences as bars, with the meetings as stripes across them.
 import icons { Icon }
 import time { Date }
+import ../calendar
 import ../model/occasion { Absence }
 import ../store
 import ./people { list_color }
@@ -9,7 +10,7 @@ import ./wording { obstacle_text, span_text }
 const days_shown = 42
 
 pub view Timeline(on.open: Int) {
-  var first = store.today.monday()
+  var first = calendar.today.monday()
   live last = later(@first, days_shown - 1)
   live absences = store.council.absences.filter(it => it.from <= @last and @first <= it.to)
   live people = store.roll.people.filter(person => @absences.any(it => it.person == person.id))
@@ -31,7 +32,7 @@ pub view Timeline(on.open: Int) {
         for day in @first.through(@last) key day {
           <span
             class.weekend={day.weekday() >= 6}
-            class.today={day == store.today}
+            class.today={day == calendar.today}
             class.meets={@meeting_days.has(day)}
           >
             "{day.day}"
