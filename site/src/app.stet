@@ -31,20 +31,24 @@ claim before damaged_save.clear_room() {
   dialog.confirm returned true or damaged_save.write_file returned true
 }
 
-// These are the only ways to write what's saved, so new code has to use one of them. `store.change`
-// is proved to keep the held meetings, and the next only adds a correction to one. Then come four
-// that withdraw a record or replace the council, and the rest write no changes to it. Nothing that
+// These are the only ways to write what's saved, so new code has to use one of them. Nothing that
 // takes a new council from its caller, such as `store.save`, belongs here unless it has a claim of
 // its own.
 claim never uses Storage.set except [
+  // This is proved to keep the held meetings.
   store.change,
+  // This only adds a correction to a held meeting.
   store.correct_attendance,
+  // These ask first, by the claims above.
   store.withdraw_record,
   store.replace_council,
+  // Undo and Redo only put back an earlier council.
   store.step_back,
   store.step_forward,
-  store.catch_up,
+  // These may save the council again, but never change it.
+  store.reconcile,
   damaged_save.clear_room,
+  // These don't write the council at all.
   damaged_save.write_file,
   language.choose,
 ]

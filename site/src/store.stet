@@ -26,21 +26,38 @@ live slot = storage.slot(
   on.outside_change: @history.clear(),
 )
 
-// Once a save has failed, the slot keeps this tab's council and stops following the other tabs. For
-// that time, these have what's stored now, and what was when this tab last tried to save.
-var stored_text: Text? = none
-var known_text: Text? = none
-live stored = read(@stored_text)
-live other_tabs = storage.watch(slot_key, on.outside_change: catch_up())
+pub type TabState =
+  // All that this tab shows is saved.
+  | in_step
+  // It has changes that it couldn't save, and each later change tries again.
+  | unsaved
+  // It has such changes, and another tab has saved since. It saves nothing, and can't undo or redo.
+  | overtaken
 
-// A failed save loses nothing if it only went back to what's stored, as Undo may.
-pub live has_unsaved_change =
-  @slot.has_failed and @slot.value != (@stored else example_for(calendar.today))
+pub live state: TabState = if @their_work is not none {
+  :overtaken
+} else if @has_failed and @slot.value != (@stored else example_for(calendar.today)) {
+  :unsaved
+} else {
+  // A failed save loses nothing if it only went back to what's stored, as Undo may.
+  :in_step
+}
 
-// Whether another tab has saved since this one failed to. This one then has nothing to undo or
-// redo, and the slot keeps its changes without saving them.
-pub live is_overtaken =
-  @stored is not none and @stored_text != @known_text and @stored != read(@known_text)
+// After a failed save the slot keeps this tab's council and stops following the other tabs, so the
+// store watches what's stored until a save succeeds. Either text is none if nothing was stored.
+data FailedSave { stored_then: Text?, stored_now: Text? }
+
+var failed_save: FailedSave? = none
+live other_tabs = storage.watch(slot_key, on.outside_change: reconcile())
+live stored = read(@failed_save?.stored_now)
+live is_rewritten = @failed_save is some(failed) and failed.stored_now != failed.stored_then
+
+// What another tab has saved since this one failed to.
+live their_work: Saved? = if @is_rewritten and @stored != read(@failed_save?.stored_then) {
+  @stored
+} else {
+  none
+}
 
 pub live council = @slot.value.council
 pub live roll = @council.roll
@@ -64,18 +81,32 @@ pub fn correct_attendance(id: MeetingId, answers: Answers) {
 pub fn withdraw_record(id: MeetingId) { save(council => council.meetings.reopen(id)) }
 
 fn save<R: Owned, E>(make_change: pure fn(edit Council) -> R fails E) -> R fails E {
-  catch_up()
-  (before, was_overtaken) = (copy @slot.value, @is_overtaken)
+  reconcile()
+  if @state == :overtaken { return change_without_saving(make_change) }
 
-  // The slot would take a save that has been damaged, removed or rewritten for another tab's work.
-  if not was_overtaken and @stored_text != @known_text { put(before) }
+  before = copy @slot.value
+
+  // After a failed save, `slot.change` won't write if the stored text has changed at all, in case
+  // that's another tab's work. Here it isn't, as the text was only damaged, removed or laid out
+  // anew. `put` doesn't make that check, so saving the council as it is lets the change through.
+  if @is_rewritten { put(before) }
 
   outcome = @slot.change(saved => make_change(edit saved.council))
-  if was_overtaken {
-    catch_up()
-  } else {
-    after_save()
-    if @slot.value != before { @history.record(before) }
+  after_save()
+  if @slot.value != before { @history.record(before) }
+  outcome
+}
+
+// The slot keeps the change, and refuses to write it over the other tab's work.
+fn change_without_saving<R: Owned, E>(make_change: pure fn(edit Council) -> R fails E) -> R
+    fails E {
+  outcome = @slot.change(saved => make_change(edit saved.council))
+  if not @slot.has_failed {
+    // The change took back this tab's earlier ones, so the slot can follow the others by itself.
+    @failed_save = none
+    @slot.read_again()
+  } else if @their_work == @slot.value {
+    follow_other_tabs()
   }
 
   outcome
@@ -83,39 +114,44 @@ fn save<R: Owned, E>(make_change: pure fn(edit Council) -> R fails E) -> R fails
 
 // Undo then brings back another tab's work, if that's what was replaced.
 pub fn replace_council(replacement: Council) {
-  catch_up()
-  @history.record(if @is_overtaken and @stored is some(theirs) { theirs } else { @slot.value })
+  reconcile()
+  @history.record(@their_work else @slot.value)
   put(Saved { council: replacement })
 }
 
 pub fn step_back() {
-  catch_up()
+  reconcile()
   var saved = copy @slot.value
   if @history.undo(edit saved) { put(saved) }
 }
 
 pub fn step_forward() {
-  catch_up()
+  reconcile()
   var saved = copy @slot.value
   if @history.redo(edit saved) { put(saved) }
 }
 
-// Takes in what other tabs have saved, even if this one hasn't been told yet.
-pub fn catch_up() {
+// Takes in what other tabs have saved, even if this one hasn't been told yet. It may write, but
+// only the council that's stored already.
+pub fn reconcile() {
   @slot.read_again()
-  if not @slot.has_failed { return note_storage() }
-
-  had_unsaved_change = @has_unsaved_change
-  @stored_text = Storage.get(:unsent, slot_key)
-  if @is_overtaken and @stored is some(theirs) {
+  if not @slot.has_failed { @failed_save = none }
+  failed = @failed_save else return
+  was_in_step = @state == :in_step
+  @failed_save = FailedSave { ..failed, stored_now: stored_text() }
+  if @state == :overtaken {
     @history.clear()
-
-    // With nothing to lose, this tab follows the others again.
-    if not had_unsaved_change or theirs == @slot.value { put(theirs) }
+    if was_in_step or @their_work == @slot.value { follow_other_tabs() }
   }
 }
 
-// This saves over whatever is stored, so catch up first.
+// This is for a tab with nothing to lose. Its slot only follows the others again once it has saved,
+// so it saves their work back.
+fn follow_other_tabs() {
+  if @their_work is some(theirs) { put(theirs) }
+}
+
+// This saves over whatever is stored, so reconcile first.
 fn put(saved: Saved) {
   @slot.set(saved)
   after_save()
@@ -123,13 +159,15 @@ fn put(saved: Saved) {
 
 fn after_save() {
   damaged_save.after_save()
-  note_storage()
+  if @slot.has_failed {
+    text = stored_text()
+    @failed_save = FailedSave { stored_then: text, stored_now: text }
+  } else {
+    @failed_save = none
+  }
 }
 
-fn note_storage() {
-  @known_text = if @slot.has_failed { Storage.get(:unsent, slot_key) } else { none }
-  @stored_text = @known_text
-}
+fn stored_text() -> Text? { Storage.get(:unsent, slot_key) }
 
 // This doesn't go by `is_unreadable`, since the slot may not yet have heard of another tab's save.
 pub fn unreadable_text() -> Text? {
@@ -140,10 +178,12 @@ pub fn unreadable_text() -> Text? {
 // Afterward it saves any council that only this tab has. That's so if there was no room to save it,
 // or if the tab was open when the save was damaged.
 pub fn remove_unreadable() {
-  catch_up()
+  reconcile()
   (shown, is_damaged) = (copy @slot.found, unreadable_text() is not none)
   if is_damaged { _ = Storage.set(:unsent, slot_key, none) }
-  if shown is some(saved) and (is_damaged or @slot.has_failed) and not @is_overtaken { put(saved) }
+  if shown is some(saved) and (is_damaged or @slot.has_failed) and @state != :overtaken {
+    put(saved)
+  }
 }
 
 fn read(text: Str?) -> Saved? { json.try_decode<Saved>(try text) }

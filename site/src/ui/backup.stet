@@ -49,9 +49,9 @@ pub fn may_replace() -> Bool {
   // Whatever has been saved is someone's work, even if it began as the example.
   claim if result and store.has_saved_council { dialog.confirm returned true }
 
-  store.catch_up()
+  store.reconcile()
   if not store.has_saved_council { return true }
-  detail = if store.is_overtaken {
+  detail = if store.state == :overtaken {
     "Its lists, absences and records will go, including what another tab has saved and this one doesn't show. Download a backup there first if you need them."
   } else {
     "Its lists, absences and records will go. Download a backup first if you need them."

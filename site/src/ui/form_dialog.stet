@@ -25,7 +25,7 @@ pub view FormDialog<T: Equal + Copy + Owned>(
   // The tab may not have heard of another's save, which only reaches `saved` once it's drawn.
   fn is_current() -> Bool {
     shown = copy store.council
-    store.catch_up()
+    store.reconcile()
     @was_behind = store.council != shown
     not @was_behind and not @is_outdated
   }

@@ -67,7 +67,7 @@ pub view Layout(children: view()) {
 view Notices() {
   live elected = store.roll.elected_count()
 
-  if store.has_unsaved_change { <UnsavedWarning/> }
+  if store.state != :in_step { <UnsavedWarning/> }
   if damaged_save.exists { <DamageWarning/> }
   if store.is_example {
     <div class="example screen-only">

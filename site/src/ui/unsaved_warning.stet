@@ -8,7 +8,7 @@ pub view UnsavedWarning() {
     <div class="row">
       <p>
         <strong>"Your changes couldn't be saved on this device."</strong>
-        if store.is_overtaken {
+        if store.state == :overtaken {
           " Another tab has saved since. A reload shows that version and drops this tab's changes."
         } else {
           " Its storage may be full. They're lost if you reload or close this tab, unless a later change saves them."

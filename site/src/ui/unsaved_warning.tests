@@ -171,6 +171,21 @@ test "an overtaken tab follows the other again once it has made the same changes
   expect first.is_checked("Borrow in a fixed order") and not warns_of_unsaved(first)
 }
 
+test "an overtaken tab follows the other again once it has changed its own change back" {
+  set_time_limit(2m)
+
+  // The page has to have written the first save itself, since the slot compares their texts.
+  first = open_council(werk_nord())
+  for control in ["Rules", "Leave the seat empty"] { first.click(control) }
+  first.set_storage_full(true)
+  first.click("Stay on the list")
+  first.set_storage_full(false)
+  record_meeting(open_tab("/"))
+  expect is_overtaken(first)
+  first.click("Look on the other lists")
+  expect not warns_of_unsaved(first) and first.is_disabled("Undo") and is_held(first)
+}
+
 test "replacing the council asks about the other tab's work, and Undo brings that back" {
   set_time_limit(3m)
 
