@@ -75,13 +75,23 @@ fn write_file(kept: Text?) -> Bool {
 
 // The newest text among those that take up the council's room.
 fn beside_council() -> Text? {
-  store.unreadable_text() else Storage.get(:unsent, try copy_keys().last())
+  in_councils_place() else Storage.get(:unsent, try copy_keys().last())
+}
+
+fn in_councils_place() -> Text? {
+  text = try store.stored_text()
+  if store.can_read(text) { none } else { text }
 }
 
 fn clear_room() {
   for key in copy_keys() { _ = Storage.set(:unsent, key, none) }
   @has_copy = false
-  store.remove_unreadable()
+  store.reconcile()
+  is_damaged = in_councils_place() is not none
+  if is_damaged { _ = Storage.set(:unsent, store.slot_key, none) }
+
+  // Only this tab has the council if it was open when the save was damaged, or had no room to save.
+  if is_damaged or store.has_failed { store.save_again() }
 }
 
 // The oldest comes first.

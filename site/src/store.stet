@@ -131,6 +131,12 @@ pub fn step_forward() {
   if @history.redo(edit saved) { put(saved) }
 }
 
+// Saves the council that this tab shows, unless that's the untouched example or would erase another
+// tab's work. Reconcile first.
+pub fn save_again() {
+  if @state != :overtaken and @slot.found is some(saved) { put(saved) }
+}
+
 // Takes in what other tabs have saved, even if this one hasn't been told yet. It may write, but
 // only the council that's stored already.
 pub fn reconcile() {
@@ -167,24 +173,10 @@ fn after_save() {
   }
 }
 
-fn stored_text() -> Text? { Storage.get(:unsent, slot_key) }
+// This is what's stored right now, which the slot may not have heard of yet.
+pub fn stored_text() -> Text? { Storage.get(:unsent, slot_key) }
 
-// This doesn't go by `is_unreadable`, since the slot may not yet have heard of another tab's save.
-pub fn unreadable_text() -> Text? {
-  text = try Storage.get(:unsent, slot_key)
-  if read(text) is none { text } else { none }
-}
-
-// Afterward it saves any council that only this tab has. That's so if there was no room to save it,
-// or if the tab was open when the save was damaged.
-pub fn remove_unreadable() {
-  reconcile()
-  (shown, is_damaged) = (copy @slot.found, unreadable_text() is not none)
-  if is_damaged { _ = Storage.set(:unsent, slot_key, none) }
-  if shown is some(saved) and (is_damaged or @slot.has_failed) and @state != :overtaken {
-    put(saved)
-  }
-}
+pub fn can_read(text: Str) -> Bool { read(text) is not none }
 
 fn read(text: Str?) -> Saved? { json.try_decode<Saved>(try text) }
 
