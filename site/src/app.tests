@@ -4,6 +4,7 @@ import test_tabs { css, open_tab }
 import ./model/agenda { Item }
 import ./model/council { Council, unsaved }
 import ./model/fixtures { ill, march, notice_for, roll_of }
+import ./ui/saves { as_save, store_text }
 import ./ui/steps { figures, open_next_meeting, open_part }
 
 with test_tabs
@@ -63,10 +64,10 @@ fn whole_term() -> Council {
 test "a whole term's meetings fit in the browser's storage" {
   set_time_limit(4m)
 
-  saved = json.encode(whole_term())
-  expect saved.size < 2_500_000
+  backup = json.encode(whole_term())
+  expect backup.size < 2_500_000
   tab = open_tab("/rules")
-  tab.store(:unsent, "council", `{"council":` + saved + "}")
+  store_text(tab, as_save(backup))
   tab.click("Meetings")
   expect tab.count(css(".meeting")) == 201
   tab.click("See who sits, and why")

@@ -1,6 +1,7 @@
 import test_tabs { css }
 import ../model/fixtures { answers_of, fall_ill, march, todays_meeting, werk_nord }
-import ./steps { open_council, open_next_meeting, open_part, rows, warns_of_unsaved }
+import ./saves { warns_of_unsaved }
+import ./steps { open_council, open_next_meeting, open_part, rows }
 
 with test_tabs
 

@@ -1,5 +1,7 @@
 import test_tabs { css, open_tab }
-import ./steps { restore_from, start_council, substitutes }
+import ./old_backups { held_backup }
+import ./saves { as_save, backup_of, open_other_browser, restore_from, store_text }
+import ./steps { start_council, substitutes }
 
 with test_tabs
 
@@ -14,10 +16,7 @@ test "a new council starts empty, and each screen says so" {
 }
 
 test "a backup brings everything back, but asks before it replaces a real council" {
-  elsewhere = open_tab("/rules", browser: "office")
-  elsewhere.click("Download a backup")
-  saved = elsewhere.downloads()[0].body
-
+  saved = backup_of(open_other_browser())
   tab = start_council(3)
   tab.click("Rules")
   restore_from(tab, saved)
@@ -25,8 +24,7 @@ test "a backup brings everything back, but asks before it replaces a real counci
   expect tab.value("Name of the workplace") == "Bäckerei Kern"
   restore_from(tab, saved)
   tab.click("Replace")
-  tab.click("Download a backup")
-  expect tab.downloads()[0].body == saved
+  expect backup_of(tab) == saved
 }
 
 test "an example that has been worked on isn't replaced without asking" {
@@ -46,14 +44,10 @@ test "an example that has been worked on isn't replaced without asking" {
   expect tab.is_visible("Replace Our real works?")
 }
 
-// A backup from an earlier version. Its meeting was held with Bea and Bodo, though the same lists
-// and absences would seat Arne and Bea.
-const held_backup: Str = embed "held_backup.json"
-
 test "a held meeting opens as it was recorded, from storage or a backup" {
   tab = open_tab("/rules")
   if each(true, false) {
-    tab.store(:unsent, "council", `{"council":` + held_backup + "}")
+    store_text(tab, as_save(held_backup))
   } else {
     restore_from(tab, held_backup)
   }
@@ -71,7 +65,7 @@ test "a file that isn't a backup changes nothing" {
 
 test "a save that can't be read is reported" {
   tab = open_tab("/")
-  tab.store(:unsent, "council", "damaged")
+  store_text(tab, "damaged")
   expect tab.has_text(css(".alert"), "What this browser had saved can't be read.")
 }
 

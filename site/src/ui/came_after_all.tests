@@ -8,9 +8,11 @@ import ../model/fixtures {
 }
 import ../model/occasion { Absence }
 import ../model/roll_call { Reply }
+import ./old_backups { roll_call_backup }
+import ./saves { as_save, carry_backup, open_other_browser, store_text, stored_council }
 import ./steps {
-  answer, choose_item, correct, corrections, figures, open_council, open_part, restore_from, rows,
-  signers, stints, substitutes, totals,
+  answer, choose_item, correct, corrections, figures, open_council, open_part, rows, signers,
+  stints, substitutes, totals,
 }
 
 with test_tabs
@@ -145,7 +147,7 @@ test "the roll call has an excused member, whose coming changes no absence or ot
   expect rows(tab).has("Anton | Member, came after all | The whole meeting")
   expect stints(tab) == ["Bea", "for Berta in item 2"]
 
-  saved = json.parse(tab.stored(:unsent, "council") else "").at("council").decode<Council>()
+  saved = stored_council(tab)
   expect saved.absences == council.absences
   expect saved.meetings.all[todays_meeting].letters_sent()
     == council.meetings.all[todays_meeting].sent
@@ -241,15 +243,12 @@ test "the roll call opens when every member was excused and nobody could be call
   expect figures(tab) == "1 of 1 present, Quorum of 1 met"
 }
 
-// A backup from before anyone could come after all. It has Werk Nord's meeting, without Arne.
-const roll_call_backup: Str = embed "roll_call_backup.json"
-
 test "a correction gives the answer and takes it back, in an older record too" {
   set_time_limit(4m)
 
   tab = open_council(werk_nord())
   if each(true, false) {
-    tab.store(:unsent, "council", `{"council":` + roll_call_backup + "}")
+    store_text(tab, as_save(roll_call_backup))
   } else {
     tab.click("Record as held")
     answer(tab, "Arne", "Didn't come")
@@ -274,12 +273,8 @@ test "a correction gives the answer and takes it back, in an older record too" {
 
   tab.reload()
   expect corrections(tab) == both
-  tab.click("Rules")
-  tab.click("Download a backup")
-  elsewhere = open_tab("/rules", browser: "office")
-  restore_from(elsewhere, tab.downloads()[0].body)
-  expect becomes_true(5s, () => elsewhere.is_visible("Restored Werk Nord."))
-  elsewhere.visit("/meetings/1")
+  elsewhere = open_other_browser()
+  carry_backup(tab, elsewhere)
   expect corrections(elsewhere) == both and totals(elsewhere) == all_four
   elsewhere.click("Deutsch")
   expect corrections(elsewhere)[1] == "Anton: von „Entschuldigt“ zu „Doch erschienen“"

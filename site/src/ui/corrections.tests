@@ -3,9 +3,9 @@ import test_tabs { BrowserTab, becomes_true, css, open_tab, wait }
 import ../model/fixtures {
   answers_of, fall_ill, february, march, resign, thinly_attended, todays_meeting, werk_nord,
 }
+import ./saves { carry_backup, open_other_browser }
 import ./steps {
-  answer, choose_item, correct, corrections, figures, open_council, restore_from, substitutes,
-  totals,
+  answer, choose_item, correct, corrections, figures, open_council, substitutes, totals,
 }
 
 with test_tabs
@@ -47,12 +47,8 @@ test "corrections are listed oldest first, and outlast a reload and a backup" {
 
   tab.reload()
   expect corrections(tab) == both and totals(tab) == thin_totals
-  tab.click("Rules")
-  tab.click("Download a backup")
-  elsewhere = open_tab("/rules", browser: "office")
-  restore_from(elsewhere, tab.downloads()[0].body)
-  expect becomes_true(5s, () => elsewhere.is_visible("Restored Werk Nord."))
-  elsewhere.visit("/meetings/1")
+  elsewhere = open_other_browser()
+  carry_backup(tab, elsewhere)
   expect corrections(elsewhere) == both and totals(elsewhere) == thin_totals
 }
 

@@ -1,16 +1,16 @@
 // What becomes of a save that can't be read.
 import random
 import test_tabs { BrowserTab, becomes_true, css, open_tab, wait }
-import ./steps { download, restore_from }
+import ./old_backups { held_backup }
+import ./saves { as_save, download, restore_from, store_text, stored_text }
 
 with test_tabs
 
 const cut_off = `{"council":{"name":"Werk Nord","roll":`
-const good_backup: Str = embed "held_backup.json"
 
 fn open_damaged(text: Str) -> BrowserTab {
   tab = open_tab("/rules")
-  tab.store(:unsent, "council", text)
+  store_text(tab, text)
   tab.reload()
   tab
 }
@@ -28,7 +28,7 @@ test "a damaged save outlasts a change, a backup and a reload, and goes after a 
   tab = open_damaged(cut_off)
   tab.click("Stay on the list")
   expect warns(tab)
-  restore_from(tab, good_backup)
+  restore_from(tab, held_backup)
   tab.click("Replace")
   tab.reload()
   expect tab.value("Name of the workplace") == "Works"
@@ -57,7 +57,7 @@ fn take_step(tab: BrowserTab, step: Step, name: Str) {
     }
     :undo => if not tab.is_disabled("Undo") { tab.click("Undo") }
     :redo => if not tab.is_disabled("Redo") { tab.click("Redo") }
-    :restore => restore_from(tab, good_backup)
+    :restore => restore_from(tab, held_backup)
     :start_anew => {
       tab.click("Start a new council")
       tab.type("Workplace", name)
@@ -65,7 +65,7 @@ fn take_step(tab: BrowserTab, step: Step, name: Str) {
       tab.click("Save")
     }
     :reload => tab.reload()
-    :damage => tab.store(:unsent, "council", name)
+    :damage => store_text(tab, name)
     :decline => if warns(tab) { discard(tab, "Cancel") }
     :agree => if warns(tab) { discard(tab, "Discard") }
   }
@@ -105,8 +105,8 @@ test "a damaged save can be discarded before anything has been changed" {
 
 test "a tab that still shows the council keeps it when the damaged save is discarded" {
   tab = open_tab("/rules")
-  restore_from(tab, good_backup)
-  tab.store(:unsent, "council", cut_off)
+  restore_from(tab, held_backup)
+  store_text(tab, cut_off)
   discard(tab, "Discard")
   tab.reload()
   expect not warns(tab) and tab.value("Name of the workplace") == "Works"
@@ -116,17 +116,17 @@ test "a yes discards nothing that was saved while the question was open" {
   tab = open_damaged(cut_off)
   tab.click("Discard it")
   is_damaged = each(true, false)
-  newer = if is_damaged { "newer" } else { `{"council":` + good_backup + "}" }
-  tab.store(:unsent, "council", newer, is_heard: each(true, false))
+  newer = if is_damaged { "newer" } else { as_save(held_backup) }
+  store_text(tab, newer, is_heard: each(true, false))
   tab.click("Discard")
-  expect tab.stored(:unsent, "council") == newer
+  expect stored_text(tab) == newer
   if is_damaged { expect damaged_text(tab) == newer }
 }
 
 test "a save that was damaged without the tab hearing of it is kept too" {
   tab = open_tab("/rules")
   tab.click("Stay on the list")
-  tab.store(:unsent, "council", cut_off, is_heard: false)
+  store_text(tab, cut_off, is_heard: false)
   tab.click(each("Undo", "Look on the other lists"))
   expect warns(tab) and damaged_text(tab) == cut_off
 }
@@ -169,10 +169,10 @@ test "a damaged save that leaves no room for the council doesn't stop the work" 
   tab = open_damaged(large)
   other_tab = open_tab("/")
   tab.click("Stay on the list")
-  expect becomes_true(5s, () => tab.stored(:unsent, "council") != large)
+  expect becomes_true(5s, () => stored_text(tab) != large)
   tab.click("Undo")
   long_name = "Works".repeat(600_000)
-  restore_from(tab, good_backup.replace(`"Works"`, "\"{long_name}\""))
+  restore_from(tab, held_backup.replace(`"Works"`, "\"{long_name}\""))
   tab.click("Replace")
   expect becomes_true(5s, () => tab.stored_keys(:unsent) == ["council"])
   expect not tab.has_text(css("body"), "couldn't be saved")

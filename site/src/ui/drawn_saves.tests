@@ -5,7 +5,8 @@ import random
 import test_tabs { BrowserTab, css, open_tab }
 import ../model/council { Council }
 import ../model/fixtures { werk_nord }
-import ./steps { open_council, restore_from, warns_of_unsaved }
+import ./saves { restore_from, store_council, stored_council, warns_of_unsaved }
+import ./steps { open_council }
 
 with test_tabs
 
@@ -18,10 +19,6 @@ fn shown(tab: BrowserTab) -> Version {
     crosses_lists: tab.is_checked("Look on the other lists"),
     minimum: tab.value("Minimum of seats (0 for none)"),
   }
-}
-
-fn stored_council(tab: BrowserTab) -> Council {
-  json.parse(tab.stored(:unsent, "council") else "").at("council").decode<Council>()
 }
 
 fn stored(tab: BrowserTab) -> Version {
@@ -112,7 +109,7 @@ test "no step erases a save that the tab hasn't heard of" {
 
   var theirs = stored_council(tab)
   theirs.roll.rules.minimum = 1
-  tab.store(:unsent, "council", `{"council":` + json.encode(theirs) + "}", is_heard: false)
+  store_council(tab, theirs, is_heard: false)
   for step in [each(Step.rename, Step.switch_rule, Step.undo, Step.redo), Step.undo] {
     take_step(tab, step, "Third")
     expect stored(tab).minimum == "1"

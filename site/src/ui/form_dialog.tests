@@ -1,5 +1,6 @@
 // What every form does when another tab saves while it's open.
 import test_tabs { BrowserTab, css, open_tab }
+import ./saves { open_other_browser, store_text, stored_text }
 
 with test_tabs
 
@@ -37,8 +38,6 @@ fn Form.save(self, tab: BrowserTab, entry: Str) {
   tab.click("Save")
 }
 
-fn saved(tab: BrowserTab) -> Text? { tab.stored(:unsent, "council") }
-
 const changed_elsewhere = "Another tab has changed this. Cancel, and open it again."
 
 test "no form saves over what another tab has saved since it opened" {
@@ -47,9 +46,9 @@ test "no form saves over what another tab has saved since it opened" {
   form = each(Form.all)
   tab = form.open()
   form.save(form.open(), form.theirs)
-  before = saved(tab)
+  before = stored_text(tab)
   form.save(tab, form.ours)
-  expect saved(tab) == before and tab.is_visible(changed_elsewhere)
+  expect stored_text(tab) == before and tab.is_visible(changed_elsewhere)
 }
 
 test "a form still saves after another tab has changed something else" {
@@ -58,9 +57,9 @@ test "a form still saves after another tab has changed something else" {
   form = each(Form.all)
   tab = form.open()
   open_tab("/rules").click("Stay on the list")
-  before = saved(tab)
+  before = stored_text(tab)
   form.save(tab, form.ours)
-  expect saved(tab) != before and tab.count(css("dialog[open]")) == 0
+  expect stored_text(tab) != before and tab.count(css("dialog[open]")) == 0
 }
 
 test "no form brings back what another tab has deleted" {
@@ -69,9 +68,9 @@ test "no form brings back what another tab has deleted" {
   (form, removal) = each((Form.absence, "Delete absence"), (Form.item, "Delete item"))
   tab = form.open()
   form.open().click(removal)
-  before = saved(tab)
+  before = stored_text(tab)
   form.save(tab, form.ours)
-  expect saved(tab) == before and tab.is_visible(changed_elsewhere)
+  expect stored_text(tab) == before and tab.is_visible(changed_elsewhere)
 }
 
 test "nor does a form save over a change that its tab hasn't heard of" {
@@ -81,15 +80,15 @@ test "nor does a form save over a change that its tab hasn't heard of" {
   (tab, elsewhere) = (form.open(), open_tab(form.address, browser: "office"))
   elsewhere.click(form.opener)
   form.save(elsewhere, form.theirs)
-  tab.store(:unsent, "council", saved(elsewhere), is_heard: false)
+  store_text(tab, stored_text(elsewhere), is_heard: false)
   form.save(tab, form.ours)
-  expect saved(tab) == saved(elsewhere) and tab.is_visible(changed_elsewhere)
+  expect stored_text(tab) == stored_text(elsewhere) and tab.is_visible(changed_elsewhere)
 }
 
 test "a form saves at the second try if the save that it hadn't heard of changed something else" {
-  (tab, elsewhere) = (Form.meeting.open(), open_tab("/rules", browser: "office"))
+  (tab, elsewhere) = (Form.meeting.open(), open_other_browser())
   elsewhere.click("Stay on the list")
-  tab.store(:unsent, "council", saved(elsewhere), is_heard: false)
+  store_text(tab, stored_text(elsewhere), is_heard: false)
   Form.meeting.save(tab, "Foundry")
   expect tab.is_visible("Another tab has just saved. Try again.")
   tab.click("Save")

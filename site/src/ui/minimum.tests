@@ -5,6 +5,7 @@ import ../model/agenda { Item }
 import ../model/council { Council, unsaved }
 import ../model/fixtures { id_of, ill, march, notice_for, resign, roll_of }
 import ../model/roll { Roll }
+import ./saves { store_council }
 import ./steps { choose_item, figures, go_to_next_meeting, open_part, substitutes }
 
 with test_tabs
@@ -28,7 +29,7 @@ fn open_meeting(
   council.meetings.save_item(id, item)
 
   tab = open_tab("/rules")
-  tab.store(:unsent, "council", `{"council":` + json.encode(council) + "}")
+  store_council(tab, council)
   go_to_next_meeting(tab)
   tab
 }

@@ -3,6 +3,7 @@ import json
 import test_tabs { BrowserTab, css, open_blank_tab, wait }
 import ../model/council { Council }
 import ../model/fixtures { add_meeting, march, todays_meeting, werk_nord }
+import ./saves { store_council }
 import ./steps { answer, correct, corrections, open_council }
 
 with test_tabs
@@ -109,7 +110,7 @@ test "every press goes by the device's date, from the first second of its day" {
   tab = open_blank_tab()
   tab.set_time_zone(zone)
   tab.visit(press.address)
-  tab.store(:unsent, "council", `{"council":` + json.encode(three_days()) + "}")
+  store_council(tab, three_days())
 
   // It's loaded at an odd time, so that no timer happens to come round at midnight.
   wait(37s)

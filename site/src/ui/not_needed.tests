@@ -1,9 +1,10 @@
 // A substitute who came, and was sent away.
 import test_tabs { becomes_true, css, open_tab }
 import ../model/fixtures { february, resign, werk_nord }
+import ./old_backups { roll_call_backup }
+import ./saves { as_save, backup_of, carry_backup, open_other_browser, restore_from, store_text }
 import ./steps {
-  answer, choose_item, correct, corrections, download, open_council, restore_from, rows, signers,
-  stints, totals,
+  answer, choose_item, correct, corrections, open_council, rows, signers, stints, totals,
 }
 
 with test_tabs
@@ -73,14 +74,11 @@ test "the answer is offered for substitutes, and not for someone who has moved u
     == if has_moved_up { ["Bea"] } else { ["Arne", "Bea"] }
 }
 
-// A backup from an earlier version, in which Arne didn't come and Anton is excused.
-const roll_call_backup: Str = embed "roll_call_backup.json"
-
 test "a correction gives the answer in an older record and takes it back, and a backup keeps it" {
   set_time_limit(4m)
 
   tab = open_tab("/meetings/1")
-  tab.store(:unsent, "council", `{"council":` + roll_call_backup + "}")
+  store_text(tab, as_save(roll_call_backup))
   correct(tab, "Arne", not_needed)
   tab.reload()
   expect tab.texts(css(".call h4, .call strong")) == ["Anton", "Arne"]
@@ -88,16 +86,12 @@ test "a correction gives the answer in an older record and takes it back, and a 
   all_four = List.filled(3, Text("4 of 5 present"))
   expect corrections(tab) == given and totals(tab) == all_four
 
-  tab.click("Rules")
-  backup = download(tab, "Download a backup")
-  elsewhere = open_tab("/rules", browser: "office")
-
   // Arne's id is 5, and Axel's is 3.
-  restore_from(elsewhere, backup.replace(`[5,{"reply":"not_needed"`, `[3,{"reply":"not_needed"`))
+  tampered = backup_of(tab).replace(`[5,{"reply":"not_needed"`, `[3,{"reply":"not_needed"`)
+  elsewhere = open_other_browser()
+  restore_from(elsewhere, tampered)
   expect becomes_true(5s, () => elsewhere.has_text(css("body"), "That file isn't a backup"))
-  restore_from(elsewhere, backup)
-  expect becomes_true(5s, () => elsewhere.is_visible("Restored Werk Nord."))
-  elsewhere.visit("/meetings/1")
+  carry_backup(tab, elsewhere)
   expect corrections(elsewhere) == given and totals(elsewhere) == all_four
 
   correct(elsewhere, "Arne", "Present")

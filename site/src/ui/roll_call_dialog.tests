@@ -1,7 +1,7 @@
-import json
 import test_tabs { BrowserTab, css, open_tab }
 import ../model/council { Council }
 import ../model/fixtures { add_meeting, fall_ill, march, thinly_attended, werk_nord }
+import ./saves { stored_council, stored_text }
 import ./steps { answer, figures, open_council, open_part, rows, substitutes, totals }
 
 with test_tabs
@@ -16,16 +16,14 @@ fn open_roll_call(council: Council) -> BrowserTab {
 
 fn tally(tab: BrowserTab) -> List<Text> { tab.texts(css(".tally .count")) }
 
-fn saved(tab: BrowserTab) -> Text? { tab.stored(:unsent, "council") }
-
 test "the roll call has everyone who is due an invitation as present, and canceling saves nothing" {
   tab = open_roll_call(werk_nord())
-  before = saved(tab)
+  before = stored_text(tab)
   expect tab.texts(css(".who strong")) == invited + ["Anton"]
   expect invited.all(name => tab.value("Answer for {name}") == "present")
   answer(tab, "Axel", "Didn't come")
   tab.click("Cancel")
-  expect saved(tab) == before and tab.is_visible("Edit meeting")
+  expect stored_text(tab) == before and tab.is_visible("Edit meeting")
 
   tab.click("Record as held")
   tab.click("Save")
@@ -49,7 +47,7 @@ test "the counts follow the answers as they're given, and are the ones that are 
     "Item 3: 2 of 5 present No quorum",
   ]
   tab.click("Save")
-  expect json.parse(saved(tab) else "").at("council").decode<Council>() == thinly_attended()
+  expect stored_council(tab) == thinly_attended()
 }
 
 test "a substitute whom nobody invited is flagged, and needs an answer" {
@@ -108,10 +106,10 @@ test "people can only miss their own items, and missing them all is not having c
 
 test "a roll call at which nobody is present isn't saved" {
   tab = open_roll_call(werk_nord())
-  before = saved(tab)
+  before = stored_text(tab)
   for name in invited { answer(tab, name, "Didn't come") }
   tab.click("Save")
-  expect tab.is_visible("At least one person has to be present.") and saved(tab) == before
+  expect tab.is_visible("At least one person has to be present.") and stored_text(tab) == before
 }
 
 test "a meeting with no agenda is counted as a whole" {
@@ -132,9 +130,9 @@ test "a roll call isn't saved once another tab has changed who sits" {
   other.click("Excuse Bert")
   other.click("Is absent that day…")
   other.click("Save")
-  before = saved(tab)
+  before = stored_text(tab)
   tab.click("Save")
-  expect saved(tab) == before
+  expect stored_text(tab) == before
   expect tab.is_visible("Another tab has changed this. Cancel, and open it again.")
 }
 

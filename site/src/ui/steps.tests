@@ -1,8 +1,8 @@
 // Steps and questions that the page tests share. The tests' clock starts on Monday, March 1, 2027,
 // so the example's next meeting is on March 11.
-import json
 import test_tabs { BrowserTab, becomes_true, css, open_tab, role }
 import ../model/council { Council }
+import ./saves { store_council }
 
 pub fn open_next_meeting() -> BrowserTab {
   tab = open_tab("/")
@@ -13,7 +13,7 @@ pub fn open_next_meeting() -> BrowserTab {
 // Opens the first meeting that was planned for this council.
 pub fn open_council(council: Council) -> BrowserTab {
   tab = open_tab("/meetings/1")
-  tab.store(:unsent, "council", `{"council":` + json.encode(council) + "}")
+  store_council(tab, council)
   tab
 }
 
@@ -78,23 +78,4 @@ pub fn start_council(seats: Int) -> BrowserTab {
   tab.type("Number of seats", "{seats}")
   tab.click("Save")
   tab
-}
-
-pub fn warns_of_unsaved(tab: BrowserTab) -> Bool {
-  tab.has_text(css("body"), "Your changes couldn't be saved")
-}
-
-// After ten downloads in quick succession, the next one has to wait.
-pub fn download(tab: BrowserTab, button: Str) -> Text {
-  earlier = tab.downloads().size
-  tab.click(button)
-  expect becomes_true(2s, () => tab.downloads().size > earlier)
-  tab.downloads()[earlier].text()
-}
-
-// A page that has just loaded declines a question that no press led to, so this presses the button.
-pub fn restore_from(tab: BrowserTab, bytes: [u8]) {
-  tab.click("Restore a backup")
-  tab.add_file("backup.json", "application/json", bytes)
-  tab.type(css("input[type=file]"), "backup.json")
 }

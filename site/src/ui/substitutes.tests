@@ -4,7 +4,9 @@ import ../model/fixtures {
   add_meeting, answers_of, fall_ill, february, id_of, march, roll_of, todays_meeting, werk_nord,
 }
 import ../model/roll { Details }
-import ./steps { correct, figures, open_council, open_part, restore_from }
+import ./old_backups { held_backup }
+import ./saves { restore_from }
+import ./steps { correct, figures, open_council, open_part }
 
 with test_tabs
 
@@ -103,9 +105,6 @@ test "a substitute for several items has one meeting, with each person whom they
   expect listed(open_council(council))
     == ["Alma", "1", "Mar 1, 2027 for Anna in items 1, 4, and for Axel in item 2"]
 }
-
-// A backup from before there were roll calls.
-const held_backup: Str = embed "held_backup.json"
 
 test "an older backup has everyone seated as present, and its attendance can be corrected" {
   set_time_limit(2m)

@@ -3,9 +3,8 @@ import json
 import test_tabs { BrowserTab, css, open_tab }
 import ../model/council { Council }
 import ../model/fixtures { todays_meeting, werk_nord }
-import ./steps {
-  answer, download, figures, open_council, open_part, restore_from, warns_of_unsaved,
-}
+import ./saves { download, restore_from, store_council, store_text, warns_of_unsaved }
+import ./steps { answer, figures, open_council, open_part }
 
 with test_tabs
 
@@ -205,7 +204,7 @@ test "replacing the council asks about the other tab's work, and Undo brings tha
 
 test "a council that the tab hasn't heard of isn't replaced without asking" {
   tab = open_tab("/rules")
-  tab.store(:unsent, "council", `{"council":` + json.encode(werk_nord()) + "}", is_heard: false)
+  store_council(tab, werk_nord(), is_heard: false)
   restore_from(tab, json.encode(werk_nord(is_invited: false)))
   expect tab.is_visible("Replace Werk Nord?")
 }
@@ -234,7 +233,7 @@ test "the warning goes if another tab saves the same change" {
 test "unsaved changes can still be saved once the save has been removed or damaged" {
   tab = open_unsaved()
   text: Text? = each(none, some("damaged"))
-  tab.store(:unsent, "council", text)
+  store_text(tab, text)
   tab.set_storage_full(false)
   expect warns_of_unsaved(tab) and not is_overtaken(tab)
   tab.click("Leave the seat empty")
