@@ -1,5 +1,7 @@
 import ./agenda { Item }
-import ./fixtures { answers_of, id_of, ill, march, notice_for, resign, roll_of, sitting_names }
+import ./fixtures {
+  answers_of, id_of, ill, is_read_after_edit, march, notice_for, resign, roll_of, sitting_names,
+}
 import ./roll_call { Reply }
 
 // The one meeting is on March 9, and its one item concerns Bert.
@@ -93,18 +95,11 @@ test "removing someone takes them out of what's planned" {
   expect council.absences.is_empty() and council.meetings.all[id].items[0].involved.is_empty()
 }
 
-// A held meeting as it's saved. Anna's id is 2 and Bert's is 6, and Bea, who is 7, sits for the
-// item.
-fn saved_text() -> Text {
+// The meeting has been held. Anna's id is 2 and Bert's is 6, and Bea, who is 7, sits for the item.
+fn is_record_read(part: Str, replacement: Str) -> Bool {
   var (council, id) = with_meeting()
   council.hold(id, march(9))
-  json.encode(council)
-}
-
-fn is_read_with(part: Str, replacement: Str) -> Bool {
-  saved = saved_text()
-  if not saved.contains(part) { panic("the saved text has no such part") }
-  json.try_decode<Council>(saved.replace(part, replacement)) is not none
+  is_read_after_edit(council, part, replacement)
 }
 
 test "a saved record isn't read with more seats than the council has, or someone in two" {
@@ -114,24 +109,24 @@ test "a saved record isn't read with more seats than the council has, or someone
     `[{"bench":{"seats":[`,
     `"seats":[`,
   )
-  expect is_read_with(start, start)
-  expect not is_read_with(start, start + `{"list":1,"holder":3},`)
-  expect is_read_with(`"holder":7`, `"holder":4`)
-  expect not is_read_with(`"holder":7`, `"holder":2`)
+  expect is_record_read(start, start)
+  expect not is_record_read(start, start + `{"list":1,"holder":3},`)
+  expect is_record_read(`"holder":7`, `"holder":4`)
+  expect not is_record_read(`"holder":7`, `"holder":2`)
 }
 
 test "a saved record isn't read unless it goes with its agenda" {
-  expect not is_read_with(`"items":[{"bench"`, `"items":[null,{"bench"`)
-  expect not is_read_with(`"away":[]}]`, `"away":[]},{"id":9,"title":"More"}]`)
-  expect not is_read_with(`"involved":[6]`, `"involved":[]`)
-  expect not is_read_with(`"involved":[6]`, `"involved":[6,7]`)
-  expect not is_read_with(`"away":[]`, `"away":[2]`)
-  expect is_read_with(`"away":[]`, `"away":[3]`)
+  expect not is_record_read(`"items":[{"bench"`, `"items":[null,{"bench"`)
+  expect not is_record_read(`"away":[]}]`, `"away":[]},{"id":9,"title":"More"}]`)
+  expect not is_record_read(`"involved":[6]`, `"involved":[]`)
+  expect not is_record_read(`"involved":[6]`, `"involved":[6,7]`)
+  expect not is_record_read(`"away":[]`, `"away":[2]`)
+  expect is_record_read(`"away":[]`, `"away":[3]`)
 }
 
 test "a saved roll isn't read with a candidate of no list, or two lists with one id" {
-  expect is_read_with(`"id":4,"list":1`, `"id":4,"list":5`)
-  expect not is_read_with(`"id":4,"list":1`, `"id":4,"list":3`)
-  expect is_read_with(`"lists":[`, `"lists":[{"id":0,"name":"C","votes":1},`)
-  expect not is_read_with(`"lists":[`, `"lists":[{"id":5,"name":"C","votes":1},`)
+  expect is_record_read(`"id":4,"list":1`, `"id":4,"list":5`)
+  expect not is_record_read(`"id":4,"list":1`, `"id":4,"list":3`)
+  expect is_record_read(`"lists":[`, `"lists":[{"id":0,"name":"C","votes":1},`)
+  expect not is_record_read(`"lists":[`, `"lists":[{"id":5,"name":"C","votes":1},`)
 }

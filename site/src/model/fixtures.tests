@@ -1,4 +1,5 @@
 // Short ways to write a council in a test.
+import json
 import time { Date, TimeOfDay }
 import ./agenda { Item, Notice }
 import ./bench { Bench }
@@ -105,6 +106,14 @@ pub fn thinly_attended() -> Council {
   council
 }
 
+// Its only meeting is on this day, and has one item, which concerns those in `involved`.
+pub fn with_one_item(roll: Roll, day: Date, involved: [Str] = [], absent: [Str] = []) -> Council {
+  var council = Council("Works", roll)
+  for name in absent { fall_ill(edit council, name, day) }
+  _ = add_meeting(edit council, day, [involved])
+  council
+}
+
 // Each item is given as the names of those whom it concerns.
 pub fn add_meeting(edit council: Council, day: Date, items: [List<Str>]) -> MeetingId {
   id = council.meetings.add(notice_for(day))
@@ -132,4 +141,11 @@ pub fn involve(edit council: Council, name: Str, number: Size) {
 pub fn fall_ill(edit council: Council, name: Str, day: Date) {
   illness = ill(council.roll, name, day)
   council.save_absence(illness)
+}
+
+// Whether this council's backup can still be read once a part of its text has been replaced.
+pub fn is_read_after_edit(council: Council, part: Str, replacement: Str) -> Bool {
+  backup = json.encode(council)
+  if not backup.contains(part) { panic("the backup has no such part") }
+  json.try_decode<Council>(backup.replace(part, replacement)) is not none
 }

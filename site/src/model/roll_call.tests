@@ -1,8 +1,8 @@
 import json
 import ./council { Council }
 import ./fixtures {
-  add_meeting, answers_of, fall_ill, february, id_of, involve, march, name_of, notice_for, resign,
-  roll_of, thinly_attended, todays_meeting, werk_nord,
+  add_meeting, answers_of, fall_ill, february, id_of, involve, is_read_after_edit, march, name_of,
+  notice_for, resign, roll_of, thinly_attended, todays_meeting, werk_nord,
 }
 
 fn hold(edit council: Council, replies: [(Str, Reply)], missed: [(Str, List<Size>)] = []) {
@@ -94,32 +94,30 @@ test "an answer is refused unless the plan seats that person for it" {
 }
 
 // The ids are 2 for Anna, 4 for Anton, 9 for Berta and 11 for Bea.
-fn is_read_with(answer: Str, is_held: Bool = true) -> Bool {
+fn is_answer_read(answer: Str, is_held: Bool = true) -> Bool {
   var council = werk_nord()
   if is_held { hold(edit council, []) }
-  saved = json.encode(council)
-  if not saved.contains(`"first":[]`) { panic("the saved text has no such part") }
-  json.try_decode<Council>(saved.replace(`"first":[]`, `"first":[` + answer + "]")) is not none
+  is_read_after_edit(council, `"first":[]`, `"first":[` + answer + "]")
 }
 
 test "a file isn't read with an answer for someone, or an item, that its record doesn't seat" {
-  expect is_read_with(`[2,{"reply":"did_not_come"}]`)
-  expect not is_read_with(`[2,{"reply":"did_not_come"}]`, is_held: false)
-  expect not is_read_with(`[4,{"reply":"did_not_come"}]`)
-  expect not is_read_with(`[4,{"reply":"present"}]`)
-  expect not is_read_with(`[99,{"reply":"present"}]`)
-  expect is_read_with(`[9,{"missed":[2]}]`)
-  expect not is_read_with(`[9,{"missed":[1]}]`)
-  expect not is_read_with(`[9,{"missed":[3]}]`)
-  expect not is_read_with(`[9,{"missed":[-1]}]`)
+  expect is_answer_read(`[2,{"reply":"did_not_come"}]`)
+  expect not is_answer_read(`[2,{"reply":"did_not_come"}]`, is_held: false)
+  expect not is_answer_read(`[4,{"reply":"did_not_come"}]`)
+  expect not is_answer_read(`[4,{"reply":"present"}]`)
+  expect not is_answer_read(`[99,{"reply":"present"}]`)
+  expect is_answer_read(`[9,{"missed":[2]}]`)
+  expect not is_answer_read(`[9,{"missed":[1]}]`)
+  expect not is_answer_read(`[9,{"missed":[3]}]`)
+  expect not is_answer_read(`[9,{"missed":[-1]}]`)
 }
 
 test "a file isn't read with an answer that a roll call wouldn't have recorded" {
-  expect is_read_with(`[11,{"reply":"not_reached"}]`)
-  expect not is_read_with(`[2,{"reply":"not_reached"}]`)
-  expect not is_read_with(`[2,{"reply":"did_not_come","missed":[0]}]`)
-  expect not is_read_with(`[11,{"missed":[1]}]`)
-  expect not is_read_with(`[11,{"missed":[1,1]}]`)
+  expect is_answer_read(`[11,{"reply":"not_reached"}]`)
+  expect not is_answer_read(`[2,{"reply":"not_reached"}]`)
+  expect not is_answer_read(`[2,{"reply":"did_not_come","missed":[0]}]`)
+  expect not is_answer_read(`[11,{"missed":[1]}]`)
+  expect not is_answer_read(`[11,{"missed":[1,1]}]`)
 }
 
 fn correct(edit council: Council, replies: [(Str, Reply)], missed: [(Str, List<Size>)] = []) {
@@ -151,10 +149,10 @@ test "a file isn't read with a correction that its record doesn't seat, even an 
   var council = thinly_attended()
   correct(edit council, [], [("Berta", [1])])
   correct(edit council, [("Berta", :present)])
-  (saved, part) = (json.encode(council), `[9,{"reply":"present","missed":[0]}]`)
-  expect json.try_decode<Council>(saved.replace(part, `[9,{"missed":[2]}]`)) is not none
-  expect json.try_decode<Council>(saved.replace(part, `[9,{"missed":[1]}]`)) is none
-  expect json.try_decode<Council>(saved.replace(part, `[4,{"missed":[0]}]`)) is none
+  part = `[9,{"reply":"present","missed":[0]}]`
+  expect is_read_after_edit(council, part, `[9,{"missed":[2]}]`)
+  expect not is_read_after_edit(council, part, `[9,{"missed":[1]}]`)
+  expect not is_read_after_edit(council, part, `[4,{"missed":[0]}]`)
 }
 
 const anton_for_arne: List<(Str, Reply)> = [("Anton", :came_after_all), ("Arne", :did_not_come)]
@@ -223,12 +221,12 @@ test "a meeting for which everyone was excused can be recorded if one of them ca
 
 test "a file is only read with “Came after all” for an excused member who had their seat" {
   without_arne = `[5,{"reply":"did_not_come"}],`
-  expect is_read_with(without_arne + `[4,{"reply":"came_after_all","missed":[0,1]}]`)
-  expect not is_read_with(without_arne + `[4,{"reply":"came_after_all","missed":[0,1,2]}]`)
-  expect not is_read_with(without_arne + `[4,{"reply":"excused","missed":[0]}]`)
-  expect not is_read_with(`[2,{"reply":"came_after_all"}]`)
-  expect not is_read_with(`[4,{"reply":"came_after_all"}]`)
-  expect not is_read_with(`[6,{"reply":"came_after_all"}]`)
+  expect is_answer_read(without_arne + `[4,{"reply":"came_after_all","missed":[0,1]}]`)
+  expect not is_answer_read(without_arne + `[4,{"reply":"came_after_all","missed":[0,1,2]}]`)
+  expect not is_answer_read(without_arne + `[4,{"reply":"excused","missed":[0]}]`)
+  expect not is_answer_read(`[2,{"reply":"came_after_all"}]`)
+  expect not is_answer_read(`[4,{"reply":"came_after_all"}]`)
+  expect not is_answer_read(`[6,{"reply":"came_after_all"}]`)
 }
 
 test "only a substitute can have come and not been needed, and they aren't someone present" {
@@ -242,7 +240,7 @@ test "only a substitute can have come and not been needed, and they aren't someo
   hold(edit council, [("Arne", :not_needed)], [("Arne", [1, 2, 3])])
   expect answer_of(council, "Arne") == Answer { reply: :not_needed }
 
-  expect is_read_with(`[11,{"reply":"not_needed"}]`)
-  expect not is_read_with(`[11,{"reply":"not_needed","missed":[1]}]`)
-  expect not is_read_with(`[2,{"reply":"not_needed"}]`)
+  expect is_answer_read(`[11,{"reply":"not_needed"}]`)
+  expect not is_answer_read(`[11,{"reply":"not_needed","missed":[1]}]`)
+  expect not is_answer_read(`[2,{"reply":"not_needed"}]`)
 }

@@ -1,7 +1,7 @@
 import test_tabs { css }
 import ../model/fixtures { answers_of, fall_ill, march, todays_meeting, werk_nord }
 import ./saves { warns_of_unsaved }
-import ./steps { open_council, open_next_meeting, open_part, rows }
+import ./steps { attendance_rows, open_council, open_next_meeting, open_part }
 
 with test_tabs
 
@@ -36,13 +36,13 @@ test "the attendance list names the workplace, and no illness, in either languag
   tab = open_council(council)
   open_part(tab, "Attendance")
   expect tab.texts(css(".heading > *")) == ["Attendance list", "Works council of Werk Nord"]
-  expect rows(tab).has("Bert | Member | Excused too late")
+  expect attendance_rows(tab).has("Bert | Member | Excused too late")
     and not tab.has_text(css("body"), "Illness")
 
   tab.click("Deutsch")
   expect tab.texts(css(".heading > *")) == ["Anwesenheitsliste", "Betriebsrat Werk Nord"]
   expect tab.texts(css("thead th")) == ["Name", "Funktion", "Teilnahme", "Unterschrift"]
-  expect rows(tab) == [
+  expect attendance_rows(tab) == [
     "Anna | Mitglied | Alle außer TOP 3",
     "Axel | Mitglied | Alle außer TOP 3",
     "Anton | Mitglied, entschuldigt | –",

@@ -11,8 +11,8 @@ import ../model/roll_call { Reply }
 import ./old_backups { roll_call_backup }
 import ./saves { as_save, carry_backup, open_other_browser, store_text, stored_council }
 import ./steps {
-  answer, choose_item, correct, corrections, figures, open_council, open_part, rows, signers,
-  stints, substitutes, totals,
+  answer, attendance_rows, choose_item, correct, corrections, figures, open_council, open_part,
+  signers, stints, substitutes, totals,
 }
 
 with test_tabs
@@ -30,7 +30,8 @@ fn open_held(
   open_council(council)
 }
 
-fn tally(tab: BrowserTab) -> List<Text> {
+// Each item's count in the open roll call, without its verdict.
+fn counts_so_far(tab: BrowserTab) -> List<Text> {
   tab.texts(css(".tally .count > :first-child")).map(line => line.cut_text(": ").1 else line)
 }
 
@@ -45,10 +46,10 @@ test "a member who came after all counts for the items that they attended" {
   expect tab.texts(css(".chair:has(.vacant) .plate"))
     == ["Axel Didn't come", "Anton Came after all Missed this item", "Bert Didn't come"]
   expect totals(tab) == ["3 of 5 present", "3 of 5 present", "2 of 5 present, no quorum"]
-  expect rows(tab).has("Anton | Member, came after all | All but item 3")
+  expect attendance_rows(tab).has("Anton | Member, came after all | All but item 3")
   expect signers(tab) == ["Anna", "Anton", "Berta", "Bea"]
   tab.click("Deutsch")
-  expect rows(tab).has("Anton | Mitglied, doch erschienen | Alle außer TOP 3")
+  expect attendance_rows(tab).has("Anton | Mitglied, doch erschienen | Alle außer TOP 3")
 }
 
 test "a member who came after all counts toward the minimum, and changes no reason" {
@@ -84,11 +85,11 @@ test "a member who came after all fills a seat that was empty" {
   expect figures(tab) == "2 of 3 present, Quorum of 2 met"
   expect plates(tab) == ["Anna", "Axel Came after all", "Nobody for Anton"]
   open_part(tab, "Attendance")
-  expect rows(tab)[1..]
+  expect attendance_rows(tab)[1..]
     == ["Axel | Member, came after all | The whole meeting", "Anton | Member, excused | –"]
   expect not tab.has_text(css("body"), "Illness")
   tab.click("Deutsch")
-  expect rows(tab)[1..] == [
+  expect attendance_rows(tab)[1..] == [
     "Axel | Mitglied, doch erschienen | Die ganze Sitzung",
     "Anton | Mitglied, entschuldigt | –",
   ]
@@ -120,7 +121,7 @@ test "a member who came after all doesn't count for an item that concerns them" 
   choose_item(tab, "1. Topic 1")
   expect substitutes(tab) == ["Arne for Anton Didn't come"]
   expect totals(tab) == ["4 of 5 present", "5 of 5 present", "5 of 5 present"]
-  expect rows(tab).has("Anton | Member, came after all | All but item 1")
+  expect attendance_rows(tab).has("Anton | Member, came after all | All but item 1")
 }
 
 test "the roll call has an excused member, whose coming changes no absence or other meeting" {
@@ -135,16 +136,16 @@ test "the roll call has an excused member, whose coming changes no absence or ot
   expect tab.texts(css("[aria-label='Answer for Anton'] option")) == ["Excused", "Came after all"]
   expect tab.value("Answer for Anton") == "excused" and tab.count(css(".who .badge")) == 0
   answer(tab, "Arne", "Didn't come")
-  expect tally(tab) == all_four
+  expect counts_so_far(tab) == all_four
   answer(tab, "Anton", "Came after all")
-  expect tally(tab) == all_five
+  expect counts_so_far(tab) == all_five
   tab.click("Save")
 
   expect figures(tab).starts_with("5 of 5 present")
   expect plates(tab) == ["Anna", "Axel", "Anton Came after all", "Bert", "Berta"]
   expect tab.texts(css(".call h4, .call strong")) == ["Anton", "Arne"]
   expect totals(tab) == all_five and signers(tab).has("Anton")
-  expect rows(tab).has("Anton | Member, came after all | The whole meeting")
+  expect attendance_rows(tab).has("Anton | Member, came after all | The whole meeting")
   expect stints(tab) == ["Bea", "for Berta in item 2"]
 
   saved = stored_council(tab)
@@ -163,12 +164,12 @@ test "a member who came after all and missed every item is recorded as excused" 
   for name in ["Arne", "Axel", "Bert"] { answer(tab, name, "Didn't come") }
   answer(tab, "Anton", "Came after all")
   tab.click("Anton missed item 3")
-  expect tally(tab) == ["3 of 5 present", "3 of 5 present", "2 of 5 present"]
+  expect counts_so_far(tab) == ["3 of 5 present", "3 of 5 present", "2 of 5 present"]
   for number in 1..=2 { tab.click("Anton missed item {number}") }
   expect tab.is_visible("That counts as “Excused”.")
   tab.click("Save")
   expect totals(tab) == List.filled(3, Text("2 of 5 present, no quorum"))
-  expect rows(tab).has("Anton | Member, excused | –") and not signers(tab).has("Anton")
+  expect attendance_rows(tab).has("Anton | Member, excused | –") and not signers(tab).has("Anton")
 }
 
 test "someone who has moved up can come after all, unlike a leaver or an absent substitute" {
@@ -195,7 +196,8 @@ test "the roll call names a substitute who is in the member's seat, and isn't sa
   tab = open_council(council)
   tab.click("Record as held")
   answer(tab, "Anton", "Came after all")
-  expect tab.texts(css(".missed")).last() == "Missed item 2 item 3" and tally(tab) == all_five
+  expect tab.texts(css(".missed")).last() == "Missed item 2 item 3"
+    and counts_so_far(tab) == all_five
   expect tab.texts(css(".rival")) == ["Arne is present in the same seat for items 2, 3."]
   tab.click("Save")
   expect tab.has_text(css("[role=alert]"), "can't both have the seat") and tab.is_disabled("Undo")
@@ -203,7 +205,7 @@ test "the roll call names a substitute who is in the member's seat, and isn't sa
   for number in 2..=3 { tab.click("Arne missed item {number}") }
   expect tab.count(css(".rival")) == 0
   tab.click("Save")
-  expect totals(tab) == all_five and rows(tab).has("Arne | Substitute | Only item 1")
+  expect totals(tab) == all_five and attendance_rows(tab).has("Arne | Substitute | Only item 1")
 }
 
 test "at a meeting with no agenda, the substitute has to make way for the whole of it" {

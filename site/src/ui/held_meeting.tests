@@ -5,7 +5,7 @@ import ../model/council { Council, unsaved }
 import ../model/fixtures {
   add_meeting, answers_of, february, march, roll_of, thinly_attended, todays_meeting, werk_nord,
 }
-import ./steps { choose_item, figures, open_council, open_part, rows }
+import ./steps { attendance_rows, choose_item, figures, open_council, open_part }
 
 with test_tabs
 
@@ -41,7 +41,7 @@ test "someone who is missing keeps their name on an unoccupied seat, and nobody 
 test "the attendance list has the items that each person attended, or else their answer" {
   tab = open_council(thinly_attended())
   open_part(tab, "Attendance")
-  expect rows(tab) == [
+  expect attendance_rows(tab) == [
     "Anna | Member | Only item 1",
     "Axel | Member | Didn't come",
     "Anton | Member, excused | –",
@@ -143,9 +143,11 @@ test "of four items, the figures and the attendance list name several by their n
     "1 to 2 women present", "Minimum of 2 not met for items 2, 4",
   ]
   open_part(tab, "Attendance")
-  expect rows(tab)[..2] == ["Anna | Member | Only items 1, 3", "Axel | Member | All but item 4"]
+  expect attendance_rows(tab)[..2]
+    == ["Anna | Member | Only items 1, 3", "Axel | Member | All but item 4"]
   tab.click("Deutsch")
-  expect rows(tab)[..2] == ["Anna | Mitglied | Nur TOP 1, 3", "Axel | Mitglied | Alle außer TOP 4"]
+  expect attendance_rows(tab)[..2]
+    == ["Anna | Mitglied | Nur TOP 1, 3", "Axel | Mitglied | Alle außer TOP 4"]
 }
 
 test "a planned meeting's figures as a whole are still those of the day's seats" {

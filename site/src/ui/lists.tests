@@ -3,7 +3,7 @@ import ./steps { go_to_next_meeting, substitutes }
 
 with test_tabs
 
-fn rows(tab: BrowserTab, list: Str) -> Text {
+fn candidates(tab: BrowserTab, list: Str) -> Text {
   tab.texts(css("[aria-label='{list}'] .candidate :is(strong, .badge)")).join(", ")
 }
 
@@ -15,7 +15,7 @@ test "each candidate is shown as what they are today" {
     "Member", "Has left", "Moved up", "Substitute 1", "Substitute 2", "Substitute 3",
     "Substitute 4", "Member",
   ]
-  expect rows(tab, "Außendienst") == "Michael Franke, Member, Jens Peters, Substitute 1"
+  expect candidates(tab, "Außendienst") == "Michael Franke, Member, Jens Peters, Substitute 1"
 }
 
 test "a resignation changes the next meeting, but not a held one, even if it's backdated" {
@@ -83,5 +83,5 @@ test "deleting a candidate asks first" {
   tab.press("escape")
   tab.click("Delete candidate")
   tab.click("Delete")
-  expect rows(tab, "Außendienst") == "Michael Franke, Member"
+  expect candidates(tab, "Außendienst") == "Michael Franke, Member"
 }

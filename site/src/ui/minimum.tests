@@ -1,12 +1,8 @@
 // What the page shows when the gender minimum is short. It's 2 for women unless a test says.
-import json
-import test_tabs { BrowserTab, css, open_tab }
-import ../model/agenda { Item }
-import ../model/council { Council, unsaved }
-import ../model/fixtures { id_of, ill, march, notice_for, resign, roll_of }
+import test_tabs { BrowserTab, css }
+import ../model/fixtures { march, resign, roll_of, with_one_item }
 import ../model/roll { Roll }
-import ./saves { store_council }
-import ./steps { choose_item, figures, go_to_next_meeting, open_part, substitutes }
+import ./steps { choose_item, figures, open_council, open_part, substitutes }
 
 with test_tabs
 
@@ -14,24 +10,14 @@ fn five_seats() -> Roll {
   roll_of([(150, "Anna* Axel* Anton* Arne"), (110, "Bert* Berta* Bea Bodo")])
 }
 
-// The meeting has one item, which concerns those in `involved`.
-fn open_meeting(
-  roll: Roll,
+fn open_seating(
+  take roll: Roll,
   absent: [Str] = [],
   involved: [Str] = [],
   minimum: Size = 2,
 ) -> BrowserTab {
-  var council = Council("Works", roll)
-  council.roll.rules.minimum = minimum
-  for name in absent { council.save_absence(ill(roll, name, march(9))) }
-  id = council.meetings.add(notice_for(march(9)))
-  item = Item { id: unsaved, title: "Transfer", involved: involved.map(name => id_of(roll, name)) }
-  council.meetings.save_item(id, item)
-
-  tab = open_tab("/rules")
-  store_council(tab, council)
-  go_to_next_meeting(tab)
-  tab
+  roll.rules.minimum = minimum
+  open_council(with_one_item(roll, march(9), involved: involved, absent: absent))
 }
 
 fn passed_over_for_minimum(tab: BrowserTab) -> List<Text> {
@@ -39,7 +25,7 @@ fn passed_over_for_minimum(tab: BrowserTab) -> List<Text> {
 }
 
 test "nobody loses their turn to a minimum that gains nothing" {
-  tab = open_meeting(five_seats(), absent: ["Anna", "Berta"])
+  tab = open_seating(five_seats(), absent: ["Anna", "Berta"])
   expect substitutes(tab) == ["Arne for Anna", "Bea for Berta"]
   expect tab.count(css(".skip")) == 0
   expect figures(tab)
@@ -49,7 +35,7 @@ test "nobody loses their turn to a minimum that gains nothing" {
 }
 
 test "someone does lose their turn if that meets the minimum" {
-  tab = open_meeting(five_seats(), absent: ["Anna"])
+  tab = open_seating(five_seats(), absent: ["Anna"])
   expect substitutes(tab) == ["Bea for Anna"]
   expect passed_over_for_minimum(tab)
     == ["Passed over: Arne The seat is needed for the minimum of 2 for women"]
@@ -57,35 +43,35 @@ test "someone does lose their turn if that meets the minimum" {
 }
 
 test "a minimum that gains nothing leaves the order alone for an item" {
-  tab = open_meeting(five_seats(), involved: ["Anna", "Berta"])
-  choose_item(tab, "1. Transfer")
+  tab = open_seating(five_seats(), involved: ["Anna", "Berta"])
+  choose_item(tab, "1. Topic 1")
   expect substitutes(tab) == ["Arne for Anna", "Bea for Berta"]
 }
 
 test "a minimum that gains nothing leaves the order alone for moving up" {
   var roll = five_seats()
   for name in ["Anna", "Berta"] { resign(edit roll, name, march(1)) }
-  expect open_meeting(roll).texts(css(".plate"))
+  expect open_seating(roll).texts(css(".plate"))
     == ["Arne moved up", "Axel", "Anton", "Bert", "Bea moved up"]
 }
 
 test "no seat is left empty for a minimum that gains nothing" {
   var roll = roll_of([(120, "Anna* Axel* Alma"), (70, "Berta* Bodo")])
   roll.rules.exhaustion = :leave_empty
-  tab = open_meeting(roll, absent: ["Anna", "Berta"])
+  tab = open_seating(roll, absent: ["Anna", "Berta"])
   expect substitutes(tab) == ["Alma for Anna", "Bodo for Berta"]
   expect figures(tab)
     == "3 of 3 seats filled, Quorum of 2 met, 1 held by women, Minimum of 2 not met"
 }
 
 test "nobody who sits is shown as passed over for the minimum" {
-  tab = open_meeting(roll_of([(100, "Anna* Ada* Axel* Arne Alma")]), absent: ["Anna", "Ada"])
+  tab = open_seating(roll_of([(100, "Anna* Ada* Axel* Arne Alma")]), absent: ["Anna", "Ada"])
   expect tab.texts(css(".plate strong")) == ["Arne", "Alma", "Axel"]
   expect passed_over_for_minimum(tab).is_empty()
 }
 
 test "a minimum that can't be met is approached, and is given as it was entered" {
-  tab = open_meeting(roll_of([(100, "Anna* Ada* Axel* Arne Anton Alma")]), absent: ["Anna", "Ada"])
+  tab = open_seating(roll_of([(100, "Anna* Ada* Axel* Arne Anton Alma")]), absent: ["Anna", "Ada"])
   expect tab.texts(css(".plate strong")) == ["Arne", "Alma", "Axel"]
   expect passed_over_for_minimum(tab)
     == ["Passed over: Anton The seat is needed for the minimum of 2 for women"]
@@ -95,14 +81,14 @@ test "a minimum that can't be met is approached, and is given as it was entered"
 
 test "a list's only substitute fills its own seat, and not an exhausted list's" {
   roll = roll_of([(120, "Anna* Alma"), (100, "Bert*"), (90, "Carl*")])
-  tab = open_meeting(roll, absent: ["Anna", "Bert"], minimum: 1)
+  tab = open_seating(roll, absent: ["Anna", "Bert"], minimum: 1)
   expect substitutes(tab) == ["Alma for Anna", "Nobody for Bert"]
   expect figures(tab) == "2 of 3 seats filled, Quorum of 2 met, 1 held by women, Minimum of 1 met"
 }
 
 test "it's the exhausted list that borrows, and not the one that had a substitute" {
   roll = roll_of([(120, "Anna* Alma"), (100, "Bert*"), (90, "Carl* Chris")])
-  tab = open_meeting(roll, absent: ["Anna", "Bert"], minimum: 1)
+  tab = open_seating(roll, absent: ["Anna", "Bert"], minimum: 1)
   expect substitutes(tab) == ["Alma for Anna", "Chris for Bert"]
   expect tab.texts(css(".skip")) == ["Passed over: Alma Already stands in for Anna"]
 }
@@ -112,30 +98,30 @@ fn no_woman_behind_anna() -> Roll {
 }
 
 test "a list's last woman fills its own seat, so that list is asked when she can't sit" {
-  tab = open_meeting(no_woman_behind_anna(), absent: ["Anna", "Berta"], involved: ["Bea"])
+  tab = open_seating(no_woman_behind_anna(), absent: ["Anna", "Berta"], involved: ["Bea"])
   expect substitutes(tab) == ["Carla for Anna", "Bea for Berta"]
-  choose_item(tab, "1. Transfer")
+  choose_item(tab, "1. Topic 1")
   expect substitutes(tab) == ["Carla for Anna", "Bodo for Bea"]
   open_part(tab, "Invitations")
   expect tab.texts(css(".recipient strong")) == ["Bodo", "Carl", "Carla"]
 }
 
 test "a list fills its own seat first for an item" {
-  tab = open_meeting(no_woman_behind_anna(), involved: ["Anna", "Berta"])
-  choose_item(tab, "1. Transfer")
+  tab = open_seating(no_woman_behind_anna(), involved: ["Anna", "Berta"])
+  choose_item(tab, "1. Topic 1")
   expect substitutes(tab) == ["Carla for Anna", "Bea for Berta"]
 }
 
 test "a list's last woman moves up to its own seat, so that list is asked when she's absent" {
   var roll = no_woman_behind_anna()
   for name in ["Anna", "Berta"] { resign(edit roll, name, march(1)) }
-  expect open_meeting(roll).texts(css(".plate")) == ["Carla moved up", "Bea moved up", "Carl"]
-  expect substitutes(open_meeting(roll, absent: ["Bea"])) == ["Bodo for Bea"]
+  expect open_seating(roll).texts(css(".plate")) == ["Carla moved up", "Bea moved up", "Carl"]
+  expect substitutes(open_seating(roll, absent: ["Bea"])) == ["Bodo for Bea"]
 }
 
 test "the minimum falls on a list that has a woman, and not on a seat that's borrowed" {
   roll = roll_of([(100, "Anna* Arne Alma"), (120, "Bert* Bodo Bea"), (90, "Carl*")])
-  tab = open_meeting(roll, absent: ["Anna", "Carl"], minimum: 1)
+  tab = open_seating(roll, absent: ["Anna", "Carl"], minimum: 1)
   expect substitutes(tab) == ["Alma for Anna", "Bodo for Carl"]
   expect passed_over_for_minimum(tab)
     == ["Passed over: Arne The seat is needed for the minimum of 1 for women"]
@@ -144,7 +130,7 @@ test "the minimum falls on a list that has a woman, and not on a seat that's bor
 test "someone can lose their turn to the minimum while a seat is left empty" {
   var roll = roll_of([(120, "Anna* Arne Alma"), (100, "Bert*"), (90, "Carl*")])
   roll.rules.exhaustion = :leave_empty
-  tab = open_meeting(roll, absent: ["Anna", "Bert"], minimum: 1)
+  tab = open_seating(roll, absent: ["Anna", "Bert"], minimum: 1)
   expect substitutes(tab) == ["Alma for Anna", "Nobody for Bert"]
   expect passed_over_for_minimum(tab)
     == ["Passed over: Arne The seat is needed for the minimum of 1 for women"]

@@ -4,7 +4,7 @@ import ../model/fixtures { february, resign, werk_nord }
 import ./old_backups { roll_call_backup }
 import ./saves { as_save, backup_of, carry_backup, open_other_browser, restore_from, store_text }
 import ./steps {
-  answer, choose_item, correct, corrections, open_council, rows, signers, stints, totals,
+  answer, attendance_rows, choose_item, correct, corrections, open_council, signers, stints, totals,
 }
 
 with test_tabs
@@ -24,9 +24,10 @@ test "a substitute can make way for a member who came after all, and isn't denie
 
   expect tab.texts(css(".plate"))[2] == "Anton Came after all Arne: {not_needed}"
   expect totals(tab) == List.filled(3, Text("5 of 5 present"))
-  expect rows(tab).has("Arne | Substitute | {not_needed}") and not signers(tab).has("Arne")
+  expect attendance_rows(tab).has("Arne | Substitute | {not_needed}")
+    and not signers(tab).has("Arne")
   tab.click("Deutsch")
-  expect rows(tab).has("Arne | Ersatzmitglied | Erschienen, nicht benötigt")
+  expect attendance_rows(tab).has("Arne | Ersatzmitglied | Erschienen, nicht benötigt")
   expect signers(tab) == ["Anna", "Axel", "Anton", "Bert", "Berta", "Bea"]
   expect stints(tab) == ["Bea", "for Berta in item 2"]
 }
@@ -57,10 +58,10 @@ test "whatever became of a substitute can be recorded, and they only count if th
   expect tab.texts(css(".chair:has(.vacant) .plate")).has("{name} for {member} {fate.english}")
     != has_sat
   expect totals(tab)[1] == if has_sat { "5 of 5 present" } else { "4 of 5 present" }
-  expect rows(tab).has("{name} | Substitute | {fate.english}") != has_sat
+  expect attendance_rows(tab).has("{name} | Substitute | {fate.english}") != has_sat
   expect signers(tab).has(name) == has_sat
   tab.click("Deutsch")
-  expect rows(tab).has("{name} | Ersatzmitglied | {fate.german}") != has_sat
+  expect attendance_rows(tab).has("{name} | Ersatzmitglied | {fate.german}") != has_sat
   expect stints(tab).has(name) == has_sat
 }
 

@@ -1,14 +1,13 @@
 // What each part of a meeting puts on paper. Chromium applies the print styles here, but doesn't
 // break the page into sheets.
 import test_tabs { BrowserTab, css }
-import ../model/agenda { Item }
-import ../model/council { Council, unsaved }
+import ../model/council { Council }
 import ../model/fixtures {
-  add_meeting, answers_of, fall_ill, id_of, ill, march, notice_for, resign, roll_of,
-  thinly_attended, todays_meeting,
+  add_meeting, answers_of, fall_ill, february, march, resign, roll_of, thinly_attended,
+  todays_meeting, with_one_item,
 }
 import ../model/occasion { Excuse }
-import ./steps { choose_item, figures, open_council, open_next_meeting, open_part, rows }
+import ./steps { attendance_rows, choose_item, figures, open_council, open_next_meeting, open_part }
 
 with test_tabs
 
@@ -19,15 +18,6 @@ const a5 = 484
 fn print(tab: BrowserTab, width: Int) {
   tab.resize(width, 1000)
   tab.set_printing(true)
-}
-
-// The council's only meeting is on March 1, and its one item concerns those in `involved`.
-fn council_with(names: Str, involved: [Str]) -> Council {
-  var council = Council("Works", roll_of([(100, names)]))
-  ids = involved.map(name => id_of(council.roll, name))
-  meeting = council.meetings.add(notice_for(march(1)))
-  council.meetings.save_item(meeting, Item { id: unsaved, title: "Transfer", involved: ids })
-  council
 }
 
 fn open_attendance(council: Council) -> BrowserTab {
@@ -48,14 +38,14 @@ test "the printed attendance list has a line for each signature, and no controls
   open_part(tab, "Attendance")
   controls = ["Print", "Record as held", "Who sits", "Undo", "Lists", "Start your own"]
   expect controls.all(control => tab.is_visible(control))
-  on_screen = rows(tab)
+  on_screen = attendance_rows(tab)
 
   width = each(a4, a5)
   print(tab, width)
   expect controls.filter(control => tab.is_visible(control)).is_empty()
   expect not gives_an_excuse(tab)
   expect tab.is_visible("Regular meeting") and tab.has_text(css("hgroup"), "March 11, 2027")
-  expect rows(tab) == on_screen and on_screen.size == 13
+  expect attendance_rows(tab) == on_screen and on_screen.size == 13
   lines = tab.bounding_boxes(css(".signature"))
   expect lines.size == 11
   expect lines.all(line => line.width >= 140.0 and line.x + line.width <= F64(width))
@@ -65,31 +55,30 @@ test "a large council's list is printed in full, even with long names" {
   set_time_limit(2m)
 
   names = List.filled_by(75, number => "Leutheusser-Schnarrenberger-{number}*")
-  tab = open_attendance(council_with(names.join(" "), []))
+  tab = open_attendance(with_one_item(roll_of([(100, names.join(" "))]), march(1)))
   print(tab, a4)
   lines = tab.bounding_boxes(css(".signature"))
   expect lines.size == 75 and lines.all(line => line.x + line.width <= F64(a4))
 
   // If the table scrolled inside a box, its last rows would be lost on paper.
   expect lines[74].y < tab.bounding_box(css(".totals")).y
-  expect tab.texts(css(".totals li")) == ["Transfer: 75 of 75 seats filled"]
+  expect tab.texts(css(".totals li")) == ["Topic 1: 75 of 75 seats filled"]
 }
 
 test "a held meeting's list is printed from its record, and warns of an item with no quorum" {
   set_time_limit(2m)
 
-  var council = council_with("Anna* Axel* Arne* Alma", ["Anna", "Alma"])
-  illness = ill(council.roll, "Axel", march(1))
-  council.save_absence(illness)
+  roll = roll_of([(100, "Anna* Axel* Arne* Alma")])
+  var council = with_one_item(roll, march(1), involved: ["Anna", "Alma"], absent: ["Axel"])
   council.hold(1, march(1))
-  resign(edit council.roll, "Arne", march(1).plus_days(-9) else panic("this is a recent date"))
+  resign(edit council.roll, "Arne", february(20))
 
   tab = open_attendance(council)
   print(tab, a4)
-  expect rows(tab)
+  expect attendance_rows(tab)
     == ["Anna | Member | –", "Axel | Member, excused | –", "Arne | Member | The whole meeting"]
   expect tab.count(css(".signature")) == 1 and not gives_an_excuse(tab)
-  expect tab.is_visible("Transfer: 1 of 3 present, no quorum")
+  expect tab.is_visible("Topic 1: 1 of 3 present, no quorum")
 }
 
 test "a list in German is printed with its corrections, and with no English of the page's own" {

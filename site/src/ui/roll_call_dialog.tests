@@ -2,7 +2,7 @@ import test_tabs { BrowserTab, css, open_tab }
 import ../model/council { Council }
 import ../model/fixtures { add_meeting, fall_ill, march, thinly_attended, werk_nord }
 import ./saves { stored_council, stored_text }
-import ./steps { answer, figures, open_council, open_part, rows, substitutes, totals }
+import ./steps { answer, attendance_rows, figures, open_council, open_part, substitutes, totals }
 
 with test_tabs
 
@@ -65,8 +65,8 @@ test "a substitute whom nobody invited is flagged, and needs an answer" {
   expect substitutes(tab) == ["Arne for Anton", "Bodo for Bert Not reached in time"]
   expect tab.texts(css(".call h4, .call strong")) == ["Anton", "Arne", "Bert", "Bodo"]
   expect totals(tab) == ["4 of 5 present", "4 of 5 present", "4 of 5 present"]
-  expect rows(tab).has("Bert | Member, excused | –")
-  expect rows(tab).has("Bodo | Substitute | Not reached in time")
+  expect attendance_rows(tab).has("Bert | Member, excused | –")
+  expect attendance_rows(tab).has("Bodo | Substitute | Not reached in time")
 }
 
 test "nobody is flagged if no invitation was marked as sent" {
@@ -90,7 +90,7 @@ test "a member who was excused too late gets no substitute, even once the illnes
   tab.visit("/meetings/1")
   expect substitutes(tab) == ["Arne for Anton"]
   expect totals(tab) == ["4 of 5 present", "4 of 5 present", "4 of 5 present"]
-  expect rows(tab).has("Bert | Member | Excused too late")
+  expect attendance_rows(tab).has("Bert | Member | Excused too late")
 }
 
 test "people can only miss their own items, and missing them all is not having come" {
@@ -100,8 +100,8 @@ test "people can only miss their own items, and missing them all is not having c
   expect tab.is_visible("That counts as “Didn't come”.")
   tab.click("Save")
   expect totals(tab) == ["5 of 5 present", "4 of 5 present", "5 of 5 present"]
-  expect rows(tab).has("Bea | Substitute | Didn't come")
-  expect rows(tab).has("Berta | Member | All but item 2")
+  expect attendance_rows(tab).has("Bea | Substitute | Didn't come")
+  expect attendance_rows(tab).has("Berta | Member | All but item 2")
 }
 
 test "a roll call at which nobody is present isn't saved" {

@@ -18,7 +18,7 @@ pub fn open_council(council: Council) -> BrowserTab {
 }
 
 // The attendance list, without its signatures.
-pub fn rows(tab: BrowserTab) -> List<Text> {
+pub fn attendance_rows(tab: BrowserTab) -> List<Text> {
   tab.texts(css("tbody tr > :not(:last-child)")).chunks(3).map(row => row.join(" | "))
 }
 

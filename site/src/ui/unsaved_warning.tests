@@ -17,19 +17,19 @@ fn open_unsaved() -> BrowserTab {
   tab
 }
 
-fn open_meeting(tab: BrowserTab) {
+fn go_to_todays_meeting(tab: BrowserTab) {
   tab.click("Meetings")
   tab.click("Regular meeting on Mar 1, 2027")
 }
 
 fn record_meeting(tab: BrowserTab) {
-  open_meeting(tab)
+  go_to_todays_meeting(tab)
   tab.click("Record as held")
   tab.click("Save")
 }
 
 fn is_held(tab: BrowserTab) -> Bool {
-  open_meeting(tab)
+  go_to_todays_meeting(tab)
   tab.is_visible("Withdraw the record")
 }
 
@@ -140,7 +140,7 @@ test "an overtaken tab can record a meeting and delete it, and saves none of tha
   set_time_limit(3m)
 
   (first, second) = open_overtaken()
-  open_meeting(first)
+  go_to_todays_meeting(first)
   first.click("Record as held")
   answer(first, "Axel", "Didn't come")
   first.click("Save")
