@@ -62,16 +62,3 @@ test "a file that isn't a backup changes nothing" {
   expect tab.is_visible("That file isn't a backup from this page, so nothing was changed.")
   expect tab.is_disabled("Undo")
 }
-
-test "a save that can't be read is reported" {
-  tab = open_tab("/")
-  store_text(tab, "damaged")
-  expect tab.has_text(css(".alert"), "What this browser had saved can't be read.")
-}
-
-test "a save that fails is reported" {
-  tab = open_tab("/rules")
-  tab.set_storage_full(true)
-  tab.click("Stay on the list")
-  expect tab.has_text(css("body"), "Your changes couldn't be saved on this device.")
-}

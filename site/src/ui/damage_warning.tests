@@ -94,8 +94,12 @@ test "whatever two tabs do, each offers the newest damaged save until it's disca
   }
 }
 
-test "a damaged save can be discarded before anything has been changed" {
-  tab = open_damaged(cut_off)
+test "a damaged save is reported, and can be discarded before anything has been changed" {
+  tab = open_tab("/")
+  store_text(tab, cut_off)
+  if each(false, true) { tab.reload() }
+  expect tab.has_text(css(".alert"), "What this browser had saved can't be read.")
+  tab.click("Rules")
   discard(tab, "Discard")
   expect not warns(tab)
   tab.click("Stay on the list")

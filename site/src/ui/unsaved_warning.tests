@@ -84,7 +84,7 @@ test "taking back the only unsaved change ends the warning, though the storage i
   tab.click("Rules")
   tab.set_storage_full(true)
   tab.click("Stay on the list")
-  expect warns_of_unsaved(tab)
+  expect tab.has_text(css("body"), "Your changes couldn't be saved on this device.")
   tab.click("Undo")
   expect not warns_of_unsaved(tab)
   tab.click("Redo")
