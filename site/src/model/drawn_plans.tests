@@ -187,14 +187,17 @@ test "the plan that's shown is the one that's recorded, and it can be read back"
   expect json.decode<Council>(json.encode(council)).meetings.all[meeting_id].record == shown
 }
 
+const member_replies: List<Reply> = [:present, :did_not_come, :excused_late]
+const substitute_replies: List<Reply> = member_replies + [:not_reached, :not_needed]
+
 // An answer for everyone who sits for an item, as the form could give it.
 fn drawn_answers(plan: Plan, seed: Int) -> Answers {
   var rng = random.new(seed), answers = Answers()
   for person in plan.roll.people {
     items = [Size(0), 1].filter(at => sits(plan.bench_for(at), person))
     if items.is_empty() { continue }
-    choices = if sits(plan.in_office.bench, person) { 3 } else { 5 }
-    reply = if rng.below(3) > 0 { Reply.present } else { Reply.all[rng.below(choices)] }
+    replies = if sits(plan.in_office.bench, person) { member_replies } else { substitute_replies }
+    reply = if rng.below(3) > 0 { Reply.present } else { replies[rng.below(replies.size)] }
     answers[person.id] = Answer { reply, missed: items.reversed().filter(_ => rng.below(4) == 0) }
   }
 
@@ -206,6 +209,10 @@ fn there_for(plan: Plan, entered: Answers, at: Size) -> List<Person> {
     answer = entered.get(person.id) else return false
     sits(plan.bench_for(at), person) and answer.reply == :present and not answer.missed.has(at)
   })
+}
+
+fn came(plan: Plan, entered: Answers) -> List<Person> {
+  plan.roll.people.filter(it => [Size(0), 1].any(at => there_for(plan, entered, at).has(it)))
 }
 
 // The seats that are drawn with someone in them, for the meeting as a whole.
@@ -231,38 +238,6 @@ fn is_saved(edit council: Council, entered: Answers, day: Date) -> Bool {
   }
 
   true
-}
-
-test "through a roll call and its corrections, the figures follow the last answers" (seed: u32) {
-  var council = drawn_council(seed), last = Answers()
-  plan = council.plan(council.meetings.all[meeting_id])
-  for round in 0..4 {
-    entered = drawn_answers(plan, Int(seed) * 4 + round)
-    is_anyone_there = [Size(0), 1].any(at => not there_for(plan, entered, at).is_empty())
-    expect is_saved(edit council, entered, march(meeting_day + round)) == is_anyone_there
-    if is_anyone_there { last = entered }
-    if last.is_empty() { continue }
-
-    read_back = json.decode<Council>(json.encode(council))
-    turnout = read_back.turnout(read_back.meetings.all[meeting_id])
-    expect turnout.plan == plan
-    for at in 0..2 {
-      there = there_for(plan, last, at)
-      expect turnout.count(at) == there.size
-      expect turnout.minority_count(at)
-        == there.count(it => it.details.gender == plan.roll.rules.minority)
-    }
-
-    came = plan.roll.people.filter(it => [Size(0), 1].any(at => there_for(plan, last, at).has(it)))
-    expect occupied_seats(turnout) == came.count(it => sits(plan.meeting.bench, it))
-    stints = stints_by_person(read_back.meetings)
-    substitutes = came.filter(it => not sits(plan.in_office.bench, it))
-    expect stints.keys() == substitutes.map(it => it.id)
-    for person in substitutes {
-      expect stints[person.id].flat_map(it => it.covers).flat_map(it => it.items).sorted()
-        == [Size(0), 1].filter(at => there_for(plan, last, at).has(person))
-    }
-  }
 }
 
 // Adds an answer for each excused member. Their substitutes mostly make way for those who come.
@@ -322,13 +297,47 @@ fn could_happen(council: Council, plan: Plan, entered: Answers) -> Bool {
   is_anyone_there
 }
 
-test "those who came after all are counted by their last answers, one to a seat" (seed: u32) {
-  var council = drawn_council(seed), last = Answers()
-  plan = council.plan(council.meetings.all[meeting_id])
-  expect plan.excused() == plan.roll.people.filter(it => is_excused(council, plan, it))
+// The figures and the table have just those whom the last answers have there, one to a seat.
+fn expect_counted(council: Council, turnout: Turnout, last: Answers) {
+  plan = turnout.plan
+  for at in 0..2 {
+    there = there_for(plan, last, at) + back_for(council, last, at)
+    expect turnout.count(at) == there.size
+    expect turnout.minority_count(at)
+      == there.count(it => it.details.gender == plan.roll.rules.minority)
+  }
+
+  expect turnout.attendance(none) == over_both_items(turnout.count(0), turnout.count(1), 8)
+  expect turnout.minority(none) == over_both_items(
+    turnout.minority_count(0),
+    turnout.minority_count(1),
+    plan.roll.rules.minimum,
+  )
+
+  back = plan.roll.people.filter(it => [Size(0), 1].any(at => back_for(council, last, at).has(it)))
+  made_way = plan.meeting.calls
+    .filter(call => back.any(it => it.id == call.opening.leaver))
+    .filter_map(call => call.called)
+  seated = came(plan, last).count(it => sits(plan.meeting.bench, it) and not made_way.has(it.id))
+  expect occupied_seats(turnout) == back.size + seated
+}
+
+// Just the substitutes who came are listed, each for the items that they were there for.
+fn expect_listed(council: Council, plan: Plan, last: Answers) {
+  stints = stints_by_person(council.meetings)
+  substitutes = came(plan, last).filter(it => not sits(plan.in_office.bench, it))
+  expect stints.keys() == substitutes.map(it => it.id)
+  for person in substitutes {
+    expect stints[person.id].flat_map(it => it.covers).flat_map(it => it.items).sorted()
+      == [Size(0), 1].filter(at => there_for(plan, last, at).has(person))
+  }
+}
+
+// Tries a roll call and then three corrections, and reads the council back after each.
+fn try_roll_calls(take council: Council, plan: Plan, answers_for: fn(Int) -> Answers) {
+  var last = Answers()
   for round in 0..4 {
-    entered =
-      with_excused(council, plan, drawn_answers(plan, Int(seed) * 4 + round), Int(seed) - round - 1)
+    entered = answers_for(round)
     is_possible = could_happen(council, plan, entered)
     expect is_saved(edit council, entered, march(meeting_day + round)) == is_possible
     if is_possible { last = entered }
@@ -336,29 +345,24 @@ test "those who came after all are counted by their last answers, one to a seat"
 
     read_back = json.decode<Council>(json.encode(council))
     turnout = read_back.turnout(read_back.meetings.all[meeting_id])
-    for at in 0..2 {
-      there = there_for(plan, last, at) + back_for(council, last, at)
-      expect turnout.count(at) == there.size
-      expect turnout.minority_count(at)
-        == there.count(it => it.details.gender == plan.roll.rules.minority)
-    }
-
-    expect turnout.attendance(none) == over_both_items(turnout.count(0), turnout.count(1), 8)
-    expect turnout.minority(none) == over_both_items(
-      turnout.minority_count(0),
-      turnout.minority_count(1),
-      plan.roll.rules.minimum,
-    )
-
-    back =
-      plan.roll.people.filter(it => [Size(0), 1].any(at => back_for(council, last, at).has(it)))
-    came = plan.roll.people.filter(it => [Size(0), 1].any(at => there_for(plan, last, at).has(it)))
-    made_way = plan.meeting.calls
-      .filter(call => back.any(it => it.id == call.opening.leaver))
-      .filter_map(call => call.called)
-    expect occupied_seats(turnout)
-      == back.size + came.count(it => sits(plan.meeting.bench, it) and not made_way.has(it.id))
-    expect stints_by_person(read_back.meetings).keys()
-      == came.filter(it => not sits(plan.in_office.bench, it)).map(it => it.id)
+    expect turnout.plan == plan
+    expect_counted(council, turnout, last)
+    expect_listed(read_back, plan, last)
   }
+}
+
+test "through a roll call and its corrections, the figures follow the last answers" (seed: u32) {
+  council = drawn_council(seed)
+  plan = council.plan(council.meetings.all[meeting_id])
+  try_roll_calls(council, plan, round => drawn_answers(plan, Int(seed) * 4 + round))
+}
+
+test "those who came after all are counted by their last answers, one to a seat" (seed: u32) {
+  council = drawn_council(seed)
+  plan = council.plan(council.meetings.all[meeting_id])
+  expect plan.excused() == plan.roll.people.filter(it => is_excused(council, plan, it))
+  try_roll_calls(council, plan, round => {
+    invited = drawn_answers(plan, Int(seed) * 4 + round)
+    with_excused(council, plan, invited, Int(seed) - round - 1)
+  })
 }
