@@ -66,7 +66,7 @@ pub fn Bench.elected(roll: Roll) -> Bench {
 
 pub fn Bench.has(self, id: PersonId) -> Bool { is_seated(@seats, id) }
 
-pub fn Bench.attendance(self) -> Size { @seats.count(seat => seat.holder is not none) }
+pub spec fn Bench.seats_filled(self) -> Size { @seats.count(seat => seat.holder is not none) }
 
 // Replaces everyone who can't sit on this occasion, and returns what became of their seats.
 pub fn Bench.refill(edit self, roll: Roll, occasion: Occasion) -> List<Call> {

@@ -173,7 +173,7 @@ fn is_excused(council: Council, plan: Plan, person: Person) -> Bool {
 test "the plan that's shown is the one that's recorded, and it can be read back" (seed: Int) {
   var council = drawn_council(seed)
   shown = council.plan(council.meetings.all[meeting_id])
-  if shown.benches().all(bench => bench.attendance() == 0) {
+  if shown.benches().all(bench => bench.seats.all(seat => seat.holder is none)) {
     if shown.roll.people.any(person => is_excused(council, shown, person)) {
       expect council.hold(meeting_id, march(meeting_day)) fails :nobody_present
     } else {
@@ -218,6 +218,10 @@ fn came(plan: Plan, entered: Answers) -> List<Person> {
 // The seats that are drawn with someone in them, for the meeting as a whole.
 fn occupied_seats(turnout: Turnout) -> Size {
   turnout.seats(none).count(seat => seat.holder is some(id) and turnout.has(id, none))
+}
+
+fn for_one_item(count: Size, needed: Size) -> Figure {
+  Figure { lowest: count, highest: count, is_met: count >= needed }
 }
 
 fn over_both_items(first: Size, second: Size, needed: Size) -> Figure {
@@ -300,19 +304,17 @@ fn could_happen(council: Council, plan: Plan, entered: Answers) -> Bool {
 // The figures and the table have just those whom the last answers have there, one to a seat.
 fn expect_counted(council: Council, turnout: Turnout, last: Answers) {
   plan = turnout.plan
+  (minority, minimum) = (plan.roll.rules.minority, plan.roll.rules.minimum)
+  there = [Size(0), 1].map(at => there_for(plan, last, at) + back_for(council, last, at))
+  counts = there.map(people => people.size)
+  minority_counts = there.map(people => people.count(it => it.details.gender == minority))
   for at in 0..2 {
-    there = there_for(plan, last, at) + back_for(council, last, at)
-    expect turnout.count(at) == there.size
-    expect turnout.minority_count(at)
-      == there.count(it => it.details.gender == plan.roll.rules.minority)
+    expect turnout.attendance(at) == for_one_item(counts[at], 8)
+    expect turnout.minority(at) == for_one_item(minority_counts[at], minimum)
   }
 
-  expect turnout.attendance(none) == over_both_items(turnout.count(0), turnout.count(1), 8)
-  expect turnout.minority(none) == over_both_items(
-    turnout.minority_count(0),
-    turnout.minority_count(1),
-    plan.roll.rules.minimum,
-  )
+  expect turnout.attendance(none) == over_both_items(counts[0], counts[1], 8)
+  expect turnout.minority(none) == over_both_items(minority_counts[0], minority_counts[1], minimum)
 
   back = plan.roll.people.filter(it => [Size(0), 1].any(at => back_for(council, last, at).has(it)))
   made_way = plan.meeting.calls

@@ -215,7 +215,7 @@ fn Plan.fits_item(self, at: Size, item: Item) -> Bool {
 // Who sits for the item at this position, or for the meeting as a whole if it's none.
 pub fn Plan.bench_for(self, item: Size?) -> Bench {
   // Attendance never exceeds the council's size.
-  claim result.attendance() <= @roll.size
+  claim result.seats_filled() <= @roll.size
   claim if item is none { result == @meeting.bench }
   claim every at, sitting in @items {
     if item == at { result == (sitting else @meeting).bench }

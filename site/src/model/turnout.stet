@@ -177,17 +177,18 @@ fn Turnout.takes_back(self, member: PersonId, called: PersonId?, item: Size?) ->
 
 // Resolutions stand or fall item by item. So once a meeting with an agenda is held, it has no count
 // of its own as a whole, and its figures come from its items.
-pub fn Turnout.goes_by_items(self, item: Size?) -> Bool {
+fn Turnout.goes_by_items(self, item: Size?) -> Bool {
   item is none and @is_held() and not @plan.items.is_empty()
 }
 
-pub fn Turnout.count(self, item: Size?) -> Size {
+// The number behind `attendance`.
+fn Turnout.count(self, item: Size?) -> Size {
   proved require not @goes_by_items(item)
   claim if @roll_call is some(roll_call) {
     result == @seats(item)
       .count(seat => seat.holder is some(id) and was_present(@plan, @agenda, roll_call, id, item))
   } else {
-    result == @plan.bench_for(item).attendance()
+    result == @plan.bench_for(item).seats_filled()
   }
 
   claim result <= @plan.in_office.bench.seats.size and result <= @plan.roll.size
@@ -195,7 +196,8 @@ pub fn Turnout.count(self, item: Size?) -> Size {
   @seats(item).count(seat => seat.holder is some(id) and @takes_seat(id, item))
 }
 
-pub fn Turnout.minority_count(self, item: Size?) -> Size {
+// The number behind `minority`.
+fn Turnout.minority_count(self, item: Size?) -> Size {
   proved require not @goes_by_items(item)
   claim result <= @count(item)
   claim result == @seats(item).count(
@@ -209,19 +211,13 @@ pub fn Turnout.minority_count(self, item: Size?) -> Size {
   )
 }
 
-pub fn Turnout.has_quorum(self, item: Size?) -> Bool {
-  proved require not @goes_by_items(item)
-  claim result == (2 * @count(item) >= @plan.roll.size)
-
-  @count(item) >= @plan.quorum()
-}
-
 // How many are there, against the quorum.
 pub fn Turnout.attendance(self, item: Size?) -> Figure {
   claim if @goes_by_items(item) {
     result.sums_up(List.filled_by(@plan.items.size, at => @count(at)), @plan.quorum())
   } else {
-    result == Figure { lowest: @count(item), highest: @count(item), is_met: @has_quorum(item) }
+    spec count = @count(item)
+    result == Figure { lowest: count, highest: count, is_met: 2 * count >= @plan.roll.size }
   }
 
   if not @goes_by_items(item) { return Figure.of(@count(item), @plan.quorum()) }
@@ -257,8 +253,8 @@ pub proof fn agrees_with_its_items(turnout: Turnout) {
 
 // Whether some item has no quorum, or the meeting itself while there's no agenda.
 pub fn Turnout.ever_lacks_quorum(self) -> Bool {
-  if @plan.items.is_empty() { return not @has_quorum(none) }
-  any at in 0..@plan.items.size { not @has_quorum(at) }
+  if @plan.items.is_empty() { return not @attendance(none).is_met }
+  any at in 0..@plan.items.size { not @attendance(at).is_met }
 }
 
 // The positions of the items that someone is there for.

@@ -9,7 +9,7 @@ import ../store
 import ./form_dialog { warn }
 import ./item_dialog { ItemDialog }
 import ./people { name_of }
-import ./wording { count_text, minority_unit }
+import ./wording { amount_text, attendance_text, minority_unit }
 
 // `chosen` is an item's id, or none for the meeting as a whole.
 pub view Agenda(id: MeetingId, meeting: Meeting, turnout: Turnout, edit chosen: Int?) {
@@ -71,6 +71,9 @@ view ItemButton(meeting: Meeting, turnout: Turnout, item: Item, edit chosen: Int
 }
 
 view Summary(turnout: Turnout, item: Item, at: Size) {
+  live attendance = turnout.attendance(at)
+  live minority = turnout.minority(at)
+
   plan = turnout.plan
 
   <span class="item-title">"{at + 1}. {item.title}"</span>
@@ -79,16 +82,16 @@ view Summary(turnout: Turnout, item: Item, at: Size) {
     note = if call.called is some(id) and not turnout.has(id, at) { " (not present)" } else { "" }
     <small class="swap">"{substitute}{note} for {name_of(plan.roll, call.opening.leaver)}"</small>
   }
-  if not turnout.has_quorum(at) {
+  if not @attendance.is_met {
     <small class="danger">
       "No quorum"
-      if turnout.is_held() { ": {count_text(turnout, at)}" }
+      if turnout.is_held() { ": {attendance_text(turnout, @attendance)}" }
     </small>
-  } else if turnout.minority_count(at) < plan.roll.rules.minimum {
+  } else if not @minority.is_met {
     <small class="warning">
       "Below the gender minimum"
       if turnout.is_held() {
-        ": {turnout.minority_count(at)} {minority_unit(turnout, turnout.minority(at))}"
+        ": {amount_text(@minority)} {minority_unit(turnout, @minority)}"
       }
     </small>
   }

@@ -58,9 +58,10 @@ pub view Attendance(turnout: Turnout, items: [Item], language: Language) {
     </data_table.Table>
     <ol class="totals">
       for at, item in items {
+        attendance = turnout.attendance(at)
         <li>
-          "{item.title}: {say_count(language, turnout, at)}"
-          if not turnout.has_quorum(at) {
+          "{item.title}: {say_count(language, turnout, attendance)}"
+          if not attendance.is_met {
             <strong class="danger">", {say(language, :no_quorum)}"</strong>
           }
         </li>

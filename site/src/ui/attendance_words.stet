@@ -2,10 +2,11 @@
 import locale
 import time { Date }
 import ../model/agenda { Notice }
+import ../model/figure { Figure }
 import ../model/letter { Language, date_text, time_text }
 import ../model/roll_call { Answer, Reply }
 import ../model/turnout { Turnout }
-import ./wording { count_text, items_text, when_and_where }
+import ./wording { amount_text, attendance_text, items_text, when_and_where }
 
 pub table Phrase   | english: Str                   | german: Str {
   heading          | "Attendance list"              | "Anwesenheitsliste"
@@ -51,10 +52,10 @@ pub fn say_date(language: Language, day: Date) -> Text {
   if language == :german { date_text(day, language) } else { locale.date(day) }
 }
 
-pub fn say_count(language: Language, turnout: Turnout, item: Size) -> Text {
-  if language == :english { return count_text(turnout, item) }
+pub fn say_count(language: Language, turnout: Turnout, figure: Figure) -> Text {
+  if language == :english { return attendance_text(turnout, figure) }
   unit = if turnout.is_held() { "anwesend" } else { "Sitzen besetzt" }
-  "{turnout.count(item)} von {turnout.plan.roll.size} {unit}"
+  "{amount_text(figure)} von {turnout.plan.roll.size} {unit}"
 }
 
 // How much of an agenda of `size` items someone is there for. `attended` has their positions.

@@ -6,7 +6,7 @@ import ../model/roll { Person, PersonId }
 import ../model/roll_call { Reply }
 import ../model/turnout { Turnout }
 import ./people { list_color, name_of }
-import ./wording { amount_text, count_unit, minority_unit, verdict_text }
+import ./wording { amount_text, attendance_unit, minority_unit, verdict_text }
 
 // `item` is a position in the agenda, or none for the meeting as a whole. `face` draws someone who
 // sits.
@@ -86,7 +86,7 @@ view Figures(turnout: Turnout, item: Size?) {
     <Reading
       figure={@attendance}
       amount="{amount_text(@attendance)} of {turnout.plan.roll.size}"
-      unit={count_unit(turnout)}
+      unit={attendance_unit(turnout)}
       limit="Quorum of {turnout.plan.quorum()}"
     />
     if @rules.minimum > 0 {

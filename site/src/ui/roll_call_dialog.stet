@@ -9,7 +9,7 @@ import ../model/turnout { Turnout }
 import ../store
 import ./form_dialog { FormDialog }
 import ./people { name_of }
-import ./wording { count_text, items_text }
+import ./wording { attendance_text, items_text }
 
 // `reply` is none until it has been chosen.
 data Draft { key id: PersonId, name: Text, is_uninvited: Bool, reply: Reply?, missed: List<Size> }
@@ -129,9 +129,11 @@ fn rival_warnings(turnout: Turnout, member: PersonId) -> List<Text> {
 }
 
 view Count(turnout: Turnout, item: Size?, label: Str) {
+  live attendance = turnout.attendance(item)
+
   <div class="count">
-    <span>"{label}: {count_text(turnout, item)}"</span>
-    if turnout.attendance(item).is_met {
+    <span>"{label}: {attendance_text(turnout, @attendance)}"</span>
+    if @attendance.is_met {
       <span class="success">" Quorum"</span>
     } else {
       <strong class="danger">" No quorum"</strong>

@@ -41,11 +41,11 @@ pub fn verdict_text(limit: Str, figure: Figure) -> Text {
 }
 
 // As in "4 of 5 present".
-pub fn count_text(turnout: Turnout, item: Size?) -> Text {
-  "{amount_text(turnout.attendance(item))} of {turnout.plan.roll.size} {count_unit(turnout)}"
+pub fn attendance_text(turnout: Turnout, figure: Figure) -> Text {
+  "{amount_text(figure)} of {turnout.plan.roll.size} {attendance_unit(turnout)}"
 }
 
-pub fn count_unit(turnout: Turnout) -> Str {
+pub fn attendance_unit(turnout: Turnout) -> Str {
   if turnout.is_held() { "present" } else { "seats filled" }
 }
 
