@@ -217,7 +217,7 @@ fn came(plan: Plan, entered: Answers) -> List<Person> {
 
 // The seats that are drawn with someone in them, for the meeting as a whole.
 fn occupied_seats(turnout: Turnout) -> Size {
-  turnout.seats(none).count(seat => seat.holder is some(id) and turnout.has(id, none))
+  turnout.seats(none).count(seat => seat.holder is some(id) and turnout.is_there_for(id, none))
 }
 
 fn for_one_item(count: Size, needed: Size) -> Figure {

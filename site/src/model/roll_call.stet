@@ -141,7 +141,7 @@ pub fn RollCall.rival(
   item: Size?,
 ) -> PersonId? {
   answer = try @given(member)
-  if not (answer.covers(item) and has_seat(plan, agenda, member, item)) { return none }
+  if not (answer.covers(item) and may_sit_for(plan, agenda, member, item)) { return none }
 
   substitute = try plan.holder_for(member, item)
   if @answer(plan, substitute).covers(item) { substitute } else { none }
@@ -180,7 +180,9 @@ spec fn are_seated(answers: Answers, plan: Plan, agenda: [Item]) -> Bool {
       plan.invites(person)
     })
       and not (answer.reply is :not_reached | :not_needed and plan.in_office.bench.has(person))
-      and every at in answer.missed { at < plan.items.size and has_seat(plan, agenda, person, at) }
+      and every at in answer.missed {
+        at < plan.items.size and may_sit_for(plan, agenda, person, at)
+      }
   }
 }
 
@@ -201,9 +203,10 @@ pub proof fn present_for_something(
   prove answer == Answer.preselected(plan, person) or answer.fits(plan, agenda, person)
 }
 
-// An excused member has their own seat to come to, unless the item is one that they'd have to
-// leave. The plan doesn't know of that, since they were never at the table.
-pub fn has_seat(plan: Plan, agenda: [Item], person: PersonId, item: Size?) -> Bool {
+// Whether there's a seat for someone, whether or not they came. An excused member has their own to
+// come to, unless the item is one that they'd have to leave. The plan doesn't know of that, since
+// they were never at the table.
+pub fn may_sit_for(plan: Plan, agenda: [Item], person: PersonId, item: Size?) -> Bool {
   if not plan.excuses(person) { return plan.bench_for(item).has(person) }
   not (item is some(at) and agenda.get(at) is some(it) and it.leaves_out(person))
 }
@@ -211,10 +214,12 @@ pub fn has_seat(plan: Plan, agenda: [Item], person: PersonId, item: Size?) -> Bo
 // The positions of the items that someone has a seat for.
 pub fn items_open_to(plan: Plan, agenda: [Item], person: PersonId) -> List<Size> {
   claim every at: Size {
-    result.has(at) == (at < plan.items.size and has_seat(plan, agenda, person, at))
+    result.has(at) == (at < plan.items.size and may_sit_for(plan, agenda, person, at))
   }
 
-  List.filled_by(plan.items.size, at => Size(at)).filter(at => has_seat(plan, agenda, person, at))
+  List
+    .filled_by(plan.items.size, at => Size(at))
+    .filter(at => may_sit_for(plan, agenda, person, at))
 }
 
 pub fn replies_for(plan: Plan, person: PersonId) -> List<Reply> {
@@ -233,8 +238,10 @@ fn Answer.as_recorded(self, plan: Plan, agenda: [Item], person: PersonId) -> Ans
   claim if not @reply.is_present { result.reply == @reply }
 
   // Missing all of one's items counts as not having come, and missing fewer doesn't.
-  spec has_come = plan.items.is_empty()
-    or any at in 0..plan.items.size { has_seat(plan, agenda, person, at) and not @missed.has(at) }
+  spec has_come = plan.items.is_empty() or any at in 0..plan.items.size {
+    may_sit_for(plan, agenda, person, at) and not @missed.has(at)
+  }
+
   claim if @reply == :present {
     result.reply == if has_come { :present } else { :did_not_come }
   }

@@ -5,7 +5,7 @@ import ./figure { Figure }
 import ./line { Seat }
 import ./plan { Plan }
 import ./roll { Person, PersonId }
-import ./roll_call { Answer, Reply, RollCall, has_seat, items_open_to }
+import ./roll_call { Answer, Reply, RollCall, may_sit_for, items_open_to }
 
 // `roll_call` is none until the meeting is held. Throughout, `item` is a position in the agenda, or
 // none for the meeting as a whole.
@@ -23,12 +23,14 @@ pub fn Turnout.came_after_all(self, person: PersonId) -> Bool {
   @roll_call?.given(person)?.reply == :came_after_all
 }
 
-// Whether someone is there for any of the meeting.
-pub fn Turnout.attends(self, person: PersonId) -> Bool {
+// Whether someone is there for any of the meeting, in any seat.
+pub fn Turnout.is_there_at_all(self, person: PersonId) -> Bool {
   @came_after_all(person) or (@reply(person) == :present and @plan.invites(person))
 }
 
-pub fn Turnout.has(self, person: PersonId, item: Size?) -> Bool {
+// Whether someone counts for this item. For the meeting as a whole, that leaves out a substitute
+// for single items.
+pub fn Turnout.is_there_for(self, person: PersonId, item: Size?) -> Bool {
   claim if @roll_call is some(roll_call) {
     result == was_present(@plan, @agenda, roll_call, person, item)
   } else {
@@ -36,7 +38,7 @@ pub fn Turnout.has(self, person: PersonId, item: Size?) -> Bool {
   }
 
   // A substitute who wasn't needed never counts as present.
-  claim if @reply(person) == :not_needed { not result and not @attends(person) }
+  claim if @reply(person) == :not_needed { not result and not @is_there_at_all(person) }
 
   // An excused member only counts if their latest answer says that they came, and not for an item
   // that they missed.
@@ -46,15 +48,18 @@ pub fn Turnout.has(self, person: PersonId, item: Size?) -> Bool {
       and every at in answer.missed { item != at }
   }
 
-  (@plan.bench_for(item).has(person) or @came_after_all(person)) and @takes_seat(person, item)
+  (@plan.bench_for(item).has(person) or @came_after_all(person))
+    and @is_holder_there_for(person, item)
 }
 
-// The same, for someone who is known to be in `seats`.
-fn Turnout.takes_seat(self, person: PersonId, item: Size?) -> Bool {
+// The same, for someone who is known to be in `seats`, which saves a count from searching them.
+fn Turnout.is_holder_there_for(self, person: PersonId, item: Size?) -> Bool {
   roll_call = @roll_call else return true
   answer = roll_call.given(person) else Answer {}
   if answer.reply == :came_after_all {
-    return @plan.excuses(person) and has_seat(@plan, @agenda, person, item) and answer.covers(item)
+    return @plan.excuses(person)
+      and may_sit_for(@plan, @agenda, person, item)
+      and answer.covers(item)
   }
 
   answer.reply == :present
@@ -96,18 +101,18 @@ pub fn Turnout.seats(self, item: Size?) -> List<Seat> {
   // Nobody who is there fills two seats.
   claim every i, a in result {
     every j, b in result {
-      i == j or a.holder != b.holder or not (a.holder is some(id) and @has(id, item))
+      i == j or a.holder != b.holder or not (a.holder is some(id) and @is_there_for(id, item))
     }
   }
 
   // Everyone who is there has a seat, unless its member came after all and is there too.
   claim every person: PersonId {
-    if @has(person, item) {
+    if @is_there_for(person, item) {
       any at, seat in result {
         seat.holder == person
           or planned[at].holder == person
             and seat.holder is some(id)
-            and @has(id, item)
+            and @is_there_for(id, item)
             and @plan.excuses(id)
       }
     }
@@ -116,7 +121,8 @@ pub fn Turnout.seats(self, item: Size?) -> List<Seat> {
   (called, own) = (@plan.bench_for(item).seats, @plan.in_office.bench.seats)
   List.filled_by(
     called.size,
-    at => if own[at].holder is some(member) and @takes_back(member, called[at].holder, item) {
+    at => if own[at].holder is some(member)
+        and @shows_member_in_seat(member, called[at].holder, item) {
       Seat { ..called[at], holder: member }
     } else {
       called[at]
@@ -135,7 +141,7 @@ pub proof fn seats_everyone_present(turnout: Turnout, person: PersonId, item: Si
     turnout.plan.items.is_empty()
   }
 
-  claim if turnout.has(person, item) {
+  claim if turnout.is_there_for(person, item) {
     any seat in turnout.seats(item) { seat.holder == person }
   }
 
@@ -161,18 +167,20 @@ pub proof fn seats_everyone_present(turnout: Turnout, person: PersonId, item: Si
   }
 
   prove every at, seat in plan.in_office.bench.seats {
-    if seat.holder is some(member) and plan.excuses(member) and turnout.has(member, item) {
-      plan.bench_for(item).seats[at].holder != person or not turnout.has(person, item)
+    if seat.holder is some(member) and plan.excuses(member) and turnout.is_there_for(member, item) {
+      plan.bench_for(item).seats[at].holder != person or not turnout.is_there_for(person, item)
     }
   }
 }
 
-// A member who missed an item is named on their seat like any other, unless a substitute was in it.
-fn Turnout.takes_back(self, member: PersonId, called: PersonId?, item: Size?) -> Bool {
+// Whether a member who came after all takes the place of `called` in `seats`. If they missed the
+// item, they're named on their seat like any other member, unless a substitute was in it.
+fn Turnout.shows_member_in_seat(self, member: PersonId, called: PersonId?, item: Size?) -> Bool {
   called != member
     and @came_after_all(member)
-    and has_seat(@plan, @agenda, member, item)
-    and (@has(member, item) or not (called is some(substitute) and @has(substitute, item)))
+    and may_sit_for(@plan, @agenda, member, item)
+    and (@is_there_for(member, item)
+      or not (called is some(substitute) and @is_there_for(substitute, item)))
 }
 
 // Resolutions stand or fall item by item. So once a meeting with an agenda is held, it has no count
@@ -193,7 +201,7 @@ fn Turnout.count(self, item: Size?) -> Size {
 
   claim result <= @plan.in_office.bench.seats.size and result <= @plan.roll.size
 
-  @seats(item).count(seat => seat.holder is some(id) and @takes_seat(id, item))
+  @seats(item).count(seat => seat.holder is some(id) and @is_holder_there_for(id, item))
 }
 
 // The number behind `minority`.
@@ -202,12 +210,14 @@ fn Turnout.minority_count(self, item: Size?) -> Size {
   claim result <= @count(item)
   claim result == @seats(item).count(
     seat => seat.holder is some(id)
-      and @has(id, item)
+      and @is_there_for(id, item)
       and @plan.roll.person(id)?.details.gender == @plan.roll.rules.minority
   )
 
   @seats(item).count(
-    seat => seat.holder is some(id) and @takes_seat(id, item) and @plan.roll.counts_for_minimum(id)
+    seat => seat.holder is some(id)
+      and @is_holder_there_for(id, item)
+      and @plan.roll.counts_for_minimum(id)
   )
 }
 
@@ -260,10 +270,10 @@ pub fn Turnout.ever_lacks_quorum(self) -> Bool {
 // The positions of the items that someone is there for.
 pub fn Turnout.items_for(self, person: PersonId) -> List<Size> {
   claim every at: Size {
-    result.has(at) == (at < @plan.items.size and @has(person, at))
+    result.has(at) == (at < @plan.items.size and @is_there_for(person, at))
   }
 
-  items_open_to(@plan, @agenda, person).filter(at => @has(person, at))
+  items_open_to(@plan, @agenda, person).filter(at => @is_there_for(person, at))
 }
 
 // Those of the plan's substitutes who come at all.

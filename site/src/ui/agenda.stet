@@ -79,7 +79,11 @@ view Summary(turnout: Turnout, item: Item, at: Size) {
   <span class="item-title">"{at + 1}. {item.title}"</span>
   for call in plan.calls_for(at).sorted_by(it => it.opening.seat) key call.opening.seat {
     substitute = call.called.map(id => name_of(plan.roll, id)) else "Nobody"
-    note = if call.called is some(id) and not turnout.has(id, at) { " (not present)" } else { "" }
+    note = if call.called is some(id) and not turnout.is_there_for(id, at) {
+      " (not present)"
+    } else {
+      ""
+    }
     <small class="swap">"{substitute}{note} for {name_of(plan.roll, call.opening.leaver)}"</small>
   }
   if not @attendance.is_met {

@@ -98,18 +98,18 @@ fn attendees(turnout: Turnout, language: Language) -> List<Attendee> {
     name: person.details.name,
     role: say(language, role_of(turnout, person.id)),
     part: part_of(turnout, person.id, language),
-    signs: turnout.attends(person.id),
+    signs: turnout.is_there_at_all(person.id),
   })
 }
 
 fn role_of(turnout: Turnout, person: PersonId) -> Phrase {
   if not turnout.plan.in_office.bench.has(person) { return :substitute }
   if turnout.plan.meeting.bench.has(person) { return :member }
-  if turnout.attends(person) { :member_after_all } else { :excused_member }
+  if turnout.is_there_at_all(person) { :member_after_all } else { :excused_member }
 }
 
 fn part_of(turnout: Turnout, person: PersonId, language: Language) -> Text {
-  if turnout.attends(person) {
+  if turnout.is_there_at_all(person) {
     return say_part(language, turnout.items_for(person), turnout.plan.items.size)
   }
 

@@ -42,7 +42,7 @@ view Chair(turnout: Turnout, item: Size?, seat: Seat, at: Size, face: view(Perso
   live is_back = seat.holder is some(id) and turnout.came_after_all(id)
   live replaced = if @is_back { none } else { turnout.plan.replaced_by(seat.holder, at) }
   live called = turnout.plan.bench_for(item).seats[at].holder
-  live is_missing = seat.holder is some(id) and not turnout.has(id, item)
+  live is_missing = seat.holder is some(id) and not turnout.is_there_for(id, item)
 
   <li
     class="chair list-{list_color(turnout.plan.roll, @sitter?.list else seat.list)}"
@@ -74,7 +74,7 @@ view Chair(turnout: Turnout, item: Size?, seat: Seat, at: Size, face: view(Perso
 fn why_missing(turnout: Turnout, person: PersonId) -> Str {
   reply = turnout.reply(person)
   if not reply.is_present { return reply.label }
-  if turnout.attends(person) { "Missed this item" } else { "Sat for no item" }
+  if turnout.is_there_at_all(person) { "Missed this item" } else { "Sat for no item" }
 }
 
 view Figures(turnout: Turnout, item: Size?) {
