@@ -2,10 +2,10 @@
 import icons { Icon }
 import ../model/figure { Figure }
 import ../model/line { Seat }
-import ../model/roll { Person, PersonId }
-import ../model/roll_call { Reply }
+import ../model/roll { Person }
 import ../model/turnout { Turnout }
-import ./people { list_color, name_of }
+import ./people { list_color }
+import ./plate { Plate }
 import ./wording { amount_text, attendance_unit, minority_unit, verdict_text }
 
 // `item` is a position in the agenda, or none for the meeting as a whole. `face` draws someone who
@@ -38,43 +38,24 @@ pub view CouncilTable(turnout: Turnout, item: Size?, face: view(Person)) {
 }
 
 view Chair(turnout: Turnout, item: Size?, seat: Seat, at: Size, face: view(Person)) {
-  live sitter = if seat.holder is some(id) { turnout.plan.roll.person(id) } else { none }
-  live is_back = seat.holder is some(id) and turnout.came_after_all(id)
-  live replaced = if @is_back { none } else { turnout.plan.replaced_by(seat.holder, at) }
-  live called = turnout.plan.bench_for(item).seats[at].holder
-  live is_missing = seat.holder is some(id) and not turnout.is_there_for(id, item)
+  live plate = Plate.of(turnout, item, at, seat.holder)
 
   <li
-    class="chair list-{list_color(turnout.plan.roll, @sitter?.list else seat.list)}"
-    class.substitute={@replaced is not none}
+    class="chair list-{list_color(turnout.plan.roll, @plate.person?.list else seat.list)}"
+    class.substitute={@plate.replaced is not none}
   >
-    if @sitter is some(person) and not @is_missing {
+    if @plate.is_occupied and @plate.person is some(person) {
       <span class="token" key={person.id}>face(person)</span>
     } else {
       <span class="token vacant"><Icon name={icons.armchair}/></span>
     }
     <span class="plate">
-      <strong>{@sitter?.details.name else "Nobody"}</strong>
-      if @replaced is some(id) {
-        <small>" for {name_of(turnout.plan.roll, id)}"</small>
-      } else if @sitter is some(person) and not person.is_elected {
-        <small>" moved up"</small>
-      }
-      if @is_back { <small>" {Reply.came_after_all.label}"</small> }
-      if @sitter is some(person) and @is_missing {
-        <small class="missing">" {why_missing(turnout, person.id)}"</small>
-      }
-      if @is_back and @called is some(id) and turnout.reply(id) == :not_needed {
-        <small>" {name_of(turnout.plan.roll, id)}: {Reply.not_needed.label}"</small>
+      <strong>{@plate.person?.details.name else "Nobody"}</strong>
+      for position, note in @plate.notes key position {
+        <small class.missing={note.says_why_missing}>" {note.text}"</small>
       }
     </span>
   </li>
-}
-
-fn why_missing(turnout: Turnout, person: PersonId) -> Str {
-  reply = turnout.reply(person)
-  if not reply.is_present { return reply.label }
-  if turnout.is_there_at_all(person) { "Missed this item" } else { "Sat for no item" }
 }
 
 view Figures(turnout: Turnout, item: Size?) {
