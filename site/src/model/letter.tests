@@ -31,7 +31,7 @@ test "a German invitation marks the item that its reader has to leave for" {
     1. Kantine
     2. Versetzung (ohne dich)
 
-    {request(:german)}
+    {Phrase.request.german}
 
     Mit kollegialen Grüßen
     Betriebsrat Hansa

@@ -6,10 +6,10 @@ import ../model/council { unsaved }
 import ../model/meetings { Meeting, MeetingId }
 import ../model/turnout { Turnout }
 import ../store
+import ./figure_words { amount_text, attendance_text, minority_unit }
 import ./form_dialog { warn }
 import ./item_dialog { ItemDialog }
 import ./people { name_of }
-import ./wording { amount_text, attendance_text, minority_unit }
 
 // `chosen` is an item's id, or none for the meeting as a whole.
 pub view Agenda(id: MeetingId, meeting: Meeting, turnout: Turnout, edit chosen: Int?) {

@@ -4,13 +4,16 @@ import fields
 import icons { Icon }
 import extra/data_table
 import ../model/agenda { Item }
-import ../model/letter { Language }
+import ../model/languages { Language }
+import ../model/phrases { Phrase, phrase_for }
 import ../model/plan { Plan }
 import ../model/roll { PersonId }
-import ../model/roll_call { Answer, RollCall }
+import ../model/roll_call { RollCall }
 import ../model/turnout { Turnout }
 import ../store
-import ./attendance_words { Phrase, say, say_answer, say_change, say_count, say_date, say_part }
+import ./attendance_words { change_text, part_text }
+import ./dates { day_text }
+import ./figure_words { attendance_text }
 import ./language { LanguageChoice }
 import ./people { name_of }
 
@@ -21,21 +24,21 @@ pub view Attendance(turnout: Turnout, items: [Item], language: Language) {
   live rows = attendees(turnout, language)
   live columns = [
     data_table.column("name", "Name"),
-    data_table.column("role", say(language, :role)),
+    data_table.column("role", language.say(:role)),
     data_table.column(
       "part",
-      say(language, if turnout.is_held() { :attended } else { :sits_for }),
+      language.say(if turnout.is_held() { :attended } else { :sits_for }),
       cell_class: "wrap",
     ),
-    data_table.column("signature", say(language, :signature), has_data: false),
+    data_table.column("signature", language.say(:signature), has_data: false),
   ]
   live table = data_table.table(@rows, row => "{row.id}", @columns, is_paged: false)
 
   <div class="stack">
     <div class="row">
       <div class="heading">
-        <h2>{say(language, :heading)}</h2>
-        <p>"{say(language, :council)} {store.council.name}"</p>
+        <h2>{language.say(:attendance_list)}</h2>
+        <p>"{language.say(:council)} {store.council.name}"</p>
       </div>
       <div class="row end screen-only">
         <LanguageChoice label="Language of the attendance list"/>
@@ -46,7 +49,7 @@ pub view Attendance(turnout: Turnout, items: [Item], language: Language) {
       table={@table}
       label="Attendance"
       cards={false}
-      empty={say(language, :nobody_sits)}
+      empty={language.say(:nobody_sits)}
     >
       view cell(row, field) {
         if field != "signature" {
@@ -60,9 +63,9 @@ pub view Attendance(turnout: Turnout, items: [Item], language: Language) {
       for at, item in items {
         attendance = turnout.attendance(at)
         <li>
-          "{item.title}: {say_count(language, turnout, attendance)}"
+          "{item.title}: {attendance_text(turnout, attendance, language)}"
           if not attendance.is_met {
-            <strong class="danger">", {say(language, :no_quorum)}"</strong>
+            <strong class="danger">", {language.say(:no_quorum)}"</strong>
           }
         </li>
       }
@@ -75,13 +78,13 @@ pub view Attendance(turnout: Turnout, items: [Item], language: Language) {
 
 view Corrections(plan: Plan, roll_call: RollCall, language: Language) {
   <div class="corrections">
-    <h3>{say(language, :corrections)}</h3>
+    <h3>{language.say(:corrections)}</h3>
     <ol>
       for at, correction in roll_call.corrections key at {
         <li>
-          <strong>{say_date(language, correction.day)}</strong>
+          <strong>{day_text(correction.day, language)}</strong>
           for person, answer in correction.answers key person {
-            change = say_change(language, roll_call.answer_before(at, plan, person), answer)
+            change = change_text(roll_call.answer_before(at, plan, person), answer, language)
             <p>"{name_of(plan.roll, person)}: {change}"</p>
           }
         </li>
@@ -96,7 +99,7 @@ fn attendees(turnout: Turnout, language: Language) -> List<Attendee> {
   (members + plan.substitutes()).map(person => Attendee {
     id: person.id,
     name: person.details.name,
-    role: say(language, role_of(turnout, person.id)),
+    role: language.say(role_of(turnout, person.id)),
     part: part_of(turnout, person.id, language),
     signs: turnout.is_there_at_all(person.id),
   })
@@ -110,9 +113,9 @@ fn role_of(turnout: Turnout, person: PersonId) -> Phrase {
 
 fn part_of(turnout: Turnout, person: PersonId, language: Language) -> Text {
   if turnout.is_there_at_all(person) {
-    return say_part(language, turnout.items_for(person), turnout.plan.items.size)
+    return part_text(turnout.items_for(person), turnout.plan.items.size, language)
   }
 
   if not turnout.plan.invites(person) { return "–" }
-  say_answer(language, Answer { reply: turnout.reply(person) })
+  language.say(phrase_for(turnout.reply(person)))
 }

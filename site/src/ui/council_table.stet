@@ -4,9 +4,9 @@ import ../model/figure { Figure }
 import ../model/line { Seat }
 import ../model/roll { Person }
 import ../model/turnout { Turnout }
+import ./figure_words { amount_text, attendance_unit, minority_unit, verdict_text }
 import ./people { list_color }
 import ./plate { Plate }
-import ./wording { amount_text, attendance_unit, minority_unit, verdict_text }
 
 // `item` is a position in the agenda, or none for the meeting as a whole. `face` draws someone who
 // sits.

@@ -2,13 +2,13 @@
 import icons { Icon }
 import widgets/toasts
 import ../model/invitation { Mailing, Status }
+import ../model/languages { items_text }
 import ../model/letter { Letter, write }
 import ../model/meetings { MeetingId }
 import ../model/roll { PersonId }
 import ../store
 import ./form_dialog { warn }
 import ./language { LanguageChoice }
-import ./wording { items_text }
 
 table badge_for(status: Status) -> (Str, Literal) {
   :unsent    => ("To send", "")
@@ -67,7 +67,7 @@ view Recipient(mailing: Mailing, ...button) {
       <strong>{invitation.name}</strong>
       if invitation.is_for_items_only {
         <small class="muted">
-          "Substitute for {items_text(invitation.agenda.map(line => line.number))}"
+          "Substitute for {items_text(invitation.agenda.map(line => line.number - 1))}"
         </small>
       } else if invitation.is_substitute {
         <small class="muted">"Substitute"</small>

@@ -1,6 +1,6 @@
 // The language of the letters and of the attendance list.
 import storage
-import ../model/letter { Language }
+import ../model/languages { Language }
 
 live slot = storage.slot("letter-language", Language.english)
 

@@ -3,11 +3,11 @@ import icons { Icon }
 import widgets/dialog
 import widgets/tabs
 import ../calendar
-import ../model/letter { Language }
+import ../model/languages { Language }
 import ../model/meetings { Meeting, MeetingId }
 import ../store
 import ./attendance { Attendance }
-import ./attendance_words { say_when_and_where }
+import ./dates { when_and_where }
 import ./form_dialog { warn }
 import ./invitations { Invitations }
 import ./language
@@ -38,7 +38,7 @@ view Details(id: MeetingId, meeting: Meeting) {
   <header>
     <hgroup>
       <h1>{meeting.notice.title}</h1>
-      <p>{say_when_and_where(@paper_language, meeting.notice)}</p>
+      <p>{when_and_where(meeting.notice, @paper_language)}</p>
     </hgroup>
     <div class="row screen-only">
       if meeting.is_held() {

@@ -7,10 +7,10 @@ import ../model/agenda { Notice }
 import ../model/meetings { Meeting, MeetingId }
 import ../store
 import ./council_table { CouncilTable }
+import ./dates { when_and_where }
 import ./layout { Layout }
 import ./meeting_dialog { MeetingDialog }
 import ./people { Face }
-import ./wording { when_and_where }
 
 pub view Overview() at "/" in Layout {
   var adding: Notice? = none

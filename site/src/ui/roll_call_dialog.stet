@@ -1,15 +1,16 @@
 // The form that asks who really came. For a held meeting, it corrects the answers.
 import ../calendar
 import ../model/agenda { Item }
+import ../model/languages { items_text }
 import ../model/meetings { Meeting, MeetingId }
 import ../model/plan { Plan }
 import ../model/roll { PersonId }
 import ../model/roll_call { Answer, Answers, Reply, RollCall, items_open_to, replies_for }
 import ../model/turnout { Turnout }
 import ../store
+import ./figure_words { attendance_text }
 import ./form_dialog { FormDialog }
 import ./people { name_of }
-import ./wording { attendance_text, items_text }
 
 // `reply` is none until it has been chosen.
 data Draft { key id: PersonId, name: Text, is_uninvited: Bool, reply: Reply?, missed: List<Size> }
@@ -117,13 +118,13 @@ fn rival_warnings(turnout: Turnout, member: PersonId) -> List<Text> {
     return ["{name_of(plan.roll, rival)} is present in the same seat."]
   }
 
-  var numbers = Map<PersonId, List<Int>>()
+  var items = Map<PersonId, List<Size>>()
   for at in 0..plan.items.size {
     rival = roll_call.rival(plan, turnout.agenda, member, at) else continue
-    numbers.get_or_insert(rival, []).push(at + 1)
+    items.get_or_insert(rival, []).push(at)
   }
 
-  numbers.map(
+  items.map(
     (rival, own) => "{name_of(plan.roll, rival)} is present in the same seat for {items_text(own)}."
   )
 }

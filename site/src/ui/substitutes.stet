@@ -3,11 +3,11 @@ import fields
 import icons { Icon }
 import locale
 import extra/data_table
+import ../model/languages { items_text }
 import ../model/roll { PersonId }
 import ../model/service { Stint, latest_names, stints_by_person }
 import ../store
 import ./layout { Layout }
-import ./wording { items_text }
 
 pub data SubstituteRow { id: PersonId, name: Text, meetings: Int }
 pub SubstituteRow is fields.Fields
@@ -66,7 +66,7 @@ fn stint_text(stint: Stint, names: Map<PersonId, Text>) -> Text {
     if cover.items.size == stint.agenda_size {
       "for {name} at the whole meeting"
     } else {
-      "for {name} in {items_text(cover.items.map(at => at + 1))}"
+      "for {name} in {items_text(cover.items)}"
     }
   })
 

@@ -4,8 +4,9 @@ import time { Date }
 import ../calendar
 import ../model/occasion { Absence }
 import ../store
+import ./dates { span_text }
 import ./people { list_color }
-import ./wording { obstacle_text, span_text }
+import ./wording { obstacle_text }
 
 const days_shown = 42
 

@@ -1,61 +1,12 @@
 // The sentences that explain a plan.
 import locale
-import time { Date }
-import ../model/agenda { Notice }
 import ../model/bench { Call }
 import ../model/choice { Skip }
-import ../model/figure { Figure }
 import ../model/occasion { Obstacle }
 import ../model/plan { Plan }
 import ../model/roll { PersonId, Roll }
-import ../model/turnout { Turnout }
+import ./dates { span_text }
 import ./people { list_name, name_of }
-
-pub fn when_and_where(notice: Notice) -> Text {
-  when = "{locale.date(notice.day, :full)} · {locale.time(notice.start)}"
-  if notice.place.is_empty() { when } else { "{when} · {notice.place}" }
-}
-
-pub fn span_text(from: Date, to: Date) -> Text {
-  if from == to { return locale.date(from) }
-  start = locale.date(from, if from.year == to.year { :month_and_day } else { :medium })
-  "{start} to {locale.date(to)}"
-}
-
-pub fn items_text(numbers: [Int]) -> Text {
-  noun = if numbers.size == 1 { "item" } else { "items" }
-  "{noun} {numbers.map(number => "{number}").join(", ")}"
-}
-
-// As in "4" or "2 to 4".
-pub fn amount_text(figure: Figure) -> Text {
-  if figure.lowest == figure.highest { return "{figure.lowest}" }
-  "{figure.lowest} to {figure.highest}"
-}
-
-// `limit` is what had to be met, as in "Quorum of 3".
-pub fn verdict_text(limit: Str, figure: Figure) -> Text {
-  if figure.is_met { return "{limit} met" }
-  if figure.short_items.is_empty() { return "{limit} not met" }
-  "{limit} not met for {items_text(figure.short_items.map(at => at + 1))}"
-}
-
-// As in "4 of 5 present".
-pub fn attendance_text(turnout: Turnout, figure: Figure) -> Text {
-  "{amount_text(figure)} of {turnout.plan.roll.size} {attendance_unit(turnout)}"
-}
-
-pub fn attendance_unit(turnout: Turnout) -> Str {
-  if turnout.is_held() { "present" } else { "seats filled" }
-}
-
-// What follows the minority's number, as in "women present".
-pub fn minority_unit(turnout: Turnout, figure: Figure) -> Text {
-  minority = turnout.plan.roll.rules.minority
-  if not turnout.is_held() { return "held by {minority.plural}" }
-  is_one = figure.lowest == 1 and figure.highest == 1
-  "{if is_one { minority.singular } else { minority.plural }} present"
-}
 
 pub fn obstacle_text(obstacle: Obstacle) -> Text {
   match obstacle {
