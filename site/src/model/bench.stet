@@ -7,18 +7,18 @@ import ./gain { a_lost_turn_is_never_made_up, is_bound_to_differ }
 import ./line { Quotient, Seat, lenders }
 import ./occasion { Occasion }
 import ./own_seats {
-  calls_show_early_loans, changes_are_called, hasty_lender, lends_last, lent_too_soon,
-  turn_is_called, turn_lends_last, waits_for_own_seats,
+  calls_show_early_loans, changes_are_called, lends_last, lent_too_soon, turn_is_called,
+  turn_lends_last, waits_for_own_seats,
 }
 import ./passed_over { losers_are_shut_out, loses_turn, turn_shuts_out_its_losers }
 import ./plain_order { Ledger, ledger_is_settled, start_of }
 import ./roll { ListId, PersonId, Roll }
-import ./round { Round, Turn, are_open, turn_seats_one }
-import ./shares { spent }
+import ./round { Round, are_open, turn_seats_one }
+import ./shares { BoundedListId, spent }
 import ./surplus {
   Surplus, nothing_was_wasted, surplus_is_used_up, surplus_stays_right, turn_wastes_nothing,
 }
-import ./turns { Opening, minority_count, turn_order }
+import ./turns { Opening, Turn, turn_order }
 
 part proofs/bench
 
@@ -68,6 +68,14 @@ pub fn Bench.has(self, id: PersonId) -> Bool { is_seated(@seats, id) }
 
 pub spec fn Bench.seats_filled(self) -> Size { @seats.count(seat => seat.holder is not none) }
 
+pub fn minority_count(roll: Roll, seats: [Seat]) -> Size {
+  claim result == seats.count(
+    seat => seat.holder is some(id) and roll.person(id)?.details.gender == roll.rules.minority
+  )
+
+  seats.count(seat => seat.holder is some(holder) and roll.counts_for_minimum(holder))
+}
+
 // Replaces everyone who can't sit on this occasion, and returns what became of their seats.
 pub fn Bench.refill(edit self, roll: Roll, occasion: Occasion) -> List<Call> {
   claim is_fair_round(roll, occasion, old @seats, @seats, result)
@@ -89,6 +97,20 @@ pub fn Bench.refill(edit self, roll: Roll, occasion: Occasion) -> List<Call> {
     lend_last.push(hasty)
   }
 }
+
+// A list that has lent a substitute in these calls, and hasn't filled all of its own seats.
+fn hasty_lender(roll: Roll, calls: [Call]) -> ListId? {
+  claim (result is none) == every list in roll.lists { not lent_too_soon(roll, calls, list.id) }
+  claim if result is some(id) { roll.list(id) is not none and lent_too_soon(roll, calls, id) }
+
+  lost = calls.filter(call => list_called(roll, call) != call.vacancy.list)
+  roll.lists.first_where(list => {
+    lost.any(call => call.vacancy.list == list.id)
+      and lost.any(call => list_called(roll, call) == list.id)
+  })?.id
+}
+
+pub fn list_called(roll: Roll, call: Call) -> ListId? { roll.person(try call.called)?.list }
 
 fn Bench.take_turns(edit self, roll: Roll, occasion: Occasion, lend_last: [ListId]) -> List<Call> {
   claim every list in lend_last { not lent_too_soon(roll, result, list) }

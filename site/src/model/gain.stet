@@ -10,8 +10,9 @@ import ./plain_order {
   plain_headcount, plain_order_ignores_minimum, start_of, turn_adds_one,
 }
 import ./roll { PersonId, Roll }
-import ./round { Round, Turn, turn_seats_one, turn_stays_in_its_pool }
+import ./round { Round, turn_seats_one, turn_stays_in_its_pool }
 import ./surplus { Surplus }
+import ./turns { Turn }
 
 // Only the claim below uses this.
 pub fn without_minimum(take roll: Roll) -> Roll {

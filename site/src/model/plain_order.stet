@@ -6,11 +6,14 @@ import ./line { Seat }
 import ./occasion { Occasion }
 import ./roll { Person, Roll }
 import ./round {
-  Round, Turn, one_is_ahead, turn_ends_one_wait, turn_is_tallied, turn_seats_one,
-  turn_spends_the_share, turn_stays_in_its_pool,
+  Round, one_is_ahead, turn_ends_one_wait, turn_is_tallied, turn_seats_one, turn_spends_the_share,
+  turn_stays_in_its_pool,
 }
-import ./shares { ListId, any_turn_leaves_the_rest_owed, common, fewer_are_still_owed, spent }
+import ./shares {
+  BoundedListId, any_turn_leaves_the_rest_owed, common, fewer_are_still_owed, spent,
+}
 import ./surplus { Surplus }
+import ./turns { Turn }
 
 part proofs/plain_order
 

@@ -1,16 +1,15 @@
 // A round that's under way, as its proofs see it. Bench.take_turns is proved to take only the turns
 // that are described here, and each lemma shows that one fact outlasts any such turn.
+import ./bench { minority_count }
 import ./choice { Vacancy, is_free, is_right_choice, is_seated }
 import ./line { Lending, Seat, held_by, is_ahead, list_in_possession }
 import ./occasion { Occasion }
 import ./roll { Person, Roll }
-import ./shares { ListId, Tally, any_turn_spends_the_share, spent }
-import ./turns { Opening, minority_count }
+import ./shares { BoundedListId, Tally, any_turn_spends_the_share, spent }
+import ./turns { Opening, Turn }
 
+// This isn't `spec data`, since its lists are given to ordinary functions, which limit their size.
 pub data Round { roll: Roll, occasion: Occasion, seats: List<Seat>, open: List<Opening> }
-
-// `at` is a position among the open seats. `next` would get that seat if there were no minimum.
-pub data Turn { at: Size, needs_minority: Bool, next: Person?, called: Person? }
 
 pub spec fn are_open(seats: [Seat], open: [Opening]) -> Bool {
   every i, a in open {
@@ -20,11 +19,11 @@ pub spec fn are_open(seats: [Seat], open: [Opening]) -> Bool {
   }
 }
 
-pub spec fn Round.list_of(self, opening: Opening) -> ListId {
+pub spec fn Round.list_of(self, opening: Opening) -> BoundedListId {
   @seats.get(opening.seat)?.list else 0
 }
 
-pub spec fn Round.own_list(self, turn: Turn) -> ListId {
+pub spec fn Round.own_list(self, turn: Turn) -> BoundedListId {
   if @open.get(turn.at) is some(opening) { @list_of(opening) } else { 0 }
 }
 
@@ -160,7 +159,7 @@ pub proof fn turn_stays_in_its_pool(round: Round, after: Round, turn: Turn) {
   }
 }
 
-pub proof fn one_is_ahead(roll: Roll, seats: [Seat], list: ListId, a: Person, b: Person) {
+pub proof fn one_is_ahead(roll: Roll, seats: [Seat], list: BoundedListId, a: Person, b: Person) {
   require roll.people.has(a), roll.people.has(b)
   claim a == b or is_ahead(roll, seats, list, a, b) != is_ahead(roll, seats, list, b, a)
 }
@@ -180,26 +179,26 @@ pub proof fn turn_is_tallied(round: Round, after: Round, turn: Turn, only_minori
 
   spec (was, now) = (round.tally(only_minority), after.tally(only_minority))
   spec (own, from) = (round.own_list(turn), turn.called?.list)
-  prove every list: ListId {
+  prove every list: BoundedListId {
     now.free.count_of(list) == was.free.count_of(list) - Int(from == list)
   } by {
     turn_ends_one_wait(round, after, turn, only_minority)
   }
 
-  prove every list: ListId {
+  prove every list: BoundedListId {
     now.open.count_of(list) == was.open.count_of(list) - Int(own == list)
   } by {
     prove now.open == was.open.without(turn.at)
   }
 
-  prove every list: ListId {
+  prove every list: BoundedListId {
     now.held.count_of(list)
       == was.held.count_of(list) + Int(from == list) - Int(from is not none and own == list)
   } by {
     prove now.held == was.held.with_item_at(round.open[turn.at].seat, from else own)
   }
 
-  prove every list: ListId {
+  prove every list: BoundedListId {
     was.held.count_of(list) == held_by(round.roll, round.seats, list)
   }
 
@@ -214,7 +213,7 @@ pub proof fn turn_is_tallied(round: Round, after: Round, turn: Turn, only_minori
 }
 
 // So each list fills as many seats as in the plain order, until the minimum crosses lists.
-pub proof fn turn_spends_the_share(round: Round, after: Round, turn: Turn, share: [ListId]) {
+pub proof fn turn_spends_the_share(round: Round, after: Round, turn: Turn, share: [BoundedListId]) {
   require round.leads_to(after, turn), turn.called?.list == turn.next?.list
   require round.tally(false).is_plain_share(share)
   claim if turn.called is some(called) { share.count_of(called.list) > 0 }

@@ -4,58 +4,69 @@ import ./line { Lending }
 
 part proofs/shares
 
-// A proof's Ints have no limit unless they're given one, and `every` covers only those that fit.
-pub type ListId = Int where Int.min_value() <= it <= Int.max_value()
+// This is the roll's ListId with an Int's range spelled out. A proof's Ints have no limit unless
+// they're given one, and `every` covers only those that fit.
+pub type BoundedListId = Int where Int.min_value() <= it <= Int.max_value()
 
 // Each of these names a list once for every free substitute, open seat or seat that it has. A
 // `share` likewise names it once for every open seat that it's going to fill.
-pub spec data Tally { lending: Lending, free: List<ListId>, open: List<ListId>, held: List<ListId> }
+pub spec data Tally {
+  lending: Lending,
+  free: List<BoundedListId>,
+  open: List<BoundedListId>,
+  held: List<BoundedListId>,
+}
 
 // Each list fills its own seats first, and none lends while another has a better claim to.
-pub spec fn Tally.owes(self, share: [ListId]) -> Bool {
+pub spec fn Tally.owes(self, share: [BoundedListId]) -> Bool {
   opaque
 
-  spec serves_its_own = every list: ListId {
+  spec serves_its_own = every list: BoundedListId {
     min(@free.count_of(list), @open.count_of(list)) <= share.count_of(list) <= @free.count_of(list)
       and not (@lends(share, list) and @lending.exhaustion == :leave_empty)
   }
 
-  serves_its_own and share.size <= @open.size and every lender: ListId {
-    every other: ListId { not @cuts_in(share, lender, other) }
+  serves_its_own and share.size <= @open.size and every lender: BoundedListId {
+    every other: BoundedListId { not @cuts_in(share, lender, other) }
   }
 }
 
 // Unless the rules leave seats empty, it also goes on until the seats or the substitutes run out.
-pub spec fn Tally.is_plain_share(self, share: [ListId]) -> Bool {
+pub spec fn Tally.is_plain_share(self, share: [BoundedListId]) -> Bool {
   opaque
 
   @owes(share)
     and (@lending.exhaustion == :leave_empty
       or share.size == @open.size
-      or every list: ListId { not @has_spare(share, list) })
+      or every list: BoundedListId { not @has_spare(share, list) })
 }
 
-spec fn Tally.lends(self, share: [ListId], list: ListId) -> Bool {
+spec fn Tally.lends(self, share: [BoundedListId], list: BoundedListId) -> Bool {
   share.count_of(list) > @open.count_of(list)
 }
 
-spec fn Tally.has_spare(self, share: [ListId], list: ListId) -> Bool {
+spec fn Tally.has_spare(self, share: [BoundedListId], list: BoundedListId) -> Bool {
   share.count_of(list) < @free.count_of(list)
 }
 
-spec fn Tally.ends_with(self, share: [ListId], list: ListId) -> Int {
+spec fn Tally.ends_with(self, share: [BoundedListId], list: BoundedListId) -> Int {
   @held.count_of(list) - @open.count_of(list) + share.count_of(list)
 }
 
 // Whether `other` has a better claim to one more seat than `lender` has to the last that it lent.
-spec fn Tally.cuts_in(self, share: [ListId], lender: ListId, other: ListId) -> Bool {
+spec fn Tally.cuts_in(
+  self,
+  share: [BoundedListId],
+  lender: BoundedListId,
+  other: BoundedListId,
+) -> Bool {
   lender != other
     and @lends(share, lender)
     and @has_spare(share, other)
     and @lending.prefers(other, @ends_with(share, other) + 1, lender, @ends_with(share, lender))
 }
 
-pub spec fn Tally.plain_share(self) -> [ListId] {
+pub spec fn Tally.plain_share(self) -> [BoundedListId] {
   opaque
 
   claim @is_plain_share(result)
@@ -66,17 +77,17 @@ pub spec fn Tally.plain_share(self) -> [ListId] {
 }
 
 // An open seat of the list `own` goes to someone from the list whose turn it is, or to nobody.
-pub spec fn Tally.leads_to(self, next: Tally, own: ListId, from: ListId?) -> Bool {
+pub spec fn Tally.leads_to(self, next: Tally, own: BoundedListId, from: BoundedListId?) -> Bool {
   opaque
 
-  spec is_counted = every list: ListId {
+  spec is_counted = every list: BoundedListId {
     next.open.count_of(list) == @open.count_of(list) - Int(own == list)
       and next.free.count_of(list) == @free.count_of(list) - Int(from == list)
       and next.held.count_of(list)
         == @held.count_of(list) + Int(from == list) - Int(from is not none and own == list)
   }
 
-  spec is_in_turn = every other: ListId {
+  spec is_in_turn = every other: BoundedListId {
     if @free.count_of(other) > 0 and from != own and from != other {
       other != own
         and if from is some(lender) {
@@ -91,10 +102,10 @@ pub spec fn Tally.leads_to(self, next: Tally, own: ListId, from: ListId?) -> Boo
 }
 
 // What's left of a share once a seat has gone to this list, or to none.
-pub spec fn spent(share: [ListId], from: ListId?) -> [ListId] {
+pub spec fn spent(share: [BoundedListId], from: BoundedListId?) -> [BoundedListId] {
   opaque
 
-  claim every list: ListId {
+  claim every list: BoundedListId {
     result.count_of(list) == max(0, share.count_of(list) - Int(from == list))
   }
 
@@ -107,9 +118,9 @@ pub spec fn spent(share: [ListId], from: ListId?) -> [ListId] {
 pub proof fn any_turn_spends_the_share(
   tally: Tally,
   next: Tally,
-  own: ListId,
-  from: ListId?,
-  share: [ListId],
+  own: BoundedListId,
+  from: BoundedListId?,
+  share: [BoundedListId],
 ) {
   require tally.is_plain_share(share), tally.leads_to(next, own, from)
   require from is none or from == own or tally.lending.exhaustion != :leave_empty
@@ -120,7 +131,12 @@ pub proof fn any_turn_spends_the_share(
 }
 
 // Whether this is a loan that the share didn't provide for.
-pub spec fn Tally.is_extra(self, share: [ListId], own: ListId, from: ListId?) -> Bool {
+pub spec fn Tally.is_extra(
+  self,
+  share: [BoundedListId],
+  own: BoundedListId,
+  from: BoundedListId?,
+) -> Bool {
   from is some(list) and list != own and not @lends(share, list) and @has_spare(share, list)
 }
 
@@ -128,9 +144,9 @@ pub spec fn Tally.is_extra(self, share: [ListId], own: ListId, from: ListId?) ->
 pub proof fn any_turn_leaves_the_rest_owed(
   tally: Tally,
   next: Tally,
-  own: ListId,
-  from: ListId?,
-  share: [ListId],
+  own: BoundedListId,
+  from: BoundedListId?,
+  share: [BoundedListId],
 ) {
   require tally.owes(share), tally.leads_to(next, own, from)
   claim if tally.is_extra(share, own, from) {
@@ -141,22 +157,22 @@ pub proof fn any_turn_leaves_the_rest_owed(
 
   if from is none or tally.is_extra(share, own, from) {
     // No list has a loan left in the share, or that would have come first.
-    prove every list: ListId { share.count_of(list) <= next.open.count_of(list) }
+    prove every list: BoundedListId { share.count_of(list) <= next.open.count_of(list) }
 
     fits_within(share, next.open)
   }
 
   spec rest = if tally.is_extra(share, own, from) { share } else { spent(share, from) }
-  prove every lender: ListId {
-    every other: ListId { not next.cuts_in(rest, lender, other) }
+  prove every lender: BoundedListId {
+    every other: BoundedListId { not next.cuts_in(rest, lender, other) }
   }
 }
 
 // Each list, as often as it's in both.
-pub spec fn common(a: [ListId], b: [ListId]) -> [ListId] {
+pub spec fn common(a: [BoundedListId], b: [BoundedListId]) -> [BoundedListId] {
   opaque
 
-  claim every list: ListId {
+  claim every list: BoundedListId {
     result.count_of(list) == min(a.count_of(list), b.count_of(list))
   }
 
@@ -168,13 +184,13 @@ pub spec fn common(a: [ListId], b: [ListId]) -> [ListId] {
 }
 
 // If only some of the substitutes may be called, a list is still owed as much as it has of those.
-pub proof fn fewer_are_still_owed(tally: Tally, fewer: Tally, share: [ListId]) {
+pub proof fn fewer_are_still_owed(tally: Tally, fewer: Tally, share: [BoundedListId]) {
   require tally.owes(share), fewer == Tally { ..tally, free: fewer.free }
-  require every list: ListId { fewer.free.count_of(list) <= tally.free.count_of(list) }
+  require every list: BoundedListId { fewer.free.count_of(list) <= tally.free.count_of(list) }
   claim fewer.owes(common(share, fewer.free))
 
   spec rest = common(share, fewer.free)
-  prove every lender: ListId {
-    every other: ListId { not fewer.cuts_in(rest, lender, other) }
+  prove every lender: BoundedListId {
+    every other: BoundedListId { not fewer.cuts_in(rest, lender, other) }
   }
 }

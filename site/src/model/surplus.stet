@@ -1,18 +1,18 @@
 // The open seats that the minority can't fill, whoever is passed over, since too few of them are
 // free. The minimum can't count on these seats, and gains nothing by claiming them.
 import ./account { person_called }
-import ./bench { Call }
+import ./bench { Call, minority_count }
 import ./choice { Vacancy, choose, is_free }
 import ./fairness { approaches_the_minimum }
 import ./line { Seat }
 import ./occasion { Occasion }
 import ./roll { ListId, Person, Roll }
 import ./round {
-  Round, Turn, are_open, turn_ends_one_wait, turn_seats_one, turn_spends_the_share,
+  Round, are_open, turn_ends_one_wait, turn_seats_one, turn_spends_the_share,
   turn_stays_in_its_pool,
 }
-import ./shares { spent }
-import ./turns { Opening, minority_count }
+import ./shares { BoundedListId, spent }
+import ./turns { Opening, Turn }
 
 part proofs/surplus
 
@@ -94,7 +94,7 @@ pub fn Surplus.record(edit self, roll: Roll, called: Person?) {
 pub spec fn Surplus.room(self, open: [Opening]) -> Int { open.size - @seats.size }
 
 // `share` is what's left of the plain share. It's only followed while no seat can cross lists.
-pub spec fn Surplus.is_right(self, now: Round, share: [shares.ListId]) -> Bool {
+pub spec fn Surplus.is_right(self, now: Round, share: [BoundedListId]) -> Bool {
   opaque
 
   spec is_idle = @seats.is_empty() and minority_count(now.roll, now.seats) >= now.roll.rules.minimum
@@ -107,7 +107,7 @@ pub spec fn Surplus.is_right(self, now: Round, share: [shares.ListId]) -> Bool {
 }
 
 // How many of the open seats a pool will fill. Those that stay empty count for the pool none.
-spec fn demand(roll: Roll, open: Int, share: [shares.ListId], pool: Pool) -> Int {
+spec fn demand(roll: Roll, open: Int, share: [BoundedListId], pool: Pool) -> Int {
   match (roll.rules.minimum_crosses_lists, pool) {
     (true, none) => open
     (true, some(_)) => 0

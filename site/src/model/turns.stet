@@ -4,9 +4,12 @@
 import ./choice { is_free }
 import ./line { Quotient, Seat }
 import ./occasion { Obstacle, Occasion }
-import ./roll { PersonId, Roll }
+import ./roll { Person, PersonId, Roll }
 
 pub data Opening { seat: Size, leaver: PersonId, cause: Obstacle }
+
+// `at` is a position among the open seats. `next` would get that seat if there were no minimum.
+pub data Turn { at: Size, needs_minority: Bool, next: Person?, called: Person? }
 
 type Stage = cannot_meet_minimum | can_meet_minimum | borrows
 
@@ -62,12 +65,4 @@ fn quotient_of(roll: Roll, seats: [Seat], seat: Size) -> Quotient {
   list = seats[seat].list
   divisor = seats[..seat + 1].count(other => other.list == list)
   Quotient { list, votes: roll.list(list)?.votes else 0, divisor }
-}
-
-pub fn minority_count(roll: Roll, seats: [Seat]) -> Size {
-  claim result == seats.count(
-    seat => seat.holder is some(id) and roll.person(id)?.details.gender == roll.rules.minority
-  )
-
-  seats.count(seat => seat.holder is some(holder) and roll.counts_for_minimum(holder))
 }

@@ -7,7 +7,7 @@ spec data State { before: Bench, now: Round, surplus: Surplus, calls: List<Call>
 spec data Progress {
   state: State,
   lend_last: List<ListId>,
-  share: List<shares.ListId>,
+  share: List<BoundedListId>,
   ledger: Ledger,
 }
 

@@ -3,7 +3,7 @@
 // much of its share as it has people of the minority for.
 part of plain_order
 
-pub spec data Ledger { share: List<ListId>, has_crossed: Bool }
+pub spec data Ledger { share: List<BoundedListId>, has_crossed: Bool }
 
 pub spec fn Ledger.at(start: Round) -> Ledger {
   Ledger { share: start.tally(false).plain_share(), has_crossed: false }
@@ -171,7 +171,7 @@ proof fn turn_moves_the_line(now: Round, after: Round, turn: Turn, only_minority
 }
 
 proof fn minority_waits_no_longer(now: Round) {
-  claim every list: ListId {
+  claim every list: BoundedListId {
     now.tally(true).free.count_of(list) <= now.tally(false).free.count_of(list)
   }
 

@@ -1,7 +1,7 @@
 // That every tally has a plain share, which is found by making the best loan again and again.
 part of shares
 
-spec fn Tally.with_loans(self, share: [ListId]) -> [ListId] {
+spec fn Tally.with_loans(self, share: [BoundedListId]) -> [BoundedListId] {
   opaque
 
   require @owes(share)
@@ -15,11 +15,16 @@ spec fn Tally.with_loans(self, share: [ListId]) -> [ListId] {
   @with_loans(share + [best])
 }
 
-spec fn Tally.lends_sooner(self, share: [ListId], a: ListId, b: ListId) -> Bool {
+spec fn Tally.lends_sooner(
+  self,
+  share: [BoundedListId],
+  a: BoundedListId,
+  b: BoundedListId,
+) -> Bool {
   @lending.prefers(a, @ends_with(share, a) + 1, b, @ends_with(share, b) + 1)
 }
 
-spec fn Tally.best_lender(self, share: [ListId], among: [ListId]) -> ListId? {
+spec fn Tally.best_lender(self, share: [BoundedListId], among: [BoundedListId]) -> BoundedListId? {
   opaque
 
   require @owes(share)
@@ -32,7 +37,7 @@ spec fn Tally.best_lender(self, share: [ListId], among: [ListId]) -> ListId? {
   }
 
   unfold @owes(share)
-  prove every list: ListId {
+  prove every list: BoundedListId {
     if @has_spare(share, list) { @ends_with(share, list) >= @held.count_of(list) >= 0 }
   }
 
@@ -59,7 +64,7 @@ spec fn Tally.best_lender(self, share: [ListId], among: [ListId]) -> ListId? {
   last
 }
 
-proof fn best_loan_is_owed(tally: Tally, share: [ListId], best: ListId) {
+proof fn best_loan_is_owed(tally: Tally, share: [BoundedListId], best: BoundedListId) {
   require tally.owes(share), tally.has_spare(share, best)
   require tally.lending.exhaustion != :leave_empty, share.size < tally.open.size
   require every other in tally.free {
@@ -70,8 +75,8 @@ proof fn best_loan_is_owed(tally: Tally, share: [ListId], best: ListId) {
 
   spec more = share + [best]
 
-  prove every lender: ListId {
-    every other: ListId { not tally.cuts_in(more, lender, other) }
+  prove every lender: BoundedListId {
+    every other: BoundedListId { not tally.cuts_in(more, lender, other) }
   } by {
     spec lent = tally.ends_with(more, lender)
     prefers_fewer(
@@ -89,10 +94,10 @@ proof fn best_loan_is_owed(tally: Tally, share: [ListId], best: ListId) {
 // A list's claim is no worse for having fewer seats, or for its rival having more.
 proof fn prefers_fewer(
   lending: Lending,
-  a: ListId,
+  a: BoundedListId,
   n: Int,
   fewer: Int,
-  b: ListId,
+  b: BoundedListId,
   m: Int,
   more: Int,
 ) {
@@ -103,11 +108,11 @@ proof fn prefers_fewer(
 
 proof fn prefers_in_turn(
   lending: Lending,
-  a: ListId,
+  a: BoundedListId,
   n: Int,
-  b: ListId,
+  b: BoundedListId,
   m: Int,
-  c: ListId,
+  c: BoundedListId,
   k: Int,
 ) {
   require n > 0, m > 0, k > 0
@@ -116,8 +121,8 @@ proof fn prefers_in_turn(
   }
 }
 
-proof fn fits_within(a: [ListId], b: [ListId]) {
-  require every list: ListId { a.count_of(list) <= b.count_of(list) }
+proof fn fits_within(a: [BoundedListId], b: [BoundedListId]) {
+  require every list: BoundedListId { a.count_of(list) <= b.count_of(list) }
   decreases a.size
   claim a.size <= b.size
 

@@ -1,7 +1,7 @@
 // That the surplus stays right from turn to turn, and so is used up when the round ends.
 part of surplus
 
-proof fn turn_meets_one_demand(now: Round, after: Round, turn: Turn, share: [shares.ListId]) {
+proof fn turn_meets_one_demand(now: Round, after: Round, turn: Turn, share: [BoundedListId]) {
   require now.leads_to(after, turn)
   require now.roll.rules.minimum_crosses_lists or now.tally(false).is_plain_share(share)
   claim every pool: Pool {
@@ -21,7 +21,7 @@ proof fn need_is_met(
   after: Round,
   turn: Turn,
   surplus: Surplus,
-  share: [shares.ListId],
+  share: [BoundedListId],
 ) {
   require now.leads_to(after, turn), surplus.is_right(now, share), surplus.decides(now, turn)
   claim if turn.needs_minority { now.calls_minority(turn) }
@@ -37,7 +37,7 @@ pub proof fn surplus_stays_right(
   turn: Turn,
   surplus: Surplus,
   left: Surplus,
-  share: [shares.ListId],
+  share: [BoundedListId],
 ) {
   require now.leads_to(after, turn), surplus.is_right(now, share), surplus.decides(now, turn)
   require left.is_after(surplus, now.roll, turn.called)
@@ -61,12 +61,12 @@ proof fn turn_draws_on_its_pool(now: Round, after: Round, turn: Turn) {
   turn_ends_one_wait(now, after, turn, true)
 }
 
-proof fn no_seats_no_share(end: Round, share: [shares.ListId]) {
+proof fn no_seats_no_share(end: Round, share: [BoundedListId]) {
   require end.open.is_empty()
   claim if end.tally(false).is_plain_share(share) { share.is_empty() }
 }
 
-pub proof fn surplus_is_used_up(end: Round, surplus: Surplus, share: [shares.ListId]) {
+pub proof fn surplus_is_used_up(end: Round, surplus: Surplus, share: [BoundedListId]) {
   require end.open.is_empty(), surplus.is_right(end, share)
   claim surplus.seats.is_empty()
 }
@@ -76,7 +76,7 @@ pub proof fn surplus_is_used_up(end: Round, surplus: Surplus, share: [shares.Lis
 pub spec fn Surplus.wastes_nothing(
   self,
   now: Round,
-  share: [shares.ListId],
+  share: [BoundedListId],
   calls: [Call],
 ) -> Bool {
   opaque
@@ -96,7 +96,7 @@ pub proof fn turn_wastes_nothing(
   turn: Turn,
   surplus: Surplus,
   left: Surplus,
-  share: [shares.ListId],
+  share: [BoundedListId],
   calls: [Call],
   call: Call,
 ) {
@@ -113,7 +113,7 @@ pub proof fn turn_wastes_nothing(
 pub proof fn nothing_was_wasted(
   end: Round,
   surplus: Surplus,
-  share: [shares.ListId],
+  share: [BoundedListId],
   calls: [Call],
 ) {
   require end.open.is_empty(),
