@@ -1,26 +1,26 @@
 // The council's seats, and how they're refilled when some of those in them can't sit.
 import json { Json }
-import ./account { is_accounted_so_far, openings, reports, turn_is_accounted, vacated }
 import ./choice { Skip, Vacancy, Choice, choose, is_seated }
-import ./fairness { is_fair_round, is_fair_so_far, turn_is_fair }
-import ./gain { a_lost_turn_is_never_made_up, is_bound_to_differ }
 import ./line { Quotient, Seat, lenders }
 import ./occasion { Occasion }
-import ./own_seats {
+import ./proofs/account { is_accounted_so_far, openings, reports, turn_is_accounted, vacated }
+import ./proofs/fairness { is_fair_round, is_fair_so_far, turn_is_fair }
+import ./proofs/gain { a_lost_turn_is_never_made_up, is_bound_to_differ }
+import ./proofs/own_seats {
   calls_show_early_loans, changes_are_called, lends_last, lent_too_soon, turn_is_called,
   turn_lends_last, waits_for_own_seats,
 }
-import ./passed_over { losers_are_shut_out, loses_turn, turn_shuts_out_its_losers }
-import ./plain_order { Ledger, ledger_is_settled, start_of }
+import ./proofs/passed_over { losers_are_shut_out, loses_turn, turn_shuts_out_its_losers }
+import ./proofs/plain_order { Ledger, ledger_is_settled, start_of }
+import ./proofs/round { Round, are_open, turn_seats_one }
+import ./proofs/shares { BoundedListId, spent }
 import ./roll { ListId, PersonId, Roll }
-import ./round { Round, are_open, turn_seats_one }
-import ./shares { BoundedListId, spent }
 import ./surplus {
   Surplus, nothing_was_wasted, surplus_is_used_up, surplus_stays_right, turn_wastes_nothing,
 }
 import ./turns { Opening, Turn, turn_order }
 
-part proofs/bench
+part proofs/lemmas/bench
 
 // What became of one open seat. If the substitute is from another list, `lenders` has the order in
 // which the other lists were asked.

@@ -4,9 +4,11 @@ import json { Json }
 import time { Date }
 import ./agenda { Item }
 import ./bench { Bench, Call, elected_seats }
-import ./fairness { is_fair_round }
 import ./occasion { Absence, Occasion }
+import ./proofs/fairness { is_fair_round }
 import ./roll { Departure, Person, PersonId, Roll }
+
+part proofs/lemmas/plan
 
 // A bench, and the calls that made it from the layer before.
 pub data Sitting { bench: Bench, calls: List<Call> = [] }
@@ -95,25 +97,6 @@ pub fn Plan.new(roll: Roll, absences: [Absence], day: Date, agenda: [Item]) -> P
   }
 
   work_out(roll.as_of(day), absences, day, agenda)
-}
-
-// Nothing calls this. It's here for its claim, which is that a departure on or after a meeting's
-// day leaves the meeting's plan as it was.
-pub fn ignores_later_departure(
-  take roll: Roll,
-  id: PersonId,
-  departure: Departure,
-  absences: [Absence],
-  day: Date,
-  agenda: [Item],
-) -> Bool {
-  require day <= departure.last_day
-  require every person in roll.people { person.id != id or not person.has_left_before(day) }
-  claim if succeeds { result }
-
-  before = Plan(roll, absences, day, agenda)
-  roll.set_departure(id, departure)
-  Plan(roll, absences, day, agenda) == before
 }
 
 fn work_out(roll: Roll, absences: [Absence], day: Date, agenda: [Item]) -> Plan {

@@ -1,20 +1,20 @@
 // The open seats that the minority can't fill, whoever is passed over, since too few of them are
 // free. The minimum can't count on these seats, and gains nothing by claiming them.
-import ./account { person_called }
 import ./bench { Call, minority_count }
 import ./choice { Vacancy, choose, is_free }
-import ./fairness { approaches_the_minimum }
 import ./line { Seat }
 import ./occasion { Occasion }
-import ./roll { ListId, Person, Roll }
-import ./round {
+import ./proofs/account { person_called }
+import ./proofs/fairness { approaches_the_minimum }
+import ./proofs/round {
   Round, are_open, turn_ends_one_wait, turn_seats_one, turn_spends_the_share,
   turn_stays_in_its_pool,
 }
-import ./shares { BoundedListId, spent }
+import ./proofs/shares { BoundedListId, spent }
+import ./roll { ListId, Person, Roll }
 import ./turns { Opening, Turn }
 
-part proofs/surplus
+part proofs/lemmas/surplus
 
 // Where the minimum may look for someone to call in place of the next in line. That's the list of
 // the next in line, or none if the minimum crosses lists, which makes them all one pool.

@@ -1,13 +1,13 @@
 // What the reason "gender minimum" has to mean by the end of a round. This looks at who sits, and
 // not at the flag by which the round decided.
+import ../bench { Call, minority_count }
+import ../choice { is_seated }
+import ../line { Seat }
+import ../roll { Person, PersonId, Roll }
+import ../surplus { Surplus }
+import ../turns { Turn }
 import ./account { is_right_call, reports }
-import ./bench { Call, minority_count }
-import ./choice { is_seated }
-import ./line { Seat }
-import ./roll { Person, PersonId, Roll }
 import ./round { Round, turn_seats_one, turn_stays_in_its_pool }
-import ./surplus { Surplus }
-import ./turns { Turn }
 
 pub spec fn loses_turn(calls: [Call], id: PersonId) -> Bool {
   any call in calls {

@@ -1,18 +1,18 @@
 // What the minority gains for each turn that's lost to the minimum.
-import ./bench { Call }
-import ./choice { is_seated }
+import ../bench { Call }
+import ../choice { is_seated }
+import ../line { Seat }
+import ../occasion { Occasion }
+import ../roll { PersonId, Roll }
+import ../surplus { Surplus }
+import ../turns { Turn }
 import ./fairness { is_fair_round }
-import ./line { Seat }
-import ./occasion { Occasion }
 import ./passed_over { is_shut_out, loses_turn, nobody_gets_back_in }
 import ./plain_order {
   Ledger, follows_plain_order, headcount, is_in_plain_order, next_is_in_plain_order,
   plain_headcount, plain_order_ignores_minimum, start_of, turn_adds_one,
 }
-import ./roll { PersonId, Roll }
 import ./round { Round, turn_seats_one, turn_stays_in_its_pool }
-import ./surplus { Surplus }
-import ./turns { Turn }
 
 // Only the claim below uses this.
 pub fn without_minimum(take roll: Roll) -> Roll {

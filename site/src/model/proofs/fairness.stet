@@ -1,16 +1,16 @@
 // What a fair refill of the seats looks like from outside, whichever way it was worked out.
+import ../bench { Call, minority_count }
+import ../choice { is_free, is_seated }
+import ../line { Seat }
+import ../occasion { Occasion }
+import ../roll { Roll }
+import ../turns { Turn }
 import ./account { accounts_for, needs_are_real, person_called }
-import ./bench { Call, minority_count }
-import ./choice { is_free, is_seated }
 import ./gain { lost_turns_matter }
-import ./line { Seat }
-import ./occasion { Occasion }
 import ./own_seats { serves_own_seats_first }
 import ./passed_over { lost_turns_are_real }
 import ./plain_order { follows_plain_order, start_of }
-import ./roll { Roll }
 import ./round { Round, turn_seats_one }
-import ./turns { Turn }
 
 // All that's proved of a round. A plan claims this of each of its own.
 pub spec fn is_fair_round(

@@ -1,12 +1,12 @@
 // A round that's under way, as its proofs see it. Bench.take_turns is proved to take only the turns
 // that are described here, and each lemma shows that one fact outlasts any such turn.
-import ./bench { minority_count }
-import ./choice { Vacancy, is_free, is_right_choice, is_seated }
-import ./line { Lending, Seat, held_by, is_ahead, list_in_possession }
-import ./occasion { Occasion }
-import ./roll { Person, Roll }
+import ../bench { minority_count }
+import ../choice { Vacancy, is_free, is_right_choice, is_seated }
+import ../line { Lending, Seat, held_by, is_ahead, list_in_possession }
+import ../occasion { Occasion }
+import ../roll { Person, Roll }
+import ../turns { Opening, Turn }
 import ./shares { BoundedListId, Tally, any_turn_spends_the_share, spent }
-import ./turns { Opening, Turn }
 
 // This isn't `spec data`, since its lists are given to ordinary functions, which limit their size.
 pub data Round { roll: Roll, occasion: Occasion, seats: List<Seat>, open: List<Opening> }

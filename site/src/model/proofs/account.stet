@@ -1,11 +1,11 @@
 // What makes a round's calls a true account of it. The page shows and records those calls.
-import ./bench { Call, minority_count }
-import ./choice { Choice, explains, is_right_choice }
-import ./line { Seat }
-import ./occasion { Occasion }
-import ./roll { Person, Roll }
+import ../bench { Call, minority_count }
+import ../choice { Choice, explains, is_right_choice }
+import ../line { Seat }
+import ../occasion { Occasion }
+import ../roll { Person, Roll }
+import ../turns { Opening, Turn }
 import ./round { Round }
-import ./turns { Opening, Turn }
 
 pub spec fn opening_at(roll: Roll, occasion: Occasion, seat: Seat, at: Size) -> Opening? {
   leaver = try seat.holder

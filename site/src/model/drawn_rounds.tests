@@ -2,7 +2,8 @@
 import random
 import ./bench { Bench, Call }
 import ./fixtures { march }
-import ./roll { Details, ListId, Person, PersonId }
+import ./occasion { Occasion }
+import ./roll { Details, ListId, Person, PersonId, Roll }
 import ./rules { Exhaustion, Rules }
 
 type Third = Size where it <= 2
