@@ -5,9 +5,54 @@ import ./model/agenda { Item }
 import ./model/council { Council, unsaved }
 import ./model/fixtures { ill, march, notice_for, roll_of }
 import ./ui/saves { as_save, store_text }
-import ./ui/steps { figures, open_next_meeting, open_part }
+import ./ui/steps { figures, open_next_meeting, open_part, substitutes }
 
 with test_tabs
+
+test "the example in README.md runs as shown" {
+  set_time_limit(2m)
+
+  tab = open_next_meeting()
+  tab.click("Excuse Murat Yilmaz")
+  tab.click("Is absent that day…")
+  tab.type("Why", "Illness")
+  tab.click("Save")
+  expect substitutes(tab)[0] == "Klaus Neumann for Murat Yilmaz"
+  expect tab.texts(css(".call :is(h4, .skip, strong, p)"))[..6] == [
+    "Murat Yilmaz",
+    "Illness, Mar 11, 2027",
+    "Passed over: Thomas Berger Had already moved up to the council",
+    "Passed over: Daniel Okafor Training, Mar 9 to Mar 12, 2027",
+    "Klaus Neumann",
+    "Next in line on Gemeinsam stark.",
+  ]
+
+  open_part(tab, "Invitations")
+  tab.click(css(".recipient strong", text: "Klaus Neumann"))
+  tab.click("Copy")
+  expect tab.copied() == """
+    Invitation: Regular meeting, 11 March 2027
+
+    Dear Klaus Neumann,
+
+    You are invited to this works council meeting as a substitute member.
+
+    When: 11 March 2027, 09:30
+    Where: Room 2.14
+
+    Agenda:
+    1. Minutes of the last meeting
+    2. New shift plan for the foundry
+    3. Transfer of Piotr Nowak
+    4. Regrading of Petra Lindner
+    5. Preparing the works meeting
+
+    If you can't attend, please tell me at once and say why, so that I can invite a substitute.
+
+    Kind regards
+    Works council of Hansa Pumpenwerke
+    """
+}
 
 test "every screen fits a phone" {
   set_time_limit(2m)
