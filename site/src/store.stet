@@ -144,7 +144,7 @@ pub fn reconcile() {
   if not @slot.has_failed { @failed_save = none }
   failed = @failed_save else return
   was_in_step = @state == :in_step
-  @failed_save = FailedSave { ..failed, stored_now: stored_text() }
+  note_failure(FailedSave { ..failed, stored_now: stored_text() })
   if @state == :overtaken {
     @history.clear()
     if was_in_step or @their_work == @slot.value { follow_other_tabs() }
@@ -167,10 +167,16 @@ fn after_save() {
   damaged_save.after_save()
   if @slot.has_failed {
     text = stored_text()
-    @failed_save = FailedSave { stored_then: text, stored_now: text }
+    note_failure(FailedSave { stored_then: text, stored_now: text })
   } else {
     @failed_save = none
   }
+}
+
+// Even assigning an equal record would have its texts read again, which is slow for a large
+// council.
+fn note_failure(failed: FailedSave) {
+  if @failed_save != failed { @failed_save = failed }
 }
 
 // This is what's stored right now, which the slot may not have heard of yet.
